@@ -1,0 +1,163 @@
+// A town is everything that a person has entered, and is all that's saved.
+import json { Json }
+import ./journeys { arrives_within, quickest }
+import ./link { Link, PlaceId, max_places }
+
+// These limits keep the map quick to draw.
+pub const max_links = 160
+pub const max_ink = 3000
+pub const sheet_edge = 3000
+
+pub type Name = Text where not it.is_blank() and it.char_count() <= 28, "Use 1 to 28 letters."
+pub type Coordinate = Int where -sheet_edge <= it <= sheet_edge
+
+// A position on the sketch, from its middle, with y pointing down.
+pub data Spot { x: Coordinate, y: Coordinate }
+
+pub fn Spot.is_near(self, other: Spot, reach: Int) -> Bool {
+  (across, down) = (@x - other.x, @y - other.y)
+  across * across + down * down <= reach * reach
+}
+
+pub table Symbol | label: Str {
+  house          | "House"
+  office         | "Office"
+  station        | "Station"
+  shop           | "Shop"
+  cup            | "Café"
+  book           | "School"
+  tree           | "Park"
+  tower          | "Tower"
+  anchor         | "Harbor"
+  heart          | "Heart"
+}
+
+pub table Brush | label: Str {
+  river         | "River"
+  lane          | "Lane"
+  houses        | "Houses"
+  woods         | "Woods"
+  hills         | "Hills"
+}
+
+pub data Place { key id: PlaceId, name: Name, symbol: Symbol, spot: Spot }
+
+// A stroke is scenery. It stretches with the map, and has no effect on any journey.
+pub data Stroke { brush: Brush, spots: List<Spot> }
+
+pub type Refusal = too_many_places | too_many_links | out_of_ink | same_place | unknown_place
+
+pub table explain(refusal: Refusal) -> Text {
+  :too_many_places => "A map has room for {max_places} places. Remove one first."
+  :too_many_links  => "A map has room for {max_links} links. Remove one first."
+  :out_of_ink      => "You're out of ink. Erase some scenery first."
+  :same_place      => "Choose two different places."
+  :unknown_place   => "That place is no longer on the map."
+}
+
+pub type Town {
+  pub readonly places: List<Place>,
+  pub readonly links: List<Link>,
+  pub readonly strokes: List<Stroke>,
+}
+  claim @places.size <= max_places and @links.size <= max_links
+  claim @strokes.sum(stroke => Int(stroke.spots.size)) <= max_ink
+  // allow(slow-guard): The sizes have been checked above.
+  claim every later in 0..@places.size {
+    every earlier in 0..later { @places[earlier].id != @places[later].id }
+  }
+  // So no journey passes through a place that has been removed.
+  // allow(slow-guard): The sizes have been checked above.
+  claim every link in @links { can_join(@places, link) }
+
+pub Town is Json
+
+fn can_join(places: [Place], link: Link) -> Bool {
+  link.from != link.to
+    and places.any(place => place.id == link.from)
+    and places.any(place => place.id == link.to)
+}
+
+pub fn Town.new() -> Town { Town { places: [], links: [], strokes: [] } }
+
+pub fn Town.place(self, id: PlaceId) -> Place? { @places.first_where(place => place.id == id) }
+
+pub fn Town.has(self, id: PlaceId) -> Bool { @places.any(place => place.id == id) }
+
+pub fn Town.add_place(edit self, name: Name, symbol: Symbol, spot: Spot) -> ignorable PlaceId {
+  claim if fails {
+    identical(self, old self)
+  } else {
+    @places == old @places + [Place { id: result, name, symbol, spot }] and @links == old @links
+  }
+
+  if @places.size == max_places { fail Refusal.too_many_places }
+  var id: PlaceId = 0
+  while @has(id) { id += 1 }
+  @places.push(Place { id, name, symbol, spot })
+  id
+}
+
+// Renames, redraws or moves the place that has this one's id.
+pub fn Town.change_place(edit self, changed: Place) {
+  claim @links == old @links
+
+  at = @places.find_where(place => place.id == changed.id) else fail Refusal.unknown_place
+  @places[at] = changed
+}
+
+pub fn Town.remove_place(edit self, id: PlaceId) {
+  claim @places == (old @places).filter(place => place.id != id)
+  claim @links == (old @links).filter(link => link.from != id and link.to != id)
+
+  @links.retain(link => link.from != id and link.to != id)
+  @places.retain(place => place.id != id)
+}
+
+// A second link between two places goes beside the first. If it replaced it, a slow walk could
+// take away a quick bus.
+pub fn Town.add_link(edit self, link: Link) {
+  claim succeeds == (can_join(old @places, link) and old @links.size < max_links)
+  claim if fails { identical(self, old self) } else { @links == old @links + [link] }
+  claim every from: PlaceId {
+    every to, before in quickest(old @links, from) {
+      arrives_within(quickest(@links, from), to, before.minutes)
+    }
+  }
+
+  @check_ends(link)
+  if @links.size >= max_links { fail Refusal.too_many_links }
+  @links.push(link)
+
+  prove every from: PlaceId {
+    every to, before in quickest(old @links, from) {
+      arrives_within(quickest(@links, from), to, before.minutes)
+    }
+  } by {
+    journeys.more_links_never_lengthen(old @links, @links, from, to)
+  }
+}
+
+pub fn Town.change_link(edit self, at: Size, link: Link) {
+  @check_ends(link)
+  @links[at] = link
+}
+
+pub fn Town.remove_link(edit self, at: Size) { _ = @links.remove(at) }
+
+fn Town.check_ends(self, link: Link) {
+  if link.from == link.to { fail Refusal.same_place }
+  if not @has(link.from) or not @has(link.to) { fail Refusal.unknown_place }
+}
+
+pub fn Town.ink_left(self) -> Int { max_ink - @strokes.sum(stroke => Int(stroke.spots.size)) }
+
+pub fn Town.add_stroke(edit self, stroke: Stroke) {
+  if stroke.spots.size > @ink_left() { fail Refusal.out_of_ink }
+  @strokes.push(stroke)
+}
+
+// Removes each stroke that comes within `reach` of this spot.
+pub fn Town.erase_near(edit self, eraser: Spot, reach: Int) {
+  @strokes.retain(stroke => not stroke.spots.any(spot => spot.is_near(eraser, reach)))
+}

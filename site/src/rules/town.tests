@@ -1,0 +1,52 @@
+import json
+
+const middle = Spot { x: 0, y: 0 }
+
+fn hamlet() -> Town {
+  var town = Town()
+  for name in ["Home", "Mill", "Inn"] { town.add_place(name, :house, middle) }
+  town.add_link(Link { from: 0, to: 1, mode: :bus, minutes: 5 })
+  town.add_link(Link { from: 2, to: 1, mode: :walk, minutes: 7 })
+  town.add_link(Link { from: 0, to: 2, mode: :walk, minutes: 40 })
+  town
+}
+
+test "removing a place takes its links, so a new place doesn't inherit them" {
+  var town = hamlet()
+  town.remove_place(1)
+  expect town.add_place("Pond", :tree, middle) == 1
+  expect quickest(town.links, 0).map((to, journey) => (to, journey.minutes)) == [(0, 0), (2, 40)]
+}
+
+test "a slower link beside a quicker one changes no time" {
+  var town = hamlet()
+  town.add_link(Link { from: 0, to: 1, mode: :bus, minutes: 50 })
+  expect quickest(town.links, 0) == quickest(hamlet().links, 0)
+}
+
+test "a link needs two different places that are on the map" {
+  var town = hamlet()
+  expect town.add_link(Link { from: 1, to: 1, mode: :bus, minutes: 5 }) fails :same_place
+  expect town.change_link(0, Link { from: 1, to: 9, mode: :bus, minutes: 5 }) fails :unknown_place
+  expect town == hamlet()
+}
+
+test "a full town refuses more" {
+  var town = hamlet()
+  link = Link { from: 0, to: 1, mode: :bus, minutes: 5 }
+  for _ in 3..40 { town.add_place("Hut", :house, middle) }
+  for _ in 3..160 { town.add_link(link) }
+  town.add_stroke(Stroke { brush: :river, spots: List.filled(3000, middle) })
+  expect town.add_place("Hut", :house, middle) fails :too_many_places
+  expect town.add_link(link) fails :too_many_links
+  expect town.add_stroke(Stroke { brush: :woods, spots: [middle] }) fails :out_of_ink
+}
+
+test "a saved town reads back, unless it has been edited to break a rule" {
+  saved = json.encode(hamlet())
+  expect json.try_decode<Town>(saved) == hamlet()
+  expect json.try_decode<Town>(saved.replace(`"to":2`, `"to":7`)) is none
+  expect json.try_decode<Town>(saved.replace(`"id":2`, `"id":1`)) is none
+  expect json.try_decode<Town>(saved.replace(`"minutes":5`, `"minutes":-5`)) is none
+  expect json.try_decode<Town>(`{}`) is none
+}
