@@ -8,7 +8,7 @@ pub data Journey { minutes: Int = 0, legs: List<Link> = [] }
 // there's no time to show for it by mistake.
 pub type Journeys = Map<PlaceId, Journey>
 
-spec fn total(legs: [Link]) -> Int { legs.sum(leg => Int(leg.minutes)) }
+pub spec fn total(legs: [Link]) -> Int { legs.sum(leg => Int(leg.minutes)) }
 
 // Whether someone could get from one place to the other by taking these legs in order.
 pub spec fn is_route(links: [Link], from: PlaceId, to: PlaceId, legs: [Link]) -> Bool {

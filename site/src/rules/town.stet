@@ -2,6 +2,7 @@
 import json { Json }
 import ./journeys { arrives_within, quickest }
 import ./link { Link, PlaceId, max_places }
+import ./timetable { Timetable }
 
 // These limits keep the map quick to draw.
 pub const max_links = 160
@@ -160,4 +161,15 @@ pub fn Town.add_stroke(edit self, stroke: Stroke) {
 // Removes each stroke that comes within `reach` of this spot.
 pub fn Town.erase_near(edit self, eraser: Spot, reach: Int) {
   @strokes.retain(stroke => not stroke.spots.any(spot => spot.is_near(eraser, reach)))
+}
+
+// Boots can be taken off, to see the town as it really is.
+pub fn Town.timetable(self, wears_boots: Bool) -> Timetable {
+  claim result.ids == @places.map(place => place.id)
+  claim result.links == @links.filter(link => wears_boots or link.mode != :boots)
+
+  Timetable(
+    @places.map(place => place.id),
+    @links.filter(link => wears_boots or link.mode != :boots),
+  )
 }

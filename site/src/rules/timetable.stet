@@ -1,0 +1,69 @@
+// The quickest journey between every two places. All the times on the page come from here.
+import ./journeys { Journey, Journeys, are_real, are_unbeaten, quickest }
+import ./link { Link, PlaceId }
+
+pub type Timetable {
+  pub readonly ids: List<PlaceId>,
+  pub readonly links: List<Link>,
+  journeys: Map<PlaceId, Journeys>,
+}
+  claim every id in @ids { @journeys.has(id) }
+  claim every from, found in @journeys {
+    are_real(@links, from, found) and are_unbeaten(@links, from, found)
+  }
+
+pub fn Timetable.new(ids: [PlaceId], links: [Link]) -> Timetable {
+  claim result.ids == ids and result.links == links
+
+  var found = Map<PlaceId, Journeys>()
+  for id in ids { found[id] = quickest(links, id) }
+  Timetable { ids, links, journeys: found }
+}
+
+pub fn Timetable.journey(self, from: PlaceId, to: PlaceId) -> read Journey? {
+  (try @journeys.get(from)).get(to)
+}
+
+pub fn Timetable.minutes(self, from: PlaceId, to: PlaceId) -> Int? {
+  // A time is never invented: it's the sum along a route that can really be taken.
+  claim if result is some(minutes) {
+    @journey(from, to) is some(journey)
+      and journeys.is_route(@links, from, to, journey.legs)
+      and minutes == journeys.total(journey.legs)
+  }
+
+  // If there's any route, there's a time, and no route is quicker.
+  claim every legs: [Link] {
+    if @ids.has(from) and journeys.is_route(@links, from, to, legs) {
+      result is some(minutes) and minutes <= journeys.total(legs)
+    }
+  }
+
+  @journey(from, to)?.minutes
+}
+
+// The places that can be reached from this one, which include itself.
+pub fn Timetable.reachable(self, from: PlaceId) -> List<PlaceId> {
+  @ids.filter(to => @minutes(from, to) is not none)
+}
+
+// The largest group of places that can all reach each other. A tie goes to the earliest place.
+pub fn Timetable.mainland(self) -> List<PlaceId> {
+  var largest = List<PlaceId>()
+  for id in @ids {
+    group = @reachable(id)
+    if group.size > largest.size { largest = group }
+  }
+
+  largest
+}
+
+// Every two different places, once each.
+pub fn pairs(ids: [PlaceId]) -> List<(PlaceId, PlaceId)> {
+  var found = List<(PlaceId, PlaceId)>()
+  for at, first in ids {
+    for second in ids[at + 1..] { found.push((first, second)) }
+  }
+
+  found
+}

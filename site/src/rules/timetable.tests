@@ -1,0 +1,21 @@
+import ./sample { sample }
+
+test "the sample's commute is a walk, a walk, the train and a walk" {
+  (home, office, hermit) = (0, 6, 11)
+  times = sample.timetable(true)
+  expect times.minutes(home, office) == 8 + 7 + 16 + 7
+  expect times.minutes(office, home) == 38
+  expect times.minutes(home, hermit) is none
+  expect times.reachable(hermit) == [hermit]
+}
+
+test "the mainland is the largest group, or the earliest of the largest" {
+  a = Link { from: 1, to: 2, mode: :bus, minutes: 3 }
+  b = Link { from: 4, to: 3, mode: :bus, minutes: 3 }
+  c = Link { from: 5, to: 3, mode: :bus, minutes: 3 }
+  expect Timetable([0, 1, 2, 3, 4, 5], [a, b, c]).mainland() == [3, 4, 5]
+  expect Timetable([0, 1, 2, 3, 4, 5], [b, a]).mainland() == [1, 2]
+  expect Timetable([], []).mainland() == []
+}
+
+expect pairs([4, 1, 7]) == [(4, 1), (4, 7), (1, 7)]
