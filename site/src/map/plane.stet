@@ -1,0 +1,32 @@
+// Points in the plane, with y pointing down.
+import vectors { Vec2 }
+
+pub type Point = Vec2<F64>
+
+pub const zero = point(0.0, 0.0)
+
+// Multiples of this angle never repeat, and spread evenly round a circle.
+pub const golden_angle = 2.399963
+
+pub fn point(x: F64, y: F64) -> Point { Point { x, y } }
+
+pub fn heading(angle: F64) -> Point { point(angle.cos(), angle.sin()) }
+
+pub fn distance(a: Point, b: Point) -> F64 { (a - b).length() }
+
+// The same direction at a length of 1. A vector that's too short or too long to measure gives east.
+pub fn direction(vector: Point) -> Point {
+  claim (result.x * result.x + result.y * result.y - 1.0).abs() <= 1e-14
+  claim result.x.abs() <= 2.0 and result.y.abs() <= 2.0
+
+  east = point(1.0, 0.0)
+  if not (vector.x.abs() <= 1e6 and vector.y.abs() <= 1e6) { return east }
+  length = (vector.x * vector.x + vector.y * vector.y).sqrt()
+  if length < 1e-6 { east } else { point(vector.x / length, vector.y / length) }
+}
+
+pub fn average(points: [Point]) -> Point {
+  var total = zero
+  for it in points { total += it }
+  total / F64(max(points.size, 1))
+}
