@@ -1,0 +1,65 @@
+// The centered view, in which each place's distance from the center is exactly its journey time.
+import ../rules/link { PlaceId, max_places }
+import ../rules/timetable { Timetable }
+import ./layout { Layout, best_turn, nudged, pulled, rounds, wanted_distances }
+import ./plane { Point, direction, point }
+
+// Whether a point is this many minutes from (0, 0), apart from rounding in the twelfth digit.
+pub spec fn is_on_ring(at: Point, minutes: F64) -> Bool {
+  (at.x * at.x + at.y * at.y - minutes * minutes).abs() <= 1e-12 * minutes * minutes + 1e-12
+}
+
+// Lengths are in minutes, in the sketch too, and the center goes at (0, 0).
+pub fn centered(sketch: Layout, times: Timetable, center: PlaceId, elbow_room: F64) -> Layout {
+  claim every id, at in result {
+    times.minutes(center, id) is some(minutes) and is_on_ring(at, F64(minutes))
+  }
+
+  claim every id in times.ids { result.has(id) == (times.minutes(center, id) is not none) }
+
+  // The search only proposes bearings, so nothing that it does can put a place at the wrong time.
+  bearings = find_bearings(sketch, times, center, elbow_room)
+  var placed = Layout()
+  for id in times.ids {
+    minutes = times.minutes(center, id) else continue
+    placed[id] = on_ring(bearings[id], minutes)
+  }
+
+  placed
+}
+
+fn on_ring(bearing: Point, minutes: Int) -> Point {
+  // A quickest journey visits no place twice, and no link takes 1,000 minutes.
+  require 0 <= minutes <= max_places * 1000
+  claim is_on_ring(result, F64(minutes))
+
+  unit = direction(bearing)
+  point(unit.x * F64(minutes), unit.y * F64(minutes))
+}
+
+// Slides each place round its ring, so that the distances between the places fit too.
+fn find_bearings(sketch: Layout, times: Timetable, center: PlaceId, elbow_room: F64) -> Layout {
+  ids = times.reachable(center)
+  radii = ids.filter_map(id => times.minutes(center, id))
+  drawn = ids.map(id => sketch[id] - sketch[center])
+  wanted = wanted_distances(times, ids, elbow_room)
+  var points = nudged(drawn)
+  for at, radius in radii { points[at] = on_ring(points[at], radius) }
+  for _ in 0..rounds {
+    for at, radius in radii { points[at] = on_ring(pulled(points, at, wanted[at]), radius) }
+  }
+
+  turn = best_turn(points, drawn)
+  var bearings = Layout()
+  for at, id in ids { bearings[id] = points[at].rotate(turn) }
+  bearings
+}
+
+// Round numbers of minutes at which to draw rings, of which the last takes in the longest journey.
+pub fn ring_times(longest: Int) -> List<Int> {
+  most_rings = 7
+  steps = [1, 2, 5, 10, 15, 30]
+  step = steps.first_where(it => it * most_rings >= longest)
+    else (60 * longest.ceil_div(60 * most_rings))
+  List.filled_by(longest.ceil_div(step), at => (at + 1) * step)
+}
