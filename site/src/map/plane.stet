@@ -1,5 +1,6 @@
 // Points in the plane, with y pointing down.
 import vectors { Vec2 }
+import ../rules/town { Spot }
 
 pub type Point = Vec2<F64>
 
@@ -29,4 +30,23 @@ pub fn average(points: [Point]) -> Point {
   var total = zero
   for it in points { total += it }
   total / F64(max(points.size, 1))
+}
+
+pub fn point_at(spot: Spot) -> Point { point(F64(spot.x), F64(spot.y)) }
+
+pub data Disc { center: Point, radius: F64 }
+
+// How far a ray has to go to leave all of these discs behind. `toward` has a length of 1.
+pub fn distance_past(discs: [Disc], start: Point, toward: Point) -> F64 {
+  var farthest = 0.0
+  for disc in discs {
+    offset = disc.center - start
+    miss = offset.cross(toward)
+    if miss.abs() < disc.radius {
+      half_chord = (disc.radius * disc.radius - miss * miss).sqrt()
+      farthest = max(farthest, offset.dot(toward) + half_chord)
+    }
+  }
+
+  farthest
 }
