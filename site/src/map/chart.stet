@@ -1,0 +1,87 @@
+// Works out where everything comes to rest in each of the three views.
+import ../rules/link { PlaceId }
+import ../rules/timetable { Timetable }
+import ../rules/town { Place, Town }
+import ./island { Island }
+import ./layout { Layout }
+import ./offshore
+import ./plane { Disc, Point, point_at }
+import ./rings
+import ./rubber { Pin, warp }
+
+pub type Lens = sketch | time | rings(PlaceId)
+
+// Only a place that's on a ring has a time.
+pub type Standing = ashore | center | away(minutes: Int) | offshore
+
+// A place's marker is `at` its pin's end, unless it has left the sheet to float offshore.
+pub data Mark { place: Place, pin: Pin, at: Point, standing: Standing }
+
+pub data Chart {
+  lens: Lens,
+  island: Island,
+  marks: Map<PlaceId, Mark>,
+  ring_times: List<Int> = [],
+  minute_length: F64,
+  typical_error: F64? = none,
+}
+
+// How near two markers can be and still both show.
+const elbow_room = 46.0
+
+pub fn sketch_of(town: Town) -> Layout { Map.of(town.places, it => (it.id, point_at(it.spot))) }
+
+pub fn Chart.new(town: Town, times: Timetable, lens: Lens, minute_length: F64) -> Chart {
+  sketch = sketch_of(town)
+  in_minutes = Map.of(town.places, it => (it.id, sketch[it.id] / minute_length))
+  var chart = Chart { lens, island: Island(town), marks: Map(), minute_length }
+  var goals = Layout()
+  match lens {
+    :sketch => goals = copy sketch
+    :time => {
+      fitted = layout.stretched(in_minutes, times, elbow_room / minute_length)
+      for id, at in fitted { goals[id] = at * minute_length }
+      chart.typical_error = layout.typical_error(fitted, times)
+    }
+    :rings(center) => {
+      placed = rings.centered(in_minutes, times, center, elbow_room / minute_length)
+      for id, at in placed { goals[id] = sketch[center] + at * minute_length }
+      longest = times.ids.filter_map(id => times.minutes(center, id)).max()
+      chart.ring_times = rings.ring_times(longest else 0)
+    }
+  }
+
+  pins = goals.map((id, to) => Pin { from: sketch[id], to })
+  for place in town.places {
+    from = sketch[place.id]
+    to = goals.get(place.id) else warp(pins, from)
+    standing = if goals.has(place.id) { standing_of(place.id, times, lens) } else { :offshore }
+    chart.marks[place.id] = Mark { place, pin: Pin { from, to }, at: to, standing }
+  }
+
+  chart.cast_off()
+  chart
+}
+
+fn standing_of(id: PlaceId, times: Timetable, lens: Lens) -> Standing {
+  :rings(center) = lens else return :ashore
+  if id == center { :center } else { :away(times.minutes(center, id) else return :offshore) }
+}
+
+fn Chart.cast_off(edit self) {
+  castaways = @marks.values().filter(mark => mark.standing == :offshore)
+  if castaways.is_empty() { return }
+  berths = offshore.moorings(castaways.map(mark => mark.at), @land(), @outer_ring())
+  for at, mark in castaways { @marks[mark.place.id].at = berths[at] }
+}
+
+// Points all over the land, once it has been stretched.
+pub fn Chart.land(self) -> List<Point> {
+  pins = @marks.map((_, mark) => mark.pin)
+  (@island.coast + @island.mesh).map(it => warp(pins, it)) + pins.map(pin => pin.to)
+}
+
+fn Chart.outer_ring(self) -> Disc? {
+  :rings(center) = @lens else return none
+  Disc { center: @marks[center].at, radius: F64(try @ring_times.last()) * @minute_length }
+}

@@ -1,0 +1,75 @@
+import ../rules/link { Link, Minutes }
+import ../rules/sample { sample }
+import ../rules/town { Spot }
+import ./plane { distance }
+
+const home = 0
+const west = 2
+const east = 5
+const gran = 9
+const hermit = 11
+
+pub fn chart_of(town: Town, lens: Lens) -> Chart {
+  minute_length = layout.minute_length(sketch_of(town), town.timetable(false))
+  Chart(town, town.timetable(true), lens, minute_length)
+}
+
+fn Chart.gap(self, a: PlaceId, b: PlaceId) -> F64 { distance(@marks[a].at, @marks[b].at) }
+
+test "the sketch shows every place where it was drawn" {
+  for _, mark in chart_of(sample, :sketch).marks {
+    expect mark.at == point_at(mark.place.spot) and mark.standing == :ashore
+  }
+}
+
+test "time pulls the stations together, and pushes Gran's away from Home" {
+  (drawn, timed) = (chart_of(sample, :sketch), chart_of(sample, :time))
+  expect timed.gap(west, east) < 0.6 * drawn.gap(west, east)
+  expect timed.gap(home, gran) > 2.0 * drawn.gap(home, gran)
+  expect timed.marks[hermit].standing == :offshore
+}
+
+type Few = Int where 0 <= it < 7
+
+fn town_of(spots: [Spot; 7], entries: [(Few, Few, Minutes)]) -> Town {
+  var town = Town()
+  for spot in spots { town.add_place("Hut", :house, spot) }
+  for (from, to, minutes) in entries[..min(entries.size, 160)] {
+    if from != to { town.add_link(Link { from, to, mode: :bus, minutes }) }
+  }
+
+  town
+}
+
+test "each place is at its time's radius, or beyond every ring" (
+  spots: [Spot; 7],
+  entries: List<(Few, Few, Minutes)>,
+  center: Few,
+) {
+  town = town_of(spots, entries)
+  (chart, times) = (chart_of(town, :rings(center)), town.timetable(true))
+  for id, mark in chart.marks {
+    radius = chart.gap(center, id) / chart.minute_length
+    if times.minutes(center, id) is some(minutes) {
+      expect radius.is_near(F64(minutes), 1e-6)
+      expect mark.standing == if id == center { :center } else { :away(minutes) }
+    } else {
+      expect mark.standing == :offshore and radius > F64(chart.ring_times.last() else 0)
+    }
+  }
+}
+
+test "an unreachable place is in open water" (
+  spots: [Spot; 7],
+  entries: List<(Few, Few, Minutes)>,
+  center: Few?,
+) {
+  chart = chart_of(town_of(spots, entries), if center is some(id) { :rings(id) } else { :time })
+  pins = chart.marks.map((_, mark) => mark.pin)
+  coast = chart.island.coast.map(it => warp(pins, it))
+  for id, mark in chart.marks {
+    if mark.standing != :offshore { continue }
+    expect not island.is_inside(coast, mark.at)
+    expect chart.marks.all((other, _) => other == id or chart.gap(id, other) > 50.0)
+  }
+}

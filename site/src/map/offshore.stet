@@ -1,0 +1,36 @@
+// Finds open water for the places that can't be reached.
+import ./plane { Disc, Point, average, direction, distance, distance_past, heading }
+
+// Sends each castaway out to sea, on about the side where it was. They all end up clear of the
+// land, of each other and of the rings, where a position would read as a time.
+pub fn moorings(castaways: [Point], land: [Point], rings: Disc?) -> List<Point> {
+  middle = average(land)
+  gap = 0.2 * max(land.map(it => distance(it, middle)).max() else 0.0, 300.0)
+  var shallows = land.map(center => Disc { center, radius: gap })
+  if rings is some(disc) {
+    shallows.push(Disc { ..disc, radius: disc.radius + 0.7 * gap })
+  }
+
+  var found = List<Point>()
+  for castaway in castaways {
+    found.push(free_berth(shallows, middle, direction(castaway - middle), found, 1.5 * gap))
+  }
+
+  found
+}
+
+// Tries further and further along the shore on either side, and then further out.
+fn free_berth(shallows: [Disc], middle: Point, side: Point, taken: [Point], room: F64) -> Point {
+  var further = 0.0
+  loop {
+    for step in 0..32 {
+      for sense in [1.0, -1.0] {
+        toward = side.rotate(heading(sense * 0.1 * F64(step)))
+        berth = middle + toward * (distance_past(shallows, middle, toward) + further)
+        if taken.all(other => distance(other, berth) >= room) { return berth }
+      }
+    }
+
+    further += room
+  }
+}
