@@ -5,7 +5,7 @@ import ../rules/town { Place, Town }
 import ./island { Island }
 import ./layout { Layout }
 import ./offshore
-import ./plane { Disc, Point, point_at }
+import ./plane { Bounds, Disc, Point, point, point_at }
 import ./rings
 import ./rubber { Pin, warp }
 
@@ -84,4 +84,10 @@ pub fn Chart.land(self) -> List<Point> {
 fn Chart.outer_ring(self) -> Disc? {
   :rings(center) = @lens else return none
   Disc { center: @marks[center].at, radius: F64(try @ring_times.last()) * @minute_length }
+}
+
+// What has to be in sight: the land, and each marker with some room for its name.
+pub fn Chart.bounds(self) -> Bounds {
+  room = point(70.0, 70.0)
+  Bounds.of(@land() + @marks.values().flat_map(mark => [mark.at - room, mark.at + room]))
 }

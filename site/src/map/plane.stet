@@ -50,3 +50,19 @@ pub fn distance_past(discs: [Disc], start: Point, toward: Point) -> F64 {
 
   farthest
 }
+
+pub data Bounds { low: Point, high: Point }
+
+pub fn Bounds.of(points: [Point]) -> Bounds {
+  first = points.first() else zero
+  var bounds = Bounds { low: first, high: first }
+  for it in points { bounds = bounds.joined(Bounds { low: it, high: it }) }
+  bounds
+}
+
+pub fn Bounds.joined(self, other: Bounds) -> Bounds {
+  Bounds { low: @low.min(other.low), high: @high.max(other.high) }
+}
+
+pub fn Bounds.size(self) -> Point { @high - @low }
+pub fn Bounds.middle(self) -> Point { @low.mix(@high, 0.5) }

@@ -1,0 +1,32 @@
+// Which part of the map is on the screen.
+import extra/gestures
+import ./plane { Bounds, Point, distance, point }
+
+pub type Camera = gestures.Placement
+
+pub fn on_screen(camera: Camera, at: Point) -> Point {
+  point(camera.x + at.x * camera.scale, camera.y + at.y * camera.scale)
+}
+
+pub fn on_map(camera: Camera, pixel: Point) -> Point {
+  (x, y) = camera.point_under(pixel.x, pixel.y)
+  point(x, y)
+}
+
+// Shows all of `subject`, in the middle of a `frame` of pixels.
+pub fn fitted(subject: Bounds, frame: Bounds) -> Camera {
+  ratios = frame.size().max(point(40.0, 40.0)).over(subject.size())
+  scale = min(ratios.x, ratios.y)
+  origin = frame.middle() - subject.middle() * scale
+  Camera { x: origin.x, y: origin.y, scale }
+}
+
+// Glides toward the goal, and lands on it once the difference can't be seen.
+pub fn eased(camera: Camera, goal: Camera, seconds: F64) -> Camera {
+  share = 1.0 - (-6.0 * seconds).exp()
+  origin = point(camera.x, camera.y).mix(point(goal.x, goal.y), share)
+  scale = camera.scale + (goal.scale - camera.scale) * share
+  has_landed =
+    distance(origin, point(goal.x, goal.y)) < 0.2 and (scale / goal.scale).is_near(1.0, 0.0005)
+  if has_landed { goal } else { Camera { x: origin.x, y: origin.y, scale } }
+}
