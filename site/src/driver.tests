@@ -1,0 +1,39 @@
+// Steps and questions that the page tests share.
+import test_tabs { BrowserTab, css, open_blank_tab, wait }
+import ./map/camera { fitted, on_screen }
+import ./map/chart { Chart }
+import ./map/plane { Point, point }
+import ./rules/link { PlaceId }
+import ./state/stage
+
+pub fn canvas() -> Text { css("canvas") }
+
+pub fn open_map() -> BrowserTab {
+  tab = open_blank_tab()
+  tab.set_frame_rate(4)
+  tab.visit("/")
+  settle()
+  tab
+}
+
+pub fn settle() { wait(4s) }
+
+// The pixel at which a point of a chart shows, when the whole chart is in sight.
+pub fn pixel(tab: BrowserTab, chart: Chart, at: Point) -> Point {
+  box = tab.bounding_box(canvas())
+  on_screen(fitted(chart.bounds(), stage.frame_within(point(box.width, box.height))), at)
+}
+
+pub fn marker(tab: BrowserTab, chart: Chart, id: PlaceId) -> Point {
+  pixel(tab, chart, chart.marks[id].at)
+}
+
+pub fn color(tab: BrowserTab, at: Point) -> Text {
+  it = tab.color_at(canvas(), at.x, at.y)
+  "#{it.r.hex(2)}{it.g.hex(2)}{it.b.hex(2)}"
+}
+
+// Whether a badge of this color is painted here. It looks between the symbol and the rim.
+pub fn has_badge(tab: BrowserTab, at: Point, fill: Str = "#fffaec") -> Bool {
+  [-11.0, 11.0].all(across => color(tab, at + point(across, -4.0)) == fill)
+}

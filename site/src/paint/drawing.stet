@@ -1,0 +1,46 @@
+// The canvas's pen, with the few shapes that everything else is drawn from.
+import browser
+import math { tau }
+import ../map/plane { Point }
+
+pub type Pen = CanvasRenderingContext2D
+
+pub const ink = "#3b2f26"
+pub const paper = "#fffaec"
+pub const red = "#b5382c"
+
+pub const serif =
+  `"Iowan Old Style", "Palatino Linotype", Palatino, Georgia, "Liberation Serif", serif`
+
+pub fn trace_circle(pen: Pen, center: Point, radius: F64) {
+  pen.begin_path()
+  pen.arc(center.x, center.y, radius, 0, tau)
+}
+
+// A smooth line from the first point to the last, which rounds off the ones between.
+pub fn trace_curve(pen: Pen, points: [Point]) {
+  pen.begin_path()
+  for at, it in points {
+    if at == 0 { pen.move_to(it.x, it.y) }
+    end = if points.get(at + 1) is some(next) { it.mix(next, 0.5) } else { it }
+    pen.quadratic_curve_to(it.x, it.y, end.x, end.y)
+  }
+}
+
+pub fn trace_loop(pen: Pen, points: [Point]) {
+  seam = points[0].mix(points[points.size - 1], 0.5)
+  trace_curve(pen, [seam] + points + [seam])
+  pen.close_path()
+}
+
+pub fn fill(pen: Pen, color: Str) {
+  pen.fill_style = color
+  pen.fill()
+}
+
+pub fn stroke(pen: Pen, color: Str, width: F64, dashes: [F64] = []) {
+  pen.stroke_style = color
+  pen.line_width = width
+  pen.set_line_dash(dashes)
+  pen.stroke()
+}

@@ -1,0 +1,28 @@
+// Paints a badge for each place.
+import browser
+import ../map/chart { Mark }
+import ./drawing { Pen, fill, ink, paper, red, stroke, trace_circle }
+import ./scene { Scene }
+import ./symbols
+
+pub fn paint_markers(pen: Pen, scene: Scene) {
+  for mark in scene.chart.marks.values().sorted_by(mark => mark.standing == :center) {
+    paint_marker(pen, scene, mark)
+  }
+}
+
+fn paint_marker(pen: Pen, scene: Scene, mark: Mark) {
+  (at, radius) = (scene.marker(mark.place.id), scene.marker_radius())
+  is_center = mark.standing == :center
+  trace_circle(pen, at, radius)
+  fill(pen, if is_center { red } else { paper })
+  stroke(pen, ink, 1.8)
+
+  pen.save()
+  pen.translate(at.x, at.y)
+  pen.scale(radius / 15.0, radius / 15.0)
+  pen.stroke_style = if is_center { paper } else { ink }
+  pen.line_width = 1.5
+  pen.stroke(Path2D(symbols.outline(mark.place.symbol)))
+  pen.restore()
+}

@@ -1,0 +1,22 @@
+// Paints a whole frame, from the bottom layer up.
+import browser
+import ./land { paint_land, paint_sea }
+import ./markers { paint_markers }
+import ./scene { Scene }
+
+pub fn paint(canvas: HTMLCanvasElement, scene: Scene) {
+  pen = canvas.get_context("2d") else return
+  density = window.device_pixel_ratio
+  pixels = (scene.size * density).map(it => it.round())
+  if F64(canvas.width) != pixels.x or F64(canvas.height) != pixels.y {
+    canvas.width = pixels.x
+    canvas.height = pixels.y
+  }
+
+  pen.set_transform(density, 0, 0, density, 0, 0)
+  pen.line_cap = :round
+  pen.line_join = :round
+  paint_sea(pen, scene.size)
+  paint_land(pen, scene)
+  paint_markers(pen, scene)
+}

@@ -1,0 +1,24 @@
+// All that's needed to paint one frame, or to say what's under the pointer in it.
+import ../map/camera { Camera, on_screen }
+import ../map/chart { Chart }
+import ../map/plane { Point }
+import ../map/rubber { Pin, warp }
+import ../rules/link { PlaceId }
+import ../rules/town { Town }
+
+pub data Scene {
+  town: Town,
+  chart: Chart,
+  size: Point,
+  camera: Camera,
+  // These two say where things have got to, on their way to where the chart has them.
+  pins: List<Pin>,
+  markers: Map<PlaceId, Point>,
+}
+
+// The pixel at which a point of the sketch shows.
+pub fn Scene.project(self, drawn_at: Point) -> Point { on_screen(@camera, warp(@pins, drawn_at)) }
+
+pub fn Scene.marker(self, id: PlaceId) -> Point { on_screen(@camera, @markers[id]) }
+
+pub fn Scene.marker_radius(self) -> F64 { (24.0 * @camera.scale).clamp(11.0, 17.0) }

@@ -1,0 +1,4 @@
+// Holds the town.
+import ../rules/sample { sample }
+
+pub live town = sample

@@ -1,0 +1,66 @@
+// Moves the picture toward the chart, and paints it. It does nothing while the map is at rest.
+import browser
+import ../map/camera { Camera, eased, fitted }
+import ../map/motion { Motion }
+import ../map/plane { Bounds, Point, point, zero }
+import ../map/rubber { Pin }
+import ../paint/picture
+import ../paint/scene { Scene }
+import ./atlas
+import ./notebook
+
+var size = zero
+var motion = Motion()
+var camera: Camera? = none
+var last_frame: F64? = none
+
+live subject = atlas.chart.bounds()
+live camera_goal = fitted(@subject, frame_within(@size))
+
+// The part of the canvas that's clear of the controls along its top and bottom.
+pub fn frame_within(canvas: Point) -> Bounds {
+  Bounds { low: point(12.0, 56.0), high: canvas - point(12.0, 84.0) }
+}
+
+pub fn scene() -> Scene {
+  marks = atlas.chart.marks.values()
+  Scene {
+    town: notebook.town,
+    chart: atlas.chart,
+    size: @size,
+    camera: @camera else @camera_goal,
+    pins: marks.map(mark => Pin { from: mark.pin.from, to: @motion.pin(mark) }),
+    markers: Map.of(marks, mark => (mark.place.id, @motion.marker(mark))),
+  }
+}
+
+pub fn measure(canvas: HTMLCanvasElement) {
+  ResizeObserver(_ => @size = point(F64(canvas.client_width), F64(canvas.client_height)))
+    .observe(canvas)
+}
+
+task animate {
+  run while @size != zero
+  restart on notebook.town, atlas.chart, @size, @camera_goal
+
+  loop {
+    advance(await Window.next_frame())
+    picture.paint(document.element("canvas#map"), scene())
+    if @motion.is_at_rest(atlas.chart) and @camera == @camera_goal { break }
+  }
+
+  @last_frame = none
+}
+
+fn advance(now: F64) {
+  // A hidden tab gets no frames, so a long gap counts as a short one.
+  seconds = min(now - (@last_frame else now), 250.0) / 1000.0
+  @last_frame = now
+  if Window.matches_media("(prefers-reduced-motion: reduce)") {
+    @motion.finish(atlas.chart)
+    @camera = @camera_goal
+  } else {
+    @motion.advance(atlas.chart, seconds)
+    @camera = eased(@camera else @camera_goal, @camera_goal, seconds)
+  }
+}
