@@ -1,6 +1,8 @@
 import test_tabs
-import ./driver { has_badge, marker, open_map, settle }
+import ./driver { color, has_badge, marker, open_map, pixel, settle }
 import ./map/chart { chart_of }
+import ./map/plane { point }
+import ./map/rubber { warp }
 import ./rules/sample { sample }
 
 with test_tabs
@@ -15,4 +17,12 @@ test "the page opens stretched by time, and can go back to the sketch" {
   tab.click("Sketch")
   settle()
   expect has_badge(tab, drawn) and not has_badge(tab, timed)
+}
+
+test "the river moves with the sheet" {
+  tab = open_map()
+  (timed, bend) = (chart_of(sample, :time), point(-7.5, -100.0))
+  moved = warp(timed.marks.map((_, mark) => mark.pin), bend)
+  expect color(tab, pixel(tab, timed, moved)) == "#bcdcd9"
+  expect color(tab, pixel(tab, timed, bend)) != "#bcdcd9"
 }

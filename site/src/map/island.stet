@@ -26,7 +26,9 @@ pub fn Island.new(town: Town) -> Island {
 fn angle_of(coast_point: Int) -> F64 { tau * F64(coast_point) / F64(coast_points) }
 
 fn coast_radii(town: Town) -> List<F64> {
-  spots = town.places.map(place => place.spot) + town.strokes.flat_map(stroke => stroke.spots)
+  // A river makes no land, so that it can reach the sea.
+  dry = town.strokes.filter(stroke => stroke.brush != :river)
+  spots = town.places.map(place => place.spot) + dry.flat_map(stroke => stroke.spots)
   var ground = spots.map(spot => ground_under(point_at(spot)))
 
   // An empty town still has some land to draw on.

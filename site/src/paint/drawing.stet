@@ -43,4 +43,5 @@ pub fn stroke(pen: Pen, color: Str, width: F64, dashes: [F64] = []) {
   pen.line_width = width
   pen.set_line_dash(dashes)
   pen.stroke()
+  pen.set_line_dash(List<F64>())
 }

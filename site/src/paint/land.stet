@@ -4,6 +4,7 @@ import ../map/island { Facet, facets }
 import ../map/plane { Bounds, Point, distance, heading, point }
 import ./drawing { Pen, fill, ink, stroke, trace_curve, trace_loop }
 import ./scene { Scene }
+import ./scenery { paint_scenery }
 
 const sea = "#b4d3d0"
 const sand = "#f3e6c4"
@@ -44,11 +45,15 @@ pub fn paint_land(pen: Pen, scene: Scene) {
   for shore in shores {
     trace_loop(pen, shore)
     fill(pen, sand)
-    stroke(pen, ink, 1.6)
   }
 
   paint_creases(pen, scene)
   paint_grid(pen, scene, coast)
+  paint_scenery(pen, scene, coast)
+  for shore in shores {
+    trace_loop(pen, shore)
+    stroke(pen, ink, 1.6)
+  }
 }
 
 fn islet(center: Point, marker_radius: F64) -> List<Point> {

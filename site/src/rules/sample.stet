@@ -37,9 +37,12 @@ const ways: List<(Landmark, Landmark, Mode, Minutes)> = [
 const scenery: List<(Brush, List<(Coordinate, Coordinate)>)> = [
   (
     :river,
-    [(70, -270), (20, -210), (10, -140), (-25, -60), (5, 30), (-30, 110), (-55, 190), (-30, 280)],
+    [
+      (50, -260), (20, -210), (10, -140), (-25, -60), (5, 30), (-30, 110), (-55, 190), (-30, 280),
+      (-45, 340),
+    ],
   ),
-  (:river, [(190, -230), (120, -180), (60, -170), (10, -140)]),
+  (:woods, [(110, -190), (190, -200)]),
   (:hills, [(-330, -200), (-260, -250), (-90, -275), (-50, -230)]),
   (:hills, [(150, -280), (330, -250)]),
   (:woods, [(-260, -170), (-200, -150), (-90, -170)]),
