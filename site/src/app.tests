@@ -26,3 +26,12 @@ test "the river moves with the sheet" {
   expect color(tab, pixel(tab, timed, moved)) == "#bcdcd9"
   expect color(tab, pixel(tab, timed, bend)) != "#bcdcd9"
 }
+
+test "each link is drawn between its own places, in its mode's color" {
+  tab = open_map()
+  timed = chart_of(sample, :time)
+  for (from, to, expected) in [(0, 1, "#4f6b2f"), (0, 3, "#b3590a"), (2, 5, "#27466e")] {
+    tag = driver.tag_between(marker(tab, timed, from), marker(tab, timed, to))
+    expect color(tab, tag - point(0.0, 6.5)) == expected
+  }
+}

@@ -37,3 +37,8 @@ pub fn color(tab: BrowserTab, at: Point) -> Text {
 pub fn has_badge(tab: BrowserTab, at: Point, fill: Str = "#fffaec") -> Bool {
   [-11.0, 11.0].all(across => color(tab, at + point(across, -4.0)) == fill)
 }
+
+// Where the minutes are written on the first link between two markers, the earlier place's first.
+pub fn tag_between(from: Point, to: Point) -> Point {
+  from.mix(to, 0.5) + (from - to).perpendicular() * 0.08
+}

@@ -66,3 +66,13 @@ pub fn Bounds.joined(self, other: Bounds) -> Bounds {
 
 pub fn Bounds.size(self) -> Point { @high - @low }
 pub fn Bounds.middle(self) -> Point { @low.mix(@high, 0.5) }
+
+pub fn Bounds.around(middle: Point, size: Point) -> Bounds {
+  Bounds { low: middle - size / 2.0, high: middle + size / 2.0 }
+}
+
+// The area that the two share.
+pub fn Bounds.overlap(self, other: Bounds) -> F64 {
+  shared = (@high.min(other.high) - @low.max(other.low)).max(zero)
+  shared.x * shared.y
+}

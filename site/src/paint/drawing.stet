@@ -45,3 +45,12 @@ pub fn stroke(pen: Pen, color: Str, width: F64, dashes: [F64] = []) {
   pen.stroke()
   pen.set_line_dash(List<F64>())
 }
+
+// Writes in the pen's font, with a pale edge that sets the text off from what's under it.
+pub fn write(pen: Pen, text: Str, at: Point, color: Str) {
+  pen.stroke_style = "rgb(255 250 236 / 0.85)"
+  pen.line_width = 4
+  pen.stroke_text(text, at.x, at.y)
+  pen.fill_style = color
+  pen.fill_text(text, at.x, at.y)
+}

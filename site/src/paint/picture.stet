@@ -1,8 +1,10 @@
 // Paints a whole frame, from the bottom layer up.
 import browser
+import ./labels { paint_labels }
 import ./land { paint_land, paint_sea }
 import ./markers { paint_markers }
 import ./scene { Scene }
+import ./ways { paint_ways, ways_in }
 
 pub fn paint(canvas: HTMLCanvasElement, scene: Scene) {
   pen = canvas.get_context("2d") else return
@@ -16,7 +18,13 @@ pub fn paint(canvas: HTMLCanvasElement, scene: Scene) {
   pen.set_transform(density, 0, 0, density, 0, 0)
   pen.line_cap = :round
   pen.line_join = :round
+  pen.text_align = :center
+  pen.text_baseline = :middle
+
+  shown = ways_in(scene)
   paint_sea(pen, scene.size)
   paint_land(pen, scene)
+  paint_ways(pen, shown)
   paint_markers(pen, scene)
+  paint_labels(pen, scene, shown)
 }

@@ -22,3 +22,6 @@ pub fn Link.reversed(self) -> Link {
 
   Link { ..self, from: @to, to: @from }
 }
+
+// The two places, in the same order whichever way the link faces.
+pub fn Link.ends(self) -> (PlaceId, PlaceId) { (min(@from, @to), max(@from, @to)) }

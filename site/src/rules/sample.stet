@@ -1,5 +1,5 @@
-// The town that a first visit shows. Its river has one bridge, so Gran's is near Home on paper and
-// far from it in time. Nothing leads to the hermit.
+// The town that a first visit shows. Its river has no bridge in the south, so Gran's is near Home
+// on paper and far from it in time. Nothing leads to the hermit.
 import ./link { Link, Minutes, Mode }
 import ./town { Brush, Coordinate, Name, Spot, Stroke, Symbol, Town }
 
@@ -22,7 +22,7 @@ const ways: List<(Landmark, Landmark, Mode, Minutes)> = [
   (:home, :cafe, :walk, 8),
   (:cafe, :west, :walk, 7),
   (:home, :market, :bus, 11),
-  (:west, :market, :walk, 14),
+  (:west, :market, :walk, 12),
   (:market, :clock, :walk, 9),
   (:west, :east, :train, 16),
   (:clock, :east, :walk, 13),
@@ -30,8 +30,8 @@ const ways: List<(Landmark, Landmark, Mode, Minutes)> = [
   (:clock, :school, :bus, 8),
   (:school, :harbor, :bus, 9),
   (:office, :harbor, :walk, 13),
-  (:school, :gran, :walk, 12),
-  (:market, :park, :walk, 17),
+  (:school, :gran, :walk, 9),
+  (:west, :park, :walk, 12),
 ]
 
 const scenery: List<(Brush, List<(Coordinate, Coordinate)>)> = [

@@ -1,0 +1,77 @@
+// Writes the places' names and the links' minutes, where they cover as little as they can.
+import browser
+import ../map/chart { Mark }
+import ../map/plane { Bounds, Point, point, zero }
+import ./drawing { Pen, fill, ink, paper, serif, stroke, write }
+import ./scene { Scene }
+import ./ways { Way, color_of }
+
+pub fn paint_labels(pen: Pen, scene: Scene, ways: [Way]) {
+  badge = point(2.0, 2.0) * scene.marker_radius()
+  var taken = scene.chart.marks.map((id, _) => Bounds.around(scene.marker(id), badge))
+  for way in ways { paint_minutes(pen, way, edit taken) }
+  for way in ways {
+    taken += way.path.map(it => Bounds.around(it, point(3.0, 3.0)))
+  }
+
+  for _, mark in scene.chart.marks { paint_name(pen, scene, mark, edit taken) }
+}
+
+// A link that has no room for its minutes goes without.
+fn paint_minutes(pen: Pen, way: Way, edit taken: List<Bounds>) {
+  text = "{way.link.minutes}"
+  tag = Bounds.around(way.middle(), point(11.0 + 6.0 * F64(text.size), 17.0))
+  if taken.any(other => other.overlap(tag) > 0.0) { return }
+  taken.push(tag)
+  pen.begin_path()
+  pen.round_rect(tag.low.x, tag.low.y, tag.size().x, tag.size().y, 8.5)
+  fill(pen, color_of(way.link.mode))
+  stroke(pen, paper, 1.2)
+  pen.font = "bold 11px system-ui, sans-serif"
+  pen.fill_style = paper
+  pen.fill_text(text, way.middle().x, way.middle().y + 0.5)
+}
+
+fn paint_name(pen: Pen, scene: Scene, mark: Mark, edit taken: List<Bounds>) {
+  height = scene.marker_radius().clamp(12.0, 15.0)
+  (name_font, note_font) = ("bold {height}px {serif}", "italic {height}px {serif}")
+  note = note_for(mark)
+  pen.font = note_font
+  note_width = pen.measure_text(note).width
+  pen.font = name_font
+  lines = if note.is_empty() { 1.0 } else { 2.0 }
+  size = point(max(pen.measure_text(mark.place.name).width, note_width) + 4.0, lines * height)
+  room = best_room(scene, scene.marker(mark.place.id), size, taken)
+  taken.push(room)
+  first_line = point(room.middle().x, room.low.y + height / 2.0)
+  write(pen, mark.place.name, first_line, ink)
+  pen.font = note_font
+  write(pen, note, first_line + point(0.0, height), "#8f2a20")
+}
+
+fn note_for(mark: Mark) -> Text {
+  match mark.standing {
+    :away(minutes) => "{minutes} min"
+    :offshore => "no way there"
+    :ashore | :center => ""
+  }
+}
+
+// The sides of a marker on which its name may go, best first.
+const sides = [
+  (0.0, 1.0), (0.0, -1.0), (1.0, 0.0), (-1.0, 0.0), (0.9, 0.9), (-0.9, 0.9), (0.9, -0.9),
+  (-0.9, -0.9),
+]
+
+fn best_room(scene: Scene, marker: Point, size: Point, taken: [Bounds]) -> Bounds {
+  reach = size / 2.0 + point(1.0, 1.0) * (scene.marker_radius() + 4.0)
+  canvas = Bounds { low: zero, high: scene.size }
+  rooms = sides.map(((x, y)) => Bounds.around(marker + reach.times(point(x, y)), size))
+
+  // Rounding keeps a tie from being broken differently in each frame.
+  best = rooms.min_by(room => {
+    (taken.sum(other => other.overlap(room)) + size.x * size.y - canvas.overlap(room)).round()
+  })
+
+  best else rooms[0]
+}

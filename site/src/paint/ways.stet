@@ -1,0 +1,64 @@
+// Paints the links.
+import browser
+import math { pi }
+import ../map/plane { Point, direction, distance }
+import ../rules/link { Link, Mode }
+import ./drawing { Pen, paper, stroke, trace_curve }
+import ./scene { Scene }
+
+pub table color_of(mode: Mode) -> Literal {
+  :walk  => "#4f6b2f"
+  :bus   => "#b3590a"
+  :train => "#27466e"
+  :boots => "#8236a8"
+}
+
+// A link as it shows, with its position in the town's list.
+pub data Way { at: Size, link: Link, path: List<Point> }
+
+const pieces = 16
+
+pub fn Way.middle(self) -> Point { @path[pieces / 2] }
+
+pub fn ways_in(scene: Scene) -> List<Way> {
+  var found = List<Way>()
+  for at, link in scene.town.links {
+    earlier = scene.town.links[..at].count(other => other.ends() == link.ends())
+    found.push(Way { at, link, path: path_of(scene, link, earlier) })
+  }
+
+  found
+}
+
+// Links between the same two places bow to either side in turn, so that each can be seen.
+fn path_of(scene: Scene, link: Link, earlier: Int) -> List<Point> {
+  (first, second) = link.ends()
+  (from, to) = (scene.marker(first), scene.marker(second))
+  side = if earlier % 2 == 0 { 1.0 } else { -1.0 }
+  height = side * (0.08 * distance(from, to) + 22.0 * F64((earlier + 1) / 2))
+  bow = direction(from - to).perpendicular() * height
+  List.filled_by(pieces + 1, piece => {
+    share = F64(piece) / F64(pieces)
+    from.mix(to, share) + bow * (pi * share).sin()
+  })
+}
+
+pub fn paint_ways(pen: Pen, ways: [Way]) {
+  for way in ways { paint_way(pen, way.path, way.link.mode) }
+}
+
+// Each mode has its own pattern, so they can be told apart without their colors.
+fn paint_way(pen: Pen, path: [Point], mode: Mode) {
+  color = color_of(mode)
+  trace_curve(pen, path)
+  stroke(pen, "rgb(255 250 236 / 0.7)", 8.0)
+  match mode {
+    :walk => stroke(pen, color, 3.4, dashes: [0.1, 6.5])
+    :bus => stroke(pen, color, 3.4)
+    :train => {
+      stroke(pen, color, 5.5)
+      stroke(pen, paper, 2.2, dashes: [7.0, 11.0])
+    }
+    :boots => stroke(pen, color, 4.0, dashes: [9.0, 7.0, 0.1, 7.0])
+  }
+}
