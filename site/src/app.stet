@@ -1,3 +1,4 @@
+import widgets/tooltips { Tooltips }
 import ./views/map_pane { MapPane }
 
 view Page() {
@@ -7,5 +8,6 @@ view Page() {
       <p>"Your town, measured in minutes."</p>
     </header>
     <MapPane/>
+    <Tooltips/>
   </main>
 }

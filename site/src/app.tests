@@ -1,7 +1,7 @@
-import test_tabs
-import ./driver { color, has_badge, marker, open_map, pixel, settle }
+import test_tabs { BrowserTab }
+import ./driver { canvas, click_at, color, drag, has_badge, marker, open_map, pixel, settle }
 import ./map/chart { chart_of }
-import ./map/plane { point }
+import ./map/plane { Point, distance, point }
 import ./map/rubber { warp }
 import ./rules/sample { sample }
 
@@ -34,4 +34,48 @@ test "each link is drawn between its own places, in its mode's color" {
     tag = driver.tag_between(marker(tab, timed, from), marker(tab, timed, to))
     expect color(tab, tag - point(0.0, 6.5)) == expected
   }
+}
+
+fn is_ring(tab: BrowserTab, at: Point) -> Bool {
+  it = tab.color_at(canvas(), at.x, at.y)
+  it.r - it.g > 40
+}
+
+test "a click centers the rings on a place, and a place 20 minutes away is on the second" {
+  (market, gran, west, park) = (3, 9, 2, 10)
+  tab = open_map()
+  (timed, ringed) = (chart_of(sample, :time), chart_of(sample, :rings(0)))
+  click_at(tab, marker(tab, timed, 0))
+  settle()
+  (home, tower) = (marker(tab, ringed, 0), marker(tab, ringed, 4))
+  expect has_badge(tab, home, fill: "#b5382c") and has_badge(tab, tower)
+  minute = distance(home, tower) / 20.0
+  for (minutes, expected) in [(10.0, true), (19.0, false), (20.0, true), (21.0, false)] {
+    expect is_ring(tab, home - point(minutes * minute, 0.0)) == expected
+  }
+
+  for (id, minutes) in [(market, 11.0), (gran, 37.0), (west, 15.0), (park, 27.0), (office, 38.0)] {
+    at = marker(tab, ringed, id)
+    expect has_badge(tab, at) and distance(home, at).is_near(minutes * minute, 0.001)
+  }
+
+  click_at(tab, home)
+  settle()
+  expect has_badge(tab, marker(tab, timed, 0))
+}
+
+test "a drag pans the map, and the wheel zooms it, until it's fitted again" {
+  tab = open_map()
+  timed = chart_of(sample, :time)
+  (home, work, shift) = (marker(tab, timed, 0), marker(tab, timed, office), point(60.0, 40.0))
+  drag(tab, point(40.0, 300.0), point(40.0, 300.0) + shift)
+  tab.pointer_up()
+  settle()
+  expect has_badge(tab, home + shift) and has_badge(tab, work + shift)
+  tab.scroll_by(canvas(), 0.0, -100.0)
+  settle()
+  expect not has_badge(tab, work + shift)
+  tab.click("Fit the map")
+  settle()
+  expect has_badge(tab, home) and has_badge(tab, work)
 }

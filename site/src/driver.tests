@@ -35,10 +35,23 @@ pub fn color(tab: BrowserTab, at: Point) -> Text {
 
 // Whether a badge of this color is painted here. It looks between the symbol and the rim.
 pub fn has_badge(tab: BrowserTab, at: Point, fill: Str = "#fffaec") -> Bool {
-  [-11.0, 11.0].all(across => color(tab, at + point(across, -4.0)) == fill)
+  [-12.5, 12.5].all(across => color(tab, at + point(across, 3.0)) == fill)
 }
 
 // Where the minutes are written on the first link between two markers, the earlier place's first.
 pub fn tag_between(from: Point, to: Point) -> Point {
   from.mix(to, 0.5) + (from - to).perpendicular() * 0.08
+}
+
+pub fn click_at(tab: BrowserTab, at: Point) {
+  tab.point_at(canvas(), at.x, at.y)
+  tab.pointer_down()
+  tab.pointer_up()
+}
+
+// Leaves the button down.
+pub fn drag(tab: BrowserTab, from: Point, to: Point) {
+  tab.point_at(canvas(), from.x, from.y)
+  tab.pointer_down()
+  tab.point_at(canvas(), to.x, to.y)
 }

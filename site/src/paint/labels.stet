@@ -1,8 +1,8 @@
 // Writes the places' names and the links' minutes, where they cover as little as they can.
 import browser
 import ../map/chart { Mark }
-import ../map/plane { Bounds, Point, point, zero }
-import ./drawing { Pen, fill, ink, paper, serif, stroke, write }
+import ../map/plane { Bounds, Point, heading, point, zero }
+import ./drawing { Pen, fill, ink, paper, red, serif, stroke, write }
 import ./scene { Scene }
 import ./ways { Way, color_of }
 
@@ -15,6 +15,27 @@ pub fn paint_labels(pen: Pen, scene: Scene, ways: [Way]) {
   }
 
   for _, mark in scene.chart.marks { paint_name(pen, scene, mark, edit taken) }
+  paint_ring_times(pen, scene, taken)
+}
+
+// Each ring's label goes in a clear part of it, as nearly in line with the one before as it can.
+fn paint_ring_times(pen: Pen, scene: Scene, taken: [Bounds]) {
+  :rings(center) = scene.chart.lens else return
+  middle = scene.marker(center)
+  bearings = List.filled_by(72, step => heading(F64(step * 5).to_radians()))
+  var bearing = point(0.0, if middle.y > scene.size.y / 2.0 { -1.0 } else { 1.0 })
+  pen.font = "italic bold 14px {serif}"
+  for minutes in scene.chart.ring_times {
+    radius = scene.pixels_for(minutes)
+    bearing = bearings.min_by(it => {
+      (
+        clash(scene, Bounds.around(middle + it * radius, point(60.0, 26.0)), taken),
+        -it.dot(bearing),
+      )
+    }) else bearing
+
+    write(pen, "{minutes} min", middle + bearing * radius, red)
+  }
 }
 
 // A link that has no room for its minutes goes without.
@@ -65,13 +86,13 @@ const sides = [
 
 fn best_room(scene: Scene, marker: Point, size: Point, taken: [Bounds]) -> Bounds {
   reach = size / 2.0 + point(1.0, 1.0) * (scene.marker_radius() + 4.0)
-  canvas = Bounds { low: zero, high: scene.size }
   rooms = sides.map(((x, y)) => Bounds.around(marker + reach.times(point(x, y)), size))
+  rooms.min_by(room => clash(scene, room, taken)) else rooms[0]
+}
 
-  // Rounding keeps a tie from being broken differently in each frame.
-  best = rooms.min_by(room => {
-    (taken.sum(other => other.overlap(room)) + size.x * size.y - canvas.overlap(room)).round()
-  })
-
-  best else rooms[0]
+// How much of a label would be on top of something else, or off the canvas. Rounding keeps a tie
+// from being broken differently in each frame.
+fn clash(scene: Scene, room: Bounds, taken: [Bounds]) -> F64 {
+  cut_off = room.overlap(room) - room.overlap(Bounds { low: zero, high: scene.size })
+  (taken.sum(other => other.overlap(room)) + cut_off).round()
 }

@@ -28,18 +28,18 @@ pub fn paint_sea(pen: Pen, size: Point) {
 }
 
 pub fn paint_land(pen: Pen, scene: Scene) {
-  coast = scene.chart.island.coast.map(it => scene.project(it))
-  castaways = scene.chart.marks.values().filter(mark => mark.standing == :offshore)
-  shores =
-    castaways.map(mark => islet(scene.marker(mark.place.id), scene.marker_radius())) + [coast]
-  for (reach, color) in ripples {
-    width = 2.0 * reach * scene.marker_radius() / 17.0
-    for (shade, extra) in [("#9cc2c1", 1.6), (color, 0.0)] {
-      for shore in shores {
-        trace_loop(pen, shore)
-        stroke(pen, shade, width + extra)
-      }
-    }
+  coast = contour(scene, 1.0)
+
+  // Every place has an islet under it, which only shows when it leaves the mainland.
+  islets = scene.markers.keys().map(id => islet(scene.marker(id), scene.marker_radius()))
+  paint_ripples(pen, islets + [coast], scene.marker_radius() / 17.0)
+
+  // Where the sheet folds, what was inland can stick out past the coast. Inking all of these and
+  // then filling them leaves a line round just the outside.
+  shores = islets + [coast] + [0.94, 0.88, 0.82, 0.75, 0.65].map(share => contour(scene, share))
+  for shore in shores {
+    trace_loop(pen, shore)
+    stroke(pen, ink, 3.4)
   }
 
   for shore in shores {
@@ -50,9 +50,21 @@ pub fn paint_land(pen: Pen, scene: Scene) {
   paint_creases(pen, scene)
   paint_grid(pen, scene, coast)
   paint_scenery(pen, scene, coast)
-  for shore in shores {
-    trace_loop(pen, shore)
-    stroke(pen, ink, 1.6)
+}
+
+// The line that's this share of the way from the island's middle to its coast.
+fn contour(scene: Scene, share: F64) -> List<Point> {
+  scene.chart.island.coast.map(it => scene.project(it * share))
+}
+
+fn paint_ripples(pen: Pen, shores: [List<Point>], scale: F64) {
+  for (reach, color) in ripples {
+    for (shade, extra) in [("#9cc2c1", 1.6), (color, 0.0)] {
+      for shore in shores {
+        trace_loop(pen, shore)
+        stroke(pen, shade, 2.0 * reach * scale + extra)
+      }
+    }
   }
 }
 

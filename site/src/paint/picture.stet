@@ -1,5 +1,6 @@
 // Paints a whole frame, from the bottom layer up.
 import browser
+import ./dial { paint_dial }
 import ./labels { paint_labels }
 import ./land { paint_land, paint_sea }
 import ./markers { paint_markers }
@@ -24,6 +25,7 @@ pub fn paint(canvas: HTMLCanvasElement, scene: Scene) {
   shown = ways_in(scene)
   paint_sea(pen, scene.size)
   paint_land(pen, scene)
+  paint_dial(pen, scene)
   paint_ways(pen, shown)
   paint_markers(pen, scene)
   paint_labels(pen, scene, shown)

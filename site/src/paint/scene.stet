@@ -1,7 +1,7 @@
 // All that's needed to paint one frame, or to say what's under the pointer in it.
 import ../map/camera { Camera, on_screen }
 import ../map/chart { Chart }
-import ../map/plane { Point }
+import ../map/plane { Point, distance }
 import ../map/rubber { Pin, warp }
 import ../rules/link { PlaceId }
 import ../rules/town { Town }
@@ -22,3 +22,13 @@ pub fn Scene.project(self, drawn_at: Point) -> Point { on_screen(@camera, warp(@
 pub fn Scene.marker(self, id: PlaceId) -> Point { on_screen(@camera, @markers[id]) }
 
 pub fn Scene.marker_radius(self) -> F64 { (24.0 * @camera.scale).clamp(11.0, 17.0) }
+
+pub fn Scene.pixels_for(self, minutes: Int) -> F64 {
+  F64(minutes) * @chart.minute_length * @camera.scale
+}
+
+// The nearest place, if the pixel is on its marker or just beside it.
+pub fn Scene.place_at(self, pixel: Point) -> PlaceId? {
+  nearest = try @markers.keys().min_by(id => distance(@marker(id), pixel))
+  if distance(@marker(nearest), pixel) <= @marker_radius() + 8.0 { nearest } else { none }
+}

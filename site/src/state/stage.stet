@@ -1,5 +1,6 @@
 // Moves the picture toward the chart, and paints it. It does nothing while the map is at rest.
 import browser
+import extra/gestures
 import ../map/camera { Camera, eased, fitted }
 import ../map/motion { Motion }
 import ../map/plane { Bounds, Point, point, zero }
@@ -9,13 +10,17 @@ import ../paint/scene { Scene }
 import ./atlas
 import ./notebook
 
-var size = zero
+pub var size = zero
 var motion = Motion()
 var camera: Camera? = none
 var last_frame: F64? = none
 
+// Where the person has put the camera. Until they move it, it follows the chart.
+pub var steered: Camera? = none
+
 live subject = atlas.chart.bounds()
-live camera_goal = fitted(@subject, frame_within(@size))
+live fitted_camera = fitted(@subject, frame_within(@size))
+live camera_goal = @steered else @fitted_camera
 
 // The part of the canvas that's clear of the controls along its top and bottom.
 pub fn frame_within(canvas: Point) -> Bounds {
@@ -33,6 +38,16 @@ pub fn scene() -> Scene {
     markers: Map.of(marks, mark => (mark.place.id, @motion.marker(mark))),
   }
 }
+
+pub fn steer(gesture: gestures.Motion) {
+  var moved = @camera else return
+  whole = @fitted_camera.scale
+  moved.follow(gesture, min_scale: min(whole / 2.0, moved.scale), max_scale: max(whole * 12.0, 2.0))
+  @camera = moved
+  @steered = moved
+}
+
+pub fn refit() { @steered = none }
 
 pub fn measure(canvas: HTMLCanvasElement) {
   ResizeObserver(_ => @size = point(F64(canvas.client_width), F64(canvas.client_height)))

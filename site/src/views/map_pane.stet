@@ -1,16 +1,47 @@
 // The canvas, and the controls that lie over it.
 import browser
+import icons { Icon }
+import extra/gestures
 import ../state/atlas { View }
+import ../state/pointer
 import ../state/stage
+
+fn steer_by_key(event: KeyEvent) {
+  stage.steer(gestures.key(event, stage.size.x, stage.size.y) else return)
+  event.prevent_default()
+}
 
 pub view MapPane() {
   <section class="map-pane" aria-label="Map">
-    <canvas id="map" role="img" aria-label="The town" on.mount={stage.measure(element)}></canvas>
+    <canvas
+      id="map"
+      role="img"
+      aria-label="The town"
+      tabindex="0"
+      on.mount={stage.measure(element)}
+      on.pointerdown={pointer.press(event)}
+      on.pointermove={pointer.move(event)}
+      on.pointerup={pointer.lift(event)}
+      on.pointercancel={pointer.cancel(event)}
+      on.wheel={pointer.turn_wheel(event)}
+      on.keydown={steer_by_key(event)}
+    ></canvas>
     <div class="over top">
       <div class="tray views" role="group" aria-label="View">
         for it in View.all {
           <button aria-pressed={atlas.shown == it} on.click={atlas.show(it)}>{it.label}</button>
         }
+      </div>
+      <div class="tray">
+        <button
+          class="icon"
+          aria-label="Fit the map"
+          data-tip="Fit the map"
+          disabled={stage.steered is none}
+          on.click={stage.refit()}
+        >
+          <Icon name={icons.scan}/>
+        </button>
       </div>
     </div>
   </section>
