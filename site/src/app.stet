@@ -1,5 +1,6 @@
 import widgets/tooltips { Tooltips }
 import ./views/map_pane { MapPane }
+import ./views/sidebar { Sidebar }
 
 view Page() {
   <main class="light">
@@ -8,6 +9,7 @@ view Page() {
       <p>"Your town, measured in minutes."</p>
     </header>
     <MapPane/>
+    <Sidebar/>
     <Tooltips/>
   </main>
 }

@@ -55,3 +55,5 @@ pub fn drag(tab: BrowserTab, from: Point, to: Point) {
   tab.pointer_down()
   tab.point_at(canvas(), to.x, to.y)
 }
+
+pub fn trips(tab: BrowserTab) -> List<Text> { tab.texts(css(".trip")) }

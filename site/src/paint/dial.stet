@@ -1,7 +1,6 @@
 // Paints what the map is measured by: rings of time, or a scale bar.
 import browser
 import ../map/plane { point }
-import ../map/rings { ring_times }
 import ../rules/link { PlaceId }
 import ./drawing { Pen, fill, ink, paper, serif, stroke, trace_circle }
 import ./scene { Scene }
@@ -30,10 +29,10 @@ fn paint_rings(pen: Pen, scene: Scene, center: PlaceId) {
 
 fn paint_scale_bar(pen: Pen, scene: Scene) {
   longest = (min(150.0, scene.size.x / 4.0) / scene.pixels_for(1)).to_int_clamped(1, 99_999)
-  ticks = ring_times(longest)
-  width = scene.pixels_for(ticks[0])
+  minutes = [1, 2, 5, 10, 15, 30, 60, 120, 300, 600, 1200].last_where(it => it <= longest) else 1
+  width = scene.pixels_for(minutes) / 5.0
   corner = point(18.0, 92.0)
-  for at in 0..ticks.size {
+  for at in 0..5 {
     pen.begin_path()
     pen.rect(corner.x + F64(at) * width, corner.y, width, 6)
     fill(pen, if at % 2 == 0 { ink } else { paper })
@@ -44,6 +43,6 @@ fn paint_scale_bar(pen: Pen, scene: Scene) {
   pen.font = "italic 15px {serif}"
   pen.text_align = :left
   pen.fill_style = ink
-  pen.fill_text("about {ticks[ticks.size - 1]} min", corner.x, corner.y - 12.0)
+  pen.fill_text("about {minutes} min", corner.x, corner.y - 12.0)
   pen.restore()
 }

@@ -42,7 +42,7 @@ fn paint_ring_times(pen: Pen, scene: Scene, taken: [Bounds]) {
 fn paint_minutes(pen: Pen, way: Way, edit taken: List<Bounds>) {
   text = "{way.link.minutes}"
   tag = Bounds.around(way.middle(), point(11.0 + 6.0 * F64(text.size), 17.0))
-  if taken.any(other => other.overlap(tag) > 0.0) { return }
+  if way.emphasis == :faded or taken.any(other => other.overlap(tag) > 0.0) { return }
   taken.push(tag)
   pen.begin_path()
   pen.round_rect(tag.low.x, tag.low.y, tag.size().x, tag.size().y, 8.5)

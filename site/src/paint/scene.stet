@@ -3,12 +3,13 @@ import ../map/camera { Camera, on_screen }
 import ../map/chart { Chart }
 import ../map/plane { Point, distance }
 import ../map/rubber { Pin, warp }
-import ../rules/link { PlaceId }
+import ../rules/link { Link, PlaceId }
 import ../rules/town { Town }
 
 pub data Scene {
   town: Town,
   chart: Chart,
+  route: List<Link>,
   size: Point,
   camera: Camera,
   // These two say where things have got to, on their way to where the chart has them.

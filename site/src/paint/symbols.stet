@@ -13,3 +13,5 @@ pub table outline(symbol: Symbol) -> Str {
   :anchor  => "M0-4V8M-3.5-1H3.5M-8 2Q-7 8 0 8Q7 8 8 2M0-4A2.3 2.3 0 1 0-.1-4"
   :heart   => "M0 8C-15-2-5-12 0-4C5-12 15-2 0 8Z"
 }
+
+pub const boot = "M-5-10H4V-6H-5ZM-4-6V9H0V7L3 9H8Q11 9 11 3Q9 5 3 1V-6M-11-1H-7M-10 4H-7"

@@ -13,8 +13,10 @@ pub table color_of(mode: Mode) -> Literal {
   :boots => "#8236a8"
 }
 
+pub type Emphasis = faded | plain | on_route
+
 // A link as it shows, with its position in the town's list.
-pub data Way { at: Size, link: Link, path: List<Point> }
+pub data Way { at: Size, link: Link, path: List<Point>, emphasis: Emphasis }
 
 const pieces = 16
 
@@ -24,10 +26,21 @@ pub fn ways_in(scene: Scene) -> List<Way> {
   var found = List<Way>()
   for at, link in scene.town.links {
     earlier = scene.town.links[..at].count(other => other.ends() == link.ends())
-    found.push(Way { at, link, path: path_of(scene, link, earlier) })
+    found.push(Way {
+      at,
+      link,
+      path: path_of(scene, link, earlier),
+      emphasis: emphasis_of(scene, link),
+    })
   }
 
-  found
+  found.sorted_by(way => Int(way.emphasis))
+}
+
+fn emphasis_of(scene: Scene, link: Link) -> Emphasis {
+  if scene.chart.marks[link.from].standing == :offshore { return :faded }
+  if scene.route.is_empty() { return :plain }
+  if scene.route.has(link) or scene.route.has(link.reversed()) { :on_route } else { :faded }
 }
 
 // Links between the same two places bow to either side in turn, so that each can be seen.
@@ -44,15 +57,21 @@ fn path_of(scene: Scene, link: Link, earlier: Int) -> List<Point> {
 }
 
 pub fn paint_ways(pen: Pen, ways: [Way]) {
-  for way in ways { paint_way(pen, way.path, way.link.mode) }
+  for way in ways {
+    pen.global_alpha = if way.emphasis == :faded { 0.35 } else { 1.0 }
+    paint_way(pen, way)
+  }
+
+  pen.global_alpha = 1.0
 }
 
 // Each mode has its own pattern, so they can be told apart without their colors.
-fn paint_way(pen: Pen, path: [Point], mode: Mode) {
-  color = color_of(mode)
-  trace_curve(pen, path)
+fn paint_way(pen: Pen, way: Way) {
+  color = color_of(way.link.mode)
+  trace_curve(pen, way.path)
+  if way.emphasis == :on_route { stroke(pen, "rgb(255 205 70 / 0.8)", 15.0) }
   stroke(pen, "rgb(255 250 236 / 0.7)", 8.0)
-  match mode {
+  match way.link.mode {
     :walk => stroke(pen, color, 3.4, dashes: [0.1, 6.5])
     :bus => stroke(pen, color, 3.4)
     :train => {

@@ -1,7 +1,7 @@
 // Which view is showing, and the times and the chart that follow from that.
 import ../map/chart { Chart, Lens, sketch_of }
 import ../map/layout
-import ../rules/link { PlaceId }
+import ../rules/link { Link, PlaceId }
 import ./notebook
 import ./stage
 
@@ -13,6 +13,10 @@ pub table View | label: Str {
 
 pub var shown = View.time
 var chosen_origin: PlaceId? = none
+
+// The place whose journey is open in the list, and the one that's under the pointer.
+pub var destination: PlaceId? = none
+pub var pointed: PlaceId? = none
 
 // Where journeys start from. It's none only if there are no places.
 pub live origin = notebook.present(@chosen_origin) else notebook.town.places.first()?.id
@@ -31,6 +35,11 @@ live lens: Lens = match @shown {
 
 pub live chart = Chart(notebook.town, @times, @lens, @minute_length)
 
+// The legs of the journey to pick out on the map.
+pub live route = legs_to(@pointed) else (legs_to(@destination) else [])
+
+fn legs_to(id: PlaceId?) -> List<Link>? { @times.journey(try @origin, try id)?.legs }
+
 pub fn show(wanted: View) {
   @shown = wanted
   stage.refit()
@@ -38,9 +47,16 @@ pub fn show(wanted: View) {
 
 pub fn center_on(id: PlaceId) {
   @chosen_origin = id
+  @destination = none
   show(:rings)
 }
 
 pub fn toggle_rings(id: PlaceId) {
   if @lens == :rings(id) { show(:time) } else { center_on(id) }
 }
+
+pub fn toggle_destination(id: PlaceId) {
+  @destination = if @destination == id { none } else { id }
+}
+
+pub fn point_at(id: PlaceId?) { @pointed = id }

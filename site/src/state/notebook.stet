@@ -8,3 +8,5 @@ pub live town = sample
 pub fn present(id: PlaceId?) -> PlaceId? {
   if @town.has(try id) { id } else { none }
 }
+
+pub fn name_of(id: PlaceId) -> Text { @town.place(id)?.name else "" }

@@ -14,6 +14,7 @@ pub fn press(event: PointerEvent) {
 }
 
 pub fn move(event: PointerEvent) {
+  if @pointers.count() == 0 { atlas.point_at(stage.scene().place_at(pixel_of(event))) }
   motion = @pointers.move(event) else return
   stage.steer(motion)
 }

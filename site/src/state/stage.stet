@@ -32,6 +32,7 @@ pub fn scene() -> Scene {
   Scene {
     town: notebook.town,
     chart: atlas.chart,
+    route: atlas.route,
     size: @size,
     camera: @camera else @camera_goal,
     pins: marks.map(mark => Pin { from: mark.pin.from, to: @motion.pin(mark) }),
@@ -56,7 +57,7 @@ pub fn measure(canvas: HTMLCanvasElement) {
 
 task animate {
   run while @size != zero
-  restart on notebook.town, atlas.chart, @size, @camera_goal
+  restart on notebook.town, atlas.chart, atlas.route, @size, @camera_goal
 
   loop {
     advance(await Window.next_frame())

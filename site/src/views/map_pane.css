@@ -10,7 +10,11 @@ canvas {
   width: 100%;
   height: 100%;
   touch-action: none;
+  cursor: grab;
+  outline-offset: -3px;
 }
+
+canvas.pointing { cursor: pointer }
 
 .over {
   position: absolute;

@@ -15,6 +15,7 @@ pub view MapPane() {
   <section class="map-pane" aria-label="Map">
     <canvas
       id="map"
+      class.pointing={atlas.pointed is not none}
       role="img"
       aria-label="The town"
       tabindex="0"
@@ -23,6 +24,7 @@ pub view MapPane() {
       on.pointermove={pointer.move(event)}
       on.pointerup={pointer.lift(event)}
       on.pointercancel={pointer.cancel(event)}
+      on.pointerleave={atlas.point_at(none)}
       on.wheel={pointer.turn_wheel(event)}
       on.keydown={steer_by_key(event)}
     ></canvas>

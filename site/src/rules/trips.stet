@@ -1,0 +1,20 @@
+// The list of journeys from one place.
+import ./journeys { Journey }
+import ./link { PlaceId }
+import ./timetable { Timetable }
+
+pub data Trip { key to: PlaceId, journey: Journey? }
+
+// Every other place, nearest first, and then those that can't be reached.
+pub fn trips_from(times: Timetable, origin: PlaceId) -> List<Trip> {
+  claim every trip in result { trip.journey == times.journey(origin, trip.to) }
+  claim every id in times.ids { id == origin or result.any(trip => trip.to == id) }
+
+  var trips = List<Trip>()
+  for to in times.ids {
+    if to != origin { trips.push(Trip { to, journey: times.journey(origin, to) }) }
+  }
+
+  trips.sort_by(trip => trip.journey?.minutes else Int.max_value())
+  trips
+}

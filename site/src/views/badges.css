@@ -1,0 +1,13 @@
+.symbol {
+  flex: none;
+  width: 1.5rem;
+  height: 1.5rem;
+  fill: none;
+  stroke: currentColor;
+  stroke-width: 1.5;
+  stroke-linecap: round;
+  stroke-linejoin: round;
+}
+
+.boot { width: 1.25em; height: 1.25em; stroke-width: 1.9 }
+.mode { display: inline-flex; flex: none }

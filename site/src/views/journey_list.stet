@@ -1,0 +1,72 @@
+// The quickest journey from one place to each of the others.
+import ../paint/ways { color_of }
+import ../rules/journeys { Journey }
+import ../rules/link { PlaceId }
+import ../rules/town { Place }
+import ../rules/trips { trips_from }
+import ../state/atlas
+import ../state/notebook
+import ./badges { ModeIcon, SymbolIcon }
+
+pub view JourneyList(origin: PlaceId) {
+  live listed = trips_from(atlas.times, origin)
+  live longest = @listed.filter_map(trip => trip.journey?.minutes).max() else 1
+
+  <label class="origin">
+    "Starting from"
+    <select value={origin} on.change={atlas.center_on(value)}>
+      for place in notebook.town.places { <option value={place.id}>{place.name}</option> }
+    </select>
+  </label>
+  <ul class="trips">
+    for trip in @listed {
+      place = notebook.town.place(trip.to) else continue
+      <li>
+        if trip.journey is some(journey) {
+          <TripRow place={place} journey={journey} longest={@longest}/>
+          if atlas.destination == place.id { <Itinerary journey={journey}/> }
+        } else {
+          <div class="trip">
+            <SymbolIcon symbol={place.symbol}/>
+            <span class="name">"{place.name} "</span>
+            <i class="muted">"no way there"</i>
+          </div>
+        }
+      </li>
+    }
+  </ul>
+}
+
+view TripRow(place: Place, journey: Journey, longest: Int) {
+  <button
+    class="plain trip"
+    aria-expanded={atlas.destination == place.id}
+    on.click={atlas.toggle_destination(place.id)}
+    on.pointerenter={if not event.touch { atlas.point_at(place.id) }}
+    on.pointerleave={atlas.point_at(none)}
+  >
+    <SymbolIcon symbol={place.symbol}/>
+    <span class="name">"{place.name} "</span>
+    <span class="time"><b>"{journey.minutes}"</b>" min"</span>
+    <span class="strip" aria-hidden="true">
+      for at, leg in journey.legs key at {
+        <span
+          style.width="{100.0 * F64(leg.minutes) / F64(longest)}%"
+          style.background-color={color_of(leg.mode)}
+        ></span>
+      }
+    </span>
+  </button>
+}
+
+view Itinerary(journey: Journey) {
+  <ol class="legs">
+    for at, leg in journey.legs key at {
+      <li>
+        <ModeIcon mode={leg.mode}/>
+        <span>"{leg.mode.label} to {notebook.name_of(leg.to)}"</span>
+        <span class="time">"{leg.minutes} min"</span>
+      </li>
+    }
+  </ol>
+}

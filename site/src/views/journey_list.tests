@@ -1,0 +1,49 @@
+import test_tabs { css }
+import ../driver { canvas, color, has_badge, marker, open_map, settle, tag_between, trips }
+import ../map/chart { chart_of }
+import ../map/plane { point }
+import ../rules/sample { sample }
+
+with test_tabs
+
+test "the journeys from Home are listed nearest first, and the hermit has no time" {
+  expect trips(open_map()) == [
+    "Corner Café 8 min", "Market 11 min", "West Station 15 min", "Clock Tower 20 min",
+    "Beacon Park 27 min", "School 28 min", "East Station 31 min", "Harbor 37 min", "Gran's 37 min",
+    "Office 38 min", "Hermit's Hut no way there",
+  ]
+}
+
+test "a journey opens to show its legs, in the direction that they're traveled" {
+  tab = open_map()
+  tab.type("Starting from", "Office")
+  tab.click(css(".trip", showing: "Beacon Park"))
+  expect tab.texts(css(".legs li"))
+    == ["Walk to East Station 7 min", "Train to West Station 16 min", "Walk to Beacon Park 12 min"]
+
+  widths = tab.bounding_boxes(css("[aria-expanded=true] .strip span")).map(box => box.width)
+  expect (widths[1] / widths[0]).is_near(16.0 / 7.0, 0.02)
+  tab.click(css(".trip", showing: "Beacon Park"))
+  expect tab.count(css(".legs li")) == 0
+}
+
+test "from the hermit's hut, everywhere else is offshore" {
+  tab = open_map()
+  tab.type("Starting from", "Hermit's Hut")
+  settle()
+  expect trips(tab).count(trip => trip.ends_with("no way there")) == 11
+  expect has_badge(tab, marker(tab, chart_of(sample, :rings(11)), 11), fill: "#b5382c")
+}
+
+test "pointing at a place fades the links that aren't on the way there" {
+  tab = open_map()
+  at = List.filled_by(7, id => marker(tab, chart_of(sample, :time), id))
+  bus = tag_between(at[0], at[3]) - point(0.0, 6.5)
+  train = tag_between(at[2], at[5]) - point(0.0, 6.5)
+  tab.point_at(canvas(), at[6].x, at[6].y)
+  settle()
+  expect color(tab, train) == "#27466e" and color(tab, bus) != "#b3590a"
+  tab.hover(css(".trip", showing: "Market"))
+  settle()
+  expect color(tab, train) != "#27466e" and color(tab, bus) == "#b3590a"
+}
