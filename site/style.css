@@ -27,6 +27,35 @@ main {
   p { margin: 0; font: italic 1.05rem var(--font-heading); color: var(--red) }
 }
 
+/* A row of buttons that lies over the map. */
+.tray {
+  display: flex;
+  gap: 2px;
+  padding: 3px;
+  border: 1.5px solid var(--ink);
+  border-radius: 0.7rem;
+  background: var(--paper);
+  box-shadow: 0 2px 0 rgb(59 47 38 / 0.25);
+  pointer-events: auto;
+}
+
+.tray > button { border: 0; background: none; box-shadow: none; color: var(--ink) }
+.tray > button:hover:enabled { background: var(--tint) }
+.tray > button[aria-pressed="true"]:enabled { background: var(--ink); color: var(--paper) }
+
+dialog { width: min(26rem, 100vw - 2rem); border: 1.5px solid var(--ink); background: var(--paper) }
+dialog footer > .danger { margin-inline-end: auto }
+
+/* Tiles in a form, of which one is chosen. */
+.choices {
+  display: grid;
+  grid-template-columns: repeat(auto-fit, minmax(17%, 1fr));
+  gap: 0.35rem;
+
+  > button { flex-direction: column; gap: 0.15rem; height: auto; padding: 0.45rem 0; font-size: 0.8rem }
+  > button[aria-pressed="true"] { background: var(--tint); box-shadow: inset 0 0 0 2px var(--ink) }
+}
+
 @media (max-width: 56rem) {
   main {
     grid-template: "masthead" auto "map" max(24rem, 68dvh) "sidebar" 1fr / minmax(0, 1fr);

@@ -1,5 +1,7 @@
 import widgets/tooltips { Tooltips }
+import ./state/editor
 import ./views/map_pane { MapPane }
+import ./views/place_form { PlaceForm }
 import ./views/sidebar { Sidebar }
 
 view Page() {
@@ -10,6 +12,11 @@ view Page() {
     </header>
     <MapPane/>
     <Sidebar/>
+    match editor.form {
+      some(:new_place(spot)) => <PlaceForm spot={spot}/>
+      some(:place(place)) => <PlaceForm key={place.id} spot={place.spot} existing={place}/>
+      none => {}
+    }
     <Tooltips/>
   </main>
 }

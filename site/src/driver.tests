@@ -57,3 +57,11 @@ pub fn drag(tab: BrowserTab, from: Point, to: Point) {
 }
 
 pub fn trips(tab: BrowserTab) -> List<Text> { tab.texts(css(".trip")) }
+
+pub fn add_place(tab: BrowserTab, at: Point, name: Str) {
+  tab.click("Place")
+  settle()
+  click_at(tab, at)
+  tab.type("Name", name)
+  tab.click("Save")
+}

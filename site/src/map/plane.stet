@@ -1,6 +1,6 @@
 // Points in the plane, with y pointing down.
 import vectors { Vec2 }
-import ../rules/town { Spot }
+import ../rules/town { Spot, sheet_edge }
 
 pub type Point = Vec2<F64>
 
@@ -33,6 +33,14 @@ pub fn average(points: [Point]) -> Point {
 }
 
 pub fn point_at(spot: Spot) -> Point { point(F64(spot.x), F64(spot.y)) }
+
+// The nearest spot that's on the sheet.
+pub fn spot_at(at: Point) -> Spot {
+  Spot {
+    x: at.x.round().to_int_clamped(-sheet_edge, sheet_edge),
+    y: at.y.round().to_int_clamped(-sheet_edge, sheet_edge),
+  }
+}
 
 pub data Disc { center: Point, radius: F64 }
 

@@ -1,8 +1,53 @@
-// Holds the town.
+// Holds the town, saves it in the browser, and remembers its earlier versions.
+import storage
+import extra/undo
 import ../rules/link { PlaceId }
 import ../rules/sample { sample }
+import ../rules/town { Town }
 
-pub live town = sample
+live saved = storage.slot("town", sample, on.outside_change: take_outside_change())
+var history = undo.History<Town>.new(max_steps: 200)
+
+// Counts the times that the town has been swapped for another version. Anything that's half done
+// has to be dropped then, since it may be about a place or a link that has gone.
+pub var swaps = 0
+
+pub live town = @saved.value
+pub live can_undo = @history.can_undo()
+pub live can_redo = @history.can_redo()
+
+// Makes one step that can be undone. If the change is refused, none of it is kept.
+pub fn change<E>(make_change: fn(edit Town) fails E) fails E {
+  var changed = copy @saved.value
+  make_change(edit changed)
+  keep(changed)
+}
+
+fn keep(changed: Town) {
+  if changed == @saved.value { return }
+  @history.record(@saved.value)
+  @saved.set(changed)
+}
+
+pub fn step_back() {
+  var version = copy @saved.value
+  if @history.undo(edit version) { @saved.set(version) }
+  note_swap()
+}
+
+pub fn step_forward() {
+  var version = copy @saved.value
+  if @history.redo(edit version) { @saved.set(version) }
+  note_swap()
+}
+
+// After this, Undo would erase what the other tab did.
+fn take_outside_change() {
+  @history.clear()
+  note_swap()
+}
+
+fn note_swap() { @swaps += 1 }
 
 // The same id, unless its place has gone from the town.
 pub fn present(id: PlaceId?) -> PlaceId? {

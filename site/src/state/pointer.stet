@@ -1,7 +1,9 @@
 // Turns what the mouse and fingers do on the canvas into clicks and drags.
 import extra/gestures
-import ../map/plane { Point, point }
+import ../map/camera { on_map }
+import ../map/plane { Point, point, spot_at }
 import ./atlas
+import ./editor
 import ./stage
 
 var pointers = gestures.Pointers.new()
@@ -31,5 +33,7 @@ pub fn turn_wheel(event: PointerEvent) {
 }
 
 fn click(pixel: Point) {
-  if stage.scene().place_at(pixel) is some(id) { atlas.toggle_rings(id) }
+  scene = stage.scene()
+  if scene.place_at(pixel) is some(id) { return editor.click_place(id) }
+  editor.click_ground(spot_at(on_map(scene.camera, pixel)))
 }

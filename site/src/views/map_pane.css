@@ -25,19 +25,5 @@ canvas.pointing { cursor: pointer }
 }
 
 .top { top: 0.75rem; justify-content: space-between; align-items: start }
-
-.tray {
-  display: flex;
-  gap: 2px;
-  padding: 3px;
-  border: 1.5px solid var(--ink);
-  border-radius: 0.7rem;
-  background: var(--paper);
-  box-shadow: 0 2px 0 rgb(59 47 38 / 0.25);
-  pointer-events: auto;
-}
-
-.tray > :global(button) { border: 0; background: none; box-shadow: none; color: var(--ink) }
-.tray > :global(button:hover:enabled) { background: var(--tint) }
-.tray > :global(button[aria-pressed="true"]:enabled) { background: var(--ink); color: var(--paper) }
+.bottom { bottom: 0.75rem; flex-direction: column; align-items: center }
 .views > button { font: 600 1.05rem var(--font-heading) }

@@ -3,8 +3,10 @@ import browser
 import icons { Icon }
 import extra/gestures
 import ../state/atlas { View }
+import ../state/notebook
 import ../state/pointer
 import ../state/stage
+import ./toolbar { Toolbar }
 
 fn steer_by_key(event: KeyEvent) {
   stage.steer(gestures.key(event, stage.size.x, stage.size.y) else return)
@@ -37,6 +39,24 @@ pub view MapPane() {
       <div class="tray">
         <button
           class="icon"
+          aria-label="Undo"
+          data-tip="Undo"
+          disabled={not notebook.can_undo}
+          on.click={notebook.step_back()}
+        >
+          <Icon name={icons.undo_2}/>
+        </button>
+        <button
+          class="icon"
+          aria-label="Redo"
+          data-tip="Redo"
+          disabled={not notebook.can_redo}
+          on.click={notebook.step_forward()}
+        >
+          <Icon name={icons.redo_2}/>
+        </button>
+        <button
+          class="icon"
           aria-label="Fit the map"
           data-tip="Fit the map"
           disabled={stage.steered is none}
@@ -46,5 +66,6 @@ pub view MapPane() {
         </button>
       </div>
     </div>
+    <div class="over bottom"><Toolbar/></div>
   </section>
 }

@@ -1,0 +1,73 @@
+import test_tabs { css, role }
+import ../driver { add_place, click_at, has_badge, marker, open_map, settle, trips }
+import ../map/chart { chart_of }
+import ../map/plane { point }
+import ../rules/sample { sample }
+
+with test_tabs
+
+const meadow = point(480.0, 470.0)
+
+test "a new place appears where it was put, with no time, and is still there after a reload" {
+  tab = open_map()
+  add_place(tab, meadow, "  Pool ")
+  settle()
+  expect has_badge(tab, meadow)
+  tab.reload()
+  expect trips(tab).last() == "Pool no way there"
+}
+
+test "a place needs a name, and a form that's abandoned leaves nothing behind" {
+  tab = open_map()
+  add_place(tab, meadow, "  ")
+  expect tab.texts(css("dialog [role=alert]")) == ["Give it a name of 1 to 28 letters."]
+  tab.type("Name", "Half typ")
+  tab.press("escape")
+  expect trips(tab).size == 11 and tab.is_disabled("Undo")
+  click_at(tab, meadow)
+  expect tab.value("Name") == ""
+}
+
+test "a place can be renamed or removed, and Undo brings it back with its links" {
+  tab = open_map()
+  cafe = marker(tab, chart_of(sample, :sketch), 1)
+  tab.click("Place")
+  settle()
+  click_at(tab, cafe)
+  tab.type("Name", "Tea Room")
+  tab.click("Save")
+  expect trips(tab)[0] == "Tea Room 8 min"
+  click_at(tab, cafe)
+  tab.click("Remove")
+  expect trips(tab)[..3] == ["Market 11 min", "Clock Tower 20 min", "West Station 23 min"]
+  tab.click("Undo")
+  expect trips(tab)[..3] == ["Tea Room 8 min", "Market 11 min", "West Station 15 min"]
+  tab.click("Redo")
+  expect trips(tab).size == 10 and tab.is_disabled("Redo")
+}
+
+test "the rings move to another place when theirs is taken away" {
+  tab = open_map()
+  add_place(tab, meadow, "Pool")
+  tab.type("Starting from", "Pool")
+  tab.click("Undo")
+  settle()
+  expect has_badge(tab, marker(tab, chart_of(sample, :rings(0)), 0), fill: "#b5382c")
+}
+
+test "another tab's change closes a form that may be out of date, and can't be undone here" {
+  tab = open_map()
+  add_place(tab, meadow, "Pool")
+  click_at(tab, meadow)
+  expect tab.count(role(:dialog)) == 1
+  tab.store(:local, "town", `{"places":[],"links":[],"strokes":[]}`)
+  settle()
+  expect tab.count(role(:dialog)) == 0 and tab.is_disabled("Undo") and trips(tab) == []
+}
+
+test "the map can still be changed when the browser has no room to save it" {
+  tab = open_map()
+  tab.set_storage_full(true)
+  add_place(tab, meadow, "Pool")
+  expect trips(tab).last() == "Pool no way there"
+}

@@ -1,0 +1,43 @@
+// The tools, and a line that says what the one in hand does.
+import icons { Icon }
+import ../state/atlas
+import ../state/editor { Tool }
+import ../state/notebook
+
+live hint: Text = match editor.tool {
+  :explore => exploring_hint()
+  :place => "Click the map to add a place, or click a place to change it."
+}
+
+fn exploring_hint() -> Text {
+  if notebook.town.places.is_empty() { return "Choose Place, and put your home on the map." }
+  match atlas.chart.lens {
+    :sketch => "This is the town as you drew it. Choose Time to stretch it."
+    :time => {
+      error = atlas.chart.typical_error else return "Link two places, and the map will stretch."
+      "Distance is travel time, off by {error.to_fixed(1)} min on average. Click a place for exact rings."
+    }
+    :rings(center) if atlas.chart.ring_times.is_empty() =>
+      "Nothing can be reached from {notebook.name_of(center)}. Try giving it a link."
+    :rings(center) =>
+      "Distance from {notebook.name_of(center)} is exact travel time. Click it again to let go."
+  }
+}
+
+pub view Toolbar() {
+  <p class="hint" role="status">{@hint}</p>
+  <div class="tray tools" role="group" aria-label="Tool">
+    for tool in Tool.all {
+      <button aria-pressed={editor.tool == tool} on.click={editor.take_up(tool)}>
+        <ToolIcon tool={tool}/>{tool.label}
+      </button>
+    }
+  </div>
+}
+
+view ToolIcon(tool: Tool) {
+  match tool {
+    :explore => <Icon name={icons.compass}/>
+    :place => <Icon name={icons.map_pin_plus}/>
+  }
+}
