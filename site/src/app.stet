@@ -1,5 +1,6 @@
 import widgets/tooltips { Tooltips }
 import ./state/editor
+import ./views/link_form { LinkForm }
 import ./views/map_pane { MapPane }
 import ./views/place_form { PlaceForm }
 import ./views/sidebar { Sidebar }
@@ -15,6 +16,7 @@ view Page() {
     match editor.form {
       some(:new_place(spot)) => <PlaceForm spot={spot}/>
       some(:place(place)) => <PlaceForm key={place.id} spot={place.spot} existing={place}/>
+      some(:link(draft)) => <LinkForm key={draft.at else -1} draft={draft}/>
       none => {}
     }
     <Tooltips/>

@@ -1,9 +1,10 @@
 // Steps and questions that the page tests share.
 import test_tabs { BrowserTab, css, open_blank_tab, wait }
 import ./map/camera { fitted, on_screen }
-import ./map/chart { Chart }
+import ./map/chart { Chart, chart_of }
 import ./map/plane { Point, point }
 import ./rules/link { PlaceId }
+import ./rules/sample { sample }
 import ./state/stage
 
 pub fn canvas() -> Text { css("canvas") }
@@ -64,4 +65,18 @@ pub fn add_place(tab: BrowserTab, at: Point, name: Str) {
   click_at(tab, at)
   tab.type("Name", name)
   tab.click("Save")
+}
+
+pub fn save_link(tab: BrowserTab, mode: Str, minutes: Str) {
+  tab.click(css("dialog button", text: mode))
+  tab.type("Minutes", minutes)
+  tab.click("Save")
+}
+
+// Shows the sample's sketch, where nothing moves, and returns where each of its places is.
+pub fn show_sketch(tab: BrowserTab) -> List<Point> {
+  tab.click("Sketch")
+  settle()
+  sketch = chart_of(sample, :sketch)
+  sample.places.map(place => marker(tab, sketch, place.id))
 }

@@ -9,6 +9,8 @@ pub const ink = "#3b2f26"
 pub const paper = "#fffaec"
 pub const red = "#b5382c"
 
+pub const highlight = "rgb(255 205 70 / 0.8)"
+
 pub const serif =
   `"Iowan Old Style", "Palatino Linotype", Palatino, Georgia, "Liberation Serif", serif`
 

@@ -1,7 +1,7 @@
 // Paints a badge for each place.
 import browser
 import ../map/chart { Mark }
-import ./drawing { Pen, fill, ink, paper, red, stroke, trace_circle }
+import ./drawing { Pen, fill, highlight, ink, paper, red, stroke, trace_circle }
 import ./scene { Scene }
 import ./symbols
 
@@ -14,6 +14,11 @@ pub fn paint_markers(pen: Pen, scene: Scene) {
 fn paint_marker(pen: Pen, scene: Scene, mark: Mark) {
   (at, radius) = (scene.marker(mark.place.id), scene.marker_radius())
   is_center = mark.standing == :center
+  if scene.lit.has(mark.place.id) {
+    trace_circle(pen, at, radius + 7.0)
+    fill(pen, highlight)
+  }
+
   trace_circle(pen, at, radius)
   fill(pen, if is_center { red } else { paper })
   stroke(pen, ink, 1.8)

@@ -9,7 +9,9 @@ import ../rules/town { Town }
 pub data Scene {
   town: Town,
   chart: Chart,
+  // The legs and the places to pick out.
   route: List<Link>,
+  lit: List<PlaceId>,
   size: Point,
   camera: Camera,
   // These two say where things have got to, on their way to where the chart has them.

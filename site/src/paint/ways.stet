@@ -3,7 +3,7 @@ import browser
 import math { pi }
 import ../map/plane { Point, direction, distance }
 import ../rules/link { Link, Mode }
-import ./drawing { Pen, paper, stroke, trace_curve }
+import ./drawing { Pen, highlight, paper, stroke, trace_curve }
 import ./scene { Scene }
 
 pub table color_of(mode: Mode) -> Literal {
@@ -69,7 +69,7 @@ pub fn paint_ways(pen: Pen, ways: [Way]) {
 fn paint_way(pen: Pen, way: Way) {
   color = color_of(way.link.mode)
   trace_curve(pen, way.path)
-  if way.emphasis == :on_route { stroke(pen, "rgb(255 205 70 / 0.8)", 15.0) }
+  if way.emphasis == :on_route { stroke(pen, highlight, 15.0) }
   stroke(pen, "rgb(255 250 236 / 0.7)", 8.0)
   match way.link.mode {
     :walk => stroke(pen, color, 3.4, dashes: [0.1, 6.5])
@@ -80,4 +80,11 @@ fn paint_way(pen: Pen, way: Way) {
     }
     :boots => stroke(pen, color, 4.0, dashes: [9.0, 7.0, 0.1, 7.0])
   }
+}
+
+// The position in the town's list of the link whose minutes are under this pixel.
+pub fn link_at(scene: Scene, pixel: Point) -> Size? {
+  shown = ways_in(scene)
+  nearest = try shown.min_by(way => distance(way.middle(), pixel))
+  if distance(nearest.middle(), pixel) <= 12.0 { nearest.at } else { none }
 }

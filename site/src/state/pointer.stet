@@ -2,6 +2,7 @@
 import extra/gestures
 import ../map/camera { on_map }
 import ../map/plane { Point, point, spot_at }
+import ../paint/ways { link_at }
 import ./atlas
 import ./editor
 import ./stage
@@ -35,5 +36,6 @@ pub fn turn_wheel(event: PointerEvent) {
 fn click(pixel: Point) {
   scene = stage.scene()
   if scene.place_at(pixel) is some(id) { return editor.click_place(id) }
+  if editor.tool != :place and link_at(scene, pixel) is some(at) { return editor.open_link(at) }
   editor.click_ground(spot_at(on_map(scene.camera, pixel)))
 }

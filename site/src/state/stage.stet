@@ -8,6 +8,7 @@ import ../map/rubber { Pin }
 import ../paint/picture
 import ../paint/scene { Scene }
 import ./atlas
+import ./editor
 import ./notebook
 
 pub var size = zero
@@ -22,6 +23,10 @@ live subject = atlas.chart.bounds()
 live fitted_camera = fitted(@subject, frame_within(@size))
 live camera_goal = @steered else @fitted_camera
 
+// A journey would only be a distraction while someone is choosing places for something else.
+live route = if editor.tool == :explore or atlas.pointed is none { atlas.route } else { [] }
+live lit = [editor.first_end, atlas.pointed].filter_map(id => id)
+
 // The part of the canvas that's clear of the controls along its top and bottom.
 pub fn frame_within(canvas: Point) -> Bounds {
   Bounds { low: point(12.0, 56.0), high: canvas - point(12.0, 84.0) }
@@ -32,7 +37,8 @@ pub fn scene() -> Scene {
   Scene {
     town: notebook.town,
     chart: atlas.chart,
-    route: atlas.route,
+    route: @route,
+    lit: @lit,
     size: @size,
     camera: @camera else @camera_goal,
     pins: marks.map(mark => Pin { from: mark.pin.from, to: @motion.pin(mark) }),
@@ -57,7 +63,7 @@ pub fn measure(canvas: HTMLCanvasElement) {
 
 task animate {
   run while @size != zero
-  restart on notebook.town, atlas.chart, atlas.route, @size, @camera_goal
+  restart on notebook.town, atlas.chart, @route, @lit, @size, @camera_goal
 
   loop {
     advance(await Window.next_frame())

@@ -7,6 +7,11 @@ import ../state/notebook
 live hint: Text = match editor.tool {
   :explore => exploring_hint()
   :place => "Click the map to add a place, or click a place to change it."
+  :link => second_end_hint() else "Click two places to link them, or a link's minutes to change it."
+}
+
+fn second_end_hint() -> Text? {
+  "From {notebook.name_of(try editor.first_end)} to where? Click a second place."
 }
 
 fn exploring_hint() -> Text {
@@ -39,5 +44,6 @@ view ToolIcon(tool: Tool) {
   match tool {
     :explore => <Icon name={icons.compass}/>
     :place => <Icon name={icons.map_pin_plus}/>
+    :link => <Icon name={icons.route}/>
   }
 }

@@ -1,0 +1,75 @@
+import test_tabs { BrowserTab, css, role }
+import ../driver { click_at, open_map, save_link, show_sketch, tag_between, trips }
+
+with test_tabs
+
+const home = 0
+const cafe = 1
+const office = 6
+const hermit = 11
+
+fn start_link(from: Size, to: Size) -> BrowserTab {
+  tab = open_map()
+  at = show_sketch(tab)
+  tab.click("Link")
+  click_at(tab, at[from])
+  click_at(tab, at[to])
+  tab
+}
+
+test "a link gives the hermit a time" {
+  tab = start_link(hermit, office)
+  expect tab.value("Minutes") == ""
+  save_link(tab, "Bus", "25")
+  expect trips(tab).last() == "Hermit's Hut 63 min"
+  tab.click(css(".trip", showing: "Hermit"))
+  expect tab.texts(css(".legs li")).last() == "Bus to Hermit's Hut 25 min"
+}
+
+test "a slower link beside a quicker one lengthens nothing" {
+  tab = start_link(home, cafe)
+  before = trips(tab)
+  expect tab.has_text(role(:dialog), "now takes 8 min")
+  save_link(tab, "Walk", "90")
+  expect trips(tab) == before and tab.is_enabled("Undo")
+}
+
+test "minutes that make no sense are refused" {
+  tab = start_link(home, office)
+  for minutes in ["", "0", "-3", "2.5", "1000", "soon"] {
+    save_link(tab, "Bus", minutes)
+    expect tab.count(role(:dialog)) == 1
+  }
+
+  tab.type("And", "Home")
+  save_link(tab, "Bus", "5")
+  expect tab.is_visible("Choose two different places.")
+  tab.click("Cancel")
+  expect tab.is_disabled("Undo")
+}
+
+test "a half-made link is dropped by a second click, a click on the ground or another tool" {
+  tab = start_link(home, home)
+  at = show_sketch(tab)
+  click_at(tab, at[cafe])
+  expect tab.has_text(css(".hint"), "From Corner Café")
+  click_at(tab, at[hermit].mix(at[office], 0.5))
+  click_at(tab, at[office])
+  tab.click("Explore")
+  tab.click("Link")
+  click_at(tab, at[home])
+  expect tab.count(role(:dialog)) == 0 and tab.has_text(css(".hint"), "From Home")
+}
+
+test "a click on a link's minutes changes or removes it" {
+  tab = open_map()
+  at = show_sketch(tab)
+  train = tag_between(at[2], at[5])
+  click_at(tab, train)
+  expect tab.value("Minutes") == "16"
+  save_link(tab, "Train", "17")
+  expect trips(tab).has("Office 39 min")
+  click_at(tab, train)
+  tab.click("Remove")
+  expect trips(tab).has("Office 40 min")
+}
