@@ -1,0 +1,61 @@
+// Seven-league boots are a link like any other, which takes one stride.
+import ./link { Link, PlaceId }
+import ./timetable { Timetable, pairs }
+
+const stride_minutes = 1
+
+pub fn between(from: PlaceId, to: PlaceId) -> Link {
+  Link { from, to, mode: :boots, minutes: stride_minutes }
+}
+
+pub data Shortcut { from: PlaceId, to: PlaceId, before: Int, after: Int }
+
+// A journey that was impossible without the boots is `opened`. It had no time, so it saves none.
+pub data Effect { shortened: List<Shortcut> = [], opened: Int = 0 }
+
+pub fn Effect.minutes_saved(self) -> Int { @shortened.sum(it => it.before - it.after) }
+
+pub fn Effect.best(self) -> Shortcut? { @shortened.max_by(it => it.before - it.after) }
+
+// Counts each two places once, since a journey is the same in both directions.
+pub fn effect(real: Timetable, booted: Timetable) -> Effect {
+  var found = Effect {}
+  for (from, to) in pairs(booted.ids) {
+    after = booted.minutes(from, to) else continue
+    match real.minutes(from, to) {
+      none => found.opened += 1
+      some(before) => if after < before {
+        found.shortened.push(Shortcut { from, to, before, after })
+      }
+    }
+  }
+
+  found
+}
+
+// The boots that would save the most minutes over all the mainland's journeys, if any would.
+pub fn best_pair(times: Timetable) -> Link? {
+  ids = times.mainland()
+  minutes = ids.map(from => ids.filter_map(to => times.minutes(from, to)))
+  var best: Link? = none, most = 0
+  for a in 0..ids.size {
+    for b in a + 1..ids.size {
+      saved = saved_by(minutes, a, b)
+      if saved > most { (best, most) = (between(ids[a], ids[b]), saved) }
+    }
+  }
+
+  best
+}
+
+// A quickest journey takes a new link once at most, so there's no need to search again.
+fn saved_by(minutes: [List<Int>], a: Size, b: Size) -> Int {
+  var saved = 0
+  for row in minutes {
+    for to, before in row {
+      saved += max(before - (row[a] + stride_minutes + minutes[b][to]), 0)
+    }
+  }
+
+  saved
+}
