@@ -8,12 +8,13 @@
   --rule: #dfd1ad;
   --tint: #f5ebd0;
   --red: #b5382c;
+  --boots: #8236a8;
   --font-heading: "Iowan Old Style", "Palatino Linotype", Palatino, Georgia, "Liberation Serif", serif;
 }
 
 main {
   display: grid;
-  grid-template: "masthead map" auto "sidebar map" minmax(0, 1fr) / 22rem minmax(0, 1fr);
+  grid-template: "masthead map" auto "sidebar map" minmax(0, 1fr) "boots map" auto / 22rem minmax(0, 1fr);
   height: 100dvh;
   background: var(--paper);
   color: var(--ink);
@@ -58,7 +59,7 @@ dialog footer > .danger { margin-inline-end: auto }
 
 @media (max-width: 56rem) {
   main {
-    grid-template: "masthead" auto "map" max(24rem, 68dvh) "sidebar" 1fr / minmax(0, 1fr);
+    grid-template: "masthead" auto "map" max(24rem, 68dvh) "boots" auto "sidebar" 1fr / minmax(0, 1fr);
     height: auto;
     min-height: 100dvh;
   }

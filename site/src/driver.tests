@@ -2,7 +2,7 @@
 import test_tabs { BrowserTab, css, open_blank_tab, wait }
 import ./map/camera { fitted, on_screen }
 import ./map/chart { Chart, chart_of }
-import ./map/plane { Point, point }
+import ./map/plane { Bounds, Point, point }
 import ./rules/link { PlaceId }
 import ./rules/sample { sample }
 import ./state/stage
@@ -21,8 +21,12 @@ pub fn settle() { wait(4s) }
 
 // The pixel at which a point of a chart shows, when the whole chart is in sight.
 pub fn pixel(tab: BrowserTab, chart: Chart, at: Point) -> Point {
+  pixel_within(tab, chart.bounds(), at)
+}
+
+pub fn pixel_within(tab: BrowserTab, in_sight: Bounds, at: Point) -> Point {
   box = tab.bounding_box(canvas())
-  on_screen(fitted(chart.bounds(), stage.frame_within(point(box.width, box.height))), at)
+  on_screen(fitted(in_sight, stage.frame_within(point(box.width, box.height))), at)
 }
 
 pub fn marker(tab: BrowserTab, chart: Chart, id: PlaceId) -> Point {

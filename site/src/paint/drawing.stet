@@ -48,6 +48,16 @@ pub fn stroke(pen: Pen, color: Str, width: F64, dashes: [F64] = []) {
   pen.set_line_dash(List<F64>())
 }
 
+pub fn stroke_symbol(pen: Pen, outline: Str, at: Point, scale: F64, color: Str) {
+  pen.save()
+  pen.translate(at.x, at.y)
+  pen.scale(scale, scale)
+  pen.stroke_style = color
+  pen.line_width = 1.5
+  pen.stroke(Path2D(outline))
+  pen.restore()
+}
+
 // Writes in the pen's font, with a pale edge that sets the text off from what's under it.
 pub fn write(pen: Pen, text: Str, at: Point, color: Str) {
   pen.stroke_style = "rgb(255 250 236 / 0.85)"

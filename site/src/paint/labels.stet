@@ -2,14 +2,16 @@
 import browser
 import ../map/chart { Mark }
 import ../map/plane { Bounds, Point, heading, point, zero }
-import ./drawing { Pen, fill, ink, paper, red, serif, stroke, write }
+import ./drawing { Pen, fill, ink, paper, red, serif, stroke, stroke_symbol, trace_circle, write }
 import ./scene { Scene }
+import ./symbols
 import ./ways { Way, color_of }
 
 pub fn paint_labels(pen: Pen, scene: Scene, ways: [Way]) {
   badge = point(2.0, 2.0) * scene.marker_radius()
   var taken = scene.chart.marks.map((id, _) => Bounds.around(scene.marker(id), badge))
-  for way in ways { paint_minutes(pen, way, edit taken) }
+  for way in ways.filter(it => it.link.mode == :boots) { paint_boot(pen, way, edit taken) }
+  for way in ways.filter(it => it.link.mode != :boots) { paint_minutes(pen, way, edit taken) }
   for way in ways {
     taken += way.path.map(it => Bounds.around(it, point(3.0, 3.0)))
   }
@@ -36,6 +38,15 @@ fn paint_ring_times(pen: Pen, scene: Scene, taken: [Bounds]) {
 
     write(pen, "{minutes} min", middle + bearing * radius, red)
   }
+}
+
+fn paint_boot(pen: Pen, way: Way, edit taken: List<Bounds>) {
+  if way.emphasis == :faded { return }
+  taken.push(Bounds.around(way.middle(), point(28.0, 28.0)))
+  trace_circle(pen, way.middle(), 14.0)
+  fill(pen, color_of(:boots))
+  stroke(pen, paper, 1.5)
+  stroke_symbol(pen, symbols.boot, way.middle(), 0.85, paper)
 }
 
 // A link that has no room for its minutes goes without.

@@ -1,7 +1,6 @@
 // Paints a badge for each place.
-import browser
 import ../map/chart { Mark }
-import ./drawing { Pen, fill, highlight, ink, paper, red, stroke, trace_circle }
+import ./drawing { Pen, fill, highlight, ink, paper, red, stroke, stroke_symbol, trace_circle }
 import ./scene { Scene }
 import ./symbols
 
@@ -22,12 +21,6 @@ fn paint_marker(pen: Pen, scene: Scene, mark: Mark) {
   trace_circle(pen, at, radius)
   fill(pen, if is_center { red } else { paper })
   stroke(pen, ink, 1.8)
-
-  pen.save()
-  pen.translate(at.x, at.y)
-  pen.scale(radius / 15.0, radius / 15.0)
-  pen.stroke_style = if is_center { paper } else { ink }
-  pen.line_width = 1.5
-  pen.stroke(Path2D(symbols.outline(mark.place.symbol)))
-  pen.restore()
+  color = if is_center { paper } else { ink }
+  stroke_symbol(pen, symbols.outline(mark.place.symbol), at, radius / 15.0, color)
 }

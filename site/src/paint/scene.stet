@@ -9,6 +9,7 @@ import ../rules/town { Town }
 pub data Scene {
   town: Town,
   chart: Chart,
+  wears_boots: Bool,
   // The legs and the places to pick out.
   route: List<Link>,
   lit: List<PlaceId>,

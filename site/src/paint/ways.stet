@@ -39,6 +39,7 @@ pub fn ways_in(scene: Scene) -> List<Way> {
 
 fn emphasis_of(scene: Scene, link: Link) -> Emphasis {
   if scene.chart.marks[link.from].standing == :offshore { return :faded }
+  if link.mode == :boots and not scene.wears_boots { return :faded }
   if scene.route.is_empty() { return :plain }
   if scene.route.has(link) or scene.route.has(link.reversed()) { :on_route } else { :faded }
 }
@@ -48,7 +49,10 @@ fn path_of(scene: Scene, link: Link, earlier: Int) -> List<Point> {
   (first, second) = link.ends()
   (from, to) = (scene.marker(first), scene.marker(second))
   side = if earlier % 2 == 0 { 1.0 } else { -1.0 }
-  height = side * (0.08 * distance(from, to) + 22.0 * F64((earlier + 1) / 2))
+
+  // Boots leap, and so still show when they've pulled their two places together.
+  leap = if link.mode == :boots { 3.0 * scene.marker_radius() } else { 0.0 }
+  height = side * (leap + 0.08 * distance(from, to) + 22.0 * F64((earlier + 1) / 2))
   bow = direction(from - to).perpendicular() * height
   List.filled_by(pieces + 1, piece => {
     share = F64(piece) / F64(pieces)

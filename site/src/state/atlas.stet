@@ -12,6 +12,7 @@ pub table View | label: Str {
 }
 
 pub var shown = View.time
+pub var wears_boots = true
 var chosen_origin: PlaceId? = none
 
 // The place whose journey is open in the list, and the one that's under the pointer.
@@ -21,7 +22,8 @@ pub var pointed: PlaceId? = none
 // Where journeys start from. It's none only if there are no places.
 pub live origin = notebook.present(@chosen_origin) else notebook.town.places.first()?.id
 
-pub live times = notebook.town.timetable(true)
+pub live has_boots = notebook.town.links.any(link => link.mode == :boots)
+pub live times = notebook.town.timetable(@wears_boots)
 
 // The scale ignores the boots, so that they shrink the town and not the minutes.
 pub live real_times = notebook.town.timetable(false)
@@ -34,6 +36,13 @@ live lens: Lens = match @shown {
 }
 
 pub live chart = Chart(notebook.town, @times, @lens, @minute_length)
+
+// The camera keeps the real town's room in sight, or it would zoom in and hide the shrinking.
+pub live in_sight = if @has_boots {
+  @chart.bounds().joined(Chart(notebook.town, @real_times, @lens, @minute_length).bounds())
+} else {
+  @chart.bounds()
+}
 
 // The legs of the journey to pick out on the map.
 pub live route = legs_to(@pointed) else (legs_to(@destination) else [])
@@ -60,3 +69,5 @@ pub fn toggle_destination(id: PlaceId) {
 }
 
 pub fn point_at(id: PlaceId?) { @pointed = id }
+
+pub fn wear_boots(is_worn: Bool) { @wears_boots = is_worn }

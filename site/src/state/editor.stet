@@ -1,6 +1,8 @@
 // The tool that's in hand, and the form that's open.
+import widgets/toasts
+import ../rules/boots
 import ../rules/link { Link, Minutes, Mode, PlaceId }
-import ../rules/town { Place, Spot }
+import ../rules/town { Place, Refusal, Spot, explain }
 import ./atlas
 import ./notebook
 
@@ -8,6 +10,7 @@ pub table Tool | label: Str | needs_sketch: Bool {
   explore      | "Explore"  | false
   place        | "Place"    | true
   link         | "Link"     | false
+  boots        | "Boots"    | false
 }
 
 // What a link's form starts with. `at` is its position in the town's list, unless it's new.
@@ -57,7 +60,7 @@ pub fn click_place(id: PlaceId) {
   match @tool {
     :explore => atlas.toggle_rings(id)
     :place => open(:place(notebook.town.place(id) else return))
-    :link => pick_end(id)
+    :link | :boots => pick_end(id)
   }
 }
 
@@ -81,7 +84,9 @@ pub fn open_link(at: Size) {
 fn pick_end(id: PlaceId) {
   match @first_end.take() {
     none => @first_end = id
-    some(from) => if from != id { open(:link(LinkDraft { from, to: id })) }
+    some(from) if from == id => {}
+    some(from) if @tool == :boots => lace_up(boots.between(from, id))
+    some(from) => open(:link(LinkDraft { from, to: id }))
   }
 }
 
@@ -90,6 +95,7 @@ pub fn save_link(at: Size?, link: Link) {
     if at is some(position) { it.change_link(position, link) } else { it.add_link(link) }
   })
 
+  if link.mode == :boots { atlas.wear_boots(true) }
   close()
 }
 
@@ -97,3 +103,16 @@ pub fn remove_link(at: Size) {
   notebook.change(it => it.remove_link(at))
   close()
 }
+
+// Adds these boots, unless they're there already, and shows what they do to the town.
+pub fn lace_up(pair: Link) {
+  take_up(:explore)
+  if not notebook.town.links.has(pair) and not notebook.town.links.has(pair.reversed()) {
+    notebook.change(it => it.add_link(pair)) catch refusal { return refuse(refusal) }
+  }
+
+  atlas.wear_boots(true)
+  if atlas.shown == :sketch { atlas.show(:time) }
+}
+
+pub fn refuse(refusal: Refusal) { toasts.show(explain(refusal), kind: :warning) }

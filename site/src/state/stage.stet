@@ -19,8 +19,7 @@ var last_frame: F64? = none
 // Where the person has put the camera. Until they move it, it follows the chart.
 pub var steered: Camera? = none
 
-live subject = atlas.chart.bounds()
-live fitted_camera = fitted(@subject, frame_within(@size))
+live fitted_camera = fitted(atlas.in_sight, frame_within(@size))
 live camera_goal = @steered else @fitted_camera
 
 // A journey would only be a distraction while someone is choosing places for something else.
@@ -37,6 +36,7 @@ pub fn scene() -> Scene {
   Scene {
     town: notebook.town,
     chart: atlas.chart,
+    wears_boots: atlas.wears_boots,
     route: @route,
     lit: @lit,
     size: @size,
@@ -63,7 +63,7 @@ pub fn measure(canvas: HTMLCanvasElement) {
 
 task animate {
   run while @size != zero
-  restart on notebook.town, atlas.chart, @route, @lit, @size, @camera_goal
+  restart on notebook.town, atlas.chart, atlas.wears_boots, @route, @lit, @size, @camera_goal
 
   loop {
     advance(await Window.next_frame())

@@ -19,6 +19,7 @@
 button.trip > :global(svg) { grid-row: span 2 }
 .name { font: 600 1.02rem / 1.35 var(--font-heading); overflow-wrap: anywhere }
 .time { margin-inline-start: auto; font-variant-numeric: tabular-nums; white-space: nowrap }
+.was { margin-inline-end: 0.35rem; color: var(--boots) }
 
 .strip { display: flex; grid-column: 2 / -1; height: 5px }
 .strip > span { border-inline-end: 1px solid var(--paper); border-radius: 3px }

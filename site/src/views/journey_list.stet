@@ -23,7 +23,12 @@ pub view JourneyList(origin: PlaceId) {
       place = notebook.town.place(trip.to) else continue
       <li>
         if trip.journey is some(journey) {
-          <TripRow place={place} journey={journey} longest={@longest}/>
+          <TripRow
+            place={place}
+            journey={journey}
+            real_minutes={atlas.real_times.minutes(origin, place.id)}
+            longest={@longest}
+          />
           if atlas.destination == place.id { <Itinerary journey={journey}/> }
         } else {
           <div class="trip">
@@ -37,7 +42,7 @@ pub view JourneyList(origin: PlaceId) {
   </ul>
 }
 
-view TripRow(place: Place, journey: Journey, longest: Int) {
+view TripRow(place: Place, journey: Journey, real_minutes: Int?, longest: Int) {
   <button
     class="plain trip"
     aria-expanded={atlas.destination == place.id}
@@ -47,7 +52,12 @@ view TripRow(place: Place, journey: Journey, longest: Int) {
   >
     <SymbolIcon symbol={place.symbol}/>
     <span class="name">"{place.name} "</span>
-    <span class="time"><b>"{journey.minutes}"</b>" min"</span>
+    <span class="time">
+      if real_minutes is some(before) and before > journey.minutes {
+        <i class="was">"was {before} "</i>
+      }
+      <b>"{journey.minutes}"</b>" min"
+    </span>
     <span class="strip" aria-hidden="true">
       for at, leg in journey.legs key at {
         <span

@@ -3,11 +3,13 @@ import icons { Icon }
 import ../state/atlas
 import ../state/editor { Tool }
 import ../state/notebook
+import ./badges { BootIcon }
 
 live hint: Text = match editor.tool {
   :explore => exploring_hint()
   :place => "Click the map to add a place, or click a place to change it."
   :link => second_end_hint() else "Click two places to link them, or a link's minutes to change it."
+  :boots => second_end_hint() else "Click two places to put them one stride apart."
 }
 
 fn second_end_hint() -> Text? {
@@ -45,5 +47,6 @@ view ToolIcon(tool: Tool) {
     :explore => <Icon name={icons.compass}/>
     :place => <Icon name={icons.map_pin_plus}/>
     :link => <Icon name={icons.route}/>
+    :boots => <BootIcon/>
   }
 }

@@ -1,0 +1,74 @@
+import test_tabs { BrowserTab, css }
+import ../driver { click_at, has_badge, marker, open_map, settle, show_sketch, trips }
+import ../map/chart { chart_of }
+import ../map/plane { distance }
+import ../rules/sample { sample }
+
+with test_tabs
+
+const home = 0
+const office = 6
+const gran = 9
+const hermit = 11
+
+fn lace(tab: BrowserTab, from: Size, to: Size) {
+  at = show_sketch(tab)
+  tab.click("Boots")
+  click_at(tab, at[from])
+  click_at(tab, at[to])
+  settle()
+}
+
+test "boots pull their two places together, while the camera stays back" {
+  tab = open_map()
+  lace(tab, home, office)
+  var town = copy sample
+  town.add_link(boots.between(home, office))
+  (real, booted) = (chart_of(sample, :time), chart_of(town, :time))
+  in_sight = real.bounds().joined(booted.bounds())
+  ends = [home, office].map(id => driver.pixel_within(tab, in_sight, booted.marks[id].at))
+  expect ends.all(end => has_badge(tab, end)) and distance(ends[0], ends[1]) < 70.0
+  tab.click("Wear the boots")
+  settle()
+  expect has_badge(tab, marker(tab, real, home)) and has_badge(tab, marker(tab, real, office))
+}
+
+test "the list and the card say what the boots save, until they're taken off or removed" {
+  tab = open_map()
+  real = trips(tab)
+  lace(tab, home, gran)
+  expect trips(tab)[..4]
+    == ["Gran's was 37 1 min", "Corner Café 8 min", "School was 28 10 min", "Market 11 min"]
+
+  expect tab.texts(css(".boots p"))
+    == ["They shorten 16 journeys, by 222 min in all. Home to Gran's drops from 37 min to 1."]
+
+  tab.click("Wear the boots")
+  expect trips(tab) == real
+  tab.click("Wear the boots")
+  tab.click("Remove the boots between Home and Gran's")
+  expect trips(tab) == real
+}
+
+test "boots to an unreachable place save no invented minutes" {
+  tab = open_map()
+  lace(tab, hermit, office)
+  expect trips(tab).last() == "Hermit's Hut 39 min"
+  expect tab.texts(css(".boots p")) == ["They make 11 new journeys possible."]
+}
+
+test "a second pair keeps the first, the same pair isn't added twice, and either puts them on" {
+  tab = open_map()
+  lace(tab, home, gran)
+  lace(tab, home, office)
+  tab.click("Wear the boots")
+  lace(tab, gran, home)
+  expect tab.texts(css(".boots li")) == ["Home and Gran's", "Home and Office"]
+  expect trips(tab)[..2] == ["Office was 38 1 min", "Gran's was 37 1 min"]
+}
+
+test "the page can find the best pair" {
+  tab = open_map()
+  tab.click("Find the best pair")
+  expect tab.texts(css(".boots li")) == ["West Station and School"]
+}
