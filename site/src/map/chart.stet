@@ -27,7 +27,7 @@ pub data Chart {
 }
 
 // How near two markers can be and still both show.
-const elbow_room = 46.0
+const elbow_room = 60.0
 
 pub fn sketch_of(town: Town) -> Layout { Map.of(town.places, it => (it.id, point_at(it.spot))) }
 
@@ -73,6 +73,11 @@ fn Chart.cast_off(edit self) {
   if castaways.is_empty() { return }
   berths = offshore.moorings(castaways.map(mark => mark.at), @land(), @outer_ring())
   for at, mark in castaways { @marks[mark.place.id].at = berths[at] }
+}
+
+pub fn Chart.coast(self) -> List<Point> {
+  pins = @marks.map((_, mark) => mark.pin)
+  @island.coast.map(it => warp(pins, it))
 }
 
 // Points all over the land, once it has been stretched.

@@ -8,6 +8,11 @@ import ./plane { Disc, Point, distance_past, heading, point, point_at, zero }
 // positions in an island's `mesh`, and `tilt` is how far the facet then leans toward the light.
 pub data Facet { corners: [Size; 3], tilt: F64 }
 
+pub fn Facet.edges(self) -> [(Size, Size); 3] {
+  [a, b, c] = @corners
+  [(a, b), (b, c), (c, a)]
+}
+
 pub data Island { coast: List<Point>, mesh: List<Point> }
 
 const coast_points = 168

@@ -5,7 +5,7 @@ import ./plane { Disc, Point, average, direction, distance, distance_past, headi
 // land, of each other and of the rings, where a position would read as a time.
 pub fn moorings(castaways: [Point], land: [Point], rings: Disc?) -> List<Point> {
   middle = average(land)
-  gap = 0.2 * max(land.map(it => distance(it, middle)).max() else 0.0, 300.0)
+  gap = 0.24 * max(land.map(it => distance(it, middle)).max() else 0.0, 300.0)
   var shallows = land.map(center => Disc { center, radius: gap })
   if rings is some(disc) {
     shallows.push(Disc { ..disc, radius: disc.radius + 0.7 * gap })
@@ -13,7 +13,7 @@ pub fn moorings(castaways: [Point], land: [Point], rings: Disc?) -> List<Point> 
 
   var found = List<Point>()
   for castaway in castaways {
-    found.push(free_berth(shallows, middle, direction(castaway - middle), found, 1.5 * gap))
+    found.push(free_berth(shallows, middle, direction(castaway - middle), found, 1.3 * gap))
   }
 
   found

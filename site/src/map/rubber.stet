@@ -15,7 +15,7 @@ pub fn warp(pins: [Pin], at: Point) -> Point {
   for pin in pins {
     (offset, shift) = (pin.from - at, pin.to - pin.from)
     squared = offset.length_squared() + 0.01
-    weight = 1.0 / (squared * squared)
+    weight = 1.0 / (squared * squared.sqrt())
     weights += weight
     offsets += offset * weight
     shifts += shift * weight

@@ -16,9 +16,9 @@ pub fn paint_dial(pen: Pen, scene: Scene) {
 fn paint_rings(pen: Pen, scene: Scene, center: PlaceId) {
   middle = scene.marker(center)
   radii = scene.chart.ring_times.map(minutes => scene.pixels_for(minutes))
-  for radius in radii {
-    trace_circle(pen, middle, radius)
-    fill(pen, "rgb(255 252 240 / 0.08)")
+  if radii.last() is some(outermost) {
+    trace_circle(pen, middle, outermost)
+    fill(pen, "rgb(255 252 240 / 0.14)")
   }
 
   for radius in radii {

@@ -7,6 +7,7 @@ pub type Pen = CanvasRenderingContext2D
 
 pub const ink = "#3b2f26"
 pub const paper = "#fffaec"
+pub const sand = "#f3e6c4"
 pub const red = "#b5382c"
 
 pub const highlight = "rgb(255 205 70 / 0.8)"
@@ -19,9 +20,18 @@ pub fn trace_circle(pen: Pen, center: Point, radius: F64) {
   pen.arc(center.x, center.y, radius, 0, tau)
 }
 
-// A smooth line from the first point to the last, which rounds off the ones between.
 pub fn trace_curve(pen: Pen, points: [Point]) {
   pen.begin_path()
+  add_curve(pen, points)
+}
+
+pub fn trace_loop(pen: Pen, points: [Point]) {
+  pen.begin_path()
+  add_loop(pen, points)
+}
+
+// A smooth line from the first point to the last, which rounds off the ones between.
+fn add_curve(pen: Pen, points: [Point]) {
   for at, it in points {
     if at == 0 { pen.move_to(it.x, it.y) }
     end = if points.get(at + 1) is some(next) { it.mix(next, 0.5) } else { it }
@@ -29,9 +39,9 @@ pub fn trace_curve(pen: Pen, points: [Point]) {
   }
 }
 
-pub fn trace_loop(pen: Pen, points: [Point]) {
+pub fn add_loop(pen: Pen, points: [Point]) {
   seam = points[0].mix(points[points.size - 1], 0.5)
-  trace_curve(pen, [seam] + points + [seam])
+  add_curve(pen, [seam] + points + [seam])
   pen.close_path()
 }
 

@@ -10,6 +10,8 @@ pub data Scene {
   town: Town,
   chart: Chart,
   wears_boots: Bool,
+  // Where the coast would be without the boots. It's empty unless they've moved it.
+  real_coast: List<Point>,
   // The legs and the places to pick out.
   route: List<Link>,
   lit: List<PlaceId>,
@@ -25,10 +27,15 @@ pub fn Scene.project(self, drawn_at: Point) -> Point { on_screen(@camera, warp(@
 
 pub fn Scene.marker(self, id: PlaceId) -> Point { on_screen(@camera, @markers[id]) }
 
-pub fn Scene.marker_radius(self) -> F64 { (24.0 * @camera.scale).clamp(11.0, 17.0) }
+pub fn Scene.marker_radius(self) -> F64 { (30.0 * @camera.scale).clamp(11.0, 17.0) }
 
 pub fn Scene.pixels_for(self, minutes: Int) -> F64 {
   F64(minutes) * @chart.minute_length * @camera.scale
+}
+
+// How far a pixel is from the nearest marker.
+pub fn Scene.clearance(self, pixel: Point) -> F64 {
+  @markers.keys().map(id => distance(@marker(id), pixel)).min() else F64.infinity()
 }
 
 // The nearest place, if the pixel is on its marker or just beside it.

@@ -48,16 +48,25 @@ fn emphasis_of(scene: Scene, link: Link) -> Emphasis {
 fn path_of(scene: Scene, link: Link, earlier: Int) -> List<Point> {
   (first, second) = link.ends()
   (from, to) = (scene.marker(first), scene.marker(second))
-  side = if earlier % 2 == 0 { 1.0 } else { -1.0 }
+  side = direction(from - to).perpendicular() * if earlier % 2 == 0 { 1.0 } else { -1.0 }
+  height = 0.08 * distance(from, to) + 22.0 * F64((earlier + 1) / 2)
+  bow = if link.mode == :boots {
+    leap(scene, from.mix(to, 0.5), side, height)
+  } else {
+    side * height
+  }
 
-  // Boots leap, and so still show when they've pulled their two places together.
-  leap = if link.mode == :boots { 3.0 * scene.marker_radius() } else { 0.0 }
-  height = side * (leap + 0.08 * distance(from, to) + 22.0 * F64((earlier + 1) / 2))
-  bow = direction(from - to).perpendicular() * height
   List.filled_by(pieces + 1, piece => {
     share = F64(piece) / F64(pieces)
     from.mix(to, share) + bow * (pi * share).sin()
   })
+}
+
+// Boots bow further, and so still show when they've pulled their two places together. They go to
+// the side that has more room.
+fn leap(scene: Scene, middle: Point, side: Point, height: F64) -> Point {
+  bow = side * (height + 3.0 * scene.marker_radius())
+  if scene.clearance(middle - bow) > scene.clearance(middle + bow) + 1.0 { -bow } else { bow }
 }
 
 pub fn paint_ways(pen: Pen, ways: [Way]) {

@@ -37,12 +37,18 @@ live lens: Lens = match @shown {
 
 pub live chart = Chart(notebook.town, @times, @lens, @minute_length)
 
-// The camera keeps the real town's room in sight, or it would zoom in and hide the shrinking.
-pub live in_sight = if @has_boots {
-  @chart.bounds().joined(Chart(notebook.town, @real_times, @lens, @minute_length).bounds())
+live is_imaginary = @has_boots and @wears_boots and @shown != :sketch
+
+live real_chart = if @is_imaginary {
+  Chart(notebook.town, @real_times, @lens, @minute_length)
 } else {
-  @chart.bounds()
+  @chart
 }
+
+pub live real_coast = if @is_imaginary { @real_chart.coast() } else { [] }
+
+// The camera keeps the real town's room in sight, or it would zoom in and hide the shrinking.
+pub live in_sight = @chart.bounds().joined(@real_chart.bounds())
 
 // The legs of the journey to pick out on the map.
 pub live route = legs_to(@pointed) else (legs_to(@destination) else [])

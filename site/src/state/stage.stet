@@ -37,6 +37,7 @@ pub fn scene() -> Scene {
     town: notebook.town,
     chart: atlas.chart,
     wears_boots: atlas.wears_boots,
+    real_coast: atlas.real_coast,
     route: @route,
     lit: @lit,
     size: @size,
