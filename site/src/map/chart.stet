@@ -5,7 +5,7 @@ import ../rules/town { Place, Town }
 import ./island { Island }
 import ./layout { Layout }
 import ./offshore
-import ./plane { Bounds, Disc, Point, point, point_at }
+import ./plane { Bounds, Disc, Point, distance, point, point_at }
 import ./rings
 import ./rubber { Pin, warp }
 
@@ -95,4 +95,19 @@ fn Chart.outer_ring(self) -> Disc? {
 pub fn Chart.bounds(self) -> Bounds {
   room = point(70.0, 70.0)
   Bounds.of(@land() + @marks.values().flat_map(mark => [mark.at - room, mark.at + room]))
+}
+
+// The chart while someone pulls one place to `hand`. The land near it follows part of the way.
+pub fn Chart.tugged(self, id: PlaceId, hand: Point) -> Chart {
+  held = @marks.get(id) else return self
+  var pulled = copy self
+  for other, mark in @marks {
+    is_adrift = mark.standing == :offshore or held.standing == :offshore
+    if is_adrift and other != id { continue }
+    shift = (hand - held.at) * (-distance(mark.at, held.at) / 220.0).exp()
+    pulled.marks[other].at += shift
+    if not is_adrift { pulled.marks[other].pin.to += shift }
+  }
+
+  pulled
 }

@@ -1,7 +1,6 @@
 import ../rules/link { Link, Minutes }
 import ../rules/sample { sample }
 import ../rules/town { Spot }
-import ./plane { distance }
 
 const home = 0
 const west = 2

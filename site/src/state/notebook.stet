@@ -12,7 +12,10 @@ var history = undo.History<Town>.new(max_steps: 200)
 // has to be dropped then, since it may be about a place or a link that has gone.
 pub var swaps = 0
 
-pub live town = @saved.value
+// The town as it would be if the drag that's going on ended now.
+var draft: Town? = none
+
+pub live town = @draft else @saved.value
 pub live can_undo = @history.can_undo()
 pub live can_redo = @history.can_redo()
 
@@ -23,7 +26,19 @@ pub fn change<E>(make_change: fn(edit Town) fails E) fails E {
   keep(changed)
 }
 
+// Shows a change in place of the last one that was previewed, without saving it.
+pub fn preview<E>(make_change: fn(edit Town) fails E) fails E {
+  var changed = copy @saved.value
+  make_change(edit changed)
+  @draft = changed
+}
+
+pub fn keep_preview() { keep(@draft.take() else return) }
+
+pub fn drop_preview() { @draft = none }
+
 fn keep(changed: Town) {
+  drop_preview()
   if changed == @saved.value { return }
   @history.record(@saved.value)
   @saved.set(changed)
@@ -47,7 +62,10 @@ fn take_outside_change() {
   note_swap()
 }
 
-fn note_swap() { @swaps += 1 }
+fn note_swap() {
+  drop_preview()
+  @swaps += 1
+}
 
 // The same id, unless its place has gone from the town.
 pub fn present(id: PlaceId?) -> PlaceId? {

@@ -1,41 +1,103 @@
 // Turns what the mouse and fingers do on the canvas into clicks and drags.
 import extra/gestures
 import ../map/camera { on_map }
-import ../map/plane { Point, point, spot_at }
+import ../map/plane { Point, point, point_at, spot_at }
+import ../paint/scene { Scene }
 import ../paint/ways { link_at }
+import ../rules/link { PlaceId }
+import ../rules/town { Place }
 import ./atlas
 import ./editor
+import ./notebook
 import ./stage
 
-var pointers = gestures.Pointers.new()
+// What a drag has hold of. A place is `offset` from the pointer, so that it doesn't jump.
+type Grip = map | place(Place, offset: Point) | rubber(PlaceId)
 
-fn pixel_of(event: PointerEvent) -> Point { point(event.x, event.y) }
+var pointers = gestures.Pointers.new()
+var grip = Grip.map
 
 pub fn press(event: PointerEvent) {
   if event.button != 0 { return }
   @pointers.press(event)
+
+  // A second finger turns whatever the first was doing into a pinch.
+  let_go()
+  if @pointers.count() == 1 { @grip = grip_at(stage.scene(), point(event.x, event.y)) }
+}
+
+fn grip_at(scene: Scene, pixel: Point) -> Grip {
+  place = notebook.town.place(scene.place_at(pixel) else return :map) else return :map
+  match atlas.shown {
+    :sketch => :place(place, point_at(place.spot) - on_map(scene.camera, pixel))
+    :time => :rubber(place.id)
+    // Nothing may pull a place off its ring.
+    :rings => :map
+  }
 }
 
 pub fn move(event: PointerEvent) {
-  if @pointers.count() == 0 { atlas.point_at(stage.scene().place_at(pixel_of(event))) }
+  (scene, pixel) = (stage.scene(), point(event.x, event.y))
+  if @pointers.count() == 0 { atlas.point_at(scene.place_at(pixel)) }
   motion = @pointers.move(event) else return
-  stage.steer(motion)
+  if @grip == :map { return stage.steer(motion) }
+  stage.hold_still()
+  drag_to(on_map(scene.camera, pixel))
+}
+
+fn drag_to(at: Point) {
+  match copy @grip {
+    :map => {}
+    :rubber(id) => stage.tug(id, at)
+    :place(place, offset) => {
+      notebook.preview(it => it.change_place(Place {
+        ..place,
+        spot: spot_at(at + offset),
+      })) catch refusal {
+        editor.refuse(refusal)
+        finish()
+      }
+    }
+  }
 }
 
 pub fn lift(event: PointerEvent) {
-  if @pointers.lift(event) { click(pixel_of(event)) }
+  if @pointers.lift(event) { click(stage.scene(), point(event.x, event.y)) }
+  finish()
 }
 
-pub fn cancel(event: PointerEvent) { @pointers.cancel(event) }
-
-pub fn turn_wheel(event: PointerEvent) {
-  event.prevent_default()
-  stage.steer(gestures.wheel(event, always_zooms: true))
-}
-
-fn click(pixel: Point) {
-  scene = stage.scene()
+fn click(scene: Scene, pixel: Point) {
+  // The map may be about to move from under the pointer.
+  atlas.point_at(none)
   if scene.place_at(pixel) is some(id) { return editor.click_place(id) }
   if editor.tool != :place and link_at(scene, pixel) is some(at) { return editor.open_link(at) }
   editor.click_ground(spot_at(on_map(scene.camera, pixel)))
+}
+
+pub fn cancel(event: PointerEvent) {
+  @pointers.cancel(event)
+  let_go()
+}
+
+pub fn turn_wheel(event: PointerEvent) {
+  event.prevent_default()
+  if @grip == :map { stage.steer(gestures.wheel(event, always_zooms: true)) }
+}
+
+fn finish() {
+  notebook.keep_preview()
+  let_go()
+}
+
+// Ends a drag, and throws away whatever it hasn't kept.
+pub fn let_go() {
+  @grip = :map
+  notebook.drop_preview()
+  stage.let_go()
+}
+
+task let_go_if_interrupted {
+  restart on notebook.swaps, editor.tool, atlas.shown
+
+  let_go()
 }

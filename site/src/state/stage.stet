@@ -7,6 +7,7 @@ import ../map/plane { Bounds, Point, point, zero }
 import ../map/rubber { Pin }
 import ../paint/picture
 import ../paint/scene { Scene }
+import ../rules/link { PlaceId }
 import ./atlas
 import ./editor
 import ./notebook
@@ -19,8 +20,13 @@ var last_frame: F64? = none
 // Where the person has put the camera. Until they move it, it follows the chart.
 pub var steered: Camera? = none
 
+// Where the camera stays during a drag, so that the map doesn't slide under the hand.
+var held: Camera? = none
+var tugging: (PlaceId, Point)? = none
+
+live chart = if @tugging is some((id, hand)) { atlas.chart.tugged(id, hand) } else { atlas.chart }
 live fitted_camera = fitted(atlas.in_sight, frame_within(@size))
-live camera_goal = @steered else @fitted_camera
+live camera_goal = @held else (@steered else @fitted_camera)
 
 // A journey would only be a distraction while someone is choosing places for something else.
 live route = if editor.tool == :explore or atlas.pointed is none { atlas.route } else { [] }
@@ -32,10 +38,10 @@ pub fn frame_within(canvas: Point) -> Bounds {
 }
 
 pub fn scene() -> Scene {
-  marks = atlas.chart.marks.values()
+  marks = @chart.marks.values()
   Scene {
     town: notebook.town,
-    chart: atlas.chart,
+    chart: @chart,
     wears_boots: atlas.wears_boots,
     real_coast: atlas.real_coast,
     route: @route,
@@ -57,6 +63,15 @@ pub fn steer(gesture: gestures.Motion) {
 
 pub fn refit() { @steered = none }
 
+pub fn hold_still() { @held = @camera }
+
+pub fn tug(id: PlaceId, hand: Point) { @tugging = (id, hand) }
+
+pub fn let_go() {
+  @held = none
+  @tugging = none
+}
+
 pub fn measure(canvas: HTMLCanvasElement) {
   ResizeObserver(_ => @size = point(F64(canvas.client_width), F64(canvas.client_height)))
     .observe(canvas)
@@ -64,12 +79,12 @@ pub fn measure(canvas: HTMLCanvasElement) {
 
 task animate {
   run while @size != zero
-  restart on notebook.town, atlas.chart, atlas.wears_boots, @route, @lit, @size, @camera_goal
+  restart on notebook.town, @chart, atlas.wears_boots, @route, @lit, @size, @camera_goal
 
   loop {
     advance(await Window.next_frame())
     picture.paint(document.element("canvas#map"), scene())
-    if @motion.is_at_rest(atlas.chart) and @camera == @camera_goal { break }
+    if @motion.is_at_rest(@chart) and @camera == @camera_goal { break }
   }
 
   @last_frame = none
@@ -80,10 +95,10 @@ fn advance(now: F64) {
   seconds = min(now - (@last_frame else now), 250.0) / 1000.0
   @last_frame = now
   if Window.matches_media("(prefers-reduced-motion: reduce)") {
-    @motion.finish(atlas.chart)
+    @motion.finish(@chart)
     @camera = @camera_goal
   } else {
-    @motion.advance(atlas.chart, seconds)
+    @motion.advance(@chart, seconds)
     @camera = eased(@camera else @camera_goal, @camera_goal, seconds)
   }
 }

@@ -19,7 +19,8 @@ fn second_end_hint() -> Text? {
 fn exploring_hint() -> Text {
   if notebook.town.places.is_empty() { return "Choose Place, and put your home on the map." }
   match atlas.chart.lens {
-    :sketch => "This is the town as you drew it. Choose Time to stretch it."
+    :sketch =>
+      "This is the town as it's drawn. Drag a place to move it, or choose Time to stretch the map."
     :time => {
       error = atlas.chart.typical_error else return "Link two places, and the map will stretch."
       "Distance is travel time, off by {error.to_fixed(1)} min on average. Click a place for exact rings."

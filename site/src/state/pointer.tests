@@ -1,0 +1,62 @@
+import test_tabs
+import ../driver { canvas, drag, has_badge, marker, open_map, settle, show_sketch, trips }
+import ../map/chart { chart_of }
+import ../rules/sample { sample }
+
+with test_tabs
+
+const market = 3
+const shift = point(20.0, -150.0)
+
+test "dragging a place on the sketch moves it in one step, and changes no time" {
+  tab = open_map()
+  (start, before) = (show_sketch(tab)[market], trips(tab))
+  drag(tab, start, start + shift / 2.0)
+  tab.point_at(canvas(), start.x + shift.x, start.y + shift.y)
+  tab.pointer_up()
+  settle()
+  expect has_badge(tab, start + shift) and trips(tab) == before
+  tab.click("Undo")
+  settle()
+  expect has_badge(tab, start) and tab.is_disabled("Undo")
+}
+
+test "a drag that's interrupted puts the place back" {
+  tab = open_map()
+  start = show_sketch(tab)[market]
+  tab.finger_down(canvas(), start.x, start.y)
+  tab.finger_move(canvas(), start.x + shift.x, start.y + shift.y)
+  settle()
+  expect has_badge(tab, start + shift)
+  if each(true, false) {
+    tab.cancel_touch()
+  } else {
+    tab.finger_down(canvas(), 100.0, 300.0, finger: 2)
+    tab.finger_up(finger: 2)
+    tab.finger_up()
+  }
+
+  settle()
+  expect has_badge(tab, start) and tab.is_disabled("Undo")
+}
+
+test "a stretched map can be tugged, and springs back" {
+  tab = open_map()
+  start = marker(tab, chart_of(sample, :time), market)
+  drag(tab, start, start + point(0.0, 130.0))
+  settle()
+  expect has_badge(tab, start + point(0.0, 130.0))
+  tab.pointer_up()
+  settle()
+  expect has_badge(tab, start) and tab.is_disabled("Undo")
+}
+
+test "a place can't be dragged off its ring, since the center comes too" {
+  tab = open_map()
+  tab.click("Rings")
+  settle()
+  at = [0, market].map(id => marker(tab, chart_of(sample, :rings(0)), id))
+  drag(tab, at[1], at[1] + shift)
+  settle()
+  expect has_badge(tab, at[1] + shift) and has_badge(tab, at[0] + shift, fill: "#b5382c")
+}
