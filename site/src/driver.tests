@@ -1,16 +1,19 @@
 // Steps and questions that the page tests share.
+import json
 import test_tabs { BrowserTab, css, open_blank_tab, wait }
 import ./map/camera { fitted, on_screen }
 import ./map/chart { Chart, chart_of }
 import ./map/plane { Bounds, Point, point }
 import ./rules/link { PlaceId }
 import ./rules/sample { sample }
+import ./rules/town { Town }
 import ./state/stage
 
 pub fn canvas() -> Text { css("canvas") }
 
-pub fn open_map() -> BrowserTab {
+pub fn open_map(town: Town? = none) -> BrowserTab {
   tab = open_blank_tab()
+  if town is some(it) { tab.store(:local, "town", json.encode(it)) }
   tab.set_frame_rate(4)
   tab.visit("/")
   settle()
@@ -83,4 +86,8 @@ pub fn show_sketch(tab: BrowserTab) -> List<Point> {
   settle()
   sketch = chart_of(sample, :sketch)
   sample.places.map(place => marker(tab, sketch, place.id))
+}
+
+pub fn saved(tab: BrowserTab) -> Town {
+  json.try_decode<Town>(tab.stored(:local, "town") else "") else panic("no town is saved")
 }

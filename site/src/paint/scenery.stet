@@ -1,7 +1,7 @@
 // Paints the rivers, lanes, houses, woods and hills. They're ink on the rubber, and stretch with
 // it.
 import browser
-import ../map/plane { Point, direction, distance, golden_angle, heading, point, point_at }
+import ../map/plane { Point, direction, golden_angle, heading, point, point_at }
 import ../rules/town { Stroke }
 import ./drawing { Pen, fill, stroke, trace_curve, trace_loop }
 import ./scene { Scene }
@@ -26,27 +26,15 @@ const hills: List<Stamp> = [
 
 pub fn paint_scenery(pen: Pen, scene: Scene, coast: [Point]) {
   for it in scene.town.strokes.sorted_by(it => Int(it.brush)) {
+    points = it.spots.map(point_at)
     match it.brush {
-      :river => paint_river(pen, scene, course(it), coast)
-      :lane => paint_ribbon(pen, scene, course(it), 4.0, "#fcf6e4", "#c4ad7f")
-      :houses => scatter(pen, scene, course(it), houses)
-      :woods => scatter(pen, scene, course(it), trees)
-      :hills => scatter(pen, scene, course(it), hills)
+      :river => paint_river(pen, scene, points, coast)
+      :lane => paint_ribbon(pen, scene, points, 4.0, "#fcf6e4", "#c4ad7f")
+      :houses => scatter(pen, scene, points, houses)
+      :woods => scatter(pen, scene, points, trees)
+      :hills => scatter(pen, scene, points, hills)
     }
   }
-}
-
-// A stroke's points, with more between those that are far apart.
-fn course(drawn: Stroke) -> List<Point> {
-  var points = List<Point>()
-  for spot in drawn.spots {
-    to = point_at(spot)
-    from = points.last() else to
-    pieces = (distance(from, to) / 25.0).round().to_int_clamped(1, 8)
-    for piece in 1..=pieces { points.push(from.mix(to, F64(piece) / F64(pieces))) }
-  }
-
-  points
 }
 
 fn paint_river(pen: Pen, scene: Scene, points: [Point], coast: [Point]) {

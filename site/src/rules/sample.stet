@@ -1,5 +1,6 @@
 // The town that a first visit shows. Its river has no bridge in the south, so Gran's is near Home
 // on paper and far from it in time. Nothing leads to the hermit.
+import ../map/trail
 import ./link { Link, Minutes, Mode }
 import ./town { Brush, Coordinate, Name, Spot, Stroke, Symbol, Town }
 
@@ -69,8 +70,10 @@ fn build() -> Town {
       built.add_link(Link { from: Int(from), to: Int(to), mode, minutes })
     }
 
-    for (brush, spots) in scenery {
-      built.add_stroke(Stroke { brush, spots: spots.map(((x, y)) => Spot { x, y }) })
+    for (brush, bends) in scenery {
+      var spots = List<Spot>()
+      for (x, y) in bends { trail.extend(edit spots, Spot { x, y }) }
+      built.add_stroke(Stroke { brush, spots })
     }
   } catch _ {
     panic("the sample breaks a rule of towns")

@@ -2,7 +2,7 @@
 import widgets/toasts
 import ../rules/boots
 import ../rules/link { Link, Minutes, Mode, PlaceId }
-import ../rules/town { Place, Refusal, Spot, explain }
+import ../rules/town { Brush, Place, Refusal, Spot, explain }
 import ./atlas
 import ./notebook
 
@@ -11,6 +11,8 @@ pub table Tool | label: Str | needs_sketch: Bool {
   place        | "Place"    | true
   link         | "Link"     | false
   boots        | "Boots"    | false
+  draw         | "Draw"     | true
+  erase        | "Erase"    | true
 }
 
 // What a link's form starts with. `at` is its position in the town's list, unless it's new.
@@ -25,6 +27,7 @@ pub data LinkDraft {
 pub type Form = new_place(Spot) | place(Place) | link(LinkDraft)
 
 var chosen_tool = Tool.explore
+pub var brush = Brush.woods
 pub var form: Form? = none
 
 // The first of the two places that a new link needs.
@@ -42,6 +45,8 @@ pub fn take_up(wanted: Tool) {
   @first_end = none
   if wanted.needs_sketch and atlas.shown != :sketch { atlas.show(:sketch) }
 }
+
+pub fn choose_brush(wanted: Brush) { @brush = wanted }
 
 pub fn open(wanted: Form) { @form = wanted }
 
@@ -61,6 +66,7 @@ pub fn click_place(id: PlaceId) {
     :explore => atlas.toggle_rings(id)
     :place => open(:place(notebook.town.place(id) else return))
     :link | :boots => pick_end(id)
+    :draw | :erase => {}
   }
 }
 

@@ -2,20 +2,24 @@
 import extra/gestures
 import ../map/camera { on_map }
 import ../map/plane { Point, point, point_at, spot_at }
+import ../map/trail
 import ../paint/scene { Scene }
 import ../paint/ways { link_at }
 import ../rules/link { PlaceId }
-import ../rules/town { Place }
+import ../rules/town { Place, Refusal, Spot, Stroke }
 import ./atlas
 import ./editor
 import ./notebook
 import ./stage
 
 // What a drag has hold of. A place is `offset` from the pointer, so that it doesn't jump.
-type Grip = map | place(Place, offset: Point) | rubber(PlaceId)
+type Grip = nothing | map | place(Place, offset: Point) | rubber(PlaceId) | brush(ink: Int) | eraser
+
+const eraser_reach = 24
 
 var pointers = gestures.Pointers.new()
-var grip = Grip.map
+var grip = Grip.nothing
+var passed = List<Spot>()
 
 pub fn press(event: PointerEvent) {
   if event.button != 0 { return }
@@ -23,10 +27,19 @@ pub fn press(event: PointerEvent) {
 
   // A second finger turns whatever the first was doing into a pinch.
   let_go()
-  if @pointers.count() == 1 { @grip = grip_at(stage.scene(), point(event.x, event.y)) }
+  (scene, pixel) = (stage.scene(), point(event.x, event.y))
+  @grip = if @pointers.count() == 1 { grip_at(scene, pixel) } else { :map }
+  if is_inking() {
+    stage.hold_still()
+    drag_to(on_map(scene.camera, pixel))
+  }
 }
 
+fn is_inking() -> Bool { @grip is :brush(_) | :eraser }
+
 fn grip_at(scene: Scene, pixel: Point) -> Grip {
+  if editor.tool == :draw { return :brush(notebook.town.ink_left()) }
+  if editor.tool == :erase { return :eraser }
   place = notebook.town.place(scene.place_at(pixel) else return :map) else return :map
   match atlas.shown {
     :sketch => :place(place, point_at(place.spot) - on_map(scene.camera, pixel))
@@ -45,24 +58,38 @@ pub fn move(event: PointerEvent) {
   drag_to(on_map(scene.camera, pixel))
 }
 
-fn drag_to(at: Point) {
-  match copy @grip {
-    :map => {}
-    :rubber(id) => stage.tug(id, at)
-    :place(place, offset) => {
-      notebook.preview(it => it.change_place(Place {
-        ..place,
-        spot: spot_at(at + offset),
-      })) catch refusal {
-        editor.refuse(refusal)
-        finish()
+fn drag_to(hand: Point) {
+  follow(hand) catch refusal {
+    editor.refuse(refusal)
+    notebook.keep_preview()
+    @grip = :nothing
+  }
+}
+
+fn follow(hand: Point) {
+  trail.extend(edit @passed, spot_at(hand))
+  match @grip {
+    :nothing | :map => {}
+    :rubber(id) => stage.tug(id, hand)
+    :place(place, offset) =>
+      notebook.preview(it => it.change_place(Place { ..place, spot: spot_at(hand + offset) }))
+    :eraser => notebook.preview(it => {
+      for spot in @passed { it.erase_near(spot, eraser_reach) }
+    })
+    :brush(ink) => {
+      spots = @passed[..min(@passed.size, ink)]
+      if ink > 0 {
+        notebook.preview(it => it.add_stroke(Stroke { brush: editor.brush, spots }))
       }
+
+      if @passed.size > ink { fail Refusal.out_of_ink }
     }
   }
 }
 
 pub fn lift(event: PointerEvent) {
-  if @pointers.lift(event) { click(stage.scene(), point(event.x, event.y)) }
+  is_click = @pointers.lift(event) and @grip != :nothing and not is_inking()
+  if is_click { click(stage.scene(), point(event.x, event.y)) }
   finish()
 }
 
@@ -81,7 +108,7 @@ pub fn cancel(event: PointerEvent) {
 
 pub fn turn_wheel(event: PointerEvent) {
   event.prevent_default()
-  if @grip == :map { stage.steer(gestures.wheel(event, always_zooms: true)) }
+  if @grip == :nothing { stage.steer(gestures.wheel(event, always_zooms: true)) }
 }
 
 fn finish() {
@@ -91,7 +118,8 @@ fn finish() {
 
 // Ends a drag, and throws away whatever it hasn't kept.
 pub fn let_go() {
-  @grip = :map
+  @grip = :nothing
+  @passed = []
   notebook.drop_preview()
   stage.let_go()
 }

@@ -1,5 +1,7 @@
-import test_tabs
-import ../driver { canvas, drag, has_badge, marker, open_map, settle, show_sketch, trips }
+import test_tabs { css }
+import ../driver {
+  canvas, click_at, color, drag, has_badge, marker, open_map, saved, settle, show_sketch, trips,
+}
 import ../map/chart { chart_of }
 import ../rules/sample { sample }
 
@@ -59,4 +61,54 @@ test "a place can't be dragged off its ring, since the center comes too" {
   drag(tab, at[1], at[1] + shift)
   settle()
   expect has_badge(tab, at[1] + shift) and has_badge(tab, at[0] + shift, fill: "#b5382c")
+}
+
+const water = "#bcdcd9"
+const spring = point(400.0, 460.0)
+const mouth = point(590.0, 420.0)
+
+test "a river can be drawn, and rubbed out by crossing it quickly" {
+  tab = open_map()
+  tab.click("Draw")
+  tab.click("River")
+  settle()
+  downstream = spring.mix(mouth, 0.7)
+  expect color(tab, downstream) != water
+  drag(tab, spring, mouth)
+  tab.pointer_up()
+  settle()
+  expect color(tab, downstream) == water
+  tab.click("Erase")
+  drag(tab, point(490.0, 380.0), point(480.0, 520.0))
+  tab.pointer_up()
+  settle()
+  expect color(tab, downstream) != water
+}
+
+test "a click plants one tree, even on a place, and another rubs out just that" {
+  tab = open_map()
+  at = show_sketch(tab)[market]
+  tab.click("Draw")
+  tab.click("Woods")
+  click_at(tab, at)
+  expect saved(tab).strokes.last()?.brush == :woods
+    and saved(tab).ink_left() == sample.ink_left() - 1
+  tab.click("Erase")
+  click_at(tab, at)
+  expect saved(tab) == sample
+}
+
+test "a stroke that runs out of ink is kept as far as it got" {
+  var town = copy sample
+  town.add_stroke(Stroke {
+    brush: :lane,
+    spots: List.filled(town.ink_left() - 3, Spot { x: 0, y: 0 }),
+  })
+
+  tab = open_map(town: town)
+  tab.click("Draw")
+  drag(tab, spring, mouth)
+  tab.pointer_up()
+  expect tab.texts(css(".toast")).size == 1 and tab.has_text(css(".toast"), "out of ink")
+  expect saved(tab).ink_left() == 0
 }

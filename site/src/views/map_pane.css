@@ -15,6 +15,7 @@ canvas {
 }
 
 canvas.pointing { cursor: pointer }
+canvas.drawing { cursor: crosshair }
 
 .over {
   position: absolute;

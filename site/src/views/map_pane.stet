@@ -3,6 +3,7 @@ import browser
 import icons { Icon }
 import extra/gestures
 import ../state/atlas { View }
+import ../state/editor
 import ../state/notebook
 import ../state/pointer
 import ../state/stage
@@ -18,6 +19,7 @@ pub view MapPane() {
     <canvas
       id="map"
       class.pointing={atlas.pointed is not none}
+      class.drawing={editor.tool.needs_sketch}
       role="img"
       aria-label="The town"
       tabindex="0"

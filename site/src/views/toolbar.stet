@@ -1,5 +1,6 @@
 // The tools, and a line that says what the one in hand does.
 import icons { Icon }
+import ../rules/town { Brush }
 import ../state/atlas
 import ../state/editor { Tool }
 import ../state/notebook
@@ -10,6 +11,8 @@ live hint: Text = match editor.tool {
   :place => "Click the map to add a place, or click a place to change it."
   :link => second_end_hint() else "Click two places to link them, or a link's minutes to change it."
   :boots => second_end_hint() else "Click two places to put them one stride apart."
+  :draw => "Drag to draw. Scenery stretches with the map, and changes no journey."
+  :erase => "Drag across scenery to rub it out."
 }
 
 fn second_end_hint() -> Text? {
@@ -34,6 +37,19 @@ fn exploring_hint() -> Text {
 
 pub view Toolbar() {
   <p class="hint" role="status">{@hint}</p>
+  if editor.tool == :draw {
+    <div class="tray" role="group" aria-label="Brush">
+      for brush in Brush.all {
+        <button
+          class="small"
+          aria-pressed={editor.brush == brush}
+          on.click={editor.choose_brush(brush)}
+        >
+          {brush.label}
+        </button>
+      }
+    </div>
+  }
   <div class="tray tools" role="group" aria-label="Tool">
     for tool in Tool.all {
       <button aria-pressed={editor.tool == tool} on.click={editor.take_up(tool)}>
@@ -49,5 +65,7 @@ view ToolIcon(tool: Tool) {
     :place => <Icon name={icons.map_pin_plus}/>
     :link => <Icon name={icons.route}/>
     :boots => <BootIcon/>
+    :draw => <Icon name={icons.pencil}/>
+    :erase => <Icon name={icons.eraser}/>
   }
 }
