@@ -16,6 +16,10 @@ main {
   display: grid;
   grid-template: "masthead map" auto "sidebar map" minmax(0, 1fr) "boots map" auto / 22rem minmax(0, 1fr);
   height: 100dvh;
+  --secondary: #efe3c4;
+  --accent: var(--tint);
+  --popover: var(--paper);
+  --border: var(--rule);
   background: var(--paper);
   color: var(--ink);
 }
@@ -45,6 +49,7 @@ main {
 .tray > button[aria-pressed="true"]:enabled { background: var(--ink); color: var(--paper) }
 
 dialog { width: min(26rem, 100vw - 2rem); border: 1.5px solid var(--ink); background: var(--paper) }
+dialog h2 { font: 700 1.35rem var(--font-heading) }
 dialog footer > .danger { margin-inline-end: auto }
 
 /* Tiles in a form, of which one is chosen. */

@@ -1,8 +1,8 @@
 // The land, which grows to hold whatever has been drawn.
 import math { tau }
 import random
-import ../rules/town { Town }
-import ./plane { Disc, Point, distance_past, heading, point, point_at, zero }
+import ../rules/town { Spot, Town }
+import ./plane { Disc, Point, distance_past, golden_angle, heading, point, point_at, spot_at, zero }
 
 // The land is cut into triangles, which show creases when the sheet is crushed. `corners` are
 // positions in an island's `mesh`, and `tilt` is how far the facet then leans toward the light.
@@ -94,4 +94,14 @@ fn cut_facets() -> List<Facet> {
   }
 
   triangles.map(corners => Facet { corners, tilt: 2.0 * rng.float() - 1.0 })
+}
+
+// Somewhere for a place that's added without a pointer. It spirals out until it has room.
+pub fn vacant_spot(town: Town) -> Spot {
+  var step = 0.0
+  loop {
+    spot = spot_at(heading(step * golden_angle) * (60.0 * step.sqrt()))
+    if not town.places.any(place => place.spot.is_near(spot, 130)) { return spot }
+    step += 1.0
+  }
 }

@@ -1,5 +1,3 @@
-import ../rules/town { Spot }
-
 // Counts how often a line going east from the point crosses the outline.
 pub fn is_inside(outline: [Point], at: Point) -> Bool {
   var crossings = 0

@@ -1,5 +1,6 @@
 .boots {
-  --gap: 0.4rem;
+  --gap: 0.5rem;
+  --secondary: #e9d7ec;
   grid-area: boots;
   margin: 0.5rem 0.75rem 0.75rem;
   padding: 0.7rem 0.85rem 0.8rem;

@@ -1,12 +1,40 @@
+// Three lists, which between them say all that the map does, and can change it without a pointer.
+import widgets/tabs { Panel, Tabs }
 import ../state/atlas
 import ./journey_list { JourneyList }
+import ./link_table { LinkTable }
+import ./place_list { PlaceList }
+
+table Listing | label: Str {
+  journeys    | "Journeys"
+  places      | "Places"
+  links       | "Links"
+}
 
 pub view Sidebar() {
-  <aside class="stack">
-    if atlas.origin is some(origin) {
-      <JourneyList origin={origin}/>
-    } else {
-      <p class="empty">"Journeys will be listed here once your map has some places."</p>
-    }
+  var listing = Listing.journeys
+
+  <aside>
+    <Tabs
+      id="lists"
+      class="tabs"
+      aria-label="Lists"
+      items={Listing.all}
+      selected={@listing}
+      on.select={@listing = value}
+    >
+      view label(it) { {it.label} }
+    </Tabs>
+    <Panel id="lists" class="panel">
+      match @listing {
+        :journeys => if atlas.origin is some(origin) {
+          <JourneyList origin={origin}/>
+        } else {
+          <p class="empty">"Journeys will be listed here once your map has some places."</p>
+        }
+        :places => <PlaceList/>
+        :links => <LinkTable/>
+      }
+    </Panel>
   </aside>
 }

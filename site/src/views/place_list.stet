@@ -1,0 +1,31 @@
+import icons { Icon }
+import ../map/island { vacant_spot }
+import ../state/editor
+import ../state/notebook
+import ./badges { SymbolIcon }
+
+pub view PlaceList() {
+  <button on.click={editor.open(:new_place(vacant_spot(notebook.town)))}>
+    <Icon name={icons.plus}/>"Add a place"
+  </button>
+  if notebook.town.places.is_empty() {
+    <p class="empty">"There are no places yet. Start with your home."</p>
+  }
+  <ul tabindex="-1">
+    for place in notebook.town.places {
+      links = notebook.town.links.count(link => link.from == place.id or link.to == place.id)
+      <li>
+        <SymbolIcon symbol={place.symbol}/>
+        <b>"{place.name} "</b>
+        <small class="muted">{links.with_noun("link", "links")}</small>
+        <button
+          class="ghost icon small"
+          aria-label="Change {place.name}"
+          on.click={editor.open(:place(place))}
+        >
+          <Icon name={icons.pencil}/>
+        </button>
+      </li>
+    }
+  </ul>
+}
