@@ -30,6 +30,7 @@ main {
 
   h1 { margin: 0; font-size: 1.75rem; line-height: 1.15 }
   p { margin: 0; font: italic 1.05rem var(--font-heading); color: var(--red) }
+  button { font: inherit; color: var(--ink); text-decoration: underline }
 }
 
 /* A row of buttons that lies over the map. */

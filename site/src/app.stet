@@ -1,6 +1,11 @@
+import widgets/dialog { ConfirmDialog }
 import widgets/toasts { ToastList }
 import widgets/tooltips { Tooltips }
+import ./rules/sample { sample }
+import ./rules/town { Town }
+import ./state/documents
 import ./state/editor
+import ./state/notebook
 import ./views/boots_card { BootsCard }
 import ./views/link_form { LinkForm }
 import ./views/map_pane { MapPane }
@@ -11,7 +16,14 @@ view Page() {
   <main class="light">
     <header class="masthead">
       <h1>"The Seven League Map"</h1>
-      <p>"Your town, measured in minutes."</p>
+      if notebook.town.places == sample.places {
+        <p>
+          "A town, measured in minutes. "
+          <button class="link" on.click={documents.start_over(Town())}>"Map your own"</button>
+        </p>
+      } else {
+        <p>"Your town, measured in minutes."</p>
+      }
     </header>
     <MapPane/>
     <Sidebar/>
@@ -22,6 +34,7 @@ view Page() {
       some(:link(draft)) => <LinkForm key={draft.at else -1} draft={draft}/>
       none => {}
     }
+    <ConfirmDialog/>
     <ToastList/>
     <Tooltips/>
   </main>

@@ -60,6 +60,14 @@ pub fn show(wanted: View) {
   stage.refit()
 }
 
+// Forgets the choices that were about another town.
+pub fn start_over(wanted: View) {
+  @chosen_origin = none
+  @destination = none
+  @wears_boots = true
+  show(wanted)
+}
+
 pub fn center_on(id: PlaceId) {
   @chosen_origin = id
   @destination = none

@@ -44,6 +44,11 @@ fn keep(changed: Town) {
   @saved.set(changed)
 }
 
+pub fn replace_with(other: Town) {
+  keep(other)
+  note_swap()
+}
+
 pub fn step_back() {
   var version = copy @saved.value
   if @history.undo(edit version) { @saved.set(version) }

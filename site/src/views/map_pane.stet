@@ -7,6 +7,7 @@ import ../state/editor
 import ../state/notebook
 import ../state/pointer
 import ../state/stage
+import ./map_menu { MapMenu }
 import ./toolbar { Toolbar }
 
 fn steer_by_key(event: KeyEvent) {
@@ -66,6 +67,7 @@ pub view MapPane() {
         >
           <Icon name={icons.scan}/>
         </button>
+        <MapMenu/>
       </div>
     </div>
     <div class="over bottom"><Toolbar/></div>

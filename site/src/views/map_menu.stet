@@ -1,0 +1,39 @@
+import browser
+import icons { Icon }
+import widgets/menus { Menu, MenuItem }
+import ../rules/sample { sample }
+import ../rules/town { Town }
+import ../state/documents
+
+action choose_file() {
+  skip if running
+
+  await document.element("input#map-file").click()
+}
+
+pub view MapMenu() {
+  // A new key replaces the field, so that the same file can be chosen again.
+  var files_chosen = 0
+
+  <Menu class="icon" aria-label="More" data-tip="More">
+    view label() { <Icon name={icons.menu}/> }
+    <MenuItem on.click={documents.start_over(Town())}>"Start a blank map"</MenuItem>
+    <MenuItem on.click={documents.start_over(sample)}>"Show the sample town"</MenuItem>
+    <MenuItem on.click={documents.save_file()}>"Save to a file"</MenuItem>
+    <MenuItem on.click={choose_file()}>"Open a file…"</MenuItem>
+    <MenuItem on.click={documents.save_picture()}>"Save as a picture"</MenuItem>
+  </Menu>
+  <input
+    type="file"
+    id="map-file"
+    class="sr-only"
+    tabindex="-1"
+    aria-label="Map file"
+    accept=".json"
+    key={@files_chosen}
+    on.change={
+      for file in event.files { documents.open_file(file) }
+      @files_chosen += 1
+    }
+  />
+}

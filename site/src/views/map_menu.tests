@@ -1,0 +1,51 @@
+import test_tabs { css }
+import ../driver { add_place, open_map, saved, settle, trips }
+import ../map/plane { point }
+
+with test_tabs
+
+test "a blank map is ready for its first place, and isn't thrown away without asking" {
+  tab = open_map()
+  tab.click("Map your own")
+  expect tab.count(css("dialog")) == 0 and tab.attribute("Place", "aria-pressed") == "true"
+  tab.click("Rings")
+  expect tab.has_text(css(".hint"), "put your home on the map")
+  add_place(tab, point(400.0, 400.0), "Flat")
+  tab.click("More")
+  tab.click("Show the sample town")
+  tab.click("Cancel")
+  expect saved(tab).places.map(place => place.name) == ["Flat"]
+  tab.click("More")
+  tab.click("Show the sample town")
+  tab.click("Replace")
+  expect saved(tab) == sample
+  tab.click("Undo")
+  expect saved(tab).places.size == 1
+}
+
+test "a saved file opens as the same town" {
+  tab = open_map()
+  before = trips(tab)
+  tab.click("More")
+  tab.click("Save to a file")
+  tab.add_file("mine.json", "application/json", tab.downloads()[0].body)
+  tab.click("Map your own")
+  tab.type("Map file", "mine.json")
+  settle()
+  expect saved(tab) == sample and trips(tab) == before
+}
+
+test "a file that isn't a map changes nothing" {
+  tab = open_map()
+  tab.add_file("other.json", "application/json", `{"name":"soup"}`.bytes)
+  tab.type("Map file", "other.json")
+  expect tab.has_text(css(".toast"), "isn't a map") and tab.is_disabled("Undo")
+}
+
+test "the picture is saved as a PNG" {
+  tab = open_map()
+  tab.click("More")
+  tab.click("Save as a picture")
+  settle()
+  expect tab.downloads()[0].body[1..4] == "PNG".bytes
+}
