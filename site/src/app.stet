@@ -3,17 +3,19 @@ import widgets/toasts { ToastList }
 import widgets/tooltips { Tooltips }
 import ./rules/sample { sample }
 import ./rules/town { Town }
+import ./state/commands
 import ./state/documents
 import ./state/editor
 import ./state/notebook
 import ./views/boots_card { BootsCard }
+import ./views/help { Help }
 import ./views/link_form { LinkForm }
 import ./views/map_pane { MapPane }
 import ./views/place_form { PlaceForm }
 import ./views/sidebar { Sidebar }
 
 view Page() {
-  <main class="light">
+  <main class="light" on.keydown={commands.press(event)}>
     <header class="masthead">
       <h1>"The Seven League Map"</h1>
       if notebook.town.places == sample.places {
@@ -32,6 +34,7 @@ view Page() {
       some(:new_place(spot)) => <PlaceForm spot={spot}/>
       some(:place(place)) => <PlaceForm key={place.id} spot={place.spot} existing={place}/>
       some(:link(draft)) => <LinkForm key={draft.at else -1} draft={draft}/>
+      some(:help) => <Help/>
       none => {}
     }
     <ConfirmDialog/>

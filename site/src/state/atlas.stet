@@ -5,10 +5,10 @@ import ../rules/link { Link, PlaceId }
 import ./notebook
 import ./stage
 
-pub table View | label: Str {
-  sketch       | "Sketch"
-  time         | "Time"
-  rings        | "Rings"
+pub table View | label: Str | shortcut: Str {
+  sketch       | "Sketch"   | "1"
+  time         | "Time"     | "2"
+  rings        | "Rings"    | "3"
 }
 
 pub var shown = View.time

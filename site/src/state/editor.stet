@@ -6,13 +6,13 @@ import ../rules/town { Brush, Place, Refusal, Spot, explain }
 import ./atlas
 import ./notebook
 
-pub table Tool | label: Str | needs_sketch: Bool {
-  explore      | "Explore"  | false
-  place        | "Place"    | true
-  link         | "Link"     | false
-  boots        | "Boots"    | false
-  draw         | "Draw"     | true
-  erase        | "Erase"    | true
+pub table Tool | label: Str | shortcut: Str | needs_sketch: Bool {
+  explore      | "Explore"  | "v"           | false
+  place        | "Place"    | "p"           | true
+  link         | "Link"     | "l"           | false
+  boots        | "Boots"    | "b"           | false
+  draw         | "Draw"     | "d"           | true
+  erase        | "Erase"    | "e"           | true
 }
 
 // What a link's form starts with. `at` is its position in the town's list, unless it's new.
@@ -24,7 +24,7 @@ pub data LinkDraft {
   minutes: Minutes? = none,
 }
 
-pub type Form = new_place(Spot) | place(Place) | link(LinkDraft)
+pub type Form = new_place(Spot) | place(Place) | link(LinkDraft) | help
 
 var chosen_tool = Tool.explore
 pub var brush = Brush.woods

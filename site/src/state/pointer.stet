@@ -21,6 +21,8 @@ var pointers = gestures.Pointers.new()
 var grip = Grip.nothing
 var passed = List<Spot>()
 
+pub live is_down = @grip != :nothing
+
 pub fn press(event: PointerEvent) {
   if event.button != 0 { return }
   @pointers.press(event)

@@ -4,6 +4,7 @@ import widgets/menus { Menu, MenuItem }
 import ../rules/sample { sample }
 import ../rules/town { Town }
 import ../state/documents
+import ../state/editor
 
 action choose_file() {
   skip if running
@@ -22,6 +23,7 @@ pub view MapMenu() {
     <MenuItem on.click={documents.save_file()}>"Save to a file"</MenuItem>
     <MenuItem on.click={choose_file()}>"Open a file…"</MenuItem>
     <MenuItem on.click={documents.save_picture()}>"Save as a picture"</MenuItem>
+    <MenuItem on.click={editor.open(:help)}>"Help"</MenuItem>
   </Menu>
   <input
     type="file"
