@@ -1,4 +1,4 @@
-import test_tabs { BrowserTab }
+import test_tabs { BrowserTab, css, open_blank_tab, wait }
 import ./driver { canvas, click_at, color, drag, has_badge, marker, open_map, pixel, settle }
 import ./map/chart { chart_of }
 import ./map/plane { Point, distance, point }
@@ -78,4 +78,24 @@ test "a drag pans the map, and the wheel zooms it, until it's fitted again" {
   tab.click("Fit the map")
   settle()
   expect has_badge(tab, home) and has_badge(tab, work)
+}
+
+test "the controls fit a phone, and a finger can center the rings" {
+  tab = open_blank_tab()
+  tab.add_touch_screen()
+  tab.resize(360, 740, pixel_ratio: 2.0)
+  tab.set_reduced_motion(true)
+  tab.visit("/")
+  wait(100ms)
+  expect not tab.overflows_horizontally(css("html"))
+  expect tab.bounding_boxes(css(".tray")).all(box => box.x >= 0.0 and box.x + box.width <= 360.0)
+  at = marker(tab, chart_of(sample, :time), office)
+  tab.finger_down(canvas(), at.x, at.y)
+  tab.finger_up()
+  expect tab.has_text(css(".hint"), "Distance from Office is exact")
+}
+
+test "clicking and typing at random breaks nothing" {
+  set_time_limit(3m)
+  open_map().run_random_steps(60)
 }

@@ -4,10 +4,10 @@ import test_tabs { BrowserTab, css, open_blank_tab, wait }
 import ./map/camera { fitted, on_screen }
 import ./map/chart { Chart, chart_of }
 import ./map/plane { Bounds, Point, point }
+import ./paint/scene { frame_within }
 import ./rules/link { PlaceId }
 import ./rules/sample { sample }
 import ./rules/town { Town }
-import ./state/stage
 
 pub fn canvas() -> Text { css("canvas") }
 
@@ -29,7 +29,7 @@ pub fn pixel(tab: BrowserTab, chart: Chart, at: Point) -> Point {
 
 pub fn pixel_within(tab: BrowserTab, in_sight: Bounds, at: Point) -> Point {
   box = tab.bounding_box(canvas())
-  on_screen(fitted(in_sight, stage.frame_within(point(box.width, box.height))), at)
+  on_screen(fitted(in_sight, frame_within(point(box.width, box.height))), at)
 }
 
 pub fn marker(tab: BrowserTab, chart: Chart, id: PlaceId) -> Point {

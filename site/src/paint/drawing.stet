@@ -70,8 +70,8 @@ pub fn stroke_symbol(pen: Pen, outline: Str, at: Point, scale: F64, color: Str) 
 
 // Writes in the pen's font, with a pale edge that sets the text off from what's under it.
 pub fn write(pen: Pen, text: Str, at: Point, color: Str) {
-  pen.stroke_style = "rgb(255 250 236 / 0.85)"
-  pen.line_width = 4
+  pen.stroke_style = "rgb(255 250 236 / 0.92)"
+  pen.line_width = 5
   pen.stroke_text(text, at.x, at.y)
   pen.fill_style = color
   pen.fill_text(text, at.x, at.y)

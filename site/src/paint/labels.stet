@@ -1,9 +1,9 @@
 // Writes the places' names and the links' minutes, where they cover as little as they can.
 import browser
-import ../map/chart { Mark }
-import ../map/plane { Bounds, Point, heading, point, zero }
+import ../map/chart { Lens, Mark }
+import ../map/plane { Bounds, Point, heading, point }
 import ./drawing { Pen, fill, ink, paper, red, serif, stroke, stroke_symbol, trace_circle, write }
-import ./scene { Scene }
+import ./scene { Scene, frame_within }
 import ./symbols
 import ./ways { Way, color_of }
 
@@ -67,7 +67,7 @@ fn paint_minutes(pen: Pen, way: Way, edit taken: List<Bounds>) {
 fn paint_name(pen: Pen, scene: Scene, mark: Mark, edit taken: List<Bounds>) {
   height = scene.marker_radius().clamp(12.0, 15.0)
   (name_font, note_font) = ("bold {height}px {serif}", "italic {height}px {serif}")
-  note = note_for(mark)
+  note = note_for(mark, scene.chart.lens)
   pen.font = note_font
   note_width = pen.measure_text(note).width
   pen.font = name_font
@@ -81,10 +81,10 @@ fn paint_name(pen: Pen, scene: Scene, mark: Mark, edit taken: List<Bounds>) {
   write(pen, note, first_line + point(0.0, height), "#8f2a20")
 }
 
-fn note_for(mark: Mark) -> Text {
+fn note_for(mark: Mark, lens: Lens) -> Text {
   match mark.standing {
     :away(minutes) => "{minutes} min"
-    :offshore => "no way there"
+    :offshore => if lens == :time { "cut off" } else { "no way there" }
     :ashore | :center => ""
   }
 }
@@ -101,9 +101,9 @@ fn best_room(scene: Scene, marker: Point, size: Point, taken: [Bounds]) -> Bound
   rooms.min_by(room => clash(scene, room, taken)) else rooms[0]
 }
 
-// How much of a label would be on top of something else, or off the canvas. Rounding keeps a tie
+// How much of a label would be on top of something else, or out of the frame. Rounding keeps a tie
 // from being broken differently in each frame.
 fn clash(scene: Scene, room: Bounds, taken: [Bounds]) -> F64 {
-  cut_off = room.overlap(room) - room.overlap(Bounds { low: zero, high: scene.size })
-  (taken.sum(other => other.overlap(room)) + cut_off).round()
+  cut_off = room.overlap(room) - room.overlap(frame_within(scene.size))
+  (taken.sum(other => other.overlap(room)) + 5.0 * cut_off).round()
 }

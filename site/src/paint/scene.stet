@@ -1,7 +1,7 @@
 // All that's needed to paint one frame, or to say what's under the pointer in it.
 import ../map/camera { Camera, on_screen }
 import ../map/chart { Chart }
-import ../map/plane { Point, distance }
+import ../map/plane { Bounds, Point, distance, point }
 import ../map/rubber { Pin, warp }
 import ../rules/link { Link, PlaceId }
 import ../rules/town { Town }
@@ -20,6 +20,14 @@ pub data Scene {
   // These two say where things have got to, on their way to where the chart has them.
   pins: List<Pin>,
   markers: Map<PlaceId, Point>,
+}
+
+// The part of the canvas that's clear of the controls, which are taller on a narrow screen.
+pub fn frame_within(canvas: Point) -> Bounds {
+  Bounds {
+    low: point(12.0, 56.0),
+    high: canvas - point(12.0, if canvas.x < 700.0 { 118.0 } else { 96.0 }),
+  }
 }
 
 // The pixel at which a point of the sketch shows.

@@ -72,7 +72,7 @@ test "a river can be drawn, and rubbed out by crossing it quickly" {
   tab.click("Draw")
   tab.click("River")
   settle()
-  downstream = spring.mix(mouth, 0.7)
+  downstream = spring.mix(mouth, 0.5)
   expect color(tab, downstream) != water
   drag(tab, spring, mouth)
   tab.pointer_up()

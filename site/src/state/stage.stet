@@ -3,10 +3,10 @@ import browser
 import extra/gestures
 import ../map/camera { Camera, eased, fitted }
 import ../map/motion { Motion }
-import ../map/plane { Bounds, Point, point, zero }
+import ../map/plane { Point, point, zero }
 import ../map/rubber { Pin }
 import ../paint/picture
-import ../paint/scene { Scene }
+import ../paint/scene { Scene, frame_within }
 import ../rules/link { PlaceId }
 import ./atlas
 import ./editor
@@ -31,11 +31,6 @@ live camera_goal = @held else (@steered else @fitted_camera)
 // A journey would only be a distraction while someone is choosing places for something else.
 live route = if editor.tool == :explore or atlas.pointed is none { atlas.route } else { [] }
 live lit = [editor.first_end, atlas.pointed].filter_map(id => id)
-
-// The part of the canvas that's clear of the controls along its top and bottom.
-pub fn frame_within(canvas: Point) -> Bounds {
-  Bounds { low: point(12.0, 56.0), high: canvas - point(12.0, 84.0) }
-}
 
 pub fn scene() -> Scene {
   marks = @chart.marks.values()

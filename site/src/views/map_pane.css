@@ -28,3 +28,9 @@ canvas.drawing { cursor: crosshair }
 .top { top: 0.75rem; justify-content: space-between; align-items: start }
 .bottom { bottom: 0.75rem; flex-direction: column; align-items: center }
 .views > button { font: 600 1.05rem var(--font-heading) }
+
+@media (max-width: 40rem) {
+  .over { inset-inline: 0.4rem; gap: 0.3rem }
+  .views > button { padding-inline: 0.4rem; font-size: 0.95rem }
+  .top :global(button.icon) { width: 2rem; min-width: 0 }
+}
