@@ -3,7 +3,9 @@ import ./driver { canvas, click_at, color, drag, has_badge, marker, open_map, pi
 import ./map/chart { chart_of }
 import ./map/plane { Point, distance, point }
 import ./map/rubber { warp }
+import ./rules/link { Link }
 import ./rules/sample { sample }
+import ./rules/town { Brush, Spot, Stroke, Town }
 
 with test_tabs
 
@@ -98,4 +100,36 @@ test "the controls fit a phone, and a finger can center the rings" {
 test "clicking and typing at random breaks nothing" {
   set_time_limit(3m)
   open_map().run_random_steps(60)
+}
+
+fn fullest_town() -> Town {
+  var town = Town()
+  for id in 0..40 {
+    town.add_place("Place {id}", :house, Spot { x: id % 8 * 170 - 600, y: id / 8 * 200 - 400 })
+  }
+
+  for at in 0..159 {
+    (from, hop) = (at % 40, [1, 8, 9, 2][at / 40])
+    town.add_link(Link { from, to: (from + hop) % 40, mode: :bus, minutes: 10 * hop })
+  }
+
+  for row in 0..60 {
+    spots = List.filled_by(50, column => Spot { x: column * 24 - 600, y: row * 15 - 450 })
+    town.add_stroke(Stroke { brush: Brush.all[row % 5], spots })
+  }
+
+  town
+}
+
+test "the fullest town can be shown, and has room for one pair of boots" {
+  set_time_limit(3m)
+  tab = open_map(town: fullest_town())
+  expect driver.trips(tab).last() == "Place 20 200 min"
+  tab.click("Find the best pair")
+  tab.click("Rings")
+  settle()
+  tab.click("Links")
+  tab.click("Add a link")
+  driver.save_link(tab, "Bus", "1")
+  expect tab.is_visible("A map has room for 160 links. Remove one first.")
 }

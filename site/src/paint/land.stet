@@ -10,7 +10,7 @@ import ./scenery { paint_scenery }
 const sea = "#b4d3d0"
 
 // From the outermost in, with how far each reaches from the shore.
-const ripples = [(26.0, "#bad8d4"), (15.0, "#c3ded8"), (6.0, "#d0e6de")]
+const ripples = [(29.0, "#bbd9d5"), (18.0, "#c6e0da"), (9.0, "#d5eae1")]
 
 pub fn paint_sea(pen: Pen, size: Point) {
   pen.fill_style = sea
@@ -55,19 +55,25 @@ pub fn paint_land(pen: Pen, scene: Scene) {
 // A fold can stick out past the coast. So this goes along every shore and fold, and the land then
 // covers all but the outside.
 fn paint_waterline(pen: Pen, shores: [List<Point>], folds: [(Point, Point)], scale: F64) {
+  // Wide lines are most of a frame's cost, so the ripples follow a rougher outline.
+  rough_shores = shores.map(shore => every_nth(shore, shore.size.ceil_div(60)))
+  trace_edges(pen, rough_shores, every_nth(folds, 4))
+  for (reach, color) in ripples { stroke(pen, color, 2.0 * reach * scale) }
+  trace_edges(pen, shores, folds)
+  stroke(pen, ink, 3.4)
+}
+
+fn every_nth<T: Copy>(items: [T], n: Int) -> List<T> {
+  List.filled_by(items.size / n, at => items[at * n])
+}
+
+fn trace_edges(pen: Pen, shores: [List<Point>], folds: [(Point, Point)]) {
   pen.begin_path()
   for shore in shores { add_loop(pen, shore) }
   for (from, to) in folds {
     pen.move_to(from.x, from.y)
     pen.line_to(to.x, to.y)
   }
-
-  for (reach, color) in ripples {
-    stroke(pen, "#9cc2c1", 2.0 * reach * scale + 1.6)
-    stroke(pen, color, 2.0 * reach * scale)
-  }
-
-  stroke(pen, ink, 3.4)
 }
 
 fn islet(center: Point, marker_radius: F64) -> List<Point> {
