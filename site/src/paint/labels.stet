@@ -5,13 +5,20 @@ import ../map/plane { Bounds, Point, heading, point }
 import ./drawing { Pen, fill, ink, paper, red, serif, stroke, stroke_symbol, trace_circle, write }
 import ./scene { Scene, frame_within }
 import ./symbols
-import ./ways { Way, color_of }
+import ./ways { Way, color_of, in_tag_order }
 
 pub fn paint_labels(pen: Pen, scene: Scene, ways: [Way]) {
   badge = point(2.0, 2.0) * scene.marker_radius()
   var taken = scene.chart.marks.map((id, _) => Bounds.around(scene.marker(id), badge))
-  for way in ways.filter(it => it.link.mode == :boots) { paint_boot(pen, way, edit taken) }
-  for way in ways.filter(it => it.link.mode != :boots) { paint_minutes(pen, way, edit taken) }
+  for way in in_tag_order(ways) {
+    if way.emphasis == :faded { continue }
+    if way.link.mode == :boots {
+      paint_boot(pen, way, edit taken)
+    } else {
+      paint_minutes(pen, way, edit taken)
+    }
+  }
+
   for way in ways {
     taken += way.path.map(it => Bounds.around(it, point(3.0, 3.0)))
   }
@@ -41,7 +48,6 @@ fn paint_ring_times(pen: Pen, scene: Scene, taken: [Bounds]) {
 }
 
 fn paint_boot(pen: Pen, way: Way, edit taken: List<Bounds>) {
-  if way.emphasis == :faded { return }
   taken.push(Bounds.around(way.middle(), point(28.0, 28.0)))
   trace_circle(pen, way.middle(), 14.0)
   fill(pen, color_of(:boots))
@@ -53,7 +59,7 @@ fn paint_boot(pen: Pen, way: Way, edit taken: List<Bounds>) {
 fn paint_minutes(pen: Pen, way: Way, edit taken: List<Bounds>) {
   text = "{way.link.minutes}"
   tag = Bounds.around(way.middle(), point(11.0 + 6.0 * F64(text.size), 17.0))
-  if way.emphasis == :faded or taken.any(other => other.overlap(tag) > 0.0) { return }
+  if taken.any(other => other.overlap(tag) > 0.0) { return }
   taken.push(tag)
   pen.begin_path()
   pen.round_rect(tag.low.x, tag.low.y, tag.size().x, tag.size().y, 8.5)

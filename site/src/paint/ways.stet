@@ -49,7 +49,7 @@ fn path_of(scene: Scene, link: Link, earlier: Int) -> List<Point> {
   (first, second) = link.ends()
   (from, to) = (scene.marker(first), scene.marker(second))
   side = direction(from - to).perpendicular() * if earlier % 2 == 0 { 1.0 } else { -1.0 }
-  height = 0.08 * distance(from, to) + 22.0 * F64((earlier + 1) / 2)
+  height = 0.08 * distance(from, to) + 30.0 * F64((earlier + 1) / 2)
   bow = if link.mode == :boots {
     leap(scene, from.mix(to, 0.5), side, height)
   } else {
@@ -97,7 +97,10 @@ fn paint_way(pen: Pen, way: Way) {
 
 // The position in the town's list of the link whose minutes are under this pixel.
 pub fn link_at(scene: Scene, pixel: Point) -> Size? {
-  shown = ways_in(scene)
-  nearest = try shown.min_by(way => distance(way.middle(), pixel))
-  if distance(nearest.middle(), pixel) <= 12.0 { nearest.at } else { none }
+  in_tag_order(ways_in(scene)).first_where(way => distance(way.middle(), pixel) <= 13.0)?.at
+}
+
+// Where two links' tags would overlap, the first of these is the one to show, and to take a click.
+pub fn in_tag_order(ways: [Way]) -> List<Way> {
+  ways.sorted_by(way => (way.emphasis == :faded, way.link.mode != :boots))
 }

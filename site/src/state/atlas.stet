@@ -68,6 +68,14 @@ pub fn start_over(wanted: View) {
   show(wanted)
 }
 
+// A removed place's id goes to the next new one, which mustn't inherit these choices.
+task forget_removed_places {
+  restart on notebook.town
+
+  @chosen_origin = notebook.present(@chosen_origin)
+  @destination = notebook.present(@destination)
+}
+
 pub fn center_on(id: PlaceId) {
   @chosen_origin = id
   @destination = none

@@ -20,6 +20,7 @@ const eraser_reach = 24
 var pointers = gestures.Pointers.new()
 var grip = Grip.nothing
 var passed = List<Spot>()
+pub var hovered: PlaceId? = none
 
 pub live is_down = @grip != :nothing
 
@@ -53,11 +54,17 @@ fn grip_at(scene: Scene, pixel: Point) -> Grip {
 
 pub fn move(event: PointerEvent) {
   (scene, pixel) = (stage.scene(), point(event.x, event.y))
-  if @pointers.count() == 0 { atlas.point_at(scene.place_at(pixel)) }
+  if @pointers.count() == 0 { hover(scene.place_at(pixel)) }
   motion = @pointers.move(event) else return
   if @grip == :map { return stage.steer(motion) }
   stage.hold_still()
   drag_to(on_map(scene.camera, pixel))
+}
+
+// With another tool in hand, the journey to a place would only be a distraction.
+pub fn hover(id: PlaceId?) {
+  @hovered = if editor.tool is :draw | :erase { none } else { id }
+  atlas.point_at(if editor.tool == :explore { id } else { none })
 }
 
 fn drag_to(hand: Point) {
@@ -97,7 +104,7 @@ pub fn lift(event: PointerEvent) {
 
 fn click(scene: Scene, pixel: Point) {
   // The map may be about to move from under the pointer.
-  atlas.point_at(none)
+  hover(none)
   if scene.place_at(pixel) is some(id) { return editor.click_place(id) }
   if editor.tool != :place and link_at(scene, pixel) is some(at) { return editor.open_link(at) }
   editor.click_ground(spot_at(on_map(scene.camera, pixel)))

@@ -11,6 +11,7 @@ import ../rules/link { PlaceId }
 import ./atlas
 import ./editor
 import ./notebook
+import ./pointer
 
 pub var size = zero
 var motion = Motion()
@@ -28,9 +29,7 @@ live chart = if @tugging is some((id, hand)) { atlas.chart.tugged(id, hand) } el
 live fitted_camera = fitted(atlas.in_sight, frame_within(@size))
 live camera_goal = @held else (@steered else @fitted_camera)
 
-// A journey would only be a distraction while someone is choosing places for something else.
-live route = if editor.tool == :explore or atlas.pointed is none { atlas.route } else { [] }
-live lit = [editor.first_end, atlas.pointed].filter_map(id => id)
+live lit = [editor.first_end, atlas.pointed, pointer.hovered].filter_map(id => id)
 
 pub fn scene() -> Scene {
   marks = @chart.marks.values()
@@ -39,7 +38,7 @@ pub fn scene() -> Scene {
     chart: @chart,
     wears_boots: atlas.wears_boots,
     real_coast: atlas.real_coast,
-    route: @route,
+    route: atlas.route,
     lit: @lit,
     size: @size,
     camera: @camera else @camera_goal,
@@ -74,7 +73,7 @@ pub fn measure(canvas: HTMLCanvasElement) {
 
 task animate {
   run while @size != zero
-  restart on notebook.town, @chart, atlas.wears_boots, @route, @lit, @size, @camera_goal
+  restart on notebook.town, @chart, atlas.wears_boots, atlas.route, @lit, @size, @camera_goal
 
   loop {
     advance(await Window.next_frame())

@@ -19,7 +19,7 @@ pub view MapPane() {
   <section class="map-pane" aria-label="Map">
     <canvas
       id="map"
-      class.pointing={atlas.pointed is not none}
+      class.pointing={pointer.hovered is not none}
       class.drawing={editor.tool.needs_sketch}
       role="img"
       aria-label="The map. The lists beside it have its journeys, places and links."
@@ -29,7 +29,7 @@ pub view MapPane() {
       on.pointermove={pointer.move(event)}
       on.pointerup={pointer.lift(event)}
       on.pointercancel={pointer.cancel(event)}
-      on.pointerleave={atlas.point_at(none)}
+      on.pointerleave={pointer.hover(none)}
       on.wheel={pointer.turn_wheel(event)}
       on.keydown={steer_by_key(event)}
     ></canvas>

@@ -53,6 +53,8 @@ test "the rings move to another place when theirs is taken away" {
   tab.click("Undo")
   settle()
   expect has_badge(tab, marker(tab, chart_of(sample, :rings(0)), 0), fill: "#b5382c")
+  add_place(tab, meadow, "Pond")
+  expect trips(tab)[0] == "Corner Café 8 min"
 }
 
 test "another tab's change closes a form that may be out of date, and can't be undone here" {
