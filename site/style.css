@@ -60,7 +60,7 @@ dialog footer > .danger { margin-inline-end: auto }
   gap: 0.35rem;
 
   > button { flex-direction: column; gap: 0.15rem; height: auto; padding: 0.45rem 0; font-size: 0.8rem }
-  > button[aria-pressed="true"] { background: var(--tint); box-shadow: inset 0 0 0 2px var(--ink) }
+  > button[aria-pressed="true"] { background: white; box-shadow: inset 0 0 0 2px var(--ink) }
 }
 
 @media (max-width: 56rem) {

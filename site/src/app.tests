@@ -133,3 +133,31 @@ test "the fullest town can be shown, and has room for one pair of boots" {
   driver.save_link(tab, "Bus", "1")
   expect tab.is_visible("A map has room for 160 links. Remove one first.")
 }
+
+test "the page says when a saved map can't be read" {
+  tab = open_blank_tab()
+  tab.store(:local, "town", "not a town")
+  tab.visit("/")
+  expect tab.has_text(css(".toast"), "couldn't be read")
+}
+
+test "the scale bar is ten of the map's minutes long, and the hint gives the map's real error" {
+  tab = open_map()
+  (timed, times) = (chart_of(sample, :time), sample.timetable(true))
+  at = sample.places.map(place => marker(tab, timed, place.id))
+  minute =
+    distance(pixel(tab, timed, point(0.0, 0.0)), pixel(tab, timed, point(timed.minute_length, 0.0)))
+  end = point(18.0 + 10.0 * minute, 95.0)
+  expect color(tab, end - point(2.0, 0.0)) == "#3b2f26"
+    and color(tab, end + point(2.0, 0.0)) == "#b4d3d0"
+
+  var error = 0.0
+  for a in 0..11 {
+    for b in 0..a {
+      minutes = times.minutes(a, b) else panic("only the hermit is cut off")
+      error += (distance(at[a], at[b]) / minute - F64(minutes)).abs() / 55.0
+    }
+  }
+
+  expect error < 2.0 and tab.has_text(css(".hint"), "off by {error.to_fixed(1)} min")
+}

@@ -28,8 +28,9 @@ pub fn paint_sea(pen: Pen, size: Point) {
 }
 
 fn paint_real_coast(pen: Pen, scene: Scene) {
-  if scene.real_coast.is_empty() { return }
-  trace_loop(pen, scene.real_coast.map(it => on_screen(scene.camera, it)))
+  outline = scene.real_coast.map(it => on_screen(scene.camera, it))
+  if outline.is_empty() { return }
+  trace_loop(pen, outline)
   fill(pen, "rgb(130 54 168 / 0.05)")
   stroke(pen, "rgb(130 54 168 / 0.5)", 1.4, dashes: [5.0, 6.0])
 }

@@ -1,6 +1,7 @@
 // Holds the town, saves it in the browser, and remembers its earlier versions.
 import storage
 import extra/undo
+import widgets/toasts
 import ../rules/link { PlaceId }
 import ../rules/sample { sample }
 import ../rules/town { Town }
@@ -18,6 +19,16 @@ var draft: Town? = none
 pub live town = @draft else @saved.value
 pub live can_undo = @history.can_undo()
 pub live can_redo = @history.can_redo()
+
+task report_unreadable {
+  run while @saved.is_unreadable
+
+  toasts.show(
+    "Your saved map couldn't be read, so this is the sample town.",
+    kind: :error,
+    duration: 0s,
+  )
+}
 
 // Makes one step that can be undone. If the change is refused, none of it is kept.
 pub fn change<E>(make_change: fn(edit Town) fails E) fails E {

@@ -27,6 +27,9 @@ pub view BootsCard() {
       <Pairs/>
       if atlas.wears_boots {
         <Summary effect={boots.effect(atlas.real_times, atlas.times)}/>
+        if not atlas.real_coast.is_empty() {
+          <small class="muted">"The dashed coast is the town without them."</small>
+        }
       } else {
         <p>"The boots are off, so these are the real times."</p>
       }

@@ -18,6 +18,9 @@ pub view JourneyList(origin: PlaceId) {
       for place in notebook.town.places { <option value={place.id}>{place.name}</option> }
     </select>
   </label>
+  if @listed.is_empty() {
+    <p class="empty">"Add a second place, so that there's somewhere to go."</p>
+  }
   <ul class="trips">
     for trip in @listed {
       place = notebook.town.place(trip.to) else continue

@@ -8,6 +8,8 @@ import ./badges { BootIcon }
 
 live hint: Text = match editor.tool {
   :explore => exploring_hint()
+  :place if notebook.town.places.size >= 2 and notebook.town.links.is_empty() =>
+    "Click to add more places, and then choose Link to join them."
   :place => "Click the map to add a place, or click a place to change it."
   :link => second_end_hint() else "Click two places to link them, or a link's minutes to change it."
   :boots => second_end_hint() else "Click two places to put them one stride apart."
