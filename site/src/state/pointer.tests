@@ -112,3 +112,13 @@ test "a stroke that runs out of ink is kept as far as it got" {
   expect tab.texts(css(".toast")).size == 1 and tab.has_text(css(".toast"), "out of ink")
   expect saved(tab).ink_left() == 0
 }
+
+test "a pinch zooms about the finger that stays put" {
+  tab = open_map()
+  start = show_sketch(tab)[market]
+  tab.finger_down(canvas(), 300.0, 300.0)
+  tab.finger_down(canvas(), 400.0, 300.0, finger: 2)
+  tab.finger_move(canvas(), 500.0, 300.0, finger: 2)
+  settle()
+  expect has_badge(tab, start * 2.0 - point(300.0, 300.0))
+}

@@ -11,6 +11,9 @@ const office = 6
 const gran = 9
 const hermit = 11
 
+// This is the sea's color, under 5% of the boots'.
+const tinted_sea = "#b1cbce"
+
 fn lace(tab: BrowserTab, from: Size, to: Size) {
   at = show_sketch(tab)
   tab.click("Boots")
@@ -28,6 +31,9 @@ test "boots pull their two places together, while the camera stays back" {
   in_sight = real.bounds().joined(booted.bounds())
   ends = [home, office].map(id => driver.pixel_within(tab, in_sight, booted.marks[id].at))
   expect ends.all(end => has_badge(tab, end)) and distance(ends[0], ends[1]) < 70.0
+
+  // The sea is tinted where Gran's used to be, which is inside the real town's coast.
+  expect driver.color(tab, driver.pixel_within(tab, in_sight, real.marks[gran].at)) == tinted_sea
   tab.click("Wear the boots")
   settle()
   expect has_badge(tab, marker(tab, real, home)) and has_badge(tab, marker(tab, real, office))

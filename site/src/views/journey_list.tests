@@ -46,4 +46,11 @@ test "pointing at a place fades the links that aren't on the way there" {
   tab.hover(css(".trip", showing: "Market"))
   settle()
   expect color(tab, train) != "#27466e" and color(tab, bus) == "#b3590a"
+
+  // The way home takes the train against the direction in which it was entered.
+  tab.type("Starting from", "Office")
+  tab.click("Time")
+  tab.hover(css(".trip", showing: "Home"))
+  settle()
+  expect color(tab, train) == "#27466e" and color(tab, bus) != "#b3590a"
 }

@@ -1,5 +1,6 @@
 import test_tabs { BrowserTab, css, role }
-import ../driver { click_at, open_map, save_link, show_sketch, tag_between, trips }
+import ../driver { click_at, color, open_map, save_link, settle, show_sketch, tag_between, trips }
+import ../map/plane { Point, point }
 
 with test_tabs
 
@@ -61,14 +62,20 @@ test "a half-made link is dropped by a second click, a click on the ground or an
   expect tab.count(role(:dialog)) == 0 and tab.has_text(css(".hint"), "From Home")
 }
 
+fn pixels_across(tab: BrowserTab, middle: Point) -> List<Text> {
+  List.filled_by(12, at => color(tab, middle + point(F64(at - 6), 0.0)))
+}
+
 test "a click on a link's minutes changes or removes it" {
   tab = open_map()
   at = show_sketch(tab)
   train = tag_between(at[2], at[5])
+  sixteen = pixels_across(tab, train)
   click_at(tab, train)
   expect tab.value("Minutes") == "16"
   save_link(tab, "Train", "17")
-  expect trips(tab).has("Office 39 min")
+  settle()
+  expect trips(tab).has("Office 39 min") and pixels_across(tab, train) != sixteen
   click_at(tab, train)
   tab.click("Remove")
   expect trips(tab).has("Office 40 min")

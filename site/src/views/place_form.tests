@@ -73,3 +73,16 @@ test "the map can still be changed when the browser has no room to save it" {
   add_place(tab, meadow, "Pool")
   expect trips(tab).last() == "Pool no way there"
 }
+
+test "a place keeps the symbol that was chosen for it" {
+  tab = open_map()
+  tab.click("Place")
+  settle()
+  for (label, symbol) in [("Tower", Symbol.tower), ("Shop", Symbol.shop)] {
+    click_at(tab, meadow)
+    tab.type("Name", "Folly")
+    tab.click(css("dialog button", text: label))
+    tab.click("Save")
+    expect driver.saved(tab).places[12..].map(place => place.symbol) == [symbol]
+  }
+}
