@@ -33,6 +33,7 @@ The proofs are about calls that return. That the search ends, and that nothing p
 ## What the brief left open
 
 - A link takes whole minutes, from 1 to 999, and the same in both directions. Changing between links is free, so count any wait in the minutes.
+- Boots always take one minute, so the link form asks for no minutes for them. If an older map has a slower pair, that takes one minute once the map is opened.
 - A second link between two places goes beside the first, and so does a second pair of boots. Changing or removing a link, or taking the boots off, can lengthen a journey.
 - The Time view has no center, so its mainland is the largest group of linked places, and the rest float offshore. The Sketch view shows every place where it was drawn.
 - The Time view leaves a little room between places that are very near in time. The Rings view doesn't, so their markers can overlap until you zoom in.

@@ -110,7 +110,7 @@ fn fullest_town() -> Town {
 
   for at in 0..159 {
     (from, hop) = (at % 40, [1, 8, 9, 2][at / 40])
-    town.add_link(Link { from, to: (from + hop) % 40, mode: :bus, minutes: 10 * hop })
+    town.add_link(Link(from, (from + hop) % 40, :bus, 10 * hop))
   }
 
   for row in 0..60 {

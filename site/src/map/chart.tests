@@ -34,7 +34,7 @@ fn town_of(spots: [Spot; 7], entries: [(Few, Few, Minutes)]) -> Town {
   var town = Town()
   for spot in spots { town.add_place("Hut", :house, spot) }
   for (from, to, minutes) in entries[..min(entries.size, 160)] {
-    if from != to { town.add_link(Link { from, to, mode: :bus, minutes }) }
+    if from != to { town.add_link(Link(from, to, :bus, minutes)) }
   }
 
   town

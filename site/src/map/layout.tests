@@ -1,7 +1,7 @@
 import ../rules/link { Link, Minutes }
 
 pub fn walks(count: Size, entries: [(PlaceId, PlaceId, Minutes)]) -> Timetable {
-  links = entries.map(((from, to, minutes)) => Link { from, to, mode: :walk, minutes })
+  links = entries.map(((from, to, minutes)) => Link(from, to, :walk, minutes))
   Timetable(List.filled_by(count, id => PlaceId(id)), links)
 }
 

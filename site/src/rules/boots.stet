@@ -1,12 +1,8 @@
 // Seven-league boots are a link like any other, which takes one stride.
-import ./link { Link, PlaceId }
+import ./link { Link, PlaceId, stride_minutes }
 import ./timetable { Timetable, pairs }
 
-const stride_minutes = 1
-
-pub fn between(from: PlaceId, to: PlaceId) -> Link {
-  Link { from, to, mode: :boots, minutes: stride_minutes }
-}
+pub fn between(from: PlaceId, to: PlaceId) -> Link { Link(from, to, :boots, stride_minutes) }
 
 pub data Shortcut { from: PlaceId, to: PlaceId, before: Int, after: Int }
 

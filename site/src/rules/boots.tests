@@ -1,7 +1,7 @@
 import ./link { Minutes }
 
 fn line_of(gaps: [Minutes]) -> List<Link> {
-  List.filled_by(gaps.size, at => Link { from: at, to: at + 1, mode: :walk, minutes: gaps[at] })
+  List.filled_by(gaps.size, at => Link(at, at + 1, :walk, gaps[at]))
 }
 
 const ids: List<PlaceId> = [0, 1, 2, 3, 4]
@@ -18,7 +18,7 @@ test "the best pair saves as much as trying every pair would" (
   gaps: [Minutes; 4],
   across: Minutes,
 ) {
-  links = line_of(gaps) + [Link { from: 1, to: 4, mode: :bus, minutes: across }]
+  links = line_of(gaps) + [Link(1, 4, :bus, across)]
   real = Timetable(ids, links)
   tried = pairs(ids).map(((a, b)) => effect(real, Timetable(ids, links + [between(a, b)])))
   chosen = best_pair(real) else panic("the ends of a line are over a minute apart")

@@ -1,8 +1,6 @@
 import ./link { Minutes }
 
-fn walk(from: PlaceId, to: PlaceId, minutes: Minutes) -> Link {
-  Link { from, to, mode: :walk, minutes }
-}
+fn walk(from: PlaceId, to: PlaceId, minutes: Minutes) -> Link { Link(from, to, :walk, minutes) }
 
 test "two short links beat one long one, whichever way they were entered" {
   found = quickest([walk(0, 2, 30), walk(2, 1, 7), walk(0, 1, 5)], 0)
@@ -10,7 +8,7 @@ test "two short links beat one long one, whichever way they were entered" {
 }
 
 test "the quicker of two links between the same places is taken" {
-  bus = Link { from: 0, to: 1, mode: :bus, minutes: 4 }
+  bus = Link(0, 1, :bus, 4)
   expect quickest([walk(0, 1, 20), bus, walk(1, 0, 9)], 0).get(1)?.legs == [bus]
 }
 

@@ -2,6 +2,7 @@
 import json { Json }
 
 pub const max_places = 40
+pub const stride_minutes = 1
 
 pub type PlaceId = Int where 0 <= it < max_places
 pub type Minutes = Int where 1 <= it <= 999, "Enter whole minutes, from 1 to 999."
@@ -13,8 +14,30 @@ pub table Mode | label: Str {
   boots        | "Boots"
 }
 
-pub data Link { from: PlaceId, to: PlaceId, mode: Mode, minutes: Minutes }
-pub Link is Json
+pub type Link {
+  pub readonly from: PlaceId,
+  pub readonly to: PlaceId,
+  pub readonly mode: Mode,
+  pub readonly minutes: Minutes,
+}
+  claim if @mode == :boots { @minutes == 1 }
+
+// Boots take one stride, whatever minutes are given.
+pub fn Link.new(from: PlaceId, to: PlaceId, mode: Mode, minutes: Minutes) -> Link {
+  claim result.from == from and result.to == to and result.mode == mode
+  claim if mode != :boots { result.minutes == minutes }
+
+  Link { from, to, mode, minutes: if mode == :boots { stride_minutes } else { minutes } }
+}
+
+pub Link is Json {
+  version = 2
+  fn upgrade(take old: LinkV1) -> Link { Link(old.from, old.to, old.mode, old.minutes) }
+}
+
+// The first version saved boots with any minutes. A map that has such a pair still has to open.
+data LinkV1 { from: PlaceId, to: PlaceId, mode: Mode, minutes: Minutes }
+pub LinkV1 is Json
 
 pub fn Link.reversed(self) -> Link {
   claim result.from == @to and result.to == @from

@@ -67,7 +67,7 @@ fn build() -> Town {
     }
 
     for (from, to, mode, minutes) in ways {
-      built.add_link(Link { from: Int(from), to: Int(to), mode, minutes })
+      built.add_link(Link(Int(from), Int(to), mode, minutes))
     }
 
     for (brush, bends) in scenery {

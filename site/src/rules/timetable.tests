@@ -10,9 +10,9 @@ test "the sample's commute is a walk, a walk, the train and a walk" {
 }
 
 test "the mainland is the largest group, or the earliest of the largest" {
-  a = Link { from: 1, to: 2, mode: :bus, minutes: 3 }
-  b = Link { from: 4, to: 3, mode: :bus, minutes: 3 }
-  c = Link { from: 5, to: 3, mode: :bus, minutes: 3 }
+  a = Link(1, 2, :bus, 3)
+  b = Link(4, 3, :bus, 3)
+  c = Link(5, 3, :bus, 3)
   expect Timetable([0, 1, 2, 3, 4, 5], [a, b, c]).mainland() == [3, 4, 5]
   expect Timetable([0, 1, 2, 3, 4, 5], [b, a]).mainland() == [1, 2]
   expect Timetable([], []).mainland() == []

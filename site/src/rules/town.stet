@@ -71,7 +71,7 @@ pub type Town {
   // allow(slow-guard): The sizes have been checked above.
   claim every link in @links { can_join(@places, link) }
 
-pub Town is Json
+pub Town is Json { is_saved = true }
 
 fn can_join(places: [Place], link: Link) -> Bool {
   link.from != link.to

@@ -5,9 +5,9 @@ const middle = Spot { x: 0, y: 0 }
 fn hamlet() -> Town {
   var town = Town()
   for name in ["Home", "Mill", "Inn"] { town.add_place(name, :house, middle) }
-  town.add_link(Link { from: 0, to: 1, mode: :bus, minutes: 5 })
-  town.add_link(Link { from: 2, to: 1, mode: :walk, minutes: 7 })
-  town.add_link(Link { from: 0, to: 2, mode: :walk, minutes: 40 })
+  town.add_link(Link(0, 1, :bus, 5))
+  town.add_link(Link(2, 1, :walk, 7))
+  town.add_link(Link(0, 2, :walk, 40))
   town
 }
 
@@ -20,20 +20,20 @@ test "removing a place takes its links, so a new place doesn't inherit them" {
 
 test "a slower link beside a quicker one changes no time" {
   var town = hamlet()
-  town.add_link(Link { from: 0, to: 1, mode: :bus, minutes: 50 })
+  town.add_link(Link(0, 1, :bus, 50))
   expect quickest(town.links, 0) == quickest(hamlet().links, 0)
 }
 
 test "a link needs two different places that are on the map" {
   var town = hamlet()
-  expect town.add_link(Link { from: 1, to: 1, mode: :bus, minutes: 5 }) fails :same_place
-  expect town.change_link(0, Link { from: 1, to: 9, mode: :bus, minutes: 5 }) fails :unknown_place
+  expect town.add_link(Link(1, 1, :bus, 5)) fails :same_place
+  expect town.change_link(0, Link(1, 9, :bus, 5)) fails :unknown_place
   expect town == hamlet()
 }
 
 test "a full town refuses more" {
   var town = hamlet()
-  link = Link { from: 0, to: 1, mode: :bus, minutes: 5 }
+  link = Link(0, 1, :bus, 5)
   for _ in 3..40 { town.add_place("Hut", :house, middle) }
   for _ in 3..160 { town.add_link(link) }
   town.add_stroke(Stroke { brush: :river, spots: List.filled(3000, middle) })
@@ -48,5 +48,6 @@ test "a saved town reads back, unless it has been edited to break a rule" {
   expect json.try_decode<Town>(saved.replace(`"to":2`, `"to":7`)) is none
   expect json.try_decode<Town>(saved.replace(`"id":2`, `"id":1`)) is none
   expect json.try_decode<Town>(saved.replace(`"minutes":5`, `"minutes":-5`)) is none
+  expect json.try_decode<Town>(saved.replace(`"bus"`, `"boots"`)) is none
   expect json.try_decode<Town>(`{}`) is none
 }

@@ -1,5 +1,5 @@
 import widgets/dialog { Dialog }
-import ../rules/link { Link, Minutes, Mode, PlaceId }
+import ../rules/link { Link, Minutes, Mode, PlaceId, stride_minutes }
 import ../rules/town { explain }
 import ../state/atlas
 import ../state/editor { LinkDraft }
@@ -13,14 +13,15 @@ pub view LinkForm(draft: LinkDraft) {
   var typed: Minutes? = draft.minutes
   var problem = ""
   live title = if draft.at is none { "Add a link" } else { "Change this link" }
+  live entered: Minutes? = if @mode == :boots { stride_minutes } else { @typed }
 
   fn save() {
-    minutes = @typed else {
+    minutes = @entered else {
       @problem = "Say how many minutes it takes."
       return
     }
 
-    editor.save_link(draft.at, Link { from: @from, to: @to, mode: @mode, minutes }) catch refusal {
+    editor.save_link(draft.at, Link(@from, @to, @mode, minutes)) catch refusal {
       @problem = explain(refusal)
     }
   }
@@ -40,11 +41,17 @@ pub view LinkForm(draft: LinkDraft) {
           </button>
         }
       </fieldset>
-      <label>
-        "Minutes" <input autofocus autocomplete="off" inputmode="numeric" value={edit @typed}/>
-      </label>
+      if @mode != :boots {
+        <label>
+          "Minutes" <input autofocus autocomplete="off" inputmode="numeric" value={edit @typed}/>
+        </label>
+      }
       <p class="muted">
-        "Count the wait too. It takes the same time both ways."
+        if @mode == :boots {
+          "Boots always take one minute."
+        } else {
+          "Count the wait too. It takes the same time both ways."
+        }
         if @from != @to and atlas.times.minutes(@from, @to) is some(minutes) {
           " The quickest journey now takes {minutes} min."
         }

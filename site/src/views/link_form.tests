@@ -80,3 +80,29 @@ test "a click on a link's minutes changes or removes it" {
   tab.click("Remove")
   expect trips(tab).has("Office 40 min")
 }
+
+test "boots take one minute, whatever was typed before they were chosen" {
+  tab = open_map()
+  tab.click(role(:tab, "Links"))
+  tab.click("Add a link")
+  tab.type("And", "Office")
+  tab.type("Minutes", each("30", "", "soon"))
+  tab.click(css("dialog button", text: "Boots"))
+  expect not tab.is_visible("Minutes") and tab.has_text(role(:dialog), "always take one minute")
+  tab.click("Save")
+  expect tab.texts(css("tbody tr:has(button)")).last() == "Boots Home – Office 1"
+  tab.click(role(:tab, "Journeys"))
+  expect trips(tab)[0] == "Office was 38 1 min"
+}
+
+test "a link that's changed to boots takes one minute, but a look at them loses no minutes" {
+  tab = open_map()
+  tab.click(role(:tab, "Links"))
+  tab.click("Home – Market")
+  for mode in ["Boots", "Train"] { tab.click(css("dialog button", text: mode)) }
+  expect tab.value("Minutes") == "11"
+  tab.click(css("dialog button", text: "Boots"))
+  tab.click("Save")
+  tab.click(role(:tab, "Journeys"))
+  expect trips(tab)[0] == "Market was 27 1 min"
+}

@@ -49,3 +49,25 @@ test "the picture is saved as a PNG" {
   settle()
   expect tab.downloads()[0].body[1..4] == "PNG".bytes
 }
+
+// The first version of the page saved this.
+const slow_boots = `{"places":[`
+  + `{"id":0,"name":"Flat","symbol":"house","spot":{"x":0,"y":0}},`
+  + `{"id":1,"name":"Pier","symbol":"anchor","spot":{"x":200,"y":0}},`
+  + `{"id":2,"name":"Work","symbol":"office","spot":{"x":0,"y":200}}],"links":[`
+  + `{"from":0,"to":1,"mode":"boots","minutes":30},`
+  + `{"from":1,"to":2,"mode":"bus","minutes":12}],"strokes":[]}`
+
+test "a map that was saved with slow boots still opens, and they take one minute" {
+  tab = open_map()
+  if each(true, false) {
+    tab.add_file("old.json", "application/json", slow_boots.bytes)
+    tab.type("Map file", "old.json")
+  } else {
+    tab.store(:local, "town", slow_boots)
+    tab.reload()
+  }
+
+  settle()
+  expect trips(tab) == ["Pier 1 min", "Work 13 min"]
+}
