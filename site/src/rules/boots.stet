@@ -2,7 +2,11 @@
 import ./link { Link, PlaceId, stride_minutes }
 import ./timetable { Timetable, pairs }
 
-pub fn between(from: PlaceId, to: PlaceId) -> Link { Link(from, to, :boots, stride_minutes) }
+pub fn between(from: PlaceId, to: PlaceId) -> Link {
+  claim result.from == from and result.to == to and result.mode == :boots
+
+  Link(from, to, :boots, stride_minutes)
+}
 
 pub data Shortcut { from: PlaceId, to: PlaceId, before: Int, after: Int }
 

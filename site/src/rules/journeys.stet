@@ -120,7 +120,7 @@ pub proof fn more_links_never_lengthen(links: [Link], more: [Link], from: PlaceI
   }
 }
 
-proof fn route_remains(links: [Link], more: [Link], from: PlaceId, to: PlaceId, legs: [Link]) {
+pub proof fn route_remains(links: [Link], more: [Link], from: PlaceId, to: PlaceId, legs: [Link]) {
   require every link in links { more.has(link) }
   claim if is_route(links, from, to, legs) { is_route(more, from, to, legs) }
 

@@ -86,6 +86,8 @@ pub fn Town.place(self, id: PlaceId) -> Place? { @places.first_where(place => pl
 pub fn Town.has(self, id: PlaceId) -> Bool { @places.any(place => place.id == id) }
 
 pub fn Town.add_place(edit self, name: Name, symbol: Symbol, spot: Spot) -> ignorable PlaceId {
+  claim succeeds == (old @places.size < max_places)
+  claim @strokes == old @strokes
   claim if fails {
     identical(self, old self)
   } else {
@@ -101,7 +103,9 @@ pub fn Town.add_place(edit self, name: Name, symbol: Symbol, spot: Spot) -> igno
 
 // Renames, redraws or moves the place that has this one's id.
 pub fn Town.change_place(edit self, changed: Place) {
-  claim @links == old @links
+  claim succeeds == old @has(changed.id)
+  claim @places == (old @places).map(place => if place.id == changed.id { changed } else { place })
+  claim @links == old @links and @strokes == old @strokes
 
   at = @places.find_where(place => place.id == changed.id) else fail Refusal.unknown_place
   @places[at] = changed
@@ -110,6 +114,7 @@ pub fn Town.change_place(edit self, changed: Place) {
 pub fn Town.remove_place(edit self, id: PlaceId) {
   claim @places == (old @places).filter(place => place.id != id)
   claim @links == (old @links).filter(link => link.from != id and link.to != id)
+  claim @strokes == old @strokes
 
   @links.retain(link => link.from != id and link.to != id)
   @places.retain(place => place.id != id)
@@ -120,6 +125,7 @@ pub fn Town.remove_place(edit self, id: PlaceId) {
 pub fn Town.add_link(edit self, link: Link) {
   claim succeeds == (can_join(old @places, link) and old @links.size < max_links)
   claim if fails { identical(self, old self) } else { @links == old @links + [link] }
+  claim @places == old @places and @strokes == old @strokes
   claim every from: PlaceId {
     every to, before in quickest(old @links, from) {
       arrives_within(quickest(@links, from), to, before.minutes)
@@ -140,11 +146,27 @@ pub fn Town.add_link(edit self, link: Link) {
 }
 
 pub fn Town.change_link(edit self, at: Size, link: Link) {
+  require at < @links.size
+  claim succeeds == can_join(old @places, link)
+  claim if fails {
+    identical(self, old self)
+  } else {
+    @links == (old @links)[..at] + [link] + (old @links)[at + 1..]
+  }
+
+  claim @places == old @places and @strokes == old @strokes
+
   @check_ends(link)
   @links[at] = link
 }
 
-pub fn Town.remove_link(edit self, at: Size) { _ = @links.remove(at) }
+pub fn Town.remove_link(edit self, at: Size) {
+  require at < @links.size
+  claim @links == (old @links)[..at] + (old @links)[at + 1..]
+  claim @places == old @places and @strokes == old @strokes
+
+  _ = @links.remove(at)
+}
 
 fn Town.check_ends(self, link: Link) {
   if link.from == link.to { fail Refusal.same_place }
@@ -154,12 +176,16 @@ fn Town.check_ends(self, link: Link) {
 pub fn Town.ink_left(self) -> Int { max_ink - @strokes.sum(stroke => Int(stroke.spots.size)) }
 
 pub fn Town.add_stroke(edit self, stroke: Stroke) {
+  claim @places == old @places and @links == old @links
+
   if stroke.spots.size > @ink_left() { fail Refusal.out_of_ink }
   @strokes.push(stroke)
 }
 
 // Removes each stroke that comes within `reach` of this spot.
 pub fn Town.erase_near(edit self, eraser: Spot, reach: Int) {
+  claim @places == old @places and @links == old @links
+
   @strokes.retain(stroke => not stroke.spots.any(spot => spot.is_near(eraser, reach)))
 }
 
@@ -172,4 +198,40 @@ pub fn Town.timetable(self, wears_boots: Bool) -> Timetable {
     @places.map(place => place.id),
     @links.filter(link => wears_boots or link.mode != :boots),
   )
+}
+
+// The page's times come from a timetable, which leaves out the boots while they're off. They get no
+// longer if the town gains links, if the boots go on, or both.
+pub proof fn shown_times_never_lengthen(
+  town: Town,
+  wore_boots: Bool,
+  grown: Town,
+  wears_boots: Bool,
+  from: PlaceId,
+  to: PlaceId,
+) {
+  require every link in town.links { grown.links.has(link) }
+  require grown.has(from) and (wears_boots or not wore_boots)
+  claim if town.timetable(wore_boots).minutes(from, to) is some(before) {
+    grown.timetable(wears_boots).minutes(from, to) is some(after) and after <= before
+  }
+
+  if town.timetable(wore_boots).journey(from, to) is some(before) {
+    journeys.route_remains(
+      town.timetable(wore_boots).links,
+      grown.timetable(wears_boots).links,
+      from,
+      to,
+      before.legs,
+    )
+  }
+}
+
+pub proof fn boots_put_places_a_minute_apart(town: Town, pair: Link) {
+  require town.links.has(pair) and pair.mode == :boots
+  claim town.timetable(true).minutes(pair.from, pair.to) == 1
+  claim town.timetable(true).minutes(pair.to, pair.from) == 1
+
+  prove journeys.is_route(town.timetable(true).links, pair.from, pair.to, [pair])
+  prove journeys.is_route(town.timetable(true).links, pair.to, pair.from, [pair.reversed()])
 }

@@ -51,3 +51,15 @@ test "a saved town reads back, unless it has been edited to break a rule" {
   expect json.try_decode<Town>(saved.replace(`"bus"`, `"boots"`)) is none
   expect json.try_decode<Town>(`{}`) is none
 }
+
+test "changing or removing one of two equal links leaves the other" {
+  var town = hamlet()
+  [bus, lane, road] = hamlet().links else panic("the hamlet has three links")
+  train = Link(2, 0, :train, 3)
+  town.add_link(bus)
+  town.change_link(3, train)
+  expect town.links == [bus, lane, road, train]
+  town.add_link(lane)
+  town.remove_link(1)
+  expect town.links == [bus, road, train, lane]
+}

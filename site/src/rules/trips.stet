@@ -5,10 +5,16 @@ import ./timetable { Timetable }
 
 pub data Trip { key to: PlaceId, journey: Journey? }
 
+spec fn comes_no_later(first: Trip, second: Trip) -> Bool {
+  (first.journey?.minutes else Int.max_value()) <= (second.journey?.minutes else Int.max_value())
+}
+
 // Every other place, nearest first, and then those that can't be reached.
 pub fn trips_from(times: Timetable, origin: PlaceId) -> List<Trip> {
   claim every trip in result { trip.journey == times.journey(origin, trip.to) }
   claim every id in times.ids { id == origin or result.any(trip => trip.to == id) }
+  claim result.size == times.ids.count(id => id != origin)
+  claim every at in 1..result.size { comes_no_later(result[at - 1], result[at]) }
 
   var trips = List<Trip>()
   for to in times.ids {
