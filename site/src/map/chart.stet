@@ -31,7 +31,32 @@ const elbow_room = 60.0
 
 pub fn sketch_of(town: Town) -> Layout { Map.of(town.places, it => (it.id, point_at(it.spot))) }
 
+// Whether this is what a view should say about a place.
+pub spec fn is_true_standing(
+  standing: Standing,
+  id: PlaceId,
+  times: Timetable,
+  lens: Lens,
+) -> Bool {
+  match lens {
+    :sketch => standing == :ashore
+    :time => standing == if times.mainland().has(id) { :ashore } else { :offshore }
+    :rings(center) => match standing {
+      :ashore => false
+      :center => id == center
+      :away(minutes) => id != center and times.minutes(center, id) == minutes
+      :offshore => times.minutes(center, id) is none
+    }
+  }
+}
+
 pub fn Chart.new(town: Town, times: Timetable, lens: Lens, minute_length: F64) -> Chart {
+  require times.ids == town.places.map(place => place.id)
+  claim result.lens == lens
+  claim every place in town.places { result.marks.get(place.id)?.place == place }
+  claim every id, mark in result.marks { town.has(id) and mark.place.id == id }
+  claim every id, mark in result.marks { is_true_standing(mark.standing, id, times, lens) }
+
   sketch = sketch_of(town)
   in_minutes = Map.of(town.places, it => (it.id, sketch[it.id] / minute_length))
   var chart = Chart { lens, island: Island(town), marks: Map(), minute_length }
@@ -41,26 +66,50 @@ pub fn Chart.new(town: Town, times: Timetable, lens: Lens, minute_length: F64) -
     :time => {
       fitted = layout.stretched(in_minutes, times, elbow_room / minute_length)
       for id, at in fitted { goals[id] = at * minute_length }
+      prove every id: PlaceId { goals.has(id) == times.mainland().has(id) }
       chart.typical_error = layout.typical_error(fitted, times)
     }
     :rings(center) => {
       placed = rings.centered(in_minutes, times, center, elbow_room / minute_length)
       for id, at in placed { goals[id] = sketch[center] + at * minute_length }
+      prove every id: PlaceId {
+        if town.has(id) { goals.has(id) == (times.minutes(center, id) is not none) }
+      }
+
       longest = times.ids.filter_map(id => times.minutes(center, id)).max()
       chart.ring_times = rings.ring_times(longest else 0)
     }
   }
 
+  chart.marks = marks_at(goals, town, times, lens)
+  prove every id, mark in chart.marks { is_true_standing(mark.standing, id, times, lens) }
+  chart.cast_off()
+  chart
+}
+
+// A place that has no goal goes where the sheet takes it, until it's cast off.
+fn marks_at(goals: Layout, town: Town, times: Timetable, lens: Lens) -> Map<PlaceId, Mark> {
+  claim every place in town.places { result.get(place.id)?.place == place }
+  claim every id, mark in result { town.has(id) and mark.place.id == id }
+  claim every id, mark in result {
+    if goals.get(id) is some(goal) {
+      identical(mark.at, goal) and mark.standing == standing_of(id, times, lens)
+    } else {
+      mark.standing == :offshore
+    }
+  }
+
+  sketch = sketch_of(town)
   pins = goals.map((id, to) => Pin { from: sketch[id], to })
+  var marks = Map<PlaceId, Mark>()
   for place in town.places {
     from = sketch[place.id]
     to = goals.get(place.id) else warp(pins, from)
     standing = if goals.has(place.id) { standing_of(place.id, times, lens) } else { :offshore }
-    chart.marks[place.id] = Mark { place, pin: Pin { from, to }, at: to, standing }
+    marks[place.id] = Mark { place, pin: Pin { from, to }, at: to, standing }
   }
 
-  chart.cast_off()
-  chart
+  marks
 }
 
 fn standing_of(id: PlaceId, times: Timetable, lens: Lens) -> Standing {
@@ -69,6 +118,17 @@ fn standing_of(id: PlaceId, times: Timetable, lens: Lens) -> Standing {
 }
 
 fn Chart.cast_off(edit self) {
+  proved require every id, mark in @marks { mark.place.id == id }
+  claim identical(self, Chart { ..old self, marks: @marks })
+  claim every id, _ in old @marks { @marks.has(id) }
+  claim every id, mark in @marks {
+    (old @marks).get(id) is some(before)
+      and identical(
+        mark,
+        if before.standing == :offshore { Mark { ..before, at: mark.at } } else { before },
+      )
+  }
+
   castaways = @marks.values().filter(mark => mark.standing == :offshore)
   if castaways.is_empty() { return }
   berths = offshore.moorings(castaways.map(mark => mark.at), @land(), @outer_ring())

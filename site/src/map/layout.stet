@@ -27,6 +27,8 @@ pub fn minute_length(sketch: Layout, times: Timetable) -> F64 {
 // Lays out the mainland. Lengths are in minutes here, in the sketch too. Places aren't asked to be
 // nearer than `elbow_room`, so that both ends of a pair of boots can be seen.
 pub fn stretched(sketch: Layout, times: Timetable, elbow_room: F64) -> Layout {
+  claim every id: PlaceId { result.has(id) == times.mainland().has(id) }
+
   ids = times.mainland()
   drawn = ids.map(id => sketch[id])
   wanted = wanted_distances(times, ids, elbow_room)

@@ -44,11 +44,23 @@ pub fn Timetable.minutes(self, from: PlaceId, to: PlaceId) -> Int? {
 
 // The places that can be reached from this one, which include itself.
 pub fn Timetable.reachable(self, from: PlaceId) -> List<PlaceId> {
+  claim every to: PlaceId {
+    result.has(to) == (@ids.has(to) and @minutes(from, to) is not none)
+  }
+
   @ids.filter(to => @minutes(from, to) is not none)
 }
 
 // The largest group of places that can all reach each other. A tie goes to the earliest place.
 pub fn Timetable.mainland(self) -> List<PlaceId> {
+  claim if @ids.is_empty() {
+    result.is_empty()
+  } else {
+    any id in @ids { result == @reachable(id) }
+  }
+
+  claim every id in @ids { @reachable(id).size <= result.size }
+
   var largest = List<PlaceId>()
   for id in @ids {
     group = @reachable(id)
