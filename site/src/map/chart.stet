@@ -3,7 +3,7 @@ import ../rules/link { PlaceId }
 import ../rules/timetable { Timetable }
 import ../rules/town { Place, Town }
 import ./island { Island }
-import ./layout { Layout }
+import ./layout { Layout, MinuteLength }
 import ./offshore
 import ./plane { Bounds, Disc, Point, distance, point, point_at }
 import ./rings
@@ -22,7 +22,7 @@ pub data Chart {
   island: Island,
   marks: Map<PlaceId, Mark>,
   ring_times: List<Int> = [],
-  minute_length: F64,
+  minute_length: MinuteLength,
   typical_error: F64? = none,
 }
 
@@ -50,12 +50,24 @@ pub spec fn is_true_standing(
   }
 }
 
-pub fn Chart.new(town: Town, times: Timetable, lens: Lens, minute_length: F64) -> Chart {
+// Each place that has a time is that far from the center, to within a millionth of a minute.
+pub spec fn are_on_their_rings(marks: Map<PlaceId, Mark>, minute_length: F64) -> Bool {
+  every _, center in marks {
+    every _, mark in marks {
+      if center.standing == :center and mark.standing is :away(minutes) {
+        rings.is_at_radius(mark.at, center.at, F64(minutes), minute_length, 1e-6)
+      }
+    }
+  }
+}
+
+pub fn Chart.new(town: Town, times: Timetable, lens: Lens, minute_length: MinuteLength) -> Chart {
   require times.ids == town.places.map(place => place.id)
-  claim result.lens == lens
+  claim result.lens == lens and result.minute_length == minute_length
   claim every place in town.places { result.marks.get(place.id)?.place == place }
   claim every id, mark in result.marks { town.has(id) and mark.place.id == id }
   claim every id, mark in result.marks { is_true_standing(mark.standing, id, times, lens) }
+  claim are_on_their_rings(result.marks, minute_length)
 
   sketch = sketch_of(town)
   in_minutes = Map.of(town.places, it => (it.id, sketch[it.id] / minute_length))
@@ -70,8 +82,7 @@ pub fn Chart.new(town: Town, times: Timetable, lens: Lens, minute_length: F64) -
       chart.typical_error = layout.typical_error(fitted, times)
     }
     :rings(center) => {
-      placed = rings.centered(in_minutes, times, center, elbow_room / minute_length)
-      for id, at in placed { goals[id] = sketch[center] + at * minute_length }
+      goals = ring_goals(in_minutes, times, center, sketch[center], minute_length)
       prove every id: PlaceId {
         if town.has(id) { goals.has(id) == (times.minutes(center, id) is not none) }
       }
@@ -83,8 +94,50 @@ pub fn Chart.new(town: Town, times: Timetable, lens: Lens, minute_length: F64) -
 
   chart.marks = marks_at(goals, town, times, lens)
   prove every id, mark in chart.marks { is_true_standing(mark.standing, id, times, lens) }
+  prove are_on_their_rings(chart.marks, minute_length)
   chart.cast_off()
   chart
+}
+
+spec fn is_at_time(at: Point, time: Int?, middle: Point, minute_length: F64) -> Bool {
+  minutes = time else return false
+  if minutes == 0 {
+    identical(at, middle)
+  } else {
+    rings.is_at_radius(at, middle, F64(minutes), minute_length, 1e-6)
+  }
+}
+
+// The centered layout, at the sheet's scale, with the center at `middle`.
+fn ring_goals(
+  in_minutes: Layout,
+  times: Timetable,
+  center: PlaceId,
+  middle: Point,
+  minute_length: MinuteLength,
+) -> Layout {
+  require times.ids.has(center) and middle.x.abs() <= 3000.0 and middle.y.abs() <= 3000.0
+  claim every id in times.ids { result.has(id) == (times.minutes(center, id) is not none) }
+  claim every id, at in result {
+    is_at_time(at, times.minutes(center, id), middle, minute_length)
+  }
+
+  placed = rings.centered(in_minutes, times, center, elbow_room / minute_length)
+  var goals = Layout()
+  for id, at in placed {
+    invariant every done, goal in goals {
+      is_at_time(goal, times.minutes(center, done), middle, minute_length)
+    }
+
+    proof if times.minutes(center, id) is some(minutes) and minutes > 0 {
+      rings.scaling_keeps_radius(at, middle, F64(minutes), minute_length)
+    }
+
+    goals[id] = if id == center { middle } else { middle + at * minute_length }
+    prove is_at_time(goals[id], times.minutes(center, id), middle, minute_length)
+  }
+
+  goals
 }
 
 // A place that has no goal goes where the sheet takes it, until it's cast off.

@@ -72,3 +72,17 @@ test "an unreachable place is in open water" (
     expect chart.marks.all((other, _) => other == id or chart.gap(id, other) > 50.0)
   }
 }
+
+test "the slowest town that's drawn on one spot, and the quickest and widest, both have rings" {
+  (corner, opposite) = (Spot { x: 3000, y: 3000 }, Spot { x: -3000, y: -3000 })
+  var slow = Town(), quick = Town()
+  for _ in 0..40 { slow.add_place("Hut", :house, corner) }
+  for id in 1..40 { slow.add_link(Link(id - 1, id, :walk, 999)) }
+  for spot in [corner, opposite] { quick.add_place("Hut", :house, spot) }
+  quick.add_link(Link(0, 1, :train, 1))
+  for (town, last, minutes) in [(slow, 39, 39 * 999), (quick, 1, 1)] {
+    chart = chart_of(town, :rings(0))
+    expect chart.marks[last].standing == :away(minutes)
+    expect (chart.gap(0, last) / chart.minute_length).is_near(F64(minutes), 1e-6)
+  }
+}

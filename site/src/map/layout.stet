@@ -8,11 +8,14 @@ pub type Layout = Map<PlaceId, Point>
 
 pub const rounds = 120
 
+// Two places count as 60 to 8,500 apart, and a journey takes from 1 to 40,000 minutes.
+pub type MinuteLength = F64 where 0.001 <= it <= 10_000.0
+
 // How long a minute is on a sketch that has no journeys to go by.
 const usual_minute = 14.0
 
 // The length of a minute at which the town stays about as large as it was drawn.
-pub fn minute_length(sketch: Layout, times: Timetable) -> F64 {
+pub fn minute_length(sketch: Layout, times: Timetable) -> MinuteLength {
   var length = 0.0, minutes = 0
   for (a, b) in pairs(times.ids) {
     minutes += times.minutes(a, b) else continue

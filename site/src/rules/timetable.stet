@@ -32,6 +32,10 @@ pub fn Timetable.minutes(self, from: PlaceId, to: PlaceId) -> Int? {
       and minutes == journeys.total(journey.legs)
   }
 
+  claim if result is some(minutes) {
+    if from == to { minutes == 0 } else { minutes >= 1 }
+  }
+
   // If there's any route, there's a time, and no route is quicker.
   claim every legs: [Link] {
     if @ids.has(from) and journeys.is_route(@links, from, to, legs) {
@@ -39,6 +43,7 @@ pub fn Timetable.minutes(self, from: PlaceId, to: PlaceId) -> Int? {
     }
   }
 
+  prove journeys.is_route(@links, from, from, [])
   @journey(from, to)?.minutes
 }
 
