@@ -50,25 +50,37 @@ spec fn are_settled(links: [Link], found: Journeys) -> Bool {
   }
 }
 
+// Each improvement reaches a new place, or takes some minutes off a journey.
+spec fn work_left(found: Journeys) -> (Int, Int) {
+  (Int.max_value() - found.size, found.values().sum(journey => journey.minutes))
+}
+
 // This is Bellman and Ford's method: try every link in both directions, until none of them helps.
 pub fn quickest(links: [Link], from: PlaceId) -> Journeys {
   claim are_real(links, from, result)
   claim are_unbeaten(links, from, result)
+  claim terminates
 
   var found = Journeys()
   found[from] = Journey {}
   loop {
     invariant are_real(links, from, found) and arrives_within(found, from, 0)
+    invariant every _, journey in found { journey.minutes >= 0 }
+    decreases (work_left(found).0, work_left(found).1)
 
+    spec before = work_left(found)
     var has_improved = false
     for at, link in links {
       invariant are_real(links, from, found) and arrives_within(found, from, 0)
       invariant has_improved or are_settled(links[..at], found)
+      invariant every _, journey in found { journey.minutes >= 0 }
+      invariant if has_improved { work_left(found) < before } else { work_left(found) == before }
 
       if improve(edit found, link) { has_improved = true }
       if improve(edit found, link.reversed()) { has_improved = true }
     }
 
+    prove work_left(found).0 >= 0 and work_left(found).1 >= 0
     if not has_improved {
       proof settled_is_unbeaten(links, from, found)
       return found
