@@ -6,6 +6,7 @@ import ./island { Island }
 import ./layout { Layout, MinuteLength }
 import ./offshore
 import ./plane { Bounds, Disc, Point, distance, point, point_at }
+import ./radius { is_at_radius, is_on_sheet, kept_on_sheet }
 import ./rings
 import ./rubber { Pin, warp }
 
@@ -55,7 +56,7 @@ pub spec fn are_on_their_rings(marks: Map<PlaceId, Mark>, minute_length: F64) ->
   every _, center in marks {
     every _, mark in marks {
       if center.standing == :center and mark.standing is :away(minutes) {
-        rings.is_at_radius(mark.at, center.at, F64(minutes), minute_length, 1e-6)
+        is_at_radius(mark.at, center.at, F64(minutes), minute_length, 1e-6)
       }
     }
   }
@@ -104,7 +105,7 @@ spec fn is_at_time(at: Point, time: Int?, middle: Point, minute_length: F64) -> 
   if minutes == 0 {
     identical(at, middle)
   } else {
-    rings.is_at_radius(at, middle, F64(minutes), minute_length, 1e-6)
+    is_at_radius(at, middle, F64(minutes), minute_length, 1e-6)
   }
 }
 
@@ -116,7 +117,8 @@ fn ring_goals(
   middle: Point,
   minute_length: MinuteLength,
 ) -> Layout {
-  require times.ids.has(center) and middle.x.abs() <= 3000.0 and middle.y.abs() <= 3000.0
+  require times.ids.has(center)
+  proved require is_on_sheet(middle)
   claim every id in times.ids { result.has(id) == (times.minutes(center, id) is not none) }
   claim every id, at in result {
     is_at_time(at, times.minutes(center, id), middle, minute_length)
@@ -130,7 +132,7 @@ fn ring_goals(
     }
 
     proof if times.minutes(center, id) is some(minutes) and minutes > 0 {
-      rings.scaling_keeps_radius(at, middle, F64(minutes), minute_length)
+      kept_on_sheet(at, middle, F64(minutes), minute_length)
     }
 
     goals[id] = if id == center { middle } else { middle + at * minute_length }

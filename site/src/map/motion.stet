@@ -29,6 +29,11 @@ fn Motion.body(self, mark: Mark) -> Body {
 }
 
 pub fn Motion.is_at_rest(self, chart: Chart) -> Bool {
+  // The picture stops only when every marker is exactly where the chart has it.
+  claim if result {
+    every _, mark in chart.marks { @marker(mark) == mark.at }
+  }
+
   chart.marks.all((_, mark) => @body(mark) == at_rest(mark))
 }
 

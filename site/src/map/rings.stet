@@ -1,7 +1,7 @@
 // The centered view, in which each place's distance from the center is exactly its journey time.
 import ../rules/link { PlaceId, max_places }
 import ../rules/timetable { Timetable }
-import ./layout { Layout, MinuteLength, best_turn, nudged, pulled, rounds, wanted_distances }
+import ./layout { Layout, best_turn, nudged, pulled, rounds, wanted_distances }
 import ./plane { Point, direction, point }
 
 // A quickest journey visits no place twice, and no link takes 1,000 minutes.
@@ -12,20 +12,6 @@ pub spec fn is_on_ring(at: Point, minutes: F64) -> Bool {
   (at.x * at.x + at.y * at.y - minutes * minutes).abs() <= 1e-12 * minutes * minutes + 1e-12
     and at.x.abs() <= 3.0 * minutes
     and at.y.abs() <= 3.0 * minutes
-}
-
-// Whether a point is this many minutes from `middle`, where each minute is `minute_length` long. It
-// compares squares, and if it's true, the distance is off by `slack` minutes at most.
-pub spec fn is_at_radius(
-  at: Point,
-  middle: Point,
-  minutes: F64,
-  minute_length: F64,
-  slack: F64,
-) -> Bool {
-  opaque
-  (x, y) = ((at.x - middle.x) / minute_length, (at.y - middle.y) / minute_length)
-  (x * x + y * y - minutes * minutes).abs() <= slack * minutes
 }
 
 // Lengths are in minutes, in the sketch too, and the center goes at (0, 0).
@@ -55,21 +41,6 @@ fn on_ring(bearing: Point, minutes: Int) -> Point {
 
   unit = direction(bearing)
   point(unit.x * F64(minutes), unit.y * F64(minutes))
-}
-
-// Moving a ring onto the sheet adds only a little more rounding.
-pub proof fn scaling_keeps_radius(
-  at: Point,
-  middle: Point,
-  minutes: F64,
-  minute_length: MinuteLength,
-) {
-  require is_on_ring(at, minutes) and 1.0 <= minutes <= 40_000.0
-  require middle.x.abs() <= 3000.0 and middle.y.abs() <= 3000.0
-  claim is_at_radius(middle + at * minute_length, middle, minutes, minute_length, 1e-6)
-
-  prove ((middle.x + at.x * minute_length - middle.x) / minute_length - at.x).abs() <= 1e-8
-  prove ((middle.y + at.y * minute_length - middle.y) / minute_length - at.y).abs() <= 1e-8
 }
 
 // Slides each place round its ring, so that the distances between the places fit too.

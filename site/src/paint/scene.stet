@@ -2,6 +2,8 @@
 import ../map/camera { Camera, on_screen }
 import ../map/chart { Chart }
 import ../map/plane { Bounds, Point, distance, point }
+import ../map/radius { is_at_radius, is_in_range, is_on_sheet, kept_on_screen }
+import ../map/rings { longest_journey }
 import ../map/rubber { Pin, warp }
 import ../rules/link { Link, PlaceId }
 import ../rules/town { Town }
@@ -39,6 +41,23 @@ pub fn Scene.marker_radius(self) -> F64 { (30.0 * @camera.scale).clamp(11.0, 17.
 
 pub fn Scene.pixels_for(self, minutes: Int) -> F64 {
   F64(minutes) * @chart.minute_length * @camera.scale
+}
+
+// Panning and zooming treat the markers and the rings alike. A marker that's at its radius on the
+// sheet is on that ring on the screen, to within a thousandth of a minute.
+pub proof fn markers_stay_on_rings(scene: Scene, center: PlaceId, id: PlaceId, minutes: Int) {
+  require scene.markers.has(center) and scene.markers.has(id) and 1 <= minutes <= longest_journey
+
+  spec length = scene.chart.minute_length
+  spec minute_pixels = length * scene.camera.scale
+
+  require is_on_sheet(scene.markers[center]) and is_in_range(scene.camera, length)
+  require is_at_radius(scene.markers[id], scene.markers[center], F64(minutes), length, 1e-6)
+
+  claim is_at_radius(scene.marker(id), scene.marker(center), F64(minutes), minute_pixels, 1e-3)
+  claim (scene.pixels_for(minutes) / minute_pixels - F64(minutes)).abs() <= 1e-9
+
+  kept_on_screen(scene.markers[id], scene.markers[center], F64(minutes), length, scene.camera)
 }
 
 // How far a pixel is from the nearest marker.
