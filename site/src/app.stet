@@ -1,6 +1,7 @@
 import widgets/dialog { ConfirmDialog }
 import widgets/toasts { ToastList }
 import widgets/tooltips { Tooltips }
+import ./paint/easel { CanvasEasel, Easel }
 import ./rules/sample { sample }
 import ./rules/town { Town }
 import ./state/commands
@@ -13,6 +14,8 @@ import ./views/link_form { LinkForm }
 import ./views/map_pane { MapPane }
 import ./views/place_form { PlaceForm }
 import ./views/sidebar { Sidebar }
+
+with Easel = CanvasEasel {}
 
 view Page() {
   <main class="light" on.keydown={commands.press(event)}>

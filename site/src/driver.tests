@@ -11,8 +11,9 @@ import ./rules/town { Town }
 
 pub fn canvas() -> Text { css("canvas") }
 
-pub fn open_map(town: Town? = none) -> BrowserTab {
+pub fn open_map(town: Town? = none, has_motion: Bool = true) -> BrowserTab {
   tab = open_blank_tab()
+  if not has_motion { tab.set_reduced_motion(true) }
   if town is some(it) { tab.store(:local, "town", json.encode(it)) }
   tab.set_frame_rate(4)
   tab.visit("/")

@@ -1,8 +1,9 @@
 // Paints what the map is measured by: rings of time, or a scale bar.
 import browser
-import ../map/plane { point }
+import ../map/plane { Disc, point }
 import ../rules/link { PlaceId }
-import ./drawing { Pen, fill, ink, paper, serif, stroke, trace_circle }
+import ./drawing { Pen, fill, ink, paper, serif, trace_circle, write_plainly }
+import ./easel { Easel }
 import ./scene { Scene }
 
 pub fn paint_dial(pen: Pen, scene: Scene) {
@@ -22,8 +23,7 @@ fn paint_rings(pen: Pen, scene: Scene, center: PlaceId) {
   }
 
   for radius in radii {
-    trace_circle(pen, middle, radius)
-    stroke(pen, "rgb(181 56 44 / 0.75)", 1.5)
+    Easel.paint(pen, :circle(Disc { center: middle, radius }, "rgb(181 56 44 / 0.75)", 1.5))
   }
 }
 
@@ -33,16 +33,13 @@ fn paint_scale_bar(pen: Pen, scene: Scene) {
   width = scene.pixels_for(minutes) / 5.0
   corner = point(18.0, 92.0)
   for at in 0..5 {
-    pen.begin_path()
-    pen.rect(corner.x + F64(at) * width, corner.y, width, 6)
-    fill(pen, if at % 2 == 0 { ink } else { paper })
-    stroke(pen, ink, 1.0)
+    color = if at % 2 == 0 { ink } else { paper }
+    Easel.paint(pen, :block(corner + point(F64(at) * width, 0.0), point(width, 6.0), color))
   }
 
   pen.save()
   pen.font = "italic 15px {serif}"
   pen.text_align = :left
-  pen.fill_style = ink
-  pen.fill_text("about {minutes} min", corner.x, corner.y - 12.0)
+  write_plainly(pen, "about {minutes} min", corner - point(0.0, 12.0), ink)
   pen.restore()
 }

@@ -2,6 +2,7 @@
 import browser
 import math { tau }
 import ../map/plane { Point }
+import ./easel { Caption, Easel }
 
 pub type Pen = CanvasRenderingContext2D
 
@@ -73,6 +74,9 @@ pub fn write(pen: Pen, text: Str, at: Point, color: Str) {
   pen.stroke_style = "rgb(255 250 236 / 0.92)"
   pen.line_width = 5
   pen.stroke_text(text, at.x, at.y)
-  pen.fill_style = color
-  pen.fill_text(text, at.x, at.y)
+  write_plainly(pen, text, at, color)
+}
+
+pub fn write_plainly(pen: Pen, text: Str, at: Point, color: Str) {
+  Easel.paint(pen, :caption(Caption { text, at, color }))
 }

@@ -2,7 +2,9 @@
 import browser
 import ../map/chart { Lens, Mark }
 import ../map/plane { Bounds, Point, heading, point }
-import ./drawing { Pen, fill, ink, paper, red, serif, stroke, stroke_symbol, trace_circle, write }
+import ./drawing {
+  Pen, fill, ink, paper, red, serif, stroke, stroke_symbol, trace_circle, write, write_plainly,
+}
 import ./scene { Scene, frame_within }
 import ./symbols
 import ./ways { Way, color_of, in_tag_order }
@@ -66,8 +68,7 @@ fn paint_minutes(pen: Pen, way: Way, edit taken: List<Bounds>) {
   fill(pen, color_of(way.link.mode))
   stroke(pen, paper, 1.2)
   pen.font = "bold 11px system-ui, sans-serif"
-  pen.fill_style = paper
-  pen.fill_text(text, way.middle().x, way.middle().y + 0.5)
+  write_plainly(pen, text, way.middle() + point(0.0, 0.5), paper)
 }
 
 fn paint_name(pen: Pen, scene: Scene, mark: Mark, edit taken: List<Bounds>) {

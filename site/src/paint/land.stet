@@ -4,6 +4,7 @@ import ../map/camera { on_screen }
 import ../map/plane { Bounds, Point, heading, point }
 import ./creases { Creases }
 import ./drawing { Pen, add_loop, fill, ink, sand, stroke, trace_curve, trace_loop }
+import ./easel { Easel }
 import ./scene { Scene }
 import ./scenery { paint_scenery }
 
@@ -13,8 +14,7 @@ const sea = "#b4d3d0"
 const ripples = [(29.0, "#bbd9d5"), (18.0, "#c6e0da"), (9.0, "#d5eae1")]
 
 pub fn paint_sea(pen: Pen, size: Point) {
-  pen.fill_style = sea
-  pen.fill_rect(0, 0, size.x, size.y)
+  Easel.paint(pen, :background(size, sea))
   pen.begin_path()
   for wave in 0..(size.x * size.y / 9000.0).to_int_clamped(0, 600) {
     // Steps of these two fractions scatter points evenly, with no two alike.

@@ -1,6 +1,8 @@
 // Paints a badge for each place.
 import ../map/chart { Mark }
-import ./drawing { Pen, fill, highlight, ink, paper, red, stroke, stroke_symbol, trace_circle }
+import ../map/plane { Disc }
+import ./drawing { Pen, fill, highlight, ink, paper, red, stroke_symbol, trace_circle }
+import ./easel { Easel }
 import ./scene { Scene }
 import ./symbols
 
@@ -20,7 +22,7 @@ fn paint_marker(pen: Pen, scene: Scene, mark: Mark) {
 
   trace_circle(pen, at, radius)
   fill(pen, if is_center { red } else { paper })
-  stroke(pen, ink, 1.8)
+  Easel.paint(pen, :circle(Disc { center: at, radius }, ink, 1.8))
   color = if is_center { paper } else { ink }
   stroke_symbol(pen, symbols.outline(mark.place.symbol), at, radius / 15.0, color)
 }

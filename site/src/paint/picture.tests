@@ -1,0 +1,112 @@
+// Sending each figure from the browser to the fake is slow, so most of these skip the motion.
+import test_tabs { BrowserTab }
+import ../driver { canvas, drag, open_map, settle, trips }
+import ../map/plane { distance, point }
+import ./easel { Easel, FakeEasel, Reading, read_map }
+
+with test_tabs, Easel = FakeEasel {}
+
+fn minutes_in(text: Str) -> F64? { (try text.strip_suffix(" min")).to_float() }
+
+// Measures the picture against its first ring. Each ring and each place has to be as far out as its
+// label says, and a place that has no time has to be beyond them all.
+fn expect_true_radii(seen: Reading) {
+  middle = seen.rings[0].center
+  minute =
+    seen.rings[0].radius / (minutes_in(seen.ring_labels[0].text) else panic("it has no time"))
+  expect seen.rings.size == seen.ring_labels.size and seen.badges.size == seen.labels.size
+  for at, ring in seen.rings {
+    label = seen.ring_labels[at]
+    expect ring.center == middle and distance(label.at, middle).is_near(ring.radius, 1e-6)
+    expect minutes_in(label.text) is some(minutes) and ring.radius.is_near(minutes * minute, 1e-6)
+  }
+
+  outermost = seen.rings[seen.rings.size - 1].radius + 1e-6
+  var unnamed = seen.badges.filter(badge => badge != middle)
+  for label in seen.labels.filter(it => not it.note.is_empty()) {
+    fitting = unnamed.filter(badge => match minutes_in(label.note) {
+      some(minutes) => distance(badge, middle).is_near(minutes * minute, 1e-6)
+        and distance(badge, middle) < outermost
+      none => label.note == "no way there" and distance(badge, middle) > outermost
+    })
+
+    own = fitting.min_by(badge => distance(badge, label.at))
+      else panic("no badge is where {label.name} should be")
+    expect distance(own, label.at) < 90.0
+    _ = unnamed.remove(unnamed.find(own) else panic("it came from this list"))
+  }
+
+  expect unnamed.is_empty()
+}
+
+fn open_rings() -> BrowserTab {
+  tab = open_map(has_motion: false)
+  tab.click("Rings")
+  settle()
+  tab
+}
+
+test "the rings and the places are labeled with their own minutes, and the hermit with none" {
+  _ = open_rings()
+  seen = read_map()
+  expect seen.ring_labels.map(it => it.text) == ["10 min", "20 min", "30 min", "40 min"]
+  expect seen.places() == [
+    "Home", "Corner Café 8 min", "West Station 15 min", "Market 11 min", "Clock Tower 20 min",
+    "East Station 31 min", "Office 38 min", "School 28 min", "Harbor 37 min", "Gran's 37 min",
+    "Beacon Park 27 min", "Hermit's Hut no way there",
+  ]
+
+  expect_true_radii(seen)
+}
+
+test "places stay on their rings through a zoom, a pan and a change of screen" {
+  set_time_limit(2m)
+  tab = open_rings()
+  fitted = read_map().rings[0]
+  for _ in 0..6 { tab.scroll_by(canvas(), 0.0, -300.0) }
+  settle()
+  expect read_map().rings[0].radius > 5.0 * fitted.radius
+  expect_true_radii(read_map())
+  for _ in 0..10 { tab.scroll_by(canvas(), 0.0, 300.0) }
+  drag(tab, point(40.0, 300.0), point(140.0, 350.0))
+  tab.pointer_up()
+  settle()
+  expect read_map().rings[0].radius < 0.6 * fitted.radius
+  expect_true_radii(read_map())
+  tab.resize(360, 740, pixel_ratio: 2.0)
+  tab.click("Fit the map")
+  settle()
+  expect read_map().badges.all(badge => 0.0 < badge.x < 360.0)
+  expect_true_radii(read_map())
+}
+
+test "the rings agree with the list, with the boots on and with them off" {
+  tab = open_rings()
+  tab.click("Find the best pair")
+  settle()
+  expect trips(tab).has("School was 28 16 min") and read_map().places().has("School 16 min")
+  expect_true_radii(read_map())
+  tab.click("Wear the boots")
+  settle()
+  expect trips(tab).has("School 28 min") and read_map().places().has("School 28 min")
+  expect_true_radii(read_map())
+}
+
+test "from the hermit's hut, no number is written anywhere" {
+  tab = open_map(has_motion: false)
+  tab.type("Starting from", "Hermit's Hut")
+  settle()
+  seen = read_map()
+  expect seen.labels.map(it => it.note) == List.filled(11, Text("no way there")) + [""]
+  expect seen.tags == [] and seen.ring_labels == [] and seen.bar_label is none
+}
+
+test "the springs leave every place exactly on its ring" {
+  set_time_limit(2m)
+  tab = open_map(has_motion: false)
+  tab.set_reduced_motion(false)
+  tab.type("Starting from", "Harbor")
+  settle()
+  expect read_map().places().has("Home 37 min")
+  expect_true_radii(read_map())
+}
