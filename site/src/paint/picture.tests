@@ -1,7 +1,10 @@
 // Sending each figure from the browser to the fake is slow, so most of these skip the motion.
-import test_tabs { BrowserTab }
-import ../driver { canvas, drag, open_map, settle, trips }
+import test_tabs { BrowserTab, css }
+import ../driver { canvas, drag, open_map, settle, show_sketch, tag_between, trips }
 import ../map/plane { distance, point }
+import ../rules/boots
+import ../rules/sample { sample }
+import ../rules/timetable { Timetable }
 import ./easel { Easel, FakeEasel, Reading, read_map }
 
 with test_tabs, Easel = FakeEasel {}
@@ -109,4 +112,50 @@ test "the springs leave every place exactly on its ring" {
   settle()
   expect read_map().places().has("Home 37 min")
   expect_true_radii(read_map())
+}
+
+test "each link's tag has its own minutes, and the sketch has no other number" {
+  at = show_sketch(open_map(has_motion: false))
+  seen = read_map()
+  expect seen.tags.size == sample.links.size
+  for link in sample.links {
+    middle = tag_between(at[min(link.from, link.to)], at[max(link.from, link.to)])
+    expect seen.tags.first_where(tag => distance(tag.at, middle) < 1.0)?.text == "{link.minutes}"
+  }
+
+  expect seen.places() == sample.places.map(place => Text(place.name))
+  expect seen.ring_labels == [] and seen.bar_label is none
+}
+
+// By how many minutes the sample's distances are off, for someone who measures them with the bar.
+fn error_by_scale_bar(seen: Reading, times: Timetable) -> F64 {
+  minutes = minutes_in((seen.bar_label else "").replace("about ", "")) else panic("there's no bar")
+  var error = 0.0
+  for a in 0..11 {
+    for b in 0..a {
+      measured = distance(seen.badges[a], seen.badges[b]) / seen.bar_length * minutes
+      error += (measured - F64(times.minutes(a, b) else panic("only the hermit is cut off"))).abs()
+    }
+  }
+
+  error / 55.0
+}
+
+test "the scale bar measures journeys as well as the hint says, at any zoom and with boots on" {
+  set_time_limit(2m)
+  var town = copy sample
+  if each(false, true) { town.add_link(boots.between(2, 7)) }
+  tab = open_map(town: town, has_motion: false)
+  var bar_labels = Set<Text?>()
+  for turn in [0.0, -300.0, 300.0, 300.0] {
+    for _ in 0..2 { tab.scroll_by(canvas(), 0.0, turn) }
+    settle()
+    seen = read_map()
+    error = error_by_scale_bar(seen, town.timetable(true))
+    expect error < 4.0 and tab.has_text(css(".hint"), "off by {error.to_fixed(1)} min")
+    expect seen.labels.map(it => it.note) == List.filled(11, Text("")) + ["cut off"]
+    bar_labels.add(seen.bar_label)
+  }
+
+  expect bar_labels.size >= 3
 }
