@@ -5,6 +5,7 @@ import ../map/plane { Bounds, Point, heading, point }
 import ./drawing {
   Pen, fill, ink, paper, red, serif, stroke, stroke_symbol, trace_circle, write, write_plainly,
 }
+import ./easel { Easel }
 import ./scene { Scene, frame_within }
 import ./symbols
 import ./ways { Way, color_of, in_tag_order }
@@ -59,6 +60,9 @@ fn paint_boot(pen: Pen, way: Way, edit taken: List<Bounds>) {
 
 // A link that has no room for its minutes goes without.
 fn paint_minutes(pen: Pen, way: Way, edit taken: List<Bounds>) {
+  claim before write_plainly(_, written, _, _) { written.to_int() == way.link.minutes }
+  claim never uses Easel.paint except [write_plainly]
+
   text = "{way.link.minutes}"
   tag = Bounds.around(way.middle(), point(11.0 + 6.0 * F64(text.size), 17.0))
   if taken.any(other => other.overlap(tag) > 0.0) { return }
@@ -72,6 +76,18 @@ fn paint_minutes(pen: Pen, way: Way, edit taken: List<Bounds>) {
 }
 
 fn paint_name(pen: Pen, scene: Scene, mark: Mark, edit taken: List<Bounds>) {
+  // Beside its name, a place gets its own minutes, or else no number at all.
+  claim before write(_, text, _, _) {
+    text == mark.place.name
+      or if mark.standing is :away(minutes) {
+        text == "{minutes} min"
+      } else {
+        text is "" | "cut off" | "no way there"
+      }
+  }
+
+  claim never uses Easel.paint except [write]
+
   height = scene.marker_radius().clamp(12.0, 15.0)
   (name_font, note_font) = ("bold {height}px {serif}", "italic {height}px {serif}")
   note = note_for(mark, scene.chart.lens)
