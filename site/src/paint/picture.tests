@@ -13,7 +13,7 @@ fn minutes_in(text: Str) -> F64? { (try text.strip_suffix(" min")).to_float() }
 
 // Measures the picture against its first ring. Each ring and each place has to be as far out as its
 // label says, and a place that has no time has to be beyond them all.
-fn expect_true_radii(seen: Reading) {
+pub fn expect_true_radii(seen: Reading) {
   middle = seen.rings[0].center
   minute =
     seen.rings[0].radius / (minutes_in(seen.ring_labels[0].text) else panic("it has no time"))

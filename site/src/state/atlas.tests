@@ -1,0 +1,119 @@
+// Changes a town through the page, and compares the list and the rings with a plain model.
+import random
+import test_tabs { BrowserTab, css, role }
+import ../driver { open_map, saved, settle, trips }
+import ../paint/easel { Easel, FakeEasel, read_map }
+import ../paint/picture { expect_true_radii }
+import ../rules/link { Mode }
+import ../rules/town { Name, Spot, Town }
+
+with test_tabs, Easel = FakeEasel {}
+
+const names: List<Name> = ["Ash", "Birch", "Cedar", "Damson", "Elm"]
+
+data Entry { from: Int, to: Int, mode: Mode, minutes: Int }
+data Model { entries: List<Entry> = [], wears_boots: Bool = true, center: Int = 0 }
+
+// Tries every route that doesn't go back to a place that it has `passed`.
+fn Model.minutes(self, from: Int, to: Int, passed: [Int] = []) -> Int? {
+  if from == to { return 0 }
+  var sums = List<Int>()
+  for entry in @entries.filter(it => @wears_boots or it.mode != :boots) {
+    for (here, next) in [(entry.from, entry.to), (entry.to, entry.from)] {
+      if here != from or passed.has(next) { continue }
+      if @minutes(next, to, passed: passed + [from]) is some(rest) {
+        sums.push(entry.minutes + rest)
+      }
+    }
+  }
+
+  sums.min()
+}
+
+type Step = add | change | remove | switch_boots | move_center
+
+// Links are added more often than they're removed, so that the town joins up.
+const steps: List<Step> = [:add, :add, :add, :change, :remove, :switch_boots, :move_center]
+
+fn fill_in(tab: BrowserTab, entry: Entry) -> Entry {
+  tab.type(role(:field, "Between"), names[entry.from])
+  tab.type("And", names[entry.to])
+  tab.click(css("dialog button", text: "Walk"))
+  tab.type("Minutes", "{entry.minutes}")
+  tab.click(css("dialog button", text: entry.mode.label))
+  tab.click("Save")
+  Entry { ..entry, minutes: if entry.mode == :boots { 1 } else { entry.minutes } }
+}
+
+// Takes a step on the page and in the model. Returns false if there's nothing to take it on.
+fn Model.follow(edit self, tab: BrowserTab, step: Step, entry: Entry, row: Int) -> Bool {
+  tab.click(role(:tab, if step == :move_center { "Journeys" } else { "Links" }))
+  if step is :change | :remove {
+    if @entries.is_empty() { return false }
+    tab.click(css("tbody tr:nth-child({row + 1} of :has(button)) button"))
+  }
+
+  match step {
+    :add => {
+      tab.click("Add a link")
+      @entries.push(fill_in(tab, entry))
+    }
+    :change => @entries[row] = fill_in(tab, entry)
+    :remove => {
+      tab.click("Remove")
+      _ = @entries.remove(row)
+    }
+    :switch_boots => {
+      if not @entries.any(it => it.mode == :boots) { return false }
+      tab.click("Wear the boots")
+      @wears_boots = not @wears_boots
+    }
+    :move_center => {
+      tab.type("Starting from", names[entry.to])
+      @center = entry.to
+    }
+  }
+
+  if step is :add | :change and entry.mode == :boots { @wears_boots = true }
+  true
+}
+
+fn Model.expect_shown(self, tab: BrowserTab) {
+  tab.click(role(:tab, "Journeys"))
+  settle()
+  (listed, seen) = (trips(tab), read_map())
+  expect saved(tab).links
+      .map(it => Entry { from: it.from, to: it.to, mode: it.mode, minutes: it.minutes })
+    == @entries
+  expect listed.size == names.size - 1 and seen.places()[@center] == names[@center]
+  for id, name in names {
+    if id == @center { continue }
+    (minutes, real) =
+      (@minutes(@center, id), Model { ..self, wears_boots: false }.minutes(@center, id))
+    note = minutes.map(it => Text("{it} min")) else "no way there"
+    saving: Text = if real is some(before) and real != minutes { "was {before} " } else { "" }
+    expect listed.has("{name} {saving}{note}") and seen.places()[id] == "{name} {note}"
+  }
+
+  if listed.any(trip => trip.ends_with("min")) { expect_true_radii(seen) }
+}
+
+test "the list and the rings agree with a plain model after every change" {
+  set_time_limit(3m)
+  var town = Town(), model = Model {}, taken = Set<Step>(), rng = random.new(each(1, 2, 3))
+  for name in names {
+    town.add_place(name, :tree, Spot { x: rng.below(600) - 300, y: rng.below(600) - 300 })
+  }
+
+  tab = open_map(town: town, has_motion: false)
+  tab.click("Rings")
+  while taken.size < Step.all.size or model.entries.size < 6 {
+    from = rng.below(names.size)
+    to = (from + 1 + rng.below(names.size - 1)) % names.size
+    entry = Entry { from, to, mode: Mode.all[rng.below(Mode.all.size)], minutes: 1 + rng.below(90) }
+    (step, row) = (steps[rng.below(steps.size)], rng.below(max(model.entries.size, 1)))
+    if not model.follow(tab, step, entry, row) { continue }
+    taken.add(step)
+    model.expect_shown(tab)
+  }
+}
