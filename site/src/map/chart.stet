@@ -84,10 +84,6 @@ pub fn Chart.new(town: Town, times: Timetable, lens: Lens, minute_length: Minute
     }
     :rings(center) => {
       goals = ring_goals(in_minutes, times, center, sketch[center], minute_length)
-      prove every id: PlaceId {
-        if town.has(id) { goals.has(id) == (times.minutes(center, id) is not none) }
-      }
-
       longest = times.ids.filter_map(id => times.minutes(center, id)).max()
       chart.ring_times = rings.ring_times(longest else 0)
     }

@@ -69,10 +69,7 @@ proof fn sides_are_short(x: F64, y: F64, minutes: F64) {
   require (x * x + y * y - minutes * minutes).abs() <= 1e-6 * minutes and 1.0 <= minutes <= 40_000.0
   claim x.abs() <= 4.0 * minutes and y.abs() <= 4.0 * minutes
 
-  prove x * x + y * y <= 1e10
-  prove x * x <= 1e10 and y * y <= 1e10
   prove x.abs() <= 1e6 and y.abs() <= 1e6
-  prove x * x <= 2.0 * minutes * minutes and y * y <= 2.0 * minutes * minutes
   prove (x / minutes) * (x / minutes) <= 3.0 and (y / minutes) * (y / minutes) <= 3.0
   prove (x / minutes).abs() <= 2.0 and (y / minutes).abs() <= 2.0
 }
