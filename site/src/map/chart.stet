@@ -69,6 +69,9 @@ pub fn Chart.new(town: Town, times: Timetable, lens: Lens, minute_length: Minute
   claim every id, mark in result.marks { town.has(id) and mark.place.id == id }
   claim every id, mark in result.marks { is_true_standing(mark.standing, id, times, lens) }
   claim are_on_their_rings(result.marks, minute_length)
+  claim every _, mark in result.marks {
+    if mark.standing == :center { is_on_sheet(mark.at) }
+  }
 
   sketch = sketch_of(town)
   in_minutes = Map.of(town.places, it => (it.id, sketch[it.id] / minute_length))
@@ -168,6 +171,7 @@ fn standing_of(id: PlaceId, times: Timetable, lens: Lens) -> Standing {
   if id == center { :center } else { :away(times.minutes(center, id) else return :offshore) }
 }
 
+// Moves the markers of the offshore places, and nothing else.
 fn Chart.cast_off(edit self) {
   proved require every id, mark in @marks { mark.place.id == id }
   claim identical(self, Chart { ..old self, marks: @marks })
