@@ -38,6 +38,19 @@ test "each link is drawn between its own places, in its mode's color" {
   }
 }
 
+test "the real easel writes a link's one digit in the middle of its tag" {
+  tab = open_map()
+  at = driver.show_sketch(tab)
+  eight = driver.tag_between(at[0], at[1])
+  pale = [-6.0, 0.0, 6.0].filter(across => {
+    [-2.0, -1.0, 0.0, 1.0].any(
+      down => tab.color_at(canvas(), eight.x + across, eight.y + down).r > 170
+    )
+  })
+
+  expect pale == [0.0]
+}
+
 fn is_ring(tab: BrowserTab, at: Point) -> Bool {
   it = tab.color_at(canvas(), at.x, at.y)
   it.r - it.g > 40

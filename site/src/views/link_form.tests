@@ -106,3 +106,15 @@ test "a link that's changed to boots takes one minute, but a look at them loses 
   tab.click(role(:tab, "Journeys"))
   expect trips(tab)[0] == "Market was 27 1 min"
 }
+
+test "boots that are saved from the form are put on" {
+  tab = open_map()
+  tab.click("Find the best pair")
+  tab.click("Wear the boots")
+  tab.click(role(:tab, "Links"))
+  tab.click("Add a link")
+  tab.click(css("dialog button", text: "Boots"))
+  tab.click("Save")
+  tab.click(role(:tab, "Journeys"))
+  expect trips(tab)[0] == "Corner Café was 8 1 min"
+}
