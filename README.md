@@ -3,7 +3,7 @@
 Sketch your town, say how many minutes its walks, buses and trains take, and watch the map stretch like rubber until distance means travel time. It's a web page, written in Stet and drawn on a 2D canvas. Stet's pages are experimental, and this one has been tried only in Chromium.
 
     stet run --watch    # serves it at http://127.0.0.1:8080, and needs Node 22.15 or later
-    stet test           # needs Chromium
+    stet test --scripts # needs Chromium
     stet prove
 
 ## Using it
@@ -21,14 +21,23 @@ The sidebar lists each journey with its legs, and can add and change places and 
 
 | Rule | Proved | Only tested |
 |-|-|-|
-| Journey times are the shortest sums of entered minutes. | Each time is the sum along a route that follows the links, and no route is quicker. The list of journeys has every other place, each with its own journey. | The list's order, and that the page shows these numbers. |
-| Adding a link never lengthens a journey. | After a link or a pair of boots is added, every journey can still be made, and none takes longer. A link is refused only if it doesn't join two different places on the map, or the map is full. | That the forms and tools add the link that was asked for. |
-| In the centered view, each place sits at its true time radius. | The layout, in minutes, puts every reachable place at its journey time from the center, apart from rounding (a millionth of a minute at most). | Turning minutes into pixels, painting the rings, and that the springs come to rest exactly there, which takes about two seconds. |
-| Unreachable places float offshore with no invented time. | A place has a time, and a position on the rings, only if there's a route to it. | That the others float in open water, beyond the last ring, with no number by them. |
+| Journey times are the shortest sums of entered minutes. | The search ends. Each time is the sum along a route that follows the links, and no route is quicker. The list of journeys has every other place, nearest first, each with its own journey. A number on a link's tag is that link's minutes. | That the sidebar shows that list, and that each tag is painted, on its own link. |
+| Adding a link never lengthens a journey. | After a link is added or the boots are put on, every journey can still be made, and none takes longer. A link is refused only if it doesn't join two different places on the map, or the map is full. | That the forms and tools add the link that was asked for. |
+| In the centered view, each place sits at its true time radius. | The chart, which is what's painted, gives each reachable place its journey's minutes, and puts it that far from the center, to within a millionth of a minute. Markers count as at rest only when they're exactly there. After a pan or a zoom, a marker's pixel is still at the radius for its minutes, to within a thousandth of a minute. A time that's written by a place is the chart's. | That the springs do come to rest, which takes about two seconds. That the rings and the badges are painted at those pixels, and that each ring's label is true. |
+| Unreachable places float offshore with no invented time. | In Rings, a place counts as offshore just when there's no route to it, and in Time, just when it's outside the largest linked group. It then gets its name and "no way there" or "cut off", and never a time. | That it floats in open water, beyond the last ring. |
+| Boots put two places a minute apart. | Every pair takes one minute, however it was made. While the boots are on, the journey between a pair's ends is exactly one minute. | That an older map with a slower pair still opens. What the boots save, and the best pair. |
+| A change to the town changes nothing else. | Changing or removing a link affects the chosen link alone. Removing a place takes just its own links. No other change to a place or the scenery touches a link. Links always join two of the town's places. | That the page chooses the link that was clicked. |
 
-It's also proved that a town's links always join two of its own places, so no journey passes through one that was removed. A saved town is checked against that as it's read.
+**Where the proofs stop.**
 
-The proofs are about calls that return. That the search ends, and that nothing panics, is only tested. So are the fit of the Time view, the boots' savings and best pair, the gestures, saving and Undo.
+- They're about calls that return. That nothing panics, and that the layouts end, is only tested.
+- No proof covers state/, which hands the town's times to the chart, and the chart to the painter. Tests change a town through the page, and compare the list and the painted rings with a plain model after each step.
+- The proof about pixels is for a pan of up to a million pixels, a zoom from 0.0000001 to 1,000, and a minute that's at least a thousandth of a pixel long.
+- The proofs about words say what may be written, and not that it is, or where. Tests read that back from whole frames, by taking the canvas's place at the `Easel` port. From there to the screen, they only sample pixels.
+
+The fit of the Time view and its scale bar, the gestures, saving and Undo are only tested too.
+
+**Checked at run time.** A saved or opened town is checked against the rules of towns and links as it's read. Each chart checks that its timetable has the town's places, that no journey on the rings is over 40,000 minutes, and that a minute is from 0.001 to 10,000 units long on the sheet. The proof of the radius relies on those, and a test tries the towns that come nearest to the limits. A change to a link checks that there's one at that position.
 
 ## What the brief left open
 
@@ -47,8 +56,8 @@ It's all in site/src.
 | Folder | Has |
 |-|-|
 | rules/ | Towns, journeys and boots. Start at journeys.stet. |
-| map/ | The geometry: the two layouts, the rubber sheet, the island and the springs. |
-| paint/ | The layers of the canvas. |
+| map/ | The geometry: the two layouts, the rubber sheet, the island and the springs. radius.stet has the proofs about rounding. |
+| paint/ | The layers of the canvas. Words and rings go through easel.stet, where tests can read them. |
 | state/ | The vars, and what each click, drag and key does to them. |
 | views/ | The markup round the canvas. |
 
