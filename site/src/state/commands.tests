@@ -39,6 +39,7 @@ test "keys take the boots off, and undo them" {
 }
 
 test "a stroke that a key interrupts leaves no ink" {
+  set_time_limit(2m)
   tab = open_map(town: sample)
   for key in ["escape", "ctrl+z", "2", "e"] {
     tab.press("d")

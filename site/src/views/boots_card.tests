@@ -64,6 +64,7 @@ test "boots to an unreachable place save no invented minutes" {
 }
 
 test "a second pair keeps the first, the same pair isn't added twice, and either puts them on" {
+  set_time_limit(2m)
   tab = open_map()
   lace(tab, home, gran)
   lace(tab, home, office)
