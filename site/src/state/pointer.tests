@@ -1,4 +1,4 @@
-import test_tabs { css }
+import test_tabs { BoundingBox, BrowserTab, css }
 import ../driver {
   canvas, click_at, color, drag, has_badge, marker, open_map, saved, settle, show_sketch, trips,
 }
@@ -121,4 +121,35 @@ test "a pinch zooms about the finger that stays put" {
   tab.finger_move(canvas(), 500.0, 300.0, finger: 2)
   settle()
   expect has_badge(tab, start * 2.0 - point(300.0, 300.0))
+}
+
+fn tap_at(tab: BrowserTab, at: Point) {
+  tab.finger_down(canvas(), at.x, at.y)
+  tab.finger_up()
+  settle()
+}
+
+fn pan_by(tab: BrowserTab, offset: Point) {
+  sea = point(200.0, 110.0)
+  drag(tab, sea, sea + offset)
+  tab.pointer_up()
+  settle()
+}
+
+// The pixel of the canvas that's under the middle of a control.
+fn under(tab: BrowserTab, control: BoundingBox) -> Point {
+  map = tab.bounding_box(canvas())
+  point(control.x + control.width / 2.0 - map.x, control.y + control.height / 2.0 - map.y)
+}
+
+test "a tap on a place opens its form, even if that puts Remove under the finger" {
+  tab = open_map(town: sample, has_motion: false)
+  start = show_sketch(tab)[market]
+  tab.click("Place")
+  click_at(tab, start)
+  goal = under(tab, tab.bounding_box("Remove"))
+  tab.click("Cancel")
+  pan_by(tab, goal - start)
+  tap_at(tab, goal)
+  expect saved(tab).has(market) and tab.value("Name") == "Market"
 }
