@@ -129,9 +129,10 @@ fn tap_at(tab: BrowserTab, at: Point) {
   settle()
 }
 
-fn pan_by(tab: BrowserTab, offset: Point) {
-  sea = point(200.0, 110.0)
-  drag(tab, sea, sea + offset)
+// Brings what's at one pixel to another, by dragging the ground just above it.
+fn pan(tab: BrowserTab, from: Point, to: Point) {
+  above = point(0.0, -35.0)
+  drag(tab, from + above, to + above)
   tab.pointer_up()
   settle()
 }
@@ -149,7 +150,31 @@ test "a tap on a place opens its form, even if that puts Remove under the finger
   click_at(tab, start)
   goal = under(tab, tab.bounding_box("Remove"))
   tab.click("Cancel")
-  pan_by(tab, goal - start)
+  pan(tab, start, goal)
   tap_at(tab, goal)
   expect saved(tab).has(market) and tab.value("Name") == "Market"
+}
+
+test "a tap does just what a click does, whichever control then comes under the finger" {
+  set_time_limit(3m)
+  tab = open_map(town: sample, has_motion: false)
+  at = show_sketch(tab)
+  (tool, start) = each(("Place", at[market]), ("Explore", driver.tag_between(at[2], at[5])))
+  tab.click(tool)
+  click_at(tab, start)
+  clicked = tab.screen()
+  controls = tab.bounding_boxes(css("dialog :is(button, input, select)"))
+  tab.click("Cancel")
+
+  outside_the_form = point(700.0, 400.0)
+  var target = start
+  for goal in controls.map(control => under(tab, control)) + [outside_the_form] {
+    pan(tab, target, goal)
+    target = goal
+    tap_at(tab, target)
+    expect tab.screen() == clicked and tab.is_focused(css("dialog input"))
+    tab.click("Cancel")
+  }
+
+  expect saved(tab) == sample
 }
