@@ -30,6 +30,8 @@ pub view MapPane() {
       on.pointerup={pointer.lift(event)}
       on.pointercancel={pointer.cancel(event)}
       on.pointerleave={pointer.hover(none)}
+      // A tap may open a form, and the click that the browser makes of it would land on that.
+      on.touchend.prevent={}
       on.wheel={pointer.turn_wheel(event)}
       on.keydown={steer_by_key(event)}
     ></canvas>
