@@ -52,7 +52,19 @@ fn keep(changed: Town) {
   drop_preview()
   if changed == @saved.value { return }
   @history.record(@saved.value)
-  @saved.set(changed)
+  save(changed)
+}
+
+// A tab that was frozen hasn't heard what other tabs saved meanwhile. Its version would erase their
+// work, and its change may be about a link that has moved in the list, so that's dropped.
+fn save(version: Town) {
+  seen = copy @saved.value
+  @saved.read_again()
+  if @saved.value == seen {
+    @saved.set(version)
+  } else {
+    toasts.show("The map was changed in another tab, so this change wasn't made.", kind: :warning)
+  }
 }
 
 pub fn replace_with(other: Town) {
@@ -62,13 +74,13 @@ pub fn replace_with(other: Town) {
 
 pub fn step_back() {
   var version = copy @saved.value
-  if @history.undo(edit version) { @saved.set(version) }
+  if @history.undo(edit version) { save(version) }
   note_swap()
 }
 
 pub fn step_forward() {
   var version = copy @saved.value
-  if @history.redo(edit version) { @saved.set(version) }
+  if @history.redo(edit version) { save(version) }
   note_swap()
 }
 
