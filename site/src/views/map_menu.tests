@@ -71,3 +71,22 @@ test "a map that was saved with slow boots still opens, and they take one minute
   settle()
   expect trips(tab) == ["Pier 1 min", "Work 13 min"]
 }
+
+test "Undo brings back a replaced map, even after a wood has been planted a tree at a time" {
+  set_time_limit(4m)
+  tab = open_map(has_motion: false)
+  add_place(tab, point(480.0, 470.0), "Flat")
+  mine = saved(tab)
+  tab.click("More")
+  tab.click("Start a blank map")
+  tab.click("Replace")
+  tab.click("Draw")
+  tab.point_at(driver.canvas(), 400.0, 400.0)
+  trees = 200
+  for _ in 0..trees / 2 { tab.double_click(driver.canvas()) }
+  expect saved(tab).strokes.size == trees
+  for _ in 0..trees { tab.press("ctrl+z") }
+  expect saved(tab) == Town() and tab.is_enabled("Undo")
+  tab.click("Undo")
+  expect saved(tab) == mine
+}
