@@ -7,7 +7,7 @@ import ../rules/sample { sample }
 import ../rules/town { Town }
 
 live saved = storage.slot("town", sample, on.outside_change: take_outside_change())
-var history = undo.History<Town>.new(max_steps: 200)
+var history = new_history()
 
 // Counts the times that the town has been swapped for another version. Anything that's half done
 // has to be dropped then, since it may be about a place or a link that has gone.
@@ -19,6 +19,8 @@ var draft: Town? = none
 pub live town = @draft else @saved.value
 pub live can_undo = @history.can_undo()
 pub live can_redo = @history.can_redo()
+
+fn new_history() -> undo.History<Town> { undo.History<Town>.new(max_steps: 200) }
 
 task report_unreadable {
   run while @saved.is_unreadable
@@ -101,3 +103,11 @@ pub fn present(id: PlaceId?) -> PlaceId? {
 }
 
 pub fn name_of(id: PlaceId) -> Text { @town.place(id)?.name else "" }
+
+test "Undo reaches the first version, however many came after it" (later: u16) {
+  var versions = new_history(), version = Town()
+  versions.record(sample)
+  for _ in 0..later { versions.record(version) }
+  while versions.can_undo() { versions.undo(edit version) }
+  expect version == sample
+}
