@@ -16,7 +16,7 @@ pub action start_over(town: Town) {
   skip if running
 
   has_work = notebook.town != sample and notebook.town != Town() and notebook.town != town
-  detail = "Undo can bring it back until you close or reload this page. To keep it, save it to a file first."
+  detail = "Undo can bring it back until you close or reload this page, or change the map in another tab. To keep it, save it to a file first."
   if has_work and not await dialog.confirm("Replace your map?", detail: detail, accept: "Replace") {
     return
   }

@@ -20,7 +20,8 @@ pub live town = @draft else @saved.value
 pub live can_undo = @history.can_undo()
 pub live can_redo = @history.can_redo()
 
-fn new_history() -> undo.History<Town> { undo.History<Town>.new(max_steps: 200) }
+// The page promises that Undo brings back a replaced map, so no step is ever forgotten.
+fn new_history() -> undo.History<Town> { undo.History<Town>.new(max_steps: Size.largest()) }
 
 task report_unreadable {
   run while @saved.is_unreadable
