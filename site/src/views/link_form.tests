@@ -1,6 +1,8 @@
 import test_tabs { BrowserTab, css, role }
 import ../driver { click_at, color, open_map, save_link, settle, show_sketch, tag_between, trips }
+import ../map/chart { chart_of }
 import ../map/plane { Point, point }
+import ../rules/town { Coordinate, Spot, Town }
 
 with test_tabs
 
@@ -117,4 +119,22 @@ test "boots that are saved from the form are put on" {
   tab.click("Save")
   tab.click(role(:tab, "Journeys"))
   expect trips(tab)[0] == "Corner Café was 8 1 min"
+}
+
+test "a click on a link's minutes opens that link, and not one whose minutes had no room" {
+  var town = Town()
+  spots: List<(Coordinate, Coordinate)> = [(-300, 0), (300, 0), (-200, -6), (200, -6), (0, -68)]
+  for (x, y) in spots { town.add_place("Hut", :house, Spot { x, y }) }
+
+  // The train's middle is too near the fifth place to show its minutes, and the bus's is beside it.
+  town.add_link(Link(0, 1, :train, 40))
+  town.add_link(Link(2, 3, :bus, 15))
+  tab = open_map(town: town)
+  tab.click("Sketch")
+  settle()
+  sketch = chart_of(town, :sketch)
+  bus = tag_between(driver.marker(tab, sketch, 2), driver.marker(tab, sketch, 3))
+  expect color(tab, bus - point(0.0, 6.5)) == "#b3590a"
+  click_at(tab, bus)
+  expect tab.value("Minutes") == "15"
 }
