@@ -8,18 +8,14 @@ import ./drawing {
 import ./easel { Easel }
 import ./scene { Scene, frame_within }
 import ./symbols
-import ./ways { Way, color_of, in_tag_order }
+import ./tags { Tag, boot_radius, tags_in }
+import ./ways { Way, color_of }
 
 pub fn paint_labels(pen: Pen, scene: Scene, ways: [Way]) {
-  badge = point(2.0, 2.0) * scene.marker_radius()
-  var taken = scene.chart.marks.map((id, _) => Bounds.around(scene.marker(id), badge))
-  for way in in_tag_order(ways) {
-    if way.emphasis == :faded { continue }
-    if way.link.mode == :boots {
-      paint_boot(pen, way, edit taken)
-    } else {
-      paint_minutes(pen, way, edit taken)
-    }
+  var taken = scene.badges()
+  for tag in tags_in(scene, ways) {
+    taken.push(tag.room)
+    if tag.way.link.mode == :boots { paint_boot(pen, tag.way) } else { paint_minutes(pen, tag) }
   }
 
   for way in ways {
@@ -50,29 +46,24 @@ fn paint_ring_times(pen: Pen, scene: Scene, taken: [Bounds]) {
   }
 }
 
-fn paint_boot(pen: Pen, way: Way, edit taken: List<Bounds>) {
-  taken.push(Bounds.around(way.middle(), point(28.0, 28.0)))
-  trace_circle(pen, way.middle(), 14.0)
+fn paint_boot(pen: Pen, way: Way) {
+  trace_circle(pen, way.middle(), boot_radius)
   fill(pen, color_of(:boots))
   stroke(pen, paper, 1.5)
   stroke_symbol(pen, symbols.boot, way.middle(), 0.85, paper)
 }
 
-// A link that has no room for its minutes goes without.
-fn paint_minutes(pen: Pen, way: Way, edit taken: List<Bounds>) {
-  claim before write_plainly(_, written, _, _) { written.to_int() == way.link.minutes }
+fn paint_minutes(pen: Pen, tag: Tag) {
+  claim before write_plainly(_, written, _, _) { written.to_int() == tag.way.link.minutes }
   claim never uses Easel.paint except [write_plainly]
 
-  text = "{way.link.minutes}"
-  tag = Bounds.around(way.middle(), point(11.0 + 6.0 * F64(text.size), 17.0))
-  if taken.any(other => other.overlap(tag) > 0.0) { return }
-  taken.push(tag)
+  (way, room) = (tag.way, tag.room)
   pen.begin_path()
-  pen.round_rect(tag.low.x, tag.low.y, tag.size().x, tag.size().y, 8.5)
+  pen.round_rect(room.low.x, room.low.y, room.size().x, room.size().y, 8.5)
   fill(pen, color_of(way.link.mode))
   stroke(pen, paper, 1.2)
   pen.font = "bold 11px system-ui, sans-serif"
-  write_plainly(pen, text, way.middle() + point(0.0, 0.5), paper)
+  write_plainly(pen, "{way.link.minutes}", way.middle() + point(0.0, 0.5), paper)
 }
 
 fn paint_name(pen: Pen, scene: Scene, mark: Mark, edit taken: List<Bounds>) {

@@ -39,6 +39,11 @@ pub fn Scene.marker(self, id: PlaceId) -> Point { on_screen(@camera, @markers[id
 
 pub fn Scene.marker_radius(self) -> F64 { (30.0 * @camera.scale).clamp(11.0, 17.0) }
 
+// The room that the places' badges take up.
+pub fn Scene.badges(self) -> List<Bounds> {
+  @chart.marks.map((id, _) => Bounds.around(@marker(id), point(2.0, 2.0) * @marker_radius()))
+}
+
 pub fn Scene.pixels_for(self, minutes: Int) -> F64 {
   F64(minutes) * @chart.minute_length * @camera.scale
 }

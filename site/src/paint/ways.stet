@@ -94,13 +94,3 @@ fn paint_way(pen: Pen, way: Way) {
     :boots => stroke(pen, color, 4.0, dashes: [9.0, 7.0, 0.1, 7.0])
   }
 }
-
-// The position in the town's list of the link whose minutes are under this pixel.
-pub fn link_at(scene: Scene, pixel: Point) -> Size? {
-  in_tag_order(ways_in(scene)).first_where(way => distance(way.middle(), pixel) <= 13.0)?.at
-}
-
-// Where two links' tags would overlap, the first of these is the one to show, and to take a click.
-pub fn in_tag_order(ways: [Way]) -> List<Way> {
-  ways.sorted_by(way => (way.emphasis == :faded, way.link.mode != :boots))
-}

@@ -4,7 +4,7 @@ import ../map/camera { on_map }
 import ../map/plane { Point, point, point_at, spot_at }
 import ../map/trail
 import ../paint/scene { Scene }
-import ../paint/ways { link_at }
+import ../paint/tags { link_at }
 import ../rules/link { PlaceId }
 import ../rules/town { Place, Refusal, Spot, Stroke }
 import ./atlas

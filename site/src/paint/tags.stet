@@ -1,0 +1,57 @@
+// Finds room for the tags in the middles of the links, and says which one a click is on.
+import ../map/plane { Bounds, Point, distance, point }
+import ./scene { Scene }
+import ./ways { Way, ways_in }
+
+// A pair of boots has a round tag, and any other link has its minutes.
+pub data Tag { way: Way, room: Bounds }
+
+pub const boot_radius = 14.0
+
+// How far from a link's middle a click may be, if it's on no tag.
+const reach = 13.0
+
+fn tag_for(way: Way) -> Tag {
+  size = if way.link.mode == :boots {
+    point(2.0, 2.0) * boot_radius
+  } else {
+    point(11.0 + 6.0 * F64("{way.link.minutes}".size), 17.0)
+  }
+
+  Tag { way, room: Bounds.around(way.middle(), size) }
+}
+
+fn Tag.covers(self, pixel: Point) -> Bool {
+  if @way.link.mode == :boots { return distance(@way.middle(), pixel) <= boot_radius }
+  @room.low.x <= pixel.x <= @room.high.x and @room.low.y <= pixel.y <= @room.high.y
+}
+
+// The tags that show, from the bottom up. Boots always have one, but a link that has no room for
+// its minutes goes without.
+pub fn tags_in(scene: Scene, ways: [Way]) -> List<Tag> {
+  var taken = scene.badges(), tags = List<Tag>()
+  for way in ways.sorted_by(way => way.link.mode != :boots) {
+    if way.emphasis == :faded { continue }
+    tag = tag_for(way)
+    if way.link.mode != :boots and taken.any(other => other.overlap(tag.room) > 0.0) { continue }
+    taken.push(tag.room)
+    tags.push(tag)
+  }
+
+  tags
+}
+
+// The position in the town's list of the link that a click on this pixel is meant for.
+pub fn link_at(scene: Scene, pixel: Point) -> Size? {
+  // A click on a tag goes to that tag's link, unless another tag lies over it there.
+  spec shown = tags_in(scene, ways_in(scene))
+  claim every at, tag in shown {
+    if tag.covers(pixel) and not shown[at + 1..].any(above => above.covers(pixel)) {
+      result == tag.way.at
+    }
+  }
+
+  ways_in(scene)
+    .sorted_by(way => (way.emphasis == :faded, way.link.mode != :boots))
+    .first_where(way => distance(way.middle(), pixel) <= reach)?.at
+}
