@@ -41,17 +41,30 @@ pub fn tags_in(scene: Scene, ways: [Way]) -> List<Tag> {
   tags
 }
 
-// The position in the town's list of the link that a click on this pixel is meant for.
+// The position in the town's list of the link that a click on this pixel is meant for. A near miss
+// goes to a link that shows its tag, before one that doesn't.
 pub fn link_at(scene: Scene, pixel: Point) -> Size? {
   // A click on a tag goes to that tag's link, unless another tag lies over it there.
   spec shown = tags_in(scene, ways_in(scene))
   claim every at, tag in shown {
-    if tag.covers(pixel) and not shown[at + 1..].any(above => above.covers(pixel)) {
-      result == tag.way.at
+    if tag.covers(pixel) {
+      result == tag.way.at or any above in at + 1..shown.size { shown[above].covers(pixel) }
     }
   }
 
-  ways_in(scene)
-    .sorted_by(way => (way.emphasis == :faded, way.link.mode != :boots))
-    .first_where(way => distance(way.middle(), pixel) <= reach)?.at
+  ways = ways_in(scene)
+  tags = tags_in(scene, ways)
+  if tags.find_last_where(tag => tag.covers(pixel)) is some(top) {
+    prove identical(tags, shown)
+    prove shown[top].covers(pixel)
+    prove every at in top + 1..shown.size { not shown[at].covers(pixel) }
+    return tags[top].way.at
+  }
+
+  nearest(tags.map(tag => tag.way), pixel) else nearest(ways, pixel)
+}
+
+fn nearest(ways: [Way], pixel: Point) -> Size? {
+  way = try ways.min_by(way => distance(way.middle(), pixel))
+  if distance(way.middle(), pixel) <= reach { way.at } else { none }
 }
