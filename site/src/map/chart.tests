@@ -73,6 +73,17 @@ test "an unreachable place is in open water" (
   }
 }
 
+test "an unreachable place isn't moored on a stretch of coast that's been pulled long" {
+  spots = [
+    Spot { x: 0, y: 0 }, Spot { x: 0, y: 0 }, Spot { x: -1162, y: 0 }, Spot { x: 0, y: -638 },
+    Spot { x: 2, y: -1951 }, Spot { x: -1001, y: 5 }, Spot { x: 0, y: 656 },
+  ]
+
+  chart = chart_of(town_of(spots, [(4, 0, 8), (2, 0, 27), (5, 4, 27)]), :time)
+  expect chart.marks[3].standing == :offshore
+  expect not island.is_inside(chart.coast(), chart.marks[3].at)
+}
+
 test "the slowest town that's drawn on one spot, and the quickest and widest, both have rings" {
   (corner, opposite) = (Spot { x: 3000, y: 3000 }, Spot { x: -3000, y: -3000 })
   var slow = Town(), quick = Town()
