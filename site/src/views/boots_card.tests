@@ -2,7 +2,9 @@ import test_tabs { BrowserTab, css }
 import ../driver { click_at, has_badge, marker, open_map, settle, show_sketch, trips }
 import ../map/chart { chart_of }
 import ../map/plane { distance }
+import ../rules/link { Link }
 import ../rules/sample { sample }
+import ../rules/town { Name, Spot, Town }
 
 with test_tabs
 
@@ -78,4 +80,18 @@ test "the page can find the best pair" {
   tab = open_map()
   tab.click("Find the best pair")
   expect tab.texts(css(".boots li")) == ["West Station and School"]
+}
+
+test "the best pair is found even if it's not on the mainland" {
+  var town = Town()
+  names: List<Name> = ["Home", "Shop", "Stop", "Pier", "Isle"]
+  for at, name in names { town.add_place(name, :house, Spot { x: 100 * at, y: 0 }) }
+  for link in [Link(0, 1, :walk, 2), Link(1, 2, :walk, 3), Link(3, 4, :bus, 50)] {
+    town.add_link(link)
+  }
+
+  tab = open_map(town: town)
+  tab.click("Find the best pair")
+  expect tab.texts(css(".boots li")) == ["Pier and Isle"]
+  expect tab.has_text(css(".boots p"), "by 49 min in all")
 }
