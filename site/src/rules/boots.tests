@@ -26,5 +26,22 @@ test "the best pair saves as much as trying every pair would" (
   expect tried.map(it => it.minutes_saved()).max() == saved
 }
 
+type Few = Int where 0 <= it < 5
+
+fn minutes_saved_by(pair: Link, links: [Link]) -> Int {
+  effect(Timetable(ids, links), Timetable(ids, links + [pair])).minutes_saved()
+}
+
+test "no pair saves more than the best, even in a town that's in pieces" (
+  entries: [(Few, Few, Minutes); 4],
+) {
+  links = entries.filter(it => it.0 != it.1).map(((a, b, minutes)) => Link(a, b, :bus, minutes))
+  most = pairs(ids).map(((a, b)) => minutes_saved_by(between(a, b), links)).max()
+  match best_pair(Timetable(ids, links)) {
+    some(chosen) => expect minutes_saved_by(chosen, links) == most and most != 0
+    none => expect most == 0
+  }
+}
+
 expect best_pair(Timetable(ids, line_of([1]))) is none
 expect best_pair(Timetable([], [])) is none
