@@ -33,10 +33,10 @@ pub fn effect(real: Timetable, booted: Timetable) -> Effect {
   found
 }
 
-// The boots that would save the most minutes over all the mainland's journeys, if any would.
+// The boots that would save the most minutes over all the town's journeys, if any would.
 pub fn best_pair(times: Timetable) -> Link? {
-  ids = times.mainland()
-  minutes = ids.map(from => ids.filter_map(to => times.minutes(from, to)))
+  ids = times.ids
+  minutes = ids.map(from => ids.map(to => times.minutes(from, to)))
   var best: Link? = none, most = 0
   for a in 0..ids.size {
     for b in a + 1..ids.size {
@@ -49,11 +49,13 @@ pub fn best_pair(times: Timetable) -> Link? {
 }
 
 // A quickest journey takes a new link once at most, so there's no need to search again.
-fn saved_by(minutes: [List<Int>], a: Size, b: Size) -> Int {
+fn saved_by(minutes: [List<Int?>], a: Size, b: Size) -> Int {
   var saved = 0
   for row in minutes {
-    for to, before in row {
-      saved += max(before - (row[a] + stride_minutes + minutes[b][to]), 0)
+    to_boots = row[a] else continue
+    for to, time in row {
+      (some(before), some(from_boots)) = (time, minutes[b][to]) else continue
+      saved += max(before - (to_boots + stride_minutes + from_boots), 0)
     }
   }
 
