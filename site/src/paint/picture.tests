@@ -159,3 +159,21 @@ test "the scale bar measures journeys as well as the hint says, at any zoom and 
 
   expect bar_labels.size >= 3
 }
+
+// A label such as "30 min" takes up 44 pixels by 13.
+fn expect_ring_labels_apart(seen: Reading) {
+  for at, label in seen.ring_labels {
+    for other in seen.ring_labels[..at] {
+      expect (label.at.x - other.at.x).abs() > 44.0 or (label.at.y - other.at.y).abs() > 13.0
+    }
+  }
+}
+
+test "on a phone, the rings round East Station don't write their minutes over each other" {
+  tab = open_map(has_motion: false)
+  tab.resize(390, 800)
+  tab.type("Starting from", "East Station")
+  settle()
+  expect read_map().ring_labels.size == 7
+  expect_ring_labels_apart(read_map())
+}
