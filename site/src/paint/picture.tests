@@ -177,3 +177,15 @@ test "on a phone, the rings round East Station don't write their minutes over ea
   expect read_map().ring_labels.size == 7
   expect_ring_labels_apart(read_map())
 }
+
+test "the rings' minutes are clear of each other round any place, even on a small screen" {
+  set_time_limit(2m)
+  tab = open_rings()
+  tab.resize(each(320, 390), 740)
+  tab.click("Find the best pair")
+  for place in sample.places {
+    tab.type("Starting from", place.name)
+    settle()
+    expect_ring_labels_apart(read_map())
+  }
+}
