@@ -32,17 +32,27 @@ fn paint_ring_times(pen: Pen, scene: Scene, taken: [Bounds]) {
   middle = scene.marker(center)
   bearings = List.filled_by(72, step => heading(F64(step * 5).to_radians()))
   var bearing = point(0.0, if middle.y > scene.size.y / 2.0 { -1.0 } else { 1.0 })
+
+  // Above all, a label keeps off the others, and away from a place that's offshore, where it would
+  // read as that place's time.
+  castaways = scene.chart.marks.values().filter(mark => mark.standing == :offshore)
+  var barred = castaways.map(mark => Bounds.around(scene.marker(mark.place.id), point(80.0, 80.0)))
+
   pen.font = "italic bold 14px {serif}"
   for minutes in scene.chart.ring_times {
-    radius = scene.pixels_for(minutes)
+    (text, radius) = ("{minutes} min", scene.pixels_for(minutes))
+    size = point(pen.measure_text(text).width + 8.0, 16.0)
     bearing = bearings.min_by(it => {
+      at = middle + it * radius
       (
-        clash(scene, Bounds.around(middle + it * radius, point(60.0, 26.0)), taken),
+        barred.any(other => other.overlap(Bounds.around(at, size)) > 0.0),
+        clash(scene, Bounds.around(at, point(60.0, 26.0)), taken),
         -it.dot(bearing),
       )
     }) else bearing
 
-    write(pen, "{minutes} min", middle + bearing * radius, red)
+    barred.push(Bounds.around(middle + bearing * radius, size))
+    write(pen, text, middle + bearing * radius, red)
   }
 }
 

@@ -166,6 +166,12 @@ fn expect_ring_labels_apart(seen: Reading) {
     for other in seen.ring_labels[..at] {
       expect (label.at.x - other.at.x).abs() > 44.0 or (label.at.y - other.at.y).abs() > 13.0
     }
+
+    // Beside a place that's offshore, it would read as that place's time.
+    for badge in seen.badges {
+      is_offshore = seen.rings.all(ring => distance(badge, ring.center) > ring.radius + 1.0)
+      expect not is_offshore or distance(badge, label.at) > 45.0
+    }
   }
 }
 
