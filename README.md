@@ -6,6 +6,14 @@ Sketch your town, say how many minutes its walks, buses and trains take, and wat
     stet test --scripts # needs Chromium
     stet prove
 
+## Questions for the owner
+
+- Should the Time view follow the place that journeys start from? Today it keeps the largest linked group ashore, so Home can be "cut off" on the map while the list gives times from it. Boots between two offshore places crumple nothing there.
+- Should a saved map that can't be read be offered as a file? Today the page says so and shows the sample. The next change moves the old text to "town.unread" in the browser's storage, which the page has no way to open.
+- Should the page say when it shortens an older map's slow boots to one minute? Today it does so with no notice.
+- Should the link form refuse a pair of boots that's already there, as the Boots tool does? Today it adds a twin, and removing one leaves the other on.
+- Should the keyboard be able to move a place, and draw or erase scenery? Today those need a pointer. They change no journey.
+
 ## Using it
 
 It opens on a sample town. **Map your own** gives you an empty island.
@@ -24,9 +32,9 @@ The sidebar lists each journey with its legs, and can add and change places and 
 | Journey times are the shortest sums of entered minutes. | The search ends. Each time is the sum along a route that follows the links, and no route is quicker. The list of journeys has every other place, nearest first, each with its own journey. A number on a link's tag is that link's minutes. | That the sidebar shows that list, and that each tag is painted, on its own link. |
 | Adding a link never lengthens a journey. | After a link is added or the boots are put on, every journey can still be made, and none takes longer. A link is refused only if it doesn't join two different places on the map, or the map is full. | That the forms and tools add the link that was asked for. |
 | In the centered view, each place sits at its true time radius. | The chart, which is what's painted, gives each reachable place its journey's minutes, and puts it that far from the center, to within a millionth of a minute. Markers count as at rest only when they're exactly there. After a pan or a zoom, a marker's pixel is still at the radius for its minutes, to within a thousandth of a minute. A time that's written by a place is the chart's. | That the springs do come to rest, which takes about two seconds. That the rings and the badges are painted at those pixels, and that each ring's label is true. |
-| Unreachable places float offshore with no invented time. | In Rings, a place counts as offshore just when there's no route to it, and in Time, just when it's outside the largest linked group. It then gets its name and "no way there" or "cut off", and never a time. | That it floats in open water, beyond the last ring. |
+| Unreachable places float offshore with no invented time. | In Rings, a place counts as offshore just when there's no route to it, and in Time, just when it's outside the largest linked group. No time is ever written as its own. | That it floats in open water, beyond the last ring, and says "no way there" or "cut off". That no ring's label is put beside it. |
 | Boots put two places a minute apart. | Every pair takes one minute, however it was made. While the boots are on, the journey between a pair's ends is exactly one minute. | That an older map with a slower pair still opens. What the boots save, and the best pair. |
-| A change to the town changes nothing else. | Changing or removing a link affects the chosen link alone. Removing a place takes just its own links. No other change to a place or the scenery touches a link. Links always join two of the town's places. | That the page chooses the link that was clicked. |
+| A change to the town changes nothing else. | Changing or removing a link affects the chosen link alone. Removing a place takes just its own links. No other change to a place or the scenery touches a link. Links always join two of the town's places. Of the tags under a click, the top one's link is chosen. | Where the tags are, and that the chosen link's form opens. What drawing and erasing do to the scenery. |
 
 **Where the proofs stop.**
 
@@ -35,7 +43,7 @@ The sidebar lists each journey with its legs, and can add and change places and 
 - The proof about pixels is for a pan of up to a million pixels, a zoom from 0.0000001 to 1,000, and a minute that's at least a thousandth of a pixel long.
 - The proofs about words say what may be written, and not that it is, or where. Tests read that back from whole frames, by taking the canvas's place at the `Easel` port. From there to the screen, they only sample pixels.
 
-The fit of the Time view and its scale bar, the gestures, saving and Undo are only tested too.
+The fit of the Time view and its scale bar, the gestures, saving and Undo are only tested too. Browsers have no lock on their storage, so if two tabs save within a few milliseconds, one change can be lost.
 
 **Checked at run time.** A saved or opened town is checked against the rules of towns and links as it's read. Each chart checks that its timetable has the town's places, that no journey on the rings is over 40,000 minutes, and that a minute is from 0.001 to 10,000 units long on the sheet. The proof of the radius relies on those, and a test tries the towns that come nearest to the limits. A change to a link checks that there's one at that position.
 
@@ -45,9 +53,12 @@ The fit of the Time view and its scale bar, the gestures, saving and Undo are on
 - Boots always take one minute, so the link form asks for no minutes for them. If an older map has a slower pair, that takes one minute once the map is opened.
 - A second link between two places goes beside the first, and so does a second pair of boots. Changing or removing a link, or taking the boots off, can lengthen a journey.
 - The Time view has no center, so its mainland is the largest group of linked places, and the rest float offshore. The Sketch view shows every place where it was drawn.
-- The Time view leaves a little room between places that are very near in time. The Rings view doesn't, so their markers can overlap until you zoom in.
-- Scenery changes no journey. A map holds 40 places, 160 links and 3,000 dabs of scenery, and one that's full animates slowly.
-- Undo lasts until the page is reloaded, or another tab changes the map.
+- The Time view leaves a little room between places that are very near in time. The Rings view doesn't, so their markers can overlap. Zooming in parts them, unless another journey is hundreds of times as long.
+- A click on a marker, or just beside it, goes to the place and not to a tag there.
+- Scenery changes no journey, and the eraser takes the whole of each stroke that it touches. A map holds 40 places, 160 links and 3,000 dabs of scenery, and one that's full animates slowly.
+- The best pair of boots is the one that saves the most minutes over all the town's journeys, offshore ones too. Making a new journey possible saves none.
+- Undo goes back over every change, until the page is reloaded or another tab changes the map.
+- A tab that slept while another changed the map catches up at its next change. It drops that change, and says so.
 
 ## The code
 
