@@ -6,14 +6,6 @@ Sketch your town, say how many minutes its walks, buses and trains take, and wat
     stet test --scripts # needs Chromium
     stet prove
 
-## Questions for the owner
-
-- Should the Time view follow the place that journeys start from? Today it keeps the largest linked group ashore, so Home can be "cut off" on the map while the list gives times from it. Boots between two offshore places crumple nothing there.
-- Should a saved map that can't be read be offered as a file? Today the page says so and shows the sample. The next change moves the old text to "town.unread" in the browser's storage, which the page has no way to open.
-- Should the page say when it shortens an older map's slow boots to one minute? Today it does so with no notice.
-- Should the link form refuse a pair of boots that's already there, as the Boots tool does? Today it adds a twin, and removing one leaves the other on.
-- Should the keyboard be able to move a place, and draw or erase scenery? Today those need a pointer. They change no journey.
-
 ## Using it
 
 It opens on a sample town. **Map your own** gives you an empty island.
@@ -50,13 +42,16 @@ The fit of the Time view and its scale bar, the gestures, saving and Undo are on
 ## What the brief left open
 
 - A link takes whole minutes, from 1 to 999, and the same in both directions. Changing between links is free, so count any wait in the minutes.
-- Boots always take one minute, so the link form asks for no minutes for them. If an older map has a slower pair, that takes one minute once the map is opened.
+- Boots always take one minute, so the link form asks for no minutes for them. If an older map has a slower pair, that takes one minute once the map is opened, with no notice.
 - A second link between two places goes beside the first, and so does a second pair of boots. Changing or removing a link, or taking the boots off, can lengthen a journey.
 - The Time view has no center, so its mainland is the largest group of linked places, and the rest float offshore. The Sketch view shows every place where it was drawn.
 - The Time view leaves a little room between places that are very near in time. The Rings view doesn't, so their markers can overlap. Zooming in parts them, unless another journey is hundreds of times as long.
 - A click on a marker, or just beside it, goes to the place and not to a tag there.
 - Scenery changes no journey, and the eraser takes the whole of each stroke that it touches. A map holds 40 places, 160 links and 3,000 dabs of scenery, and one that's full animates slowly.
-- The best pair of boots is the one that saves the most minutes over all the town's journeys, offshore ones too. Making a new journey possible saves none.
+- The map zooms out to half its fitted size, and in to twelve times that size, or to two pixels for each unit of the sketch if that's more.
+- The best pair of boots is chosen from the whole town: it's the one that saves the most minutes over all the journeys, offshore ones too. Making a new journey possible saves none.
+- Moving a place, drawing and erasing need a pointer. They change no journey.
+- A map that an earlier release saved still opens. An earlier release needn't open a newer save.
 - Undo goes back over every change, until the page is reloaded or another tab changes the map.
 - A tab that slept while another changed the map catches up at its next change. It drops that change, and says so.
 
