@@ -1,6 +1,6 @@
 // Steps and questions that the page tests share.
 import json
-import test_tabs { BrowserTab, css, open_blank_tab, wait }
+import test_tabs { BrowserTab, css, open_blank_tab, role, wait }
 import ./map/camera { fitted, on_screen }
 import ./map/chart { Chart, chart_of }
 import ./map/plane { Bounds, Point, point }
@@ -91,4 +91,25 @@ pub fn show_sketch(tab: BrowserTab) -> List<Point> {
 
 pub fn saved(tab: BrowserTab) -> Town {
   json.try_decode<Town>(tab.stored(:local, "town") else "") else panic("no town is saved")
+}
+
+// `ends` is the link's row in the table, as in "Home – Market".
+pub fn remove_link(tab: BrowserTab, ends: Str) {
+  tab.click(role(:tab, "Links"))
+  tab.click(ends)
+  tab.click("Remove")
+  tab.click(role(:tab, "Journeys"))
+}
+
+// Leaves the form open, with its two places chosen.
+pub fn start_link(tab: BrowserTab, from: Str, to: Str) {
+  tab.click(role(:tab, "Links"))
+  tab.click("Add a link")
+  tab.type(role(:field, "Between"), from)
+  tab.type("And", to)
+}
+
+pub fn save_boots(tab: BrowserTab) {
+  tab.click(css("dialog button", text: "Boots"))
+  tab.click("Save")
 }

@@ -117,3 +117,38 @@ test "the list and the rings agree with a plain model after every change" {
     model.expect_shown(tab)
   }
 }
+
+// The sample, with Home and the café linked to nothing but each other.
+fn open_split_sample() -> BrowserTab {
+  tab = open_map(has_motion: false)
+  for ends in ["Home – Market", "Corner Café – West Station"] { driver.remove_link(tab, ends) }
+  tab
+}
+
+fn names_noted(note: Str) -> List<Text> {
+  settle()
+  read_map().labels.filter(label => label.note == note).map(label => label.name)
+}
+
+test "Time keeps the starting place ashore, unless it reaches no other" {
+  tab = open_split_sample()
+  expect trips(tab)[0] == "Corner Café 8 min"
+  expect names_noted("") == ["Home", "Corner Café"] and names_noted("cut off").size == 10
+  for start in ["Office", "Hermit's Hut"] {
+    tab.type("Starting from", start)
+    tab.click("Time")
+    expect names_noted("cut off") == ["Home", "Corner Café", "Hermit's Hut"]
+    expect names_noted("").size == 9
+  }
+}
+
+test "boots join places to Time's mainland while they're worn" {
+  tab = open_split_sample()
+  driver.start_link(tab, "Corner Café", "Market")
+  driver.save_boots(tab)
+  tab.click(role(:tab, "Journeys"))
+  expect names_noted("cut off") == ["Hermit's Hut"] and names_noted("").size == 11
+  expect trips(tab).has("Market 9 min") and trips(tab).has("Office 38 min")
+  tab.click("Wear the boots")
+  expect names_noted("") == ["Home", "Corner Café"] and names_noted("cut off").size == 10
+}
