@@ -1,4 +1,4 @@
-// Changes a town through the page, and compares the list and the rings with a plain model.
+// Changes a town through the page, and compares the list and the map with a plain model.
 import random
 import test_tabs { BrowserTab, css, role }
 import ../driver { open_map, saved, settle, trips }
@@ -98,8 +98,28 @@ fn Model.expect_shown(self, tab: BrowserTab) {
   if listed.any(trip => trip.ends_with("min")) { expect_true_radii(seen) }
 }
 
-test "the list and the rings agree with a plain model after every change" {
-  set_time_limit(3m)
+fn Model.group(self, from: Int) -> List<Text> {
+  names
+    .filter(name => names.find(name) is some(to) and @minutes(from, to) is not none)
+    .map(name => Text(name))
+}
+
+fn Model.expect_mainland(self, tab: BrowserTab) {
+  var ashore = @group(@center)
+  if ashore.size == 1 {
+    ashore = @group(0)
+    for id in 1..names.size {
+      if @group(id).size > ashore.size { ashore = @group(id) }
+    }
+  }
+
+  tab.click("Time")
+  expect names_noted("") == ashore and names_noted("cut off").size == names.size - ashore.size
+  tab.click("Rings")
+}
+
+test "the list, the rings and Time's mainland agree with a plain model after every change" {
+  set_time_limit(4m)
   var town = Town(), model = Model {}, taken = Set<Step>(), rng = random.new(each(1, 2, 3))
   for name in names {
     town.add_place(name, :tree, Spot { x: rng.below(600) - 300, y: rng.below(600) - 300 })
@@ -115,6 +135,7 @@ test "the list and the rings agree with a plain model after every change" {
     if not model.follow(tab, step, entry, row) { continue }
     taken.add(step)
     model.expect_shown(tab)
+    model.expect_mainland(tab)
   }
 }
 
