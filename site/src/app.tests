@@ -14,7 +14,7 @@ const office = 6
 test "the page opens stretched by time, and can go back to the sketch" {
   tab = open_map()
   drawn = marker(tab, chart_of(sample, :sketch), office)
-  timed = marker(tab, chart_of(sample, :time), office)
+  timed = marker(tab, chart_of(sample, :time(0)), office)
   expect has_badge(tab, timed) and not has_badge(tab, drawn)
   tab.click("Sketch")
   settle()
@@ -23,7 +23,7 @@ test "the page opens stretched by time, and can go back to the sketch" {
 
 test "the river moves with the sheet" {
   tab = open_map()
-  (timed, bend) = (chart_of(sample, :time), point(-7.5, -100.0))
+  (timed, bend) = (chart_of(sample, :time(0)), point(-7.5, -100.0))
   moved = warp(timed.marks.map((_, mark) => mark.pin), bend)
   expect color(tab, pixel(tab, timed, moved)) == "#bcdcd9"
   expect color(tab, pixel(tab, timed, bend)) != "#bcdcd9"
@@ -31,7 +31,7 @@ test "the river moves with the sheet" {
 
 test "each link is drawn between its own places, in its mode's color" {
   tab = open_map()
-  timed = chart_of(sample, :time)
+  timed = chart_of(sample, :time(0))
   for (from, to, expected) in [(0, 1, "#4f6b2f"), (0, 3, "#b3590a"), (2, 5, "#27466e")] {
     tag = driver.tag_between(marker(tab, timed, from), marker(tab, timed, to))
     expect color(tab, tag - point(0.0, 6.5)) == expected
@@ -59,7 +59,7 @@ fn is_ring(tab: BrowserTab, at: Point) -> Bool {
 test "a click centers the rings on a place, and a place 20 minutes away is on the second" {
   (market, gran, west, park) = (3, 9, 2, 10)
   tab = open_map()
-  (timed, ringed) = (chart_of(sample, :time), chart_of(sample, :rings(0)))
+  (timed, ringed) = (chart_of(sample, :time(0)), chart_of(sample, :rings(0)))
   click_at(tab, marker(tab, timed, 0))
   settle()
   (home, tower) = (marker(tab, ringed, 0), marker(tab, ringed, 4))
@@ -81,7 +81,7 @@ test "a click centers the rings on a place, and a place 20 minutes away is on th
 
 test "a drag pans the map, and the wheel zooms it, until it's fitted again" {
   tab = open_map()
-  timed = chart_of(sample, :time)
+  timed = chart_of(sample, :time(0))
   (home, work, shift) = (marker(tab, timed, 0), marker(tab, timed, office), point(60.0, 40.0))
   drag(tab, point(40.0, 300.0), point(40.0, 300.0) + shift)
   tab.pointer_up()
@@ -104,7 +104,7 @@ test "the controls fit a phone, and a finger can center the rings" {
   wait(100ms)
   expect not tab.overflows_horizontally(css("html"))
   expect tab.bounding_boxes(css(".tray")).all(box => box.x >= 0.0 and box.x + box.width <= 360.0)
-  at = marker(tab, chart_of(sample, :time), office)
+  at = marker(tab, chart_of(sample, :time(0)), office)
   tab.finger_down(canvas(), at.x, at.y)
   tab.finger_up()
   expect tab.has_text(css(".hint"), "Distance from Office is exact")
@@ -156,7 +156,7 @@ test "the page says when a saved map can't be read" {
 
 test "the scale bar is ten of the map's minutes long, and the hint gives the map's real error" {
   tab = open_map()
-  (timed, times) = (chart_of(sample, :time), sample.timetable(true))
+  (timed, times) = (chart_of(sample, :time(0)), sample.timetable(true))
   at = sample.places.map(place => marker(tab, timed, place.id))
   minute =
     distance(pixel(tab, timed, point(0.0, 0.0)), pixel(tab, timed, point(timed.minute_length, 0.0)))

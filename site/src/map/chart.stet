@@ -10,7 +10,8 @@ import ./radius { is_at_radius, is_on_sheet, kept_on_sheet }
 import ./rings
 import ./rubber { Pin, warp }
 
-pub type Lens = sketch | time | rings(PlaceId)
+// Journeys start from some place, unless the town has none.
+pub type Lens = sketch | time(start: PlaceId?) | rings(PlaceId)
 
 // Only a place that's on a ring has a time.
 pub type Standing = ashore | center | away(minutes: Int) | offshore
@@ -41,7 +42,7 @@ pub spec fn is_true_standing(
 ) -> Bool {
   match lens {
     :sketch => standing == :ashore
-    :time => standing == if times.mainland().has(id) { :ashore } else { :offshore }
+    :time(start) => standing == if times.mainland(start).has(id) { :ashore } else { :offshore }
     :rings(center) => match standing {
       :ashore => false
       :center => id == center
@@ -79,10 +80,11 @@ pub fn Chart.new(town: Town, times: Timetable, lens: Lens, minute_length: Minute
   var goals = Layout()
   match lens {
     :sketch => goals = copy sketch
-    :time => {
-      fitted = layout.stretched(in_minutes, times, elbow_room / minute_length)
+    :time(start) => {
+      fitted =
+        layout.stretched(in_minutes, times, times.mainland(start), elbow_room / minute_length)
       for id, at in fitted { goals[id] = at * minute_length }
-      prove every id: PlaceId { goals.has(id) == times.mainland().has(id) }
+      prove every id: PlaceId { goals.has(id) == times.mainland(start).has(id) }
       chart.typical_error = layout.typical_error(fitted, times)
     }
     :rings(center) => {
@@ -97,6 +99,19 @@ pub fn Chart.new(town: Town, times: Timetable, lens: Lens, minute_length: Minute
   prove are_on_their_rings(chart.marks, minute_length)
   chart.cast_off()
   chart
+}
+
+// The map never contradicts the list: another place that has a time from the start isn't offshore.
+pub proof fn listed_places_are_ashore(
+  standing: Standing,
+  id: PlaceId,
+  times: Timetable,
+  start: PlaceId,
+  lens: Lens,
+) {
+  require lens == :time(start) or lens == :rings(start)
+  require is_true_standing(standing, id, times, lens) and times.ids.has(id) and id != start
+  claim if times.minutes(start, id) is not none { standing != :offshore }
 }
 
 spec fn is_at_time(at: Point, time: Int?, middle: Point, minute_length: F64) -> Bool {

@@ -22,7 +22,7 @@ test "the sketch shows every place where it was drawn" {
 }
 
 test "time pulls the stations together, and pushes Gran's away from Home" {
-  (drawn, timed) = (chart_of(sample, :sketch), chart_of(sample, :time))
+  (drawn, timed) = (chart_of(sample, :sketch), chart_of(sample, :time(0)))
   expect timed.gap(west, east) < 0.6 * drawn.gap(west, east)
   expect timed.gap(home, gran) > 2.0 * drawn.gap(home, gran)
   expect timed.marks[hermit].standing == :offshore
@@ -61,9 +61,10 @@ test "each place is at its time's radius, or beyond every ring" (
 test "an unreachable place is in open water" (
   spots: [Spot; 7],
   entries: List<(Few, Few, Minutes)>,
-  center: Few?,
+  start: Few,
+  has_rings: Bool,
 ) {
-  chart = chart_of(town_of(spots, entries), if center is some(id) { :rings(id) } else { :time })
+  chart = chart_of(town_of(spots, entries), if has_rings { :rings(start) } else { :time(start) })
   pins = chart.marks.map((_, mark) => mark.pin)
   coast = chart.island.coast.map(it => warp(pins, it))
   for id, mark in chart.marks {
@@ -79,7 +80,7 @@ test "an unreachable place isn't moored on a stretch of coast that's been pulled
     Spot { x: 2, y: -1951 }, Spot { x: -1001, y: 5 }, Spot { x: 0, y: 656 },
   ]
 
-  chart = chart_of(town_of(spots, [(4, 0, 8), (2, 0, 27), (5, 4, 27)]), :time)
+  chart = chart_of(town_of(spots, [(4, 0, 8), (2, 0, 27), (5, 4, 27)]), :time(0))
   expect chart.marks[3].standing == :offshore
   expect not island.is_inside(chart.coast(), chart.marks[3].at)
 }

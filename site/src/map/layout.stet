@@ -27,12 +27,11 @@ pub fn minute_length(sketch: Layout, times: Timetable) -> MinuteLength {
   if minutes == 0 { usual_minute } else { length / F64(minutes) }
 }
 
-// Lays out the mainland. Lengths are in minutes here, in the sketch too. Places aren't asked to be
-// nearer than `elbow_room`, so that both ends of a pair of boots can be seen.
-pub fn stretched(sketch: Layout, times: Timetable, elbow_room: F64) -> Layout {
-  claim every id: PlaceId { result.has(id) == times.mainland().has(id) }
+// Lays out a group of linked places. Lengths are in minutes here, in the sketch too. Places aren't
+// asked to be nearer than `elbow_room`, so that both ends of a pair of boots can be seen.
+pub fn stretched(sketch: Layout, times: Timetable, ids: [PlaceId], elbow_room: F64) -> Layout {
+  claim every id: PlaceId { result.has(id) == ids.has(id) }
 
-  ids = times.mainland()
   drawn = ids.map(id => sketch[id])
   wanted = wanted_distances(times, ids, elbow_room)
   var points = nudged(drawn)

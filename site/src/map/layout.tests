@@ -16,7 +16,7 @@ test "times that fit a triangle give that triangle, however the places were draw
   spread = [(0.0, 0.0), (90.0, 0.0), (5.0, 9.0)]
   in_line = [(0.0, 0.0), (20.0, 0.0), (40.0, 0.0)]
   piled = [(7.0, 7.0), (7.0, 7.0), (7.0, 7.0)]
-  layout = stretched(drawn_at(each(spread, in_line, piled)), times, 1.0)
+  layout = stretched(drawn_at(each(spread, in_line, piled)), times, times.mainland(0), 1.0)
   expect distance(layout[0], layout[1]).is_near(30.0, 0.01)
   expect distance(layout[1], layout[2]).is_near(40.0, 0.01)
   expect distance(layout[0], layout[2]).is_near(50.0, 0.01)
@@ -24,7 +24,8 @@ test "times that fit a triangle give that triangle, however the places were draw
 
 test "a sketch that's already true to its times stays put, and leaves out what's unreachable" {
   sketch = drawn_at([(10.0, 10.0), (40.0, 10.0), (40.0, 50.0), (0.0, 0.0)])
-  layout = stretched(sketch, walks(4, [(0, 1, 30), (1, 2, 40), (0, 2, 50)]), 1.0)
+  times = walks(4, [(0, 1, 30), (1, 2, 40), (0, 2, 50)])
+  layout = stretched(sketch, times, times.mainland(0), 1.0)
   expect layout.keys() == [0, 1, 2]
   expect layout.all((id, at) => distance(at, sketch[id]) < 0.01)
 }

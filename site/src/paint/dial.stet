@@ -9,7 +9,7 @@ import ./scene { Scene }
 pub fn paint_dial(pen: Pen, scene: Scene) {
   match scene.chart.lens {
     :rings(center) => paint_rings(pen, scene, center)
-    :time if scene.chart.typical_error is not none => paint_scale_bar(pen, scene)
+    :time(_) if scene.chart.typical_error is not none => paint_scale_bar(pen, scene)
     else => {}
   }
 }

@@ -108,7 +108,7 @@ fn paint_name(pen: Pen, scene: Scene, mark: Mark, edit taken: List<Bounds>) {
 fn note_for(mark: Mark, lens: Lens) -> Text {
   match mark.standing {
     :away(minutes) => "{minutes} min"
-    :offshore => if lens == :time { "cut off" } else { "no way there" }
+    :offshore => if lens is :time(_) { "cut off" } else { "no way there" }
     :ashore | :center => ""
   }
 }

@@ -9,6 +9,6 @@ fn notes(lens: Lens) -> List<Text> {
 
 test "only a place that's on a ring has a time written under it" {
   expect notes(:sketch) == ["", "", ""]
-  expect notes(:time) == ["", "", "cut off"]
+  expect notes(:time(0)) == ["", "", "cut off"]
   expect notes(:rings(0)) == ["", "38 min", "no way there"]
 }

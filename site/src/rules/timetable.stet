@@ -56,8 +56,21 @@ pub fn Timetable.reachable(self, from: PlaceId) -> List<PlaceId> {
   @ids.filter(to => @minutes(from, to) is not none)
 }
 
+// The places that stay ashore in the Time view.
+pub fn Timetable.mainland(self, start: PlaceId?) -> List<PlaceId> {
+  claim if start is some(from) and @ids.any(to => to != from and @minutes(from, to) is not none) {
+    result == @reachable(from)
+  } else {
+    result == @largest_group()
+  }
+
+  from = start else return @largest_group()
+  group = @reachable(from)
+  if group.any(id => id != from) { group } else { @largest_group() }
+}
+
 // The largest group of places that can all reach each other. A tie goes to the earliest place.
-pub fn Timetable.mainland(self) -> List<PlaceId> {
+fn Timetable.largest_group(self) -> List<PlaceId> {
   claim if @ids.is_empty() {
     result.is_empty()
   } else {

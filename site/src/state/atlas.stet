@@ -31,8 +31,8 @@ live minute_length = layout.minute_length(sketch_of(notebook.town), @real_times)
 
 live lens: Lens = match @shown {
   :sketch => :sketch
-  :time => :time
-  :rings => if @origin is some(id) { :rings(id) } else { :time }
+  :time => :time(@origin)
+  :rings => if @origin is some(id) { :rings(id) } else { :time(none) }
 }
 
 pub live chart = Chart(notebook.town, @times, @lens, @minute_length)

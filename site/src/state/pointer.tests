@@ -44,7 +44,7 @@ test "a drag that's interrupted puts the place back" {
 
 test "a stretched map can be tugged, and springs back" {
   tab = open_map()
-  start = marker(tab, chart_of(sample, :time), market)
+  start = marker(tab, chart_of(sample, :time(0)), market)
   drag(tab, start, start + point(0.0, 130.0))
   settle()
   expect has_badge(tab, start + point(0.0, 130.0))

@@ -29,7 +29,7 @@ test "boots pull their two places together, while the camera stays back" {
   lace(tab, home, office)
   var town = copy sample
   town.add_link(boots.between(home, office))
-  (real, booted) = (chart_of(sample, :time), chart_of(town, :time))
+  (real, booted) = (chart_of(sample, :time(0)), chart_of(town, :time(0)))
   in_sight = real.bounds().joined(booted.bounds())
   ends = [home, office].map(id => driver.pixel_within(tab, in_sight, booted.marks[id].at))
   expect ends.all(end => has_badge(tab, end)) and distance(ends[0], ends[1]) < 70.0

@@ -37,7 +37,7 @@ test "from the hermit's hut, everywhere else is offshore" {
 
 test "pointing at a place fades the links that aren't on the way there" {
   tab = open_map()
-  at = List.filled_by(7, id => marker(tab, chart_of(sample, :time), id))
+  at = List.filled_by(7, id => marker(tab, chart_of(sample, :time(0)), id))
   bus = tag_between(at[0], at[3]) - point(0.0, 6.5)
   train = tag_between(at[2], at[5]) - point(0.0, 6.5)
   tab.point_at(canvas(), at[6].x, at[6].y)

@@ -26,7 +26,7 @@ fn exploring_hint() -> Text {
   match atlas.chart.lens {
     :sketch =>
       "This is the town as it's drawn. Drag a place to move it, or choose Time to stretch the map."
-    :time => {
+    :time(_) => {
       error = atlas.chart.typical_error else return "Link two places, and the map will stretch."
       "Distance is travel time, off by {error.to_fixed(1)} min on average. Click a place for exact rings."
     }
