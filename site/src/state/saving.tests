@@ -1,6 +1,7 @@
-// What becomes of a change when another tab has saved first, or the browser has no room.
+// What becomes of a change when another tab has saved first, or the browser has no room, and of a
+// save that can't be read.
 import json
-import test_tabs { BrowserTab, css, role }
+import test_tabs { BrowserTab, css, open_blank_tab, role }
 import ../driver { open_map, saved, trips }
 import ../map/plane { point }
 import ../rules/link { Link }
@@ -87,4 +88,55 @@ test "changes that the browser had no room for aren't taken for another tab's, o
   tab.set_storage_full(false)
   tab.click("Find the best pair")
   expect saved(tab).places[12..].map(place => place.name) == ["Pool", "Pond"]
+}
+
+fn open_with_save(text: Str) -> BrowserTab {
+  tab = open_blank_tab()
+  tab.set_reduced_motion(true)
+  tab.store(:local, "town", text)
+  tab.visit("/")
+  tab
+}
+
+fn add_pond(tab: BrowserTab) {
+  tab.click(role(:tab, "Places"))
+  tab.click("Add a place")
+  tab.type("Name", "Pond")
+  tab.click("Save")
+}
+
+// Picks each of the menu's items for an unreadable save, and returns the files that they gave.
+fn files_in_menu(tab: BrowserTab) -> List<List<u8>> {
+  earlier = tab.downloads().size
+  tab.click("More")
+  items = tab.texts(role(:menuitem))
+  expect items.has("Save to a file")
+  tab.press("escape")
+  for item in items.filter(it => it.contains("unreadable")) {
+    tab.click("More")
+    tab.click(role(:menuitem, item))
+    driver.settle()
+  }
+
+  tab.downloads()[earlier..].map(file => file.body)
+}
+
+test "an unreadable save is offered as a file by its message, and later by the menu" {
+  cut_short = `{"places":[`
+  tab = open_with_save(cut_short)
+  expect trips(tab).has("Office 38 min") and tab.has_text(css(".toast"), "couldn't be read")
+  tab.click(css(".toast button", text: "Save it to a file"))
+  expect tab.downloads().map(file => file.text()) == [cut_short]
+  add_pond(tab)
+  tab.reload()
+  expect saved(tab).places.size == 13 and tab.count(css(".toast")) == 0
+  expect files_in_menu(tab) == [cut_short.bytes]
+}
+
+test "a browser that never had an unreadable save isn't offered one" {
+  tab = open_map(has_motion: false)
+  expect files_in_menu(tab) == []
+  add_pond(tab)
+  tab.reload()
+  expect files_in_menu(tab) == []
 }
