@@ -140,3 +140,44 @@ test "a browser that never had an unreadable save isn't offered one" {
   tab.reload()
   expect files_in_menu(tab) == []
 }
+
+// Texts that a careless copy would change.
+const awkward = [
+  "",
+  " \n",
+  "\u{feff}\{\"places\":\r\n[\t",
+  "Caf\u{e9} e\u{301} \u{1f462} \u{0} %20 \\n",
+]
+
+test "any unreadable save comes back exactly, for as long as the browser keeps it" {
+  text = each(awkward)
+  tab = open_with_save(text)
+  expect files_in_menu(tab) == [text.bytes]
+  add_pond(tab)
+  tab.click("Undo")
+  expect files_in_menu(tab) == [text.bytes]
+  tab.click(css(".toast button", text: "Save it to a file"))
+  expect tab.downloads().last()?.body == text.bytes
+  for key in tab.stored_keys(:local) { tab.store(:local, key, none) }
+  expect files_in_menu(tab) == []
+}
+
+type Arrival = at_load | from_another_tab | while_asleep | while_full
+
+test "every unreadable save stays on offer, however it came and however many follow it" {
+  set_time_limit(3m)
+  (tab, arrival) = (open_map(has_motion: false), each(Arrival.all))
+  var texts = List<Text>()
+  for text in ["first", "second", "third"] {
+    texts.push(text)
+    tab.store(:local, "town", text, is_heard: arrival != :while_asleep)
+    if arrival == :at_load { tab.reload() }
+    tab.set_storage_full(arrival == :while_full)
+    add_pond(tab)
+    expect files_in_menu(tab) == texts.map(it => it.into_bytes())
+    tab.set_storage_full(false)
+    add_pond(tab)
+    expect saved(tab).places.last()?.name == "Pond"
+    expect files_in_menu(tab) == texts.map(it => it.into_bytes())
+  }
+}
