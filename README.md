@@ -35,7 +35,7 @@ The sidebar lists each journey with its legs, and can add and change places and 
 - The proof about pixels is for a pan of up to a million pixels, a zoom from 0.0000001 to 1,000, and a minute that's at least a thousandth of a pixel long.
 - The proofs about words say what may be written, and not that it is, or where. Tests read that back from whole frames, by taking the canvas's place at the `Easel` port. From there to the screen, they only sample pixels.
 
-The fit of the Time view and its scale bar, the gestures, saving and Undo are only tested too. Browsers have no lock on their storage, so if two tabs save within a few milliseconds, one change can be lost.
+The fit of the Time view and its scale bar, the gestures, saving, getting back an unreadable save and Undo are only tested too. Browsers have no lock on their storage, so if two tabs save within a few milliseconds, one change can be lost.
 
 **Checked at run time.** A saved or opened town is checked against the rules of towns and links as it's read. Each chart checks that its timetable has the town's places, that no journey on the rings is over 40,000 minutes, and that a minute is from 0.001 to 10,000 units long on the sheet. The proof of the radius relies on those, and a test tries the towns that come nearest to the limits. A change to a link checks that there's one at that position.
 
@@ -53,6 +53,7 @@ The fit of the Time view and its scale bar, the gestures, saving and Undo are on
 - Moving a place, drawing and erasing need a pointer. They change no journey.
 - A map that an earlier release saved still opens. An earlier release needn't open a newer save.
 - Undo goes back over every change, until the page is reloaded or another tab changes the map.
+- If the saved map can't be read, the page shows the sample, and its message offers the old text as a file, exactly as it was stored. So does the menu, for as long as the browser keeps that text. If there have been several, it numbers them from the oldest.
 - A tab that slept while another changed the map catches up at its next change. It drops that change, and says so.
 
 ## The code

@@ -41,6 +41,26 @@ pub fn save_file() {
   Files.download(File([json.encode(notebook.town)], "seven-league-map.json"))
 }
 
+pub fn save_unreadable(text: Str) {
+  Files.download(File([text], "seven-league-map-unreadable.txt"))
+}
+
+task report_unreadable {
+  run while notebook.is_unreadable
+
+  offer_unreadable(notebook.unreadable_save() else return)
+}
+
+// This is an action so that the message stays when the map is changed.
+action offer_unreadable(text: Text) {
+  overlap if running
+
+  message = "Your saved map couldn't be read, so this is the sample town."
+  if await toasts.show_with_button(message, "Save it to a file", kind: :error, duration: 0s) {
+    save_unreadable(text)
+  }
+}
+
 pub action save_picture() {
   skip if running
 

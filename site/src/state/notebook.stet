@@ -1,4 +1,5 @@
 // Holds the town, saves it in the browser, and remembers its earlier versions.
+import json
 import storage
 import extra/undo
 import widgets/toasts
@@ -23,14 +24,21 @@ pub live can_redo = @history.can_redo()
 // The page promises that Undo brings back a replaced map, so no step is ever forgotten.
 fn new_history() -> undo.History<Town> { undo.History<Town>.new(max_steps: Size.largest()) }
 
-task report_unreadable {
-  run while @saved.is_unreadable
+pub live is_unreadable = @saved.is_unreadable
 
-  toasts.show(
-    "Your saved map couldn't be read, so this is the sample town.",
-    kind: :error,
-    duration: 0s,
-  )
+// The saved text, if it isn't a town. It's read afresh, since this tab may have slept.
+pub fn unreadable_save() -> Text? {
+  text = try Storage.get(:local, "town")
+  if json.try_decode<Town>(text) is none { text } else { none }
+}
+
+// Every unreadable text that the browser has, oldest first. Before the slot saves over one, it
+// copies that to "town.unread", or if that's taken to "town.unread.2", and so on.
+pub fn unreadable_saves() -> List<Text> {
+  keys = Storage.keys(:local).filter(key => key.starts_with("town.unread"))
+  var texts = keys.sorted_by(key => key.size).filter_map(key => Storage.get(:local, key))
+  if unreadable_save() is some(text) and not texts.has(text) { texts.push(text) }
+  texts
 }
 
 // Makes one step that can be undone. If the change is refused, none of it is kept.

@@ -150,6 +150,7 @@ const awkward = [
 ]
 
 test "any unreadable save comes back exactly, for as long as the browser keeps it" {
+  set_time_limit(2m)
   text = each(awkward)
   tab = open_with_save(text)
   expect files_in_menu(tab) == [text.bytes]

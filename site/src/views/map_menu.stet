@@ -5,6 +5,7 @@ import ../rules/sample { sample }
 import ../rules/town { Town }
 import ../state/documents
 import ../state/editor
+import ../state/notebook
 
 action choose_file() {
   skip if running
@@ -23,6 +24,7 @@ pub view MapMenu() {
     <MenuItem on.click={documents.save_file()}>"Save to a file"</MenuItem>
     <MenuItem on.click={choose_file()}>"Open a file…"</MenuItem>
     <MenuItem on.click={documents.save_picture()}>"Save as a picture"</MenuItem>
+    <UnreadableItems/>
     <MenuItem on.click={editor.open(:help)}>"Help"</MenuItem>
   </Menu>
   <input
@@ -38,4 +40,15 @@ pub view MapMenu() {
       @files_chosen += 1
     }
   />
+}
+
+// This appears each time that the menu opens, and so has what the browser keeps just then.
+view UnreadableItems() {
+  var texts = notebook.unreadable_saves()
+
+  for at, text in @texts key at {
+    <MenuItem on.click={documents.save_unreadable(text)}>
+      if @texts.size == 1 { "Save the unreadable map" } else { "Save unreadable map {at + 1}" }
+    </MenuItem>
+  }
 }
