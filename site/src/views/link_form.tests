@@ -138,3 +138,29 @@ test "a click on a link's minutes opens that link, and not one whose minutes had
   click_at(tab, bus)
   expect tab.value("Minutes") == "15"
 }
+
+test "a second pair of boots between the same places is refused, whether it's added or changed" {
+  set_time_limit(2m)
+  reason = "Those two places already have a pair of boots."
+  tab = open_map(has_motion: false)
+  driver.start_link(tab, "Home", "Office")
+  driver.save_boots(tab)
+  driver.start_link(tab, "Office", "Home")
+  driver.save_boots(tab)
+  expect tab.texts(css(".boots li")) == ["Home and Office"] and tab.is_visible(reason)
+  tab.click("Cancel")
+
+  tab.click("Home – Market")
+  tab.type("And", "Office")
+  driver.save_boots(tab)
+  expect tab.texts(css(".boots li")) == ["Home and Office"] and tab.is_visible(reason)
+  tab.click("Cancel")
+  expect tab.texts(css("tbody tr:has(button)")).has("Bus Home – Market 11")
+
+  tab.click("Home – Office")
+  tab.click("Save")
+  expect tab.count(role(:dialog)) == 0
+  tab.click("Remove the boots between Home and Office")
+  tab.click(role(:tab, "Journeys"))
+  expect trips(tab).has("Office 38 min")
+}
