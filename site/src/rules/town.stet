@@ -79,6 +79,22 @@ fn can_join(places: [Place], link: Link) -> Bool {
     and places.any(place => place.id == link.to)
 }
 
+// How many pairs of boots join these two places, in either order.
+spec fn pairs_between(links: [Link], a: PlaceId, b: PlaceId) -> Int {
+  links.count(
+    it => it.mode == :boots and ((it.from, it.to) == (a, b) or (it.from, it.to) == (b, a))
+  )
+}
+
+// No two places have gained a second pair. An older map may have had one already.
+spec fn adds_no_twin(before: [Link], after: [Link]) -> Bool {
+  every a: PlaceId {
+    every b: PlaceId {
+      pairs_between(after, a, b) <= max(pairs_between(before, a, b), 1)
+    }
+  }
+}
+
 pub fn Town.new() -> Town { Town { places: [], links: [], strokes: [] } }
 
 pub fn Town.place(self, id: PlaceId) -> Place? { @places.first_where(place => place.id == id) }
@@ -125,6 +141,7 @@ pub fn Town.remove_place(edit self, id: PlaceId) {
 pub fn Town.add_link(edit self, link: Link) {
   claim succeeds == (can_join(old @places, link) and old @links.size < max_links)
   claim if fails { identical(self, old self) } else { @links == old @links + [link] }
+  claim adds_no_twin(old @links, @links)
   claim @places == old @places and @strokes == old @strokes
   claim every from: PlaceId {
     every to, before in quickest(old @links, from) {
@@ -148,6 +165,7 @@ pub fn Town.add_link(edit self, link: Link) {
 pub fn Town.change_link(edit self, at: Size, link: Link) {
   require at < @links.size
   claim succeeds == can_join(old @places, link)
+  claim adds_no_twin(old @links, @links)
   claim if fails {
     identical(self, old self)
   } else {
