@@ -22,10 +22,10 @@ The sidebar lists each journey with its legs, and can add and change places and 
 | Rule | Proved | Only tested |
 |-|-|-|
 | Journey times are the shortest sums of entered minutes. | The search ends. Each time is the sum along a route that follows the links, and no route is quicker. The list of journeys has every other place, nearest first, each with its own journey. A number on a link's tag is that link's minutes. | That the sidebar shows that list, and that each tag is painted, on its own link. |
-| Adding a link never lengthens a journey. | After a link is added or the boots are put on, every journey can still be made, and none takes longer. A link is refused only if it doesn't join two different places on the map, or the map is full. | That the forms and tools add the link that was asked for. |
+| Adding a link never lengthens a journey. | After a link is added or the boots are put on, every journey can still be made, and none takes longer. A link is refused only if it doesn't join two different places on the map, it's a second pair of boots between them, or the map is full. | That the forms and tools add the link that was asked for. |
 | In the centered view, each place sits at its true time radius. | The chart, which is what's painted, gives each reachable place its journey's minutes, and puts it that far from the center, to within a millionth of a minute. Markers count as at rest only when they're exactly there. After a pan or a zoom, a marker's pixel is still at the radius for its minutes, to within a thousandth of a minute. A time that's written by a place is the chart's. | That the springs do come to rest, which takes about two seconds. That the rings and the badges are painted at those pixels, and that each ring's label is true. |
 | Unreachable places float offshore with no invented time. | In Rings, a place counts as offshore just when there's no route to it, and in Time, just when it's off the mainland. So in both, a place that has a time from the start is never offshore. No time is ever written as its own. | That it floats in open water, beyond the last ring, and says "no way there" or "cut off". That no ring's label is put beside it. |
-| Boots put two places a minute apart. | Every pair takes one minute, however it was made. While the boots are on, the journey between a pair's ends is exactly one minute. | That an older map with a slower pair still opens. What the boots save, and the best pair. |
+| Boots put two places a minute apart. | Every pair takes one minute, however it was made. While the boots are on, the journey between a pair's ends is exactly one minute. Adding or changing a link never gives two places a second pair. | That an older map with a slower pair, or with twins, still opens. What the boots save, and the best pair. |
 | A change to the town changes nothing else. | Changing or removing a link affects the chosen link alone. Removing a place takes just its own links. No other change to a place or the scenery touches a link. Links always join two of the town's places. Of the tags under a click, the top one's link is chosen. | Where the tags are, and that the chosen link's form opens. What drawing and erasing do to the scenery. |
 
 **Where the proofs stop.**
@@ -43,7 +43,7 @@ The fit of the Time view and its scale bar, the gestures, saving, getting back a
 
 - A link takes whole minutes, from 1 to 999, and the same in both directions. Changing between links is free, so count any wait in the minutes.
 - Boots always take one minute, so the link form asks for no minutes for them. If an older map has a slower pair, that takes one minute once the map is opened, with no notice.
-- A second link between two places goes beside the first, and so does a second pair of boots. Changing or removing a link, or taking the boots off, can lengthen a journey.
+- A second link between two places goes beside the first, but the form refuses a second pair of boots between them, and says why. An older map keeps any twins that it has, and the card lists each. Changing or removing a link, or taking the boots off, can lengthen a journey.
 - Time's mainland is the starting place and all that can be reached from it, counting boots while they're worn. If it reaches no other place, the mainland is the largest group of linked places. The rest float offshore. The Sketch view shows every place where it was drawn.
 - The Time view leaves a little room between places that are very near in time. The Rings view doesn't, so their markers can overlap. Zooming in parts them, unless another journey is hundreds of times as long.
 - A click on a marker, or just beside it, goes to the place and not to a tag there.

@@ -2,7 +2,7 @@ import random
 import ../map/camera { fitted }
 import ../map/chart { chart_of }
 import ../rules/link { Link, Mode }
-import ../rules/town { Spot, Town }
+import ../rules/town { Spot, Town, add_unchecked }
 import ./scene { frame_within }
 
 // A dozen places and thirty links, sketched on a phone.
@@ -14,7 +14,7 @@ fn crowded_scene(seed: u64) -> Scene {
 
   for _ in 0..30 {
     (from, mode) = (rng.below(12), Mode.all[rng.below(Mode.all.size)])
-    town.add_link(Link(from, (from + 1 + rng.below(11)) % 12, mode, 1 + rng.below(150)))
+    add_unchecked(edit town, Link(from, (from + 1 + rng.below(11)) % 12, mode, 1 + rng.below(150)))
   }
 
   (chart, size) = (chart_of(town, :sketch), point(390.0, 550.0))

@@ -48,3 +48,9 @@ pub fn Link.reversed(self) -> Link {
 
 // The two places, in the same order whichever way the link faces.
 pub fn Link.ends(self) -> (PlaceId, PlaceId) { (min(@from, @to), max(@from, @to)) }
+
+pub fn Link.is_twin_of(self, other: Link) -> Bool {
+  claim result == (@mode == :boots and (other == self or other == @reversed()))
+
+  @mode == :boots and other.mode == :boots and @ends() == other.ends()
+}

@@ -46,7 +46,13 @@ pub data Place { key id: PlaceId, name: Name, symbol: Symbol, spot: Spot }
 // A stroke is scenery. It stretches with the map, and has no effect on any journey.
 pub data Stroke { brush: Brush, spots: List<Spot> }
 
-pub type Refusal = too_many_places | too_many_links | out_of_ink | same_place | unknown_place
+pub type Refusal =
+  | too_many_places
+  | too_many_links
+  | out_of_ink
+  | same_place
+  | unknown_place
+  | twin_boots
 
 pub table explain(refusal: Refusal) -> Text {
   :too_many_places => "A map has room for {max_places} places. Remove one first."
@@ -54,6 +60,7 @@ pub table explain(refusal: Refusal) -> Text {
   :out_of_ink      => "You're out of ink. Erase some scenery first."
   :same_place      => "Choose two different places."
   :unknown_place   => "That place is no longer on the map."
+  :twin_boots      => "Those two places already have a pair of boots."
 }
 
 pub type Town {
@@ -101,6 +108,8 @@ pub fn Town.place(self, id: PlaceId) -> Place? { @places.first_where(place => pl
 
 pub fn Town.has(self, id: PlaceId) -> Bool { @places.any(place => place.id == id) }
 
+pub fn Town.has_twin(self, link: Link) -> Bool { @links.any(other => other.is_twin_of(link)) }
+
 pub fn Town.add_place(edit self, name: Name, symbol: Symbol, spot: Spot) -> ignorable PlaceId {
   claim succeeds == (old @places.size < max_places)
   claim @strokes == old @strokes
@@ -139,7 +148,8 @@ pub fn Town.remove_place(edit self, id: PlaceId) {
 // A second link between two places goes beside the first. If it replaced it, a slow walk could
 // take away a quick bus.
 pub fn Town.add_link(edit self, link: Link) {
-  claim succeeds == (can_join(old @places, link) and old @links.size < max_links)
+  claim succeeds
+    == (can_join(old @places, link) and not old @has_twin(link) and old @links.size < max_links)
   claim if fails { identical(self, old self) } else { @links == old @links + [link] }
   claim adds_no_twin(old @links, @links)
   claim @places == old @places and @strokes == old @strokes
@@ -150,6 +160,7 @@ pub fn Town.add_link(edit self, link: Link) {
   }
 
   @check_ends(link)
+  if @has_twin(link) { fail Refusal.twin_boots }
   if @links.size >= max_links { fail Refusal.too_many_links }
   @links.push(link)
 
@@ -162,9 +173,11 @@ pub fn Town.add_link(edit self, link: Link) {
   }
 }
 
+// A pair of boots can be saved as it is, even if an older map has its twin.
 pub fn Town.change_link(edit self, at: Size, link: Link) {
   require at < @links.size
-  claim succeeds == can_join(old @places, link)
+  spec makes_twin = old @has_twin(link) and not (old @links)[at].is_twin_of(link)
+  claim succeeds == (can_join(old @places, link) and not makes_twin)
   claim adds_no_twin(old @links, @links)
   claim if fails {
     identical(self, old self)
@@ -175,6 +188,7 @@ pub fn Town.change_link(edit self, at: Size, link: Link) {
   claim @places == old @places and @strokes == old @strokes
 
   @check_ends(link)
+  if @has_twin(link) and not @links[at].is_twin_of(link) { fail Refusal.twin_boots }
   @links[at] = link
 }
 

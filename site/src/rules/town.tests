@@ -63,3 +63,19 @@ test "changing or removing one of two equal links leaves the other" {
   town.remove_link(1)
   expect town.links == [bus, road, train, lane]
 }
+
+// Adds a link as an older release would have, even if it's a twin.
+pub fn add_unchecked(edit town: Town, link: Link) {
+  town = Town { ..town, links: town.links + [link] }
+}
+
+test "an older map's twin boots can be read, saved as they are and changed, but get no third" {
+  var town = hamlet()
+  for pair in [Link(0, 1, :boots, 1), Link(1, 0, :boots, 1)] { add_unchecked(edit town, pair) }
+  expect json.try_decode<Town>(json.encode(town)) == town
+  expect town.change_link(4, Link(1, 0, :boots, 1)) succeeds
+  expect town.add_link(Link(1, 0, :boots, 1)) fails :twin_boots
+  expect town.change_link(0, Link(0, 1, :boots, 1)) fails :twin_boots
+  expect town.change_link(4, Link(1, 2, :boots, 1)) succeeds
+  expect town.change_link(4, Link(1, 0, :boots, 1)) fails :twin_boots
+}

@@ -45,6 +45,16 @@ fn fill_in(tab: BrowserTab, entry: Entry) -> Entry {
   Entry { ..entry, minutes: if entry.mode == :boots { 1 } else { entry.minutes } }
 }
 
+// Whether a link other than the one in this row already has boots between the same places.
+fn Model.would_refuse(self, entry: Entry, row: Int?) -> Bool {
+  for at, it in @entries {
+    has_same_ends = [it.from, it.to].sorted() == [entry.from, entry.to].sorted()
+    if at != row and it.mode == :boots and entry.mode == :boots and has_same_ends { return true }
+  }
+
+  false
+}
+
 // Takes a step on the page and in the model. Returns false if there's nothing to take it on.
 fn Model.follow(edit self, tab: BrowserTab, step: Step, entry: Entry, row: Int) -> Bool {
   tab.click(role(:tab, if step == :move_center { "Journeys" } else { "Links" }))
@@ -53,11 +63,15 @@ fn Model.follow(edit self, tab: BrowserTab, step: Step, entry: Entry, row: Int) 
     tab.click(css("tbody tr:nth-child({row + 1} of :has(button)) button"))
   }
 
+  if step == :add { tab.click("Add a link") }
+  if step is :add | :change and @would_refuse(entry, if step == :add { none } else { row }) {
+    _ = fill_in(tab, entry)
+    tab.click("Cancel")
+    return true
+  }
+
   match step {
-    :add => {
-      tab.click("Add a link")
-      @entries.push(fill_in(tab, entry))
-    }
+    :add => @entries.push(fill_in(tab, entry))
     :change => @entries[row] = fill_in(tab, entry)
     :remove => {
       tab.click("Remove")
@@ -137,6 +151,13 @@ test "the list, the rings and Time's mainland agree with a plain model after eve
     model.expect_shown(tab)
     model.expect_mainland(tab)
   }
+
+  // Chance seldom draws a twin.
+  for (from, to) in [(0, 1), (1, 0)] {
+    expect model.follow(tab, :add, Entry { from, to, mode: :boots, minutes: 1 }, 0)
+  }
+
+  model.expect_shown(tab)
 }
 
 // The sample, with Home and the café linked to nothing but each other.

@@ -113,7 +113,7 @@ pub fn remove_link(at: Size) {
 // Adds these boots, unless they're there already, and shows what they do to the town.
 pub fn lace_up(pair: Link) {
   take_up(:explore)
-  if not notebook.town.links.has(pair) and not notebook.town.links.has(pair.reversed()) {
+  if not notebook.town.has_twin(pair) {
     notebook.change(it => it.add_link(pair)) catch refusal { return refuse(refusal) }
   }
 
