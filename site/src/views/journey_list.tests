@@ -1,4 +1,4 @@
-import test_tabs { css }
+import test_tabs { BrowserTab, css, role }
 import ../driver { canvas, color, has_badge, marker, open_map, settle, tag_between, trips }
 import ../map/chart { chart_of }
 import ../map/plane { point }
@@ -53,4 +53,32 @@ test "pointing at a place fades the links that aren't on the way there" {
   tab.hover(css(".trip", showing: "Home"))
   settle()
   expect color(tab, train) == "#27466e" and color(tab, bus) != "#b3590a"
+}
+
+// The part of the window in which the list can be seen, from top to bottom.
+fn list_span(tab: BrowserTab, window_height: F64) -> (F64, F64) {
+  panel = tab.bounding_box(role(:tabpanel))
+  (max(panel.y, 0.0) - 1.0, min(panel.y + panel.height, window_height) + 1.0)
+}
+
+fn legs_in_sight(tab: BrowserTab, window_height: F64) -> List<Text> {
+  (top, bottom) = list_span(tab, window_height)
+  var seen = List<Text>(), texts = tab.texts(css(".legs li"))
+  for at, leg in tab.bounding_boxes(css(".legs li")) {
+    if top <= leg.y and leg.y + leg.height <= bottom { seen.push(texts[at]) }
+  }
+
+  seen
+}
+
+test "on a short screen, opening Office brings its four legs into sight" {
+  tab = open_map(has_motion: false)
+  tab.resize(1280, 720)
+  tab.click(css(".trip", showing: "Office"))
+  expect legs_in_sight(tab, 720.0) == [
+    "Walk to Corner Café 8 min",
+    "Walk to West Station 7 min",
+    "Train to East Station 16 min",
+    "Walk to Office 7 min",
+  ]
 }
