@@ -2,7 +2,9 @@ import test_tabs { BrowserTab, css, role }
 import ../driver { canvas, color, has_badge, marker, open_map, settle, tag_between, trips }
 import ../map/chart { chart_of }
 import ../map/plane { point }
+import ../rules/link { Link }
 import ../rules/sample { sample }
+import ../rules/town { Spot, Town }
 
 with test_tabs
 
@@ -81,4 +83,26 @@ test "on a short screen, opening Office brings its four legs into sight" {
     "Train to East Station 16 min",
     "Walk to Office 7 min",
   ]
+}
+
+test "an opened journey shows its row, and all the legs that fit below it, on any screen" {
+  set_time_limit(3m)
+  var line = Town()
+  for id in 0..40 {
+    line.add_place("Stop {id}.", :house, Spot { x: 100 * id - 2000, y: 0 })
+  }
+
+  for id in 1..40 { line.add_link(Link(id - 1, id, :bus, 5)) }
+  (width, height) = each((1280, 720), (1000, 500), (390, 800))
+  tab = open_map(town: line, has_motion: false)
+  tab.resize(width, height)
+
+  // Each closes the one before, which moves the rows that are below that.
+  for stop in [9, 39, 2, 30, 31, 12, 38] {
+    target = css(".trip", showing: "Stop {stop}.")
+    if stop % 2 == 0 { tab.click(target) } else { tab.press_in(target, "enter") }
+    (row, (top, bottom)) = (tab.bounding_box(target), list_span(tab, F64(height)))
+    expect top <= row.y and row.y + row.height <= bottom
+    expect legs_in_sight(tab, F64(height)).size == stop or row.y < top + 2.0
+  }
 }
