@@ -24,7 +24,7 @@ pub view JourneyList(origin: PlaceId) {
   <ul class="trips">
     for trip in @listed {
       place = notebook.town.place(trip.to) else continue
-      <li>
+      <li id="journey-{place.id}">
         if trip.journey is some(journey) {
           <TripRow
             place={place}
@@ -45,11 +45,24 @@ pub view JourneyList(origin: PlaceId) {
   </ul>
 }
 
+action toggle(id: PlaceId) {
+  restart if running
+
+  atlas.toggle_destination(id)
+  if atlas.destination != id { return }
+  await next_draw()
+
+  // The row comes last, so that it stays in sight if there are more legs than fit below it.
+  Window.scroll_into_view("journey-{id}")
+  Window.scroll_into_view("trip-{id}")
+}
+
 view TripRow(place: Place, journey: Journey, real_minutes: Int?, longest: Int) {
   <button
+    id="trip-{place.id}"
     class="plain trip"
     aria-expanded={atlas.destination == place.id}
-    on.click={atlas.toggle_destination(place.id)}
+    on.click={toggle(place.id)}
     on.pointerenter={if not event.touch { atlas.point_at(place.id) }}
     on.pointerleave={atlas.point_at(none)}
   >
