@@ -106,3 +106,22 @@ test "an opened journey shows its row, and all the legs that fit below it, on an
     expect legs_in_sight(tab, F64(height)).size == stop or row.y < top + 2.0
   }
 }
+
+// The way to Office doesn't take the bus to Market, so that fades while the route is lit.
+fn is_route_lit(tab: BrowserTab) -> Bool {
+  settle()
+  at = [0, 3].map(id => marker(tab, chart_of(sample, :time(0)), id))
+  color(tab, tag_between(at[0], at[1]) - point(0.0, 6.5)) != "#b3590a"
+}
+
+test "a route goes out when its list is left by keyboard, unless its journey is open" {
+  (tab, office) = (open_map(has_motion: false), css(".trip", showing: "Office"))
+  tab.resize(1280, 720)
+  is_open = each(false, true)
+  for _ in 0..if is_open { 1 } else { 2 } { tab.click(office) }
+  tab.focus(role(:tab, "Journeys"))
+  tab.hover(office)
+  expect is_route_lit(tab)
+  tab.press("right")
+  expect tab.is_visible("Add a place") and is_route_lit(tab) == is_open
+}
