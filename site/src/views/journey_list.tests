@@ -107,7 +107,7 @@ test "an opened journey shows its row, and all the legs that fit below it, on an
   }
 }
 
-// The way to Office doesn't take the bus to Market, so that fades while the route is lit.
+// The ways to Office and the park don't take the bus to Market, so it fades while one is lit.
 fn is_route_lit(tab: BrowserTab) -> Bool {
   settle()
   at = [0, 3].map(id => marker(tab, chart_of(sample, :time(0)), id))
@@ -124,4 +124,41 @@ test "a route goes out when its list is left by keyboard, unless its journey is 
   expect is_route_lit(tab)
   tab.press("right")
   expect tab.is_visible("Add a place") and is_route_lit(tab) == is_open
+}
+
+type Exit = other_tab | no_way_there | place_removed
+
+test "no row leaves its route lit once it has gone from under the pointer, however it went" {
+  set_time_limit(2m)
+  (tab, exit) = (open_map(has_motion: false), each(Exit.all))
+  match exit {
+    :other_tab => {}
+    :no_way_there => driver.remove_link(tab, "West Station – Beacon Park")
+    :place_removed => {
+      tab.click(role(:tab, "Places"))
+      tab.click("Change Office")
+      tab.click("Remove")
+      tab.click(role(:tab, "Journeys"))
+    }
+  }
+
+  // Redo now takes the row away, and Undo brings it back.
+  tab.press("ctrl+z")
+  tab.focus(role(:tab, "Journeys"))
+  tab.hover(css(".trip", showing: if exit == :no_way_there { "Beacon Park" } else { "Office" }))
+  expect is_route_lit(tab)
+  tab.press(if exit == :other_tab { "end" } else { "ctrl+shift+z" })
+  tab.hover(css("h1"))
+  tab.press(if exit == :other_tab { "home" } else { "ctrl+z" })
+  expect trips(tab).has("Office 38 min") and not is_route_lit(tab)
+}
+
+test "a route that's lit from the map stays lit when the list goes" {
+  tab = open_map(has_motion: false)
+  tab.focus(role(:tab, "Journeys"))
+  tab.hover(css(".trip", showing: "Office"))
+  office = marker(tab, chart_of(sample, :time(0)), 6)
+  tab.point_at(canvas(), office.x, office.y)
+  tab.press("right")
+  expect tab.is_visible("Add a place") and is_route_lit(tab)
 }
