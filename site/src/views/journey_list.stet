@@ -58,13 +58,26 @@ action toggle(id: PlaceId) {
 }
 
 view TripRow(place: Place, journey: Journey, real_minutes: Int?, longest: Int) {
+  var is_pointed_at = false
+
+  fn point(is_on_row: Bool) {
+    @is_pointed_at = is_on_row
+    atlas.point_at(if is_on_row { place.id } else { none })
+  }
+
+  // A row that's removed gets no pointerleave.
+  task leave_when_removed {
+    on_exit(() => if @is_pointed_at { atlas.point_at(none) })
+    await sleep(forever)
+  }
+
   <button
     id="trip-{place.id}"
     class="plain trip"
     aria-expanded={atlas.destination == place.id}
     on.click={toggle(place.id)}
-    on.pointerenter={if not event.touch { atlas.point_at(place.id) }}
-    on.pointerleave={atlas.point_at(none)}
+    on.pointerenter={if not event.touch { point(true) }}
+    on.pointerleave={point(false)}
   >
     <SymbolIcon symbol={place.symbol}/>
     <span class="name">"{place.name} "</span>
