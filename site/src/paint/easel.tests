@@ -1,5 +1,6 @@
 // Reads the last frame as a person would, who tells its parts apart by their colors. It asks
 // nothing of the chart or the camera, so it can't share their mistakes.
+import ../map/plane { Bounds }
 import ./drawing { paper, red }
 
 pub data FakeEasel {}
@@ -17,21 +18,21 @@ pub data Reading {
   tags: List<Caption> = [],
   rings: List<Disc> = [],
   ring_labels: List<Caption> = [],
-  bar_length: F64 = 0.0,
+  bar: Bounds? = none,
   bar_label: Text? = none,
 }
 
 pub fn read_map() -> Reading {
   figures = Easel.paint.calls.map(call => call.args.figure)
   start = figures.find_last_where(it => it is :background(_, _)) else panic("nothing was painted")
-  var seen = Reading {}, bar_start: F64? = none
+  var seen = Reading {}
   for figure in figures[start + 1..] {
     match figure {
       :circle(disc, color, _) if color == ink => seen.badges.push(disc.center)
       :circle(disc, _, _) => seen.rings.push(disc)
       :block(corner, size, _) => {
-        left = bar_start else corner.x
-        (bar_start, seen.bar_length) = (left, corner.x + size.x - left)
+        block = Bounds { low: corner, high: corner + size }
+        seen.bar = block.joined(seen.bar else block)
       }
       :caption(it) => seen.add(it)
       :background(_, _) => {}
@@ -59,3 +60,12 @@ fn Reading.add(edit self, caption: Caption) {
 
 // Each name with its note, as in "Market 11 min".
 pub fn Reading.places(self) -> List<Text> { @labels.map(it => Text("{it.name} {it.note}".trim())) }
+
+// How many minutes a distance on the canvas is, for someone who measures it with the scale bar.
+pub fn Reading.by_scale_bar(self, pixels: F64) -> F64 {
+  (some(bar), some(label)) = (@bar, @bar_label) else panic("there's no bar")
+  ["about", number, unit] = label.split(' ').list() else panic("the bar's label is {label}")
+  expect unit is "min" | "sec"
+  count = number.to_float() else panic("the bar's label has no number")
+  pixels / bar.size().x * if unit == "min" { count } else { count / 60.0 }
+}

@@ -3,8 +3,10 @@ import test_tabs { BrowserTab, css }
 import ../driver { canvas, drag, open_map, settle, show_sketch, tag_between, trips }
 import ../map/plane { distance, point }
 import ../rules/boots
+import ../rules/link { Link, Minutes }
 import ../rules/sample { sample }
 import ../rules/timetable { Timetable }
+import ../rules/town { Coordinate, Spot, Town }
 import ./easel { Easel, FakeEasel, Reading, read_map }
 
 with test_tabs, Easel = FakeEasel {}
@@ -129,11 +131,10 @@ test "each link's tag has its own minutes, and the sketch has no other number" {
 
 // By how many minutes the sample's distances are off, for someone who measures them with the bar.
 fn error_by_scale_bar(seen: Reading, times: Timetable) -> F64 {
-  minutes = minutes_in((seen.bar_label else "").replace("about ", "")) else panic("there's no bar")
   var error = 0.0
   for a in 0..11 {
     for b in 0..a {
-      measured = distance(seen.badges[a], seen.badges[b]) / seen.bar_length * minutes
+      measured = seen.by_scale_bar(distance(seen.badges[a], seen.badges[b]))
       error += (measured - F64(times.minutes(a, b) else panic("only the hermit is cut off"))).abs()
     }
   }
@@ -158,6 +159,40 @@ test "the scale bar measures journeys as well as the hint says, at any zoom and 
   }
 
   expect bar_labels.size >= 3
+}
+
+fn two_places(corner: Coordinate, minutes: Minutes) -> Town {
+  var town = Town()
+  town.add_place("Flat", :house, Spot { x: -corner, y: -corner })
+  town.add_place("Shop", :shop, Spot { x: corner, y: corner })
+  town.add_link(Link(0, 1, :walk, minutes))
+  town
+}
+
+// Goes from all the way out to all the way in, and measures the one walk at each zoom.
+fn expect_bar_fits_and_is_true(town: Town, width: Int) {
+  tab = open_map(town: town, has_motion: false)
+  tab.resize(width, 800)
+  settle()
+  for _ in 0..3 { tab.scroll_by(canvas(), 0.0, 300.0) }
+  var last_walk = 0.0
+  loop {
+    settle()
+    seen = read_map()
+    walk = distance(seen.badges[0], seen.badges[1])
+    expect seen.bar is some(bar)
+      and 0.0 < bar.low.x
+      and bar.high.x < tab.bounding_box(canvas()).width
+    expect seen.by_scale_bar(walk).is_near(F64(town.links[0].minutes), 1e-6)
+    if walk.is_near(last_walk, 1e-6) { return }
+    last_walk = walk
+    tab.scroll_by(canvas(), 0.0, -300.0)
+  }
+}
+
+test "a two-minute town's scale bar fits the canvas and is true, at every zoom" {
+  set_time_limit(2m)
+  expect_bar_fits_and_is_true(two_places(150, 2), each(1280, 390))
 }
 
 // A label such as "30 min" takes up 44 pixels by 13.
