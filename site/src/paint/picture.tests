@@ -195,6 +195,13 @@ test "a two-minute town's scale bar fits the canvas and is true, at every zoom" 
   expect_bar_fits_and_is_true(two_places(150, 2), each(1280, 390))
 }
 
+test "the scale bar fits and is true however long a minute is on the sheet" {
+  set_time_limit(3m)
+  extremes: List<(Coordinate, Minutes)> = [(3000, 1), (3000, 999), (30, 1), (30, 999)]
+  (corner, minutes) = each(extremes)
+  expect_bar_fits_and_is_true(two_places(corner, minutes), 320)
+}
+
 // A label such as "30 min" takes up 44 pixels by 13.
 fn expect_ring_labels_apart(seen: Reading) {
   for at, label in seen.ring_labels {
