@@ -45,6 +45,7 @@ The fit of the Time view and its scale bar, the gestures, saving, getting back a
 - Boots always take one minute, so the link form asks for no minutes for them. If an older map has a slower pair, that takes one minute once the map is opened, with no notice.
 - A second link between two places goes beside the first, but the form refuses a second pair of boots between them, and says why. An older map keeps any twins that it has, and the card lists each. Changing or removing a link, or taking the boots off, can lengthen a journey.
 - Time's mainland is the starting place and all that can be reached from it, counting boots while they're worn. If it reaches no other place, the mainland is the largest group of linked places. The rest float offshore. The Sketch view shows every place where it was drawn.
+- The Time view's scale bar takes up a quarter of the canvas's width at most. Where a minute is longer than that, it shows seconds, or a fraction of one.
 - The Time view leaves a little room between places that are very near in time. The Rings view doesn't, so their markers can overlap. Zooming in parts them, unless another journey is hundreds of times as long.
 - Opening a journey scrolls its legs into sight, or as many as fit below its row.
 - A click on a marker, or just beside it, goes to the place and not to a tag there.

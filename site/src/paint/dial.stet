@@ -27,10 +27,17 @@ fn paint_rings(pen: Pen, scene: Scene, center: PlaceId) {
   }
 }
 
+// In seconds. On the widest sheet, zoomed right in, even one second is longer than the bar may be.
+const bar_spans = [
+  0.001, 0.002, 0.005, 0.01, 0.02, 0.05, 0.1, 0.2, 0.5, 1.0, 2.0, 5.0, 10.0, 15.0, 30.0, 60.0, 120.0,
+  300.0, 600.0, 900.0, 1800.0, 3600.0, 7200.0, 18_000.0, 36_000.0, 72_000.0,
+]
+
 fn paint_scale_bar(pen: Pen, scene: Scene) {
-  longest = (min(150.0, scene.size.x / 4.0) / scene.pixels_for(1)).to_int_clamped(1, 99_999)
-  minutes = [1, 2, 5, 10, 15, 30, 60, 120, 300, 600, 1200].last_where(it => it <= longest) else 1
-  width = scene.pixels_for(minutes) / 5.0
+  (second, longest) = (scene.pixels_for(1) / 60.0, min(150.0, scene.size.x / 4.0))
+  seconds = bar_spans.last_where(it => it * second <= longest) else bar_spans[0]
+  span: Text = if seconds < 60.0 { "{seconds} sec" } else { "{seconds / 60.0} min" }
+  width = seconds * second / 5.0
   corner = point(18.0, 92.0)
   for at in 0..5 {
     color = if at % 2 == 0 { ink } else { paper }
@@ -40,6 +47,6 @@ fn paint_scale_bar(pen: Pen, scene: Scene) {
   pen.save()
   pen.font = "italic 15px {serif}"
   pen.text_align = :left
-  write_plainly(pen, "about {minutes} min", corner - point(0.0, 12.0), ink)
+  write_plainly(pen, "about {span}", corner - point(0.0, 12.0), ink)
   pen.restore()
 }
