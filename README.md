@@ -26,7 +26,7 @@ The sidebar lists each journey with its legs, and can add and change places and 
 | In the centered view, each place sits at its true time radius. | The chart, which is what's painted, gives each reachable place its journey's minutes, and puts it that far from the center, to within a millionth of a minute. Markers count as at rest only when they're exactly there. After a pan or a zoom, a marker's pixel is still at the radius for its minutes, to within a thousandth of a minute. A time that's written by a place is the chart's. | That the springs do come to rest, which takes about two seconds. That the rings and the badges are painted at those pixels, and that each ring's label is true. |
 | Unreachable places float offshore with no invented time. | In Rings, a place counts as offshore just when there's no route to it, and in Time, just when it's off the mainland. So in both, a place that has a time from the start is never offshore. No time is ever written as its own. | That it floats in open water, beyond the last ring, and says "no way there" or "cut off". That no ring's label is put beside it. |
 | Boots put two places a minute apart. | Every pair takes one minute, however it was made. While the boots are on, the journey between a pair's ends is exactly one minute. Adding or changing a link never gives two places a second pair. | That an older map with a slower pair, or with twins, still opens. What the boots save, and the best pair. |
-| A change to the town changes nothing else. | Changing or removing a link affects the chosen link alone. Removing a place takes just its own links. No other change to a place or the scenery touches a link. Links always join two of the town's places. Of the tags under a click, the top one's link is chosen. | Where the tags are, and that the chosen link's form opens. What drawing and erasing do to the scenery. |
+| A change to the town changes nothing else. | Changing or removing a link affects the chosen link alone. Removing a place takes just its own links. No other change to a place or the scenery touches a link. Erasing at a spot takes just the strokes that have a dab within the eraser's reach. Links always join two of the town's places. Of the tags under a click, the top one's link is chosen. | Where the tags are, and that the chosen link's form opens. What drawing does to the scenery, which spots the eraser passes, and that its reach is 24 units of the sketch. |
 
 **Where the proofs stop.**
 

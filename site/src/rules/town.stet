@@ -214,9 +214,15 @@ pub fn Town.add_stroke(edit self, stroke: Stroke) {
   @strokes.push(stroke)
 }
 
+spec fn is_within(a: Spot, b: Spot, reach: Int) -> Bool {
+  (a.x - b.x) * (a.x - b.x) + (a.y - b.y) * (a.y - b.y) <= reach * reach
+}
+
 // Removes each stroke that comes within `reach` of this spot.
 pub fn Town.erase_near(edit self, eraser: Spot, reach: Int) {
   claim @places == old @places and @links == old @links
+  claim @strokes
+    == (old @strokes).filter(stroke => not stroke.spots.any(spot => is_within(spot, eraser, reach)))
 
   @strokes.retain(stroke => not stroke.spots.any(spot => spot.is_near(eraser, reach)))
 }

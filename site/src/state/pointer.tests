@@ -98,6 +98,19 @@ test "a click plants one tree, even on a place, and another rubs out just that" 
   expect saved(tab) == sample
 }
 
+test "a click of the eraser takes a tree that's 24 units away, and leaves one that's 25 away" {
+  var town = copy sample
+  spot = sample.places[market].spot
+  near = Stroke { brush: :woods, spots: [Spot { ..spot, x: spot.x + 24 }] }
+  far = Stroke { brush: :woods, spots: [Spot { ..spot, y: spot.y - 25 }] }
+  for stroke in [near, far] { town.add_stroke(stroke) }
+  tab = open_map(town: town, has_motion: false)
+  tab.click("Erase")
+  settle()
+  click_at(tab, marker(tab, chart_of(town, :sketch), market))
+  expect saved(tab).strokes == sample.strokes + [far]
+}
+
 test "a stroke that runs out of ink is kept as far as it got" {
   var town = copy sample
   town.add_stroke(Stroke {
