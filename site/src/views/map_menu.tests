@@ -1,4 +1,4 @@
-import test_tabs { css }
+import test_tabs { css, wait }
 import ../driver { add_place, open_map, saved, settle, trips }
 import ../map/plane { point }
 
@@ -43,10 +43,14 @@ test "a file that isn't a map changes nothing" {
 }
 
 test "the picture is saved as a PNG" {
+  set_time_limit(2m)
   tab = open_map()
   tab.click("More")
   tab.click("Save as a picture")
-  settle()
+
+  // The browser encodes it in real time, which a wait of any length hardly takes. becomes_true
+  // would look only twice, so this goes on until the test's time limit.
+  while tab.downloads().is_empty() { wait(100ms) }
   expect tab.downloads()[0].body[1..4] == "PNG".bytes
 }
 
