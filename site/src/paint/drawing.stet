@@ -1,7 +1,7 @@
 // The canvas's pen, with the few shapes that everything else is drawn from.
 import browser
 import math { tau }
-import ../map/plane { Point }
+import ../map/plane { Bounds, Point, point }
 import ./easel { Caption, Easel }
 
 pub type Pen = CanvasRenderingContext2D
@@ -78,5 +78,13 @@ pub fn write(pen: Pen, text: Str, at: Point, color: Str) {
 }
 
 pub fn write_plainly(pen: Pen, text: Str, at: Point, color: Str) {
-  Easel.paint(pen, :caption(Caption { text, at, color }))
+  Easel.paint(pen, :caption(Caption { text, at, color, extent: extent_of(pen, text, at) }))
+}
+
+fn extent_of(pen: Pen, text: Str, at: Point) -> Bounds {
+  it = pen.measure_text(text)
+  Bounds {
+    low: at - point(it.actual_bounding_box_left, it.actual_bounding_box_ascent),
+    high: at + point(it.actual_bounding_box_right, it.actual_bounding_box_descent),
+  }
 }

@@ -1,10 +1,11 @@
 // Everything that a time can be read from goes onto the canvas through this port. A test can't read
 // words from pixels, so it takes the canvas's place here.
 import browser
-import ../map/plane { Disc, Point }
+import ../map/plane { Bounds, Disc, Point }
 import ./drawing { Pen, fill, ink, stroke, trace_circle }
 
-pub data Caption { text: Text, at: Point, color: Text }
+// `extent` is the part of the canvas that its letters cover.
+pub data Caption { text: Text, at: Point, color: Text, extent: Bounds }
 
 // A background covers all that came before it, so each frame starts with one.
 pub type Figure =

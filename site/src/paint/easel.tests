@@ -9,17 +9,18 @@ pub FakeEasel is Easel {
   fn paint(self, _pen: Pen, _figure: Figure) {}
 }
 
-// `note` is what's written under the name.
-pub data Label { name: Text, note: Text, at: Point }
+// `note` is what's written under the name, and `extent` takes in both.
+pub data Label { name: Text, note: Text, at: Point, extent: Bounds }
 
 pub data Reading {
   badges: List<Point> = [],
+  badge_radius: F64 = 0.0,
   labels: List<Label> = [],
   tags: List<Caption> = [],
   rings: List<Disc> = [],
   ring_labels: List<Caption> = [],
   bar: Bounds? = none,
-  bar_label: Text? = none,
+  bar_label: Caption? = none,
 }
 
 pub fn read_map() -> Reading {
@@ -28,7 +29,10 @@ pub fn read_map() -> Reading {
   var seen = Reading {}
   for figure in figures[start + 1..] {
     match figure {
-      :circle(disc, color, _) if color == ink => seen.badges.push(disc.center)
+      :circle(disc, color, _) if color == ink => {
+        seen.badges.push(disc.center)
+        seen.badge_radius = disc.radius
+      }
       :circle(disc, _, _) => seen.rings.push(disc)
       :block(corner, size, _) => {
         block = Bounds { low: corner, high: corner + size }
@@ -48,13 +52,14 @@ fn Reading.add(edit self, caption: Caption) {
   } else if caption.color == red {
     @ring_labels.push(caption)
   } else if caption.text.starts_with("about ") {
-    @bar_label = caption.text
+    @bar_label = caption
   } else if caption.color == ink {
-    @labels.push(Label { name: caption.text, note: "", at: caption.at })
+    @labels.push(Label { name: caption.text, note: "", at: caption.at, extent: caption.extent })
   } else {
     edit above = @labels[@labels.size - 1]
     expect caption.at.x == above.at.x and 0.0 < caption.at.y - above.at.y < 20.0
     above.note += caption.text
+    if not caption.text.is_empty() { above.extent = above.extent.joined(caption.extent) }
   }
 }
 
@@ -64,7 +69,7 @@ pub fn Reading.places(self) -> List<Text> { @labels.map(it => Text("{it.name} {i
 // How many minutes a distance on the canvas is, for someone who measures it with the scale bar.
 pub fn Reading.by_scale_bar(self, pixels: F64) -> F64 {
   (some(bar), some(label)) = (@bar, @bar_label) else panic("there's no bar")
-  ["about", number, unit] = label.split(' ').list() else panic("the bar's label is {label}")
+  ["about", number, unit] = label.text.split(' ').list() else panic("it says {label.text}")
   expect unit is "min" | "sec"
   count = number.to_float() else panic("the bar's label has no number")
   pixels / bar.size().x * if unit == "min" { count } else { count / 60.0 }

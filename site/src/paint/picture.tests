@@ -155,7 +155,7 @@ test "the scale bar measures journeys as well as the hint says, at any zoom and 
     error = error_by_scale_bar(seen, town.timetable(true))
     expect error < 4.0 and tab.has_text(css(".hint"), "off by {error.to_fixed(1)} min")
     expect seen.labels.map(it => it.note) == List.filled(11, Text("")) + ["cut off"]
-    bar_labels.add(seen.bar_label)
+    bar_labels.add(seen.bar_label?.text)
   }
 
   expect bar_labels.size >= 3

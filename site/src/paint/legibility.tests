@@ -1,0 +1,81 @@
+// Checks that each name can be read, from where Chromium's own letters fall.
+import test_tabs { BrowserTab, css, role }
+import ../driver { canvas, open_map, settle }
+import ../map/plane { Bounds, Point, distance, point }
+import ../rules/sample { sample }
+import ../rules/town { Town }
+import ./easel { Easel, FakeEasel, Label, Reading, read_map }
+
+with test_tabs, Easel = FakeEasel {}
+
+fn gap(box: Bounds, at: Point) -> F64 { distance(at, at.max(box.low).min(box.high)) }
+
+// The badges are painted in the town's order, except that the center of the rings comes last.
+fn badge_of(seen: Reading, town: Town, center: Str?, name: Str) -> Point {
+  order = town.places.sorted_by(place => center == place.name[..])
+  seen.badges[order.find_where(place => place.name == name) else panic("{name} isn't a place")]
+}
+
+fn controls(tab: BrowserTab) -> List<Bounds> {
+  map = tab.bounding_box(canvas())
+  tab.bounding_boxes(css(".tray, .hint")).map(it => {
+    low = point(it.x - map.x, it.y - map.y)
+    Bounds { low, high: low + point(it.width, it.height) }
+  })
+}
+
+// Reads the map, on which no name may cover anything, be covered, or seem to be another place's.
+fn read_legible(tab: BrowserTab, town: Town, center: Str?) -> Reading {
+  settle()
+  (seen, map) = (read_map(), tab.bounding_box(canvas()))
+  captions = seen.tags + seen.ring_labels + [seen.bar_label].filter_map(it => it)
+  things = captions.map(it => it.extent) + [seen.bar].filter_map(it => it) + controls(tab)
+  for label in seen.labels {
+    (name, box) = (label.name, label.extent)
+    expect seen.labels.filter(it => it.extent.overlap(box) > 0.0).map(it => it.name) == [name]
+    expect (name, things.filter(it => it.overlap(box) > 0.0)) == (name, [])
+    expect (name, seen.badges.filter(it => gap(box, it) < seen.badge_radius)) == (name, [])
+    expect box.low.x >= 0.0 and box.low.y >= 0.0
+    expect box.high.x <= map.width and box.high.y <= map.height
+    expect (name, is_tied_to(seen, label, badge_of(seen, town, center, name))) == (name, true)
+  }
+
+  seen
+}
+
+fn is_tied_to(seen: Reading, label: Label, own: Point) -> Bool {
+  seen.badges.min_by(it => gap(label.extent, it)) == own
+    and seen.badges.min_by(it => distance(label.extent.middle(), it)) == own
+}
+
+test "all twelve of the sample's names can be read in each view, on a desktop and on a phone" {
+  set_time_limit(2m)
+  tab = open_map(has_motion: false)
+  tab.resize(each(1280, 390), 800)
+  for view in ["Sketch", "Time", "Rings"] {
+    tab.click(view)
+    expect read_legible(tab, sample, if view == "Rings" { "Home" } else { none }).labels.size == 12
+  }
+}
+
+test "a far place crowds the rings, but pointing or zooming shows the names that had no room" {
+  set_time_limit(2m)
+  tab = open_map(has_motion: false)
+  driver.start_link(tab, "East Station", "Hermit's Hut")
+  driver.save_link(tab, "Train", "180")
+  tab.click(role(:tab, "Journeys"))
+  tab.click("Rings")
+  crowded = read_legible(tab, sample, "Home")
+  expect crowded.places().has("Home") and crowded.places().has("Hermit's Hut 211 min")
+
+  market = badge_of(crowded, sample, "Home", "Market")
+  tab.point_at(canvas(), market.x, market.y)
+  expect read_legible(tab, sample, "Home").places().has("Market 11 min")
+
+  // The wheel zooms about the middle of the canvas, so this brings the town there.
+  middle = badge_of(crowded, sample, "Home", "Clock Tower").mix(market, 0.3)
+  driver.drag(tab, point(40.0, 400.0), point(40.0, 400.0) + point(464.0, 400.0) - middle)
+  tab.pointer_up()
+  for _ in 0..2 { tab.scroll_by(canvas(), 0.0, -300.0) }
+  expect read_legible(tab, sample, "Home").labels.count(it => it.name != "Hermit's Hut") == 11
+}
