@@ -1,9 +1,11 @@
 // Checks that each name can be read, from where Chromium's own letters fall.
+import random
 import test_tabs { BrowserTab, css, role }
 import ../driver { canvas, open_map, settle }
 import ../map/plane { Bounds, Point, distance, point }
+import ../rules/link { Link, Mode }
 import ../rules/sample { sample }
-import ../rules/town { Town }
+import ../rules/town { Spot, Town, add_unchecked }
 import ./easel { Easel, FakeEasel, Label, Reading, read_map }
 
 with test_tabs, Easel = FakeEasel {}
@@ -78,4 +80,60 @@ test "a far place crowds the rings, but pointing or zooming shows the names that
   tab.pointer_up()
   for _ in 0..2 { tab.scroll_by(canvas(), 0.0, -300.0) }
   expect read_legible(tab, sample, "Home").labels.count(it => it.name != "Hermit's Hut") == 11
+}
+
+// Its places are in a few groups, with names of all lengths and journeys that are long and short.
+fn drawn_town(seed: u64, places: Int) -> Town {
+  var town = Town(), rng = random.new(seed)
+  for id in 0..places {
+    spot = Spot { x: rng.below(800) - 400, y: rng.below(600) - 300 }
+    town.add_place(
+      "{["Inn", "Gypsy Quay", "Wimbledon Common Windmill"][id % 3]} {id}",
+      :house,
+      spot,
+    )
+  }
+
+  for _ in 0..places + 4 {
+    (from, mode) = (rng.below(places), Mode.all[rng.below(Mode.all.size)])
+    to = (from + 1 + rng.below(places - 1)) % places
+    add_unchecked(edit town, Link(from, to, mode, 1 + rng.below([9, 30, 300][rng.below(3)])))
+  }
+
+  town
+}
+
+// How a row of the list reads on the map, where only the rings have times.
+fn as_on_map(row: Str, name: Str, view: Str) -> Text {
+  if view == "Rings" { "{name} {row.words().list().reversed()[1]} min" } else { name }
+}
+
+test "in any town and view, names can be read, and the start's and the chosen ones always show" {
+  set_time_limit(4m)
+  (seed, places, width) = each((1, 14, 390), (2, 24, 1280), (3, 40, 1280), (4, 40, 390))
+  town = drawn_town(u64(seed), places)
+  tab = open_map(town: town, has_motion: false)
+  tab.resize(width, 800)
+  start = town.place(town.timetable(true).mainland(none).last() else 0)?.name else ""
+  tab.type("Starting from", start)
+  rows = tab.texts(css("button.trip"))
+  names = tab.texts(css("button.trip .name"))
+  for at, view in ["Sketch", "Time", "Rings"] {
+    center = if view == "Rings" { start[..] } else { none }
+    tab.click(view)
+    expect read_legible(tab, town, center).places().has(start)
+
+    // One journey is opened, and another is pointed at.
+    tab.click(css(".trips > li:nth-child({at + 1}) button"))
+    tab.hover(css(".trips > li:nth-child({at + 2}) button"))
+    settle()
+    for row in [at, at + 1] {
+      expect read_map().places().has(as_on_map(rows[row], names[row], view))
+    }
+
+    tab.click(css("[aria-expanded=true]"))
+    tab.scroll_by(canvas(), 0.0, -300.0)
+    tab.hover(css("h1"))
+    _ = read_legible(tab, town, center)
+  }
 }
