@@ -84,3 +84,20 @@ pub fn Bounds.overlap(self, other: Bounds) -> F64 {
   shared = (@high.min(other.high) - @low.max(other.low)).max(zero)
   shared.x * shared.y
 }
+
+spec fn is_within(at: Point, bounds: Bounds) -> Bool {
+  bounds.low.x < at.x < bounds.high.x and bounds.low.y < at.y < bounds.high.y
+}
+
+pub fn Bounds.is_clear_of(self, other: Bounds) -> Bool {
+  claim every at: Point {
+    not (result and is_within(at, self) and is_within(at, other))
+  }
+
+  @high.x <= other.low.x
+    or other.high.x <= @low.x
+    or @high.y <= other.low.y
+    or other.high.y <= @low.y
+}
+
+pub fn Bounds.nearest_to(self, at: Point) -> Point { at.max(@low).min(@high) }

@@ -1,17 +1,14 @@
 // Paints what the map is measured by: rings of time, or a scale bar.
 import browser
-import ../map/plane { Disc, point }
+import ../map/plane { Bounds, Disc, point }
 import ../rules/link { PlaceId }
 import ./drawing { Pen, fill, ink, paper, serif, trace_circle, write_plainly }
 import ./easel { Easel }
 import ./scene { Scene }
 
 pub fn paint_dial(pen: Pen, scene: Scene) {
-  match scene.chart.lens {
-    :rings(center) => paint_rings(pen, scene, center)
-    :time(_) if scene.chart.typical_error is not none => paint_scale_bar(pen, scene)
-    else => {}
-  }
+  if scene.chart.lens is :rings(center) { paint_rings(pen, scene, center) }
+  if scale_bar(scene) is some(bar) { paint_scale_bar(pen, bar) }
 }
 
 fn paint_rings(pen: Pen, scene: Scene, center: PlaceId) {
@@ -29,24 +26,41 @@ fn paint_rings(pen: Pen, scene: Scene, center: PlaceId) {
 
 // In seconds. On the widest sheet, zoomed right in, even one second is longer than the bar may be.
 const bar_spans = [
-  0.001, 0.002, 0.005, 0.01, 0.02, 0.05, 0.1, 0.2, 0.5, 1.0, 2.0, 5.0, 10.0, 15.0, 30.0, 60.0, 120.0,
-  300.0, 600.0, 900.0, 1800.0, 3600.0, 7200.0, 18_000.0, 36_000.0, 72_000.0,
+  0.001, 0.002, 0.005, 0.01, 0.02, 0.05, 0.1, 0.2, 0.5, 1.0, 2.0, 5.0, 10.0, 15.0, 30.0, 60.0,
+  120.0, 300.0, 600.0, 900.0, 1800.0, 3600.0, 7200.0, 18_000.0, 36_000.0, 72_000.0,
 ]
 
-fn paint_scale_bar(pen: Pen, scene: Scene) {
+const bar_corner = point(18.0, 92.0)
+const bar_font = "italic 15px {serif}"
+
+data ScaleBar { label: Text, length: F64 }
+
+fn scale_bar(scene: Scene) -> ScaleBar? {
+  if scene.chart.lens is not :time(_) or scene.chart.typical_error is none { return none }
   (second, longest) = (scene.pixels_for(1) / 60.0, min(150.0, scene.size.x / 4.0))
   seconds = bar_spans.last_where(it => it * second <= longest) else bar_spans[0]
   span: Text = if seconds < 60.0 { "{seconds} sec" } else { "{seconds / 60.0} min" }
-  width = seconds * second / 5.0
-  corner = point(18.0, 92.0)
+  ScaleBar { label: "about {span}", length: seconds * second }
+}
+
+// The room that the bar and its label take up, if they show.
+pub fn scale_bar_room(pen: Pen, scene: Scene) -> Bounds? {
+  bar = try scale_bar(scene)
+  pen.font = bar_font
+  width = max(bar.length, pen.measure_text(bar.label).width)
+  Bounds { low: bar_corner - point(2.0, 22.0), high: bar_corner + point(width + 2.0, 8.0) }
+}
+
+fn paint_scale_bar(pen: Pen, bar: ScaleBar) {
+  width = bar.length / 5.0
   for at in 0..5 {
     color = if at % 2 == 0 { ink } else { paper }
-    Easel.paint(pen, :block(corner + point(F64(at) * width, 0.0), point(width, 6.0), color))
+    Easel.paint(pen, :block(bar_corner + point(F64(at) * width, 0.0), point(width, 6.0), color))
   }
 
   pen.save()
-  pen.font = "italic 15px {serif}"
+  pen.font = bar_font
   pen.text_align = :left
-  write_plainly(pen, "about {span}", corner - point(0.0, 12.0), ink)
+  write_plainly(pen, bar.label, bar_corner - point(0.0, 12.0), ink)
   pen.restore()
 }

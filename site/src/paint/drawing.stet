@@ -21,6 +21,11 @@ pub fn trace_circle(pen: Pen, center: Point, radius: F64) {
   pen.arc(center.x, center.y, radius, 0, tau)
 }
 
+pub fn trace_box(pen: Pen, box: Bounds, rounding: F64) {
+  pen.begin_path()
+  pen.round_rect(box.low.x, box.low.y, box.size().x, box.size().y, rounding)
+}
+
 pub fn trace_curve(pen: Pen, points: [Point]) {
   pen.begin_path()
   add_curve(pen, points)

@@ -2,7 +2,7 @@
 // words from pixels, so it takes the canvas's place here.
 import browser
 import ../map/plane { Bounds, Disc, Point }
-import ./drawing { Pen, fill, ink, stroke, trace_circle }
+import ./drawing { Pen, fill, ink, paper, stroke, trace_circle, trace_curve }
 
 // `extent` is the part of the canvas that its letters cover.
 pub data Caption { text: Text, at: Point, color: Text, extent: Bounds }
@@ -12,6 +12,7 @@ pub type Figure =
   | background(size: Point, color: Text)
   | circle(Disc, color: Text, line_width: F64)
   | block(corner: Point, size: Point, color: Text)
+  | line(from: Point, to: Point)
   | caption(Caption)
 
 pub port Easel {
@@ -36,6 +37,11 @@ pub CanvasEasel is Easel {
         pen.rect(corner.x, corner.y, size.x, size.y)
         fill(pen, color)
         stroke(pen, ink, 1.0)
+      }
+      :line(from, to) => {
+        trace_curve(pen, [from, to])
+        stroke(pen, paper, 3.6)
+        stroke(pen, ink, 1.3)
       }
       :caption(it) => {
         pen.fill_style = it.color

@@ -1,6 +1,6 @@
 // Reads the last frame as a person would, who tells its parts apart by their colors. It asks
 // nothing of the chart or the camera, so it can't share their mistakes.
-import ../map/plane { Bounds }
+import ../map/plane { Bounds, distance }
 import ./drawing { paper, red }
 
 pub data FakeEasel {}
@@ -9,13 +9,14 @@ pub FakeEasel is Easel {
   fn paint(self, _pen: Pen, _figure: Figure) {}
 }
 
-// `note` is what's written under the name, and `extent` takes in both.
-pub data Label { name: Text, note: Text, at: Point, extent: Bounds }
+// `note` is what's written under the name, and `rows` has what each of them covers.
+pub data Label { name: Text, note: Text, at: Point, rows: List<Bounds> }
 
 pub data Reading {
   badges: List<Point> = [],
   badge_radius: F64 = 0.0,
   labels: List<Label> = [],
+  lines: List<(Point, Point)> = [],
   tags: List<Caption> = [],
   rings: List<Disc> = [],
   ring_labels: List<Caption> = [],
@@ -38,6 +39,7 @@ pub fn read_map() -> Reading {
         block = Bounds { low: corner, high: corner + size }
         seen.bar = block.joined(seen.bar else block)
       }
+      :line(from, to) => seen.lines.push((from, to))
       :caption(it) => seen.add(it)
       :background(_, _) => {}
     }
@@ -54,12 +56,12 @@ fn Reading.add(edit self, caption: Caption) {
   } else if caption.text.starts_with("about ") {
     @bar_label = caption
   } else if caption.color == ink {
-    @labels.push(Label { name: caption.text, note: "", at: caption.at, extent: caption.extent })
+    @labels.push(Label { name: caption.text, note: "", at: caption.at, rows: [caption.extent] })
   } else {
     edit above = @labels[@labels.size - 1]
     expect caption.at.x == above.at.x and 0.0 < caption.at.y - above.at.y < 20.0
     above.note += caption.text
-    if not caption.text.is_empty() { above.extent = above.extent.joined(caption.extent) }
+    if not caption.text.is_empty() { above.rows.push(caption.extent) }
   }
 }
 
@@ -73,4 +75,19 @@ pub fn Reading.by_scale_bar(self, pixels: F64) -> F64 {
   expect unit is "min" | "sec"
   count = number.to_float() else panic("the bar's label has no number")
   pixels / bar.size().x * if unit == "min" { count } else { count / 60.0 }
+}
+
+pub fn Label.extent(self) -> Bounds { @rows[0].joined(@rows[@rows.size - 1]) }
+
+// How far a point is from the nearest of its words.
+pub fn Label.gap(self, at: Point) -> F64 {
+  @rows.map(row => distance(at, at.max(row.low).min(row.high))).min() else panic("it has a name")
+}
+
+pub fn Reading.has_line(self, label: Label, badge: Point) -> Bool {
+  @lines.any(((from, to)) => {
+    label.gap(from) < 8.0
+      and distance(from, to) > 8.0
+      and distance(to, badge).is_near(@badge_radius, 0.5)
+  })
 }

@@ -1,34 +1,70 @@
-// Writes the places' names and the links' minutes, where they cover as little as they can.
+// Lays out and writes the places' names, and the minutes of the links and the rings.
 import browser
 import ../map/chart { Lens, Mark }
-import ../map/plane { Bounds, Point, heading, point }
+import ../map/plane { Bounds, Point, heading, point, zero }
+import ./dial { scale_bar_room }
 import ./drawing {
-  Pen, fill, ink, paper, red, serif, stroke, stroke_symbol, trace_circle, write, write_plainly,
+  Pen, fill, ink, paper, red, serif, stroke, stroke_symbol, trace_box, trace_circle, write,
+  write_plainly,
 }
 import ./easel { Easel }
+import ./plates { Ground, Plate, Request, arrange }
 import ./scene { Scene, frame_within }
 import ./symbols
 import ./tags { Tag, boot_radius, tags_in }
 import ./ways { Way, color_of }
 
+const ring_font = "italic bold 14px {serif}"
+
+pub data RingLabel { text: Text, room: Bounds }
+
+pub data Lettering { ring_labels: List<RingLabel>, plates: List<Plate>, tags: List<Tag> }
+
+// The names keep off the rings' minutes, and the links' minutes give way to both.
+pub fn lay_out(pen: Pen, scene: Scene, ways: [Way]) -> Lettering {
+  (tags, badges) = (tags_in(scene, ways), scene.badges())
+  paths = ways.flat_map(way => way.path.map(it => Bounds.around(it, point(3.0, 3.0))))
+  ring_labels = label_rings(pen, scene, badges + tags.map(tag => tag.room) + paths)
+  ground = Ground {
+    size: scene.size,
+    markers: scene.markers.keys().map(id => scene.marker(id)),
+    marker_radius: scene.marker_radius(),
+    controls: scene.controls,
+    badges,
+    signs: ring_labels.map(it => it.room)
+      + tags.filter(tag => tag.way.link.mode == :boots).map(tag => tag.room)
+      + [scale_bar_room(pen, scene)].filter_map(it => it),
+    tags: tags.map(tag => tag.room),
+    paths,
+  }
+
+  plates = arrange(scene.chart.marks.values().map(mark => request_for(pen, scene, mark)), ground)
+  words = plates.map(it => it.room) + ring_labels.map(it => it.room)
+  shown =
+    tags.filter(tag => tag.way.link.mode == :boots or words.all(it => it.is_clear_of(tag.room)))
+  Lettering { ring_labels, plates, tags: shown }
+}
+
 pub fn paint_labels(pen: Pen, scene: Scene, ways: [Way]) {
-  var taken = scene.badges()
-  for tag in tags_in(scene, ways) {
-    taken.push(tag.room)
+  lettering = lay_out(pen, scene, ways)
+  for plate in lettering.plates {
+    if plate.line is some((from, to)) { Easel.paint(pen, :line(from, to)) }
+  }
+
+  for tag in lettering.tags {
     if tag.way.link.mode == :boots { paint_boot(pen, tag.way) } else { paint_minutes(pen, tag) }
   }
 
-  for way in ways {
-    taken += way.path.map(it => Bounds.around(it, point(3.0, 3.0)))
+  pen.font = ring_font
+  for label in lettering.ring_labels { write(pen, label.text, label.room.middle(), red) }
+  for plate in lettering.plates.sorted_by(it => (it.is_on_top, it.id)) {
+    paint_name(pen, scene, scene.chart.marks[plate.id], plate)
   }
-
-  for _, mark in scene.chart.marks { paint_name(pen, scene, mark, edit taken) }
-  paint_ring_times(pen, scene, taken)
 }
 
 // Each ring's label goes in a clear part of it, as nearly in line with the one before as it can.
-fn paint_ring_times(pen: Pen, scene: Scene, taken: [Bounds]) {
-  :rings(center) = scene.chart.lens else return
+fn label_rings(pen: Pen, scene: Scene, taken: [Bounds]) -> List<RingLabel> {
+  :rings(center) = scene.chart.lens else return []
   middle = scene.marker(center)
   bearings = List.filled_by(72, step => heading(F64(step * 5).to_radians()))
   var bearing = point(0.0, if middle.y > scene.size.y / 2.0 { -1.0 } else { 1.0 })
@@ -38,7 +74,11 @@ fn paint_ring_times(pen: Pen, scene: Scene, taken: [Bounds]) {
   castaways = scene.chart.marks.values().filter(mark => mark.standing == :offshore)
   var barred = castaways.map(mark => Bounds.around(scene.marker(mark.place.id), point(80.0, 80.0)))
 
-  pen.font = "italic bold 14px {serif}"
+  // The names have yet to find room, which they'll want near their markers.
+  wanted = scene.markers.keys().map(id => Bounds.around(scene.marker(id), point(110.0, 80.0)))
+
+  var labels = List<RingLabel>()
+  pen.font = ring_font
   for minutes in scene.chart.ring_times {
     (text, radius) = ("{minutes} min", scene.pixels_for(minutes))
     size = point(pen.measure_text(text).width + 8.0, 16.0)
@@ -47,13 +87,17 @@ fn paint_ring_times(pen: Pen, scene: Scene, taken: [Bounds]) {
       (
         barred.any(other => other.overlap(Bounds.around(at, size)) > 0.0),
         clash(scene, Bounds.around(at, point(60.0, 26.0)), taken),
+        wanted.count(other => not other.is_clear_of(Bounds.around(at, size))),
         -it.dot(bearing),
       )
     }) else bearing
 
-    barred.push(Bounds.around(middle + bearing * radius, size))
-    write(pen, text, middle + bearing * radius, red)
+    room = Bounds.around(middle + bearing * radius, size)
+    barred.push(room)
+    labels.push(RingLabel { text, room })
   }
+
+  labels
 }
 
 fn paint_boot(pen: Pen, way: Way) {
@@ -67,16 +111,37 @@ fn paint_minutes(pen: Pen, tag: Tag) {
   claim before write_plainly(_, written, _, _) { written.to_int() == tag.way.link.minutes }
   claim never uses Easel.paint except [write_plainly]
 
-  (way, room) = (tag.way, tag.room)
-  pen.begin_path()
-  pen.round_rect(room.low.x, room.low.y, room.size().x, room.size().y, 8.5)
+  way = tag.way
+  trace_box(pen, tag.room, 8.5)
   fill(pen, color_of(way.link.mode))
   stroke(pen, paper, 1.2)
   pen.font = "bold 11px system-ui, sans-serif"
   write_plainly(pen, "{way.link.minutes}", way.middle() + point(0.0, 0.5), paper)
 }
 
-fn paint_name(pen: Pen, scene: Scene, mark: Mark, edit taken: List<Bounds>) {
+fn line_height(scene: Scene) -> F64 { scene.marker_radius().clamp(12.0, 15.0) }
+fn name_font(scene: Scene) -> Text { "bold {line_height(scene)}px {serif}" }
+fn note_font(scene: Scene) -> Text { "italic {line_height(scene)}px {serif}" }
+
+fn row_size(pen: Pen, scene: Scene, text: Str, font: Str) -> Point {
+  pen.font = font
+  point(pen.measure_text(text).width + 4.0, line_height(scene) + 1.0)
+}
+
+fn request_for(pen: Pen, scene: Scene, mark: Mark) -> Request {
+  (id, note) = (mark.place.id, note_for(mark, scene.chart.lens))
+  name_size = row_size(pen, scene, mark.place.name, name_font(scene))
+  note_size = if note.is_empty() { zero } else { row_size(pen, scene, note, note_font(scene)) }
+  Request {
+    id,
+    marker: scene.marker(id),
+    rows: (name_size, note_size),
+    is_start: scene.start == id,
+    is_chosen: scene.chosen.has(id),
+  }
+}
+
+fn paint_name(pen: Pen, scene: Scene, mark: Mark, plate: Plate) {
   // Beside its name, a place gets its own minutes, or else no number at all.
   claim before write(_, text, _, _) {
     text == mark.place.name
@@ -89,20 +154,17 @@ fn paint_name(pen: Pen, scene: Scene, mark: Mark, edit taken: List<Bounds>) {
 
   claim never uses Easel.paint except [write]
 
-  height = scene.marker_radius().clamp(12.0, 15.0)
-  (name_font, note_font) = ("bold {height}px {serif}", "italic {height}px {serif}")
-  note = note_for(mark, scene.chart.lens)
-  pen.font = note_font
-  note_width = pen.measure_text(note).width
-  pen.font = name_font
-  lines = if note.is_empty() { 1.0 } else { 2.0 }
-  size = point(max(pen.measure_text(mark.place.name).width, note_width) + 4.0, lines * height)
-  room = best_room(scene, scene.marker(mark.place.id), size, taken)
-  taken.push(room)
-  first_line = point(room.middle().x, room.low.y + height / 2.0)
+  (room, height) = (plate.room, line_height(scene))
+  if plate.is_on_top {
+    trace_box(pen, room, 3.0)
+    fill(pen, paper)
+  }
+
+  first_line = point(room.middle().x, room.low.y + 1.0 + height / 2.0)
+  pen.font = name_font(scene)
   write(pen, mark.place.name, first_line, ink)
-  pen.font = note_font
-  write(pen, note, first_line + point(0.0, height), "#8f2a20")
+  pen.font = note_font(scene)
+  write(pen, note_for(mark, scene.chart.lens), first_line + point(0.0, height), "#8f2a20")
 }
 
 fn note_for(mark: Mark, lens: Lens) -> Text {
@@ -111,18 +173,6 @@ fn note_for(mark: Mark, lens: Lens) -> Text {
     :offshore => if lens is :time(_) { "cut off" } else { "no way there" }
     :ashore | :center => ""
   }
-}
-
-// The sides of a marker on which its name may go, best first.
-const sides = [
-  (0.0, 1.0), (0.0, -1.0), (1.0, 0.0), (-1.0, 0.0), (0.9, 0.9), (-0.9, 0.9), (0.9, -0.9),
-  (-0.9, -0.9),
-]
-
-fn best_room(scene: Scene, marker: Point, size: Point, taken: [Bounds]) -> Bounds {
-  reach = size / 2.0 + point(1.0, 1.0) * (scene.marker_radius() + 4.0)
-  rooms = sides.map(((x, y)) => Bounds.around(marker + reach.times(point(x, y)), size))
-  rooms.min_by(room => clash(scene, room, taken)) else rooms[0]
 }
 
 // How much of a label would be on top of something else, or out of the frame. Rounding keeps a tie

@@ -7,10 +7,9 @@ import ../rules/link { Link, Mode }
 import ../rules/sample { sample }
 import ../rules/town { Spot, Town, add_unchecked }
 import ./easel { Easel, FakeEasel, Label, Reading, read_map }
+import ./picture { expect_true_radii }
 
 with test_tabs, Easel = FakeEasel {}
-
-fn gap(box: Bounds, at: Point) -> F64 { distance(at, at.max(box.low).min(box.high)) }
 
 // The badges are painted in the town's order, except that the center of the rings comes last.
 fn badge_of(seen: Reading, town: Town, center: Str?, name: Str) -> Point {
@@ -33,10 +32,10 @@ fn read_legible(tab: BrowserTab, town: Town, center: Str?) -> Reading {
   captions = seen.tags + seen.ring_labels + [seen.bar_label].filter_map(it => it)
   things = captions.map(it => it.extent) + [seen.bar].filter_map(it => it) + controls(tab)
   for label in seen.labels {
-    (name, box) = (label.name, label.extent)
-    expect seen.labels.filter(it => it.extent.overlap(box) > 0.0).map(it => it.name) == [name]
+    (name, box) = (label.name, label.extent())
+    expect seen.labels.filter(it => it.extent().overlap(box) > 0.0).map(it => it.name) == [name]
     expect (name, things.filter(it => it.overlap(box) > 0.0)) == (name, [])
-    expect (name, seen.badges.filter(it => gap(box, it) < seen.badge_radius)) == (name, [])
+    expect (name, seen.badges.filter(it => label.gap(it) < seen.badge_radius)) == (name, [])
     expect box.low.x >= 0.0 and box.low.y >= 0.0
     expect box.high.x <= map.width and box.high.y <= map.height
     expect (name, is_tied_to(seen, label, badge_of(seen, town, center, name))) == (name, true)
@@ -46,8 +45,9 @@ fn read_legible(tab: BrowserTab, town: Town, center: Str?) -> Reading {
 }
 
 fn is_tied_to(seen: Reading, label: Label, own: Point) -> Bool {
-  seen.badges.min_by(it => gap(label.extent, it)) == own
-    and seen.badges.min_by(it => distance(label.extent.middle(), it)) == own
+  is_nearest = seen.badges.min_by(it => label.gap(it)) == own
+    and seen.badges.min_by(it => distance(label.extent().middle(), it)) == own
+  is_nearest or seen.has_line(label, own)
 }
 
 test "all twelve of the sample's names can be read in each view, on a desktop and on a phone" {
@@ -69,6 +69,9 @@ test "a far place crowds the rings, but pointing or zooming shows the names that
   tab.click("Rings")
   crowded = read_legible(tab, sample, "Home")
   expect crowded.places().has("Home") and crowded.places().has("Hermit's Hut 211 min")
+
+  expect crowded.labels.size < 12
+  expect_true_radii(tab)
 
   market = badge_of(crowded, sample, "Home", "Market")
   tab.point_at(canvas(), market.x, market.y)
@@ -136,4 +139,31 @@ test "in any town and view, names can be read, and the start's and the chosen on
     tab.hover(css("h1"))
     _ = read_legible(tab, town, center)
   }
+}
+
+test "pointing at a place shows its name, whichever tool is in hand" {
+  set_time_limit(2m)
+  town = drawn_town(4, 40)
+  tab = open_map(town: town, has_motion: false)
+  tab.resize(390, 800)
+  tab.click("Sketch")
+  tab.click(each("Explore", "Link", "Draw"))
+  before = read_legible(tab, town, none)
+  hidden = town.places.filter(place => not before.places().has(place.name))
+  name = hidden.min_by(place => place.spot.y.abs())?.name else panic("every name shows")
+  badge = badge_of(before, town, none, name)
+  tab.point_at(canvas(), badge.x, badge.y)
+  expect read_legible(tab, town, none).places().has(name)
+}
+
+test "an open journey's name and time show even if its marker is off the canvas" {
+  set_time_limit(2m)
+  tab = open_map(has_motion: false)
+  tab.click("Rings")
+  settle()
+  for _ in 0..3 { tab.scroll_by(canvas(), 0.0, -300.0) }
+  expect not read_legible(tab, sample, "Home").places().has("Beacon Park 27 min")
+  tab.click(css(".trip", showing: "Beacon Park"))
+  tab.hover(css("h1"))
+  expect read_legible(tab, sample, "Home").places().has("Beacon Park 27 min")
 }

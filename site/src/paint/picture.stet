@@ -1,10 +1,12 @@
 // Paints a whole frame, from the bottom layer up.
 import browser
+import ../map/plane { Point }
 import ./dial { paint_dial }
-import ./labels { paint_labels }
+import ./labels { lay_out, paint_labels }
 import ./land { paint_land, paint_sea }
 import ./markers { paint_markers }
 import ./scene { Scene }
+import ./tags { link_at }
 import ./ways { paint_ways, ways_in }
 
 pub fn paint(canvas: HTMLCanvasElement, scene: Scene) {
@@ -29,4 +31,10 @@ pub fn paint(canvas: HTMLCanvasElement, scene: Scene) {
   paint_ways(pen, shown)
   paint_markers(pen, scene)
   paint_labels(pen, scene, shown)
+}
+
+// Which tags show depends on how wide the canvas writes the names.
+pub fn link_under(canvas: HTMLCanvasElement, scene: Scene, pixel: Point) -> Size? {
+  ways = ways_in(scene)
+  link_at(lay_out(try canvas.get_context("2d"), scene, ways).tags, ways, pixel)
 }

@@ -14,12 +14,14 @@ with test_tabs, Easel = FakeEasel {}
 fn minutes_in(text: Str) -> F64? { (try text.strip_suffix(" min")).to_float() }
 
 // Measures the picture against its first ring. Each ring and each place has to be as far out as its
-// label says, and a place that has no time has to be beyond them all.
-pub fn expect_true_radii(seen: Reading) {
+// label says, and a place that has no time has to be beyond them all. Each place has to be as far
+// out as the list says too, whether or not its name shows.
+pub fn expect_true_radii(tab: BrowserTab) {
+  seen = read_map()
   middle = seen.rings[0].center
   minute =
     seen.rings[0].radius / (minutes_in(seen.ring_labels[0].text) else panic("it has no time"))
-  expect seen.rings.size == seen.ring_labels.size and seen.badges.size == seen.labels.size
+  expect seen.rings.size == seen.ring_labels.size
   for at, ring in seen.rings {
     label = seen.ring_labels[at]
     expect ring.center == middle and distance(label.at, middle).is_near(ring.radius, 1e-6)
@@ -37,11 +39,20 @@ pub fn expect_true_radii(seen: Reading) {
 
     own = fitting.min_by(badge => distance(badge, label.at))
       else panic("no badge is where {label.name} should be")
-    expect distance(own, label.at) < 90.0
+    expect distance(own, label.at) < 90.0 or seen.has_line(label, own)
     _ = unnamed.remove(unnamed.find(own) else panic("it came from this list"))
   }
 
-  expect unnamed.is_empty()
+  radii = seen.badges.map(badge => distance(badge, middle)).sorted()
+  expect radii[0] == 0.0 and radii.size == trips(tab).size + 1
+  times = tab.texts(css(".trip b")).filter_map(it => it.to_float())
+  for at, radius in radii[1..] {
+    expect if times.get(at) is some(minutes) {
+      radius.is_near(minutes * minute, 1e-6) and radius < outermost
+    } else {
+      radius > outermost
+    }
+  }
 }
 
 fn open_rings() -> BrowserTab {
@@ -52,7 +63,7 @@ fn open_rings() -> BrowserTab {
 }
 
 test "the rings and the places are labeled with their own minutes, and the hermit with none" {
-  _ = open_rings()
+  tab = open_rings()
   seen = read_map()
   expect seen.ring_labels.map(it => it.text) == ["10 min", "20 min", "30 min", "40 min"]
   expect seen.places() == [
@@ -61,7 +72,7 @@ test "the rings and the places are labeled with their own minutes, and the hermi
     "Beacon Park 27 min", "Hermit's Hut no way there",
   ]
 
-  expect_true_radii(seen)
+  expect_true_radii(tab)
 }
 
 test "places stay on their rings through a zoom, a pan and a change of screen" {
@@ -71,18 +82,18 @@ test "places stay on their rings through a zoom, a pan and a change of screen" {
   for _ in 0..6 { tab.scroll_by(canvas(), 0.0, -300.0) }
   settle()
   expect read_map().rings[0].radius > 5.0 * fitted.radius
-  expect_true_radii(read_map())
+  expect_true_radii(tab)
   for _ in 0..10 { tab.scroll_by(canvas(), 0.0, 300.0) }
   drag(tab, point(40.0, 300.0), point(140.0, 350.0))
   tab.pointer_up()
   settle()
   expect read_map().rings[0].radius < 0.6 * fitted.radius
-  expect_true_radii(read_map())
+  expect_true_radii(tab)
   tab.resize(360, 740, pixel_ratio: 2.0)
   tab.click("Fit the map")
   settle()
   expect read_map().badges.all(badge => 0.0 < badge.x < 360.0)
-  expect_true_radii(read_map())
+  expect_true_radii(tab)
 }
 
 test "the rings agree with the list, with the boots on and with them off" {
@@ -90,11 +101,11 @@ test "the rings agree with the list, with the boots on and with them off" {
   tab.click("Find the best pair")
   settle()
   expect trips(tab).has("School was 28 16 min") and read_map().places().has("School 16 min")
-  expect_true_radii(read_map())
+  expect_true_radii(tab)
   tab.click("Wear the boots")
   settle()
   expect trips(tab).has("School 28 min") and read_map().places().has("School 28 min")
-  expect_true_radii(read_map())
+  expect_true_radii(tab)
 }
 
 test "from the hermit's hut, no number is written anywhere" {
@@ -113,7 +124,7 @@ test "the springs leave every place exactly on its ring" {
   tab.type("Starting from", "Harbor")
   settle()
   expect read_map().places().has("Home 37 min")
-  expect_true_radii(read_map())
+  expect_true_radii(tab)
 }
 
 test "each link's tag has its own minutes, and the sketch has no other number" {
@@ -154,7 +165,8 @@ test "the scale bar measures journeys as well as the hint says, at any zoom and 
     seen = read_map()
     error = error_by_scale_bar(seen, town.timetable(true))
     expect error < 4.0 and tab.has_text(css(".hint"), "off by {error.to_fixed(1)} min")
-    expect seen.labels.map(it => it.note) == List.filled(11, Text("")) + ["cut off"]
+    expect seen.labels.all(it => it.note == if it.name == "Hermit's Hut" { "cut off" } else { "" })
+    expect turn != 0.0 or seen.labels.size == 12
     bar_labels.add(seen.bar_label?.text)
   }
 

@@ -17,7 +17,12 @@ pub data Scene {
   // The legs and the places to pick out.
   route: List<Link>,
   lit: List<PlaceId>,
+  // The start's name gets first choice of room, and a chosen place's always shows.
+  start: PlaceId?,
+  chosen: List<PlaceId>,
   size: Point,
+  // The buttons and the hint, which lie over the canvas.
+  controls: List<Bounds>,
   camera: Camera,
   // These two say where things have got to, on their way to where the chart has them.
   pins: List<Pin>,

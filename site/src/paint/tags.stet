@@ -1,7 +1,7 @@
 // Finds room for the tags in the middles of the links, and says which one a click is on.
 import ../map/plane { Bounds, Point, distance, point }
 import ./scene { Scene }
-import ./ways { Way, ways_in }
+import ./ways { Way }
 
 // A pair of boots has a round tag, and any other link has its minutes.
 pub data Tag { way: Way, room: Bounds }
@@ -26,8 +26,8 @@ fn Tag.covers(self, pixel: Point) -> Bool {
   @room.low.x <= pixel.x <= @room.high.x and @room.low.y <= pixel.y <= @room.high.y
 }
 
-// The tags that show, from the bottom up. Boots always have one, but a link that has no room for
-// its minutes goes without.
+// The tags that there's room for before the names are placed, from the bottom up. Boots always have
+// one, but another link may go without.
 pub fn tags_in(scene: Scene, ways: [Way]) -> List<Tag> {
   var taken = scene.badges(), tags = List<Tag>()
   for way in ways.sorted_by(way => way.link.mode != :boots) {
@@ -43,25 +43,16 @@ pub fn tags_in(scene: Scene, ways: [Way]) -> List<Tag> {
 
 // The position in the town's list of the link that a click on this pixel is meant for. A near miss
 // goes to a link that shows its tag, before one that doesn't.
-pub fn link_at(scene: Scene, pixel: Point) -> Size? {
+pub fn link_at(shown: [Tag], ways: [Way], pixel: Point) -> Size? {
   // A click on a tag goes to that tag's link, unless another tag lies over it there.
-  spec shown = tags_in(scene, ways_in(scene))
   claim every at, tag in shown {
     if tag.covers(pixel) {
       result == tag.way.at or any above in at + 1..shown.size { shown[above].covers(pixel) }
     }
   }
 
-  ways = ways_in(scene)
-  tags = tags_in(scene, ways)
-  if tags.find_last_where(tag => tag.covers(pixel)) is some(top) {
-    prove identical(tags, shown)
-    prove shown[top].covers(pixel)
-    prove every at in top + 1..shown.size { not shown[at].covers(pixel) }
-    return tags[top].way.at
-  }
-
-  nearest(tags.map(tag => tag.way), pixel) else nearest(ways, pixel)
+  if shown.last_where(tag => tag.covers(pixel)) is some(top) { return top.way.at }
+  nearest(shown.map(tag => tag.way), pixel) else nearest(ways, pixel)
 }
 
 fn nearest(ways: [Way], pixel: Point) -> Size? {

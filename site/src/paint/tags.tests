@@ -4,6 +4,7 @@ import ../map/chart { chart_of }
 import ../rules/link { Link, Mode }
 import ../rules/town { Spot, Town, add_unchecked }
 import ./scene { frame_within }
+import ./ways { ways_in }
 
 // A dozen places and thirty links, sketched on a phone.
 fn crowded_scene(seed: u64) -> Scene {
@@ -25,7 +26,10 @@ fn crowded_scene(seed: u64) -> Scene {
     real_coast: [],
     route: [],
     lit: [],
+    start: none,
+    chosen: [],
     size,
+    controls: [],
     camera: fitted(chart.bounds(), frame_within(size)),
     pins: chart.marks.map((_, mark) => mark.pin),
     markers: Map.of(chart.marks.values(), mark => (mark.place.id, mark.at)),
@@ -34,9 +38,12 @@ fn crowded_scene(seed: u64) -> Scene {
 
 test "a click on any part of a link's minutes goes to that link" (seed: u64) {
   scene = crowded_scene(seed)
-  for tag in tags_in(scene, ways_in(scene)).filter(it => it.way.link.mode != :boots) {
+  ways = ways_in(scene)
+  tags = tags_in(scene, ways)
+  for tag in tags.filter(it => it.way.link.mode != :boots) {
     for (x, y) in [(0.0, 0.0), (-0.49, 0.0), (0.49, 0.0), (0.0, -0.49), (0.0, 0.49)] {
-      expect link_at(scene, tag.room.middle() + tag.room.size().times(point(x, y))) == tag.way.at
+      expect link_at(tags, ways, tag.room.middle() + tag.room.size().times(point(x, y)))
+        == tag.way.at
     }
   }
 }
@@ -46,6 +53,6 @@ test "a link that shows no tag can be clicked in its middle, if nothing else is 
   ways = ways_in(scene)
   for way in ways {
     if ways.count(other => distance(other.middle(), way.middle()) < 20.0) > 1 { continue }
-    expect link_at(scene, way.middle()) == way.at
+    expect link_at(tags_in(scene, ways), ways, way.middle()) == way.at
   }
 }

@@ -109,7 +109,7 @@ fn Model.expect_shown(self, tab: BrowserTab) {
     expect listed.has("{name} {saving}{note}") and seen.places()[id] == "{name} {note}"
   }
 
-  if listed.any(trip => trip.ends_with("min")) { expect_true_radii(seen) }
+  if listed.any(trip => trip.ends_with("min")) { expect_true_radii(tab) }
 }
 
 fn Model.group(self, from: Int) -> List<Text> {

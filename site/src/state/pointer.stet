@@ -4,7 +4,6 @@ import ../map/camera { on_map }
 import ../map/plane { Point, point, point_at, spot_at }
 import ../map/trail
 import ../paint/scene { Scene }
-import ../paint/tags { link_at }
 import ../rules/link { PlaceId }
 import ../rules/town { Place, Refusal, Spot, Stroke }
 import ./atlas
@@ -20,8 +19,9 @@ const eraser_reach = 24
 var pointers = gestures.Pointers.new()
 var grip = Grip.nothing
 var passed = List<Spot>()
-pub var hovered: PlaceId? = none
+pub var over: PlaceId? = none
 
+pub live hovered = if editor.tool is :draw | :erase { none } else { @over }
 pub live is_down = @grip != :nothing
 
 pub fn press(event: PointerEvent) {
@@ -63,7 +63,7 @@ pub fn move(event: PointerEvent) {
 
 // With another tool in hand, the journey to a place would only be a distraction.
 pub fn hover(id: PlaceId?) {
-  @hovered = if editor.tool is :draw | :erase { none } else { id }
+  @over = id
   atlas.point_at(if editor.tool == :explore { id } else { none })
 }
 
@@ -106,7 +106,10 @@ fn click(scene: Scene, pixel: Point) {
   // The map may be about to move from under the pointer.
   hover(none)
   if scene.place_at(pixel) is some(id) { return editor.click_place(id) }
-  if editor.tool != :place and link_at(scene, pixel) is some(at) { return editor.open_link(at) }
+  if editor.tool != :place and stage.link_under(scene, pixel) is some(at) {
+    return editor.open_link(at)
+  }
+
   editor.click_ground(spot_at(on_map(scene.camera, pixel)))
 }
 

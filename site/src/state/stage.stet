@@ -3,7 +3,7 @@ import browser
 import extra/gestures
 import ../map/camera { Camera, eased, fitted }
 import ../map/motion { Motion }
-import ../map/plane { Point, point, zero }
+import ../map/plane { Bounds, Point, point, zero }
 import ../map/rubber { Pin }
 import ../paint/picture
 import ../paint/scene { Scene, frame_within }
@@ -30,6 +30,7 @@ live fitted_camera = fitted(atlas.in_sight, frame_within(@size))
 live camera_goal = @held else (@steered else @fitted_camera)
 
 live lit = [editor.first_end, atlas.pointed, pointer.hovered].filter_map(id => id)
+live chosen = [atlas.destination, atlas.pointed, pointer.over].filter_map(id => id)
 
 pub fn scene() -> Scene {
   marks = @chart.marks.values()
@@ -40,11 +41,27 @@ pub fn scene() -> Scene {
     real_coast: atlas.real_coast,
     route: atlas.route,
     lit: @lit,
+    start: atlas.origin,
+    chosen: @chosen,
     size: @size,
+    controls: controls(),
     camera: @camera else @camera_goal,
     pins: marks.map(mark => Pin { from: mark.pin.from, to: @motion.pin(mark) }),
     markers: Map.of(marks, mark => (mark.place.id, @motion.marker(mark))),
   }
+}
+
+fn controls() -> List<Bounds> {
+  map = document.element("canvas#map").get_bounding_client_rect()
+  document.query_selector_all(".over > *").map(it => {
+    box = it.get_bounding_client_rect()
+    low = point(box.x - map.x, box.y - map.y)
+    Bounds { low, high: low + point(box.width, box.height) }
+  })
+}
+
+pub fn link_under(shown: Scene, pixel: Point) -> Size? {
+  picture.link_under(document.element("canvas#map"), shown, pixel)
 }
 
 pub fn steer(gesture: gestures.Motion) {
@@ -73,7 +90,16 @@ pub fn measure(canvas: HTMLCanvasElement) {
 
 task animate {
   run while @size != zero
-  restart on notebook.town, @chart, atlas.wears_boots, atlas.route, @lit, @size, @camera_goal
+  restart on notebook.town,
+    @chart,
+    atlas.wears_boots,
+    atlas.route,
+    @lit,
+    @size,
+    @camera_goal,
+    atlas.origin,
+    @chosen,
+    editor.tool
 
   loop {
     advance(await Window.next_frame())
