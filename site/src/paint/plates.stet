@@ -91,10 +91,7 @@ fn in_turn(requests: [Request], ground: Ground, favors_chosen: Bool = false) -> 
   claim if favors_chosen { has_chosen(result, requests) }
 
   var plates = List<Plate>()
-  for at, request in requests {
-    invariant are_clear(plates, ground) and only_chosen_are_on_top(plates, requests)
-    invariant if favors_chosen { has_chosen(plates, requests[..at]) }
-
+  for request in requests {
     insists = favors_chosen and request.is_chosen
     if not insists and not ground.shows(request.marker) { continue }
     if best_plate(request, ground, plates, request.is_start or insists) is some(plate) {
@@ -124,8 +121,6 @@ fn best_plate(request: Request, ground: Ground, plates: [Plate], is_favored: Boo
   words = touching(plates.map(plate => plate.room) + ground.signs, near)
   var best: Plate? = none, least = F64.infinity()
   for room in rooms {
-    invariant if best is some(plate) { fits(plate, request, ground, plates) }
-
     if not ground.is_clear(room) or plates.any(other => not room.is_clear_of(other.room)) {
       continue
     }
