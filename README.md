@@ -21,12 +21,12 @@ The sidebar lists each journey with its legs, and can add and change places and 
 
 | Rule | Proved | Only tested |
 |-|-|-|
-| Journey times are the shortest sums of entered minutes. | The search ends. Each time is the sum along a route that follows the links, and no route is quicker. The list of journeys has every other place, nearest first, each with its own journey. A number on a link's tag is that link's minutes. | That the sidebar shows that list, and that each tag is painted, on its own link. |
+| Journey times are the shortest sums of entered minutes. | The search ends. Each time is the sum along a route that follows the links, and no route is quicker. The list of journeys has every other place, nearest first, each with its own journey. A number on a link's tag is that link's minutes. | That the sidebar shows that list, and that a tag that has room is painted, on its own link. |
 | Adding a link never lengthens a journey. | After a link is added or the boots are put on, every journey can still be made, and none takes longer. A link is refused only if it doesn't join two different places on the map, it's a second pair of boots between them, or the map is full. | That the forms and tools add the link that was asked for. |
 | In the centered view, each place sits at its true time radius. | The chart, which is what's painted, gives each reachable place its journey's minutes, and puts it that far from the center, to within a millionth of a minute. Markers count as at rest only when they're exactly there. After a pan or a zoom, a marker's pixel is still at the radius for its minutes, to within a thousandth of a minute. A time that's written by a place is the chart's. | That the springs do come to rest, which takes about two seconds. That the rings and the badges are painted at those pixels, and that each ring's label is true. |
 | Unreachable places float offshore with no invented time. | In Rings, a place counts as offshore just when there's no route to it, and in Time, just when it's off the mainland. So in both, any other place that has a time from the start is never offshore. No time is ever written as its own. | That it floats in open water, beyond the last ring, and says "no way there" or "cut off". That no ring's label is put beside it. |
 | Boots put two places a minute apart. | Every pair takes one minute, however it was made. While the boots are on, the journey between a pair's ends is exactly one minute. Adding or changing a link never gives two places a second pair. | That an older map with a slower pair, or with twins, still opens. What the boots save, and the best pair. |
-| A name and its time cover no other words, marker or scale bar. | The room that a name is given is clear of the other names' rooms, and of each thing that it's told to keep off. The only exception is a place that's pointed at or whose journey is open, which always gets a room, on top if need be. | That it's told of every marker, ring label, boot, control and the scale bar, and that its letters stay in its room. That it's nearest its own marker or has a line to it, that a link's minutes give way, and that the start gets first choice. That any other name shows at all. |
+| A name and its time cover no other words, marker or scale bar. | The room that a name is given is clear of the other names' rooms, and of each thing that it's told to keep off. The only exception is a place that's pointed at or whose journey is open, which always gets a room, on top if need be. | That it's told of every marker, ring label and control, and of the scale bar, and that its letters stay in its room. That it's nearest its own marker or has a line to it, that a link's minutes give way, and that the start gets first choice. That any other name shows at all. |
 | A change to the town changes nothing else. | Changing or removing a link affects the chosen link alone. Removing a place takes just its own links. No other change to a place or the scenery touches a link. Erasing at a spot takes just the strokes that have a dab within the eraser's reach. Links always join two of the town's places. Of the tags under a click, the top one's link is chosen. | Which tags show and where, and that the chosen link's form opens. What drawing does to the scenery, which spots the eraser passes, and that its reach is 24 units of the sketch. |
 
 **Where the proofs stop.**
@@ -34,7 +34,7 @@ The sidebar lists each journey with its legs, and can add and change places and 
 - They're about calls that return. That nothing panics, and that the layouts end, is only tested.
 - No proof covers state/, which hands the town's times to the chart, and the chart to the painter. It also says where journeys start, and which places are pointed at. Tests change a town through the page, and compare the list, the painted rings and Time's mainland with a plain model after each step.
 - The proof about pixels is for a pan of up to a million pixels, a zoom from 0.0000001 to 1,000, and a minute that's at least a thousandth of a pixel long.
-- The proofs about words say what may be written, and not that it is, or where. Tests read that back from whole frames, by taking the canvas's place at the `Easel` port. From there to the screen, they only sample pixels.
+- The proofs about words say what may be written and which rooms the names get, and not that anything is written there. Tests read that back from whole frames, by taking the canvas's place at the `Easel` port. From there to the screen, they only sample pixels.
 
 The fit of the Time view and its scale bar, the gestures, scrolling to a journey, which route is lit, saving, getting back an unreadable save and Undo are only tested too. Browsers have no lock on their storage, so if two tabs save within a few milliseconds, one change can be lost.
 
@@ -48,7 +48,7 @@ The fit of the Time view and its scale bar, the gestures, scrolling to a journey
 - Time's mainland is the starting place and all that can be reached from it, counting boots while they're worn. If it reaches no other place, the mainland is the largest group of linked places. The rest float offshore. The Sketch view shows every place where it was drawn.
 - The Time view's scale bar takes up a quarter of the canvas's width at most. Where a minute is longer than that, it shows seconds, or a fraction of one.
 - The Time view leaves a little room between places that are very near in time. The Rings view doesn't, so their markers can overlap. Zooming in parts them, unless another journey is hundreds of times as long.
-- A name goes beside its marker, or up to about 50 pixels away with a line to it. It keeps off the buttons and the hint too, and may hide a link's minutes, as a ring's label may. With no room, it and its time are left out until zooming makes some, and so are those of a marker that's off the canvas. No marker moves for a name.
+- A name goes beside its marker, or up to about 50 pixels away with a line to it. It keeps off the buttons, the hint and the boots' tags too, and may hide a link's minutes, as a ring's label may. With no room, it and its time are left out until zooming makes some, and so are those of a marker that's off the canvas. No marker moves for a name.
 - The starting place's name gets first choice, and may have a longer line. So may that of a place that's pointed at or whose journey is open, which always shows. If its marker is off the canvas, it goes at the edge.
 - Opening a journey scrolls its legs into sight, or as many as fit below its row.
 - A route is lit while its row or its place is pointed at, or its journey is open.
