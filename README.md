@@ -40,6 +40,21 @@ The fit of the Time view and its scale bar, the gestures, scrolling to a journey
 
 **Checked at run time.** A saved or opened town is checked against the rules of towns and links as it's read. Each chart checks that its timetable has the town's places, that no journey on the rings is over 40,000 minutes, and that a minute is from 0.001 to 10,000 units long on the sheet. The proof of the radius relies on those, and a test tries the towns that come nearest to the limits. A change to a link checks that there's one at that position.
 
+## Bus and train lines
+
+- A line has a name of 1 to 28 letters that no other line has, a color, a wait of 0 to 60 minutes, and 2 to 15 different stops. Each hop takes at least a minute, and they take 999 at most in all. A map holds 12 lines, besides its links. A saved line that breaks these rules makes the map unreadable.
+- A line runs both ways. Each boarding costs its wait, and staying aboard or getting off costs nothing. Of equally quick journeys, one with the fewest boardings is shown. Taking a link isn't a boarding.
+- A line that's switched off counts for no time, in any view or for the boots. The Journeys tab names it, and marks each slower journey, as in "+15". That compares with every line running, and the boots as they are. The boots' "was" compares with no boots, and the lines as they are.
+- Removing a place takes it out of its lines, which run on past it or end sooner. A line that's left with one stop goes.
+
+These were left open:
+
+- Two names clash only if they're spelled alike, once the form has trimmed the spaces from their ends. So "Coast" and "coast" can both be lines.
+- A line may have any color, even another line's. A new one starts with the first of twelve that no line has.
+- In the form, removing a stop adds its two hops together, as removing its place would. Inserting one adds a hop with no minutes yet.
+- Saving a line's form leaves its switch as it was.
+- The Places tab counts lines only on a map that has some.
+
 ## What the brief left open
 
 - A link takes whole minutes, from 1 to 999, and the same in both directions. Changing between links is free, so count any wait in the minutes.
@@ -60,6 +75,7 @@ The fit of the Time view and its scale bar, the gestures, scrolling to a journey
 - A map that an earlier release saved still opens. An earlier release needn't open a newer save.
 - Undo goes back over every change, until the page is reloaded or another tab changes the map.
 - If the saved map can't be read, the page shows the sample, and its message offers the old text as a file, exactly as it was stored. So does the menu, for as long as the browser keeps that text. If there have been several, it numbers them from the oldest.
+- Messages keep clear of the tools.
 - A tab that slept while another changed the map catches up at its next change. It drops that change, and says so.
 
 ## The code
