@@ -24,6 +24,7 @@ pub table Symbol | label: Str {
   house          | "House"
   office         | "Office"
   station        | "Station"
+  bus_stop       | "Bus stop"
   shop           | "Shop"
   cup            | "Café"
   book           | "School"

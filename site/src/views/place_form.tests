@@ -78,7 +78,7 @@ test "a place keeps the symbol that was chosen for it" {
   tab = open_map()
   tab.click("Place")
   settle()
-  for (label, symbol) in [("Tower", Symbol.tower), ("Shop", Symbol.shop)] {
+  for (label, symbol) in [("Tower", Symbol.tower), ("Shop", :shop), ("Bus stop", :bus_stop)] {
     click_at(tab, meadow)
     tab.type("Name", "Folly")
     tab.click(css("dialog button", text: label))
