@@ -1,5 +1,4 @@
 import widgets/dialog { ConfirmDialog }
-import widgets/toasts { ToastList }
 import widgets/tooltips { Tooltips }
 import ./paint/easel { CanvasEasel, Easel }
 import ./rules/sample { sample }
@@ -12,6 +11,7 @@ import ./views/boots_card { BootsCard }
 import ./views/help { Help }
 import ./views/link_form { LinkForm }
 import ./views/map_pane { MapPane }
+import ./views/messages { Messages }
 import ./views/place_form { PlaceForm }
 import ./views/sidebar { Sidebar }
 
@@ -41,7 +41,7 @@ view Page() {
       none => {}
     }
     <ConfirmDialog/>
-    <ToastList/>
+    <Messages/>
     <Tooltips/>
   </main>
 }

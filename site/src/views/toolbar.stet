@@ -6,7 +6,7 @@ import ../state/editor { Tool }
 import ../state/notebook
 import ./badges { BootIcon }
 
-live hint: Text = match editor.tool {
+pub live hint: Text = match editor.tool {
   :explore => exploring_hint()
   :place if notebook.town.places.size >= 2 and notebook.town.links.is_empty() =>
     "Click to add more places, and then choose Link to join them."
