@@ -1,11 +1,13 @@
 // A town is everything that a person has entered, and is all that's saved.
 import json { Json }
 import ./journeys { arrives_within, quickest }
+import ./line { Line, max_riding, max_stops }
 import ./link { Link, PlaceId, max_places }
 import ./timetable { Timetable }
 
 // These limits keep the map quick to draw.
 pub const max_links = 160
+pub const max_lines = 12
 pub const max_ink = 3000
 pub const sheet_edge = 3000
 
@@ -54,6 +56,12 @@ pub type Refusal =
   | same_place
   | unknown_place
   | twin_boots
+  | too_many_lines
+  | name_taken
+  | too_few_stops
+  | too_many_stops
+  | repeated_stop
+  | too_long
 
 pub table explain(refusal: Refusal) -> Text {
   :too_many_places => "A map has room for {max_places} places. Remove one first."
@@ -62,12 +70,19 @@ pub table explain(refusal: Refusal) -> Text {
   :same_place      => "Choose two different places."
   :unknown_place   => "That place is no longer on the map."
   :twin_boots      => "Those two places already have a pair of boots."
+  :too_many_lines  => "A map has room for {max_lines} lines. Remove one first."
+  :name_taken      => "Another line already has that name."
+  :too_few_stops   => "A line needs at least 2 stops."
+  :too_many_stops  => "A line has room for {max_stops} stops. Remove one first."
+  :repeated_stop   => "Each stop has to be a different place."
+  :too_long        => "The hops can take {max_riding} minutes in all, at most."
 }
 
 pub type Town {
   pub readonly places: List<Place>,
   pub readonly links: List<Link>,
   pub readonly strokes: List<Stroke>,
+  pub readonly lines: List<Line> = [],
 }
   claim @places.size <= max_places and @links.size <= max_links
   claim @strokes.sum(stroke => Int(stroke.spots.size)) <= max_ink
@@ -78,6 +93,13 @@ pub type Town {
   // So no journey passes through a place that has been removed.
   // allow(slow-guard): The sizes have been checked above.
   claim every link in @links { can_join(@places, link) }
+  claim @lines.size <= max_lines
+  // allow(slow-guard): The sizes have been checked above.
+  claim every later in 0..@lines.size {
+    every earlier in 0..later { @lines[earlier].name != @lines[later].name }
+  }
+  // allow(slow-guard): The sizes have been checked above.
+  claim every line in @lines { can_serve(@places, line) }
 
 pub Town is Json { is_saved = true }
 
@@ -85,6 +107,10 @@ fn can_join(places: [Place], link: Link) -> Bool {
   link.from != link.to
     and places.any(place => place.id == link.from)
     and places.any(place => place.id == link.to)
+}
+
+fn can_serve(places: [Place], line: Line) -> Bool {
+  line.stops.all(stop => places.any(place => place.id == stop))
 }
 
 // How many pairs of boots join these two places, in either order.
@@ -113,7 +139,7 @@ pub fn Town.has_twin(self, link: Link) -> Bool { @links.any(other => other.is_tw
 
 pub fn Town.add_place(edit self, name: Name, symbol: Symbol, spot: Spot) -> ignorable PlaceId {
   claim succeeds == (old @places.size < max_places)
-  claim @strokes == old @strokes
+  claim @strokes == old @strokes and @lines == old @lines
   claim if fails {
     identical(self, old self)
   } else {
@@ -131,7 +157,7 @@ pub fn Town.add_place(edit self, name: Name, symbol: Symbol, spot: Spot) -> igno
 pub fn Town.change_place(edit self, changed: Place) {
   claim succeeds == old @has(changed.id)
   claim @places == (old @places).map(place => if place.id == changed.id { changed } else { place })
-  claim @links == old @links and @strokes == old @strokes
+  claim @links == old @links and @strokes == old @strokes and @lines == old @lines
 
   at = @places.find_where(place => place.id == changed.id) else fail Refusal.unknown_place
   @places[at] = changed
@@ -140,9 +166,11 @@ pub fn Town.change_place(edit self, changed: Place) {
 pub fn Town.remove_place(edit self, id: PlaceId) {
   claim @places == (old @places).filter(place => place.id != id)
   claim @links == (old @links).filter(link => link.from != id and link.to != id)
+  claim @lines == (old @lines).filter_map(line => line.without(id))
   claim @strokes == old @strokes
 
   @links.retain(link => link.from != id and link.to != id)
+  @lines = @lines.filter_map(line => line.without(id))
   @places.retain(place => place.id != id)
 }
 
@@ -153,7 +181,7 @@ pub fn Town.add_link(edit self, link: Link) {
     == (can_join(old @places, link) and not old @has_twin(link) and old @links.size < max_links)
   claim if fails { identical(self, old self) } else { @links == old @links + [link] }
   claim adds_no_twin(old @links, @links)
-  claim @places == old @places and @strokes == old @strokes
+  claim @places == old @places and @strokes == old @strokes and @lines == old @lines
   claim every from: PlaceId {
     every to, before in quickest(old @links, from) {
       arrives_within(quickest(@links, from), to, before.minutes)
@@ -186,7 +214,7 @@ pub fn Town.change_link(edit self, at: Size, link: Link) {
     @links == (old @links)[..at] + [link] + (old @links)[at + 1..]
   }
 
-  claim @places == old @places and @strokes == old @strokes
+  claim @places == old @places and @strokes == old @strokes and @lines == old @lines
 
   @check_ends(link)
   if @has_twin(link) and not @links[at].is_twin_of(link) { fail Refusal.twin_boots }
@@ -196,7 +224,7 @@ pub fn Town.change_link(edit self, at: Size, link: Link) {
 pub fn Town.remove_link(edit self, at: Size) {
   require at < @links.size
   claim @links == (old @links)[..at] + (old @links)[at + 1..]
-  claim @places == old @places and @strokes == old @strokes
+  claim @places == old @places and @strokes == old @strokes and @lines == old @lines
 
   _ = @links.remove(at)
 }
@@ -206,10 +234,62 @@ fn Town.check_ends(self, link: Link) {
   if not @has(link.from) or not @has(link.to) { fail Refusal.unknown_place }
 }
 
+pub fn Town.add_line(edit self, line: Line) {
+  spec is_new_name = every other in old @lines { other.name != line.name }
+  claim succeeds == (can_serve(old @places, line) and is_new_name and old @lines.size < 12)
+  claim if fails { identical(self, old self) } else { @lines == old @lines + [line] }
+  claim @places == old @places and @links == old @links and @strokes == old @strokes
+
+  if not can_serve(@places, line) { fail Refusal.unknown_place }
+  if @lines.size >= max_lines { fail Refusal.too_many_lines }
+  if @lines.any(other => other.name == line.name) { fail Refusal.name_taken }
+  @lines.push(line)
+}
+
+pub fn Town.change_line(edit self, at: Size, line: Line) {
+  require at < @lines.size
+  spec is_own_name = every position, other in old @lines {
+    position == at or other.name != line.name
+  }
+
+  claim succeeds == (can_serve(old @places, line) and is_own_name)
+  claim if fails {
+    identical(self, old self)
+  } else {
+    @lines == (old @lines)[..at] + [line] + (old @lines)[at + 1..]
+  }
+
+  claim @places == old @places and @links == old @links and @strokes == old @strokes
+
+  if not can_serve(@places, line) { fail Refusal.unknown_place }
+  if @lines.find_where(other => other.name == line.name) is some(owner) and owner != at {
+    fail Refusal.name_taken
+  }
+
+  @lines[at] = line
+}
+
+pub fn Town.switch_line(edit self, at: Size, is_running: Bool) {
+  require at < @lines.size
+  claim @lines
+    == (old @lines)[..at] + [(old @lines)[at].switched(is_running)] + (old @lines)[at + 1..]
+  claim @places == old @places and @links == old @links and @strokes == old @strokes
+
+  @lines[at] = @lines[at].switched(is_running)
+}
+
+pub fn Town.remove_line(edit self, at: Size) {
+  require at < @lines.size
+  claim @lines == (old @lines)[..at] + (old @lines)[at + 1..]
+  claim @places == old @places and @links == old @links and @strokes == old @strokes
+
+  _ = @lines.remove(at)
+}
+
 pub fn Town.ink_left(self) -> Int { max_ink - @strokes.sum(stroke => Int(stroke.spots.size)) }
 
 pub fn Town.add_stroke(edit self, stroke: Stroke) {
-  claim @places == old @places and @links == old @links
+  claim @places == old @places and @links == old @links and @lines == old @lines
 
   if stroke.spots.size > @ink_left() { fail Refusal.out_of_ink }
   @strokes.push(stroke)
@@ -221,7 +301,7 @@ spec fn is_within(a: Spot, b: Spot, reach: Int) -> Bool {
 
 // Removes each stroke that comes within `reach` of this spot.
 pub fn Town.erase_near(edit self, eraser: Spot, reach: Int) {
-  claim @places == old @places and @links == old @links
+  claim @places == old @places and @links == old @links and @lines == old @lines
   claim @strokes
     == (old @strokes).filter(stroke => not stroke.spots.any(spot => is_within(spot, eraser, reach)))
 
