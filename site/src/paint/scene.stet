@@ -5,7 +5,8 @@ import ../map/plane { Bounds, Point, distance, point }
 import ../map/radius { is_at_radius, is_in_range, is_on_sheet, kept_on_screen }
 import ../map/rings { longest_journey }
 import ../map/rubber { Pin, warp }
-import ../rules/link { Link, PlaceId }
+import ../rules/leg { Leg }
+import ../rules/link { PlaceId }
 import ../rules/town { Town }
 
 pub data Scene {
@@ -15,7 +16,7 @@ pub data Scene {
   // Where the coast would be without the boots. It's empty unless they've moved it.
   real_coast: List<Point>,
   // The legs and the places to pick out.
-  route: List<Link>,
+  route: List<Leg>,
   lit: List<PlaceId>,
   // The start's name gets first choice of room, and a chosen place's always shows.
   start: PlaceId?,

@@ -2,6 +2,7 @@
 import browser
 import math { pi }
 import ../map/plane { Point, direction, distance }
+import ../rules/leg { along }
 import ../rules/link { Link, Mode }
 import ./drawing { Pen, highlight, paper, stroke, trace_curve }
 import ./scene { Scene }
@@ -41,7 +42,8 @@ fn emphasis_of(scene: Scene, link: Link) -> Emphasis {
   if scene.chart.marks[link.from].standing == :offshore { return :faded }
   if link.mode == :boots and not scene.wears_boots { return :faded }
   if scene.route.is_empty() { return :plain }
-  if scene.route.has(link) or scene.route.has(link.reversed()) { :on_route } else { :faded }
+  is_taken = scene.route.has(along(link)) or scene.route.has(along(link.reversed()))
+  if is_taken { :on_route } else { :faded }
 }
 
 // Links between the same two places bow to either side in turn, so that each can be seen.

@@ -1,26 +1,41 @@
 // The quickest journey between every two places. All the times on the page come from here.
 import ./journeys { Journey, Journeys, are_real, are_unbeaten, quickest }
+import ./leg { Leg, is_offered, legs_of }
+import ./line { Line }
 import ./link { Link, PlaceId }
 
+// It counts each line that it's given, whatever that line's switch says.
 pub type Timetable {
   pub readonly ids: List<PlaceId>,
   pub readonly links: List<Link>,
+  pub readonly lines: List<Line>,
+  pub readonly offered: List<Leg>,
   journeys: Map<PlaceId, Journeys>,
 }
+  claim every leg: Leg { @offered.has(leg) == is_offered(@links, @lines, leg) }
   claim every id in @ids { @journeys.has(id) }
   claim every from, found in @journeys {
-    are_real(@links, from, found) and are_unbeaten(@links, from, found)
+    are_real(@offered, from, found) and are_unbeaten(@offered, from, found)
   }
 
-pub fn Timetable.new(ids: [PlaceId], links: [Link]) -> Timetable {
-  claim result.ids == ids and result.links == links
+pub fn Timetable.new(ids: [PlaceId], links: [Link], lines: [Line] = []) -> Timetable {
+  claim result.ids == ids and result.links == links and result.lines == lines
 
+  offered = legs_of(links, lines)
   var found = Map<PlaceId, Journeys>()
-  for id in ids { found[id] = quickest(links, id) }
-  Timetable { ids, links, journeys: found }
+  for id in ids { found[id] = quickest(offered, id) }
+  Timetable { ids, links, lines, offered, journeys: found }
 }
 
 pub fn Timetable.journey(self, from: PlaceId, to: PlaceId) -> read Journey? {
+  // Of equally quick routes, none has fewer boardings.
+  claim every legs: [Leg] {
+    if result is some(journey) and journeys.is_route(@offered, from, to, legs) {
+      journeys.total(legs) > journeys.total(journey.legs)
+        or journeys.rides_in(legs) >= journeys.rides_in(journey.legs)
+    }
+  }
+
   (try @journeys.get(from)).get(to)
 }
 
@@ -28,7 +43,7 @@ pub fn Timetable.minutes(self, from: PlaceId, to: PlaceId) -> Int? {
   // A time is never invented: it's the sum along a route that can really be taken.
   claim if result is some(minutes) {
     @journey(from, to) is some(journey)
-      and journeys.is_route(@links, from, to, journey.legs)
+      and journeys.is_route(@offered, from, to, journey.legs)
       and minutes == journeys.total(journey.legs)
   }
 
@@ -37,13 +52,13 @@ pub fn Timetable.minutes(self, from: PlaceId, to: PlaceId) -> Int? {
   }
 
   // If there's any route, there's a time, and no route is quicker.
-  claim every legs: [Link] {
-    if @ids.has(from) and journeys.is_route(@links, from, to, legs) {
+  claim every legs: [Leg] {
+    if @ids.has(from) and journeys.is_route(@offered, from, to, legs) {
       result is some(minutes) and minutes <= journeys.total(legs)
     }
   }
 
-  prove journeys.is_route(@links, from, from, [])
+  prove journeys.is_route(@offered, from, from, [])
   @journey(from, to)?.minutes
 }
 

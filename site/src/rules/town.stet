@@ -1,6 +1,7 @@
 // A town is everything that a person has entered, and is all that's saved.
 import json { Json }
-import ./journeys { arrives_within, quickest }
+import ./journeys
+import ./leg { along }
 import ./line { Line, max_riding, max_stops }
 import ./link { Link, PlaceId, max_places }
 import ./timetable { Timetable }
@@ -182,24 +183,13 @@ pub fn Town.add_link(edit self, link: Link) {
   claim if fails { identical(self, old self) } else { @links == old @links + [link] }
   claim adds_no_twin(old @links, @links)
   claim @places == old @places and @strokes == old @strokes and @lines == old @lines
-  claim every from: PlaceId {
-    every to, before in quickest(old @links, from) {
-      arrives_within(quickest(@links, from), to, before.minutes)
-    }
-  }
+  claim lengthens_nothing(old self, self)
 
   @check_ends(link)
   if @has_twin(link) { fail Refusal.twin_boots }
   if @links.size >= max_links { fail Refusal.too_many_links }
   @links.push(link)
-
-  prove every from: PlaceId {
-    every to, before in quickest(old @links, from) {
-      arrives_within(quickest(@links, from), to, before.minutes)
-    }
-  } by {
-    journeys.more_links_never_lengthen(old @links, @links, from, to)
-  }
+  proof growth_lengthens_nothing(old self, self)
 }
 
 // A pair of boots can be saved as it is, even if an older map has its twin.
@@ -239,11 +229,13 @@ pub fn Town.add_line(edit self, line: Line) {
   claim succeeds == (can_serve(old @places, line) and is_new_name and old @lines.size < 12)
   claim if fails { identical(self, old self) } else { @lines == old @lines + [line] }
   claim @places == old @places and @links == old @links and @strokes == old @strokes
+  claim lengthens_nothing(old self, self)
 
   if not can_serve(@places, line) { fail Refusal.unknown_place }
   if @lines.size >= max_lines { fail Refusal.too_many_lines }
   if @lines.any(other => other.name == line.name) { fail Refusal.name_taken }
   @lines.push(line)
+  proof growth_lengthens_nothing(old self, self)
 }
 
 pub fn Town.change_line(edit self, at: Size, line: Line) {
@@ -274,8 +266,10 @@ pub fn Town.switch_line(edit self, at: Size, is_running: Bool) {
   claim @lines
     == (old @lines)[..at] + [(old @lines)[at].switched(is_running)] + (old @lines)[at + 1..]
   claim @places == old @places and @links == old @links and @strokes == old @strokes
+  claim if is_running { lengthens_nothing(old self, self) }
 
   @lines[at] = @lines[at].switched(is_running)
+  proof if is_running { growth_lengthens_nothing(old self, self) }
 }
 
 pub fn Town.remove_line(edit self, at: Size) {
@@ -308,19 +302,46 @@ pub fn Town.erase_near(edit self, eraser: Spot, reach: Int) {
   @strokes.retain(stroke => not stroke.spots.any(spot => spot.is_near(eraser, reach)))
 }
 
-// Boots can be taken off, to see the town as it really is.
+// Boots can be taken off, to see the town as it really is. Only the running lines count.
 pub fn Town.timetable(self, wears_boots: Bool) -> Timetable {
   claim result.ids == @places.map(place => place.id)
   claim result.links == @links.filter(link => wears_boots or link.mode != :boots)
+  claim result.lines == @lines.filter(line => line.is_running)
 
   Timetable(
     @places.map(place => place.id),
     @links.filter(link => wears_boots or link.mode != :boots),
+    lines: @lines.filter(line => line.is_running),
   )
 }
 
-// The page's times come from a timetable, which leaves out the boots while they're off. They get no
-// longer if the town gains links, if the boots go on, or both.
+spec fn is_no_slower(before: Timetable, after: Timetable, from: PlaceId, to: PlaceId) -> Bool {
+  if before.minutes(from, to) is some(earlier) {
+    after.minutes(from, to) is some(later) and later <= earlier
+  }
+}
+
+// With the boots on or off, every journey can still be made, and none takes longer.
+spec fn lengthens_nothing(before: Town, after: Town) -> Bool {
+  every wears_boots: Bool {
+    every from: PlaceId {
+      every to: PlaceId {
+        if before.has(from) {
+          is_no_slower(before.timetable(wears_boots), after.timetable(wears_boots), from, to)
+        }
+      }
+    }
+  }
+}
+
+// Whether `grown` has all of the town's links and running lines.
+spec fn keeps_ways(town: Town, grown: Town) -> Bool {
+  town.links.all(link => grown.links.has(link))
+    and town.lines.all(line => not line.is_running or grown.lines.has(line))
+}
+
+// The page's times come from a timetable, which leaves out the boots and the lines that are off.
+// They get no longer if the town gains links or running lines, if the boots go on, or all three.
 pub proof fn shown_times_never_lengthen(
   town: Town,
   wore_boots: Bool,
@@ -329,20 +350,48 @@ pub proof fn shown_times_never_lengthen(
   from: PlaceId,
   to: PlaceId,
 ) {
-  require every link in town.links { grown.links.has(link) }
+  require keeps_ways(town, grown)
   require grown.has(from) and (wears_boots or not wore_boots)
-  claim if town.timetable(wore_boots).minutes(from, to) is some(before) {
-    grown.timetable(wears_boots).minutes(from, to) is some(after) and after <= before
-  }
+  claim is_no_slower(town.timetable(wore_boots), grown.timetable(wears_boots), from, to)
 
   if town.timetable(wore_boots).journey(from, to) is some(before) {
     journeys.route_remains(
-      town.timetable(wore_boots).links,
-      grown.timetable(wears_boots).links,
+      town.timetable(wore_boots).offered,
+      grown.timetable(wears_boots).offered,
       from,
       to,
       before.legs,
     )
+  }
+}
+
+proof fn growth_lengthens_nothing(town: Town, grown: Town) {
+  require keeps_ways(town, grown) and grown.places == town.places
+  claim lengthens_nothing(town, grown)
+
+  prove every wears_boots: Bool {
+    every from: PlaceId {
+      every to: PlaceId {
+        if town.has(from) {
+          is_no_slower(town.timetable(wears_boots), grown.timetable(wears_boots), from, to)
+        }
+      }
+    }
+  } by {
+    if town.has(from) {
+      shown_times_never_lengthen(town, wears_boots, grown, wears_boots, from, to)
+    }
+  }
+}
+
+pub proof fn line_that_is_off_changes_no_time(town: Town, at: Size, bare: Town, wears_boots: Bool) {
+  require at < town.lines.size and not town.lines[at].is_running
+  require bare.places == town.places and bare.links == town.links
+  require bare.lines == town.lines[..at] + town.lines[at + 1..]
+  claim every from: PlaceId {
+    every to: PlaceId {
+      town.timetable(wears_boots).minutes(from, to) == bare.timetable(wears_boots).minutes(from, to)
+    }
   }
 }
 
@@ -351,6 +400,8 @@ pub proof fn boots_put_places_a_minute_apart(town: Town, pair: Link) {
   claim town.timetable(true).minutes(pair.from, pair.to) == 1
   claim town.timetable(true).minutes(pair.to, pair.from) == 1
 
-  prove journeys.is_route(town.timetable(true).links, pair.from, pair.to, [pair])
-  prove journeys.is_route(town.timetable(true).links, pair.to, pair.from, [pair.reversed()])
+  prove journeys.is_route(town.timetable(true).offered, pair.from, pair.to, [along(pair)])
+  prove journeys.is_route(town.timetable(true).offered, pair.to, pair.from, [
+    along(pair.reversed()),
+  ])
 }

@@ -1,4 +1,5 @@
 import json
+import ./journeys { quickest }
 
 const middle = Spot { x: 0, y: 0 }
 
@@ -15,13 +16,14 @@ test "removing a place takes its links, so a new place doesn't inherit them" {
   var town = hamlet()
   town.remove_place(1)
   expect town.add_place("Pond", :tree, middle) == 1
-  expect quickest(town.links, 0).map((to, journey) => (to, journey.minutes)) == [(0, 0), (2, 40)]
+  expect quickest(town.timetable(true).offered, 0).map((to, journey) => (to, journey.minutes))
+    == [(0, 0), (2, 40)]
 }
 
 test "a slower link beside a quicker one changes no time" {
   var town = hamlet()
   town.add_link(Link(0, 1, :bus, 50))
-  expect quickest(town.links, 0) == quickest(hamlet().links, 0)
+  expect quickest(town.timetable(true).offered, 0) == quickest(hamlet().timetable(true).offered, 0)
 }
 
 test "a link needs two different places that are on the map" {

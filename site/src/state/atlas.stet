@@ -1,7 +1,8 @@
 // Which view is showing, and the times and the chart that follow from that.
 import ../map/chart { Chart, Lens, sketch_of }
 import ../map/layout
-import ../rules/link { Link, PlaceId }
+import ../rules/leg { Leg }
+import ../rules/link { PlaceId }
 import ./notebook
 import ./stage
 
@@ -53,7 +54,7 @@ pub live in_sight = @chart.bounds().joined(@real_chart.bounds())
 // The legs of the journey to pick out on the map.
 pub live route = legs_to(@pointed) else (legs_to(@destination) else [])
 
-fn legs_to(id: PlaceId?) -> List<Link>? { @times.journey(try @origin, try id)?.legs }
+fn legs_to(id: PlaceId?) -> List<Leg>? { @times.journey(try @origin, try id)?.legs }
 
 pub fn show(wanted: View) {
   @shown = wanted

@@ -90,7 +90,7 @@ view TripRow(place: Place, journey: Journey, real_minutes: Int?, longest: Int) {
     <span class="strip" aria-hidden="true">
       for at, leg in journey.legs key at {
         <span
-          style.width="{100.0 * F64(leg.minutes) / F64(longest)}%"
+          style.width="{100.0 * F64(leg.minutes()) / F64(longest)}%"
           style.background-color={color_of(leg.mode)}
         ></span>
       }
@@ -104,7 +104,7 @@ view Itinerary(journey: Journey) {
       <li>
         <ModeIcon mode={leg.mode}/>
         <span>"{leg.mode.label} to {notebook.name_of(leg.to)}"</span>
-        <span class="time">"{leg.minutes} min"</span>
+        <span class="time">"{leg.minutes()} min"</span>
       </li>
     }
   </ol>
