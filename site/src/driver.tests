@@ -113,3 +113,18 @@ pub fn save_boots(tab: BrowserTab) {
   tab.click(css("dialog button", text: "Boots"))
   tab.click("Save")
 }
+
+// Opens the journey to a place, reads its legs, and closes it again.
+pub fn legs_to(tab: BrowserTab, name: Str) -> List<Text> {
+  row = css("button.trip", showing: name)
+  tab.click(row)
+  legs = tab.texts(css(".legs li"))
+  tab.click(row)
+  legs
+}
+
+pub fn expect_trips(tab: BrowserTab, rows: [Str]) {
+  tab.click(role(:tab, "Journeys"))
+  listed = trips(tab)
+  expect rows.filter(row => not listed.has(row)) == []
+}

@@ -1,6 +1,8 @@
 // Paints the links.
 import browser
+import colors { Color }
 import math { pi }
+import palette
 import ../map/plane { Point, direction, distance }
 import ../rules/leg { along }
 import ../rules/link { Link, Mode }
@@ -12,6 +14,12 @@ pub table color_of(mode: Mode) -> Literal {
   :bus   => "#b3590a"
   :train => "#27466e"
   :boots => "#8236a8"
+}
+
+// A line can be any color, so what's drawn on it is the color of paper or black, whichever shows.
+pub fn legible_on(color: Color) -> Color {
+  (pale, black) = (colors.rgb(0xff, 0xfa, 0xec), colors.rgb(0, 0, 0))
+  if palette.contrast(color, pale) >= 4.5 { pale } else { black }
 }
 
 pub type Emphasis = faded | plain | on_route

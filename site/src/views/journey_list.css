@@ -23,6 +23,10 @@ button.trip > :global(svg) { grid-row: span 2 }
 
 .strip { display: flex; grid-column: 2 / -1; height: 5px }
 .strip > span { border-inline-end: 1px solid var(--paper); border-radius: 3px }
+.strip > .wait { background: repeating-linear-gradient(120deg, var(--ink) 0 1px, transparent 1px 4px) }
+.strip > .ride { box-shadow: inset 0 0 0 1px rgb(59 47 38 / 0.35) }
 
 .legs { padding: 0.1rem 0.5rem 0.5rem 2.6rem }
 .legs > li { display: flex; align-items: center; gap: 0.5rem; margin: 0.15rem 0 0 }
+.words { overflow-wrap: anywhere }
+.words > small { display: block }

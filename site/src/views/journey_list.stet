@@ -1,12 +1,14 @@
 // The quickest journey from one place to each of the others.
+import colors { Color }
 import ../paint/ways { color_of }
 import ../rules/journeys { Journey }
+import ../rules/leg { Leg }
 import ../rules/link { PlaceId }
 import ../rules/town { Place }
 import ../rules/trips { trips_from }
 import ../state/atlas
 import ../state/notebook
-import ./badges { ModeIcon, SymbolIcon }
+import ./badges { LineIcon, ModeIcon, SymbolIcon }
 
 pub view JourneyList(origin: PlaceId) {
   live listed = trips_from(atlas.times, origin)
@@ -88,22 +90,43 @@ view TripRow(place: Place, journey: Journey, real_minutes: Int?, longest: Int) {
       <b>"{journey.minutes}"</b>" min"
     </span>
     <span class="strip" aria-hidden="true">
-      for at, leg in journey.legs key at {
-        <span
-          style.width="{100.0 * F64(leg.minutes()) / F64(longest)}%"
-          style.background-color={color_of(leg.mode)}
-        ></span>
-      }
+      for at, leg in journey.legs key at { <Stretch leg={leg} longest={longest}/> }
     </span>
   </button>
+}
+
+// A leg's part of a row's bar.
+view Stretch(leg: Leg, longest: Int) {
+  minute = 100.0 / F64(longest)
+  moving = F64(leg.moving) * minute
+
+  if leg.ride is some(ride) {
+    color: Color = ride.color
+    if ride.wait > 0 {
+      <span class="wait" style.width="{F64(ride.wait) * minute}%"></span>
+    }
+    <span class="ride" style.width="{moving}%" style.background-color="{color}"></span>
+  } else {
+    <span style.width="{moving}%" style.background-color={color_of(leg.mode)}></span>
+  }
 }
 
 view Itinerary(journey: Journey) {
   <ol class="legs">
     for at, leg in journey.legs key at {
       <li>
-        <ModeIcon mode={leg.mode}/>
-        <span>"{leg.mode.label} to {notebook.name_of(leg.to)}"</span>
+        if leg.ride is some(ride) {
+          <LineIcon mode={leg.mode} color={ride.color}/>
+          <span class="words">
+            "{ride.line} to {notebook.name_of(leg.to)} "
+            <small class="muted">
+              "{ride.stops().with_noun("stop", "stops")}, wait {ride.wait}, ride {leg.moving}"
+            </small>
+          </span>
+        } else {
+          <ModeIcon mode={leg.mode}/>
+          <span>"{leg.mode.label} to {notebook.name_of(leg.to)}"</span>
+        }
         <span class="time">"{leg.minutes()} min"</span>
       </li>
     }

@@ -1,7 +1,10 @@
 import test_tabs { BrowserTab, css, role }
-import ../driver { canvas, color, has_badge, marker, open_map, settle, tag_between, trips }
+import ../driver {
+  canvas, color, expect_trips, has_badge, legs_to, marker, open_map, settle, tag_between, trips,
+}
 import ../map/chart { chart_of }
 import ../map/plane { point }
+import ../rules/line { coast, number_7, sample_with }
 import ../rules/link { Link }
 import ../rules/sample { sample }
 import ../rules/town { Spot, Town }
@@ -161,4 +164,48 @@ test "a route that's lit from the map stays lit when the list goes" {
   tab.point_at(canvas(), office.x, office.y)
   tab.press("right")
   expect tab.is_visible("Add a place") and is_route_lit(tab)
+}
+
+test "a ride on No. 7 is one leg, with its stops, and its wait apart from its riding" {
+  tab = open_map(town: sample_with([number_7()]), has_motion: false)
+  expect_trips(tab, [
+    "Market 11 min",
+    "Clock Tower 16 min",
+    "School 24 min",
+    "East Station 29 min",
+    "Office 23 min",
+  ])
+
+  expect legs_to(tab, "Market") == ["Bus to Market 11 min"]
+  expect legs_to(tab, "Office") == ["No. 7 to Office 3 stops, wait 6, ride 17 23 min"]
+  tab.type("Starting from", "Office")
+  expect_trips(tab, ["Home 23 min", "Market 17 min"])
+  tab.type("Starting from", "Market")
+  expect legs_to(tab, "Clock Tower") == ["Walk to Clock Tower 9 min"]
+}
+
+test "a change of lines costs the second one's wait, and the bar shows each wait and each ride" {
+  tab = open_map(town: sample_with([number_7(), coast()]), has_motion: false)
+  expect_trips(tab, ["Harbor 25 min", "Hermit's Hut 35 min"])
+  expect legs_to(tab, "Hermit's Hut") == [
+    "No. 7 to Clock Tower 2 stops, wait 6, ride 10 16 min",
+    "Coast to Hermit's Hut 2 stops, wait 4, ride 15 19 min",
+  ]
+
+  minute = tab.bounding_box(css("#trip-11 .strip")).width / 35.0
+  for (part, minutes) in [("wait", [6.0, 4.0]), ("ride", [10.0, 15.0])] {
+    boxes = tab.bounding_boxes(css("#trip-11 .{part}"))
+    expect boxes.map(box => (box.width / minute).round()) == minutes
+  }
+}
+
+test "of two equally quick journeys, the one with fewer boardings is shown" {
+  expect legs_to(open_map(town: sample_with([number_7(wait: 5)])), "Market")
+    == ["Bus to Market 11 min"]
+}
+
+test "with no wait, staying aboard is still one leg" {
+  tab = open_map(town: sample_with([number_7(wait: 0)]), has_motion: false)
+  expect legs_to(tab, "Market") == ["No. 7 to Market 1 stop, wait 0, ride 6 6 min"]
+  expect legs_to(tab, "Office") == ["No. 7 to Office 3 stops, wait 0, ride 17 17 min"]
 }
