@@ -128,3 +128,9 @@ pub fn expect_trips(tab: BrowserTab, rows: [Str]) {
   listed = trips(tab)
   expect rows.filter(row => not listed.has(row)) == []
 }
+
+pub fn switch_line(tab: BrowserTab, name: Str) {
+  tab.click(role(:tab, "Lines"))
+  tab.click("{name} is running")
+  tab.click(role(:tab, "Journeys"))
+}

@@ -308,11 +308,21 @@ pub fn Town.timetable(self, wears_boots: Bool) -> Timetable {
   claim result.links == @links.filter(link => wears_boots or link.mode != :boots)
   claim result.lines == @lines.filter(line => line.is_running)
 
-  Timetable(
-    @places.map(place => place.id),
-    @links.filter(link => wears_boots or link.mode != :boots),
-    lines: @lines.filter(line => line.is_running),
-  )
+  Timetable(@ids(), @links_for(wears_boots), lines: @lines.filter(line => line.is_running))
+}
+
+// The times that there would be with every line running.
+pub fn Town.full_timetable(self, wears_boots: Bool) -> Timetable {
+  claim result.ids == @timetable(wears_boots).ids and result.links == @timetable(wears_boots).links
+  claim result.lines == @lines
+
+  Timetable(@ids(), @links_for(wears_boots), lines: @lines)
+}
+
+fn Town.ids(self) -> List<PlaceId> { @places.map(place => place.id) }
+
+fn Town.links_for(self, wears_boots: Bool) -> List<Link> {
+  @links.filter(link => wears_boots or link.mode != :boots)
 }
 
 spec fn is_no_slower(before: Timetable, after: Timetable, from: PlaceId, to: PlaceId) -> Bool {

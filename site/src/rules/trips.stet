@@ -24,3 +24,14 @@ pub fn trips_from(times: Timetable, origin: PlaceId) -> List<Trip> {
   trips.sort_by(trip => trip.journey?.minutes else Int.max_value())
   trips
 }
+
+// How much slower a journey is than usual, if it can be made and is slower at all.
+pub fn delay(times: Timetable, usual: Timetable, from: PlaceId, to: PlaceId) -> Int? {
+  claim match (times.minutes(from, to), usual.minutes(from, to)) {
+    (some(now), some(before)) if now > before => result is some(extra) and before + extra == now
+    else => result is none
+  }
+
+  extra = (try times.minutes(from, to)) - (try usual.minutes(from, to))
+  if extra > 0 { extra } else { none }
+}

@@ -26,6 +26,14 @@ pub live origin = notebook.present(@chosen_origin) else notebook.town.places.fir
 pub live has_boots = notebook.town.links.any(link => link.mode == :boots)
 pub live times = notebook.town.timetable(@wears_boots)
 
+pub live stopped_lines = notebook.town.lines.filter(line => not line.is_running)
+
+pub live usual_times = if @stopped_lines.is_empty() {
+  @times
+} else {
+  notebook.town.full_timetable(@wears_boots)
+}
+
 // The scale ignores the boots, so that they shrink the town and not the minutes.
 pub live real_times = notebook.town.timetable(false)
 live minute_length = layout.minute_length(sketch_of(notebook.town), @real_times)

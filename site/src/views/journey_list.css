@@ -20,6 +20,8 @@ button.trip > :global(svg) { grid-row: span 2 }
 .name { font: 600 1.02rem / 1.35 var(--font-heading); overflow-wrap: anywhere }
 .time { margin-inline-start: auto; font-variant-numeric: tabular-nums; white-space: nowrap }
 .was { margin-inline-end: 0.35rem; color: var(--boots) }
+.delay { color: var(--red) }
+.stopped { margin: 0; padding-block: 0.4rem; overflow-wrap: anywhere }
 
 .strip { display: flex; grid-column: 2 / -1; height: 5px }
 .strip > span { border-inline-end: 1px solid var(--paper); border-radius: 3px }

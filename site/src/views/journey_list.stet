@@ -5,7 +5,7 @@ import ../rules/journeys { Journey }
 import ../rules/leg { Leg }
 import ../rules/link { PlaceId }
 import ../rules/town { Place }
-import ../rules/trips { trips_from }
+import ../rules/trips { delay, trips_from }
 import ../state/atlas
 import ../state/notebook
 import ./badges { LineIcon, ModeIcon, SymbolIcon }
@@ -20,6 +20,11 @@ pub view JourneyList(origin: PlaceId) {
       for place in notebook.town.places { <option value={place.id}>{place.name}</option> }
     </select>
   </label>
+  if not atlas.stopped_lines.is_empty() {
+    <p class="alert warning stopped">
+      "Not running: {atlas.stopped_lines.map(line => Text(line.name)).join(", ")}"
+    </p>
+  }
   if @listed.is_empty() {
     <p class="empty">"Add a second place, so that there's somewhere to go."</p>
   }
@@ -32,6 +37,7 @@ pub view JourneyList(origin: PlaceId) {
             place={place}
             journey={journey}
             real_minutes={atlas.real_times.minutes(origin, place.id)}
+            extra_minutes={delay(atlas.times, atlas.usual_times, origin, place.id)}
             longest={@longest}
           />
           if atlas.destination == place.id { <Itinerary journey={journey}/> }
@@ -59,7 +65,7 @@ action toggle(id: PlaceId) {
   Window.scroll_into_view("trip-{id}")
 }
 
-view TripRow(place: Place, journey: Journey, real_minutes: Int?, longest: Int) {
+view TripRow(place: Place, journey: Journey, real_minutes: Int?, extra_minutes: Int?, longest: Int) {
   var is_pointed_at = false
 
   fn point(is_on_row: Bool) {
@@ -88,6 +94,7 @@ view TripRow(place: Place, journey: Journey, real_minutes: Int?, longest: Int) {
         <i class="was">"was {before} "</i>
       }
       <b>"{journey.minutes}"</b>" min"
+      if extra_minutes is some(extra) { <strong class="delay">" +{extra}"</strong> }
     </span>
     <span class="strip" aria-hidden="true">
       for at, leg in journey.legs key at { <Stretch leg={leg} longest={longest}/> }

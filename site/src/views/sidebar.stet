@@ -1,7 +1,8 @@
-// Three lists, which between them say all that the map does, and can change it without a pointer.
+// Four lists, which between them say all that the map does, and can change it without a pointer.
 import widgets/tabs { Panel, Tabs }
 import ../state/atlas
 import ./journey_list { JourneyList }
+import ./line_list { LineList }
 import ./link_table { LinkTable }
 import ./place_list { PlaceList }
 
@@ -9,6 +10,7 @@ table Listing | label: Str {
   journeys    | "Journeys"
   places      | "Places"
   links       | "Links"
+  lines       | "Lines"
 }
 
 pub view Sidebar() {
@@ -34,6 +36,7 @@ pub view Sidebar() {
         }
         :places => <PlaceList/>
         :links => <LinkTable/>
+        :lines => <LineList/>
       }
     </Panel>
   </aside>
