@@ -9,6 +9,7 @@ import ./state/editor
 import ./state/notebook
 import ./views/boots_card { BootsCard }
 import ./views/help { Help }
+import ./views/line_form { LineForm }
 import ./views/link_form { LinkForm }
 import ./views/map_pane { MapPane }
 import ./views/messages { Messages }
@@ -37,6 +38,7 @@ view Page() {
       some(:new_place(spot)) => <PlaceForm spot={spot}/>
       some(:place(place)) => <PlaceForm key={place.id} spot={place.spot} existing={place}/>
       some(:link(draft)) => <LinkForm key={draft.at else -1} draft={draft}/>
+      some(:line(at, draft)) => <LineForm key={at else -1} at={at} start={draft}/>
       some(:help) => <Help/>
       none => {}
     }

@@ -2,7 +2,7 @@
 import json { Json }
 import ./journeys
 import ./leg { along }
-import ./line { Line, max_riding, max_stops }
+import ./line { Line, max_riding, max_stops, max_wait }
 import ./link { Link, PlaceId, max_places }
 import ./timetable { Timetable }
 
@@ -63,6 +63,9 @@ pub type Refusal =
   | too_many_stops
   | repeated_stop
   | too_long
+  | bad_name
+  | bad_wait
+  | bad_hop(at: Int)
 
 pub table explain(refusal: Refusal) -> Text {
   :too_many_places => "A map has room for {max_places} places. Remove one first."
@@ -77,6 +80,9 @@ pub table explain(refusal: Refusal) -> Text {
   :too_many_stops  => "A line has room for {max_stops} stops. Remove one first."
   :repeated_stop   => "Each stop has to be a different place."
   :too_long        => "The hops can take {max_riding} minutes in all, at most."
+  :bad_name => "Give it a name of 1 to 28 letters."
+  :bad_wait => "Enter the wait in whole minutes, from 0 to {max_wait}."
+  :bad_hop(at) => "Enter whole minutes from stop {at + 1} to stop {at + 2}, from 1 to 999."
 }
 
 pub type Town {

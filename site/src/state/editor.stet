@@ -1,6 +1,8 @@
 // The tool that's in hand, and the form that's open.
 import widgets/toasts
 import ../rules/boots
+import ../rules/line { Line }
+import ../rules/line_draft { LineDraft }
 import ../rules/link { Link, Minutes, Mode, PlaceId }
 import ../rules/town { Brush, Place, Refusal, Spot, explain }
 import ./atlas
@@ -24,7 +26,7 @@ pub data LinkDraft {
   minutes: Minutes? = none,
 }
 
-pub type Form = new_place(Spot) | place(Place) | link(LinkDraft) | help
+pub type Form = new_place(Spot) | place(Place) | link(LinkDraft) | line(at: Size?, LineDraft) | help
 
 var chosen_tool = Tool.explore
 pub var brush = Brush.woods
@@ -107,6 +109,25 @@ pub fn save_link(at: Size?, link: Link) {
 
 pub fn remove_link(at: Size) {
   notebook.change(it => it.remove_link(at))
+  close()
+}
+
+pub fn start_line() {
+  open(:line(none, LineDraft.blank(notebook.town))) catch refusal { refuse(refusal) }
+}
+
+pub fn open_line(at: Size) { open(:line(at, LineDraft.from_line(notebook.town.lines[at]))) }
+
+pub fn save_line(at: Size?, line: Line) {
+  notebook.change(it => {
+    if at is some(position) { it.change_line(position, line) } else { it.add_line(line) }
+  })
+
+  close()
+}
+
+pub fn remove_line(at: Size) {
+  notebook.change(it => it.remove_line(at))
   close()
 }
 

@@ -1,11 +1,16 @@
+import icons { Icon }
 import ../rules/line { Line }
+import ../state/editor
 import ../state/notebook { name_of }
 import ./badges { LineIcon }
 
 pub view LineList() {
+  <button disabled={notebook.town.places.size < 2} on.click={editor.start_line()}>
+    <Icon name={icons.plus}/>"Add a line"
+  </button>
   if notebook.town.lines.is_empty() {
     <p class="empty">
-      "There are no lines yet. On a line you wait once, and ride past many stops."
+      "There are no lines yet. A line needs two places, and has one wait to board."
     </p>
   }
   <ul tabindex="-1">
@@ -31,5 +36,8 @@ view LineRow(at: Size, line: Line) {
       checked={line.is_running}
       on.change={notebook.change(it => it.switch_line(at, checked))}
     />
+    <button class="ghost icon small" aria-label="Change {line.name}" on.click={editor.open_line(at)}>
+      <Icon name={icons.pencil}/>
+    </button>
   </li>
 }

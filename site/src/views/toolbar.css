@@ -14,7 +14,7 @@
     flex-direction: column;
     gap: 0.1rem;
     height: auto;
-    padding: 0.35rem 0.65rem 0.2rem;
+    padding: 0.35rem min(0.65rem, 2.8vw) 0.2rem;
     font-size: 0.75rem;
   }
 }
