@@ -49,7 +49,7 @@ pub fn read_map() -> Reading {
 }
 
 fn Reading.add(edit self, caption: Caption) {
-  if caption.color == paper {
+  if caption.color == paper or caption.color == "#000000" {
     @tags.push(caption)
   } else if caption.color == red {
     @ring_labels.push(caption)

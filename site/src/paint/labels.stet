@@ -113,10 +113,10 @@ fn paint_minutes(pen: Pen, tag: Tag) {
 
   way = tag.way
   trace_box(pen, tag.room, 8.5)
-  fill(pen, color_of(way.link.mode))
+  fill(pen, way.color())
   stroke(pen, paper, 1.2)
   pen.font = "bold 11px system-ui, sans-serif"
-  write_plainly(pen, "{way.link.minutes}", way.middle() + point(0.0, 0.5), paper)
+  write_plainly(pen, "{way.link.minutes}", way.middle() + point(0.0, 0.5), way.marking())
 }
 
 fn line_height(scene: Scene) -> F64 { scene.marker_radius().clamp(12.0, 15.0) }

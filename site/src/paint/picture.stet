@@ -6,8 +6,8 @@ import ./labels { lay_out, paint_labels }
 import ./land { paint_land, paint_sea }
 import ./markers { paint_markers }
 import ./scene { Scene }
-import ./tags { link_at }
-import ./ways { paint_ways, ways_in }
+import ./tags { owner_at }
+import ./ways { Owner, paint_ways, ways_in }
 
 pub fn paint(canvas: HTMLCanvasElement, scene: Scene) {
   pen = canvas.get_context("2d") else return
@@ -34,7 +34,7 @@ pub fn paint(canvas: HTMLCanvasElement, scene: Scene) {
 }
 
 // Which tags show depends on how wide the canvas writes the names.
-pub fn link_under(canvas: HTMLCanvasElement, scene: Scene, pixel: Point) -> Size? {
+pub fn owner_under(canvas: HTMLCanvasElement, scene: Scene, pixel: Point) -> Owner? {
   ways = ways_in(scene)
-  link_at(lay_out(try canvas.get_context("2d"), scene, ways).tags, ways, pixel)
+  owner_at(lay_out(try canvas.get_context("2d"), scene, ways).tags, ways, pixel)
 }

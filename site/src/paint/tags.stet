@@ -1,9 +1,9 @@
-// Finds room for the tags in the middles of the links, and says which one a click is on.
+// Finds room for the tags in the middles of the links and hops, and says which one a click is on.
 import ../map/plane { Bounds, Point, distance, point }
 import ./scene { Scene }
-import ./ways { Way }
+import ./ways { Owner, Way }
 
-// A pair of boots has a round tag, and any other link has its minutes.
+// A pair of boots has a round tag, and any other link or hop has its minutes.
 pub data Tag { way: Way, room: Bounds }
 
 pub const boot_radius = 14.0
@@ -41,21 +41,21 @@ pub fn tags_in(scene: Scene, ways: [Way]) -> List<Tag> {
   tags
 }
 
-// The position in the town's list of the link that a click on this pixel is meant for. A near miss
-// goes to a link that shows its tag, before one that doesn't.
-pub fn link_at(shown: [Tag], ways: [Way], pixel: Point) -> Size? {
-  // A click on a tag goes to that tag's link, unless another tag lies over it there.
+// The link or the line that a click on this pixel is meant for. A near miss goes to a way that
+// shows its tag, before one that doesn't.
+pub fn owner_at(shown: [Tag], ways: [Way], pixel: Point) -> Owner? {
+  // A click on a tag goes to that tag's owner, unless another tag lies over it there.
   claim every at, tag in shown {
     if tag.covers(pixel) {
-      result == tag.way.at or any above in at + 1..shown.size { shown[above].covers(pixel) }
+      result == tag.way.owner or any above in at + 1..shown.size { shown[above].covers(pixel) }
     }
   }
 
-  if shown.last_where(tag => tag.covers(pixel)) is some(top) { return top.way.at }
+  if shown.last_where(tag => tag.covers(pixel)) is some(top) { return top.way.owner }
   nearest(shown.map(tag => tag.way), pixel) else nearest(ways, pixel)
 }
 
-fn nearest(ways: [Way], pixel: Point) -> Size? {
+fn nearest(ways: [Way], pixel: Point) -> Owner? {
   way = try ways.min_by(way => distance(way.middle(), pixel))
-  if distance(way.middle(), pixel) <= reach { way.at } else { none }
+  if distance(way.middle(), pixel) <= reach { way.owner } else { none }
 }

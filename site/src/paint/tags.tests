@@ -1,12 +1,13 @@
 import random
 import ../map/camera { fitted }
 import ../map/chart { chart_of }
+import ../rules/line { bus }
 import ../rules/link { Link, Mode }
 import ../rules/town { Spot, Town, add_unchecked }
 import ./scene { frame_within }
 import ./ways { ways_in }
 
-// A dozen places and thirty links, sketched on a phone.
+// A dozen places, thirty links and up to three lines, sketched on a phone.
 fn crowded_scene(seed: u64) -> Scene {
   var town = Town(), rng = random.new(seed)
   for _ in 0..12 {
@@ -16,6 +17,12 @@ fn crowded_scene(seed: u64) -> Scene {
   for _ in 0..30 {
     (from, mode) = (rng.below(12), Mode.all[rng.below(Mode.all.size)])
     add_unchecked(edit town, Link(from, (from + 1 + rng.below(11)) % 12, mode, 1 + rng.below(150)))
+  }
+
+  for at in 0..rng.below(4) {
+    link = town.links[rng.below(30)]
+    third = town.places.filter(it => it.id != link.from and it.id != link.to)[rng.below(10)].id
+    town.add_line(bus("Line {at}", 5, [link.from, link.to, third], [4, 120]))
   }
 
   (chart, size) = (chart_of(town, :sketch), point(390.0, 550.0))
@@ -36,14 +43,14 @@ fn crowded_scene(seed: u64) -> Scene {
   }
 }
 
-test "a click on any part of a link's minutes goes to that link" (seed: u64) {
+test "a click on any part of a tag's minutes goes to its link or line" (seed: u64) {
   scene = crowded_scene(seed)
   ways = ways_in(scene)
   tags = tags_in(scene, ways)
   for tag in tags.filter(it => it.way.link.mode != :boots) {
     for (x, y) in [(0.0, 0.0), (-0.49, 0.0), (0.49, 0.0), (0.0, -0.49), (0.0, 0.49)] {
-      expect link_at(tags, ways, tag.room.middle() + tag.room.size().times(point(x, y)))
-        == tag.way.at
+      expect owner_at(tags, ways, tag.room.middle() + tag.room.size().times(point(x, y)))
+        == tag.way.owner
     }
   }
 }
@@ -53,6 +60,14 @@ test "a link that shows no tag can be clicked in its middle, if nothing else is 
   ways = ways_in(scene)
   for way in ways {
     if ways.count(other => distance(other.middle(), way.middle()) < 20.0) > 1 { continue }
-    expect link_at(tags_in(scene, ways), ways, way.middle()) == way.at
+    expect owner_at(tags_in(scene, ways), ways, way.middle()) == way.owner
+  }
+}
+
+test "a hop is clear of each other way between its places, even boots" (seed: u64) {
+  ways = ways_in(crowded_scene(seed))
+  for hop in ways.filter(way => way.owner is :line(_, _)) {
+    beside = ways.filter(way => way.link.ends() == hop.link.ends())
+    expect beside.count(way => distance(way.middle(), hop.middle()) < 20.0) == 1
   }
 }

@@ -17,6 +17,12 @@ pub fn Leg.boardings(self) -> Int {
   if @ride is none { 0 } else { 1 }
 }
 
+// Whether it's aboard this line for the hop at this position.
+pub fn Leg.rides(self, line: Line, hop: Size) -> Bool {
+  ride = @ride else return false
+  ride.line == line.name and min(ride.on, ride.off) <= hop < max(ride.on, ride.off)
+}
+
 pub fn along(link: Link) -> Leg {
   Leg { from: link.from, to: link.to, mode: link.mode, moving: link.minutes }
 }

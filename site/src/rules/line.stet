@@ -2,7 +2,7 @@
 // waits once, however far they ride.
 import colors { Color }
 import json { Json }
-import ./link { Minutes, Mode, PlaceId }
+import ./link { Link, Minutes, Mode, PlaceId }
 import ./town { Name, Refusal }
 
 pub const max_wait = 60
@@ -68,6 +68,14 @@ pub fn Line.new(
   if not are_different(stops) { fail Refusal.repeated_stop }
   if total(hops) > max_riding { fail Refusal.too_long }
   Line { name, mode, color, wait, stops, hops, is_running }
+}
+
+pub fn Line.hop(self, at: Size) -> Link {
+  require at < @hops.size
+  claim (result.from, result.to) == (@stops[at], @stops[at + 1])
+  claim result.mode == @mode and result.minutes == @hops[at]
+
+  Link(@stops[at], @stops[at + 1], @mode, @hops[at])
 }
 
 pub fn Line.switched(self, is_running: Bool) -> Line {

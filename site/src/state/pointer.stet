@@ -106,8 +106,11 @@ fn click(scene: Scene, pixel: Point) {
   // The map may be about to move from under the pointer.
   hover(none)
   if scene.place_at(pixel) is some(id) { return editor.click_place(id) }
-  if editor.tool != :place and stage.link_under(scene, pixel) is some(at) {
-    return editor.open_link(at)
+  if editor.tool != :place and stage.owner_under(scene, pixel) is some(owner) {
+    return match owner {
+      :link(at) => editor.open_link(at)
+      :line(at, _) => editor.open_line(at)
+    }
   }
 
   editor.click_ground(spot_at(on_map(scene.camera, pixel)))

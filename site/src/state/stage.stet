@@ -7,6 +7,7 @@ import ../map/plane { Bounds, Point, point, zero }
 import ../map/rubber { Pin }
 import ../paint/picture
 import ../paint/scene { Scene, frame_within }
+import ../paint/ways { Owner }
 import ../rules/link { PlaceId }
 import ./atlas
 import ./editor
@@ -60,8 +61,8 @@ fn controls() -> List<Bounds> {
   })
 }
 
-pub fn link_under(shown: Scene, pixel: Point) -> Size? {
-  picture.link_under(document.element("canvas#map"), shown, pixel)
+pub fn owner_under(shown: Scene, pixel: Point) -> Owner? {
+  picture.owner_under(document.element("canvas#map"), shown, pixel)
 }
 
 pub fn steer(gesture: gestures.Motion) {
