@@ -14,6 +14,10 @@ pub view Help() {
       " is the town as it's drawn. Put down places, and link them with the minutes that you spend walking (dots), on a bus (a line) or on a train (a track)."
     </p>
     <p>
+      <b>"Lines"</b>
+      " are buses and trains with several stops. You wait once to board, which is the hatched part of a journey's bar. Switch one off in the Lines tab to see what it would cost you."
+    </p>
+    <p>
       <b>"Time"</b>
       " stretches the sketch until each distance is near its quickest journey's time. No flat map can match them all. Give a place a tug, and it springs back."
     </p>

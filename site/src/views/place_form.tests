@@ -1,7 +1,9 @@
+import json
 import test_tabs { css, role }
 import ../driver { add_place, click_at, has_badge, marker, open_map, settle, trips }
 import ../map/chart { chart_of }
 import ../map/plane { point }
+import ../rules/line { coast, number_7, sample_with }
 import ../rules/sample { sample }
 
 with test_tabs
@@ -85,4 +87,32 @@ test "a place keeps the symbol that was chosen for it" {
     tab.click("Save")
     expect driver.saved(tab).places[12..].map(place => place.symbol) == [symbol]
   }
+}
+
+test "removing places takes them out of their lines, and Undo makes the lines whole" {
+  town = sample_with([number_7(), coast()])
+  tab = open_map(town: town, has_motion: false)
+  for (name, expected) in [
+    ("Market", "[0,4,6] [10,7], [4,8,11] [5,10]"),
+    ("Hermit's Hut", "[0,4,6] [10,7], [4,8] [5]"),
+    ("Harbor", "[0,4,6] [10,7]"),
+  ] {
+    tab.click(role(:tab, "Places"))
+    tab.click("Change {name}")
+    tab.click("Remove")
+    lines = driver.saved(tab).lines.map(it => "{json.encode(it.stops)} {json.encode(it.hops)}")
+    expect lines.join(", ") == expected
+    driver.expect_trips(tab, ["Office 23 min"])
+  }
+
+  for _ in 0..3 { tab.click("Undo") }
+  expect driver.saved(tab) == town
+}
+
+test "the Places tab counts each place's lines beside its links, running or not" {
+  tab = open_map(town: sample_with([number_7().switched(false), coast()]), has_motion: false)
+  tab.click(role(:tab, "Places"))
+  rows = tab.texts(css("aside li"))
+  expect [rows[0], rows[1], rows[4]]
+    == ["Home 2 links, 1 line", "Corner Café 2 links, 0 lines", "Clock Tower 3 links, 2 lines"]
 }

@@ -14,10 +14,14 @@ pub view PlaceList() {
   <ul tabindex="-1">
     for place in notebook.town.places {
       links = notebook.town.links.count(link => link.from == place.id or link.to == place.id)
+      lines = notebook.town.lines.count(line => line.stops.has(place.id))
       <li>
         <SymbolIcon symbol={place.symbol}/>
         <b>"{place.name} "</b>
-        <small class="muted">{links.with_noun("link", "links")}</small>
+        <small class="muted">
+          {links.with_noun("link", "links")}
+          if not notebook.town.lines.is_empty() { ", {lines.with_noun("line", "lines")}" }
+        </small>
         <button
           class="ghost icon small"
           aria-label="Change {place.name}"

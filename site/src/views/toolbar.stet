@@ -8,7 +8,7 @@ import ./badges { BootIcon }
 
 pub live hint: Text = match editor.tool {
   :explore => exploring_hint()
-  :place if notebook.town.places.size >= 2 and notebook.town.links.is_empty() =>
+  :place if notebook.town.places.size >= 2 and not has_ways() =>
     "Click to add more places, and then choose Link to join them."
   :place => "Click the map to add a place, or click a place to change it."
   :link => second_end_hint() else "Click two places to link them, or a link's minutes to change it."
@@ -16,6 +16,8 @@ pub live hint: Text = match editor.tool {
   :draw => "Drag to draw. Scenery stretches with the map, and changes no journey."
   :erase => "Drag across scenery to rub it out."
 }
+
+fn has_ways() -> Bool { not notebook.town.links.is_empty() or not notebook.town.lines.is_empty() }
 
 fn second_end_hint() -> Text? {
   "From {notebook.name_of(try editor.first_end)} to where? Click a second place."
