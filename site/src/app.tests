@@ -3,7 +3,8 @@ import ./driver { canvas, click_at, color, drag, has_badge, marker, open_map, pi
 import ./map/chart { chart_of }
 import ./map/plane { Point, distance, point }
 import ./map/rubber { warp }
-import ./rules/link { Link }
+import ./rules/line { bus }
+import ./rules/link { Link, Minutes, PlaceId }
 import ./rules/sample { sample }
 import ./rules/town { Brush, Spot, Stroke, Town }
 
@@ -145,6 +146,44 @@ test "the fullest town can be shown, and has room for one pair of boots" {
   tab.click("Add a link")
   driver.save_link(tab, "Bus", "1")
   expect tab.is_visible("A map has room for 160 links. Remove one first.")
+}
+
+fn fullest_with_lines() -> Town {
+  var town = fullest_town()
+  town.add_link(Link(0, 20, :walk, 500))
+  for at in 0..12 {
+    stops = List.filled_by(15, stop => PlaceId((3 * at + stop * [1, 3, 7, 9][at % 4]) % 40))
+    town.add_line(bus("Line {at}", 5, stops, List.filled(14, Minutes(2 + at % 4))))
+  }
+
+  town
+}
+
+test "the fullest town with twelve full lines opens in each view, and its lines can be switched" {
+  set_time_limit(4m)
+  tab = open_map(town: fullest_with_lines(), has_motion: false)
+  usual = driver.trips(tab)
+  expect usual.has("Place 1 7 min")
+  for view in ["Sketch", "Time", "Rings"] {
+    tab.click(view)
+    driver.switch_line(tab, "Line 0")
+    settle()
+    expect driver.trips(tab).has("Place 1 10 min +3")
+    driver.switch_line(tab, "Line 0")
+    settle()
+    expect driver.trips(tab) == usual and tab.count(css(".toast")) == 0
+  }
+}
+
+test "clicking and typing at random in a line's form breaks nothing" {
+  set_time_limit(3m)
+  tab = open_map(town: line.sample_with([line.number_7(), line.coast()]), has_motion: false)
+  for _ in 0..4 {
+    tab.reload()
+    tab.click("Lines")
+    if tab.is_enabled("Add a line") { tab.click("Add a line") }
+    tab.run_random_steps(15)
+  }
 }
 
 test "the page says when a saved map can't be read" {

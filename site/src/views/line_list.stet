@@ -36,7 +36,11 @@ view LineRow(at: Size, line: Line) {
       checked={line.is_running}
       on.change={notebook.change(it => it.switch_line(at, checked))}
     />
-    <button class="ghost icon small" aria-label="Change {line.name}" on.click={editor.open_line(at)}>
+    <button
+      class="ghost icon small"
+      aria-label="Change {line.name}"
+      on.click={editor.open_line(at)}
+    >
       <Icon name={icons.pencil}/>
     </button>
   </li>

@@ -3,7 +3,9 @@ import test_tabs { BrowserTab, css, open_tab, role }
 import ../driver { expect_trips, open_map, saved, settle, switch_line, trips }
 import ../paint/easel { Easel, FakeEasel, read_map }
 import ../paint/picture { expect_true_radii }
-import ../rules/line { coast, number_7, sample_with }
+import ../rules/line { bus, coast, number_7, sample_with }
+import ../rules/link { Link }
+import ../rules/town { Spot, Town }
 
 with test_tabs, Easel = FakeEasel {}
 
@@ -102,4 +104,28 @@ test "a saved line that breaks a rule makes the map unreadable" {
   tab.store(:local, "town", json.encode(saved(tab)).replace(`"wait":6`, `"wait":61`))
   tab.reload()
   expect tab.has_text(css(".toast"), "couldn't be read") and trips(tab).has("Office 38 min")
+}
+
+test "the longest journey that a map can have is listed, and is on its ring" {
+  set_time_limit(2m)
+  var town = Town()
+  gap = each(100, 0)
+  for id in 0..40 {
+    town.add_place("Stop {id}", :bus_stop, Spot { x: gap * (id - 20), y: 0 })
+  }
+
+  for id in 1..40 {
+    if id <= 12 {
+      town.add_line(bus("Line {id}", 60, [id - 1, id], [999]))
+    } else {
+      town.add_link(Link(id - 1, id, :walk, 999))
+    }
+  }
+
+  tab = open_map(town: town, has_motion: false)
+  expect trips(tab).last() == "Stop 39 39681 min"
+  tab.click("Rings")
+  tab.hover(css("#trip-39"))
+  expect is_shown("Stop 39 39681 min")
+  expect_true_radii(tab)
 }
