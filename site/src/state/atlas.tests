@@ -12,7 +12,28 @@ with test_tabs, Easel = FakeEasel {}
 const names: List<Name> = ["Ash", "Birch", "Cedar", "Damson", "Elm"]
 
 data Entry { from: Int, to: Int, mode: Mode, minutes: Int }
-data Model { entries: List<Entry> = [], wears_boots: Bool = true, center: Int = 0 }
+data Service { name: Text, wait: Int, stops: List<Int>, hops: List<Int>, is_running: Bool = true }
+
+data Model {
+  entries: List<Entry> = [],
+  services: List<Service> = [],
+  wears_boots: Bool = true,
+  center: Int = 0,
+}
+
+// Each place that someone who boards here can get off at, and how long that takes with the wait.
+fn Service.rides_from(self, here: Int) -> List<(Int, Int)> {
+  var rides = List<(Int, Int)>()
+  for (stops, hops) in [(@stops, @hops), (@stops.reversed(), @hops.reversed())] {
+    var minutes = @wait
+    for at in (stops.find(here) else break)..hops.size {
+      minutes += hops[at]
+      rides.push((stops[at + 1], minutes))
+    }
+  }
+
+  rides
+}
 
 // Tries every route that doesn't go back to a place that it has `passed`.
 fn Model.minutes(self, from: Int, to: Int, passed: [Int] = []) -> Int? {
@@ -24,6 +45,13 @@ fn Model.minutes(self, from: Int, to: Int, passed: [Int] = []) -> Int? {
       if @minutes(next, to, passed: passed + [from]) is some(rest) {
         sums.push(entry.minutes + rest)
       }
+    }
+  }
+
+  for service in @services.filter(it => it.is_running) {
+    for (next, minutes) in service.rides_from(from) {
+      if passed.has(next) { continue }
+      if @minutes(next, to, passed: passed + [from]) is some(rest) { sums.push(minutes + rest) }
     }
   }
 
@@ -106,10 +134,18 @@ fn Model.expect_shown(self, tab: BrowserTab) {
       (@minutes(@center, id), Model { ..self, wears_boots: false }.minutes(@center, id))
     note = minutes.map(it => Text("{it} min")) else "no way there"
     saving: Text = if real is some(before) and real != minutes { "was {before} " } else { "" }
-    expect listed.has("{name} {saving}{note}") and seen.places()[id] == "{name} {note}"
+    running = @services.map(it => Service { ..it, is_running: true })
+    usual = Model { ..self, services: running }.minutes(@center, id)
+    delay: Text = if (minutes, usual) is (some(now), some(before)) and now != before {
+      " +{now - before}"
+    } else {
+      ""
+    }
+
+    expect listed.has("{name} {saving}{note}{delay}") and seen.places()[id] == "{name} {note}"
   }
 
-  if listed.any(trip => trip.ends_with("min")) { expect_true_radii(tab) }
+  if listed.any(trip => trip.contains(" min")) { expect_true_radii(tab) }
 }
 
 fn Model.group(self, from: Int) -> List<Text> {
@@ -158,6 +194,80 @@ test "the list, the rings and Time's mainland agree with a plain model after eve
   }
 
   model.expect_shown(tab)
+}
+
+type LineStep = add | change | remove | switch_line | switch_boots | move_center
+
+const line_steps: List<LineStep> = [:add, :switch_line, :switch_line] + LineStep.all
+
+fn fill_in_line(tab: BrowserTab, service: Service) {
+  tab.type("Name", service.name)
+  tab.type("Wait (min)", "{service.wait}")
+  while tab.count(css(".stop")) > service.stops.size { tab.click("Remove stop 1") }
+  while tab.count(css(".stop")) < service.stops.size { tab.click("Insert a stop before stop 2") }
+  for at, stop in service.stops { tab.type("Stop {at + 1}", names[stop]) }
+  for at, hop in service.hops {
+    tab.type("Minutes from stop {at + 1} to stop {at + 2}", "{hop}")
+  }
+
+  tab.click("Save")
+}
+
+fn Model.follow_line(edit self, tab: BrowserTab, step: LineStep, drawn: Service, row: Int) {
+  tab.click(role(:tab, "Lines"))
+  if step is :change | :remove { tab.click("Change {@services[row].name}") }
+  match step {
+    :add => {
+      tab.click("Add a line")
+      fill_in_line(tab, drawn)
+      @services.push(drawn)
+    }
+    :change => {
+      fill_in_line(tab, drawn)
+      @services[row] = Service { ..drawn, is_running: @services[row].is_running }
+    }
+    :remove => {
+      tab.click("Remove")
+      _ = @services.remove(row)
+    }
+    :switch_line => {
+      tab.click("{@services[row].name} is running")
+      @services[row].is_running = not @services[row].is_running
+    }
+    :switch_boots | :move_center => {
+      entry = Entry { from: 0, to: drawn.stops[0], mode: :walk, minutes: 1 }
+      _ = @follow(tab, if step == :move_center { :move_center } else { :switch_boots }, entry, 0)
+    }
+  }
+}
+
+test "the list, the rings and the mainland agree with the model as lines come, go and stop" {
+  set_time_limit(4m)
+  var town = Town(), model = Model {}, taken = Set<LineStep>(), rng = random.new(each(1, 2))
+  for name in names {
+    town.add_place(name, :tree, Spot { x: rng.below(600) - 300, y: rng.below(600) - 300 })
+  }
+
+  tab = open_map(town: town, has_motion: false)
+  tab.click("Rings")
+  links: List<(Int, Int, Mode)> = [(0, 1, :walk), (1, 2, :bus), (2, 3, :walk), (1, 3, :boots)]
+  for (from, to, mode) in links {
+    expect model.follow(tab, :add, Entry { from, to, mode, minutes: 20 + rng.below(30) }, 0)
+  }
+
+  for turn in 0..16 {
+    var stops = [0, 1, 2, 3, 4]
+    rng.shuffle(edit stops)
+    hops = List.filled_by(1 + rng.below(4), _ => 2 + rng.below(12))
+    drawn = Service { name: "Line {turn}", wait: rng.below(9), stops: stops[..hops.size + 1], hops }
+    step = if model.services.size < 2 { :add } else { line_steps[turn * 5 % line_steps.size] }
+    model.follow_line(tab, step, drawn, rng.below(max(model.services.size, 1)))
+    taken.add(step)
+    model.expect_shown(tab)
+    model.expect_mainland(tab)
+  }
+
+  expect taken.size == LineStep.all.size
 }
 
 // The sample, with Home and the café linked to nothing but each other.
