@@ -4,8 +4,8 @@ import ../rules/timetable { Timetable }
 import ./layout { Layout, best_turn, nudged, pulled, rounds, wanted_distances }
 import ./plane { Point, direction, point }
 
-// A quickest journey visits no place twice, and spends no longer on a line than one ride would take.
-// So the longest has 27 links of 999 minutes, and 12 rides of 1,059, which is 39,681 in all.
+// A quickest journey visits no place twice, and spends no longer on a line than one ride would
+// take. So the longest has 27 links of 999 minutes, and 12 rides of 1,059, which is 39,681 in all.
 pub const longest_journey = max_places * 1000
 
 // Whether a point is this many minutes from (0, 0), apart from rounding in the twelfth digit.

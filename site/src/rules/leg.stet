@@ -62,7 +62,16 @@ fn rides_on(line: Line) -> List<Leg> {
 
   var rides = List<Leg>()
   for on in 0..line.stops.size {
+    invariant every leg: Leg {
+      rides.has(leg) == (is_ride_on(line, leg) and leg.ride is some(ride) and ride.on < on)
+    }
+
     for off in 0..line.stops.size {
+      invariant every leg: Leg {
+        rides.has(leg)
+          == (is_ride_on(line, leg) and leg.ride is some(ride) and (ride.on, ride.off) < (on, off))
+      }
+
       if on != off { rides.push(ride_between(line, on, off)) }
     }
   }

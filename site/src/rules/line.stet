@@ -78,14 +78,35 @@ pub fn Line.hop(self, at: Size) -> Link {
   Link(@stops[at], @stops[at + 1], @mode, @hops[at])
 }
 
-pub fn Line.switched(self, is_running: Bool) -> Line {
-  claim result == Line { ..self, is_running }
-
-  Line { ..self, is_running }
-}
+pub fn Line.switched(self, is_running: Bool) -> Line { Line { ..self, is_running } }
 
 // The line once this place has gone from the town. It runs on past the gap, or ends sooner.
 pub fn Line.without(self, id: PlaceId) -> Line? {
+  spec remaining = @stops.filter(stop => stop != id)
+  claim (result is none) == (remaining.size < 2)
+  claim if result is some(line) {
+    line.stops == remaining
+      and (line.name, line.mode, line.color, line.wait) == (@name, @mode, @color, @wait)
+      and line.is_running == @is_running
+  }
+
+  // Between any two of the stops that are left, the ride takes as long as it did.
+  claim if result is some(line) {
+    every last in 0..line.stops.size {
+      every first in 0..last {
+        every on, here in @stops {
+          every off, there in @stops {
+            if here == line.stops[first] and there == line.stops[last] {
+              on < off
+                and line.hops[first..last].sum(hop => Int(hop))
+                  == @hops[on..off].sum(hop => Int(hop))
+            }
+          }
+        }
+      }
+    }
+  }
+
   at = @stops.find(id) else return self
   if @stops.size == 2 { return none }
   hops = if at == 0 {

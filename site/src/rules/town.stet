@@ -80,9 +80,9 @@ pub table explain(refusal: Refusal) -> Text {
   :too_many_stops  => "A line has room for {max_stops} stops. Remove one first."
   :repeated_stop   => "Each stop has to be a different place."
   :too_long        => "The hops can take {max_riding} minutes in all, at most."
-  :bad_name => "Give it a name of 1 to 28 letters."
-  :bad_wait => "Enter the wait in whole minutes, from 0 to {max_wait}."
-  :bad_hop(at) => "Enter whole minutes from stop {at + 1} to stop {at + 2}, from 1 to 999."
+  :bad_name        => "Give it a name of 1 to 28 letters."
+  :bad_wait        => "Enter the wait in whole minutes, from 0 to {max_wait}."
+  :bad_hop(at)     => "Enter whole minutes from stop {at + 1} to stop {at + 2}, from 1 to 999."
 }
 
 pub type Town {
@@ -189,13 +189,16 @@ pub fn Town.add_link(edit self, link: Link) {
   claim if fails { identical(self, old self) } else { @links == old @links + [link] }
   claim adds_no_twin(old @links, @links)
   claim @places == old @places and @strokes == old @strokes and @lines == old @lines
-  claim lengthens_nothing(old self, self)
+  claim every worn: Bool {
+    lengthens_nothing((old self).timetable(worn), @timetable(worn))
+  }
 
   @check_ends(link)
   if @has_twin(link) { fail Refusal.twin_boots }
   if @links.size >= max_links { fail Refusal.too_many_links }
   @links.push(link)
-  proof growth_lengthens_nothing(old self, self)
+  proof growth_lengthens_nothing(old self, self, true)
+  proof growth_lengthens_nothing(old self, self, false)
 }
 
 // A pair of boots can be saved as it is, even if an older map has its twin.
@@ -235,13 +238,16 @@ pub fn Town.add_line(edit self, line: Line) {
   claim succeeds == (can_serve(old @places, line) and is_new_name and old @lines.size < 12)
   claim if fails { identical(self, old self) } else { @lines == old @lines + [line] }
   claim @places == old @places and @links == old @links and @strokes == old @strokes
-  claim lengthens_nothing(old self, self)
+  claim every worn: Bool {
+    lengthens_nothing((old self).timetable(worn), @timetable(worn))
+  }
 
   if not can_serve(@places, line) { fail Refusal.unknown_place }
   if @lines.size >= max_lines { fail Refusal.too_many_lines }
   if @lines.any(other => other.name == line.name) { fail Refusal.name_taken }
   @lines.push(line)
-  proof growth_lengthens_nothing(old self, self)
+  proof growth_lengthens_nothing(old self, self, true)
+  proof growth_lengthens_nothing(old self, self, false)
 }
 
 pub fn Town.change_line(edit self, at: Size, line: Line) {
@@ -272,10 +278,17 @@ pub fn Town.switch_line(edit self, at: Size, is_running: Bool) {
   claim @lines
     == (old @lines)[..at] + [(old @lines)[at].switched(is_running)] + (old @lines)[at + 1..]
   claim @places == old @places and @links == old @links and @strokes == old @strokes
-  claim if is_running { lengthens_nothing(old self, self) }
+  claim every worn: Bool {
+    if is_running {
+      lengthens_nothing((old self).timetable(worn), @timetable(worn))
+    }
+  }
 
   @lines[at] = @lines[at].switched(is_running)
-  proof if is_running { growth_lengthens_nothing(old self, self) }
+  proof if is_running {
+    growth_lengthens_nothing(old self, self, true)
+    growth_lengthens_nothing(old self, self, false)
+  }
 }
 
 pub fn Town.remove_line(edit self, at: Size) {
@@ -337,16 +350,10 @@ spec fn is_no_slower(before: Timetable, after: Timetable, from: PlaceId, to: Pla
   }
 }
 
-// With the boots on or off, every journey can still be made, and none takes longer.
-spec fn lengthens_nothing(before: Town, after: Town) -> Bool {
-  every wears_boots: Bool {
-    every from: PlaceId {
-      every to: PlaceId {
-        if before.has(from) {
-          is_no_slower(before.timetable(wears_boots), after.timetable(wears_boots), from, to)
-        }
-      }
-    }
+// Every journey can still be made, and none takes longer.
+spec fn lengthens_nothing(before: Timetable, after: Timetable) -> Bool {
+  every from in before.ids {
+    every to: PlaceId { is_no_slower(before, after, from, to) }
   }
 }
 
@@ -381,22 +388,16 @@ pub proof fn shown_times_never_lengthen(
   }
 }
 
-proof fn growth_lengthens_nothing(town: Town, grown: Town) {
+proof fn growth_lengthens_nothing(town: Town, grown: Town, wears_boots: Bool) {
   require keeps_ways(town, grown) and grown.places == town.places
-  claim lengthens_nothing(town, grown)
+  claim lengthens_nothing(town.timetable(wears_boots), grown.timetable(wears_boots))
 
-  prove every wears_boots: Bool {
-    every from: PlaceId {
-      every to: PlaceId {
-        if town.has(from) {
-          is_no_slower(town.timetable(wears_boots), grown.timetable(wears_boots), from, to)
-        }
-      }
+  prove every from in town.timetable(wears_boots).ids {
+    every to: PlaceId {
+      is_no_slower(town.timetable(wears_boots), grown.timetable(wears_boots), from, to)
     }
   } by {
-    if town.has(from) {
-      shown_times_never_lengthen(town, wears_boots, grown, wears_boots, from, to)
-    }
+    shown_times_never_lengthen(town, wears_boots, grown, wears_boots, from, to)
   }
 }
 

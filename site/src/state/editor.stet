@@ -116,7 +116,9 @@ pub fn start_line() {
   open(:line(none, LineDraft.blank(notebook.town))) catch refusal { refuse(refusal) }
 }
 
-pub fn open_line(at: Size) { open(:line(at, LineDraft.from_line(notebook.town.lines[at]))) }
+pub fn open_line(at: Size) {
+  open(:line(at, LineDraft.from_line(notebook.town.lines[at])))
+}
 
 pub fn save_line(at: Size?, line: Line) {
   notebook.change(it => {

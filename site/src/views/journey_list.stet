@@ -65,7 +65,13 @@ action toggle(id: PlaceId) {
   Window.scroll_into_view("trip-{id}")
 }
 
-view TripRow(place: Place, journey: Journey, real_minutes: Int?, extra_minutes: Int?, longest: Int) {
+view TripRow(
+  place: Place,
+  journey: Journey,
+  real_minutes: Int?,
+  extra_minutes: Int?,
+  longest: Int,
+) {
   var is_pointed_at = false
 
   fn point(is_on_row: Bool) {

@@ -17,7 +17,9 @@ pub live hint: Text = match editor.tool {
   :erase => "Drag across scenery to rub it out."
 }
 
-fn has_ways() -> Bool { not notebook.town.links.is_empty() or not notebook.town.lines.is_empty() }
+fn has_ways() -> Bool {
+  not notebook.town.links.is_empty() or not notebook.town.lines.is_empty()
+}
 
 fn second_end_hint() -> Text? {
   "From {notebook.name_of(try editor.first_end)} to where? Click a second place."
