@@ -62,10 +62,6 @@ fn rides_on(line: Line) -> List<Leg> {
 
   var rides = List<Leg>()
   for on in 0..line.stops.size {
-    invariant every leg: Leg {
-      rides.has(leg) == (is_ride_on(line, leg) and leg.ride is some(ride) and ride.on < on)
-    }
-
     for off in 0..line.stops.size {
       invariant every leg: Leg {
         rides.has(leg)

@@ -197,8 +197,8 @@ pub fn Town.add_link(edit self, link: Link) {
   if @has_twin(link) { fail Refusal.twin_boots }
   if @links.size >= max_links { fail Refusal.too_many_links }
   @links.push(link)
-  proof growth_lengthens_nothing(old self, self, true)
-  proof growth_lengthens_nothing(old self, self, false)
+  proof growth_lengthens_nothing(old self, self, true)   // With the boots on,
+  proof growth_lengthens_nothing(old self, self, false)  // and with them off.
 }
 
 // A pair of boots can be saved as it is, even if an older map has its twin.
@@ -246,8 +246,8 @@ pub fn Town.add_line(edit self, line: Line) {
   if @lines.size >= max_lines { fail Refusal.too_many_lines }
   if @lines.any(other => other.name == line.name) { fail Refusal.name_taken }
   @lines.push(line)
-  proof growth_lengthens_nothing(old self, self, true)
-  proof growth_lengthens_nothing(old self, self, false)
+  proof growth_lengthens_nothing(old self, self, true)   // With the boots on,
+  proof growth_lengthens_nothing(old self, self, false)  // and with them off.
 }
 
 pub fn Town.change_line(edit self, at: Size, line: Line) {
@@ -286,8 +286,8 @@ pub fn Town.switch_line(edit self, at: Size, is_running: Bool) {
 
   @lines[at] = @lines[at].switched(is_running)
   proof if is_running {
-    growth_lengthens_nothing(old self, self, true)
-    growth_lengthens_nothing(old self, self, false)
+    growth_lengthens_nothing(old self, self, true)   // With the boots on,
+    growth_lengthens_nothing(old self, self, false)  // and with them off.
   }
 }
 
