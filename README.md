@@ -13,21 +13,23 @@ It opens on a sample town. **Map your own** gives you an empty island.
 - **Sketch** is the town as it's drawn. Add places, drag them about, link them, and draw rivers, lanes, houses, woods and hills.
 - **Time** stretches the sketch so that each distance is near its quickest journey's time, and says how far off it is on average. Tug a place, and it springs back.
 - **Rings** is exact. Click a place, and every other one moves to its journey time from there.
+- **Lines** are buses and trains with several stops, and one wait to board. Switch one off to see what it would cost you.
 - **Boots** put two places a minute apart, and the town crumples round them. The page says what they save, and can find the pair that would save most.
 
-The sidebar lists each journey with its legs, and can add and change places and links from the keyboard. Press `?` for the shortcuts. The map is kept in the browser, and the menu saves it as a file or a picture.
+The sidebar lists each journey with its legs, and can add and change places, links and lines from the keyboard. Press `?` for the shortcuts. The map is kept in the browser, and the menu saves it as a file or a picture.
 
 ## Its rules
 
 | Rule | Proved | Only tested |
 |-|-|-|
-| Journey times are the shortest sums of entered minutes. | The search ends. Each time is the sum along a route that follows the links, and no route is quicker. The list of journeys has every other place, nearest first, each with its own journey. A number on a link's tag is that link's minutes. | That the sidebar shows that list, and that a tag that has room is painted, on its own link. |
-| Adding a link never lengthens a journey. | After a link is added or the boots are put on, every journey can still be made, and none takes longer. A link is refused only if it doesn't join two different places on the map, it's a second pair of boots between them, or the map is full. | That the forms and tools add the link that was asked for. |
+| A journey's time is the least sum of links, hops and one wait for each boarding. | The search ends. Each time is the sum of its journey's legs. A leg is a link, or a ride between two stops of a running line, which takes the line's wait and the hops between them. No route is quicker, or as quick with fewer boardings. The list of journeys has every other place, nearest first, each with its own journey. A number on a tag is its link's or its hop's minutes. | That the sidebar shows that list, with each ride's stops, wait and bar. That a tag that has room is painted, on its own link or hop. |
+| Adding a link or a line, or switching a line on, never lengthens a journey. | After any of those, or once the boots are put on, every journey can still be made, and none takes longer. A link is refused only if it doesn't join two different places on the map, it's a second pair of boots between them, or the map is full. A new line is refused only if it breaks a rule of lines, its name is taken, a stop isn't on the map, or the map is full. | That the forms, tools and switches make the change that was asked for. How the line's form reads what's typed. |
+| A line that's off counts for nothing. | Every time is exactly what it would be if the map didn't have that line. Given the times now and those with every line running, a journey's mark is their difference, and there's none unless it can be made and is slower. | That the list is given those two sets of times, and names the lines that are off. That such a line is faint, and has no tags. |
 | In the centered view, each place sits at its true time radius. | The chart, which is what's painted, gives each reachable place its journey's minutes, and puts it that far from the center, to within a millionth of a minute. Markers count as at rest only when they're exactly there. After a pan or a zoom, a marker's pixel is still at the radius for its minutes, to within a thousandth of a minute. A time that's written by a place is the chart's. | That the springs do come to rest, which takes about two seconds. That the rings and the badges are painted at those pixels, and that each ring's label is true. |
 | Unreachable places float offshore with no invented time. | In Rings, a place counts as offshore just when there's no route to it, and in Time, just when it's off the mainland. So in both, any other place that has a time from the start is never offshore. No time is ever written as its own. | That it floats in open water, beyond the last ring, and says "no way there" or "cut off". That no ring's label is put beside it. |
 | Boots put two places a minute apart. | Every pair takes one minute, however it was made. While the boots are on, the journey between a pair's ends is exactly one minute. Adding or changing a link never gives two places a second pair. | That an older map with a slower pair, or with twins, still opens. What the boots save, and the best pair. |
 | A name and its time cover no other words, marker or scale bar. | The room that a name is given is clear of the other names' rooms, and of each thing that it's told to keep off. The only exception is a place that's pointed at or whose journey is open, which always gets a room, on top if need be. | That it's told of every marker, ring label and control, and of the scale bar, and that its letters stay in its room. That it's nearest its own marker or has a line to it, that a link's minutes give way, and that the start gets first choice. That any other name shows at all. |
-| A change to the town changes nothing else. | Changing or removing a link affects the chosen link alone. Removing a place takes just its own links. No other change to a place or the scenery touches a link. Erasing at a spot takes just the strokes that have a dab within the eraser's reach. Links always join two of the town's places. Of the tags under a click, the top one's link is chosen. | Which tags show and where, and that the chosen link's form opens. What drawing does to the scenery, which spots the eraser passes, and that its reach is 24 units of the sketch. |
+| A change to the town changes nothing else. | Changing, switching or removing a link or a line affects that one alone. Removing a place takes just its own links and stops, and a line goes only if that leaves it one stop. The ride between any two stops that are left takes as long as it did. No other change to a place or the scenery touches a link or a line. Erasing at a spot takes just the strokes that have a dab within the eraser's reach. Links always join two of the town's places, and lines stop only at its places. Of the tags under a click, the top one's link or line is chosen. | Which tags show and where, and that the chosen one's form opens. That a hop is drawn clear of the others between its places. What drawing does to the scenery, which spots the eraser passes, and that its reach is 24 units of the sketch. |
 
 **Where the proofs stop.**
 
@@ -36,9 +38,9 @@ The sidebar lists each journey with its legs, and can add and change places and 
 - The proof about pixels is for a pan of up to a million pixels, a zoom from 0.0000001 to 1,000, and a minute that's at least a thousandth of a pixel long.
 - The proofs about words say what may be written and which rooms the names get, and not that anything is written there. Tests read that back from whole frames, by taking the canvas's place at the `Easel` port. From there to the screen, they only sample pixels.
 
-The fit of the Time view and its scale bar, the gestures, scrolling to a journey, which route is lit, saving, getting back an unreadable save and Undo are only tested too. Browsers have no lock on their storage, so if two tabs save within a few milliseconds, one change can be lost.
+The fit of the Time view and its scale bar, the gestures, scrolling to a journey, which route and hops are lit, where messages go, saving, getting back an unreadable save and Undo are only tested too. Browsers have no lock on their storage, so if two tabs save within a few milliseconds, one change can be lost.
 
-**Checked at run time.** A saved or opened town is checked against the rules of towns and links as it's read. Each chart checks that its timetable has the town's places, that no journey on the rings is over 40,000 minutes, and that a minute is from 0.001 to 10,000 units long on the sheet. The proof of the radius relies on those, and a test tries the towns that come nearest to the limits. A change to a link checks that there's one at that position.
+**Checked at run time.** A saved or opened town is checked against the rules of towns, links and lines as it's read. Each chart checks that its timetable has the town's places, that no journey on the rings is over 40,000 minutes, and that a minute is from 0.001 to 10,000 units long on the sheet. The proof of the radius relies on those, and a test tries the towns that come nearest to the limits. A change to a link or a line checks that there's one at that position.
 
 ## Bus and train lines
 
@@ -52,6 +54,8 @@ These were left open:
 - Two names clash only if they're spelled alike, once the form has trimmed the spaces from their ends. So "Coast" and "coast" can both be lines.
 - A line may have any color, even another line's. A new one starts with the first of twelve that no line has.
 - In the form, removing a stop adds its two hops together, as removing its place would. Inserting one adds a hop with no minutes yet.
+- A line has a dark edge, which tells it from a link. A pale line's minutes are written in black. In a journey's bar, a wait is hatched.
+- "Add a line" on a full map says so at once, and opens no form.
 - Saving a line's form leaves its switch as it was.
 - The Places tab counts lines only on a map that has some.
 
@@ -75,7 +79,7 @@ These were left open:
 - A map that an earlier release saved still opens. An earlier release needn't open a newer save.
 - Undo goes back over every change, until the page is reloaded or another tab changes the map.
 - If the saved map can't be read, the page shows the sample, and its message offers the old text as a file, exactly as it was stored. So does the menu, for as long as the browser keeps that text. If there have been several, it numbers them from the oldest.
-- Messages keep clear of the tools.
+- Messages go just above the hint and the tools, or below them once a phone's page has been scrolled far enough. If there are more than fit, they scroll.
 - A tab that slept while another changed the map catches up at its next change. It drops that change, and says so.
 
 ## The code
@@ -84,7 +88,7 @@ It's all in site/src.
 
 | Folder | Has |
 |-|-|
-| rules/ | Towns, journeys and boots. Start at journeys.stet. |
+| rules/ | Towns, lines, journeys and boots. Start at leg.stet, and then journeys.stet. |
 | map/ | The geometry: the two layouts, the rubber sheet, the island and the springs. radius.stet has the proofs about rounding. |
 | paint/ | The layers of the canvas. plates.stet finds room for the names. Words and rings go through easel.stet, where tests can read them. |
 | state/ | The vars, and what each click, drag and key does to them. |
@@ -96,4 +100,5 @@ It uses Stet's look, icons, dialogs, menus, tabs, toasts, tooltips, shortcuts, d
 - extra/panes would add a divider, but the sidebar gains nothing from more room, and on a phone it scrolls below the map.
 - The combobox is for more options than a plain select can show, and there are 40 places at most.
 - uploads is a queue for sending files. Here a menu item opens one, and nothing is sent.
-- The journeys and the places are lists and not data tables, since they have no columns to sort and a journey opens to show its legs.
+- extra/sortable would reorder a line's stops, but a hop's minutes belong to the two stops round it, so they'd be wrong after a move. Stops are inserted and removed instead.
+- The journeys, the places and the lines are lists and not data tables, since they have no columns to sort and a journey opens to show its legs.

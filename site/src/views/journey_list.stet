@@ -114,7 +114,7 @@ view Stretch(leg: Leg, longest: Int) {
   moving = F64(leg.moving) * minute
 
   if leg.ride is some(ride) {
-    color: Color = ride.color
+    color: Color = ride.color  // A style takes only a plain Color.
     if ride.wait > 0 {
       <span class="wait" style.width="{F64(ride.wait) * minute}%"></span>
     }

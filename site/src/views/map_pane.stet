@@ -22,7 +22,7 @@ pub view MapPane() {
       class.pointing={pointer.hovered is not none}
       class.drawing={editor.tool.needs_sketch}
       role="img"
-      aria-label="The map. The lists beside it have its journeys, places and links."
+      aria-label="The map. The lists beside it have its journeys, places, links and lines."
       tabindex="0"
       on.mount={stage.measure(element)}
       on.pointerdown={pointer.press(event)}
