@@ -42,6 +42,17 @@ The fit of the Time view and its scale bar, the gestures, scrolling to a journey
 
 **Checked at run time.** A saved or opened town is checked against the rules of towns, links and lines as it's read. Each chart checks that its timetable has the town's places, that no journey on the rings is over 40,000 minutes, and that a minute is from 0.001 to 10,000 units long on the sheet. The proof of the radius relies on those, and a test tries the towns that come nearest to the limits. A change to a link or a line checks that there's one at that position.
 
+## Entering a link again
+
+**A question for the owner:** should a slower time replace the old one even when that lengthens a journey? The ticket says to bring the old link up to date, but SPEC.md says that adding a link never lengthens a journey. Where they clash, SPEC.md's rule is kept.
+
+- Two links are the same if they join the same two places, in either order, and are of the same kind. A line's hops aren't links, so they never match.
+- Adding a walk, bus or train that the map already has makes no second one, and needs no room. The old link takes the new minutes, and keeps its row and the order of its places. Every other link, line and place stays as it was.
+- Slower minutes are taken only if no journey gets longer, between any two places, with the boots on or off. Lines count as they're switched now. Otherwise the link keeps its minutes, and the message says why, and that its own form can slow it.
+- A message names the two places and the link's minutes, and the old minutes if they changed. One Undo takes the change back. If nothing changed, there's nothing to undo.
+- A link's own form refuses a change that would make it the same as another link, says why, and keeps what was typed.
+- An older map keeps any links that it has several times, and each can be saved or removed in its own form. Adding that link again goes to the one with the fewest minutes, and to the earliest of those in a tie.
+
 ## Bus and train lines
 
 - A line has a name of 1 to 28 letters that no other line has, a color, a wait of 0 to 60 minutes, and 2 to 15 different stops. Each hop takes at least a minute, and they take 999 at most in all. A map holds 12 lines, besides its links. A saved line that breaks these rules makes the map unreadable.
@@ -63,7 +74,7 @@ These were left open:
 
 - A link takes whole minutes, from 1 to 999, and the same in both directions. Changing between links is free, so count any wait in the minutes.
 - Boots always take one minute, so the link form asks for no minutes for them. If an older map has a slower pair, that takes one minute once the map is opened, with no notice.
-- A second link between two places goes beside the first, but the form refuses a second pair of boots between them, and says why. An older map keeps any twins that it has, and the card lists each. Changing or removing a link, or taking the boots off, can lengthen a journey.
+- A link of another kind goes beside the first between two places, but the form refuses a second pair of boots between them, and says why. An older map keeps any twins that it has, and the card lists each. Changing or removing a link, or taking the boots off, can lengthen a journey.
 - Time's mainland is the starting place and all that can be reached from it, counting boots while they're worn. If it reaches no other place, the mainland is the largest group of linked places. The rest float offshore. The Sketch view shows every place where it was drawn.
 - The Time view's scale bar takes up a quarter of the canvas's width at most. Where a minute is longer than that, it shows seconds, or a fraction of one.
 - The Time view leaves a little room between places that are very near in time. The Rings view doesn't, so their markers can overlap. Zooming in parts them, unless another journey is hundreds of times as long.
@@ -72,6 +83,7 @@ These were left open:
 - Opening a journey scrolls its legs into sight, or as many as fit below its row.
 - A route is lit while its row or its place is pointed at, or its journey is open.
 - A click on a marker, or just beside it, goes to the place and not to a tag there.
+- The coast's dark line runs all the way round the land, in every view.
 - Scenery changes no journey, and the eraser takes the whole of each stroke that it touches. A map holds 40 places, 160 links and 3,000 dabs of scenery, and one that's full animates slowly.
 - The map zooms out to half its fitted size, and in to twelve times that size, or to two pixels for each unit of the sketch if that's more.
 - The best pair of boots is chosen from the whole town: it's the one that saves the most minutes over all the journeys, offshore ones too. Making a new journey possible saves none.
