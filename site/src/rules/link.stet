@@ -49,8 +49,10 @@ pub fn Link.reversed(self) -> Link {
 // The two places, in the same order whichever way the link faces.
 pub fn Link.ends(self) -> (PlaceId, PlaceId) { (min(@from, @to), max(@from, @to)) }
 
+// Twins are the same link, whatever their minutes.
 pub fn Link.is_twin_of(self, other: Link) -> Bool {
-  claim result == (@mode == :boots and (other == self or other == @reversed()))
+  spec has_same_ends = (other.from, other.to) == (@from, @to) or (other.to, other.from) == (@from, @to)
+  claim result == (other.mode == @mode and has_same_ends)
 
-  @mode == :boots and other.mode == :boots and @ends() == other.ends()
+  @mode == other.mode and @ends() == other.ends()
 }

@@ -3,7 +3,7 @@ import json { Json }
 import ./journeys
 import ./leg { along }
 import ./line { Line, max_riding, max_stops, max_wait }
-import ./link { Link, PlaceId, max_places }
+import ./link { Link, Mode, PlaceId, max_places }
 import ./timetable { Timetable }
 
 // These limits keep the map quick to draw.
@@ -57,6 +57,7 @@ pub type Refusal =
   | same_place
   | unknown_place
   | twin_boots
+  | twin_link(Mode)
   | too_many_lines
   | name_taken
   | too_few_stops
@@ -74,6 +75,7 @@ pub table explain(refusal: Refusal) -> Text {
   :same_place      => "Choose two different places."
   :unknown_place   => "That place is no longer on the map."
   :twin_boots      => "Those two places already have a pair of boots."
+  :twin_link(mode) => "Those two places already have a {mode.name} link. Change that one instead."
   :too_many_lines  => "A map has room for {max_lines} lines. Remove one first."
   :name_taken      => "Another line already has that name."
   :too_few_stops   => "A line needs at least 2 stops."
@@ -185,7 +187,9 @@ pub fn Town.remove_place(edit self, id: PlaceId) {
 // take away a quick bus.
 pub fn Town.add_link(edit self, link: Link) {
   claim succeeds
-    == (can_join(old @places, link) and not old @has_twin(link) and old @links.size < max_links)
+    == (can_join(old @places, link)
+      and not (link.mode == :boots and old @has_twin(link))
+      and old @links.size < max_links)
   claim if fails { identical(self, old self) } else { @links == old @links + [link] }
   claim adds_no_twin(old @links, @links)
   claim @places == old @places and @strokes == old @strokes and @lines == old @lines
@@ -194,14 +198,14 @@ pub fn Town.add_link(edit self, link: Link) {
   }
 
   @check_ends(link)
-  if @has_twin(link) { fail Refusal.twin_boots }
+  if link.mode == :boots and @has_twin(link) { fail Refusal.twin_boots }
   if @links.size >= max_links { fail Refusal.too_many_links }
   @links.push(link)
   proof growth_lengthens_nothing(old self, self, true)   // With the boots on,
   proof growth_lengthens_nothing(old self, self, false)  // and with them off.
 }
 
-// A pair of boots can be saved as it is, even if an older map has its twin.
+// A link can be saved with its own places and mode, even if an older map has its twin.
 pub fn Town.change_link(edit self, at: Size, link: Link) {
   require at < @links.size
   spec makes_twin = old @has_twin(link) and not (old @links)[at].is_twin_of(link)
@@ -216,7 +220,10 @@ pub fn Town.change_link(edit self, at: Size, link: Link) {
   claim @places == old @places and @strokes == old @strokes and @lines == old @lines
 
   @check_ends(link)
-  if @has_twin(link) and not @links[at].is_twin_of(link) { fail Refusal.twin_boots }
+  if @has_twin(link) and not @links[at].is_twin_of(link) {
+    fail if link.mode == :boots { Refusal.twin_boots } else { Refusal.twin_link(link.mode) }
+  }
+
   @links[at] = link
 }
 

@@ -90,3 +90,22 @@ test "the eraser takes a dab that's just within its reach, and leaves one that's
   town.erase_near(middle, 24)
   expect town.strokes == [far]
 }
+
+test "a link can't be changed into another, by its kind or by either end" {
+  var town = hamlet()
+  town.add_link(Link(0, 1, :train, 2))
+  before = copy town
+  expect town.change_link(3, Link(1, 0, :bus, 2)) fails :twin_link(:bus)
+  expect town.change_link(1, Link(2, 0, :walk, 7)) fails :twin_link(:walk)
+  expect town.change_link(2, Link(1, 2, :walk, 40)) fails :twin_link(:walk)
+  expect town == before
+}
+
+test "an older map's twin walks can each be saved, either way round, but can't come back" {
+  var town = hamlet()
+  add_unchecked(edit town, Link(1, 2, :walk, 7))
+  expect json.try_decode<Town>(json.encode(town)) == town
+  expect town.change_link(3, Link(2, 1, :walk, 9)) succeeds
+  expect town.change_link(1, Link(2, 1, :bus, 7)) succeeds
+  expect town.change_link(1, Link(2, 1, :walk, 7)) fails :twin_link(:walk)
+}

@@ -73,11 +73,12 @@ fn fill_in(tab: BrowserTab, entry: Entry) -> Entry {
   Entry { ..entry, minutes: if entry.mode == :boots { 1 } else { entry.minutes } }
 }
 
-// Whether a link other than the one in this row already has boots between the same places.
+// Whether a link other than the one in this row is of the same kind, between the same places.
 fn Model.would_refuse(self, entry: Entry, row: Int?) -> Bool {
+  if row is none and entry.mode != :boots { return false }
   for at, it in @entries {
     has_same_ends = [it.from, it.to].sorted() == [entry.from, entry.to].sorted()
-    if at != row and it.mode == :boots and entry.mode == :boots and has_same_ends { return true }
+    if at != row and it.mode == entry.mode and has_same_ends { return true }
   }
 
   false

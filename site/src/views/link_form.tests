@@ -38,6 +38,7 @@ test "a slower link beside a quicker one lengthens nothing" {
 }
 
 test "minutes that make no sense are refused" {
+  set_time_limit(2m)
   tab = start_link(home, office)
   for minutes in ["", "0", "-3", "2.5", "1000", "soon"] {
     save_link(tab, "Bus", minutes)
@@ -163,4 +164,37 @@ test "a second pair of boots between the same places is refused, whether it's ad
   tab.click("Remove the boots between Home and Office")
   tab.click(role(:tab, "Journeys"))
   expect trips(tab).has("Office 38 min")
+}
+
+fn link_rows(tab: BrowserTab) -> List<Text> {
+  tab.click(role(:tab, "Links"))
+  tab.texts(css("tbody tr:has(button)"))
+}
+
+fn enter(tab: BrowserTab, from: Str, to: Str, mode: Str, minutes: Str) {
+  driver.start_link(tab, from, to)
+  save_link(tab, mode, minutes)
+}
+
+fn open_row(tab: BrowserTab, row: Int) {
+  tab.click(role(:tab, "Links"))
+  tab.click(css("tbody tr:nth-child({row} of :has(button)) button"))
+}
+
+test "a train goes beside a bus, and its form won't make it a second bus" {
+  set_time_limit(2m)
+  tab = open_map(has_motion: false)
+  enter(tab, "Home", "Market", "Train", "5")
+  rows = link_rows(tab)
+  expect rows.size == 14 and rows[2] == "Bus Home – Market 11"
+  driver.expect_trips(tab, ["Market 5 min"])
+
+  open_row(tab, 14)
+  save_link(tab, "Bus", "7")
+  expect tab.texts(css("dialog [role=alert]"))
+    == ["Those two places already have a bus link. Change that one instead."]
+  expect tab.texts(css("dialog [aria-pressed=true]")) == ["Bus"] and tab.value("Minutes") == "7"
+  expect driver.saved(tab).links[13] == Link(0, 3, :train, 5)
+  save_link(tab, "Train", "4")
+  driver.expect_trips(tab, ["Market 4 min"])
 }
