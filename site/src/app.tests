@@ -144,7 +144,7 @@ test "the fullest town can be shown, and has room for one pair of boots" {
   settle()
   tab.click("Links")
   tab.click("Add a link")
-  driver.save_link(tab, "Bus", "1")
+  driver.save_link(tab, "Train", "1")
   expect tab.is_visible("A map has room for 160 links. Remove one first.")
 }
 

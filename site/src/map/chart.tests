@@ -1,6 +1,6 @@
 import ../rules/link { Link, Minutes }
 import ../rules/sample { sample }
-import ../rules/town { Spot }
+import ../rules/town { Spot, add_unchecked }
 
 const home = 0
 const west = 2
@@ -34,7 +34,7 @@ fn town_of(spots: [Spot; 7], entries: [(Few, Few, Minutes)]) -> Town {
   var town = Town()
   for spot in spots { town.add_place("Hut", :house, spot) }
   for (from, to, minutes) in entries[..min(entries.size, 160)] {
-    if from != to { town.add_link(Link(from, to, :bus, minutes)) }
+    if from != to { add_unchecked(edit town, Link(from, to, :bus, minutes)) }
   }
 
   town

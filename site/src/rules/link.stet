@@ -51,7 +51,8 @@ pub fn Link.ends(self) -> (PlaceId, PlaceId) { (min(@from, @to), max(@from, @to)
 
 // Twins are the same link, whatever their minutes.
 pub fn Link.is_twin_of(self, other: Link) -> Bool {
-  spec has_same_ends = (other.from, other.to) == (@from, @to) or (other.to, other.from) == (@from, @to)
+  spec has_same_ends =
+    (other.from, other.to) == (@from, @to) or (other.to, other.from) == (@from, @to)
   claim result == (other.mode == @mode and has_same_ends)
 
   @mode == other.mode and @ends() == other.ends()

@@ -62,6 +62,16 @@ pub fn Timetable.minutes(self, from: PlaceId, to: PlaceId) -> Int? {
   @journey(from, to)?.minutes
 }
 
+// Whether the journeys between this link's places, there and back, take no longer than it does.
+pub fn Timetable.is_as_quick_as(self, link: Link) -> Bool {
+  @takes_at_most(link.from, link.to, link.minutes)
+    and @takes_at_most(link.to, link.from, link.minutes)
+}
+
+fn Timetable.takes_at_most(self, from: PlaceId, to: PlaceId, limit: Int) -> Bool {
+  @minutes(from, to) is some(minutes) and minutes <= limit
+}
+
 // The places that can be reached from this one, which include itself.
 pub fn Timetable.reachable(self, from: PlaceId) -> List<PlaceId> {
   claim every to: PlaceId {

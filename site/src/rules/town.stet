@@ -3,7 +3,7 @@ import json { Json }
 import ./journeys
 import ./leg { along }
 import ./line { Line, max_riding, max_stops, max_wait }
-import ./link { Link, Mode, PlaceId, max_places }
+import ./link { Link, Minutes, Mode, PlaceId, max_places }
 import ./timetable { Timetable }
 
 // These limits keep the map quick to draw.
@@ -122,18 +122,18 @@ fn can_serve(places: [Place], line: Line) -> Bool {
   line.stops.all(stop => places.any(place => place.id == stop))
 }
 
-// How many pairs of boots join these two places, in either order.
-spec fn pairs_between(links: [Link], a: PlaceId, b: PlaceId) -> Int {
-  links.count(
-    it => it.mode == :boots and ((it.from, it.to) == (a, b) or (it.from, it.to) == (b, a))
-  )
+// How many links of this mode join these two places, in either order.
+spec fn count_between(links: [Link], mode: Mode, a: PlaceId, b: PlaceId) -> Int {
+  links.count(it => it.mode == mode and ((it.from, it.to) == (a, b) or (it.from, it.to) == (b, a)))
 }
 
-// No two places have gained a second pair. An older map may have had one already.
+// No two places have gained a second link of a mode. An older map may have had several already.
 spec fn adds_no_twin(before: [Link], after: [Link]) -> Bool {
   every a: PlaceId {
     every b: PlaceId {
-      pairs_between(after, a, b) <= max(pairs_between(before, a, b), 1)
+      every mode: Mode {
+        count_between(after, mode, a, b) <= max(count_between(before, mode, a, b), 1)
+      }
     }
   }
 }
@@ -145,6 +145,25 @@ pub fn Town.place(self, id: PlaceId) -> Place? { @places.first_where(place => pl
 pub fn Town.has(self, id: PlaceId) -> Bool { @places.any(place => place.id == id) }
 
 pub fn Town.has_twin(self, link: Link) -> Bool { @links.any(other => other.is_twin_of(link)) }
+
+// The position of the link that this one would be entered into. An older map may have a choice.
+pub fn Town.quickest_twin(self, link: Link) -> Size? {
+  claim (result is none) == not @has_twin(link)
+  claim if result is some(at) {
+    at < @links.size and @links[at].is_twin_of(link) and every position, other in @links {
+      if other.is_twin_of(link) { (@links[at].minutes, at) <= (other.minutes, position) }
+    }
+  }
+
+  var best: Size? = none
+  for at, other in @links {
+    if not other.is_twin_of(link) { continue }
+    if best is some(earlier) and @links[earlier].minutes <= other.minutes { continue }
+    best = at
+  }
+
+  best
+}
 
 pub fn Town.add_place(edit self, name: Name, symbol: Symbol, spot: Spot) -> ignorable PlaceId {
   claim succeeds == (old @places.size < max_places)
@@ -183,14 +202,20 @@ pub fn Town.remove_place(edit self, id: PlaceId) {
   @places.retain(place => place.id != id)
 }
 
-// A second link between two places goes beside the first. If it replaced it, a slow walk could
-// take away a quick bus.
+// A link that the town already has gets the new minutes, unless that would lengthen a journey. One
+// of another mode goes beside it, or a slow walk could take away a quick bus.
 pub fn Town.add_link(edit self, link: Link) {
-  claim succeeds
-    == (can_join(old @places, link)
-      and not (link.mode == :boots and old @has_twin(link))
-      and old @links.size < max_links)
-  claim if fails { identical(self, old self) } else { @links == old @links + [link] }
+  spec can_go_in = if old @has_twin(link) { link.mode != :boots } else { old @links.size < 160 }
+  claim succeeds == (can_join(old @places, link) and can_go_in)
+  claim if fails {
+    identical(self, old self)
+  } else if old @quickest_twin(link) is some(at) {
+    is_retimed(old self, at, link.minutes, self)
+      or (identical(self, old self) and would_lengthen(old self, at, link.minutes))
+  } else {
+    @links == old @links + [link]
+  }
+
   claim adds_no_twin(old @links, @links)
   claim @places == old @places and @strokes == old @strokes and @lines == old @lines
   claim every worn: Bool {
@@ -198,11 +223,42 @@ pub fn Town.add_link(edit self, link: Link) {
   }
 
   @check_ends(link)
-  if link.mode == :boots and @has_twin(link) { fail Refusal.twin_boots }
+  if @quickest_twin(link) is some(at) {
+    if link.mode == :boots { fail Refusal.twin_boots }
+    return @retime_link(at, link.minutes)
+  }
+
   if @links.size >= max_links { fail Refusal.too_many_links }
   @links.push(link)
   proof growth_lengthens_nothing(old self, self, true)   // With the boots on,
   proof growth_lengthens_nothing(old self, self, false)  // and with them off.
+}
+
+// No journey gets longer so long as the link's own two places stay as near as it had them. Boots
+// don't count for that, since they can be taken off.
+fn Town.retime_link(edit self, at: Size, minutes: Minutes) {
+  known = @links[at]
+  var retimed = copy self
+  retimed.links[at] = Link(known.from, known.to, known.mode, minutes)
+  if retimed.timetable(false).is_as_quick_as(known) { self = retimed }
+}
+
+// Whether the towns differ only in that the link at this position has these minutes.
+spec fn is_retimed(town: Town, at: Size, minutes: Minutes, retimed: Town) -> Bool {
+  known = town.links[at]
+  retimed.links
+      == town.links[..at] + [Link(known.from, known.to, known.mode, minutes)] + town.links[at + 1..]
+    and retimed.places == town.places
+    and retimed.lines == town.lines
+}
+
+// Whether these minutes are slower than the link's, and would make some real journey longer.
+spec fn would_lengthen(town: Town, at: Size, minutes: Minutes) -> Bool {
+  minutes > town.links[at].minutes and every retimed: Town {
+    if is_retimed(town, at, minutes, retimed) {
+      not lengthens_nothing(town.timetable(false), retimed.timetable(false))
+    }
+  }
 }
 
 // A link can be saved with its own places and mode, even if an older map has its twin.

@@ -1,5 +1,6 @@
 import json
 import ./journeys { quickest }
+import ./line
 
 const middle = Spot { x: 0, y: 0 }
 
@@ -22,7 +23,7 @@ test "removing a place takes its links, so a new place doesn't inherit them" {
 
 test "a slower link beside a quicker one changes no time" {
   var town = hamlet()
-  town.add_link(Link(0, 1, :bus, 50))
+  town.add_link(Link(0, 1, each(Mode.bus, Mode.train), 50))
   expect quickest(town.timetable(true).offered, 0) == quickest(hamlet().timetable(true).offered, 0)
 }
 
@@ -37,10 +38,10 @@ test "a full town refuses more" {
   var town = hamlet()
   link = Link(0, 1, :bus, 5)
   for _ in 3..40 { town.add_place("Hut", :house, middle) }
-  for _ in 3..160 { town.add_link(link) }
+  for _ in 3..160 { add_unchecked(edit town, link) }
   town.add_stroke(Stroke { brush: :river, spots: List.filled(3000, middle) })
   expect town.add_place("Hut", :house, middle) fails :too_many_places
-  expect town.add_link(link) fails :too_many_links
+  expect town.add_link(Link(0, 1, :train, 5)) fails :too_many_links
   expect town.add_stroke(Stroke { brush: :woods, spots: [middle] }) fails :out_of_ink
 }
 
@@ -58,10 +59,10 @@ test "changing or removing one of two equal links leaves the other" {
   var town = hamlet()
   [bus, lane, road] = hamlet().links else panic("the hamlet has three links")
   train = Link(2, 0, :train, 3)
-  town.add_link(bus)
+  add_unchecked(edit town, bus)
   town.change_link(3, train)
   expect town.links == [bus, lane, road, train]
-  town.add_link(lane)
+  add_unchecked(edit town, lane)
   town.remove_link(1)
   expect town.links == [bus, road, train, lane]
 }
@@ -108,4 +109,49 @@ test "an older map's twin walks can each be saved, either way round, but can't c
   expect town.change_link(3, Link(2, 1, :walk, 9)) succeeds
   expect town.change_link(1, Link(2, 1, :bus, 7)) succeeds
   expect town.change_link(1, Link(2, 1, :walk, 7)) fails :twin_link(:walk)
+}
+
+fn minutes_of(town: Town) -> List<Int> { town.links.map(link => Int(link.minutes)) }
+
+test "a link that's entered again keeps its row and its direction, and changes nothing else" {
+  var town = hamlet()
+  town.add_link(Link(1, 2, :walk, 6))
+  expect town == Town {
+    ..hamlet(),
+    links: [Link(0, 1, :bus, 5), Link(2, 1, :walk, 6), Link(0, 2, :walk, 40)],
+  }
+}
+
+test "slower minutes are taken just when another way is as quick as the link was" {
+  var town = hamlet()
+  town.add_link(Link(0, 2, :walk, 999))
+  expect minutes_of(town) == [5, 7, 999]
+
+  // By the mill it's 12 minutes.
+  for minutes in [12, 13] { town.add_link(Link(0, 2, :walk, Minutes(minutes))) }
+  expect minutes_of(town) == [5, 7, 13]
+  for minutes in [11, 12] { town.add_link(Link(0, 2, :walk, Minutes(minutes))) }
+  expect minutes_of(town) == [5, 7, 11]
+}
+
+test "a running line can stand in for a link that's slowed, but boots and a stopped line can't" {
+  var town = hamlet()
+  town.add_link(Link(0, 1, :boots, 1))
+  town.add_line(line.bus("Shuttle", 2, [1, 0], [3]).switched(false))
+  town.add_link(Link(0, 1, :bus, 9))
+  expect minutes_of(town) == [5, 7, 40, 1]
+  town.switch_line(0, true)
+  town.add_link(Link(0, 1, :bus, 9))
+  expect minutes_of(town) == [9, 7, 40, 1]
+}
+
+test "of an older map's twins, the quickest is entered again, and the earliest in a tie" {
+  var town = hamlet()
+  for _ in 0..2 { add_unchecked(edit town, Link(2, 0, :walk, 8)) }
+  town.add_link(Link(0, 2, :walk, 10))
+  expect minutes_of(town) == [5, 7, 40, 10, 8]
+  town.add_link(Link(0, 2, :walk, 6))
+  expect minutes_of(town) == [5, 7, 40, 10, 6]
+  town.add_link(Link(0, 2, :walk, 7))
+  expect minutes_of(town) == [5, 7, 40, 10, 6]
 }

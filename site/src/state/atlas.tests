@@ -73,15 +73,39 @@ fn fill_in(tab: BrowserTab, entry: Entry) -> Entry {
   Entry { ..entry, minutes: if entry.mode == :boots { 1 } else { entry.minutes } }
 }
 
-// Whether a link other than the one in this row is of the same kind, between the same places.
+fn Entry.is_same_link(self, other: Entry) -> Bool {
+  @mode == other.mode and [@from, @to].sorted() == [other.from, other.to].sorted()
+}
+
+// Boots can't be added twice, and no link can be changed into one that's in another row.
 fn Model.would_refuse(self, entry: Entry, row: Int?) -> Bool {
   if row is none and entry.mode != :boots { return false }
   for at, it in @entries {
-    has_same_ends = [it.from, it.to].sorted() == [entry.from, entry.to].sorted()
-    if at != row and it.mode == entry.mode and has_same_ends { return true }
+    if at != row and it.is_same_link(entry) { return true }
   }
 
   false
+}
+
+// Slower minutes for a link that's already there are dropped if they'd make any journey longer.
+fn Model.add(edit self, entry: Entry) {
+  row = @entries.find_where(it => it.is_same_link(entry)) else return @entries.push(entry)
+  var retimed = copy self
+  retimed.entries[row].minutes = entry.minutes
+  for wears_boots in [false, true] {
+    (before, after) = (Model { ..self, wears_boots }, Model { ..retimed, wears_boots })
+    for from in 0..names.size {
+      for to in 0..from {
+        if before.minutes(from, to) is some(earlier)
+            and after.minutes(from, to) is some(later)
+            and later > earlier {
+          return
+        }
+      }
+    }
+  }
+
+  self = retimed
 }
 
 // Takes a step on the page and in the model. Returns false if there's nothing to take it on.
@@ -100,7 +124,7 @@ fn Model.follow(edit self, tab: BrowserTab, step: Step, entry: Entry, row: Int) 
   }
 
   match step {
-    :add => @entries.push(fill_in(tab, entry))
+    :add => @add(fill_in(tab, entry))
     :change => @entries[row] = fill_in(tab, entry)
     :remove => {
       tab.click("Remove")
@@ -195,6 +219,10 @@ test "the list, the rings and Time's mainland agree with a plain model after eve
   }
 
   model.expect_shown(tab)
+  for (from, to, minutes) in [(2, 4, 40), (4, 2, 2), (2, 4, 95)] {
+    expect model.follow(tab, :add, Entry { from, to, mode: :walk, minutes }, 0)
+    model.expect_shown(tab)
+  }
 }
 
 type LineStep = add | change | remove | switch_line | switch_boots | move_center

@@ -2,12 +2,17 @@ import test_tabs { BrowserTab, css, role }
 import ../driver { click_at, color, open_map, save_link, settle, show_sketch, tag_between, trips }
 import ../map/chart { chart_of }
 import ../map/plane { Point, point }
-import ../rules/town { Coordinate, Spot, Town }
+import ../rules/line
+import ../rules/link { Minutes }
+import ../rules/timetable { pairs }
+import ../rules/town { Coordinate, Name, Spot, Town, add_unchecked }
 
 with test_tabs
 
 const home = 0
 const cafe = 1
+const market = 3
+const clock = 4
 const office = 6
 const hermit = 11
 
@@ -33,7 +38,7 @@ test "a slower link beside a quicker one lengthens nothing" {
   tab = start_link(home, cafe)
   before = trips(tab)
   expect tab.has_text(role(:dialog), "now takes 8 min")
-  save_link(tab, "Walk", "90")
+  save_link(tab, "Bus", "90")
   expect trips(tab) == before and tab.is_enabled("Undo")
 }
 
@@ -197,4 +202,83 @@ test "a train goes beside a bus, and its form won't make it a second bus" {
   expect driver.saved(tab).links[13] == Link(0, 3, :train, 5)
   save_link(tab, "Train", "4")
   driver.expect_trips(tab, ["Market 4 min"])
+}
+
+test "a walk that's entered again is brought up to date in its own row, until Undo" {
+  set_time_limit(2m)
+  tab = open_map(has_motion: false)
+  before = link_rows(tab)
+  enter(tab, "Corner Café", "Home", "Walk", "6")
+  expect before.size == 13 and link_rows(tab) == [Text("Walk Home – Corner Café 6")] + before[1..]
+  driver.expect_trips(tab, ["West Station 13 min", "Office 36 min"])
+  tab.click("Undo")
+  expect link_rows(tab) == before and tab.is_disabled("Undo")
+  driver.expect_trips(tab, ["Corner Café 8 min", "Office 38 min"])
+}
+
+test "the Link tool brings a bus up to date, and that's saved" {
+  set_time_limit(2m)
+  tab = start_link(market, home)
+  save_link(tab, "Bus", "9")
+  for _ in 0..2 {
+    expect link_rows(tab).filter(row => row.contains("Home") and row.contains("Market"))
+      == ["Bus Home – Market 9"]
+    driver.expect_trips(tab, ["Clock Tower 18 min", "Harbor 35 min"])
+    tab.reload()
+  }
+}
+
+test "a line's hop isn't a link, so a bus link goes beside it" {
+  set_time_limit(2m)
+  town = line.sample_with([line.bus("No. 7", 6, [home, market, clock], [6, 4])])
+  tab = open_map(town: town, has_motion: false)
+  enter(tab, "Market", "Clock Tower", "Bus", "3")
+  rows = link_rows(tab)
+  expect rows.size == 14 and rows[4] == "Walk Market – Clock Tower 9"
+  expect driver.saved(tab).lines == town.lines
+  driver.expect_trips(tab, ["Clock Tower 14 min"])
+}
+
+fn places_named(names: [Name]) -> Town {
+  var town = Town()
+  for at, name in names {
+    town.add_place(name, :house, Spot { x: at % 5 * 150 - 300, y: at / 5 * 150 })
+  }
+
+  town
+}
+
+test "an older map opens with its three walks, and each can be saved or removed" {
+  set_time_limit(2m)
+  var town = places_named(["A", "B"])
+  for minutes in [12, 8, 8] {
+    add_unchecked(edit town, Link(0, 1, :walk, Minutes(minutes)))
+  }
+
+  tab = open_map(town: town, has_motion: false)
+  expect link_rows(tab) == ["Walk A – B 12", "Walk A – B 8", "Walk A – B 8"]
+  enter(tab, "A", "B", "Walk", "6")
+  expect link_rows(tab) == ["Walk A – B 12", "Walk A – B 6", "Walk A – B 8"]
+  open_row(tab, 1)
+  save_link(tab, "Walk", "11")
+  expect link_rows(tab) == ["Walk A – B 11", "Walk A – B 6", "Walk A – B 8"]
+  open_row(tab, 2)
+  tab.click("Remove")
+  expect link_rows(tab) == ["Walk A – B 11", "Walk A – B 8"]
+}
+
+test "a full map takes a link again, but no new one" {
+  set_time_limit(3m)
+  var town = places_named(List.filled_by(19, at => Name("{Char(u8(65 + at))}")))
+  town.add_link(Link(0, 1, :walk, 9))
+  for (from, to) in pairs(town.places.map(place => place.id))[1..160] {
+    town.add_link(Link(from, to, :bus, 20))
+  }
+
+  tab = open_map(town: town, has_motion: false)
+  enter(tab, "B", "A", "Walk", "4")
+  expect driver.saved(tab).links == [Link(0, 1, :walk, 4)] + town.links[1..]
+  enter(tab, "A", "B", "Bus", "4")
+  expect tab.is_visible("A map has room for 160 links. Remove one first.")
+  expect driver.saved(tab).links.size == 160
 }
