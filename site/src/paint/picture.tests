@@ -140,6 +140,17 @@ test "each link's tag has its own minutes, and the sketch has no other number" {
   expect seen.ring_labels == [] and seen.bar_label is none
 }
 
+test "a walk that's entered again has one tag, with its new minutes" {
+  tab = open_map(has_motion: false)
+  at = show_sketch(tab)
+  driver.start_link(tab, "Corner Café", "Home")
+  driver.save_link(tab, "Walk", "6")
+  settle()
+  tags = read_map().tags
+  beside = tags.filter(tag => distance(tag.at, at[0].mix(at[1], 0.5)) < 60.0)
+  expect tags.size == 13 and beside.map(tag => tag.text) == ["6"]
+}
+
 // By how many minutes the sample's distances are off, for someone who measures them with the bar.
 fn error_by_scale_bar(seen: Reading, times: Timetable) -> F64 {
   var error = 0.0

@@ -6,7 +6,7 @@ import ../rules/line_draft { LineDraft }
 import ../rules/link { Link, Minutes, Mode, PlaceId }
 import ../rules/town { Brush, Place, Refusal, Spot, explain }
 import ./atlas
-import ./notebook
+import ./notebook { name_of }
 
 pub table Tool | label: Str | shortcut: Str | needs_sketch: Bool {
   explore      | "Explore"  | "v"           | false
@@ -99,12 +99,31 @@ fn pick_end(id: PlaceId) {
 }
 
 pub fn save_link(at: Size?, link: Link) {
-  notebook.change(it => {
+  before = copy notebook.town
+  is_kept = notebook.change(it => {
     if at is some(position) { it.change_link(position, link) } else { it.add_link(link) }
   })
 
+  if is_kept and at is none and before.quickest_twin(link) is some(row) {
+    report_again(before.links[row].minutes, notebook.town.links[row], link.minutes)
+  }
+
   if link.mode == :boots { atlas.wear_boots(true) }
   close()
+}
+
+// Says what became of a link that was entered again.
+fn report_again(was: Minutes, now: Link, entered: Minutes) {
+  subject = "The {now.mode.name} between {name_of(now.from)} and {name_of(now.to)}"
+  if now.minutes != was {
+    toasts.show("{subject} now takes {now.minutes} min. It was {was}.", kind: :success)
+  } else if entered == was {
+    toasts.show("{subject} already takes {was} min.")
+  } else {
+    reason = "since adding a link never lengthens a journey"
+    advice = "To make it {entered}, open it in the Links tab."
+    toasts.show("{subject} still takes {was} min, {reason}. {advice}", kind: :warning, duration: 15s)
+  }
 }
 
 pub fn remove_link(at: Size) {

@@ -41,8 +41,9 @@ pub fn unreadable_saves() -> List<Text> {
   texts
 }
 
-// Makes one step that can be undone. If the change is refused, none of it is kept.
-pub fn change<E>(make_change: fn(edit Town) fails E) fails E {
+// Makes one step that can be undone. If the change is refused, none of it is kept. Returns false if
+// it was dropped because another tab had changed the map.
+pub fn change<E>(make_change: fn(edit Town) fails E) -> ignorable Bool fails E {
   var changed = copy @saved.value
   make_change(edit changed)
   keep(changed)
@@ -59,23 +60,25 @@ pub fn keep_preview() { keep(@draft.take() else return) }
 
 pub fn drop_preview() { @draft = none }
 
-fn keep(changed: Town) {
+fn keep(changed: Town) -> ignorable Bool {
   drop_preview()
-  if changed == @saved.value { return }
+  if changed == @saved.value { return true }
   @history.record(@saved.value)
   save(changed)
 }
 
 // A tab that was frozen hasn't heard what other tabs saved meanwhile. Its version would erase their
 // work, and its change may be about a link that has moved in the list, so that's dropped.
-fn save(version: Town) {
+fn save(version: Town) -> ignorable Bool {
   seen = copy @saved.value
   @saved.read_again()
-  if @saved.value == seen {
-    @saved.set(version)
-  } else {
+  if @saved.value != seen {
     toasts.show("The map was changed in another tab, so this change wasn't made.", kind: :warning)
+    return false
   }
+
+  @saved.set(version)
+  true
 }
 
 pub fn replace_with(other: Town) {

@@ -26,7 +26,7 @@ test "a tab that slept through another's change doesn't save over it" {
   expect saved(tab).places.last()?.name == "Mill" and trips(tab).has("Mill no way there")
 }
 
-type Change = add | edit_link | remove_link | move | draw | undo | redo | start_over
+type Change = add | enter_again | edit_link | remove_link | move | draw | undo | redo | start_over
 
 // Gets ready to make a change, lets something happen in between, and then makes it.
 fn make(tab: BrowserTab, change: Change, meanwhile: fn()) {
@@ -38,6 +38,11 @@ fn make(tab: BrowserTab, change: Change, meanwhile: fn()) {
       tab.type("Name", "Pond")
       meanwhile()
       tab.click("Save")
+    }
+    :enter_again => {
+      driver.start_link(tab, "Home", "Corner Café")
+      meanwhile()
+      driver.save_link(tab, "Walk", "6")
     }
     :edit_link | :remove_link => {
       driver.click_at(tab, driver.tag_between(at[2], at[5]))
@@ -71,7 +76,7 @@ test "no kind of change saves over work that this tab hasn't seen, and the tab c
   make(tab, each(Change.all), () => theirs = change_unheard(tab))
   expect saved(tab) == theirs
   expect tab.has_text(css(".toast"), "another tab") and tab.count(css("dialog")) == 0
-  expect tab.is_disabled("Undo") and tab.is_disabled("Redo")
+  expect tab.count(css(".toast")) == 1 and tab.is_disabled("Undo") and tab.is_disabled("Redo")
 
   tab.click(role(:tab, "Links"))
   tab.click("Home – Market")

@@ -181,6 +181,11 @@ fn enter(tab: BrowserTab, from: Str, to: Str, mode: Str, minutes: Str) {
   save_link(tab, mode, minutes)
 }
 
+fn messages(tab: BrowserTab) -> List<Text> {
+  tab.texts(css(".toast"))
+    .map(text => Text(text.strip_suffix(" ×") else panic("it can't be dismissed")))
+}
+
 fn open_row(tab: BrowserTab, row: Int) {
   tab.click(role(:tab, "Links"))
   tab.click(css("tbody tr:nth-child({row} of :has(button)) button"))
@@ -190,6 +195,7 @@ test "a train goes beside a bus, and its form won't make it a second bus" {
   set_time_limit(2m)
   tab = open_map(has_motion: false)
   enter(tab, "Home", "Market", "Train", "5")
+  expect messages(tab) == []
   rows = link_rows(tab)
   expect rows.size == 14 and rows[2] == "Bus Home – Market 11"
   driver.expect_trips(tab, ["Market 5 min"])
@@ -201,6 +207,7 @@ test "a train goes beside a bus, and its form won't make it a second bus" {
   expect tab.texts(css("dialog [aria-pressed=true]")) == ["Bus"] and tab.value("Minutes") == "7"
   expect driver.saved(tab).links[13] == Link(0, 3, :train, 5)
   save_link(tab, "Train", "4")
+  expect messages(tab) == []
   driver.expect_trips(tab, ["Market 4 min"])
 }
 
@@ -209,11 +216,46 @@ test "a walk that's entered again is brought up to date in its own row, until Un
   tab = open_map(has_motion: false)
   before = link_rows(tab)
   enter(tab, "Corner Café", "Home", "Walk", "6")
+  expect messages(tab) == ["The walk between Home and Corner Café now takes 6 min. It was 8."]
   expect before.size == 13 and link_rows(tab) == [Text("Walk Home – Corner Café 6")] + before[1..]
   driver.expect_trips(tab, ["West Station 13 min", "Office 36 min"])
   tab.click("Undo")
   expect link_rows(tab) == before and tab.is_disabled("Undo")
   driver.expect_trips(tab, ["Corner Café 8 min", "Office 38 min"])
+}
+
+test "a walk that's entered just as it was leaves nothing to undo" {
+  tab = open_map(has_motion: false)
+  before = link_rows(tab)
+  enter(tab, "Home", "Corner Café", "Walk", "8")
+  expect messages(tab) == ["The walk between Home and Corner Café already takes 8 min."]
+  expect link_rows(tab) == before and tab.is_disabled("Undo") and tab.count(role(:dialog)) == 0
+}
+
+test "a slower walk that would lengthen a journey is left for the link's own form" {
+  set_time_limit(2m)
+  tab = open_map(has_motion: false)
+  before = trips(tab)
+  enter(tab, "Home", "Corner Café", "Walk", "90")
+  expect messages(tab) == [
+    "The walk between Home and Corner Café still takes 8 min, since adding a link never lengthens a journey. To make it 90, open it in the Links tab.",
+  ]
+
+  expect link_rows(tab)[0] == "Walk Home – Corner Café 8" and tab.is_disabled("Undo")
+  driver.expect_trips(tab, before)
+  open_row(tab, 1)
+  save_link(tab, "Walk", "90")
+  driver.expect_trips(tab, ["Corner Café 30 min"])
+}
+
+test "a slower walk is taken if a bus beside it is quicker anyway" {
+  set_time_limit(2m)
+  tab = open_map(has_motion: false)
+  enter(tab, "Home", "Corner Café", "Bus", "5")
+  enter(tab, "Home", "Corner Café", "Walk", "12")
+  expect messages(tab) == ["The walk between Home and Corner Café now takes 12 min. It was 8."]
+  expect link_rows(tab)[0] == "Walk Home – Corner Café 12"
+  driver.expect_trips(tab, ["Corner Café 5 min"])
 }
 
 test "the Link tool brings a bus up to date, and that's saved" {
@@ -258,6 +300,7 @@ test "an older map opens with its three walks, and each can be saved or removed"
   tab = open_map(town: town, has_motion: false)
   expect link_rows(tab) == ["Walk A – B 12", "Walk A – B 8", "Walk A – B 8"]
   enter(tab, "A", "B", "Walk", "6")
+  expect messages(tab) == ["The walk between A and B now takes 6 min. It was 8."]
   expect link_rows(tab) == ["Walk A – B 12", "Walk A – B 6", "Walk A – B 8"]
   open_row(tab, 1)
   save_link(tab, "Walk", "11")
