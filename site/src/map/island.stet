@@ -67,7 +67,10 @@ fn mesh_within(radii: [F64]) -> List<Point> {
   for ring in 1..=mesh_rings {
     for step in 0..6 * ring {
       turn = (F64(step) + 0.6 * rng.float()) / F64(6 * ring)
-      radius = radii[(turn * F64(coast_points)).to_int_clamped(0, coast_points - 1)]
+
+      // It lies between two of the coast's points, and has to stay short of the nearer one.
+      before = (turn * F64(coast_points)).to_int_clamped(0, coast_points - 1)
+      radius = min(radii[before], radii[(before + 1) % coast_points])
       share = (F64(ring) - 0.25 - 0.5 * rng.float()) / F64(mesh_rings)
       mesh.push(heading(tau * turn) * (radius * share))
     }
@@ -75,6 +78,9 @@ fn mesh_within(radii: [F64]) -> List<Point> {
 
   mesh
 }
+
+// The outer ring of a mesh, in order.
+pub fn rim_of(mesh: [Point]) -> List<Point> { mesh[mesh_position(mesh_rings, 0)..] }
 
 fn mesh_position(ring: Int, step: Int) -> Size {
   if ring == 0 { 0 } else { 3 * ring * (ring - 1) + 1 + step % (6 * ring) }

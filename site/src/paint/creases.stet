@@ -1,6 +1,6 @@
 // Shades the land like crumpled paper, wherever the sheet has been crushed or folded over.
 import browser
-import ../map/island { Facet, facets }
+import ../map/island { Facet, facets, rim_of }
 import ../map/plane { Point, distance }
 import ./drawing { Pen, fill, sand }
 import ./scene { Scene }
@@ -39,6 +39,12 @@ pub fn Creases.folds(self) -> List<(Point, Point)> {
   var lines = List<(Point, Point)>()
   for (from, to) in edges { lines.push((@shown[from], @shown[to])) }
   lines
+}
+
+// The outer edges of the outermost facets.
+pub fn Creases.rim(self) -> List<(Point, Point)> {
+  corners = rim_of(@shown)
+  List.filled_by(corners.size, at => (corners[at], corners[(at + 1) % corners.size]))
 }
 
 // A facet leans further the more it has been crushed.

@@ -41,7 +41,7 @@ pub fn paint_land(pen: Pen, scene: Scene) {
 
   // Every place has an islet under it, which only shows when it leaves the mainland.
   shores = scene.markers.keys().map(id => islet(scene.marker(id), scene.marker_radius())) + [coast]
-  paint_waterline(pen, shores, creased.folds(), scene.marker_radius() / 17.0)
+  paint_waterline(pen, shores, creased, scene.marker_radius() / 17.0)
   paint_real_coast(pen, scene)
   for shore in shores {
     trace_loop(pen, shore)
@@ -53,14 +53,16 @@ pub fn paint_land(pen: Pen, scene: Scene) {
   paint_scenery(pen, scene, coast)
 }
 
-// A fold can stick out past the coast. So this goes along every shore and fold, and the land then
-// covers all but the outside.
-fn paint_waterline(pen: Pen, shores: [List<Point>], folds: [(Point, Point)], scale: F64) {
+// A fold can stick out past the coast, and so can a facet that cuts across a bay. So this follows
+// every shore and fold and the facets' rim, and the land then covers all but the outside.
+fn paint_waterline(pen: Pen, shores: [List<Point>], creased: Creases, scale: F64) {
+  folds = creased.folds()
+
   // Wide lines are most of a frame's cost, so the ripples follow a rougher outline.
   rough_shores = shores.map(shore => every_nth(shore, shore.size.ceil_div(60)))
   trace_edges(pen, rough_shores, every_nth(folds, 4))
   for (reach, color) in ripples { stroke(pen, color, 2.0 * reach * scale) }
-  trace_edges(pen, shores, folds)
+  trace_edges(pen, shores, folds + creased.rim())
   stroke(pen, ink, 3.4)
 }
 
@@ -68,10 +70,10 @@ fn every_nth<T: Copy>(items: [T], n: Int) -> List<T> {
   List.filled_by(items.size / n, at => items[at * n])
 }
 
-fn trace_edges(pen: Pen, shores: [List<Point>], folds: [(Point, Point)]) {
+fn trace_edges(pen: Pen, shores: [List<Point>], edges: [(Point, Point)]) {
   pen.begin_path()
   for shore in shores { add_loop(pen, shore) }
-  for (from, to) in folds {
+  for (from, to) in edges {
     pen.move_to(from.x, from.y)
     pen.line_to(to.x, to.y)
   }
