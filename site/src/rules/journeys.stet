@@ -48,7 +48,7 @@ spec fn is_no_shortcut(found: Journeys, leg: Leg) -> Bool {
   }
 }
 
-spec fn are_settled(offered: [Leg], found: Journeys) -> Bool {
+pub spec fn are_settled(offered: [Leg], found: Journeys) -> Bool {
   every leg in offered { is_no_shortcut(found, leg) }
 }
 
@@ -65,6 +65,7 @@ spec fn work_left(found: Journeys) -> (Int, Int, Int) {
 pub fn quickest(offered: [Leg], from: PlaceId) -> Journeys {
   claim are_real(offered, from, result)
   claim are_unbeaten(offered, from, result)
+  claim are_settled(offered, result)
   claim terminates
 
   var found = Journeys()

@@ -1,5 +1,5 @@
 // The quickest journey between every two places. All the times on the page come from here.
-import ./journeys { Journey, Journeys, are_real, are_unbeaten, quickest }
+import ./journeys { Journey, Journeys, are_real, are_settled, are_unbeaten, quickest }
 import ./leg { Leg, is_offered, legs_of }
 import ./line { Line }
 import ./link { Link, PlaceId }
@@ -17,6 +17,7 @@ pub type Timetable {
   claim every from, found in @journeys {
     are_real(@offered, from, found) and are_unbeaten(@offered, from, found)
   }
+  claim every _, found in @journeys { are_settled(@offered, found) }
 
 pub fn Timetable.new(ids: [PlaceId], links: [Link], lines: [Line] = []) -> Timetable {
   claim result.ids == ids and result.links == links and result.lines == lines
@@ -68,7 +69,7 @@ pub fn Timetable.is_as_quick_as(self, link: Link) -> Bool {
     and @takes_at_most(link.to, link.from, link.minutes)
 }
 
-fn Timetable.takes_at_most(self, from: PlaceId, to: PlaceId, limit: Int) -> Bool {
+pub fn Timetable.takes_at_most(self, from: PlaceId, to: PlaceId, limit: Int) -> Bool {
   @minutes(from, to) is some(minutes) and minutes <= limit
 }
 
@@ -121,4 +122,50 @@ pub fn pairs(ids: [PlaceId]) -> List<(PlaceId, PlaceId)> {
   }
 
   found
+}
+
+// No journey takes longer than one leg that makes it.
+pub proof fn leg_is_matched(times: Timetable, leg: Leg) {
+  require times.offered.has(leg) and times.ids.has(leg.from)
+  claim times.takes_at_most(leg.from, leg.to, leg.minutes())
+
+  prove journeys.is_route(times.offered, leg.from, leg.to, [leg])
+}
+
+// If these times match each leg of a route, they match the whole route.
+pub proof fn route_is_matched(
+  times: Timetable,
+  offered: [Leg],
+  from: PlaceId,
+  to: PlaceId,
+  legs: [Leg],
+) {
+  require times.ids.has(from) and journeys.is_route(offered, from, to, legs)
+  require every leg in offered { times.takes_at_most(leg.from, leg.to, leg.minutes()) }
+  claim times.minutes(from, to) is some(minutes) and minutes <= journeys.total(legs)
+
+  if legs.last() is some(last) {
+    route_is_matched(times, offered, from, last.from, legs[..legs.size - 1])
+    if times.journey(last.from, to) is some(way_round) {
+      going_on_is_no_quicker(times, from, last.from, to, way_round.legs)
+    }
+  }
+}
+
+// Going to one place, and on from there by any route, is no quicker than the journey.
+proof fn going_on_is_no_quicker(
+  times: Timetable,
+  from: PlaceId,
+  via: PlaceId,
+  to: PlaceId,
+  legs: [Leg],
+) {
+  require journeys.is_route(times.offered, via, to, legs)
+  claim if times.minutes(from, via) is some(first) {
+    times.minutes(from, to) is some(minutes) and minutes <= first + journeys.total(legs)
+  }
+
+  if legs.last() is some(last) {
+    going_on_is_no_quicker(times, from, via, last.from, legs[..legs.size - 1])
+  }
 }

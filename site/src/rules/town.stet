@@ -1,10 +1,10 @@
 // A town is everything that a person has entered, and is all that's saved.
 import json { Json }
 import ./journeys
-import ./leg { along }
+import ./leg { Leg, along, is_along, is_ride_on }
 import ./line { Line, max_riding, max_stops, max_wait }
 import ./link { Link, Minutes, Mode, PlaceId, max_places }
-import ./timetable { Timetable }
+import ./timetable { Timetable, leg_is_matched, route_is_matched }
 
 // These limits keep the map quick to draw.
 pub const max_links = 160
@@ -211,9 +211,19 @@ pub fn Town.add_link(edit self, link: Link) {
     identical(self, old self)
   } else if old @quickest_twin(link) is some(at) {
     is_retimed(old self, at, link.minutes, self)
-      or (identical(self, old self) and would_lengthen(old self, at, link.minutes))
+      or (identical(self, old self) and link.minutes > @links[at].minutes)
   } else {
     @links == old @links + [link]
+  }
+
+  // Even slower minutes are taken, unless they'd lengthen a journey that's made without boots.
+  claim every retimed: Town {
+    if succeeds
+        and old @quickest_twin(link) is some(at)
+        and is_retimed(old self, at, link.minutes, retimed)
+        and lengthens_nothing((old self).timetable(false), retimed.timetable(false)) {
+      @links == retimed.links
+    }
   }
 
   claim adds_no_twin(old @links, @links)
@@ -237,9 +247,28 @@ pub fn Town.add_link(edit self, link: Link) {
 // No journey gets longer so long as the link's own two places stay as near as it had them. Boots
 // don't count for that, since they can be taken off.
 fn Town.retime_link(edit self, at: Size, minutes: Minutes) {
+  require at < @links.size and @links[at].mode != :boots
+  claim is_retimed(old self, at, minutes, self)
+    or (identical(self, old self) and minutes > @links[at].minutes)
+  claim every other: Town {
+    if is_retimed(old self, at, minutes, other)
+        and lengthens_nothing((old self).timetable(false), other.timetable(false)) {
+      @links == other.links
+    }
+  }
+
+  claim adds_no_twin(old @links, @links)
+  claim @strokes == old @strokes
+  claim every worn: Bool {
+    lengthens_nothing((old self).timetable(worn), @timetable(worn))
+  }
+
   known = @links[at]
   var retimed = copy self
   retimed.links[at] = Link(known.from, known.to, known.mode, minutes)
+  proof matched_link_lengthens_nothing(self, at, minutes, retimed, true)
+  proof matched_link_lengthens_nothing(self, at, minutes, retimed, false)
+  proof harmless_link_is_matched(self, at, minutes, retimed)
   if retimed.timetable(false).is_as_quick_as(known) { self = retimed }
 }
 
@@ -250,15 +279,6 @@ spec fn is_retimed(town: Town, at: Size, minutes: Minutes, retimed: Town) -> Boo
       == town.links[..at] + [Link(known.from, known.to, known.mode, minutes)] + town.links[at + 1..]
     and retimed.places == town.places
     and retimed.lines == town.lines
-}
-
-// Whether these minutes are slower than the link's, and would make some real journey longer.
-spec fn would_lengthen(town: Town, at: Size, minutes: Minutes) -> Bool {
-  minutes > town.links[at].minutes and every retimed: Town {
-    if is_retimed(town, at, minutes, retimed) {
-      not lengthens_nothing(town.timetable(false), retimed.timetable(false))
-    }
-  }
 }
 
 // A link can be saved with its own places and mode, even if an older map has its twin.
@@ -461,6 +481,102 @@ proof fn growth_lengthens_nothing(town: Town, grown: Town, wears_boots: Bool) {
     }
   } by {
     shown_times_never_lengthen(town, wears_boots, grown, wears_boots, from, to)
+  }
+}
+
+// Each leg of an old journey is still offered, or else it was along the link and has a way round.
+proof fn matched_link_lengthens_nothing(
+  town: Town,
+  at: Size,
+  minutes: Minutes,
+  retimed: Town,
+  worn: Bool,
+) {
+  require at < town.links.size and is_retimed(town, at, minutes, retimed)
+
+  spec before = town.timetable(worn)
+  spec after = retimed.timetable(worn)
+  spec known = town.links[at]
+  claim if retimed.timetable(false).is_as_quick_as(known) { lengthens_nothing(before, after) }
+
+  if retimed.timetable(false).is_as_quick_as(known) {
+    shown_times_never_lengthen(retimed, false, retimed, worn, known.from, known.to)
+    shown_times_never_lengthen(retimed, false, retimed, worn, known.to, known.from)
+    prove every leg in before.offered { after.takes_at_most(leg.from, leg.to, leg.minutes()) } by {
+      if not is_along(known, leg) {
+        other_leg_remains(town, at, minutes, retimed, worn, leg)
+        legs_start_in_town(retimed, worn, leg)
+        leg_is_matched(after, leg)
+      }
+    }
+
+    prove every from in before.ids {
+      every to: PlaceId { is_no_slower(before, after, from, to) }
+    } by {
+      if before.journey(from, to) is some(journey) {
+        route_is_matched(after, before.offered, from, to, journey.legs)
+      }
+    }
+  }
+}
+
+proof fn other_leg_remains(
+  town: Town,
+  at: Size,
+  minutes: Minutes,
+  retimed: Town,
+  worn: Bool,
+  leg: Leg,
+) {
+  require at < town.links.size and is_retimed(town, at, minutes, retimed)
+  require town.timetable(worn).offered.has(leg) and not is_along(town.links[at], leg)
+  claim retimed.timetable(worn).offered.has(leg)
+
+  prove every link in town.links { link == town.links[at] or retimed.links.has(link) }
+}
+
+proof fn legs_start_in_town(town: Town, worn: Bool, leg: Leg) {
+  require town.timetable(worn).offered.has(leg)
+  claim town.has(leg.from)
+
+  prove every link in town.links {
+    if is_along(link, leg) { town.has(leg.from) }
+  }
+
+  prove every line in town.lines {
+    if is_ride_on(line, leg) { town.has(leg.from) }
+  }
+}
+
+// A link that's no slower matches itself. Otherwise the journey between its places is the test.
+proof fn harmless_link_is_matched(town: Town, at: Size, minutes: Minutes, retimed: Town) {
+  require at < town.links.size and town.links[at].mode != :boots
+  require is_retimed(town, at, minutes, retimed)
+
+  spec known = town.links[at]
+  spec is_matched = retimed.timetable(false).is_as_quick_as(known)
+  claim is_matched or minutes > known.minutes
+  claim every other: Town {
+    if is_retimed(town, at, minutes, other)
+        and lengthens_nothing(town.timetable(false), other.timetable(false)) {
+      is_matched
+    }
+  }
+
+  leg_is_matched(town.timetable(false), along(known))
+  leg_is_matched(town.timetable(false), along(known.reversed()))
+  leg_is_matched(retimed.timetable(false), along(retimed.links[at]))
+  leg_is_matched(retimed.timetable(false), along(retimed.links[at].reversed()))
+  prove every other: Town {
+    if is_retimed(town, at, minutes, other)
+        and lengthens_nothing(town.timetable(false), other.timetable(false)) {
+      is_matched
+    }
+  } by {
+    if is_retimed(town, at, minutes, other) {
+      shown_times_never_lengthen(other, false, retimed, false, known.from, known.to)
+      shown_times_never_lengthen(other, false, retimed, false, known.to, known.from)
+    }
   }
 }
 

@@ -122,7 +122,11 @@ fn report_again(was: Minutes, now: Link, entered: Minutes) {
   } else {
     reason = "since adding a link never lengthens a journey"
     advice = "To make it {entered}, open it in the Links tab."
-    toasts.show("{subject} still takes {was} min, {reason}. {advice}", kind: :warning, duration: 15s)
+    toasts.show(
+      "{subject} still takes {was} min, {reason}. {advice}",
+      kind: :warning,
+      duration: 15s,
+    )
   }
 }
 
