@@ -531,8 +531,6 @@ proof fn other_leg_remains(
   require at < town.links.size and is_retimed(town, at, minutes, retimed)
   require town.timetable(worn).offered.has(leg) and not is_along(town.links[at], leg)
   claim retimed.timetable(worn).offered.has(leg)
-
-  prove every link in town.links { link == town.links[at] or retimed.links.has(link) }
 }
 
 proof fn legs_start_in_town(town: Town, worn: Bool, leg: Leg) {
