@@ -175,6 +175,19 @@ test "the fullest town with twelve full lines opens in each view, and its lines 
   }
 }
 
+test "the fullest town takes a link again, quicker or slower, unless a journey would get longer" {
+  set_time_limit(3m)
+  town = fullest_with_lines()
+  tab = open_map(town: town, has_motion: false)
+
+  // Line 0 gets there in 7 minutes, and the bus link took 10.
+  for (entered, kept) in [(999, 999), (3, 3), (4, 3)] {
+    driver.start_link(tab, "Place 1", "Place 0")
+    driver.save_link(tab, "Bus", "{entered}")
+    expect driver.saved(tab).links == [Link(0, 1, :bus, Minutes(kept))] + town.links[1..]
+  }
+}
+
 test "clicking and typing at random in a line's form breaks nothing" {
   set_time_limit(3m)
   tab = open_map(town: line.sample_with([line.number_7(), line.coast()]), has_motion: false)
