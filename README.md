@@ -23,7 +23,8 @@ The sidebar lists each journey with its legs, and can add and change places, lin
 | Rule | Proved | Only tested |
 |-|-|-|
 | A journey's time is the least sum of links, hops and one wait for each boarding. | The search ends. Each time is the sum of its journey's legs. A leg is a link, or a ride between two stops of a running line, which takes the line's wait and the hops between them. No route is quicker, or as quick with fewer boardings. The list of journeys has every other place, nearest first, each with its own journey. A number on a tag is its link's or its hop's minutes. | That the sidebar shows that list, with each ride's stops, wait and bar. That a tag that has room is painted, on its own link or hop. |
-| Adding a link or a line, or switching a line on, never lengthens a journey. | After any of those, or once the boots are put on, every journey can still be made, and none takes longer. A link is refused only if it doesn't join two different places on the map, it's a second pair of boots between them, or the map is full. A new line is refused only if it breaks a rule of lines, its name is taken, a stop isn't on the map, or the map is full. | That the forms, tools and switches make the change that was asked for. How the line's form reads what's typed. |
+| Adding a link or a line, or switching a line on, never lengthens a journey. | After any of those, even a link that's entered again, or once the boots are put on, every journey can still be made, and none takes longer. A link is refused only if it doesn't join two different places on the map, it's a second pair of boots between them, or it's new and the map is full. A new line is refused only if it breaks a rule of lines, its name is taken, a stop isn't on the map, or the map is full. | That the forms, tools and switches make the change that was asked for. How the line's form reads what's typed. |
+| Entering a link again doesn't double it. | Adding or changing a link never gives two places a second link of a kind, or one more than an older map had. Entering one again changes at most the minutes of its quickest match, the earliest in a tie, and no other link, line, place or scenery. The minutes are always taken if they're no slower, or if no journey without boots gets longer. A link's own change is refused just when it doesn't join two different places on the map, or would turn it into a link that the map already has. | What the messages say, that a refused form keeps what was typed, and that an older map's twins open. |
 | A line that's off counts for nothing. | Every time is exactly what it would be if the map didn't have that line. Given the times now and those with every line running, a journey's mark is their difference, and there's none unless it can be made and is slower. | That the list is given those two sets of times, and names the lines that are off. That such a line is faint, and has no tags. |
 | In the centered view, each place sits at its true time radius. | The chart, which is what's painted, gives each reachable place its journey's minutes, and puts it that far from the center, to within a millionth of a minute. Markers count as at rest only when they're exactly there. After a pan or a zoom, a marker's pixel is still at the radius for its minutes, to within a thousandth of a minute. A time that's written by a place is the chart's. | That the springs do come to rest, which takes about two seconds. That the rings and the badges are painted at those pixels, and that each ring's label is true. |
 | Unreachable places float offshore with no invented time. | In Rings, a place counts as offshore just when there's no route to it, and in Time, just when it's off the mainland. So in both, any other place that has a time from the start is never offshore. No time is ever written as its own. | That it floats in open water, beyond the last ring, and says "no way there" or "cut off". That no ring's label is put beside it. |
@@ -38,9 +39,9 @@ The sidebar lists each journey with its legs, and can add and change places, lin
 - The proof about pixels is for a pan of up to a million pixels, a zoom from 0.0000001 to 1,000, and a minute that's at least a thousandth of a pixel long.
 - The proofs about words say what may be written and which rooms the names get, and not that anything is written there. Tests read that back from whole frames, by taking the canvas's place at the `Easel` port. From there to the screen, they only sample pixels.
 
-The fit of the Time view and its scale bar, the gestures, scrolling to a journey, which route and hops are lit, where messages go, saving, getting back an unreadable save and Undo are only tested too. Browsers have no lock on their storage, so if two tabs save within a few milliseconds, one change can be lost.
+The fit of the Time view and its scale bar, the gestures, scrolling to a journey, which route and hops are lit, the coast's line, where messages go, saving, getting back an unreadable save and Undo are only tested too. Browsers have no lock on their storage, so if two tabs save within a few milliseconds, one change can be lost.
 
-**Checked at run time.** A saved or opened town is checked against the rules of towns, links and lines as it's read. Each chart checks that its timetable has the town's places, that no journey on the rings is over 40,000 minutes, and that a minute is from 0.001 to 10,000 units long on the sheet. The proof of the radius relies on those, and a test tries the towns that come nearest to the limits. A change to a link or a line checks that there's one at that position.
+**Checked at run time.** A saved or opened town is checked against the rules of towns, links and lines as it's read. Each chart checks that its timetable has the town's places, that no journey on the rings is over 40,000 minutes, and that a minute is from 0.001 to 10,000 units long on the sheet. The proof of the radius relies on those, and a test tries the towns that come nearest to the limits. A change to a link or a line checks that there's one at that position. Entering a link again checks that the journey between its own places is still as quick as the link was, and it's proved that no other can then be longer.
 
 ## Entering a link again
 
@@ -83,7 +84,7 @@ These were left open:
 - Opening a journey scrolls its legs into sight, or as many as fit below its row.
 - A route is lit while its row or its place is pointed at, or its journey is open.
 - A click on a marker, or just beside it, goes to the place and not to a tag there.
-- The coast's dark line runs all the way round the land, in every view.
+- The coast's dark line runs all the way round the land, in every view. Names, links and rings are drawn over it.
 - Scenery changes no journey, and the eraser takes the whole of each stroke that it touches. A map holds 40 places, 160 links and 3,000 dabs of scenery, and one that's full animates slowly.
 - The map zooms out to half its fitted size, and in to twelve times that size, or to two pixels for each unit of the sketch if that's more.
 - The best pair of boots is chosen from the whole town: it's the one that saves the most minutes over all the journeys, offshore ones too. Making a new journey possible saves none.
