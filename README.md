@@ -20,28 +20,74 @@ The sidebar lists each journey with its legs, and can add and change places, lin
 
 ## Its rules
 
-| Rule | Proved | Only tested |
-|-|-|-|
-| A journey's time is the least sum of links, hops and one wait for each boarding. | The search ends. Each time is the sum of its journey's legs. A leg is a link, or a ride between two stops of a running line, which takes the line's wait and the hops between them. No route is quicker, or as quick with fewer boardings. The list of journeys has every other place, nearest first, each with its own journey. A number on a tag is its link's or its hop's minutes. | That the sidebar shows that list, with each ride's stops, wait and bar. That a tag that has room is painted, on its own link or hop. |
-| Adding a link or a line, or switching a line on, never lengthens a journey. | After any of those, even a link that's entered again, or once the boots are put on, every journey can still be made, and none takes longer. A link is refused only if it doesn't join two different places on the map, it's a second pair of boots between them, or it's new and the map is full. A new line is refused only if it breaks a rule of lines, its name is taken, a stop isn't on the map, or the map is full. | That the forms, tools and switches make the change that was asked for. How the line's form reads what's typed. |
-| Entering a link again doesn't double it. | Adding or changing a link never gives two places a second link of a kind, or one more than an older map had. Entering one again changes at most the minutes of its quickest match, the earliest in a tie, and no other link, line, place or scenery. The minutes are always taken if they're no slower, or if no journey without boots gets longer. A link's own change is refused just when it doesn't join two different places on the map, or would turn it into a link that the map already has. | What the messages say, that a refused form keeps what was typed, and that an older map's twins open. |
-| A line that's off counts for nothing. | Every time is exactly what it would be if the map didn't have that line. Given the times now and those with every line running, a journey's mark is their difference, and there's none unless it can be made and is slower. | That the list is given those two sets of times, and names the lines that are off. That such a line is faint, and has no tags. |
-| In the centered view, each place sits at its true time radius. | The chart, which is what's painted, gives each reachable place its journey's minutes, and puts it that far from the center, to within a millionth of a minute. Markers count as at rest only when they're exactly there. After a pan or a zoom, a marker's pixel is still at the radius for its minutes, to within a thousandth of a minute. A time that's written by a place is the chart's. | That the springs do come to rest, which takes about two seconds. That the rings and the badges are painted at those pixels, and that each ring's label is true. |
-| Unreachable places float offshore with no invented time. | In Rings, a place counts as offshore just when there's no route to it, and in Time, just when it's off the mainland. So in both, any other place that has a time from the start is never offshore. No time is ever written as its own. | That it floats in open water, beyond the last ring, and says "no way there" or "cut off". That no ring's label is put beside it. |
-| Boots put two places a minute apart. | Every pair takes one minute, however it was made. While the boots are on, the journey between a pair's ends is exactly one minute. Adding or changing a link never gives two places a second pair. | That an older map with a slower pair, or with twins, still opens. What the boots save, and the best pair. |
-| A name and its time cover no other words, marker or scale bar. | The room that a name is given is clear of the other names' rooms, and of each thing that it's told to keep off. The only exception is a place that's pointed at or whose journey is open, which always gets a room, on top if need be. | That it's told of every marker, ring label and control, and of the scale bar, and that its letters stay in its room. That it's nearest its own marker or has a line to it, that a link's minutes give way, and that the start gets first choice. That any other name shows at all. |
-| A change to the town changes nothing else. | Changing, switching or removing a link or a line affects that one alone. Removing a place takes just its own links and stops, and a line goes only if that leaves it one stop. The ride between any two stops that are left takes as long as it did. No other change to a place or the scenery touches a link or a line. Erasing at a spot takes just the strokes that have a dab within the eraser's reach. Links always join two of the town's places, and lines stop only at its places. Of the tags under a click, the top one's link or line is chosen. | Which tags show and where, and that the chosen one's form opens. That a hop is drawn clear of the others between its places. What drawing does to the scenery, which spots the eraser passes, and that its reach is 24 units of the sketch. |
+The proofs cover how times and positions are worked out, and what each change does to the town. The way from a click to that code, and from its answers to the screen, is only tested. That goes for every rule here: see [where the proofs stop](#where-the-proofs-stop).
 
-**Where the proofs stop.**
+**A journey's time is the least sum of links, hops and one wait for each boarding.**
 
-- They're about calls that return. That nothing panics, and that the layouts end, is only tested.
-- No proof covers state/, which hands the town's times to the chart, and the chart to the painter. It also says where journeys start, and which places are pointed at. Tests change a town through the page, and compare the list, the painted rings and Time's mainland with a plain model after each step.
-- The proof about pixels is for a pan of up to a million pixels, a zoom from 0.0000001 to 1,000, and a minute that's at least a thousandth of a pixel long.
-- The proofs about words say what may be written and which rooms the names get, and not that anything is written there. Tests read that back from whole frames, by taking the canvas's place at the `Easel` port. From there to the screen, they only sample pixels.
+- Proved: A journey is made of legs, and its time is their sum. A leg is a link, or a ride on a running line, which takes the line's wait and the hops that are ridden. No route is quicker, or as quick with fewer boardings, and the search always ends. The list of journeys has every other place, nearest first.
+- Only tested: The stops, wait and bar that are shown for a ride. That the tag on each link or hop has its own minutes.
 
-The fit of the Time view and its scale bar, the gestures, scrolling to a journey, which route and hops are lit, the coast's line, where messages go, saving, getting back an unreadable save and Undo are only tested too. Browsers have no lock on their storage, so if two tabs save within a few milliseconds, one change can be lost.
+**Adding a link or a line, switching a line on or putting the boots on never lengthens a journey.**
 
-**Checked at run time.** A saved or opened town is checked against the rules of towns, links and lines as it's read. Each chart checks that its timetable has the town's places, that no journey on the rings is over 40,000 minutes, and that a minute is from 0.001 to 10,000 units long on the sheet. The proof of the radius relies on those, and a test tries the towns that come nearest to the limits. A change to a link or a line checks that there's one at that position. Entering a link again checks that the journey between its own places is still as quick as the link was, and it's proved that no other can then be longer.
+- Proved: Afterward, every journey can still be made, and none takes longer. That holds for a link that's entered again too, because slower minutes are checked each time, and turned down if they'd lengthen a journey.
+- Proved: Apart from that, adding a link is refused only if it doesn't join two different places on the map, it's a second pair of boots between them, or it's new and the map is full. Adding a line is refused only if it breaks a [rule of lines](#bus-and-train-lines), a stop isn't on the map, or the map is full.
+
+**Entering a link again doesn't double it.**
+
+- Proved: Adding or changing a link never gives two places a second link of the same kind. If an older map already has several, they gain no more.
+- Proved: Entering a link again can change only the old link's minutes. If there are several, that's the quickest, and the earliest in a tie. The new minutes are always taken, unless they'd lengthen a journey with the boots off.
+- Proved: Changing a link is refused just when it wouldn't join two different places on the map, or would turn into another link that the map has.
+
+**A line that's off counts for nothing.**
+
+- Proved: Every time is exactly what it would be if the map didn't have that line. A mark such as "+15" is the difference between two times for a journey, and there's none unless the journey can be made and is slower.
+- Only tested: That those two are the time now and the time with every line running. That a line that's off is named in the list, is faint on the map, and has no tags.
+
+**In Rings, each place sits at its true time radius.**
+
+- Proved: For each place that can be reached, its distance from the center equals its journey's time, to within a millionth of a minute. On the screen, after a pan or a zoom, that's still true to within a thousandth of a minute. A marker counts as having arrived only when it's exactly there. The only time that can be written under a place's name is its own.
+- Only tested: That the markers do arrive, which takes about two seconds. That each ring's label is true.
+
+**Unreachable places float offshore with no invented time.**
+
+- Proved: In Rings, a place counts as offshore just when there's no route to it from the start. In Time, it's the same, unless the start reaches no other place. Then the largest group of linked places stays ashore. No time is ever written under an offshore place's name.
+- Only tested: That it floats in open water, beyond the last ring, and says "no way there" or "cut off". That no ring's label is put beside it.
+
+**Boots put two places a minute apart.**
+
+- Proved: Every pair takes one minute, however it was made. While the boots are on, the journey between a pair's ends is exactly one minute.
+- Only tested: What the boots save, and the best pair.
+
+**A name and its time cover no other words, marker or scale bar.**
+
+- Proved: Each name that shows is given a box that's clear of the other names' boxes, and of everything on a list of things to avoid. The exception is a place that's pointed at or whose journey is open. It always gets a box, on top if need be.
+- Only tested: That the list has every marker, ring label and control, and the scale bar. That a name's letters stay in its box, and that it's nearest its own marker or has a line to it. That a link's minutes give way, that the start gets first choice, and that other names show at all.
+
+**A change to the town changes nothing else.**
+
+- Proved: Changing, switching or removing a link or a line affects that one alone. Links and lines only ever join places that are on the map.
+- Proved: Removing a place takes just its own links and stops, and a line goes only if that leaves it one stop. The ride between any two stops that are left takes as long as it did. No other change to a place or the scenery touches a link or a line.
+- Proved: Erasing at a spot takes just the strokes that have a dab within the eraser's reach. Of the tags under a click, the top one is chosen.
+- Only tested: Which tags show and where, and that a click near a marker goes to the place instead. That a hop is drawn clear of the others between its places. What drawing does to the scenery, which spots the eraser passes, and that its reach is 24 units of the sketch.
+
+### Where the proofs stop
+
+These are only tested:
+
+- **What you enter.** That each form, tool, switch and gesture makes the change that you asked for, and that a refused form keeps what you typed.
+- **What you see.** That the list and the map are given the current times and the right starting place, and that they show what was worked out. Tests change a town through the page, and compare the list, the rings and Time's mainland with a plain model after each step. They read back the words and rings that are sent to the canvas, but only sample its pixels.
+- **Saving.** That includes opening an older map, getting back an unreadable save, and Undo. Browsers have no lock on their storage, so if two tabs save within a few milliseconds, one change can be lost.
+- **That the page doesn't crash or hang.** The proofs say what an answer is once there is one.
+- **The rest of the picture.** That's the fit of the Time view and its scale bar, which route is lit, scrolling to a journey, the coast's line, and what messages say and where they go.
+
+The proof about the screen covers a pan of up to a million pixels and a zoom from 0.0000001 to 1,000, so long as a minute is at least a thousandth of a pixel long.
+
+### Checked as the page runs
+
+- A saved or opened town is checked against the rules of towns, links and lines as it's read.
+- Each time the map is laid out, it checks that its times are for the town's own places, that no journey on the rings is over 40,000 minutes, and that a minute is from 0.001 to 10,000 units of the sketch. The proof of the radius relies on those, and a test tries the towns that come nearest to the limits.
+- A change to a link or a line checks that there's one at that position in the list.
+- Entering a link again checks that the journey between its two places is still as quick as the link was. It's proved that no other journey can then be longer.
 
 ## Entering a link again
 
