@@ -21,6 +21,11 @@ pub fn open_map(town: Town? = none, has_motion: Bool = true) -> BrowserTab {
   tab
 }
 
+pub fn canvas_size(tab: BrowserTab) -> Point {
+  box = tab.bounding_box(canvas())
+  point(box.width, box.height).map(it => it.round())
+}
+
 pub fn settle() { wait(4s) }
 
 // The pixel at which a point of a chart shows, when the whole chart is in sight.

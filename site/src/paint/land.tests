@@ -7,6 +7,7 @@ import ../map/rubber { warp }
 import ../rules/link { Link }
 import ../rules/sample { sample }
 import ../rules/town { Spot, Town }
+import ./scene { resting_scene }
 
 with test_tabs
 
@@ -86,4 +87,26 @@ test "the coast's dark line runs all the way round, in every view" {
     settle()
     expect gaps_in_coast(tab, town, lens) == []
   }
+}
+
+// Names and rings may lie over the water, but none of them is as yellow as the land.
+fn land_round(tab: BrowserTab, marker: Point, radius: F64) -> List<Point> {
+  List.filled_by(60, step => marker + heading(F64(6 * step).to_radians()) * radius).filter(at => {
+    it = tab.color_at(canvas(), at.x, at.y)
+    it.g - it.b > 25
+  })
+}
+
+test "on a phone, with boots between Home and Office, there's water all round the hermit's islet" {
+  set_time_limit(2m)
+  var town = copy sample
+  town.add_link(Link(0, 6, :boots, 1))
+  tab = open_map(town: town, has_motion: false)
+  tab.resize(390, 664)
+  tab.click("Rings")
+  settle()
+  hut = resting_scene(town, :rings(0), driver.canvas_size(tab)).marker(11)
+  expect driver.color(tab, hut + point(-9.0, 0.0)) == "#fffaec"
+  expect land_round(tab, hut, 14.0) != []
+  expect land_round(tab, hut, 28.0) + land_round(tab, hut, 31.0) == []
 }

@@ -167,3 +167,22 @@ test "an open journey's name and time show even if its marker is off the canvas"
   tab.hover(css("h1"))
   expect read_legible(tab, sample, "Home").places().has("Beacon Park 27 min")
 }
+
+test "on a phone, with boots between Home and Office, the hermit's hut says there's no way there" {
+  set_time_limit(2m)
+  tab = open_map(has_motion: false)
+  tab.resize(390, 664)
+  driver.start_link(tab, "Home", "Office")
+  driver.save_boots(tab)
+  driver.expect_trips(tab, [
+    "Office was 38 1 min",
+    "East Station was 31 8 min",
+    "Harbor was 37 14 min",
+    "School was 28 23 min",
+    "Gran's was 37 32 min",
+  ])
+
+  tab.click("Rings")
+  expect read_legible(tab, sample, "Home").places().has("Hermit's Hut no way there")
+  expect_true_radii(tab)
+}

@@ -1,0 +1,25 @@
+import ../map/camera { fitted }
+import ../map/chart { Lens, sketch_of }
+import ../map/layout
+
+// What a canvas of this size shows once the map is fitted and at rest, with the boots on.
+pub fn resting_scene(town: Town, lens: Lens, size: Point) -> Scene {
+  minute_length = layout.minute_length(sketch_of(town), town.timetable(false))
+  real = Chart(town, town.timetable(false), lens, minute_length)
+  chart = Chart(town, town.timetable(true), lens, minute_length)
+  Scene {
+    town,
+    chart,
+    wears_boots: true,
+    real_coast: [],
+    route: [],
+    lit: [],
+    start: none,
+    chosen: [],
+    size,
+    controls: [],
+    camera: fitted(chart.bounds().joined(real.bounds()), frame_within(size)),
+    pins: chart.marks.map((_, mark) => mark.pin),
+    markers: Map.of(chart.marks.values(), mark => (mark.place.id, mark.at)),
+  }
+}
