@@ -1,12 +1,14 @@
 // Walks out from the land to the sea, pixel by pixel, and looks for the dark line on the way.
+import random
 import test_tabs { BrowserTab }
 import ../driver { canvas, open_map, pixel, settle }
 import ../map/chart { Lens, chart_of }
-import ../map/plane { direction }
+import ../map/island { facets, is_inside }
+import ../map/plane { direction, distance }
 import ../map/rubber { warp }
-import ../rules/link { Link }
+import ../rules/link { Link, Mode }
 import ../rules/sample { sample }
-import ../rules/town { Spot, Town }
+import ../rules/town { Spot, Town, add_unchecked }
 import ./scene { resting_scene }
 
 with test_tabs
@@ -109,4 +111,77 @@ test "on a phone, with boots between Home and Office, there's water all round th
   expect driver.color(tab, hut + point(-9.0, 0.0)) == "#fffaec"
   expect land_round(tab, hut, 14.0) != []
   expect land_round(tab, hut, 28.0) + land_round(tab, hut, 31.0) == []
+}
+
+fn sides_of(outline: [Point]) -> List<(Point, Point)> {
+  List.filled_by(outline.size, at => (outline[at], outline[(at + 1) % outline.size]))
+}
+
+fn gap_to_side(at: Point, from: Point, to: Point) -> F64 {
+  if (at - from).dot(to - from) <= 0.0 { return distance(at, from) }
+  if (at - to).dot(from - to) <= 0.0 { return distance(at, to) }
+  (at - from).cross(to - from).abs() / distance(from, to)
+}
+
+// The fewest pixels between any islet and the land, which is the coast, the facets, and the islets
+// under the places that are ashore.
+fn narrowest_water(scene: Scene) -> F64 {
+  (marks, radius) = (scene.chart.marks.values(), scene.marker_radius())
+  mesh = scene.chart.island.mesh.map(it => scene.project(it))
+  var land = facets.map(facet => facet.corners[..].map(corner => mesh[corner]))
+  land.push(scene.chart.island.coast.map(it => scene.project(it)))
+  for mark in marks.filter(it => it.standing != :offshore) {
+    land.push(islet(scene.marker(mark.place.id), radius))
+  }
+
+  var narrowest = F64.infinity(), sides = land.flat_map(it => sides_of(it))
+  for mark in marks.filter(it => it.standing == :offshore) {
+    middle = scene.marker(mark.place.id)
+    expect not land.any(outline => is_inside(outline, middle))
+    reach = islet(middle, radius).map(it => distance(it, middle)).max() else 0.0
+    for (from, to) in sides {
+      narrowest = min(narrowest, gap_to_side(middle, from, to) - reach)
+    }
+  }
+
+  narrowest
+}
+
+// The dark lines of the two shores take up 3.4 of these.
+const visible_water = 8.0
+
+// The least canvases of a phone and of a short wide window, and three usual ones.
+const canvases = [(320.0, 384.0), (545.0, 320.0), (390.0, 452.0), (928.0, 800.0), (2208.0, 1440.0)]
+
+test "water shows between each islet and the mainland, in any town and on any canvas" {
+  set_time_limit(2m)
+  var town = Town(), rng = random.new(each(0..24))
+  (places, spread) = (2 + rng.below(39), [60, 800, 6000][rng.below(3)])
+  for _ in 0..places {
+    spot = Spot { x: rng.below(spread) - spread / 2, y: rng.below(spread) - spread / 2 }
+    town.add_place("Hut", :house, spot)
+  }
+
+  for _ in 0..rng.below(places + 4) {
+    (from, mode) = (rng.below(places), Mode.all[rng.below(Mode.all.size)])
+    to = (from + 1 + rng.below(places - 1)) % places
+    add_unchecked(edit town, Link(from, to, mode, 1 + rng.below([9, 60, 999][rng.below(3)])))
+  }
+
+  for lens in [Lens.time(0), Lens.rings(0)] {
+    for (width, height) in canvases {
+      expect narrowest_water(resting_scene(town, lens, point(width, height))) >= visible_water
+    }
+  }
+}
+
+test "water shows round the hermit's islet on a phone, whichever place has boots to Home" {
+  set_time_limit(2m)
+  var town = copy sample
+  town.add_link(Link(0, each(1..11), :boots, 1))
+  for start in 0..12 {
+    for lens in [Lens.time(start), Lens.rings(start)] {
+      expect narrowest_water(resting_scene(town, lens, point(390.0, 452.0))) >= visible_water
+    }
+  }
 }

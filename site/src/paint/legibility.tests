@@ -186,3 +186,25 @@ test "on a phone, with boots between Home and Office, the hermit's hut says ther
   expect read_legible(tab, sample, "Home").places().has("Hermit's Hut no way there")
   expect_true_radii(tab)
 }
+
+test "on a small screen, the hut has its words and its water, wherever journeys start" {
+  set_time_limit(3m)
+  (width, height, booted) = each((390, 664, 6), (320, 568, 9), (932, 350, 8))
+  var town = copy sample
+  town.add_link(Link(0, booted, :boots, 1))
+  tab = open_map(town: town, has_motion: false)
+  tab.resize(width, height)
+  for start in sample.places[..11] {
+    tab.type("Starting from", start.name)
+    for (view, note) in [("Rings", "no way there"), ("Time", "cut off")] {
+      tab.click(view)
+      center = if view == "Rings" { start.name[..] } else { none }
+      seen = read_legible(tab, town, center)
+      expect seen.places().has(start.name) and seen.places().has("Hermit's Hut {note}")
+
+      // Two islets that were any nearer could touch.
+      hut = badge_of(seen, town, center, "Hermit's Hut")
+      expect seen.badges.filter(it => distance(it, hut) < 5.0 * seen.badge_radius) == [hut]
+    }
+  }
+}
