@@ -50,8 +50,8 @@ The proofs cover how times and positions are worked out, and what each change do
 
 **Unreachable places float offshore with no invented time.**
 
-- Proved: In Rings, a place counts as offshore just when there's no route to it from the start. In Time, it's the same, unless the start reaches no other place. Then the largest group of linked places stays ashore. No time is ever written under an offshore place's name.
-- Only tested: That it floats in open water, beyond the last ring, and says "no way there" or "cut off". That no ring's label is put beside it.
+- Proved: In Rings, a place counts as offshore just when there's no route to it from the start. In Time, it's the same, unless the start reaches no other place. Then the largest group of linked places stays ashore. No time is ever written under an offshore place's name. Moving it further out for a small canvas moves nothing else on the sheet.
+- Only tested: That it floats beyond the last ring, with water between its islet and the mainland, and says "no way there" or "cut off". That no ring's label is put beside it.
 
 **Boots put two places a minute apart.**
 
@@ -61,7 +61,7 @@ The proofs cover how times and positions are worked out, and what each change do
 **A name and its time cover no other words, marker or scale bar.**
 
 - Proved: Each name that shows is given a box that's clear of the other names' boxes, and of everything on a list of things to avoid. The exception is a place that's pointed at or whose journey is open. It always gets a box, on top if need be.
-- Only tested: That the list has every marker, ring label and control, and the scale bar. That a name's letters stay in its box, and that it's nearest its own marker or has a line to it. That a link's minutes give way, that the start gets first choice, and that other names show at all.
+- Only tested: That the list has every marker, ring label and control, and the scale bar. That a name's letters stay in its box, and that it's nearest its own marker or has a line to it. That a link's minutes give way, that the start gets first choice and the offshore places second, and that other names show at all.
 
 **A change to the town changes nothing else.**
 
@@ -123,10 +123,12 @@ These were left open:
 - Boots always take one minute, so the link form asks for no minutes for them. If an older map has a slower pair, that takes one minute once the map is opened, with no notice.
 - A link of another kind goes beside the first between two places, but the form refuses a second pair of boots between them, and says why. An older map keeps any twins that it has, and the card lists each. Changing or removing a link, or taking the boots off, can lengthen a journey.
 - Time's mainland is the starting place and all that can be reached from it, counting boots while they're worn. If it reaches no other place, the mainland is the largest group of linked places. The rest float offshore. The Sketch view shows every place where it was drawn.
+- In Time and Rings, when the map is fitted and at rest, there are at least 10 pixels between each islet's shore and the mainland's. That holds for any town, in any window from 320 by 320 up. An islet may touch the mainland in a smaller window, or once you zoom out. Where many are crowded together, islets may touch each other.
 - The Time view's scale bar takes up a quarter of the canvas's width at most. Where a minute is longer than that, it shows seconds, or a fraction of one.
 - The Time view leaves a little room between places that are very near in time. The Rings view doesn't, so their markers can overlap. Zooming in parts them, unless another journey is hundreds of times as long.
 - A name goes beside its marker, or up to about 50 pixels away with a line to it. It keeps off the buttons, the hint and the boots' tags too, and may hide a link's minutes, as a ring's label may. With no room, it and its time are left out until zooming makes some, and so are those of a marker that's off the canvas. No marker moves for a name.
 - The starting place's name gets first choice, and may have a longer line. So may that of a place that's pointed at or whose journey is open, which always shows. If its marker is off the canvas, it goes at the edge.
+- An offshore place's name and its "no way there" or "cut off" get their room next after the starting place's. They're left out together if there's still none.
 - Opening a journey scrolls its legs into sight, or as many as fit below its row.
 - A route is lit while its row or its place is pointed at, or its journey is open.
 - A click on a marker, or just beside it, goes to the place and not to a tag there.
@@ -149,7 +151,7 @@ It's all in site/src.
 |-|-|
 | rules/ | Towns, lines, journeys and boots. Start at leg.stet, and then journeys.stet. |
 | map/ | The geometry: the two layouts, the rubber sheet, the island and the springs. radius.stet has the proofs about rounding. |
-| paint/ | The layers of the canvas. plates.stet finds room for the names. Words and rings go through easel.stet, where tests can read them. |
+| paint/ | The layers of the canvas. plates.stet finds room for the names, and framing.stet for the islets. Words and rings go through easel.stet, where tests can read them. |
 | state/ | The vars, and what each click, drag and key does to them. |
 | views/ | The markup round the canvas. |
 

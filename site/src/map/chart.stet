@@ -5,7 +5,7 @@ import ../rules/town { Place, Town }
 import ./island { Island }
 import ./layout { Layout, MinuteLength }
 import ./offshore
-import ./plane { Bounds, Disc, Point, distance, point, point_at }
+import ./plane { Bounds, Disc, Point, average, direction, distance, point, point_at }
 import ./radius { is_at_radius, is_on_sheet, kept_on_sheet }
 import ./rings
 import ./rubber { Pin, warp }
@@ -97,6 +97,10 @@ pub fn Chart.new(town: Town, times: Timetable, lens: Lens, minute_length: Minute
   chart.marks = marks_at(goals, town, times, lens)
   prove every id, mark in chart.marks { is_true_standing(mark.standing, id, times, lens) }
   prove are_on_their_rings(chart.marks, minute_length)
+  prove every _, mark in chart.marks {
+    if mark.standing == :center { is_on_sheet(mark.at) }
+  }
+
   chart.cast_off()
   chart
 }
@@ -186,23 +190,50 @@ fn standing_of(id: PlaceId, times: Timetable, lens: Lens) -> Standing {
   if id == center { :center } else { :away(times.minutes(center, id) else return :offshore) }
 }
 
-// Moves the markers of the offshore places, and nothing else.
+// The markers of the offshore places may have moved, and nothing else has changed.
+pub spec fn moves_only_castaways(earlier: Chart, later: Chart) -> Bool {
+  identical(later, Chart { ..earlier, marks: later.marks })
+    and every id, _ in earlier.marks { later.marks.has(id) }
+    and every id, mark in later.marks {
+      earlier.marks.get(id) is some(before)
+        and identical(
+          mark,
+          if before.standing == :offshore { Mark { ..before, at: mark.at } } else { before },
+        )
+    }
+}
+
 fn Chart.cast_off(edit self) {
   proved require every id, mark in @marks { mark.place.id == id }
-  claim identical(self, Chart { ..old self, marks: @marks })
-  claim every id, _ in old @marks { @marks.has(id) }
-  claim every id, mark in @marks {
-    (old @marks).get(id) is some(before)
-      and identical(
-        mark,
-        if before.standing == :offshore { Mark { ..before, at: mark.at } } else { before },
-      )
-  }
+  claim moves_only_castaways(old self, self)
 
   castaways = @marks.values().filter(mark => mark.standing == :offshore)
   if castaways.is_empty() { return }
   berths = offshore.moorings(castaways.map(mark => mark.at), @land(), @outer_ring())
   for at, mark in castaways { @marks[mark.place.id].at = berths[at] }
+}
+
+// Each place stands on an islet of this radius. The offshore ones go straight out to sea until they
+// all have this much `water` between them and the mainland. They all go as far, and so stay apart.
+pub fn Chart.with_water(self, islet: F64, water: F64) -> Chart {
+  claim moves_only_castaways(self, result)
+
+  (land, marks) = (@land(), @marks.values())
+  middle = average(land)
+  berths = marks.filter(mark => mark.standing == :offshore).map(mark => mark.at)
+  ashore = marks.filter(mark => mark.standing != :offshore).map(mark => mark.at)
+  further = max(
+    offshore.shortfall(berths, middle, land, islet + water),
+    offshore.shortfall(berths, middle, ashore, 2.0 * islet + water),
+  )
+
+  var moved = copy self
+  for id, mark in @marks {
+    if mark.standing != :offshore { continue }
+    moved.marks[id].at = mark.at + direction(mark.at - middle) * further
+  }
+
+  moved
 }
 
 pub fn Chart.coast(self) -> List<Point> {

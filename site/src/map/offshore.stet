@@ -22,11 +22,25 @@ pub fn moorings(castaways: [Point], land: [Point], rings: Disc?) -> List<Point> 
   found
 }
 
-// Stretching can leave any amount of land between two of its points. So this goes further than all
-// of them do in this direction, and not just past those that are near the way.
+// How much further from `middle` the berths have to go, for each to be `gap` beyond this land.
+pub fn shortfall(berths: [Point], middle: Point, land: [Point], gap: F64) -> F64 {
+  var most = 0.0
+  for berth in berths {
+    needed = headland(land, middle, direction(berth - middle)) + gap
+    most = max(most, needed - distance(berth, middle))
+  }
+
+  most
+}
+
+// Stretching can leave any amount of land between two of its points. So this goes as far as any of
+// them does in this direction, and not just past those that are near the way.
+fn headland(land: [Point], start: Point, toward: Point) -> F64 {
+  land.map(it => (it - start).dot(toward)).max() else 0.0
+}
+
 fn Shallows.reach(self, start: Point, toward: Point) -> F64 {
-  headland = @land.map(it => (it - start).dot(toward)).max() else 0.0
-  max(headland + @gap, distance_past(@rings, start, toward))
+  max(headland(@land, start, toward) + @gap, distance_past(@rings, start, toward))
 }
 
 // Tries further and further along the shore on either side, and then further out.

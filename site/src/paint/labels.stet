@@ -137,6 +137,7 @@ fn request_for(pen: Pen, scene: Scene, mark: Mark) -> Request {
     marker: scene.marker(id),
     rows: (name_size, note_size),
     is_start: scene.start == id,
+    is_offshore: mark.standing == :offshore,
     is_chosen: scene.chosen.has(id),
   }
 }

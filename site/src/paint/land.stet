@@ -79,8 +79,11 @@ fn trace_edges(pen: Pen, shores: [List<Point>], edges: [(Point, Point)]) {
   }
 }
 
+// How far an islet goes from its marker's middle at most, in the marker's radii.
+pub const islet_reach = 2.3
+
 fn islet(center: Point, marker_radius: F64) -> List<Point> {
-  reaches = [2.3, 1.7, 1.9, 1.5, 2.2, 2.1, 1.6, 1.9, 1.5, 2.0]
+  reaches = [islet_reach, 1.7, 1.9, 1.5, 2.2, 2.1, 1.6, 1.9, 1.5, 2.0]
   List.filled_by(
     reaches.size,
     at => center + heading(0.628 * F64(at)) * (reaches[at] * marker_radius),

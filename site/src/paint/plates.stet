@@ -9,7 +9,14 @@ pub data Request {
   marker: Point,
   rows: (Point, Point),
   is_start: Bool,
+  is_offshore: Bool,
   is_chosen: Bool,
+}
+
+// The start gets its room first. An offshore place is next, since without its words it would seem
+// to have its neighbor's time.
+fn Request.rank(self) -> Int {
+  if @is_start { 0 } else if @is_offshore { 1 } else { 2 }
 }
 
 fn Request.size(self) -> Point { point(max(@rows.0.x, @rows.1.x), @rows.0.y + @rows.1.y) }
@@ -77,13 +84,9 @@ pub fn arrange(requests: [Request], ground: Ground) -> List<Plate> {
   claim only_chosen_are_on_top(result, requests)
 
   // Names would jump about under the pointer if a chosen place always went ahead of the others.
-  usual = in_turn(requests.sorted_by(it => not it.is_start), ground, favors_chosen: false)
+  usual = in_turn(requests.sorted_by(it => it.rank()), ground, favors_chosen: false)
   if requests.all(it => not it.is_chosen or usual.any(plate => plate.id == it.id)) { return usual }
-  in_turn(
-    requests.sorted_by(it => (not it.is_start, not it.is_chosen)),
-    ground,
-    favors_chosen: true,
-  )
+  in_turn(requests.sorted_by(it => (it.rank(), not it.is_chosen)), ground, favors_chosen: true)
 }
 
 fn in_turn(requests: [Request], ground: Ground, favors_chosen: Bool = false) -> List<Plate> {

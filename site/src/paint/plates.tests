@@ -15,7 +15,7 @@ fn ground_of(size: Point, markers: [Point]) -> Ground {
 
 fn request_at(id: PlaceId, marker: Point) -> Request {
   rows = (point(40.0 + F64(id % 7 * 10), 13.0), point(40.0, 13.0))
-  Request { id, marker, rows, is_start: false, is_chosen: false }
+  Request { id, marker, rows, is_start: false, is_offshore: false, is_chosen: false }
 }
 
 test "the start gets the room that it would have alone, and choosing a name that shows moves none" (
@@ -31,6 +31,22 @@ test "the start gets the room that it would have alone, and choosing a name that
   expect plates.filter(plate => plate.id == start) == arrange([requests[start]], ground)
   for plate in plates { requests[plate.id].is_chosen = true }
   expect arrange(requests, ground) == plates
+}
+
+test "the offshore names get the rooms that they would have alone with the start's" (
+  seed: u64,
+  start: PlaceId,
+  chosen: PlaceId,
+) {
+  var rng = random.new(seed)
+  markers = List.filled_by(40, _ => point(50.0 + 300.0 * rng.float(), 50.0 + 300.0 * rng.float()))
+  ground = ground_of(point(400.0, 400.0), markers)
+  var requests = List.filled_by(40, id => request_at(id, markers[id]))
+  for edit request in requests { request.is_offshore = rng.below(4) == 0 }
+  requests[start].is_start = true
+  requests[chosen].is_chosen = true
+  first = arrange(requests.filter(it => it.is_start or it.is_offshore), ground)
+  expect arrange(requests, ground)[..first.size] == first
 }
 
 test "with no room anywhere, only the chosen names show, on top and clear of each other" {

@@ -43,7 +43,9 @@ pub fn Scene.project(self, drawn_at: Point) -> Point { on_screen(@camera, warp(@
 
 pub fn Scene.marker(self, id: PlaceId) -> Point { on_screen(@camera, @markers[id]) }
 
-pub fn Scene.marker_radius(self) -> F64 { (30.0 * @camera.scale).clamp(11.0, 17.0) }
+pub fn marker_radius_at(scale: F64) -> F64 { (30.0 * scale).clamp(11.0, 17.0) }
+
+pub fn Scene.marker_radius(self) -> F64 { marker_radius_at(@camera.scale) }
 
 // The room that the places' badges take up.
 pub fn Scene.badges(self) -> List<Bounds> {

@@ -1,12 +1,14 @@
 import ../map/camera { fitted }
 import ../map/chart { Lens, sketch_of }
 import ../map/layout
+import ./framing { framed }
 
 // What a canvas of this size shows once the map is fitted and at rest, with the boots on.
 pub fn resting_scene(town: Town, lens: Lens, size: Point) -> Scene {
   minute_length = layout.minute_length(sketch_of(town), town.timetable(false))
-  real = Chart(town, town.timetable(false), lens, minute_length)
-  chart = Chart(town, town.timetable(true), lens, minute_length)
+  real = framed(Chart(town, town.timetable(false), lens, minute_length), size)
+  booted = Chart(town, town.timetable(true), lens, minute_length)
+  chart = framed(booted, size, also_in_sight: real.bounds())
   Scene {
     town,
     chart,

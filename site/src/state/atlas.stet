@@ -1,6 +1,7 @@
 // Which view is showing, and the times and the chart that follow from that.
 import ../map/chart { Chart, Lens, sketch_of }
 import ../map/layout
+import ../paint/framing { framed }
 import ../rules/leg { Leg }
 import ../rules/link { PlaceId }
 import ./notebook
@@ -44,14 +45,23 @@ live lens: Lens = match @shown {
   :rings => if @origin is some(id) { :rings(id) } else { :time(none) }
 }
 
-pub live chart = Chart(notebook.town, @times, @lens, @minute_length)
-
 live is_imaginary = @has_boots and @wears_boots and @shown != :sketch
 
-live real_chart = if @is_imaginary {
+// These don't depend on the canvas, so a change of its size doesn't lay the town out again.
+live laid_out = Chart(notebook.town, @times, @lens, @minute_length)
+
+live real_laid_out = if @is_imaginary {
   Chart(notebook.town, @real_times, @lens, @minute_length)
 } else {
-  @chart
+  @laid_out
+}
+
+live real_chart = framed(@real_laid_out, stage.size)
+
+pub live chart = if @is_imaginary {
+  framed(@laid_out, stage.size, also_in_sight: @real_chart.bounds())
+} else {
+  @real_chart
 }
 
 pub live real_coast = if @is_imaginary { @real_chart.coast() } else { [] }
