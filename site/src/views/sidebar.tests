@@ -1,4 +1,4 @@
-import test_tabs { css, role }
+import test_tabs { BoundingBox, BrowserTab, css, open_blank_tab, role }
 import ../driver { open_map, save_link, saved, trips }
 import ../rules/town { Town }
 
@@ -38,4 +38,62 @@ test "a row of the sorted table opens its own link" {
   save_link(tab, "Bus", "4")
   tab.click(role(:tab, "Journeys"))
   expect trips(tab)[0] == "Market 4 min"
+}
+
+fn open_on_phone(width: Int, height: Int) -> BrowserTab {
+  tab = open_blank_tab()
+  tab.add_touch_screen()
+  tab.set_reduced_motion(true)
+  tab.resize(width, height)
+  tab.visit("/")
+  tab
+}
+
+fn is_within(it: BoundingBox, frame: BoundingBox) -> Bool {
+  frame.x - 1.0 <= it.x
+    and it.x + it.width <= frame.x + frame.width + 1.0
+    and frame.y - 1.0 <= it.y
+    and it.y + it.height <= frame.y + frame.height + 1.0
+}
+
+fn window_of(width: Int, height: Int) -> BoundingBox {
+  BoundingBox { x: 0.0, y: 0.0, width: F64(width), height: F64(height) }
+}
+
+fn journeys_in_sight(tab: BrowserTab, window: BoundingBox) -> List<Text> {
+  (panel, rows) = (tab.bounding_box(role(:tabpanel)), trips(tab))
+  var seen = List<Text>()
+  for at, row in tab.bounding_boxes(css(".trip")) {
+    if is_within(row, panel) and is_within(row, window) { seen.push(rows[at]) }
+  }
+
+  seen
+}
+
+test "on a phone that's held sideways, the lists can still be read and used with boots on" {
+  set_time_limit(2m)
+  (width, height) = each((932, 350), (915, 330))
+  tab = open_on_phone(width, height)
+  tab.tap("Find the best pair")
+  expect tab.texts(css(".boots li")) == ["West Station and School"]
+  tab.scroll_by(css("html"), 0.0, -5000.0)
+  var read = List<Text>()
+  for _ in 0..12 {
+    seen = journeys_in_sight(tab, window_of(width, height))
+    if seen.size >= 3 { read.append(seen.filter(row => not read.has(row))) }
+    tab.scroll_by(role(:tabpanel), 0.0, 60.0)
+  }
+
+  expect read == trips(tab) and read.last() == "Hermit's Hut no way there"
+  expect read.has("School was 28 16 min") and read.has("Harbor was 37 25 min")
+  tab.tap("Wear the boots")
+  expect trips(tab).has("School 28 min")
+  for (list, title) in [
+    ("Places", "Add a place"), ("Links", "Add a link"), ("Lines", "Add a line"),
+  ] {
+    tab.tap(role(:tab, list))
+    tab.tap(title)
+    expect tab.texts(css("dialog h2")) == [title]
+    tab.press("escape")
+  }
 }
