@@ -78,7 +78,7 @@ These are only tested:
 - **What you see.** That the list and the map are given the current times and the right starting place, and that they show what was worked out. Tests change a town through the page, and compare the list, the rings and Time's mainland with a plain model after each step. They read back the words and rings that are sent to the canvas, but only sample its pixels.
 - **Saving.** That includes opening an older map, getting back an unreadable save, and Undo. Browsers have no lock on their storage, so if two tabs save within a few milliseconds, one change can be lost.
 - **That the page doesn't crash or hang.** The proofs say what an answer is once there is one.
-- **The rest of the picture.** That's the fit of the Time view and its scale bar, which route is lit, scrolling to a journey, the coast's line, and what messages say and where they go.
+- **The rest of the picture.** That's the fit of the Time view and its scale bar, which route is lit, scrolling to a journey, the room that the lists get, the coast's line, and what messages say and where they go.
 
 The proof about the screen covers a pan of up to a million pixels and a zoom from 0.0000001 to 1,000, so long as a minute is at least a thousandth of a pixel long.
 
@@ -129,6 +129,7 @@ These were left open:
 - A name goes beside its marker, or up to about 50 pixels away with a line to it. It keeps off the buttons, the hint and the boots' tags too, and may hide a link's minutes, as a ring's label may. With no room, it and its time are left out until zooming makes some, and so are those of a marker that's off the canvas. No marker moves for a name.
 - The starting place's name gets first choice, and may have a longer line. So may that of a place that's pointed at or whose journey is open, which always shows. If its marker is off the canvas, it goes at the edge.
 - An offshore place's name and its "no way there" or "cut off" get their room next after the starting place's. They're left out together if there's still none.
+- In any window from 320 by 320 up, with any number of boots, scrolling brings each row and button of the four lists and the boots' card wholly into sight, and three rows of a list at once. Long names in unusually wide letters can make three rows too tall for that. If the sidebar is taller than the window, the page scrolls, and the map stays beside it.
 - Opening a journey scrolls its legs into sight, or as many as fit below its row.
 - A route is lit while its row or its place is pointed at, or its journey is open.
 - A click on a marker, or just beside it, goes to the place and not to a tag there.

@@ -12,10 +12,12 @@
   --font-heading: "Iowan Old Style", "Palatino Linotype", Palatino, Georgia, "Liberation Serif", serif;
 }
 
+/* The lists always get room for three rows. If the window is too short for that, the page scrolls. */
 main {
+  --lists: 22.5rem;
   display: grid;
-  grid-template: "masthead map" auto "sidebar map" minmax(0, 1fr) "boots map" auto / 22rem minmax(0, 1fr);
-  height: 100dvh;
+  grid-template: "masthead map" auto "sidebar map" minmax(var(--lists), 1fr) "boots map" auto / 22rem minmax(0, 1fr);
+  min-height: 100dvh;
   --secondary: #efe3c4;
   --accent: var(--tint);
   --popover: var(--paper);
@@ -23,6 +25,9 @@ main {
   background: var(--paper);
   color: var(--ink);
 }
+
+/* A line's row is the tallest. */
+main:has(.lines > li:nth-child(3)) { --lists: 29.5rem }
 
 .masthead {
   grid-area: masthead;
@@ -66,8 +71,6 @@ dialog footer > .danger { margin-inline-end: auto }
 @media (max-width: 56rem) {
   main {
     grid-template: "masthead" auto "map" max(24rem, 68dvh) "boots" auto "sidebar" 1fr / minmax(0, 1fr);
-    height: auto;
-    min-height: 100dvh;
   }
 
   .masthead { padding-block: 0.6rem }

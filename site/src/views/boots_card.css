@@ -11,7 +11,7 @@
 
 header, h2, li { display: flex; align-items: center; justify-content: space-between; gap: 0.5rem }
 h2 { margin: 0; font: 700 1.2rem var(--font-heading); color: var(--boots) }
-p, li { margin: 0 }
+p, li { margin: 0; overflow-wrap: anywhere }
 ul { max-height: 6rem; margin: 0; padding: 0; overflow-y: auto }
 input:checked { border-color: var(--boots); background-color: var(--boots) }
 .lace:enabled { border-color: var(--boots); background: var(--boots); color: white }

@@ -13,7 +13,7 @@ pub view LineList() {
       "There are no lines yet. A line needs two places, and has one wait to board."
     </p>
   }
-  <ul tabindex="-1">
+  <ul class="lines" tabindex="-1">
     for at, line in notebook.town.lines key at { <LineRow at={at} line={line}/> }
   </ul>
 }

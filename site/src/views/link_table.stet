@@ -23,8 +23,8 @@ pub view LinkTable() {
   live rows = List.filled_by(notebook.town.links.size, at => row_at(at))
   live columns = [
     column("mode", "By", width: 48),
-    column("ends", "Between", width: 195),
-    column("minutes", "Min", width: 52, numeric: true),
+    column("ends", "Between"),
+    column("minutes", "Min", width: 69, numeric: true),
   ]
   live table = data_table.table(@rows, row => "{row.at}", @columns, is_paged: false)
 

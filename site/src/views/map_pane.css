@@ -29,6 +29,11 @@ canvas.drawing { cursor: crosshair }
 .bottom { bottom: 0.75rem; flex-direction: column; align-items: center }
 .views > button { font: 600 1.05rem var(--font-heading) }
 
+/* The map stays in sight while a sidebar that's taller than the window scrolls past it. */
+@media (width > 56rem) {
+  .map-pane { position: sticky; top: 0; height: 100dvh }
+}
+
 @media (max-width: 40rem) {
   .over { inset-inline: 0.4rem; gap: 0.3rem }
   .views > button { padding-inline: 0.4rem; font-size: 0.95rem }
