@@ -74,7 +74,7 @@ The proofs cover how times and positions are worked out, and what each change do
 
 These are only tested:
 
-- **What you enter.** That each form, tool, switch and gesture makes the change that you asked for, and that a refused form keeps what you typed.
+- **What you enter.** That each form, tool, switch and gesture makes the change that you asked for, and that what you typed outlasts a refusal or a click outside the form.
 - **What you see.** That the list and the map are given the current times and the right starting place, and that they show what was worked out. Tests change a town through the page, and compare the list, the rings and Time's mainland with a plain model after each step. They read back the words and rings that are sent to the canvas, but only sample its pixels.
 - **Saving.** That includes opening an older map, getting back an unreadable save, and Undo. Browsers have no lock on their storage, so if two tabs save within a few milliseconds, one change can be lost.
 - **That the page doesn't crash or hang.** The proofs say what an answer is once there is one.
@@ -139,6 +139,7 @@ These were left open:
 - The best pair of boots is chosen from the whole town: it's the one that saves the most minutes over all the journeys, offshore ones too. Making a new journey possible saves none.
 - Moving a place, drawing and erasing need a pointer. They change no journey.
 - A map that an earlier release saved still opens. An earlier release needn't open a newer save.
+- Once anything has been changed in the form for a place, a link or a line, a click or tap outside leaves it open, even if the change was taken back. Cancel and Escape always close it. So does a change to the map in another tab, and then a message says why until it's dismissed.
 - Undo goes back over every change, until the page is reloaded or another tab changes the map.
 - If the saved map can't be read, the page shows the sample, and its message offers the old text as a file, exactly as it was stored. So does the menu, for as long as the browser keeps that text. If there have been several, it numbers them from the oldest.
 - Messages go just above the hint and the tools, or below them once a phone's page has been scrolled far enough. If there are more than fit, they scroll.

@@ -60,6 +60,12 @@ pub fn close() {
 task drop_unfinished {
   restart on notebook.swaps
 
+  // The message stays, since the person may be in that other tab for a while.
+  if notebook.is_from_outside and @form is some(opened) and opened is not :help {
+    message = "Another tab changed the map, so the form was closed without saving."
+    toasts.show(message, kind: :warning, duration: 0s)
+  }
+
   close()
 }
 

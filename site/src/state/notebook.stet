@@ -14,6 +14,9 @@ var history = new_history()
 // has to be dropped then, since it may be about a place or a link that has gone.
 pub var swaps = 0
 
+// Whether the latest of those versions came from another tab.
+pub var is_from_outside = false
+
 // The town as it would be if the drag that's going on ended now.
 var draft: Town? = none
 
@@ -101,11 +104,12 @@ pub fn step_forward() {
 // After this, Undo would erase what the other tab did.
 fn take_outside_change() {
   @history.clear()
-  note_swap()
+  note_swap(is_from_outside: true)
 }
 
-fn note_swap() {
+fn note_swap(is_from_outside: Bool = false) {
   drop_preview()
+  @is_from_outside = is_from_outside
   @swaps += 1
 }
 

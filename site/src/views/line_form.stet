@@ -1,11 +1,11 @@
 import icons { Icon }
-import widgets/dialog { Dialog }
 import ../rules/line { Vehicle }
 import ../rules/line_draft { LineDraft }
 import ../rules/town { explain }
 import ../state/editor
 import ../state/notebook
 import ./badges { ModeIcon }
+import ./form_dialog { FormDialog }
 
 const vehicles: List<Vehicle> = [:bus, :train]
 
@@ -35,7 +35,7 @@ pub view LineForm(at: Size?, start: LineDraft) {
     Window.focus("stop-{min(position, @draft.stops.size - 1)}")
   }
 
-  <Dialog class="line-form" aria-label={@title} on.close={editor.close()}>
+  <FormDialog class="line-form" aria-label={@title} differs={@draft != start}>
     <form on.submit={save()}>
       <h2>{@title}</h2>
       <div class="fields">
@@ -115,7 +115,7 @@ pub view LineForm(at: Size?, start: LineDraft) {
         <button class="primary">"Save"</button>
       </footer>
     </form>
-  </Dialog>
+  </FormDialog>
 }
 
 view InsertButton(label: Str, on.press) {

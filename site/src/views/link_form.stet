@@ -1,10 +1,10 @@
-import widgets/dialog { Dialog }
 import ../rules/link { Link, Minutes, Mode, PlaceId, stride_minutes }
 import ../rules/town { explain }
 import ../state/atlas
 import ../state/editor { LinkDraft }
 import ../state/notebook
 import ./badges { ModeIcon }
+import ./form_dialog { FormDialog }
 
 pub view LinkForm(draft: LinkDraft) {
   var from = draft.from
@@ -26,7 +26,7 @@ pub view LinkForm(draft: LinkDraft) {
     }
   }
 
-  <Dialog aria-label={@title} on.close={editor.close()}>
+  <FormDialog aria-label={@title} differs={@mode != draft.mode}>
     <form on.submit={save()}>
       <h2>{@title}</h2>
       <div class="ends">
@@ -67,7 +67,7 @@ pub view LinkForm(draft: LinkDraft) {
         <button class="primary">"Save"</button>
       </footer>
     </form>
-  </Dialog>
+  </FormDialog>
 }
 
 view PlaceField(label: Str, edit id: PlaceId) {

@@ -1,9 +1,9 @@
 import unicode
-import widgets/dialog { Dialog }
 import ../rules/town { Name, Place, Spot, Symbol, explain }
 import ../state/editor
 import ../state/notebook
 import ./badges { SymbolIcon }
+import ./form_dialog { FormDialog }
 
 // Adds a place at `spot`, or changes the one that's there.
 pub view PlaceForm(spot: Spot, existing: Place? = none) {
@@ -32,7 +32,7 @@ pub view PlaceForm(spot: Spot, existing: Place? = none) {
     editor.close()
   }
 
-  <Dialog aria-label={@title} on.close={editor.close()}>
+  <FormDialog aria-label={@title} differs={@symbol != (existing?.symbol else Symbol.house)}>
     <form on.submit={save()}>
       <h2>{@title}</h2>
       <label>"Name" <input autofocus autocomplete="off" value={edit @typed}/></label>
@@ -53,7 +53,7 @@ pub view PlaceForm(spot: Spot, existing: Place? = none) {
         <button class="primary">"Save"</button>
       </footer>
     </form>
-  </Dialog>
+  </FormDialog>
 }
 
 fn remove(place: Place) {
