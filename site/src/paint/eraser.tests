@@ -1,6 +1,10 @@
+import json
 import test_tabs { BrowserTab }
 import ../driver { canvas, click_at, open_map, saved, settle }
-import ../map/plane { Point, point }
+import ../map/camera { on_map }
+import ../map/plane { Point, heading, point, spot_at }
+import ../rules/town { Brush, Stroke, Town }
+import ./scene { resting_scene }
 
 with test_tabs
 
@@ -46,4 +50,58 @@ test "a hill goes if its right slope is crossed, and stays if it's missed" {
   tab = open_with_dab("Hills")
   expect rubs_out(tab, in_window([(827.0, 360.0), (827.0, 440.0)]))
   expect not rubs_out(tab, in_window([(880.0, 360.0), (880.0, 440.0)]))
+}
+
+// Each kind of house, tree and hill, and ribbons that are bent and wide. Each is drawn round
+// (0, 0). A stroke's second dab has its second picture, so there the first is out of the way.
+fn scenery() -> List<(Brush, List<Point>)> {
+  var found = List<(Brush, List<Point>)>()
+  for brush in [Brush.houses, Brush.woods, Brush.hills] {
+    found.push((brush, [point(-13.0, 0.0)]))
+    found.push((brush, [point(-200.0, -90.0), point(10.0, -9.0)]))
+  }
+
+  found.push((:lane, [point(-26.0, -14.0), point(28.0, -14.0), point(-10.0, 16.0)]))
+  found.push((:river, List.filled_by(24, at => heading(0.5 * F64(at)) * 8.0)))
+  found
+}
+
+// The eraser is tried against the pixels that a stroke really changes, on a grid this fine.
+const grid_step = 3.5
+
+test "the eraser takes any scenery whose ink it meets, and no other, from any side and at any zoom" {
+  set_time_limit(4m)
+  (zoom, turn) = each((0.5, 300.0), (1.0, 0.0), (12.0, -300.0))
+  tab = open_map(town: Town(), has_motion: false)
+  tab.resize(1280, 800)
+  tab.click("Erase")
+  settle()
+
+  // The wheel zooms about the middle of the canvas, as far as it can go.
+  for _ in 0..8 { tab.scroll_by(canvas(), 0.0, turn) }
+  settle()
+  (middle, fitted) =
+    (point(464.0, 400.0), resting_scene(Town(), :sketch, point(928.0, 800.0)).camera)
+  step = grid_step * fitted.scale * zoom
+  grid = List.filled_by(15 * 13, at => middle + point(F64(at % 15 - 7), F64(at / 15 - 6)) * step)
+  bare = grid.map(it => (it, driver.color(tab, it)))
+  for (brush, points) in scenery() {
+    var town = Town()
+    spots = points.map(it => spot_at(on_map(fitted, middle) + it))
+    town.add_stroke(Stroke { brush, spots })
+    tab.store(:local, "town", json.encode(town))
+    settle()
+    ink = bare.filter(((at, color)) => driver.color(tab, at) != color).map(it => it.0)
+    for side in List.filled_by(6, at => heading(F64(60 * at + 10 * Int(brush)).to_radians())) {
+      edge = ink.max_by(it => it.dot(side)) else panic("nothing was drawn")
+      (clear, along) = (edge + side * (2.0 * step + 20.0), side.perpendicular() * 40.0)
+      expect (brush, side, rubs_out(tab, [clear - along, clear + along])) == (brush, side, false)
+      expect (brush, side, rubs_out(tab, [clear, edge])) == (brush, side, true)
+    }
+
+    // A flick goes right across between two events, and a click goes nowhere.
+    inside = ink[ink.size / 2]
+    expect rubs_out(tab, [inside - point(380.0, 0.0), inside + point(380.0, 0.0)])
+    expect rubs_out(tab, [inside])
+  }
 }
