@@ -67,8 +67,8 @@ The proofs cover how times and positions are worked out, and what each change do
 
 - Proved: Changing, switching or removing a link or a line affects that one alone. Links and lines only ever join places that are on the map.
 - Proved: Removing a place takes just its own links and stops, and a line goes only if that leaves it one stop. The ride between any two stops that are left takes as long as it did. No other change to a place or the scenery touches a link or a line.
-- Proved: Erasing at a spot takes just the strokes that have a dab within the eraser's reach. Of the tags under a click, the top one is chosen.
-- Only tested: Which tags show and where, and that a click near a marker goes to the place instead. That a hop is drawn clear of the others between its places. What drawing does to the scenery, which spots the eraser passes, and that its reach is 24 units of the sketch.
+- Proved: Erasing takes just the strokes that the eraser was found to touch, and no place, link or line. Of the tags under a click, the top one is chosen.
+- Only tested: Which tags show and where, and that a click near a marker goes to the place instead. That a hop is drawn clear of the others between its places. What drawing does to the scenery, where the eraser goes, and which strokes it touches, which is compared with the painted pixels.
 
 ### Where the proofs stop
 
@@ -134,7 +134,8 @@ These were left open:
 - A route is lit while its row or its place is pointed at, or its journey is open.
 - A click on a marker, or just beside it, goes to the place and not to a tag there.
 - The coast's dark line runs all the way round the land, in every view. Names, links and rings are drawn over it.
-- Scenery changes no journey, and the eraser takes the whole of each stroke that it touches. A map holds 40 places, 160 links and 3,000 dabs of scenery, and one that's full animates slowly.
+- The eraser takes the whole of each stroke that it touches. Its reach is 12 pixels from anything that's drawn for the stroke, at any zoom, all along its way. A river counts even where the sea hides it.
+- Scenery changes no journey. A map holds 40 places, 160 links and 3,000 dabs of scenery, and one that's full animates slowly.
 - The map zooms out to half its fitted size, and in to twelve times that size, or to two pixels for each unit of the sketch if that's more.
 - The best pair of boots is chosen from the whole town: it's the one that saves the most minutes over all the journeys, offshore ones too. Making a new journey possible saves none.
 - Moving a place, drawing and erasing need a pointer. They change no journey.

@@ -1,4 +1,4 @@
-// The evenly spaced spots that a brush or an eraser leaves, however fast the hand moves.
+// The evenly spaced spots that a brush leaves, however fast the hand moves.
 import ../rules/town { Spot }
 import ./plane { direction, distance, point_at, spot_at }
 

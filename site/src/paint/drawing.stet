@@ -1,6 +1,7 @@
 // The canvas's pen, with the few shapes that everything else is drawn from.
 import browser
 import math { tau }
+import ../map/outline { Outline, add_bend }
 import ../map/plane { Bounds, Point, point }
 import ./easel { Caption, Easel }
 
@@ -49,6 +50,16 @@ pub fn add_loop(pen: Pen, points: [Point]) {
   seam = points[0].mix(points[points.size - 1], 0.5)
   add_curve(pen, [seam] + points + [seam])
   pen.close_path()
+}
+
+// Where the smooth line of such a loop goes.
+pub fn loop_outline(points: [Point]) -> Outline {
+  var traced: Outline = [points[0].mix(points[points.size - 1], 0.5)]
+  for at, it in points {
+    add_bend(edit traced, [it, it.mix(points[(at + 1) % points.size], 0.5)])
+  }
+
+  traced
 }
 
 pub fn fill(pen: Pen, color: Str) {

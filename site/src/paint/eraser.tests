@@ -3,7 +3,8 @@ import test_tabs { BrowserTab }
 import ../driver { canvas, click_at, open_map, saved, settle }
 import ../map/camera { on_map }
 import ../map/plane { Point, heading, point, spot_at }
-import ../rules/town { Brush, Stroke, Town }
+import ../rules/sample { sample }
+import ../rules/town { Brush, Spot, Stroke, Town }
 import ./scene { resting_scene }
 
 with test_tabs
@@ -101,7 +102,22 @@ test "the eraser takes any scenery whose ink it meets, and no other, from any si
 
     // A flick goes right across between two events, and a click goes nowhere.
     inside = ink[ink.size / 2]
-    expect rubs_out(tab, [inside - point(380.0, 0.0), inside + point(380.0, 0.0)])
+    expect rubs_out(tab, [point(10.0, inside.y), point(918.0, inside.y)])
     expect rubs_out(tab, [inside])
   }
+}
+
+test "on a sheet that hasn't sprung back yet, scenery is erased where it shows" {
+  stretched = resting_scene(sample, :time(0), point(928.0, 800.0))
+  tree = Stroke { brush: :woods, spots: [Spot { x: 37, y: 210 }] }
+  grans = point(50.0, 210.0)
+  expect touches(stretched, [stretched.project(grans)], tree)
+  expect not touches(stretched, [camera.on_screen(stretched.camera, grans)], tree)
+}
+
+test "an eraser that's far beyond the sheet's edge leaves the scenery at that edge" {
+  scene = resting_scene(sample, :sketch, point(928.0, 800.0))
+  tree = Stroke { brush: :woods, spots: [Spot { x: 3000, y: 0 }] }
+  expect touches(scene, [scene.project(point(3013.0, 0.0))], tree)
+  expect not touches(scene, [scene.project(point(3200.0, 0.0))], tree)
 }

@@ -64,7 +64,7 @@ fn gaps_in_coast(tab: BrowserTab, town: Town, lens: Lens) -> List<Point> {
 
 fn bare_sample() -> Town {
   var town = copy sample
-  town.erase_near(Spot { x: 0, y: 0 }, 9000)
+  town.erase(_ => true)
   town
 }
 

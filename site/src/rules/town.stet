@@ -391,17 +391,11 @@ pub fn Town.add_stroke(edit self, stroke: Stroke) {
   @strokes.push(stroke)
 }
 
-spec fn is_within(a: Spot, b: Spot, reach: Int) -> Bool {
-  (a.x - b.x) * (a.x - b.x) + (a.y - b.y) * (a.y - b.y) <= reach * reach
-}
-
-// Removes each stroke that comes within `reach` of this spot.
-pub fn Town.erase_near(edit self, eraser: Spot, reach: Int) {
+pub fn Town.erase(edit self, is_touched: pure fn(Stroke) -> Bool) {
   claim @places == old @places and @links == old @links and @lines == old @lines
-  claim @strokes
-    == (old @strokes).filter(stroke => not stroke.spots.any(spot => is_within(spot, eraser, reach)))
+  claim @strokes == (old @strokes).filter(stroke => not is_touched(stroke))
 
-  @strokes.retain(stroke => not stroke.spots.any(spot => spot.is_near(eraser, reach)))
+  @strokes.retain(stroke => not is_touched(stroke))
 }
 
 // Boots can be taken off, to see the town as it really is. Only the running lines count.

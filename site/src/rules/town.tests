@@ -83,15 +83,6 @@ test "an older map's twin boots can be read, saved as they are and changed, but 
   expect town.change_link(4, Link(1, 0, :boots, 1)) fails :twin_boots
 }
 
-test "the eraser takes a dab that's just within its reach, and leaves one that's just beyond" {
-  var town = hamlet()
-  near = Stroke { brush: :woods, spots: [Spot { x: 24, y: 0 }] }
-  far = Stroke { brush: :woods, spots: [each(Spot { x: 0, y: -25 }, Spot { x: -15, y: 20 })] }
-  for stroke in [near, far] { town.add_stroke(stroke) }
-  town.erase_near(middle, 24)
-  expect town.strokes == [far]
-}
-
 test "a link can't be changed into another, by its kind or by either end" {
   var town = hamlet()
   town.add_link(Link(0, 1, :train, 2))

@@ -59,6 +59,13 @@ pub fn preview<E>(make_change: fn(edit Town) fails E) fails E {
   @draft = changed
 }
 
+// Shows a change on top of those that have been previewed.
+pub fn extend_preview(make_change: fn(edit Town)) {
+  var changed = copy @town
+  make_change(edit changed)
+  @draft = changed
+}
+
 pub fn keep_preview() { keep(@draft.take() else return) }
 
 pub fn drop_preview() { @draft = none }

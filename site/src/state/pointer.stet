@@ -1,8 +1,10 @@
 // Turns what the mouse and fingers do on the canvas into clicks and drags.
+import browser
 import extra/gestures
 import ../map/camera { on_map }
 import ../map/plane { Point, point, point_at, spot_at }
 import ../map/trail
+import ../paint/eraser
 import ../paint/scene { Scene }
 import ../rules/link { PlaceId }
 import ../rules/town { Place, Refusal, Spot, Stroke }
@@ -12,9 +14,13 @@ import ./notebook
 import ./stage
 
 // What a drag has hold of. A place is `offset` from the pointer, so that it doesn't jump.
-type Grip = nothing | map | place(Place, offset: Point) | rubber(PlaceId) | brush(ink: Int) | eraser
-
-const eraser_reach = 24
+type Grip =
+  | nothing
+  | map
+  | place(Place, offset: Point)
+  | rubber(PlaceId)
+  | brush(ink: Int)
+  | eraser(at: Point)
 
 var pointers = gestures.Pointers.new()
 var grip = Grip.nothing
@@ -32,17 +38,14 @@ pub fn press(event: PointerEvent) {
   let_go()
   (scene, pixel) = (stage.scene(), point(event.x, event.y))
   @grip = if @pointers.count() == 1 { grip_at(scene, pixel) } else { :map }
-  if is_inking() {
-    stage.hold_still()
-    drag_to(on_map(scene.camera, pixel))
-  }
+  if is_inking() { drag_with(scene, event) }
 }
 
-fn is_inking() -> Bool { @grip is :brush(_) | :eraser }
+fn is_inking() -> Bool { @grip is :brush(_) | :eraser(_) }
 
 fn grip_at(scene: Scene, pixel: Point) -> Grip {
   if editor.tool == :draw { return :brush(notebook.town.ink_left()) }
-  if editor.tool == :erase { return :eraser }
+  if editor.tool == :erase { return :eraser(pixel) }
   place = notebook.town.place(scene.place_at(pixel) else return :map) else return :map
   match atlas.shown {
     :sketch => :place(place, point_at(place.spot) - on_map(scene.camera, pixel))
@@ -57,8 +60,7 @@ pub fn move(event: PointerEvent) {
   if @pointers.count() == 0 { hover(scene.place_at(pixel)) }
   motion = @pointers.move(event) else return
   if @grip == :map { return stage.steer(motion) }
-  stage.hold_still()
-  drag_to(on_map(scene.camera, pixel))
+  drag_with(scene, event)
 }
 
 // With another tool in hand, the journey to a place would only be a distraction.
@@ -67,24 +69,39 @@ pub fn hover(id: PlaceId?) {
   atlas.point_at(if editor.tool == :explore { id } else { none })
 }
 
-fn drag_to(hand: Point) {
-  follow(hand) catch refusal {
+fn drag_with(scene: Scene, event: PointerEvent) {
+  stage.hold_still()
+  pixel = point(event.x, event.y)
+  if @grip is :eraser(last) {
+    path = [last] + merged_moves(event) + [pixel]
+    notebook.extend_preview(it => it.erase(stroke => eraser.touches(scene, path, stroke)))
+    @grip = :eraser(pixel)
+    return
+  }
+
+  follow(on_map(scene.camera, pixel)) catch refusal {
     editor.refuse(refusal)
     notebook.keep_preview()
     @grip = :nothing
   }
 }
 
+// The browser sends one move in each frame, and a quick rub can go there and back in that time.
+// Not every browser can say where else the pointer has been.
+fn merged_moves(event: PointerEvent) -> List<Point> {
+  whole = browser.event_of(event.handle)?.as<browser.PointerEvent>() else return []
+  moves = whole.get_coalesced_events() catch _ { return [] }
+  corner = point(event.client_x - event.x, event.client_y - event.y)
+  moves.map(it => point(it.client_x, it.client_y) - corner)
+}
+
 fn follow(hand: Point) {
   trail.extend(edit @passed, spot_at(hand))
   match @grip {
-    :nothing | :map => {}
+    :nothing | :map | :eraser(_) => {}
     :rubber(id) => stage.tug(id, hand)
     :place(place, offset) =>
       notebook.preview(it => it.change_place(Place { ..place, spot: spot_at(hand + offset) }))
-    :eraser => notebook.preview(it => {
-      for spot in @passed { it.erase_near(spot, eraser_reach) }
-    })
     :brush(ink) => {
       spots = @passed[..min(@passed.size, ink)]
       if ink > 0 {
@@ -98,6 +115,7 @@ fn follow(hand: Point) {
 
 pub fn lift(event: PointerEvent) {
   is_click = @pointers.lift(event) and @grip != :nothing and not is_inking()
+  if @grip is :eraser(_) { drag_with(stage.scene(), event) }
   if is_click { click(stage.scene(), point(event.x, event.y)) }
   finish()
 }

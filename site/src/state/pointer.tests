@@ -4,6 +4,7 @@ import ../driver {
 }
 import ../map/chart { chart_of }
 import ../rules/sample { sample }
+import ../rules/town { Town }
 
 with test_tabs
 
@@ -98,17 +99,38 @@ test "a click plants one tree, even on a place, and another rubs out just that" 
   expect saved(tab) == sample
 }
 
-test "a click of the eraser takes a tree that's 24 units away, and leaves one that's 25 away" {
+test "a click of the eraser takes a house that's 11 pixels away, and leaves one that's 13 away" {
   var town = copy sample
   spot = sample.places[market].spot
-  near = Stroke { brush: :woods, spots: [Spot { ..spot, x: spot.x + 24 }] }
-  far = Stroke { brush: :woods, spots: [Spot { ..spot, y: spot.y - 25 }] }
-  for stroke in [near, far] { town.add_stroke(stroke) }
+  town.add_stroke(Stroke { brush: :houses, spots: [spot] })
   tab = open_map(town: town, has_motion: false)
   tab.click("Erase")
   settle()
-  click_at(tab, marker(tab, chart_of(town, :sketch), market))
-  expect saved(tab).strokes == sample.strokes + [far]
+
+  // The house is 13 units east of its dab. Its eaves go 9 back, and their line a little further.
+  eaves = driver.pixel(tab, chart_of(town, :sketch), point_at(spot) + point(3.35, -1.0))
+  click_at(tab, eaves - point(13.0, 0.0))
+  expect saved(tab) == town
+  click_at(tab, eaves - point(11.0, 0.0))
+  expect saved(tab) == sample
+}
+
+test "the eraser keeps what it took earlier in a drag, and one Undo brings it all back" {
+  var town = Town()
+  for x in [-150, 0, 150, 300] {
+    town.add_stroke(Stroke { brush: :woods, spots: [Spot { x, y: 0 }] })
+  }
+
+  tab = open_map(town: town, has_motion: false)
+  tab.click("Erase")
+  settle()
+  at = [-200.0, -80.0, 200.0].map(x => driver.pixel(tab, chart_of(town, :sketch), point(x, 0.0)))
+  drag(tab, at[0], at[1])
+  tab.point_at(canvas(), at[2].x, at[2].y)
+  tab.pointer_up()
+  expect saved(tab).strokes == town.strokes[3..]
+  tab.click("Undo")
+  expect saved(tab) == town
 }
 
 test "a stroke that runs out of ink is kept as far as it got" {
