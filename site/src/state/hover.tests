@@ -1,7 +1,10 @@
 // What becomes of a lit route when the map moves under a pointer that's at rest.
+import json
 import test_tabs { BrowserTab, css }
 import ../driver { canvas, open_map, settle }
 import ../paint/easel { Easel, FakeEasel, read_map }
+import ../rules/link { Link }
+import ../rules/sample { sample }
 
 with test_tabs, Easel = FakeEasel {}
 
@@ -31,4 +34,65 @@ test "Beacon Park's route goes out when the rings take its marker away, unless i
   tab.set_reduced_motion(false)
   tab.press("3")
   if is_open { expect minutes_shown() == park_route } else { expect_nothing_lit(tab) }
+}
+
+const park = 10
+
+type Mover = sketch | boots | undo | other_tab | arrows | zoom | wheel | fit | resize | scroll | tug
+
+// The map is part of the way down the page in this window, which can scroll.
+fn open_with_park_lit(before: fn(BrowserTab)) -> BrowserTab {
+  tab = open_map(town: sample, has_motion: false)
+  tab.resize(880, 800)
+  before(tab)
+  tab.focus(canvas())
+  settle()
+  marker = read_map().badges[park]
+  tab.point_at(canvas(), marker.x, marker.y)
+  expect minutes_shown().size <= park_route.size
+  tab
+}
+
+test "a route goes out once its marker has left the pointer, whatever moved it" {
+  set_time_limit(3m)
+  mover = each(Mover.all)
+  tab = open_with_park_lit(it => {
+    if mover is :boots | :undo {
+      driver.start_link(it, "Beacon Park", "Harbor")
+      driver.save_boots(it)
+    }
+
+    if mover == :fit { it.press_in(canvas(), "left") }
+  })
+
+  match mover {
+    :sketch => tab.press("1")
+    :boots => tab.press("w")
+    :undo => tab.press("ctrl+z")
+    :other_tab => {
+      var town = copy sample
+      town.add_link(Link(park, 8, :train, 2))
+      tab.store(:local, "town", json.encode(town))
+    }
+    :arrows => tab.press("left")
+    :zoom => tab.press("+")
+    :wheel => tab.scroll_by(canvas(), 0.0, -100.0)
+    :fit => tab.press("f")
+    :resize => tab.resize(700, 800)
+    :scroll => tab.focus(css("#trip-1"))
+    :tug => {
+      tab.pointer_down()
+      tab.point_at(canvas(), 40.0, 300.0)
+      expect minutes_shown().size <= park_route.size
+      tab.pointer_up()
+    }
+  }
+
+  expect_nothing_lit(tab)
+}
+
+test "a route stays lit while its marker is still under the pointer" {
+  tab = open_with_park_lit(_ => {})
+  tab.resize(878, 800)
+  expect minutes_shown() == park_route
 }
