@@ -131,7 +131,7 @@ These were left open:
 - An offshore place's name and its "no way there" or "cut off" get their room next after the starting place's. They're left out together if there's still none.
 - In any window from 320 by 320 up, with any number of boots, scrolling brings each row and button of the four lists and the boots' card wholly into sight, and three rows of a list at once. Long names in unusually wide letters can make three rows too tall for that. If the sidebar is taller than the window, the page scrolls, and the map stays beside it.
 - Opening a journey scrolls its legs into sight, or as many as fit below its row.
-- A route is lit while its row or its place is pointed at, or its journey is open.
+- A route is lit while its row or its place is pointed at, or its journey is open. A place stops being pointed at once its marker leaves the pointer, whatever moved it. A marker that arrives under a resting pointer lights nothing until the pointer moves.
 - A click on a marker, or just beside it, goes to the place and not to a tag there.
 - The coast's dark line runs all the way round the land, in every view. Names, links and rings are drawn over it.
 - The eraser takes the whole of each stroke that it touches. Its reach is 12 pixels from anything that's drawn for the stroke, at any zoom, all along its way. A river counts even where the sea hides it.

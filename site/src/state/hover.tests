@@ -47,8 +47,11 @@ fn open_with_park_lit(before: fn(BrowserTab)) -> BrowserTab {
   before(tab)
   tab.focus(canvas())
   settle()
+
+  // From its middle, the marker's short way to the sketch would leave it within the pointer's
+  // reach.
   marker = read_map().badges[park]
-  tab.point_at(canvas(), marker.x, marker.y)
+  tab.point_at(canvas(), marker.x - 8.0, marker.y)
   expect minutes_shown().size <= park_route.size
   tab
 }

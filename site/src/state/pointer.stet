@@ -2,7 +2,7 @@
 import browser
 import extra/gestures
 import ../map/camera { on_map }
-import ../map/plane { Point, point, point_at, spot_at }
+import ../map/plane { Point, point, point_at, spot_at, zero }
 import ../map/trail
 import ../paint/eraser
 import ../paint/scene { Scene }
@@ -26,6 +26,9 @@ var pointers = gestures.Pointers.new()
 var grip = Grip.nothing
 var passed = List<Spot>()
 pub var over: PlaceId? = none
+
+// Where the pointer was last seen. It's in the window, since the canvas can move under it.
+var last_seen = zero
 
 pub live hovered = if editor.tool is :draw | :erase { none } else { @over }
 pub live is_down = @grip != :nothing
@@ -57,6 +60,7 @@ fn grip_at(scene: Scene, pixel: Point) -> Grip {
 
 pub fn move(event: PointerEvent) {
   (scene, pixel) = (stage.scene(), point(event.x, event.y))
+  @last_seen = point(event.client_x, event.client_y)
   if @pointers.count() == 0 { hover(scene.place_at(pixel)) }
   motion = @pointers.move(event) else return
   if @grip == :map { return stage.steer(motion) }
@@ -67,6 +71,23 @@ pub fn move(event: PointerEvent) {
 pub fn hover(id: PlaceId?) {
   @over = id
   atlas.point_at(if editor.tool == :explore { id } else { none })
+}
+
+// No event says that a marker has moved from under a pointer that's at rest. One that's being
+// tugged only lags behind it.
+pub fn check_hover() {
+  if @over is none or @grip is :rubber(_) { return }
+  if stage.scene().place_at(@last_seen - stage.corner()) != @over { hover(none) }
+}
+
+// Scrolling the page moves the markers too, though nothing is painted.
+task check_hover_after_scroll {
+  run while @over is not none
+
+  loop {
+    await Window.wait_for(["scroll"])
+    check_hover()
+  }
 }
 
 fn drag_with(scene: Scene, event: PointerEvent) {

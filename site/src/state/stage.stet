@@ -52,11 +52,17 @@ pub fn scene() -> Scene {
   }
 }
 
+// Where the canvas is in the window.
+pub fn corner() -> Point {
+  box = document.element("canvas#map").get_bounding_client_rect()
+  point(box.x, box.y)
+}
+
 fn controls() -> List<Bounds> {
-  map = document.element("canvas#map").get_bounding_client_rect()
+  map = corner()
   document.query_selector_all(".over > *").map(it => {
     box = it.get_bounding_client_rect()
-    low = point(box.x - map.x, box.y - map.y)
+    low = point(box.x, box.y) - map
     Bounds { low, high: low + point(box.width, box.height) }
   })
 }
@@ -104,6 +110,7 @@ task animate {
 
   loop {
     advance(await Window.next_frame())
+    pointer.check_hover()
     picture.paint(document.element("canvas#map"), scene())
     if @motion.is_at_rest(@chart) and @camera == @camera_goal { break }
   }
