@@ -24,7 +24,7 @@ pub view LinkTable() {
   live columns = [
     column("mode", "By", width: 48),
     column("ends", "Between"),
-    column("minutes", "Min", width: 69, numeric: true),
+    column("minutes", "Min", width: 52, numeric: true),
   ]
   live table = data_table.table(@rows, row => "{row.at}", @columns, is_paged: false)
 
