@@ -20,7 +20,7 @@ type Grip =
   | place(Place, offset: Point)
   | rubber(PlaceId)
   | brush(ink: Int)
-  | eraser(at: Point)
+  | eraser(pointer_id: Int, at: Point)
 
 var pointers = gestures.Pointers.new()
 var grip = Grip.nothing
@@ -40,15 +40,15 @@ pub fn press(event: PointerEvent) {
   // A second finger turns whatever the first was doing into a pinch.
   let_go()
   (scene, pixel) = (stage.scene(), point(event.x, event.y))
-  @grip = if @pointers.count() == 1 { grip_at(scene, pixel) } else { :map }
+  @grip = if @pointers.count() == 1 { grip_at(scene, pixel, event.id) } else { :map }
   if is_inking() { drag_with(scene, event) }
 }
 
-fn is_inking() -> Bool { @grip is :brush(_) | :eraser(_) }
+fn is_inking() -> Bool { @grip is :brush(_) | :eraser(_, _) }
 
-fn grip_at(scene: Scene, pixel: Point) -> Grip {
+fn grip_at(scene: Scene, pixel: Point, pointer_id: Int) -> Grip {
   if editor.tool == :draw { return :brush(notebook.town.ink_left()) }
-  if editor.tool == :erase { return :eraser(pixel) }
+  if editor.tool == :erase { return :eraser(pointer_id, pixel) }
   place = notebook.town.place(scene.place_at(pixel) else return :map) else return :map
   match atlas.shown {
     :sketch => :place(place, point_at(place.spot) - on_map(scene.camera, pixel))
@@ -62,7 +62,9 @@ pub fn move(event: PointerEvent) {
   (scene, pixel) = (stage.scene(), point(event.x, event.y))
   @last_seen = point(event.client_x, event.client_y)
   if @pointers.count() == 0 { hover(scene.place_at(pixel)) }
-  motion = @pointers.move(event) else return
+
+  // The eraser doesn't wait to see whether this is a drag or a tap.
+  motion = @pointers.move(event) else return rub(scene, event)
   if @grip == :map { return stage.steer(motion) }
   drag_with(scene, event)
 }
@@ -92,19 +94,22 @@ task check_hover_after_scroll {
 
 fn drag_with(scene: Scene, event: PointerEvent) {
   stage.hold_still()
-  pixel = point(event.x, event.y)
-  if @grip is :eraser(last) {
-    path = [last] + merged_moves(event) + [pixel]
-    notebook.extend_preview(it => it.erase(stroke => eraser.touches(scene, path, stroke)))
-    @grip = :eraser(pixel)
-    return
-  }
-
-  follow(on_map(scene.camera, pixel)) catch refusal {
+  if @grip is :eraser(_, _) { return rub(scene, event) }
+  follow(on_map(scene.camera, point(event.x, event.y))) catch refusal {
     editor.refuse(refusal)
     notebook.keep_preview()
     @grip = :nothing
   }
+}
+
+// If this pointer has the eraser, takes what it has passed over since its last event.
+fn rub(scene: Scene, event: PointerEvent) {
+  :eraser(pointer_id, last) = copy @grip else return
+  if event.id != pointer_id { return }
+  pixel = point(event.x, event.y)
+  path = [last] + merged_moves(event) + [pixel]
+  notebook.extend_preview(it => it.erase(stroke => eraser.touches(scene, path, stroke)))
+  @grip = :eraser(pointer_id, pixel)
 }
 
 // The browser sends one move in each frame, and a quick rub can go there and back in that time.
@@ -119,7 +124,7 @@ fn merged_moves(event: PointerEvent) -> List<Point> {
 fn follow(hand: Point) {
   trail.extend(edit @passed, spot_at(hand))
   match @grip {
-    :nothing | :map | :eraser(_) => {}
+    :nothing | :map | :eraser(_, _) => {}
     :rubber(id) => stage.tug(id, hand)
     :place(place, offset) =>
       notebook.preview(it => it.change_place(Place { ..place, spot: spot_at(hand + offset) }))
@@ -136,7 +141,7 @@ fn follow(hand: Point) {
 
 pub fn lift(event: PointerEvent) {
   is_click = @pointers.lift(event) and @grip != :nothing and not is_inking()
-  if @grip is :eraser(_) { drag_with(stage.scene(), event) }
+  rub(stage.scene(), event)
   if is_click { click(stage.scene(), point(event.x, event.y)) }
   finish()
 }

@@ -113,6 +113,13 @@ test "a click of the eraser takes a house that's 11 pixels away, and leaves one 
   expect saved(tab) == town
   click_at(tab, eaves - point(11.0, 0.0))
   expect saved(tab) == sample
+
+  // A rub that's too short to count as a drag still goes somewhere.
+  tab.click("Undo")
+  drag(tab, eaves - point(13.0, 0.0), eaves - point(11.0, 0.0))
+  tab.point_at(canvas(), eaves.x - 13.0, eaves.y)
+  tab.pointer_up()
+  expect saved(tab) == sample
 }
 
 test "the eraser keeps what it took earlier in a drag, and one Undo brings it all back" {
