@@ -68,7 +68,7 @@ The proofs cover how times and positions are worked out, and what each change do
 - Proved: Changing, switching or removing a link or a line affects that one alone. Links and lines only ever join places that are on the map.
 - Proved: Removing a place takes just its own links and stops, and a line goes only if that leaves it one stop. The ride between any two stops that are left takes as long as it did. No other change to a place or the scenery touches a link or a line.
 - Proved: Erasing takes just the strokes that the eraser was found to touch, and no place, link or line. Of the tags under a click, the top one is chosen.
-- Only tested: Which tags show and where, and that a click near a marker goes to the place instead. That a hop is drawn clear of the others between its places. What drawing does to the scenery, where the eraser goes, and which strokes it touches, which is compared with the painted pixels.
+- Only tested: Which tags show and where, and that a click near a marker goes to the place instead. That a hop is drawn clear of the others between its places. What drawing does to the scenery, where the eraser goes, and which strokes it touches, which is compared with the painted pixels. The moves that a browser merges within one frame have only been tried by hand.
 
 ### Where the proofs stop
 
@@ -76,7 +76,7 @@ These are only tested:
 
 - **What you enter.** That each form, tool, switch and gesture makes the change that you asked for, and that what you typed outlasts a refusal or a click outside the form.
 - **What you see.** That the list and the map are given the current times and the right starting place, and that they show what was worked out. Tests change a town through the page, and compare the list, the rings and Time's mainland with a plain model after each step. They read back the words and rings that are sent to the canvas, but only sample its pixels.
-- **Saving.** That includes opening an older map, getting back an unreadable save, and Undo. Browsers have no lock on their storage, so if two tabs save within a few milliseconds, one change can be lost.
+- **Saving.** That includes opening an older map, getting back an unreadable save, and Undo. Browsers have no lock on their storage, so two tabs that save at once can lose a change.
 - **That the page doesn't crash or hang.** The proofs say what an answer is once there is one.
 - **The rest of the picture.** That's the fit of the Time view and its scale bar, which route is lit, scrolling to a journey, the room that the lists get, the coast's line, and what messages say and where they go.
 
@@ -91,11 +91,9 @@ The proof about the screen covers a pan of up to a million pixels and a zoom fro
 
 ## Entering a link again
 
-**A question for the owner:** should a slower time replace the old one even when that lengthens a journey? The ticket says to bring the old link up to date, but SPEC.md says that adding a link never lengthens a journey. Where they clash, SPEC.md's rule is kept.
-
 - Two links are the same if they join the same two places, in either order, and are of the same kind. A line's hops aren't links, so they never match.
 - Adding a walk, bus or train that the map already has makes no second one, and needs no room. The old link takes the new minutes, and keeps its row and the order of its places. Every other link, line and place stays as it was.
-- Slower minutes are taken only if no journey gets longer, between any two places, with the boots on or off. Lines count as they're switched now. Otherwise the link keeps its minutes, and the message says why, and that its own form can slow it.
+- Adding a slower link never lengthens a journey. Slower minutes are taken only if no journey gets longer, between any two places, with the boots on or off. Lines count as they're switched now. Otherwise the link keeps its minutes, and the message says why, and that its own form can slow it.
 - A message names the two places and the link's minutes, and the old minutes if they changed. One Undo takes the change back. If nothing changed, there's nothing to undo.
 - A link's own form refuses a change that would make it the same as another link, says why, and keeps what was typed.
 - An older map keeps any links that it has several times, and each can be saved or removed in its own form. Adding that link again goes to the one with the fewest minutes, and to the earliest of those in a tie.
@@ -109,7 +107,7 @@ The proof about the screen covers a pan of up to a million pixels and a zoom fro
 
 These were left open:
 
-- Two names clash only if they're spelled alike, once the form has trimmed the spaces from their ends. So "Coast" and "coast" can both be lines.
+- Two lines' names clash only if they're spelled alike, once the form has trimmed the spaces from their ends. So "Coast" and "coast" can both be lines.
 - A line may have any color, even another line's. A new one starts with the first of twelve that no line has.
 - In the form, removing a stop adds its two hops together, as removing its place would. Inserting one adds a hop with no minutes yet.
 - A line has a dark edge, which tells it from a link. A pale line's minutes are written in black. In a journey's bar, a wait is hatched.
@@ -119,11 +117,12 @@ These were left open:
 
 ## What the brief left open
 
+- Two places may share a name.
 - A link takes whole minutes, from 1 to 999, and the same in both directions. Changing between links is free, so count any wait in the minutes.
 - Boots always take one minute, so the link form asks for no minutes for them. If an older map has a slower pair, that takes one minute once the map is opened, with no notice.
 - A link of another kind goes beside the first between two places, but the form refuses a second pair of boots between them, and says why. An older map keeps any twins that it has, and the card lists each. Changing or removing a link, or taking the boots off, can lengthen a journey.
 - Time's mainland is the starting place and all that can be reached from it, counting boots while they're worn. If it reaches no other place, the mainland is the largest group of linked places. The rest float offshore. The Sketch view shows every place where it was drawn.
-- In Time and Rings, when the map is fitted and at rest, there are at least 10 pixels between each islet's shore and the mainland's. That holds for any town, in any window from 320 by 320 up. An islet may touch the mainland in a smaller window, or once you zoom out. Where many are crowded together, islets may touch each other.
+- In Time and Rings, when the map is fitted and at rest, water shows between each islet and the mainland. That holds for any town, in any window from 320 by 320 up. An islet may touch the mainland in a smaller window, or once you zoom out. Where many are crowded together, islets may touch each other.
 - The Time view's scale bar takes up a quarter of the canvas's width at most. Where a minute is longer than that, it shows seconds, or a fraction of one.
 - The Time view leaves a little room between places that are very near in time. The Rings view doesn't, so their markers can overlap. Zooming in parts them, unless another journey is hundreds of times as long.
 - A name goes beside its marker, or up to about 50 pixels away with a line to it. It keeps off the buttons, the hint and the boots' tags too, and may hide a link's minutes, as a ring's label may. With no room, it and its time are left out until zooming makes some, and so are those of a marker that's off the canvas. No marker moves for a name.
@@ -133,7 +132,7 @@ These were left open:
 - Opening a journey scrolls its legs into sight, or as many as fit below its row.
 - A route is lit while its row or its place is pointed at, or its journey is open. A place stops being pointed at once its marker leaves the pointer, whatever moved it. A marker that arrives under a resting pointer lights nothing until the pointer moves.
 - A click on a marker, or just beside it, goes to the place and not to a tag there.
-- The coast's dark line runs all the way round the land, in every view. Names, links and rings are drawn over it.
+- The coast's dark line runs all the way round the land, in every view. Names, links and rings are drawn over it, and scenery may lie over it too.
 - The eraser takes the whole of each stroke that it touches. Its reach is 12 pixels from anything that's drawn for the stroke, at any zoom, all along its way. A river counts even where the sea hides it.
 - Scenery changes no journey. A map holds 40 places, 160 links and 3,000 dabs of scenery, and one that's full animates slowly.
 - The map zooms out to half its fitted size, and in to twelve times that size, or to two pixels for each unit of the sketch if that's more.
@@ -141,10 +140,12 @@ These were left open:
 - Moving a place, drawing and erasing need a pointer. They change no journey.
 - A map that an earlier release saved still opens. An earlier release needn't open a newer save.
 - Once anything has been changed in the form for a place, a link or a line, a click or tap outside leaves it open, even if the change was taken back. Cancel and Escape always close it. So does a change to the map in another tab, and then a message says why until it's dismissed.
+- A reload puts the boots on, and starts from the first place.
 - Undo goes back over every change, until the page is reloaded or another tab changes the map.
 - If the saved map can't be read, the page shows the sample, and its message offers the old text as a file, exactly as it was stored. So does the menu, for as long as the browser keeps that text. If there have been several, it numbers them from the oldest.
 - Messages go just above the hint and the tools, or below them once a phone's page has been scrolled far enough. If there are more than fit, they scroll.
-- A tab that slept while another changed the map catches up at its next change. It drops that change, and says so.
+- A tab that slept while another changed the map catches up at its next change. It drops that change, and says so. Until then it may report minutes that are out of date.
+- Two tabs that save at once can lose a change, with no message.
 
 ## The code
 
@@ -154,7 +155,7 @@ It's all in site/src.
 |-|-|
 | rules/ | Towns, lines, journeys and boots. Start at leg.stet, and then journeys.stet. |
 | map/ | The geometry: the two layouts, the rubber sheet, the island and the springs. radius.stet has the proofs about rounding. |
-| paint/ | The layers of the canvas. plates.stet finds room for the names, and framing.stet for the islets. Words and rings go through easel.stet, where tests can read them. |
+| paint/ | The layers of the canvas. plates.stet finds room for the names, and framing.stet for the islets. eraser.stet says what the eraser touches. Words and rings go through easel.stet, where tests can read them. |
 | state/ | The vars, and what each click, drag and key does to them. |
 | views/ | The markup round the canvas. |
 

@@ -24,11 +24,7 @@ All of it was on the built page, in Chromium.
 
 ### For the owner to decide
 
-1. **Should a slower time replace the old one?** README.md asks this too. On the sample, add a walk of 12 between Home and Corner Café. It stays at 8, and a message says why. So a mistyped 6 can't be put right by entering 8 again. But after adding a train of 5 from Home to Market, a bus of 40 there does replace the 11. The ticket says to bring the link up to date, and SPEC.md says that adding one never lengthens a journey.
-2. **Should a half-filled form be so easy to lose?** Open "Add a line", and type in it. One click outside the form closes it and drops what was typed. So does any change to the map in another tab. Neither asks or says anything, and a line can have 15 stops and 14 hops to enter again.
-3. **Should a tab that slept catch up before it says that nothing changed?** With the sample open, I changed the saved walk from Home to Corner Café to 6 without the tab hearing, as the project's tests do. Entering 8 then said that it "already takes 8 min", while the saved walk stayed 6. I couldn't make Chromium miss a change by itself.
-4. **Is it all right that two tabs can lose a change with no message?** README.md names this gap. I had two tabs each save a new place at the same moment, and one place was lost in all three tries. It was also lost at 50 ms apart, with the second tab kept busy in between. It took a script to do it.
-5. **Should two places be able to share a name?** A second "Home" is accepted, though a second line of one name isn't. The forms choose places by name alone, so it would be easy to link the wrong one.
+The owner has settled these questions, and README.md has the answers.
 
 ## 2027-01-08, at 434818b
 
@@ -63,5 +59,4 @@ All of it was on the built page, in Chromium. The phones were emulated.
 
 ### For the owner to decide
 
-1. **Should "no way there" be left out when a name has no room?** README.md allows it, and it's what makes bug 1 misleading. Nothing is then written on the map to say that the place can't be reached.
-2. **Should the boots stay off after a reload?** Add boots, switch them off and reload. They're on again, so the times are imaginary, though the card and the "was" marks do show it. "Starting from" goes back to the first place too. A line's switch is kept, and README.md doesn't say that these aren't.
+The owner has settled these questions, and README.md has the answers.
