@@ -80,6 +80,14 @@ pub fn add_place(tab: BrowserTab, at: Point, name: Str) {
   tab.click("Save")
 }
 
+// Adds a place without touching the map.
+pub fn add_listed_place(tab: BrowserTab, name: Str) {
+  tab.click(role(:tab, "Places"))
+  tab.click("Add a place")
+  tab.type("Name", name)
+  tab.click("Save")
+}
+
 pub fn save_link(tab: BrowserTab, mode: Str, minutes: Str) {
   tab.click(css("dialog button", text: mode))
   tab.type("Minutes", minutes)

@@ -99,3 +99,21 @@ test "a route stays lit while its marker is still under the pointer" {
   tab.resize(878, 800)
   expect minutes_shown() == park_route
 }
+
+// Whether there's yellow just outside a marker's rim, where no link or name lies.
+fn has_halo(tab: BrowserTab, id: Size) -> Bool {
+  settle()
+  seen = read_map()
+  it = tab.color_at(canvas(), seen.badges[id].x, seen.badges[id].y - seen.badge_radius - 4.0)
+  it.r > 245 and it.g > 200 and it.b < 120
+}
+
+test "with the Link tool, pointing at a place gives it a halo, and lights no route" {
+  tab = open_map(has_motion: false)
+  tab.click("Link")
+  expect not has_halo(tab, park)
+  tab.point_at(canvas(), 632.0 - 352.0, 169.0)
+  expect has_halo(tab, park)
+  expect minutes_shown() == sample.links.map(link => Text("{link.minutes}"))
+  expect minutes_shown().size == 13
+}

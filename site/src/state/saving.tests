@@ -2,7 +2,7 @@
 // save that can't be read.
 import json
 import test_tabs { BrowserTab, css, open_blank_tab, role }
-import ../driver { open_map, saved, trips }
+import ../driver { add_listed_place, open_map, saved, trips }
 import ../map/plane { point }
 import ../rules/link { Link }
 import ../rules/sample { sample }
@@ -103,13 +103,6 @@ fn open_with_save(text: Str) -> BrowserTab {
   tab
 }
 
-fn add_pond(tab: BrowserTab) {
-  tab.click(role(:tab, "Places"))
-  tab.click("Add a place")
-  tab.type("Name", "Pond")
-  tab.click("Save")
-}
-
 // Picks each of the menu's items for an unreadable save, and returns the files that they gave.
 fn files_in_menu(tab: BrowserTab) -> List<List<u8>> {
   earlier = tab.downloads().size
@@ -132,7 +125,7 @@ test "an unreadable save is offered as a file by its message, and later by the m
   expect trips(tab).has("Office 38 min") and tab.has_text(css(".toast"), "couldn't be read")
   tab.click(css(".toast button", text: "Save it to a file"))
   expect tab.downloads().map(file => file.text()) == [cut_short]
-  add_pond(tab)
+  add_listed_place(tab, "Pond")
   tab.reload()
   expect saved(tab).places.size == 13 and tab.count(css(".toast")) == 0
   expect files_in_menu(tab) == [cut_short.bytes]
@@ -141,7 +134,7 @@ test "an unreadable save is offered as a file by its message, and later by the m
 test "a browser that never had an unreadable save isn't offered one" {
   tab = open_map(has_motion: false)
   expect files_in_menu(tab) == []
-  add_pond(tab)
+  add_listed_place(tab, "Pond")
   tab.reload()
   expect files_in_menu(tab) == []
 }
@@ -159,7 +152,7 @@ test "any unreadable save comes back exactly, for as long as the browser keeps i
   text = each(awkward)
   tab = open_with_save(text)
   expect files_in_menu(tab) == [text.bytes]
-  add_pond(tab)
+  add_listed_place(tab, "Pond")
   tab.click("Undo")
   expect files_in_menu(tab) == [text.bytes]
   tab.click(css(".toast button", text: "Save it to a file"))
@@ -179,10 +172,10 @@ test "every unreadable save stays on offer, however it came and however many fol
     tab.store(:local, "town", text, is_heard: arrival != :while_asleep)
     if arrival == :at_load { tab.reload() }
     tab.set_storage_full(arrival == :while_full)
-    add_pond(tab)
+    add_listed_place(tab, "Pond")
     expect files_in_menu(tab) == texts.map(it => it.into_bytes())
     tab.set_storage_full(false)
-    add_pond(tab)
+    add_listed_place(tab, "Pond")
     expect saved(tab).places.last()?.name == "Pond"
     expect files_in_menu(tab) == texts.map(it => it.into_bytes())
   }

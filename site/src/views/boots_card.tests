@@ -1,4 +1,4 @@
-import test_tabs { BrowserTab, css }
+import test_tabs { BrowserTab, css, role }
 import ../driver { click_at, has_badge, marker, open_map, settle, show_sketch, trips }
 import ../map/chart { chart_of }
 import ../map/plane { distance }
@@ -94,4 +94,34 @@ test "the best pair is found even if it's not on the mainland" {
   tab.click("Find the best pair")
   expect tab.texts(css(".boots li")) == ["Pier and Isle"]
   expect tab.has_text(css(".boots p"), "by 49 min in all")
+}
+
+test "a reload goes back to Time and the first place, and puts the boots on" {
+  tab = open_map(has_motion: false)
+  driver.start_link(tab, "Home", "Office")
+  driver.save_boots(tab)
+  tab.click("Wear the boots")
+  tab.click(role(:tab, "Journeys"))
+  tab.type("Starting from", "Office")
+  expect trips(tab).has("Home 38 min")
+  expect tab.texts(css(".boots p")) == ["The boots are off, so these are the real times."]
+  expect tab.texts(css(".views [aria-pressed=true]")) == ["Rings"]
+  tab.reload()
+  expect tab.texts(css(".views [aria-pressed=true]")) == ["Time"]
+  expect tab.texts(css(".origin option:checked")) == ["Home"] and tab.is_checked("Wear the boots")
+  expect trips(tab)[0] == "Office was 38 1 min"
+}
+
+test "boots beside a walk of one minute save nothing, so there's no best pair" {
+  var town = Town()
+  town.add_place("Flat", :house, Spot { x: -100, y: 0 })
+  town.add_place("Shop", :shop, Spot { x: 100, y: 0 })
+  town.add_link(Link(0, 1, :walk, 1))
+  tab = open_map(town: town, has_motion: false)
+  expect tab.is_disabled("Find the best pair")
+  driver.start_link(tab, "Flat", "Shop")
+  driver.save_boots(tab)
+  expect tab.texts(css(".boots p")) == ["They don't shorten any journey."]
+  tab.click(role(:tab, "Journeys"))
+  expect trips(tab) == ["Shop 1 min"]
 }

@@ -162,3 +162,18 @@ test "the tab and the form need no sideways scrolling, on a desktop or a phone" 
   tab.click("Save")
   expect_trips(tab, ["Office 24 min"])
 }
+
+test "two lines' names clash only if they're spelled alike once they're trimmed" {
+  set_time_limit(2m)
+  tab = open_lines(sample)
+  for name in ["Coast", "coast", " Coast "] {
+    tab.click("Add a line")
+    fill_in(tab, name, "2", ["Home", "Corner Café"], ["3"])
+    tab.click("Save")
+  }
+
+  expect tab.texts(css("dialog [role=alert]")) == ["Another line already has that name."]
+  tab.click("Cancel")
+  expect saved(tab).lines.map(it => it.name) == ["Coast", "coast"]
+  expect_trips(tab, ["Corner Café 5 min", "Office 35 min"])
+}

@@ -325,3 +325,11 @@ test "a full map takes a link again, but no new one" {
   expect tab.is_visible("A map has room for 160 links. Remove one first.")
   expect driver.saved(tab).links.size == 160
 }
+
+test "a new link that's saved at once asks for its minutes" {
+  tab = open_map(has_motion: false)
+  tab.click(role(:tab, "Links"))
+  tab.click("Add a link")
+  tab.click("Save")
+  expect tab.texts(css("dialog [role=alert]")) == ["Say how many minutes it takes."]
+}

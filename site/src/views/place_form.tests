@@ -2,6 +2,7 @@ import json
 import test_tabs { css, role }
 import ../driver { add_place, click_at, has_badge, marker, open_map, settle, trips }
 import ../map/chart { chart_of }
+import ../map/island
 import ../map/plane { point }
 import ../rules/line { coast, number_7, sample_with }
 import ../rules/sample { sample }
@@ -115,4 +116,35 @@ test "the Places tab counts each place's lines beside its links, running or not"
   rows = tab.texts(css("aside li"))
   expect [rows[0], rows[1], rows[4]]
     == ["Home 2 links, 1 line", "Corner Café 2 links, 0 lines", "Clock Tower 3 links, 2 lines"]
+}
+
+test "a second Home is accepted, and has none of the first one's links or journeys" {
+  tab = open_map(has_motion: false)
+  before = trips(tab)
+  driver.add_listed_place(tab, "Home")
+  rows = tab.texts(css("aside li"))
+  expect rows.size == 13 and rows.first() == "Home 2 links" and rows.last() == "Home 0 links"
+  tab.click(role(:tab, "Journeys"))
+  expect trips(tab) == before[..10] + ["Hermit's Hut no way there", "Home no way there"]
+}
+
+test "a name may have 28 letters, but not 29" {
+  tab = open_map(has_motion: false)
+  driver.add_listed_place(tab, "a".repeat(29))
+  expect tab.texts(css("dialog [role=alert]")) == ["Give it a name of 1 to 28 letters."]
+  tab.type("Name", "a".repeat(28))
+  tab.click("Save")
+  expect tab.count(role(:dialog)) == 0 and driver.saved(tab).places.last()?.name == "a".repeat(28)
+}
+
+test "a 41st place is refused, and its form keeps the name" {
+  var town = copy sample
+  while town.places.size < 40 { town.add_place("Hut", :house, island.vacant_spot(town)) }
+  tab = open_map(town: town, has_motion: false)
+  driver.add_listed_place(tab, "Pond")
+  expect tab.texts(css("dialog [role=alert]"))
+    == ["A map has room for 40 places. Remove one first."]
+  expect tab.value("Name") == "Pond"
+  tab.click("Cancel")
+  expect tab.is_disabled("Undo") and driver.saved(tab) == town
 }
