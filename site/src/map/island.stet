@@ -104,10 +104,12 @@ fn cut_facets() -> List<Facet> {
 
 // Somewhere for a place that's added without a pointer. It spirals out until it has room.
 pub fn vacant_spot(town: Town) -> Spot {
+  room = 130.0
   var step = 0.0
   loop {
     spot = spot_at(heading(step * golden_angle) * (60.0 * step.sqrt()))
-    if not town.places.any(place => place.spot.is_near(spot, 130)) { return spot }
+    gaps = town.places.map(place => point_at(place.spot) - point_at(spot))
+    if gaps.all(gap => gap.length_squared() > room * room) { return spot }
     step += 1.0
   }
 }

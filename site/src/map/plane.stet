@@ -1,6 +1,7 @@
 // Points in the plane, with y pointing down.
 import vectors { Vec2 }
-import ../rules/town { Spot, sheet_edge }
+import ../rules/limits { sheet_edge }
+import ../rules/town { Spot }
 
 pub type Point = Vec2<F64>
 

@@ -1,5 +1,6 @@
 // The centered view, in which each place's distance from the center is exactly its journey time.
-import ../rules/link { PlaceId, max_places }
+import ../rules/limits { max_places }
+import ../rules/link { PlaceId }
 import ../rules/timetable { Timetable }
 import ./layout { Layout, best_turn, nudged, pulled, rounds, wanted_distances }
 import ./plane { Point, direction, point }

@@ -1,7 +1,7 @@
 // A leg is one part of a journey: a link, or a ride on a line from boarding to getting off.
 import ./line { Line, LineColor, Wait }
 import ./link { Link, Minutes, Mode, PlaceId }
-import ./town { Name }
+import ./name { Name }
 
 // `on` and `off` are positions among the line's stops.
 pub data Ride { line: Name, color: LineColor, wait: Wait, on: Size, off: Size }

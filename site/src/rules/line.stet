@@ -2,12 +2,10 @@
 // waits once, however far they ride.
 import colors { Color }
 import json { Json }
+import ./limits { max_riding, max_stops, max_wait }
 import ./link { Link, Minutes, Mode, PlaceId }
-import ./town { Name, Refusal }
-
-pub const max_wait = 60
-pub const max_stops = 15
-pub const max_riding = 999
+import ./name { Name }
+import ./refusal { Refusal }
 
 pub type Vehicle = Mode where it is :bus | :train
 pub type LineColor = Color where it.alpha() == 255
@@ -54,6 +52,8 @@ pub fn Line.new(
   is_running: Bool = true,
 ) -> Line {
   require hops.size == max(stops.size - 1, 0)
+
+  // These numbers check `max_stops` and `max_riding`, so they're written out.
   claim succeeds
     == (2 <= stops.size <= 15 and are_different(stops) and hops.sum(hop => Int(hop)) <= 999)
   claim if succeeds {

@@ -1,9 +1,12 @@
 // A line as it's being typed, which needn't keep a line's rules until it's saved.
 import colors { rgb }
 import unicode
-import ./line { Line, LineColor, Vehicle, Wait, max_stops }
+import ./limits { max_lines, max_stops }
+import ./line { Line, LineColor, Vehicle, Wait }
 import ./link { Minutes, PlaceId }
-import ./town { Name, Refusal, Town, max_lines }
+import ./name { Name }
+import ./refusal { Refusal }
+import ./town { Town }
 
 pub data LineDraft {
   name: Text = "",

@@ -1,7 +1,7 @@
 // A link is one way of getting between two places. It takes the same time in both directions.
 import json { Json }
+import ./limits { max_places }
 
-pub const max_places = 40
 pub const stride_minutes = 1
 
 pub type PlaceId = Int where 0 <= it < max_places

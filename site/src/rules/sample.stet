@@ -2,7 +2,8 @@
 // on paper and far from it in time. Nothing leads to the hermit.
 import ../map/trail
 import ./link { Link, Minutes, Mode }
-import ./town { Brush, Coordinate, Name, Spot, Stroke, Symbol, Town }
+import ./name { Name }
+import ./town { Brush, Coordinate, Spot, Stroke, Symbol, Town }
 
 table Landmark | title: Name    | symbol: Symbol | x: Coordinate | y: Coordinate {
   home         | "Home"         | :house         | -140          | 180

@@ -2,26 +2,17 @@
 import json { Json }
 import ./journeys
 import ./leg { Leg, along, is_along, is_ride_on }
-import ./line { Line, max_riding, max_stops, max_wait }
-import ./link { Link, Minutes, Mode, PlaceId, max_places }
+import ./limits { max_ink, max_lines, max_links, max_places, sheet_edge }
+import ./line { Line }
+import ./link { Link, Minutes, Mode, PlaceId }
+import ./name { Name }
+import ./refusal { Refusal }
 import ./timetable { Timetable, leg_is_matched, route_is_matched }
 
-// These limits keep the map quick to draw.
-pub const max_links = 160
-pub const max_lines = 12
-pub const max_ink = 3000
-pub const sheet_edge = 3000
-
-pub type Name = Text where not it.is_blank() and it.char_count() <= 28, "Use 1 to 28 letters."
 pub type Coordinate = Int where -sheet_edge <= it <= sheet_edge
 
 // A position on the sketch, from its middle, with y pointing down.
 pub data Spot { x: Coordinate, y: Coordinate }
-
-pub fn Spot.is_near(self, other: Spot, reach: Int) -> Bool {
-  (across, down) = (@x - other.x, @y - other.y)
-  across * across + down * down <= reach * reach
-}
 
 pub table Symbol | label: Str {
   house          | "House"
@@ -49,43 +40,6 @@ pub data Place { key id: PlaceId, name: Name, symbol: Symbol, spot: Spot }
 
 // A stroke is scenery. It stretches with the map, and has no effect on any journey.
 pub data Stroke { brush: Brush, spots: List<Spot> }
-
-pub type Refusal =
-  | too_many_places
-  | too_many_links
-  | out_of_ink
-  | same_place
-  | unknown_place
-  | twin_boots
-  | twin_link(Mode)
-  | too_many_lines
-  | name_taken
-  | too_few_stops
-  | too_many_stops
-  | repeated_stop
-  | too_long
-  | bad_name
-  | bad_wait
-  | bad_hop(at: Int)
-
-pub table explain(refusal: Refusal) -> Text {
-  :too_many_places => "A map has room for {max_places} places. Remove one first."
-  :too_many_links  => "A map has room for {max_links} links. Remove one first."
-  :out_of_ink      => "You're out of ink. Erase some scenery first."
-  :same_place      => "Choose two different places."
-  :unknown_place   => "That place is no longer on the map."
-  :twin_boots      => "Those two places already have a pair of boots."
-  :twin_link(mode) => "Those two places already have a {mode.name} link. Change that one instead."
-  :too_many_lines  => "A map has room for {max_lines} lines. Remove one first."
-  :name_taken      => "Another line already has that name."
-  :too_few_stops   => "A line needs at least 2 stops."
-  :too_many_stops  => "A line has room for {max_stops} stops. Remove one first."
-  :repeated_stop   => "Each stop has to be a different place."
-  :too_long        => "The hops can take {max_riding} minutes in all, at most."
-  :bad_name        => "Give it a name of 1 to 28 letters."
-  :bad_wait        => "Enter the wait in whole minutes, from 0 to {max_wait}."
-  :bad_hop(at)     => "Enter whole minutes from stop {at + 1} to stop {at + 2}, from 1 to 999."
-}
 
 pub type Town {
   pub readonly places: List<Place>,
@@ -205,6 +159,7 @@ pub fn Town.remove_place(edit self, id: PlaceId) {
 // A link that the town already has gets the new minutes, unless that would lengthen a journey. One
 // of another mode goes beside it, or a slow walk could take away a quick bus.
 pub fn Town.add_link(edit self, link: Link) {
+  // This number checks `max_links`, so it's written out.
   spec can_go_in = if old @has_twin(link) { link.mode != :boots } else { old @links.size < 160 }
   claim succeeds == (can_join(old @places, link) and can_go_in)
   claim if fails {
@@ -318,6 +273,8 @@ fn Town.check_ends(self, link: Link) {
 
 pub fn Town.add_line(edit self, line: Line) {
   spec is_new_name = every other in old @lines { other.name != line.name }
+
+  // This number checks `max_lines`, so it's written out.
   claim succeeds == (can_serve(old @places, line) and is_new_name and old @lines.size < 12)
   claim if fails { identical(self, old self) } else { @lines == old @lines + [line] }
   claim @places == old @places and @links == old @links and @strokes == old @strokes

@@ -5,7 +5,8 @@ import ../driver { open_map, saved, settle, trips }
 import ../paint/easel { Easel, FakeEasel, read_map }
 import ../paint/picture { expect_true_radii }
 import ../rules/link { Mode }
-import ../rules/town { Name, Spot, Town }
+import ../rules/name { Name }
+import ../rules/town { Spot, Town }
 
 with test_tabs, Easel = FakeEasel {}
 

@@ -4,7 +4,8 @@ import ../rules/boots
 import ../rules/line { Line }
 import ../rules/line_draft { LineDraft }
 import ../rules/link { Link, Minutes, Mode, PlaceId }
-import ../rules/town { Brush, Place, Refusal, Spot, explain }
+import ../rules/refusal { Refusal, explain }
+import ../rules/town { Brush, Place, Spot }
 import ./atlas
 import ./notebook { name_of }
 

@@ -7,7 +7,8 @@ import ../map/trail
 import ../paint/eraser
 import ../paint/scene { Scene }
 import ../rules/link { PlaceId }
-import ../rules/town { Place, Refusal, Spot, Stroke }
+import ../rules/refusal { Refusal }
+import ../rules/town { Place, Spot, Stroke }
 import ./atlas
 import ./editor
 import ./notebook

@@ -3,8 +3,9 @@ import ../driver { click_at, has_badge, marker, open_map, settle, show_sketch, t
 import ../map/chart { chart_of }
 import ../map/plane { distance }
 import ../rules/link { Link }
+import ../rules/name { Name }
 import ../rules/sample { sample }
-import ../rules/town { Name, Spot, Town }
+import ../rules/town { Spot, Town }
 
 with test_tabs
 

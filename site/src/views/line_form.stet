@@ -1,7 +1,7 @@
 import icons { Icon }
 import ../rules/line { Vehicle }
 import ../rules/line_draft { LineDraft }
-import ../rules/town { explain }
+import ../rules/refusal { explain }
 import ../state/editor
 import ../state/notebook
 import ./badges { ModeIcon }

@@ -1,5 +1,5 @@
 import ../rules/link { Link, Minutes, Mode, PlaceId, stride_minutes }
-import ../rules/town { explain }
+import ../rules/refusal { explain }
 import ../state/atlas
 import ../state/editor { LinkDraft }
 import ../state/notebook

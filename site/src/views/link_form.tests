@@ -4,8 +4,9 @@ import ../map/chart { chart_of }
 import ../map/plane { Point, point }
 import ../rules/line
 import ../rules/link { Minutes }
+import ../rules/name { Name }
 import ../rules/timetable { pairs }
-import ../rules/town { Coordinate, Name, Spot, Town, add_unchecked }
+import ../rules/town { Coordinate, Spot, Town, add_unchecked }
 
 with test_tabs
 

@@ -1,5 +1,7 @@
 import unicode
-import ../rules/town { Name, Place, Spot, Symbol, explain }
+import ../rules/name { Name }
+import ../rules/refusal { explain }
+import ../rules/town { Place, Spot, Symbol }
 import ../state/editor
 import ../state/notebook
 import ./badges { SymbolIcon }
