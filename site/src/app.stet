@@ -35,9 +35,8 @@ view Page() {
     <Sidebar/>
     <BootsCard/>
     match editor.form {
-      some(:new_place(spot)) => <PlaceForm spot={spot}/>
-      some(:place(place)) => <PlaceForm key={place.id} spot={place.spot} existing={place}/>
-      some(:link(draft)) => <LinkForm key={draft.at else -1} draft={draft}/>
+      some(:place(id, draft)) => <PlaceForm key={id else -1} id={id} start={draft}/>
+      some(:link(at, draft)) => <LinkForm key={at else -1} at={at} start={draft}/>
       some(:line(at, draft)) => <LineForm key={at else -1} at={at} start={draft}/>
       some(:help) => <Help/>
       none => {}

@@ -4,7 +4,7 @@ import unicode
 import ./limits { max_lines, max_stops }
 import ./line { Line, LineColor, Vehicle, Wait }
 import ./link { Minutes, PlaceId }
-import ./name { Name }
+import ./name { name_in }
 import ./refusal { Refusal }
 import ./town { Town }
 
@@ -50,7 +50,7 @@ fn number_in(typed: Str) -> Int? { unicode.trim(typed).to_int() }
 fn minutes_in(typed: Str) -> Minutes? { Minutes.of(try number_in(typed)) }
 
 pub fn LineDraft.to_line(self) -> Line {
-  name = Name.of(unicode.trim(@name)) else fail Refusal.bad_name
+  name = name_in(@name)
   number = number_in(@wait) else fail Refusal.bad_wait
   wait = Wait.of(number) else fail Refusal.bad_wait
   var hops = List<Minutes>()

@@ -17,6 +17,7 @@ pub type Refusal =
   | repeated_stop
   | too_long
   | bad_name
+  | no_minutes
   | bad_wait
   | bad_hop(at: Int)
 
@@ -35,6 +36,7 @@ pub table explain(refusal: Refusal) -> Text {
   :repeated_stop   => "Each stop has to be a different place."
   :too_long        => "The hops can take {max_riding} minutes in all, at most."
   :bad_name        => "Give it a name of 1 to 28 letters."
+  :no_minutes      => "Say how many minutes it takes."
   :bad_wait        => "Enter the wait in whole minutes, from 0 to {max_wait}."
   :bad_hop(at)     => "Enter whole minutes from stop {at + 1} to stop {at + 2}, from 1 to 999."
 }

@@ -1,9 +1,10 @@
 // The tool that's in hand, and the form that's open.
 import widgets/toasts
 import ../rules/boots
-import ../rules/line { Line }
 import ../rules/line_draft { LineDraft }
-import ../rules/link { Link, Minutes, Mode, PlaceId }
+import ../rules/link { Link, Minutes, PlaceId }
+import ../rules/link_draft { LinkDraft }
+import ../rules/place_draft { PlaceDraft }
 import ../rules/refusal { Refusal, explain }
 import ../rules/town { Brush, Place, Spot }
 import ./atlas
@@ -18,16 +19,13 @@ pub table Tool | label: Str | shortcut: Str | needs_sketch: Bool {
   erase        | "Erase"    | "e"           | true
 }
 
-// What a link's form starts with. `at` is its position in the town's list, unless it's new.
-pub data LinkDraft {
-  at: Size? = none,
-  from: PlaceId,
-  to: PlaceId,
-  mode: Mode = :walk,
-  minutes: Minutes? = none,
-}
-
-pub type Form = new_place(Spot) | place(Place) | link(LinkDraft) | line(at: Size?, LineDraft) | help
+// Each form starts with a draft. It has the id or the position of what it changes, unless that's
+// new.
+pub type Form =
+  | place(id: PlaceId?, PlaceDraft)
+  | link(at: Size?, LinkDraft)
+  | line(at: Size?, LineDraft)
+  | help
 
 var chosen_tool = Tool.explore
 pub var brush = Brush.woods
@@ -73,7 +71,7 @@ task drop_unfinished {
 pub fn click_place(id: PlaceId) {
   match @tool {
     :explore => atlas.toggle_rings(id)
-    :place => open(:place(notebook.town.place(id) else return))
+    :place => open_place(id)
     :link | :boots => pick_end(id)
     :draw | :erase => {}
   }
@@ -81,18 +79,7 @@ pub fn click_place(id: PlaceId) {
 
 pub fn click_ground(spot: Spot) {
   @first_end = none
-  if @tool == :place { open(:new_place(spot)) }
-}
-
-pub fn open_link(at: Size) {
-  link = notebook.town.links[at]
-  open(:link(LinkDraft {
-    at,
-    from: link.from,
-    to: link.to,
-    mode: link.mode,
-    minutes: link.minutes,
-  }))
+  if @tool == :place { start_place(spot) }
 }
 
 // A second click on the first place lets go of it.
@@ -101,11 +88,42 @@ fn pick_end(id: PlaceId) {
     none => @first_end = id
     some(from) if from == id => {}
     some(from) if @tool == :boots => lace_up(boots.between(from, id))
-    some(from) => open(:link(LinkDraft { from, to: id }))
+    some(from) => open(:link(none, LinkDraft { from, to: id }))
   }
 }
 
-pub fn save_link(at: Size?, link: Link) {
+pub fn start_place(spot: Spot) { open(:place(none, PlaceDraft { spot })) }
+
+pub fn open_place(id: PlaceId) {
+  open(:place(id, PlaceDraft.from_place(notebook.town.place(id) else return)))
+}
+
+pub fn save_place(existing: PlaceId?, draft: PlaceDraft) {
+  (name, symbol, spot) = draft.to_parts()
+  notebook.change(it => {
+    if existing is some(id) {
+      it.change_place(Place { id, name, symbol, spot })
+    } else {
+      _ = it.add_place(name, symbol, spot)
+    }
+  })
+
+  close()
+}
+
+pub fn remove_place(id: PlaceId) {
+  notebook.change(it => it.remove_place(id))
+  close()
+}
+
+pub fn start_link() { open(:link(none, LinkDraft.blank(notebook.town))) }
+
+pub fn open_link(at: Size) {
+  open(:link(at, LinkDraft.from_link(notebook.town.links[at])))
+}
+
+pub fn save_link(at: Size?, draft: LinkDraft) {
+  link = draft.to_link()
   before = copy notebook.town
   is_kept = notebook.change(it => {
     if at is some(position) { it.change_link(position, link) } else { it.add_link(link) }
@@ -150,7 +168,8 @@ pub fn open_line(at: Size) {
   open(:line(at, LineDraft.from_line(notebook.town.lines[at])))
 }
 
-pub fn save_line(at: Size?, line: Line) {
+pub fn save_line(at: Size?, draft: LineDraft) {
+  line = draft.to_line()
   notebook.change(it => {
     if at is some(position) { it.change_line(position, line) } else { it.add_line(line) }
   })

@@ -16,7 +16,7 @@ pub view LineForm(at: Size?, start: LineDraft) {
   live title = if at is none { "Add a line" } else { "Change this line" }
 
   fn save() {
-    editor.save_line(at, @draft.to_line()) catch refusal { @problem = explain(refusal) }
+    editor.save_line(at, @draft) catch refusal { @problem = explain(refusal) }
   }
 
   fn insert_stop(position: Size) {

@@ -1,65 +1,64 @@
-import ../rules/link { Link, Minutes, Mode, PlaceId, stride_minutes }
+import ../rules/link { Mode, PlaceId }
+import ../rules/link_draft { LinkDraft }
 import ../rules/refusal { explain }
 import ../state/atlas
-import ../state/editor { LinkDraft }
+import ../state/editor
 import ../state/notebook
 import ./badges { ModeIcon }
 import ./form_dialog { FormDialog }
 
-pub view LinkForm(draft: LinkDraft) {
-  var from = draft.from
-  var to = draft.to
-  var mode = draft.mode
-  var typed: Minutes? = draft.minutes
+// Adds a link, or changes the one that's `at` this position in the town's list.
+pub view LinkForm(at: Size?, start: LinkDraft) {
+  var draft = start
   var problem = ""
-  live title = if draft.at is none { "Add a link" } else { "Change this link" }
-  live entered: Minutes? = if @mode == :boots { stride_minutes } else { @typed }
+  live title = if at is none { "Add a link" } else { "Change this link" }
 
   fn save() {
-    minutes = @entered else {
-      @problem = "Say how many minutes it takes."
-      return
-    }
-
-    editor.save_link(draft.at, Link(@from, @to, @mode, minutes)) catch refusal {
-      @problem = explain(refusal)
-    }
+    editor.save_link(at, @draft) catch refusal { @problem = explain(refusal) }
   }
 
-  <FormDialog aria-label={@title} differs={@mode != draft.mode}>
+  // A click that writes to the draft empties a field that can't be read, even if it changes
+  // nothing.
+  fn choose(mode: Mode) {
+    if mode != @draft.mode { @draft.mode = mode }
+  }
+
+  <FormDialog aria-label={@title} differs={@draft != start}>
     <form on.submit={save()}>
       <h2>{@title}</h2>
       <div class="ends">
-        <PlaceField label="Between" id={edit @from}/>
-        <PlaceField label="And" id={edit @to}/>
+        <PlaceField label="Between" id={edit @draft.from}/>
+        <PlaceField label="And" id={edit @draft.to}/>
       </div>
       <fieldset class="choices">
         <legend>"By"</legend>
         for it in Mode.all {
-          <button type="button" aria-pressed={@mode == it} on.click={@mode = it}>
+          <button type="button" aria-pressed={@draft.mode == it} on.click={choose(it)}>
             <ModeIcon mode={it}/>{it.label}
           </button>
         }
       </fieldset>
-      if @mode != :boots {
+      if @draft.mode != :boots {
         <label>
-          "Minutes" <input autofocus autocomplete="off" inputmode="numeric" value={edit @typed}/>
+          "Minutes"
+          <input autofocus autocomplete="off" inputmode="numeric" value={edit @draft.minutes}/>
         </label>
       }
       <p class="muted">
-        if @mode == :boots {
+        if @draft.mode == :boots {
           "Boots always take one minute."
         } else {
           "Count the wait too. It takes the same time both ways."
         }
-        if @from != @to and atlas.times.minutes(@from, @to) is some(minutes) {
+        if @draft.from != @draft.to
+            and atlas.times.minutes(@draft.from, @draft.to) is some(minutes) {
           " The quickest journey now takes {minutes} min."
         }
       </p>
       if not @problem.is_empty() { <p class="danger" role="alert">{@problem}</p> }
       <footer>
-        if draft.at is some(at) {
-          <button type="button" class="ghost danger" on.click={editor.remove_link(at)}>
+        if at is some(position) {
+          <button type="button" class="ghost danger" on.click={editor.remove_link(position)}>
             "Remove"
           </button>
         }

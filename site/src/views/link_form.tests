@@ -3,7 +3,7 @@ import ../driver { click_at, color, open_map, save_link, settle, show_sketch, ta
 import ../map/chart { chart_of }
 import ../map/plane { Point, point }
 import ../rules/line
-import ../rules/link { Minutes }
+import ../rules/link { Link, Minutes }
 import ../rules/name { Name }
 import ../rules/timetable { pairs }
 import ../rules/town { Coordinate, Spot, Town, add_unchecked }
@@ -56,6 +56,14 @@ test "minutes that make no sense are refused" {
   expect tab.is_visible("Choose two different places.")
   tab.click("Cancel")
   expect tab.is_disabled("Undo")
+}
+
+test "minutes that can't be read outlast a click on the mode that's already chosen" {
+  tab = open_map(has_motion: false)
+  driver.start_link(tab, "Home", "Office")
+  tab.type("Minutes", "1:30")
+  tab.click(css("dialog button", text: "Walk"))
+  expect tab.value("Minutes") == "1:30"
 }
 
 test "a half-made link is dropped by a second click, a click on the ground or another tool" {

@@ -2,7 +2,7 @@ import fields
 import icons { Icon }
 import extra/data_table { column }
 import ../rules/link { Mode }
-import ../state/editor { LinkDraft }
+import ../state/editor
 import ../state/notebook { name_of }
 import ./badges { ModeIcon }
 
@@ -14,11 +14,6 @@ fn row_at(at: Size) -> LinkRow {
   LinkRow { at, mode: it.mode, ends: "{name_of(it.from)} – {name_of(it.to)}", minutes: it.minutes }
 }
 
-fn start_link() {
-  [first, second, ..] = notebook.town.places else return
-  editor.open(:link(LinkDraft { from: first.id, to: second.id }))
-}
-
 pub view LinkTable() {
   live rows = List.filled_by(notebook.town.links.size, at => row_at(at))
   live columns = [
@@ -28,7 +23,7 @@ pub view LinkTable() {
   ]
   live table = data_table.table(@rows, row => "{row.at}", @columns, is_paged: false)
 
-  <button disabled={notebook.town.places.size < 2} on.click={start_link()}>
+  <button disabled={notebook.town.places.size < 2} on.click={editor.start_link()}>
     <Icon name={icons.plus}/>"Add a link"
   </button>
   <data_table.Table

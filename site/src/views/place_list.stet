@@ -5,7 +5,7 @@ import ../state/notebook
 import ./badges { SymbolIcon }
 
 pub view PlaceList() {
-  <button on.click={editor.open(:new_place(vacant_spot(notebook.town)))}>
+  <button on.click={editor.start_place(vacant_spot(notebook.town))}>
     <Icon name={icons.plus}/>"Add a place"
   </button>
   if notebook.town.places.is_empty() {
@@ -25,7 +25,7 @@ pub view PlaceList() {
         <button
           class="ghost icon small"
           aria-label="Change {place.name}"
-          on.click={editor.open(:place(place))}
+          on.click={editor.open_place(place.id)}
         >
           <Icon name={icons.pencil}/>
         </button>
