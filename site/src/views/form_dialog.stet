@@ -1,12 +1,24 @@
 import widgets/dialog { AlertDialog }
+import ../rules/refusal { Refusal, explain }
 import ../state/editor
 
-// Holds a form, which a click outside closes only until it has been changed. This hears what's
-// typed for itself, even text that a field can't read. Buttons send no such event, so the form says
-// when it `differs` from how it started.
-pub view FormDialog(differs: Bool, children: view(), ...dialog) {
+// The frame of the form for a place, a link or a line, which is its `noun`. The children are its
+// fields. A click outside closes it only until it has been changed. This hears what's typed for
+// itself, even text that a field can't read. Buttons send no such event, so the form says when its
+// draft `differs` from how it started.
+pub view FormDialog(
+  noun: Str,
+  is_new: Bool,
+  differs: Bool,
+  refusal: Refusal?,
+  on.save,
+  on.remove,
+  children: view(),
+  ...dialog,
+) {
   var is_changed = false
   var began_outside = false
+  live title: Text = if is_new { "Add a {noun}" } else { "Change this {noun}" }
 
   task notice_change {
     run while differs
@@ -25,13 +37,25 @@ pub view FormDialog(differs: Bool, children: view(), ...dialog) {
   // field that it can't read even if it stays open.
   <AlertDialog
     role="dialog"
+    aria-label={@title}
     on.close={editor.close()}
     on.input={@is_changed = true}
     on.mousedown={press(event)}
     on.click={if @began_outside and is_outside(event) and not @is_changed { editor.close() }}
     ...
   >
-    children()
+    <form on.submit={on.save()}>
+      <h2>{@title}</h2>
+      children()
+      if refusal is some(it) { <p class="danger" role="alert">{explain(it)}</p> }
+      <footer>
+        if not is_new {
+          <button type="button" class="ghost danger" on.click={on.remove()}>"Remove"</button>
+        }
+        <button type="button" on.click={editor.close()}>"Cancel"</button>
+        <button class="primary">"Save"</button>
+      </footer>
+    </form>
   </AlertDialog>
 }
 

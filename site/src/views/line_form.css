@@ -1,8 +1,8 @@
 /* Only the fields scroll, so a refusal and the buttons stay in sight however long the line is. */
-.line-form[open], form { display: flex; flex-direction: column }
-form { min-height: 0 }
+.line-form[open], .line-form > :global(form) { display: flex; flex-direction: column }
+.line-form > :global(form) { min-height: 0 }
 .fields { display: grid; gap: 0.75rem; margin: -0.25rem; padding: 0.25rem; overflow-y: auto }
-p { margin: 0 }
+.line-form :global(p) { margin: 0 }
 
 .pair { display: grid; grid-template-columns: minmax(0, 1fr) 5.5rem; gap: 0.75rem; align-items: start }
 .pair input { width: 100%; min-width: 0 }

@@ -1,6 +1,6 @@
 import ../rules/link { Mode, PlaceId }
 import ../rules/link_draft { LinkDraft }
-import ../rules/refusal { explain }
+import ../rules/refusal { Refusal }
 import ../state/atlas
 import ../state/editor
 import ../state/notebook
@@ -10,12 +10,7 @@ import ./form_dialog { FormDialog }
 // Adds a link, or changes the one that's `at` this position in the town's list.
 pub view LinkForm(at: Size?, start: LinkDraft) {
   var draft = start
-  var problem = ""
-  live title = if at is none { "Add a link" } else { "Change this link" }
-
-  fn save() {
-    editor.save_link(at, @draft) catch refusal { @problem = explain(refusal) }
-  }
+  var refusal: Refusal? = none
 
   // A click that writes to the draft empties a field that can't be read, even if it changes
   // nothing.
@@ -23,49 +18,42 @@ pub view LinkForm(at: Size?, start: LinkDraft) {
     if mode != @draft.mode { @draft.mode = mode }
   }
 
-  <FormDialog aria-label={@title} differs={@draft != start}>
-    <form on.submit={save()}>
-      <h2>{@title}</h2>
-      <div class="ends">
-        <PlaceField label="Between" id={edit @draft.from}/>
-        <PlaceField label="And" id={edit @draft.to}/>
-      </div>
-      <fieldset class="choices">
-        <legend>"By"</legend>
-        for it in Mode.all {
-          <button type="button" aria-pressed={@draft.mode == it} on.click={choose(it)}>
-            <ModeIcon mode={it}/>{it.label}
-          </button>
-        }
-      </fieldset>
-      if @draft.mode != :boots {
-        <label>
-          "Minutes"
-          <input autofocus autocomplete="off" inputmode="numeric" value={edit @draft.minutes}/>
-        </label>
+  <FormDialog
+    noun="link"
+    is_new={at is none}
+    differs={@draft != start}
+    refusal={@refusal}
+    on.save={editor.save_link(at, @draft) catch why { @refusal = why }}
+    on.remove={editor.remove_link(at else return)}
+  >
+    <div class="ends">
+      <PlaceField label="Between" id={edit @draft.from}/>
+      <PlaceField label="And" id={edit @draft.to}/>
+    </div>
+    <fieldset class="choices">
+      <legend>"By"</legend>
+      for it in Mode.all {
+        <button type="button" aria-pressed={@draft.mode == it} on.click={choose(it)}>
+          <ModeIcon mode={it}/>{it.label}
+        </button>
       }
-      <p class="muted">
-        if @draft.mode == :boots {
-          "Boots always take one minute."
-        } else {
-          "Count the wait too. It takes the same time both ways."
-        }
-        if @draft.from != @draft.to
-            and atlas.times.minutes(@draft.from, @draft.to) is some(minutes) {
-          " The quickest journey now takes {minutes} min."
-        }
-      </p>
-      if not @problem.is_empty() { <p class="danger" role="alert">{@problem}</p> }
-      <footer>
-        if at is some(position) {
-          <button type="button" class="ghost danger" on.click={editor.remove_link(position)}>
-            "Remove"
-          </button>
-        }
-        <button type="button" on.click={editor.close()}>"Cancel"</button>
-        <button class="primary">"Save"</button>
-      </footer>
-    </form>
+    </fieldset>
+    if @draft.mode != :boots {
+      <label>
+        "Minutes"
+        <input autofocus autocomplete="off" inputmode="numeric" value={edit @draft.minutes}/>
+      </label>
+    }
+    <p class="muted">
+      if @draft.mode == :boots {
+        "Boots always take one minute."
+      } else {
+        "Count the wait too. It takes the same time both ways."
+      }
+      if @draft.from != @draft.to and atlas.times.minutes(@draft.from, @draft.to) is some(minutes) {
+        " The quickest journey now takes {minutes} min."
+      }
+    </p>
   </FormDialog>
 }
 
