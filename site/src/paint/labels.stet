@@ -138,7 +138,7 @@ fn request_for(pen: Pen, scene: Scene, mark: Mark) -> Request {
     rows: (name_size, note_size),
     is_start: scene.start == id,
     is_offshore: mark.standing == :offshore,
-    is_chosen: scene.chosen.has(id),
+    is_chosen: scene.always_named.has(id),
   }
 }
 

@@ -15,7 +15,7 @@ pub fn paint_markers(pen: Pen, scene: Scene) {
 fn paint_marker(pen: Pen, scene: Scene, mark: Mark) {
   (at, radius) = (scene.marker(mark.place.id), scene.marker_radius())
   is_center = mark.standing == :center
-  if scene.lit.has(mark.place.id) {
+  if scene.haloed.has(mark.place.id) {
     trace_circle(pen, at, radius + 7.0)
     fill(pen, highlight)
   }

@@ -2,8 +2,7 @@
 import ../map/plane { Bounds, Point, direction, distance, point }
 import ../rules/link { PlaceId }
 
-// The name goes over its note, and `rows` has their sizes. A place is chosen while it's pointed at,
-// or its journey is open.
+// The name goes over its note, and `rows` has their sizes. A chosen place's name always shows.
 pub data Request {
   id: PlaceId,
   marker: Point,

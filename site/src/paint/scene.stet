@@ -15,12 +15,12 @@ pub data Scene {
   wears_boots: Bool,
   // Where the coast would be without the boots. It's empty unless they've moved it.
   real_coast: List<Point>,
-  // The legs and the places to pick out.
-  route: List<Leg>,
-  lit: List<PlaceId>,
-  // The start's name gets first choice of room, and a chosen place's always shows.
+  lit_route: List<Leg>,
+  // The places whose markers have a yellow halo.
+  haloed: List<PlaceId>,
+  // The start's name gets first choice of room, but these show even if there's none.
   start: PlaceId?,
-  chosen: List<PlaceId>,
+  always_named: List<PlaceId>,
   size: Point,
   // The buttons and the hint, which lie over the canvas.
   controls: List<Bounds>,

@@ -14,10 +14,10 @@ pub fn resting_scene(town: Town, lens: Lens, size: Point) -> Scene {
     chart,
     wears_boots: true,
     real_coast: [],
-    route: [],
-    lit: [],
+    lit_route: [],
+    haloed: [],
     start: none,
-    chosen: [],
+    always_named: [],
     size,
     controls: [],
     camera: fitted(chart.bounds().joined(real.bounds()), frame_within(size)),

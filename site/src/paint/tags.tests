@@ -31,10 +31,10 @@ fn crowded_scene(seed: u64) -> Scene {
     chart,
     wears_boots: seed % 2 == 0,
     real_coast: [],
-    route: [],
-    lit: [],
+    lit_route: [],
+    haloed: [],
     start: none,
-    chosen: [],
+    always_named: [],
     size,
     controls: [],
     camera: fitted(chart.bounds(), frame_within(size)),

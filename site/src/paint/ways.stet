@@ -52,7 +52,7 @@ pub fn ways_in(scene: Scene) -> List<Way> {
   for at, link in scene.town.links {
     earlier = scene.town.links[..at].count(other => other.ends() == link.ends())
     is_in_use = link.mode != :boots or scene.wears_boots
-    is_taken = scene.route.has(along(link)) or scene.route.has(along(link.reversed()))
+    is_taken = scene.lit_route.has(along(link)) or scene.lit_route.has(along(link.reversed()))
     found.push(Way {
       owner: :link(at),
       link,
@@ -64,7 +64,7 @@ pub fn ways_in(scene: Scene) -> List<Way> {
   for at, line in scene.town.lines {
     for hop in 0..line.hops.size {
       link = line.hop(hop)
-      is_ridden = scene.route.any(leg => leg.rides(line, hop))
+      is_ridden = scene.lit_route.any(leg => leg.rides(line, hop))
       found.push(Way {
         owner: :line(at, line.color),
         link,
@@ -79,7 +79,7 @@ pub fn ways_in(scene: Scene) -> List<Way> {
 
 fn emphasis_of(scene: Scene, link: Link, is_in_use: Bool, is_taken: Bool) -> Emphasis {
   if scene.chart.marks[link.from].standing == :offshore or not is_in_use { return :faded }
-  if scene.route.is_empty() { return :plain }
+  if scene.lit_route.is_empty() { return :plain }
   if is_taken { :on_route } else { :faded }
 }
 

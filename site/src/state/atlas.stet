@@ -2,7 +2,6 @@
 import ../map/chart { Chart, Lens, sketch_of }
 import ../map/layout
 import ../paint/framing { framed }
-import ../rules/leg { Leg }
 import ../rules/link { PlaceId }
 import ./notebook
 import ./stage
@@ -17,9 +16,8 @@ pub var shown = View.time
 pub var wears_boots = true
 var chosen_origin: PlaceId? = none
 
-// The place whose journey is open in the list, and the one that's under the pointer.
+// The place whose journey is open in the list.
 pub var destination: PlaceId? = none
-pub var pointed: PlaceId? = none
 
 // Where journeys start from. It's none only if there are no places.
 pub live origin = notebook.present(@chosen_origin) else notebook.town.places.first()?.id
@@ -69,11 +67,6 @@ pub live real_coast = if @is_imaginary { @real_chart.coast() } else { [] }
 // The camera keeps the real town's room in sight, or it would zoom in and hide the shrinking.
 pub live in_sight = @chart.bounds().joined(@real_chart.bounds())
 
-// The legs of the journey to pick out on the map.
-pub live route = legs_to(@pointed) else (legs_to(@destination) else [])
-
-fn legs_to(id: PlaceId?) -> List<Leg>? { @times.journey(try @origin, try id)?.legs }
-
 pub fn show(wanted: View) {
   @shown = wanted
   stage.refit()
@@ -108,7 +101,5 @@ pub fn toggle_rings(id: PlaceId) {
 pub fn toggle_destination(id: PlaceId) {
   @destination = if @destination == id { none } else { id }
 }
-
-pub fn point_at(id: PlaceId?) { @pointed = id }
 
 pub fn wear_boots(is_worn: Bool) { @wears_boots = is_worn }

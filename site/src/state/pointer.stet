@@ -2,7 +2,7 @@
 import browser
 import extra/gestures
 import ../map/camera { on_map }
-import ../map/plane { Point, point, point_at, spot_at, zero }
+import ../map/plane { Point, point, point_at, spot_at }
 import ../map/trail
 import ../paint/eraser
 import ../paint/scene { Scene }
@@ -11,6 +11,7 @@ import ../rules/refusal { Refusal }
 import ../rules/town { Place, Spot, Stroke }
 import ./atlas
 import ./editor
+import ./hover
 import ./notebook
 import ./stage
 
@@ -26,13 +27,9 @@ type Grip =
 var pointers = gestures.Pointers.new()
 var grip = Grip.nothing
 var passed = List<Spot>()
-pub var over: PlaceId? = none
 
-// Where the pointer was last seen. It's in the window, since the canvas can move under it.
-var last_seen = zero
-
-pub live hovered = if editor.tool is :draw | :erase { none } else { @over }
 pub live is_down = @grip != :nothing
+pub live is_tugging = @grip is :rubber(_)
 
 pub fn press(event: PointerEvent) {
   if event.button != 0 { return }
@@ -61,36 +58,13 @@ fn grip_at(scene: Scene, pixel: Point, pointer_id: Int) -> Grip {
 
 pub fn move(event: PointerEvent) {
   (scene, pixel) = (stage.scene(), point(event.x, event.y))
-  @last_seen = point(event.client_x, event.client_y)
-  if @pointers.count() == 0 { hover(scene.place_at(pixel)) }
+  hover.note_pointer(point(event.client_x, event.client_y))
+  if @pointers.count() == 0 { hover.point_at_marker(scene.place_at(pixel)) }
 
   // The eraser doesn't wait to see whether this is a drag or a tap.
   motion = @pointers.move(event) else return rub(scene, event)
   if @grip == :map { return stage.steer(motion) }
   drag_with(scene, event)
-}
-
-// With another tool in hand, the journey to a place would only be a distraction.
-pub fn hover(id: PlaceId?) {
-  @over = id
-  atlas.point_at(if editor.tool == :explore { id } else { none })
-}
-
-// No event says that a marker has moved from under a pointer that's at rest. One that's being
-// tugged only lags behind it.
-pub fn check_hover() {
-  if @over is none or @grip is :rubber(_) { return }
-  if stage.scene().place_at(@last_seen - stage.corner()) != @over { hover(none) }
-}
-
-// Scrolling the page moves the markers too, though nothing is painted.
-task check_hover_after_scroll {
-  run while @over is not none
-
-  loop {
-    await Window.wait_for(["scroll"])
-    check_hover()
-  }
 }
 
 fn drag_with(scene: Scene, event: PointerEvent) {
@@ -149,7 +123,7 @@ pub fn lift(event: PointerEvent) {
 
 fn click(scene: Scene, pixel: Point) {
   // The map may be about to move from under the pointer.
-  hover(none)
+  hover.point_at_marker(none)
   if scene.place_at(pixel) is some(id) { return editor.click_place(id) }
   if editor.tool != :place and stage.owner_under(scene, pixel) is some(owner) {
     return match owner {

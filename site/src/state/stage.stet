@@ -11,8 +11,8 @@ import ../paint/ways { Owner }
 import ../rules/link { PlaceId }
 import ./atlas
 import ./editor
+import ./hover
 import ./notebook
-import ./pointer
 
 pub var size = zero
 var motion = Motion()
@@ -30,9 +30,6 @@ live chart = if @tugging is some((id, hand)) { atlas.chart.tugged(id, hand) } el
 live fitted_camera = fitted(atlas.in_sight, frame_within(@size))
 live camera_goal = @held else (@steered else @fitted_camera)
 
-live lit = [editor.first_end, atlas.pointed, pointer.hovered].filter_map(id => id)
-live chosen = [atlas.destination, atlas.pointed, pointer.over].filter_map(id => id)
-
 pub fn scene() -> Scene {
   marks = @chart.marks.values()
   Scene {
@@ -40,10 +37,10 @@ pub fn scene() -> Scene {
     chart: @chart,
     wears_boots: atlas.wears_boots,
     real_coast: atlas.real_coast,
-    route: atlas.route,
-    lit: @lit,
+    lit_route: hover.lit_route,
+    haloed: hover.haloed,
     start: atlas.origin,
-    chosen: @chosen,
+    always_named: hover.always_named,
     size: @size,
     controls: controls(),
     camera: @camera else @camera_goal,
@@ -100,17 +97,17 @@ task animate {
   restart on notebook.town,
     @chart,
     atlas.wears_boots,
-    atlas.route,
-    @lit,
+    hover.lit_route,
+    hover.haloed,
     @size,
     @camera_goal,
     atlas.origin,
-    @chosen,
+    hover.always_named,
     editor.tool
 
   loop {
     advance(await Window.next_frame())
-    pointer.check_hover()
+    hover.check_marker()
     picture.paint(document.element("canvas#map"), scene())
     if @motion.is_at_rest(@chart) and @camera == @camera_goal { break }
   }

@@ -7,6 +7,7 @@ import ../rules/link { PlaceId }
 import ../rules/town { Place }
 import ../rules/trips { delay, trips_from }
 import ../state/atlas
+import ../state/hover
 import ../state/notebook
 import ./badges { LineIcon, ModeIcon, SymbolIcon }
 
@@ -72,16 +73,8 @@ view TripRow(
   extra_minutes: Int?,
   longest: Int,
 ) {
-  var is_pointed_at = false
-
-  fn point(is_on_row: Bool) {
-    @is_pointed_at = is_on_row
-    atlas.point_at(if is_on_row { place.id } else { none })
-  }
-
-  // A row that's removed gets no pointerleave.
   task leave_when_removed {
-    on_exit(() => if @is_pointed_at { atlas.point_at(none) })
+    on_exit(() => hover.forget_row(place.id))
     await sleep(forever)
   }
 
@@ -90,8 +83,8 @@ view TripRow(
     class="plain trip"
     aria-expanded={atlas.destination == place.id}
     on.click={toggle(place.id)}
-    on.pointerenter={if not event.touch { point(true) }}
-    on.pointerleave={point(false)}
+    on.pointerenter={if not event.touch { hover.point_at_row(place.id) }}
+    on.pointerleave={hover.point_at_row(none)}
   >
     <SymbolIcon symbol={place.symbol}/>
     <span class="name">"{place.name} "</span>

@@ -4,6 +4,7 @@ import icons { Icon }
 import extra/gestures
 import ../state/atlas { View }
 import ../state/editor
+import ../state/hover
 import ../state/notebook
 import ../state/pointer
 import ../state/stage
@@ -19,7 +20,7 @@ pub view MapPane() {
   <section class="map-pane" aria-label="Map">
     <canvas
       id="map"
-      class.pointing={pointer.hovered is not none}
+      class.pointing={hover.clickable is not none}
       class.drawing={editor.tool.needs_sketch}
       role="img"
       aria-label="The map. The lists beside it have its journeys, places, links and lines."
@@ -29,7 +30,7 @@ pub view MapPane() {
       on.pointermove={pointer.move(event)}
       on.pointerup={pointer.lift(event)}
       on.pointercancel={pointer.cancel(event)}
-      on.pointerleave={pointer.hover(none)}
+      on.pointerleave={hover.point_at_marker(none)}
       // A tap may open a form, and the click that the browser makes of it would land on that.
       on.touchend.prevent={}
       on.wheel={pointer.turn_wheel(event)}
