@@ -15,18 +15,18 @@ import ./hover
 import ./notebook
 import ./stage
 
-// What a drag has hold of. A place is `offset` from the pointer, so that it doesn't jump.
+// What a drag has hold of. A place is `offset` from the pointer, so that it doesn't jump. A
+// brush has `passed` these spots, and had this much `ink` at the start.
 type Grip =
   | nothing
   | map
   | place(Place, offset: Point)
   | rubber(PlaceId)
-  | brush(ink: Int)
+  | brush(ink: Int, passed: List<Spot>)
   | eraser(pointer_id: Int, at: Point)
 
 var pointers = gestures.Pointers.new()
 var grip = Grip.nothing
-var passed = List<Spot>()
 
 pub live is_down = @grip != :nothing
 pub live is_tugging = @grip is :rubber(_)
@@ -39,13 +39,21 @@ pub fn press(event: PointerEvent) {
   let_go()
   (scene, pixel) = (stage.scene(), point(event.x, event.y))
   @grip = if @pointers.count() == 1 { grip_at(scene, pixel, event.id) } else { :map }
-  if is_inking() { drag_with(scene, event) }
+  if is_inking() {
+    stage.hold_still()
+    follow(scene, event)
+  }
 }
 
-fn is_inking() -> Bool { @grip is :brush(_) | :eraser(_, _) }
+fn is_inking() -> Bool { @grip is :brush(_, _) | :eraser(_, _) }
+
+// The eraser follows its pointer all the way, without waiting to see if this is a drag or a tap.
+fn has_eraser(event: PointerEvent) -> Bool {
+  @grip is :eraser(pointer_id, _) and pointer_id == event.id
+}
 
 fn grip_at(scene: Scene, pixel: Point, pointer_id: Int) -> Grip {
-  if editor.tool == :draw { return :brush(notebook.town.ink_left()) }
+  if editor.tool == :draw { return :brush(notebook.town.ink_left(), []) }
   if editor.tool == :erase { return :eraser(pointer_id, pixel) }
   place = notebook.town.place(scene.place_at(pixel) else return :map) else return :map
   match atlas.shown {
@@ -61,30 +69,50 @@ pub fn move(event: PointerEvent) {
   hover.note_pointer(point(event.client_x, event.client_y))
   if @pointers.count() == 0 { hover.point_at_marker(scene.place_at(pixel)) }
 
-  // The eraser doesn't wait to see whether this is a drag or a tap.
-  motion = @pointers.move(event) else return rub(scene, event)
-  if @grip == :map { return stage.steer(motion) }
-  drag_with(scene, event)
+  // There's no motion until the pointer has gone far enough for a drag.
+  motion = @pointers.move(event)
+  if @grip == :map { return stage.steer(motion else return) }
+  if motion is not none { stage.hold_still() }
+  if motion is not none or has_eraser(event) { follow(scene, event) }
 }
 
-fn drag_with(scene: Scene, event: PointerEvent) {
-  stage.hold_still()
-  if @grip is :eraser(_, _) { return rub(scene, event) }
-  follow(on_map(scene.camera, point(event.x, event.y))) catch refusal {
+// Brings whatever is held to the pointer. If that's refused, the drag ends as far as it has got.
+fn follow(scene: Scene, event: PointerEvent) {
+  pixel = point(event.x, event.y)
+  hand = on_map(scene.camera, pixel)
+  {
+    match copy @grip {
+      :nothing | :map => {}
+      :rubber(id) => stage.tug(id, hand)
+      :place(place, offset) =>
+        notebook.preview(it => it.change_place(Place { ..place, spot: spot_at(hand + offset) }))
+      :brush(ink, passed) => @grip = :brush(ink, draw(passed, spot_at(hand), ink))
+      :eraser(pointer_id, last) => {
+        rub(scene, [last] + merged_moves(event) + [pixel])
+        @grip = :eraser(pointer_id, pixel)
+      }
+    }
+  } catch refusal {
     editor.refuse(refusal)
     notebook.keep_preview()
     @grip = :nothing
   }
 }
 
-// If this pointer has the eraser, takes what it has passed over since its last event.
-fn rub(scene: Scene, event: PointerEvent) {
-  :eraser(pointer_id, last) = copy @grip else return
-  if event.id != pointer_id { return }
-  pixel = point(event.x, event.y)
-  path = [last] + merged_moves(event) + [pixel]
+// Draws a stroke on to this spot, as far as the ink goes, and returns all the spots that it has.
+fn draw(take passed: List<Spot>, to: Spot, ink: Int) -> List<Spot> {
+  trail.extend(edit passed, to)
+  spots = passed[..min(passed.size, ink)]
+  if ink > 0 {
+    notebook.preview(it => it.add_stroke(Stroke { brush: editor.brush, spots }))
+  }
+
+  if passed.size > ink { fail Refusal.out_of_ink }
+  passed
+}
+
+fn rub(scene: Scene, path: [Point]) {
   notebook.extend_preview(it => it.erase(stroke => eraser.touches(scene, path, stroke)))
-  @grip = :eraser(pointer_id, pixel)
 }
 
 // The browser sends one move in each frame, and a quick rub can go there and back in that time.
@@ -96,27 +124,9 @@ fn merged_moves(event: PointerEvent) -> List<Point> {
   moves.map(it => point(it.client_x, it.client_y) - corner)
 }
 
-fn follow(hand: Point) {
-  trail.extend(edit @passed, spot_at(hand))
-  match @grip {
-    :nothing | :map | :eraser(_, _) => {}
-    :rubber(id) => stage.tug(id, hand)
-    :place(place, offset) =>
-      notebook.preview(it => it.change_place(Place { ..place, spot: spot_at(hand + offset) }))
-    :brush(ink) => {
-      spots = @passed[..min(@passed.size, ink)]
-      if ink > 0 {
-        notebook.preview(it => it.add_stroke(Stroke { brush: editor.brush, spots }))
-      }
-
-      if @passed.size > ink { fail Refusal.out_of_ink }
-    }
-  }
-}
-
 pub fn lift(event: PointerEvent) {
   is_click = @pointers.lift(event) and @grip != :nothing and not is_inking()
-  rub(stage.scene(), event)
+  if has_eraser(event) { follow(stage.scene(), event) }
   if is_click { click(stage.scene(), point(event.x, event.y)) }
   finish()
 }
@@ -153,7 +163,6 @@ fn finish() {
 // Ends a drag, and throws away whatever it hasn't kept.
 pub fn let_go() {
   @grip = :nothing
-  @passed = []
   notebook.drop_preview()
   stage.let_go()
 }
