@@ -13,6 +13,17 @@ pub fn on_map(camera: Camera, pixel: Point) -> Point {
   point(x, y)
 }
 
+// The part of the canvas that's clear of the controls, which are taller on a narrow screen.
+pub fn frame_within(canvas: Point) -> Bounds {
+  Bounds {
+    low: point(12.0, 56.0),
+    high: canvas - point(12.0, if canvas.x < 700.0 { 118.0 } else { 96.0 }),
+  }
+}
+
+// In pixels. A marker shrinks with the map only so far.
+pub fn marker_radius_at(scale: F64) -> F64 { (30.0 * scale).clamp(11.0, 17.0) }
+
 // Shows all of `subject`, in the middle of a `frame` of pixels.
 pub fn fitted(subject: Bounds, frame: Bounds) -> Camera {
   ratios = frame.size().max(point(40.0, 40.0)).over(subject.size())

@@ -2,6 +2,7 @@
 import ../rules/link { PlaceId }
 import ../rules/timetable { Timetable }
 import ../rules/town { Place, Town }
+import ./camera { fitted, frame_within, marker_radius_at }
 import ./island { Island }
 import ./layout { Layout, MinuteLength }
 import ./offshore
@@ -9,6 +10,8 @@ import ./plane { Bounds, Disc, Point, average, direction, distance, point, point
 import ./radius { is_at_radius, is_on_sheet, kept_on_sheet }
 import ./rings
 import ./rubber { Pin, warp }
+
+part islets
 
 // Journeys start from some place, unless the town has none.
 pub type Lens = sketch | time(start: PlaceId?) | rings(PlaceId)
@@ -63,6 +66,7 @@ pub spec fn are_on_their_rings(marks: Map<PlaceId, Mark>, minute_length: F64) ->
   }
 }
 
+// Its offshore places are only moored. `framed` says where they show on a canvas (islets.stet).
 pub fn Chart.new(town: Town, times: Timetable, lens: Lens, minute_length: MinuteLength) -> Chart {
   require times.ids == town.places.map(place => place.id)
   claim result.lens == lens and result.minute_length == minute_length
@@ -81,11 +85,11 @@ pub fn Chart.new(town: Town, times: Timetable, lens: Lens, minute_length: Minute
   match lens {
     :sketch => goals = copy sketch
     :time(start) => {
-      fitted =
+      stretched =
         layout.stretched(in_minutes, times, times.mainland(start), elbow_room / minute_length)
-      for id, at in fitted { goals[id] = at * minute_length }
+      for id, at in stretched { goals[id] = at * minute_length }
       prove every id: PlaceId { goals.has(id) == times.mainland(start).has(id) }
-      chart.typical_error = layout.typical_error(fitted, times)
+      chart.typical_error = layout.typical_error(stretched, times)
     }
     :rings(center) => {
       goals = ring_goals(in_minutes, times, center, sketch[center], minute_length)
@@ -190,52 +194,6 @@ fn standing_of(id: PlaceId, times: Timetable, lens: Lens) -> Standing {
   if id == center { :center } else { :away(times.minutes(center, id) else return :offshore) }
 }
 
-// The markers of the offshore places may have moved, and nothing else has changed.
-pub spec fn moves_only_castaways(earlier: Chart, later: Chart) -> Bool {
-  identical(later, Chart { ..earlier, marks: later.marks })
-    and every id, _ in earlier.marks { later.marks.has(id) }
-    and every id, mark in later.marks {
-      earlier.marks.get(id) is some(before)
-        and identical(
-          mark,
-          if before.standing == :offshore { Mark { ..before, at: mark.at } } else { before },
-        )
-    }
-}
-
-fn Chart.cast_off(edit self) {
-  proved require every id, mark in @marks { mark.place.id == id }
-  claim moves_only_castaways(old self, self)
-
-  castaways = @marks.values().filter(mark => mark.standing == :offshore)
-  if castaways.is_empty() { return }
-  berths = offshore.moorings(castaways.map(mark => mark.at), @land(), @outer_ring())
-  for at, mark in castaways { @marks[mark.place.id].at = berths[at] }
-}
-
-// Each place stands on an islet of this radius. The offshore ones go straight out to sea until they
-// all have this much `water` between them and the mainland. They all go as far, and so stay apart.
-pub fn Chart.with_water(self, islet: F64, water: F64) -> Chart {
-  claim moves_only_castaways(self, result)
-
-  (land, marks) = (@land(), @marks.values())
-  middle = average(land)
-  berths = marks.filter(mark => mark.standing == :offshore).map(mark => mark.at)
-  ashore = marks.filter(mark => mark.standing != :offshore).map(mark => mark.at)
-  further = max(
-    offshore.shortfall(berths, middle, land, islet + water),
-    offshore.shortfall(berths, middle, ashore, 2.0 * islet + water),
-  )
-
-  var moved = copy self
-  for id, mark in @marks {
-    if mark.standing != :offshore { continue }
-    moved.marks[id].at = mark.at + direction(mark.at - middle) * further
-  }
-
-  moved
-}
-
 pub fn Chart.coast(self) -> List<Point> {
   pins = @marks.map((_, mark) => mark.pin)
   @island.coast.map(it => warp(pins, it))
@@ -245,11 +203,6 @@ pub fn Chart.coast(self) -> List<Point> {
 pub fn Chart.land(self) -> List<Point> {
   pins = @marks.map((_, mark) => mark.pin)
   (@island.coast + @island.mesh).map(it => warp(pins, it)) + pins.map(pin => pin.to)
-}
-
-fn Chart.outer_ring(self) -> Disc? {
-  :rings(center) = @lens else return none
-  Disc { center: @marks[center].at, radius: F64(try @ring_times.last()) * @minute_length }
 }
 
 // What has to be in sight: the land, and each marker with some room for its name.

@@ -1,5 +1,6 @@
 // Lays out and writes the places' names, and the minutes of the links and the rings.
 import browser
+import ../map/camera { frame_within }
 import ../map/chart { Lens, Mark }
 import ../map/plane { Bounds, Point, heading, point, zero }
 import ./dial { scale_bar_room }
@@ -9,7 +10,7 @@ import ./drawing {
 }
 import ./easel { Easel }
 import ./plates { Ground, Plate, Request, arrange }
-import ./scene { Scene, frame_within }
+import ./scene { Scene }
 import ./symbols
 import ./tags { Tag, boot_radius, tags_in }
 import ./ways { Way, color_of }

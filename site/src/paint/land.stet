@@ -1,6 +1,7 @@
 // Paints the sea, and the island with its grid and its creases.
 import browser
 import ../map/camera { on_screen }
+import ../map/chart { islet_reach }
 import ../map/plane { Bounds, Point, heading, point }
 import ./creases { Creases }
 import ./drawing { Pen, add_loop, fill, ink, sand, stroke, trace_curve, trace_loop }
@@ -78,9 +79,6 @@ fn trace_edges(pen: Pen, shores: [List<Point>], edges: [(Point, Point)]) {
     pen.line_to(to.x, to.y)
   }
 }
-
-// How far an islet goes from its marker's middle at most, in the marker's radii.
-pub const islet_reach = 2.3
 
 fn islet(center: Point, marker_radius: F64) -> List<Point> {
   reaches = [islet_reach, 1.7, 1.9, 1.5, 2.2, 2.1, 1.6, 1.9, 1.5, 2.0]

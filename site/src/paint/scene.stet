@@ -1,5 +1,5 @@
 // All that's needed to paint one frame, or to say what's under the pointer in it.
-import ../map/camera { Camera, on_screen }
+import ../map/camera { Camera, marker_radius_at, on_screen }
 import ../map/chart { Chart }
 import ../map/plane { Bounds, Point, distance, point }
 import ../map/radius { is_at_radius, is_in_range, is_on_sheet, kept_on_screen }
@@ -30,20 +30,10 @@ pub data Scene {
   markers: Map<PlaceId, Point>,
 }
 
-// The part of the canvas that's clear of the controls, which are taller on a narrow screen.
-pub fn frame_within(canvas: Point) -> Bounds {
-  Bounds {
-    low: point(12.0, 56.0),
-    high: canvas - point(12.0, if canvas.x < 700.0 { 118.0 } else { 96.0 }),
-  }
-}
-
 // The pixel at which a point of the sketch shows.
 pub fn Scene.project(self, drawn_at: Point) -> Point { on_screen(@camera, warp(@pins, drawn_at)) }
 
 pub fn Scene.marker(self, id: PlaceId) -> Point { on_screen(@camera, @markers[id]) }
-
-pub fn marker_radius_at(scale: F64) -> F64 { (30.0 * scale).clamp(11.0, 17.0) }
 
 pub fn Scene.marker_radius(self) -> F64 { marker_radius_at(@camera.scale) }
 

@@ -1,7 +1,6 @@
-import ../map/camera { fitted }
-import ../map/chart { Lens, sketch_of }
+import ../map/camera { fitted, frame_within }
+import ../map/chart { Lens, framed, sketch_of }
 import ../map/layout
-import ./framing { framed }
 
 // What a canvas of this size shows once the map is fitted and at rest, with the boots on.
 pub fn resting_scene(town: Town, lens: Lens, size: Point) -> Scene {

@@ -1,10 +1,9 @@
 import random
-import ../map/camera { fitted }
+import ../map/camera { fitted, frame_within }
 import ../map/chart { chart_of }
 import ../rules/line { bus }
 import ../rules/link { Link, Mode }
 import ../rules/town { Spot, Town, add_unchecked }
-import ./scene { frame_within }
 import ./ways { ways_in }
 
 // A dozen places, thirty links and up to three lines, sketched on a phone.

@@ -1,7 +1,6 @@
 // Which view is showing, and the times and the chart that follow from that.
-import ../map/chart { Chart, Lens, sketch_of }
+import ../map/chart { Chart, Lens, framed, sketch_of }
 import ../map/layout
-import ../paint/framing { framed }
 import ../rules/link { PlaceId }
 import ./notebook
 import ./stage

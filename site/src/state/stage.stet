@@ -1,12 +1,12 @@
 // Moves the picture toward the chart, and paints it. It does nothing while the map is at rest.
 import browser
 import extra/gestures
-import ../map/camera { Camera, eased, fitted }
+import ../map/camera { Camera, eased, fitted, frame_within }
 import ../map/motion { Motion }
 import ../map/plane { Bounds, Point, point, zero }
 import ../map/rubber { Pin }
 import ../paint/picture
-import ../paint/scene { Scene, frame_within }
+import ../paint/scene { Scene }
 import ../paint/ways { Owner }
 import ../rules/link { PlaceId }
 import ./atlas
