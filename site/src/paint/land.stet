@@ -28,8 +28,8 @@ pub fn paint_sea(pen: Pen, size: Point) {
   stroke(pen, "#97bfbf", 1.0)
 }
 
-fn paint_real_coast(pen: Pen, scene: Scene) {
-  outline = scene.real_coast.map(it => on_screen(scene.camera, it))
+fn paint_coast_without_boots(pen: Pen, scene: Scene) {
+  outline = scene.coast_without_boots.map(it => on_screen(scene.camera, it))
   if outline.is_empty() { return }
   trace_loop(pen, outline)
   fill(pen, "rgb(130 54 168 / 0.05)")
@@ -43,7 +43,7 @@ pub fn paint_land(pen: Pen, scene: Scene) {
   // Every place has an islet under it, which only shows when it leaves the mainland.
   shores = scene.markers.keys().map(id => islet(scene.marker(id), scene.marker_radius())) + [coast]
   paint_waterline(pen, shores, creased, scene.marker_radius() / 17.0)
-  paint_real_coast(pen, scene)
+  paint_coast_without_boots(pen, scene)
   for shore in shores {
     trace_loop(pen, shore)
     fill(pen, sand)

@@ -14,7 +14,7 @@ pub data Scene {
   chart: Chart,
   wears_boots: Bool,
   // Where the coast would be without the boots. It's empty unless they've moved it.
-  real_coast: List<Point>,
+  coast_without_boots: List<Point>,
   lit_route: List<Leg>,
   // The places whose markers have a yellow halo.
   haloed: List<PlaceId>,

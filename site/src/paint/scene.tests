@@ -12,7 +12,7 @@ pub fn resting_scene(town: Town, lens: Lens, size: Point) -> Scene {
     town,
     chart,
     wears_boots: true,
-    real_coast: [],
+    coast_without_boots: [],
     lit_route: [],
     haloed: [],
     start: none,

@@ -29,7 +29,7 @@ fn crowded_scene(seed: u64) -> Scene {
     town,
     chart,
     wears_boots: seed % 2 == 0,
-    real_coast: [],
+    coast_without_boots: [],
     lit_route: [],
     haloed: [],
     start: none,

@@ -22,19 +22,21 @@ pub var destination: PlaceId? = none
 pub live origin = notebook.present(@chosen_origin) else notebook.town.places.first()?.id
 
 pub live has_boots = notebook.town.links.any(link => link.mode == :boots)
-pub live times = notebook.town.timetable(@wears_boots)
-
 pub live stopped_lines = notebook.town.lines.filter(line => not line.is_running)
 
-pub live usual_times = if @stopped_lines.is_empty() {
+// The times that show, with the boots and the lines as they're switched. Each of the other two
+// differs from these only as its name says.
+pub live times = notebook.town.timetable(@wears_boots)
+pub live times_without_boots = notebook.town.timetable(false)
+
+pub live times_with_every_line = if @stopped_lines.is_empty() {
   @times
 } else {
   notebook.town.full_timetable(@wears_boots)
 }
 
 // The scale ignores the boots, so that they shrink the town and not the minutes.
-pub live real_times = notebook.town.timetable(false)
-live minute_length = layout.minute_length(sketch_of(notebook.town), @real_times)
+live minute_length = layout.minute_length(sketch_of(notebook.town), @times_without_boots)
 
 live lens: Lens = match @shown {
   :sketch => :sketch
@@ -44,27 +46,30 @@ live lens: Lens = match @shown {
 
 live is_imaginary = @has_boots and @wears_boots and @shown != :sketch
 
-// These don't depend on the canvas, so a change of its size doesn't lay the town out again.
-live laid_out = Chart(notebook.town, @times, @lens, @minute_length)
+// These don't depend on the canvas, so a change of its size doesn't lay the town out again. Their
+// islets aren't yet where they'll show.
+live unframed = Chart(notebook.town, @times, @lens, @minute_length)
 
-live real_laid_out = if @is_imaginary {
-  Chart(notebook.town, @real_times, @lens, @minute_length)
+live unframed_without_boots = if @is_imaginary {
+  Chart(notebook.town, @times_without_boots, @lens, @minute_length)
 } else {
-  @laid_out
+  @unframed
 }
 
-live real_chart = framed(@real_laid_out, stage.size)
+live chart_without_boots = framed(@unframed_without_boots, stage.size)
 
+// This is the one that shows.
 pub live chart = if @is_imaginary {
-  framed(@laid_out, stage.size, also_in_sight: @real_chart.bounds())
+  framed(@unframed, stage.size, also_in_sight: @chart_without_boots.bounds())
 } else {
-  @real_chart
+  @chart_without_boots
 }
 
-pub live real_coast = if @is_imaginary { @real_chart.coast() } else { [] }
+pub live coast_without_boots = if @is_imaginary { @chart_without_boots.coast() } else { [] }
 
-// The camera keeps the real town's room in sight, or it would zoom in and hide the shrinking.
-pub live in_sight = @chart.bounds().joined(@real_chart.bounds())
+// The camera keeps the room that the town has without boots in sight, or it would zoom in and hide
+// the shrinking.
+pub live in_sight = @chart.bounds().joined(@chart_without_boots.bounds())
 
 pub fn show(wanted: View) {
   @shown = wanted

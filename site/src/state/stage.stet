@@ -36,7 +36,7 @@ pub fn scene() -> Scene {
     town: notebook.town,
     chart: @chart,
     wears_boots: atlas.wears_boots,
-    real_coast: atlas.real_coast,
+    coast_without_boots: atlas.coast_without_boots,
     lit_route: hover.lit_route,
     haloed: hover.haloed,
     start: atlas.origin,

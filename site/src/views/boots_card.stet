@@ -7,7 +7,7 @@ import ../state/notebook { name_of }
 import ./badges { BootIcon }
 
 pub view BootsCard() {
-  live best = boots.best_pair(atlas.real_times)
+  live best = boots.best_pair(atlas.times_without_boots)
 
   <section class="boots stack" aria-label="Seven-league boots">
     <header>
@@ -26,8 +26,8 @@ pub view BootsCard() {
     if atlas.has_boots {
       <Pairs/>
       if atlas.wears_boots {
-        <Summary effect={boots.effect(atlas.real_times, atlas.times)}/>
-        if not atlas.real_coast.is_empty() {
+        <Summary effect={boots.effect(atlas.times_without_boots, atlas.times)}/>
+        if not atlas.coast_without_boots.is_empty() {
           <small class="muted">"The dashed coast is the town without them."</small>
         }
       } else {

@@ -37,8 +37,8 @@ pub view JourneyList(origin: PlaceId) {
           <TripRow
             place={place}
             journey={journey}
-            real_minutes={atlas.real_times.minutes(origin, place.id)}
-            extra_minutes={delay(atlas.times, atlas.usual_times, origin, place.id)}
+            minutes_without_boots={atlas.times_without_boots.minutes(origin, place.id)}
+            extra_minutes={delay(atlas.times, atlas.times_with_every_line, origin, place.id)}
             longest={@longest}
           />
           if atlas.destination == place.id { <Itinerary journey={journey}/> }
@@ -69,7 +69,7 @@ action toggle(id: PlaceId) {
 view TripRow(
   place: Place,
   journey: Journey,
-  real_minutes: Int?,
+  minutes_without_boots: Int?,
   extra_minutes: Int?,
   longest: Int,
 ) {
@@ -89,7 +89,7 @@ view TripRow(
     <SymbolIcon symbol={place.symbol}/>
     <span class="name">"{place.name} "</span>
     <span class="time">
-      if real_minutes is some(before) and before > journey.minutes {
+      if minutes_without_boots is some(before) and before > journey.minutes {
         <i class="was">"was {before} "</i>
       }
       <b>"{journey.minutes}"</b>" min"
