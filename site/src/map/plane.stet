@@ -74,6 +74,7 @@ pub fn Bounds.joined(self, other: Bounds) -> Bounds {
 }
 
 pub fn Bounds.size(self) -> Point { @high - @low }
+pub fn Bounds.area(self) -> F64 { @size().x * @size().y }
 pub fn Bounds.middle(self) -> Point { @low.mix(@high, 0.5) }
 
 pub fn Bounds.around(middle: Point, size: Point) -> Bounds {

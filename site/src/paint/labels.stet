@@ -1,19 +1,15 @@
-// Lays out and writes the places' names, and the minutes of the links and the rings.
+// Lays out and writes the places' names, the rings' minutes and the links' tags.
 import browser
 import ../map/camera { frame_within }
 import ../map/chart { Lens, Mark }
 import ../map/plane { Bounds, Point, heading, point, zero }
 import ./dial { scale_bar_room }
-import ./drawing {
-  Pen, fill, ink, paper, red, serif, stroke, stroke_symbol, trace_box, trace_circle, write,
-  write_plainly,
-}
+import ./drawing { Pen, fill, ink, paper, red, serif, trace_box, write }
 import ./easel { Easel }
 import ./plates { Ground, Plate, Request, arrange }
 import ./scene { Scene }
-import ./symbols
-import ./tags { Tag, boot_radius, tags_in }
-import ./ways { Way, color_of }
+import ./tags { Tag, paint_tag, tags_in }
+import ./ways { Way }
 
 const ring_font = "italic bold 14px {serif}"
 
@@ -33,7 +29,7 @@ pub fn lay_out(pen: Pen, scene: Scene, ways: [Way]) -> Lettering {
     controls: scene.controls,
     badges,
     signs: ring_labels.map(it => it.room)
-      + tags.filter(tag => tag.way.link.mode == :boots).map(tag => tag.room)
+      + tags.filter(tag => not tag.face.gives_way).map(tag => tag.room)
       + [scale_bar_room(pen, scene)].filter_map(it => it),
     tags: tags.map(tag => tag.room),
     paths,
@@ -41,9 +37,7 @@ pub fn lay_out(pen: Pen, scene: Scene, ways: [Way]) -> Lettering {
 
   plates = arrange(scene.chart.marks.values().map(mark => request_for(pen, scene, mark)), ground)
   words = plates.map(it => it.room) + ring_labels.map(it => it.room)
-  shown =
-    tags.filter(tag => tag.way.link.mode == :boots or words.all(it => it.is_clear_of(tag.room)))
-  Lettering { ring_labels, plates, tags: shown }
+  Lettering { ring_labels, plates, tags: tags.filter(tag => tag.shows_among(words)) }
 }
 
 pub fn paint_labels(pen: Pen, scene: Scene, ways: [Way]) {
@@ -52,9 +46,7 @@ pub fn paint_labels(pen: Pen, scene: Scene, ways: [Way]) {
     if plate.line is some((from, to)) { Easel.paint(pen, :line(from, to)) }
   }
 
-  for tag in lettering.tags {
-    if tag.way.link.mode == :boots { paint_boot(pen, tag.way) } else { paint_minutes(pen, tag) }
-  }
+  for tag in lettering.tags { paint_tag(pen, tag) }
 
   pen.font = ring_font
   for label in lettering.ring_labels { write(pen, label.text, label.room.middle(), red) }
@@ -86,7 +78,7 @@ fn label_rings(pen: Pen, scene: Scene, taken: [Bounds]) -> List<RingLabel> {
     bearing = bearings.min_by(it => {
       at = middle + it * radius
       (
-        barred.any(other => other.overlap(Bounds.around(at, size)) > 0.0),
+        barred.any(other => not other.is_clear_of(Bounds.around(at, size))),
         clash(scene, Bounds.around(at, point(60.0, 26.0)), taken),
         wanted.count(other => not other.is_clear_of(Bounds.around(at, size))),
         -it.dot(bearing),
@@ -99,25 +91,6 @@ fn label_rings(pen: Pen, scene: Scene, taken: [Bounds]) -> List<RingLabel> {
   }
 
   labels
-}
-
-fn paint_boot(pen: Pen, way: Way) {
-  trace_circle(pen, way.middle(), boot_radius)
-  fill(pen, color_of(:boots))
-  stroke(pen, paper, 1.5)
-  stroke_symbol(pen, symbols.boot, way.middle(), 0.85, paper)
-}
-
-fn paint_minutes(pen: Pen, tag: Tag) {
-  claim before write_plainly(_, written, _, _) { written.to_int() == tag.way.link.minutes }
-  claim never uses Easel.paint except [write_plainly]
-
-  way = tag.way
-  trace_box(pen, tag.room, 8.5)
-  fill(pen, way.color())
-  stroke(pen, paper, 1.2)
-  pen.font = "bold 11px system-ui, sans-serif"
-  write_plainly(pen, "{way.link.minutes}", way.middle() + point(0.0, 0.5), way.marking())
 }
 
 fn line_height(scene: Scene) -> F64 { scene.marker_radius().clamp(12.0, 15.0) }
@@ -180,6 +153,6 @@ fn note_for(mark: Mark, lens: Lens) -> Text {
 // How much of a label would be on top of something else, or out of the frame. Rounding keeps a tie
 // from being broken differently in each frame.
 fn clash(scene: Scene, room: Bounds, taken: [Bounds]) -> F64 {
-  cut_off = room.overlap(room) - room.overlap(frame_within(scene.size))
+  cut_off = room.area() - room.overlap(frame_within(scene.size))
   (taken.sum(other => other.overlap(room)) + 5.0 * cut_off).round()
 }

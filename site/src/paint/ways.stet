@@ -51,13 +51,12 @@ pub fn ways_in(scene: Scene) -> List<Way> {
   var found = List<Way>()
   for at, link in scene.town.links {
     earlier = scene.town.links[..at].count(other => other.ends() == link.ends())
-    is_in_use = link.mode != :boots or scene.wears_boots
     is_taken = scene.lit_route.has(along(link)) or scene.lit_route.has(along(link.reversed()))
     found.push(Way {
       owner: :link(at),
       link,
       path: path_of(scene, link, earlier),
-      emphasis: emphasis_of(scene, link, is_in_use, is_taken),
+      emphasis: emphasis_of(scene, link, link.is_in_use(scene.wears_boots), is_taken),
     })
   }
 

@@ -46,6 +46,9 @@ pub fn Link.reversed(self) -> Link {
   Link { ..self, from: @to, to: @from }
 }
 
+// Boots count only while they're worn.
+pub fn Link.is_in_use(self, wears_boots: Bool) -> Bool { wears_boots or @mode != :boots }
+
 // The two places, in the same order whichever way the link faces.
 pub fn Link.ends(self) -> (PlaceId, PlaceId) { (min(@from, @to), max(@from, @to)) }
 

@@ -105,5 +105,5 @@ pub fn Town.full_timetable(self, wears_boots: Bool) -> Timetable {
 fn Town.ids(self) -> List<PlaceId> { @places.map(place => place.id) }
 
 fn Town.links_for(self, wears_boots: Bool) -> List<Link> {
-  @links.filter(link => wears_boots or link.mode != :boots)
+  @links.filter(link => link.is_in_use(wears_boots))
 }
