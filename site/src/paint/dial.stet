@@ -2,9 +2,11 @@
 import browser
 import ../map/plane { Bounds, Disc, point }
 import ../rules/link { PlaceId }
-import ./drawing { Pen, fill, ink, paper, serif, trace_circle, write_plainly }
+import ./drawing { Pen, fill, ink, paper, red, see_through, serif, trace_circle, write_plainly }
 import ./easel { Easel }
 import ./scene { Scene }
+
+const ring_color = see_through(red, 0.75)
 
 pub fn paint_dial(pen: Pen, scene: Scene) {
   if scene.chart.lens is :rings(center) { paint_rings(pen, scene, center) }
@@ -20,7 +22,7 @@ fn paint_rings(pen: Pen, scene: Scene, center: PlaceId) {
   }
 
   for radius in radii {
-    Easel.paint(pen, :circle(Disc { center: middle, radius }, "rgb(181 56 44 / 0.75)", 1.5))
+    Easel.paint(pen, :circle(Disc { center: middle, radius }, ring_color, 1.5))
   }
 }
 

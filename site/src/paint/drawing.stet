@@ -1,5 +1,6 @@
 // The canvas's pen, with the few shapes that everything else is drawn from.
 import browser
+import colors { Color }
 import math { tau }
 import ../map/outline { Outline, add_bend }
 import ../map/plane { Bounds, Point, point }
@@ -16,6 +17,14 @@ pub const highlight = "rgb(255 205 70 / 0.8)"
 
 pub const serif =
   `"Iowan Old Style", "Palatino Linotype", Palatino, Georgia, "Liberation Serif", serif`
+
+pub fn parse_color(hex: Str) -> Color { colors.parse(hex) else panic("{hex} is no color") }
+
+// The same color, at an opacity from 0 to 1.
+pub fn see_through(hex: Str, opacity: F64) -> Text {
+  color = parse_color(hex)
+  "rgb({color.red()} {color.green()} {color.blue()} / {opacity})"
+}
 
 pub fn trace_circle(pen: Pen, center: Point, radius: F64) {
   pen.begin_path()
@@ -85,9 +94,11 @@ pub fn stroke_symbol(pen: Pen, outline: Str, at: Point, scale: F64, color: Str) 
   pen.restore()
 }
 
+const text_edge = see_through(paper, 0.92)
+
 // Writes in the pen's font, with a pale edge that sets the text off from what's under it.
 pub fn write(pen: Pen, text: Str, at: Point, color: Str) {
-  pen.stroke_style = "rgb(255 250 236 / 0.92)"
+  pen.stroke_style = text_edge
   pen.line_width = 5
   pen.stroke_text(text, at.x, at.y)
   write_plainly(pen, text, at, color)

@@ -4,10 +4,11 @@ import ../map/camera { on_screen }
 import ../map/chart { islet_reach }
 import ../map/plane { Bounds, Point, heading, point }
 import ./creases { Creases }
-import ./drawing { Pen, add_loop, fill, ink, sand, stroke, trace_curve, trace_loop }
+import ./drawing { Pen, add_loop, fill, ink, sand, see_through, stroke, trace_curve, trace_loop }
 import ./easel { Easel }
 import ./scene { Scene }
 import ./scenery { paint_scenery }
+import ./ways { color_of }
 
 const sea = "#b4d3d0"
 
@@ -28,12 +29,15 @@ pub fn paint_sea(pen: Pen, size: Point) {
   stroke(pen, "#97bfbf", 1.0)
 }
 
+const boots_tint = see_through(color_of(:boots), 0.05)
+const boots_outline = see_through(color_of(:boots), 0.5)
+
 fn paint_coast_without_boots(pen: Pen, scene: Scene) {
   outline = scene.coast_without_boots.map(it => on_screen(scene.camera, it))
   if outline.is_empty() { return }
   trace_loop(pen, outline)
-  fill(pen, "rgb(130 54 168 / 0.05)")
-  stroke(pen, "rgb(130 54 168 / 0.5)", 1.4, dashes: [5.0, 6.0])
+  fill(pen, boots_tint)
+  stroke(pen, boots_outline, 1.4, dashes: [5.0, 6.0])
 }
 
 pub fn paint_land(pen: Pen, scene: Scene) {

@@ -7,7 +7,7 @@ import ../map/plane { Point, direction, distance }
 import ../rules/leg { along }
 import ../rules/line { LineColor }
 import ../rules/link { Link, Mode }
-import ./drawing { Pen, highlight, ink, paper, stroke, trace_curve }
+import ./drawing { Pen, highlight, ink, paper, parse_color, see_through, stroke, trace_curve }
 import ./scene { Scene }
 
 pub table color_of(mode: Mode) -> Literal {
@@ -17,10 +17,12 @@ pub table color_of(mode: Mode) -> Literal {
   :boots => "#8236a8"
 }
 
+const paper_color = parse_color(paper)
+const pale_edge = see_through(paper, 0.7)
+
 // A line can be any color, so what's drawn on it is the color of paper or black, whichever shows.
 pub fn legible_on(color: Color) -> Color {
-  (pale, black) = (colors.rgb(0xff, 0xfa, 0xec), colors.rgb(0, 0, 0))
-  if palette.contrast(color, pale) >= 4.5 { pale } else { black }
+  if palette.contrast(color, paper_color) >= 4.5 { paper_color } else { colors.rgb(0, 0, 0) }
 }
 
 pub type Emphasis = faded | plain | on_route
@@ -133,7 +135,7 @@ fn paint_way(pen: Pen, way: Way) {
   color = way.color()
   trace_curve(pen, way.path)
   if way.emphasis == :on_route { stroke(pen, highlight, 15.0) }
-  stroke(pen, "rgb(255 250 236 / 0.7)", 8.0)
+  stroke(pen, pale_edge, 8.0)
 
   // A dark edge tells a line from a link, and shows it even if it's the color of the land.
   if way.owner is :line(_, _) and way.emphasis != :faded {
