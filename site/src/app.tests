@@ -1,12 +1,14 @@
 import test_tabs { BrowserTab, css, open_blank_tab, wait }
-import ./driver { canvas, click_at, color, drag, has_badge, marker, open_map, pixel, settle }
-import ./map/chart { chart_of }
 import ./map/plane { Point, distance, point }
 import ./map/rubber { warp }
-import ./rules/line { bus }
 import ./rules/link { Link, Minutes, PlaceId }
 import ./rules/sample { sample }
 import ./rules/town { Brush, Spot, Stroke, Town }
+import ./testing/driver {
+  canvas, click_at, color, drag, has_badge, marker, open_map, pixel, settle,
+}
+import ./testing/scenes { chart_of }
+import ./testing/towns { bus, coast, number_7, sample_with }
 
 with test_tabs
 
@@ -190,7 +192,7 @@ test "the fullest town takes a link again, quicker or slower, unless a journey w
 
 test "clicking and typing at random in a line's form breaks nothing" {
   set_time_limit(3m)
-  tab = open_map(town: line.sample_with([line.number_7(), line.coast()]), has_motion: false)
+  tab = open_map(town: sample_with([number_7(), coast()]), has_motion: false)
   for _ in 0..4 {
     tab.reload()
     tab.click("Lines")

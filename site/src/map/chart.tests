@@ -1,17 +1,15 @@
 import ../rules/link { Link, Minutes }
 import ../rules/sample { sample }
-import ../rules/town { Spot, add_unchecked }
+import ../rules/town { Spot }
+import ../testing/geometry { is_inside }
+import ../testing/scenes { chart_of }
+import ../testing/towns { add_unchecked }
 
 const home = 0
 const west = 2
 const east = 5
 const gran = 9
 const hermit = 11
-
-pub fn chart_of(town: Town, lens: Lens) -> Chart {
-  minute_length = layout.minute_length(sketch_of(town), town.timetable(false))
-  Chart(town, town.timetable(true), lens, minute_length)
-}
 
 fn Chart.gap(self, a: PlaceId, b: PlaceId) -> F64 { distance(@marks[a].at, @marks[b].at) }
 
@@ -33,10 +31,8 @@ type Few = Int where 0 <= it < 7
 fn town_of(spots: [Spot; 7], entries: [(Few, Few, Minutes)]) -> Town {
   var town = Town()
   for spot in spots { town.add_place("Hut", :house, spot) }
-  for (from, to, minutes) in entries[..min(entries.size, 160)] {
-    if from != to { add_unchecked(edit town, Link(from, to, :bus, minutes)) }
-  }
-
+  joined = entries[..min(entries.size, 160)].filter(it => it.0 != it.1)
+  add_unchecked(edit town, joined.map(((from, to, minutes)) => Link(from, to, :bus, minutes)))
   town
 }
 
@@ -69,7 +65,7 @@ test "an unreachable place is in open water" (
   coast = chart.island.coast.map(it => warp(pins, it))
   for id, mark in chart.marks {
     if mark.standing != :offshore { continue }
-    expect not island.is_inside(coast, mark.at)
+    expect not is_inside(coast, mark.at)
     expect chart.marks.all((other, _) => other == id or chart.gap(id, other) > 50.0)
   }
 }
@@ -82,7 +78,7 @@ test "an unreachable place isn't moored on a stretch of coast that's been pulled
 
   chart = chart_of(town_of(spots, [(4, 0, 8), (2, 0, 27), (5, 4, 27)]), :time(0))
   expect chart.marks[3].standing == :offshore
-  expect not island.is_inside(chart.coast(), chart.marks[3].at)
+  expect not is_inside(chart.coast(), chart.marks[3].at)
 }
 
 test "the slowest town that's drawn on one spot, and the quickest and widest, both have rings" {

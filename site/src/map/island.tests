@@ -1,15 +1,4 @@
-// Counts how often a line going east from the point crosses the outline.
-pub fn is_inside(outline: [Point], at: Point) -> Bool {
-  var crossings = 0
-  for index, a in outline {
-    b = outline[(index + 1) % outline.size]
-    if (a.y > at.y) != (b.y > at.y) and at.x < a.x + (at.y - a.y) / (b.y - a.y) * (b.x - a.x) {
-      crossings += 1
-    }
-  }
-
-  crossings % 2 == 1
-}
+import ../testing/geometry { is_inside }
 
 test "the island holds every place, wherever it's drawn" (spots: List<Spot>) {
   var town = Town()

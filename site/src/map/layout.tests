@@ -1,15 +1,4 @@
-import ../rules/link { Link, Minutes }
-
-pub fn walks(count: Size, entries: [(PlaceId, PlaceId, Minutes)]) -> Timetable {
-  links = entries.map(((from, to, minutes)) => Link(from, to, :walk, minutes))
-  Timetable(List.filled_by(count, id => PlaceId(id)), links)
-}
-
-pub fn drawn_at(spots: [(F64, F64)]) -> Layout {
-  var sketch = Layout()
-  for id, (x, y) in spots { sketch[id] = point(x, y) }
-  sketch
-}
+import ../testing/towns { drawn_at, walks }
 
 test "times that fit a triangle give that triangle, however the places were drawn" {
   times = walks(3, [(0, 1, 30), (1, 2, 40), (0, 2, 50)])

@@ -1,5 +1,5 @@
 import ../rules/sample { sample }
-import ./chart { chart_of }
+import ../testing/scenes { chart_of }
 
 test "places come to rest exactly on their marks, even if the view changes on the way" {
   frames_a_second = each(4, 60, 240)

@@ -1,5 +1,5 @@
 import ../rules/town { Spot }
-import ./island { is_inside }
+import ../testing/geometry { is_inside }
 import ./plane { point_at }
 
 // Stretching can pull the land's points any distance apart, and what's between them is land too.

@@ -1,4 +1,4 @@
-import ./layout { drawn_at, walks }
+import ../testing/towns { drawn_at, walks }
 import ./plane { distance, point, zero }
 
 test "places keep their side of the center, at their journey times" {

@@ -1,11 +1,11 @@
 import json
 import test_tabs { BrowserTab }
-import ../driver { canvas, click_at, open_map, saved, settle }
 import ../map/camera { on_map }
 import ../map/plane { Point, heading, point, spot_at }
 import ../rules/sample { sample }
 import ../rules/town { Brush, Spot, Stroke, Town }
-import ./scene { resting_scene }
+import ../testing/driver { canvas, click_at, open_map, saved, settle }
+import ../testing/scenes { resting_scene }
 
 with test_tabs
 

@@ -1,5 +1,5 @@
-import ../map/chart { chart_of }
 import ../rules/sample { sample }
+import ../testing/scenes { chart_of }
 
 fn notes(lens: Lens) -> List<Text> {
   (home, office, hermit) = (0, 6, 11)

@@ -1,15 +1,18 @@
 // Walks out from the land to the sea, pixel by pixel, and looks for the dark line on the way.
 import random
 import test_tabs { BrowserTab }
-import ../driver { canvas, open_map, pixel, settle }
-import ../map/chart { Lens, chart_of }
-import ../map/island { facets, is_inside }
+import ../map/chart { Lens }
+import ../map/island { facets }
 import ../map/plane { direction, distance }
 import ../map/rubber { warp }
 import ../rules/link { Link, Mode }
 import ../rules/sample { sample }
-import ../rules/town { Spot, Town, add_unchecked }
-import ./scene { resting_scene }
+import ../rules/town { Spot, Town }
+import ../testing/driver { canvas, open_map, pixel, settle }
+import ../testing/geometry { gap_to_side, is_inside }
+import ../testing/scenes { chart_of, resting_scene }
+import ../testing/towns { add_unchecked }
+import ./scene
 
 with test_tabs
 
@@ -117,12 +120,6 @@ fn sides_of(outline: [Point]) -> List<(Point, Point)> {
   List.filled_by(outline.size, at => (outline[at], outline[(at + 1) % outline.size]))
 }
 
-fn gap_to_side(at: Point, from: Point, to: Point) -> F64 {
-  if (at - from).dot(to - from) <= 0.0 { return distance(at, from) }
-  if (at - to).dot(from - to) <= 0.0 { return distance(at, to) }
-  (at - from).cross(to - from).abs() / distance(from, to)
-}
-
 // The fewest pixels between any islet and the land, which is the coast, the facets, and the islets
 // under the places that are ashore.
 fn narrowest_water(scene: Scene) -> F64 {
@@ -165,7 +162,7 @@ test "water shows between each islet and the mainland, in any town and on any ca
   for _ in 0..rng.below(places + 4) {
     (from, mode) = (rng.below(places), Mode.all[rng.below(Mode.all.size)])
     to = (from + 1 + rng.below(places - 1)) % places
-    add_unchecked(edit town, Link(from, to, mode, 1 + rng.below([9, 60, 999][rng.below(3)])))
+    add_unchecked(edit town, [Link(from, to, mode, 1 + rng.below([9, 60, 999][rng.below(3)]))])
   }
 
   for lens in [Lens.time(0), Lens.rings(0)] {

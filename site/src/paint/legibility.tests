@@ -1,13 +1,14 @@
 // Checks that each name can be read, from where Chromium's own letters fall.
 import random
 import test_tabs { BrowserTab, css, role }
-import ../driver { canvas, open_map, settle }
 import ../map/plane { Bounds, Point, distance, point }
 import ../rules/link { Link, Mode }
 import ../rules/sample { sample }
-import ../rules/town { Spot, Town, add_unchecked }
+import ../rules/town { Spot, Town }
+import ../testing/driver { canvas, open_map, settle }
+import ../testing/radii { expect_true_radii }
+import ../testing/towns { add_unchecked }
 import ./easel { Easel, FakeEasel, Label, Reading, read_map }
-import ./picture { expect_true_radii }
 
 with test_tabs, Easel = FakeEasel {}
 
@@ -100,7 +101,7 @@ fn drawn_town(seed: u64, places: Int) -> Town {
   for _ in 0..places + 4 {
     (from, mode) = (rng.below(places), Mode.all[rng.below(Mode.all.size)])
     to = (from + 1 + rng.below(places - 1)) % places
-    add_unchecked(edit town, Link(from, to, mode, 1 + rng.below([9, 30, 300][rng.below(3)])))
+    add_unchecked(edit town, [Link(from, to, mode, 1 + rng.below([9, 30, 300][rng.below(3)]))])
   }
 
   town

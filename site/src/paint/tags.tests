@@ -1,9 +1,9 @@
 import random
 import ../map/camera { fitted, frame_within }
-import ../map/chart { chart_of }
-import ../rules/line { bus }
 import ../rules/link { Link, Mode }
-import ../rules/town { Spot, Town, add_unchecked }
+import ../rules/town { Spot, Town }
+import ../testing/scenes { chart_of }
+import ../testing/towns { add_unchecked, bus }
 import ./ways { ways_in }
 
 // A dozen places, thirty links and up to three lines, sketched on a phone.
@@ -15,7 +15,9 @@ fn crowded_scene(seed: u64) -> Scene {
 
   for _ in 0..30 {
     (from, mode) = (rng.below(12), Mode.all[rng.below(Mode.all.size)])
-    add_unchecked(edit town, Link(from, (from + 1 + rng.below(11)) % 12, mode, 1 + rng.below(150)))
+    add_unchecked(edit town, [
+      Link(from, (from + 1 + rng.below(11)) % 12, mode, 1 + rng.below(150)),
+    ])
   }
 
   for at in 0..rng.below(4) {

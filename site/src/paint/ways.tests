@@ -1,8 +1,9 @@
 // Reads lines back from the canvas. Each hop is found by its tag, in the sketch.
 import test_tabs { BrowserTab, css }
-import ../driver { click_at, color, open_map, settle, switch_line }
 import ../map/plane { point }
-import ../rules/line { Line, coast, number_7, sample_with }
+import ../rules/line { Line }
+import ../testing/driver { click_at, color, open_map, settle, switch_line }
+import ../testing/towns { coast, number_7, sample_with }
 import ./easel { Easel, FakeEasel, read_map }
 
 with test_tabs, Easel = FakeEasel {}
@@ -64,7 +65,7 @@ test "a lit route has only the hops that are ridden, whichever way it goes" {
 }
 
 test "a route by a link doesn't light a hop that's just like it" {
-  tab = open_sketch([Line("Twin", :bus, line.crimson, 0, [0, 3], [11])])
+  tab = open_sketch([Line("Twin", :bus, towns.crimson, 0, [0, 3], [11])])
   tab.hover(css(".trip", showing: "Market"))
   expect tags_of(tab, "#b3590a") == ["11"] and read_map().tags.size == 1
 }

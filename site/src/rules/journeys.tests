@@ -1,6 +1,7 @@
 import random
+import ../testing/towns { bus }
 import ./leg { along, legs_of }
-import ./line { Line, bus }
+import ./line { Line }
 import ./link { Link, Minutes }
 
 fn by_links(links: [Link], from: PlaceId) -> Journeys { quickest(legs_of(links, []), from) }

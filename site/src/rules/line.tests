@@ -1,26 +1,6 @@
+import ../testing/towns { bus, coast, crimson, number_7, sample_with }
 import ./sample { sample }
 import ./town { Town }
-
-pub const crimson: LineColor = colors.rgb(0xc8, 0x10, 0x2e)
-pub const teal: LineColor = colors.rgb(0x00, 0x7a, 0x87)
-
-// Home, Market, Clock Tower and Office.
-pub fn number_7(wait: Wait = 6) -> Line {
-  Line("No. 7", :bus, crimson, wait, [0, 3, 4, 6], [6, 4, 7])
-}
-
-// Clock Tower, Harbor and Hermit's Hut.
-pub fn coast() -> Line { Line("Coast", :train, teal, 4, [4, 8, 11], [5, 10]) }
-
-pub fn sample_with(lines: [Line]) -> Town {
-  var town = copy sample
-  for line in lines { town.add_line(line) }
-  town
-}
-
-pub fn bus(name: Name, wait: Wait, stops: [PlaceId], hops: [Minutes]) -> Line {
-  Line(name, :bus, teal, wait, stops, hops)
-}
 
 test "a line needs 2 to 15 different stops, and takes 999 minutes at most" {
   ids = List.filled_by(16, id => PlaceId(id))

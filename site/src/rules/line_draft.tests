@@ -1,4 +1,4 @@
-import ./line { number_7, sample_with }
+import ../testing/towns { number_7, sample_with }
 import ./sample { sample }
 
 test "a line's draft gives the same line back, even if it's off" {

@@ -1,6 +1,6 @@
 import json
+import ../testing/towns { add_unchecked, bus }
 import ./journeys { quickest }
-import ./line
 
 const middle = Spot { x: 0, y: 0 }
 
@@ -38,7 +38,7 @@ test "a full town refuses more" {
   var town = hamlet()
   link = Link(0, 1, :bus, 5)
   for _ in 3..40 { town.add_place("Hut", :house, middle) }
-  for _ in 3..160 { add_unchecked(edit town, link) }
+  add_unchecked(edit town, List.filled(157, link))
   town.add_stroke(Stroke { brush: :river, spots: List.filled(3000, middle) })
   expect town.add_place("Hut", :house, middle) fails :too_many_places
   expect town.add_link(Link(0, 1, :train, 5)) fails :too_many_links
@@ -57,24 +57,19 @@ test "a saved town reads back, unless it has been edited to break a rule" {
 
 test "changing or removing one of two equal links leaves the other" {
   var town = hamlet()
-  [bus, lane, road] = hamlet().links else panic("the hamlet has three links")
+  [ride, lane, road] = hamlet().links else panic("the hamlet has three links")
   train = Link(2, 0, :train, 3)
-  add_unchecked(edit town, bus)
+  add_unchecked(edit town, [ride])
   town.change_link(3, train)
-  expect town.links == [bus, lane, road, train]
-  add_unchecked(edit town, lane)
+  expect town.links == [ride, lane, road, train]
+  add_unchecked(edit town, [lane])
   town.remove_link(1)
-  expect town.links == [bus, road, train, lane]
-}
-
-// Adds a link as an older release would have, even if it's a twin.
-pub fn add_unchecked(edit town: Town, link: Link) {
-  town = Town { ..town, links: town.links + [link] }
+  expect town.links == [ride, road, train, lane]
 }
 
 test "an older map's twin boots can be read, saved as they are and changed, but get no third" {
   var town = hamlet()
-  for pair in [Link(0, 1, :boots, 1), Link(1, 0, :boots, 1)] { add_unchecked(edit town, pair) }
+  add_unchecked(edit town, [Link(0, 1, :boots, 1), Link(1, 0, :boots, 1)])
   expect json.try_decode<Town>(json.encode(town)) == town
   expect town.change_link(4, Link(1, 0, :boots, 1)) succeeds
   expect town.add_link(Link(1, 0, :boots, 1)) fails :twin_boots
@@ -95,7 +90,7 @@ test "a link can't be changed into another, by its kind or by either end" {
 
 test "an older map's twin walks can each be saved, either way round, but can't come back" {
   var town = hamlet()
-  add_unchecked(edit town, Link(1, 2, :walk, 7))
+  add_unchecked(edit town, [Link(1, 2, :walk, 7)])
   expect json.try_decode<Town>(json.encode(town)) == town
   expect town.change_link(3, Link(2, 1, :walk, 9)) succeeds
   expect town.change_link(1, Link(2, 1, :bus, 7)) succeeds
@@ -128,7 +123,7 @@ test "slower minutes are taken just when another way is as quick as the link was
 test "a running line can stand in for a link that's slowed, but boots and a stopped line can't" {
   var town = hamlet()
   town.add_link(Link(0, 1, :boots, 1))
-  town.add_line(line.bus("Shuttle", 2, [1, 0], [3]).switched(false))
+  town.add_line(bus("Shuttle", 2, [1, 0], [3]).switched(false))
   town.add_link(Link(0, 1, :bus, 9))
   expect minutes_of(town) == [5, 7, 40, 1]
   town.switch_line(0, true)
@@ -138,7 +133,7 @@ test "a running line can stand in for a link that's slowed, but boots and a stop
 
 test "of an older map's twins, the quickest is entered again, and the earliest in a tie" {
   var town = hamlet()
-  for _ in 0..2 { add_unchecked(edit town, Link(2, 0, :walk, 8)) }
+  add_unchecked(edit town, List.filled(2, Link(2, 0, :walk, 8)))
   town.add_link(Link(0, 2, :walk, 10))
   expect minutes_of(town) == [5, 7, 40, 10, 8]
   town.add_link(Link(0, 2, :walk, 6))

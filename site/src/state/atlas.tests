@@ -1,12 +1,12 @@
 // Changes a town through the page, and compares the list and the map with a plain model.
 import random
 import test_tabs { BrowserTab, css, role }
-import ../driver { open_map, saved, settle, trips }
 import ../paint/easel { Easel, FakeEasel, read_map }
-import ../paint/picture { expect_true_radii }
 import ../rules/link { Mode }
 import ../rules/name { Name }
 import ../rules/town { Spot, Town }
+import ../testing/driver { open_map, saved, settle, trips }
+import ../testing/radii { expect_true_radii }
 
 with test_tabs, Easel = FakeEasel {}
 

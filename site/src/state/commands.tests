@@ -1,5 +1,5 @@
 import test_tabs { BrowserTab, css }
-import ../driver { canvas, click_at, drag, open_map, saved, show_sketch, trips }
+import ../testing/driver { canvas, click_at, drag, open_map, saved, show_sketch, trips }
 import ../map/plane { point }
 import ../rules/sample { sample }
 

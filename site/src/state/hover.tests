@@ -1,7 +1,7 @@
 // What becomes of a lit route when the map moves under a pointer that's at rest.
 import json
 import test_tabs { BrowserTab, css }
-import ../driver { canvas, open_map, settle }
+import ../testing/driver { canvas, open_map, settle }
 import ../paint/easel { Easel, FakeEasel, read_map }
 import ../rules/link { Link }
 import ../rules/sample { sample }

@@ -1,10 +1,10 @@
 import test_tabs { BoundingBox, BrowserTab, css }
-import ../driver {
-  canvas, click_at, color, drag, has_badge, marker, open_map, saved, settle, show_sketch, trips,
-}
-import ../map/chart { chart_of }
 import ../rules/sample { sample }
 import ../rules/town { Town }
+import ../testing/driver {
+  canvas, click_at, color, drag, has_badge, marker, open_map, saved, settle, show_sketch, trips,
+}
+import ../testing/scenes { chart_of }
 
 with test_tabs
 

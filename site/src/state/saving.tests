@@ -2,7 +2,7 @@
 // save that can't be read.
 import json
 import test_tabs { BrowserTab, css, open_blank_tab, role }
-import ../driver { add_listed_place, open_map, saved, trips }
+import ../testing/driver { add_listed_place, open_map, saved, trips }
 import ../map/plane { point }
 import ../rules/link { Link }
 import ../rules/sample { sample }

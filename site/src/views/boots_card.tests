@@ -1,11 +1,11 @@
 import test_tabs { BrowserTab, css, role }
-import ../driver { click_at, has_badge, marker, open_map, settle, show_sketch, trips }
-import ../map/chart { chart_of }
 import ../map/plane { distance }
 import ../rules/link { Link }
 import ../rules/name { Name }
 import ../rules/sample { sample }
 import ../rules/town { Spot, Town }
+import ../testing/driver { click_at, has_badge, marker, open_map, settle, show_sketch, trips }
+import ../testing/scenes { chart_of }
 
 with test_tabs
 

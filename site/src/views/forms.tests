@@ -1,10 +1,10 @@
 // What closes the forms for places, links and lines, and what doesn't.
 import json
 import test_tabs { BrowserTab, css, role, wait }
-import ../driver { open_map, saved, trips }
-import ../rules/line { number_7, sample_with }
 import ../rules/sample { sample }
 import ../rules/town { Spot }
+import ../testing/driver { open_map, saved, trips }
+import ../testing/towns { number_7, sample_with }
 
 with test_tabs
 

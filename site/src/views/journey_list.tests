@@ -1,13 +1,13 @@
 import test_tabs { BrowserTab, css, role }
-import ../driver {
-  canvas, color, expect_trips, has_badge, legs_to, marker, open_map, settle, tag_between, trips,
-}
-import ../map/chart { chart_of }
 import ../map/plane { point }
-import ../rules/line { coast, number_7, sample_with }
 import ../rules/link { Link }
 import ../rules/sample { sample }
 import ../rules/town { Spot, Town }
+import ../testing/driver {
+  canvas, color, expect_trips, has_badge, legs_to, marker, open_map, settle, tag_between, trips,
+}
+import ../testing/scenes { chart_of }
+import ../testing/towns { coast, number_7, sample_with }
 
 with test_tabs
 

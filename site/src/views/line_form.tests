@@ -1,9 +1,10 @@
 import colors
 import test_tabs { BrowserTab, css, role }
-import ../driver { expect_trips, open_map, saved, switch_line }
-import ../rules/line { Line, bus, coast, number_7, sample_with }
+import ../rules/line { Line }
 import ../rules/sample { sample }
 import ../rules/town { Town }
+import ../testing/driver { expect_trips, open_map, saved, switch_line }
+import ../testing/towns { bus, coast, number_7, sample_with }
 
 with test_tabs
 

@@ -1,11 +1,11 @@
 import json
 import test_tabs { BrowserTab, css, open_tab, role }
-import ../driver { expect_trips, open_map, saved, settle, switch_line, trips }
 import ../paint/easel { Easel, FakeEasel, read_map }
-import ../paint/picture { expect_true_radii }
-import ../rules/line { bus, coast, number_7, sample_with }
 import ../rules/link { Link }
 import ../rules/town { Spot, Town }
+import ../testing/driver { expect_trips, open_map, saved, settle, switch_line, trips }
+import ../testing/radii { expect_true_radii }
+import ../testing/towns { bus, coast, number_7, sample_with }
 
 with test_tabs, Easel = FakeEasel {}
 

@@ -1,12 +1,14 @@
 import test_tabs { BrowserTab, css, role }
-import ../driver { click_at, color, open_map, save_link, settle, show_sketch, tag_between, trips }
-import ../map/chart { chart_of }
 import ../map/plane { Point, point }
-import ../rules/line
 import ../rules/link { Link, Minutes }
 import ../rules/name { Name }
 import ../rules/timetable { pairs }
-import ../rules/town { Coordinate, Spot, Town, add_unchecked }
+import ../rules/town { Coordinate, Spot, Town }
+import ../testing/driver {
+  click_at, color, open_map, save_link, settle, show_sketch, tag_between, trips,
+}
+import ../testing/scenes { chart_of }
+import ../testing/towns { add_unchecked, bus, sample_with }
 
 with test_tabs
 
@@ -281,7 +283,7 @@ test "the Link tool brings a bus up to date, and that's saved" {
 
 test "a line's hop isn't a link, so a bus link goes beside it" {
   set_time_limit(2m)
-  town = line.sample_with([line.bus("No. 7", 6, [home, market, clock], [6, 4])])
+  town = sample_with([bus("No. 7", 6, [home, market, clock], [6, 4])])
   tab = open_map(town: town, has_motion: false)
   enter(tab, "Market", "Clock Tower", "Bus", "3")
   rows = link_rows(tab)
@@ -302,10 +304,7 @@ fn places_named(names: [Name]) -> Town {
 test "an older map opens with its three walks, and each can be saved or removed" {
   set_time_limit(2m)
   var town = places_named(["A", "B"])
-  for minutes in [12, 8, 8] {
-    add_unchecked(edit town, Link(0, 1, :walk, Minutes(minutes)))
-  }
-
+  add_unchecked(edit town, [12, 8, 8].map(minutes => Link(0, 1, :walk, Minutes(minutes))))
   tab = open_map(town: town, has_motion: false)
   expect link_rows(tab) == ["Walk A – B 12", "Walk A – B 8", "Walk A – B 8"]
   enter(tab, "A", "B", "Walk", "6")

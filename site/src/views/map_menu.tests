@@ -1,5 +1,5 @@
 import test_tabs { css, wait }
-import ../driver { add_place, open_map, saved, settle, trips }
+import ../testing/driver { add_place, open_map, saved, settle, trips }
 import ../map/plane { point }
 
 with test_tabs

@@ -1,5 +1,5 @@
 import test_tabs { BrowserTab, css, open_blank_tab, wait }
-import ../driver { open_map, settle }
+import ../testing/driver { open_map, settle }
 
 with test_tabs
 

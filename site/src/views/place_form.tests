@@ -1,11 +1,11 @@
 import json
 import test_tabs { css, role }
-import ../driver { add_place, click_at, has_badge, marker, open_map, settle, trips }
-import ../map/chart { chart_of }
 import ../map/island
 import ../map/plane { point }
-import ../rules/line { coast, number_7, sample_with }
 import ../rules/sample { sample }
+import ../testing/driver { add_place, click_at, has_badge, marker, open_map, settle, trips }
+import ../testing/scenes { chart_of }
+import ../testing/towns { coast, number_7, sample_with }
 
 with test_tabs
 

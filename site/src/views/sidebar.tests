@@ -1,9 +1,9 @@
 import json
 import test_tabs { BoundingBox, BrowserTab, css, open_blank_tab, role }
-import ../driver { open_map, save_link, saved, trips }
-import ../rules/line { bus }
 import ../rules/link { Link }
-import ../rules/town { Spot, Town, add_unchecked }
+import ../rules/town { Spot, Town }
+import ../testing/driver { open_map, save_link, saved, trips }
+import ../testing/towns { add_unchecked, bus }
 
 with test_tabs
 
@@ -110,10 +110,8 @@ fn wordy_town(pairs: Int) -> Town {
   }
 
   for id in 1..10 { town.add_link(Link(id - 1, id, :walk, 999)) }
-  for at in 0..pairs {
-    add_unchecked(edit town, Link(at % 20, (at + 2 + at / 20) % 20, :boots, 1))
-  }
-
+  boots = List.filled_by(pairs, at => Link(at % 20, (at + 2 + at / 20) % 20, :boots, 1))
+  add_unchecked(edit town, boots)
   for at in 0..5 {
     town.add_line(bus("Hammersmith and Westbourne {at}", 60, [at, at + 2, at + 4], [400, 400]))
   }

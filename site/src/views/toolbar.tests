@@ -1,5 +1,5 @@
 import test_tabs { css }
-import ../driver { add_place, open_map }
+import ../testing/driver { add_place, open_map }
 import ../map/plane { point }
 
 with test_tabs

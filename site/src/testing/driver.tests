@@ -1,12 +1,13 @@
 // Steps and questions that the page tests share.
 import json
 import test_tabs { BrowserTab, css, open_blank_tab, role, wait }
-import ./map/camera { fitted, frame_within, on_screen }
-import ./map/chart { Chart, chart_of }
-import ./map/plane { Bounds, Point, point }
-import ./rules/link { PlaceId }
-import ./rules/sample { sample }
-import ./rules/town { Town }
+import ../map/camera { fitted, frame_within, on_screen }
+import ../map/chart { Chart }
+import ../map/plane { Bounds, Point, point }
+import ../rules/link { PlaceId }
+import ../rules/sample { sample }
+import ../rules/town { Town }
+import ./scenes { chart_of }
 
 pub fn canvas() -> Text { css("canvas") }
 

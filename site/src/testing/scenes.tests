@@ -1,6 +1,15 @@
+// Charts and scenes for the tests, made as the page makes them.
 import ../map/camera { fitted, frame_within }
-import ../map/chart { Lens, framed, sketch_of }
+import ../map/chart { Chart, Lens, framed, sketch_of }
 import ../map/layout
+import ../map/plane { Point }
+import ../paint/scene { Scene }
+import ../rules/town { Town }
+
+pub fn chart_of(town: Town, lens: Lens) -> Chart {
+  minute_length = layout.minute_length(sketch_of(town), town.timetable(false))
+  Chart(town, town.timetable(true), lens, minute_length)
+}
 
 // What a canvas of this size shows once the map is fitted and at rest, with the boots on.
 pub fn resting_scene(town: Town, lens: Lens, size: Point) -> Scene {

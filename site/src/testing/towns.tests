@@ -1,0 +1,58 @@
+// Towns, lines and timetables that the tests share.
+import colors
+import json { Json }
+import ../map/layout { Layout }
+import ../map/plane { point }
+import ../rules/line { Line, LineColor, Wait }
+import ../rules/link { Link, Minutes, PlaceId }
+import ../rules/name { Name }
+import ../rules/sample { sample }
+import ../rules/timetable { Timetable }
+import ../rules/town { Place, Stroke, Town }
+
+pub const crimson: LineColor = colors.rgb(0xc8, 0x10, 0x2e)
+pub const teal: LineColor = colors.rgb(0x00, 0x7a, 0x87)
+
+// Home, Market, Clock Tower and Office.
+pub fn number_7(wait: Wait = 6) -> Line {
+  Line("No. 7", :bus, crimson, wait, [0, 3, 4, 6], [6, 4, 7])
+}
+
+// Clock Tower, Harbor and Hermit's Hut.
+pub fn coast() -> Line { Line("Coast", :train, teal, 4, [4, 8, 11], [5, 10]) }
+
+pub fn sample_with(lines: [Line]) -> Town {
+  var town = copy sample
+  for line in lines { town.add_line(line) }
+  town
+}
+
+pub fn bus(name: Name, wait: Wait, stops: [PlaceId], hops: [Minutes]) -> Line {
+  Line(name, :bus, teal, wait, stops, hops)
+}
+
+data Save { places: List<Place>, links: List<Link>, strokes: List<Stroke>, lines: List<Line> }
+Save is Json
+
+// Adds links as an older release would have, even if they're twins. Only a save can bring those.
+pub fn add_unchecked(edit town: Town, links: [Link]) {
+  save = Save {
+    places: town.places,
+    links: town.links + links,
+    strokes: town.strokes,
+    lines: town.lines,
+  }
+
+  town = json.try_decode<Town>(json.encode(save)) else panic("these links break a rule of towns")
+}
+
+pub fn walks(count: Size, entries: [(PlaceId, PlaceId, Minutes)]) -> Timetable {
+  links = entries.map(((from, to, minutes)) => Link(from, to, :walk, minutes))
+  Timetable(List.filled_by(count, id => PlaceId(id)), links)
+}
+
+pub fn drawn_at(spots: [(F64, F64)]) -> Layout {
+  var sketch = Layout()
+  for id, (x, y) in spots { sketch[id] = point(x, y) }
+  sketch
+}
