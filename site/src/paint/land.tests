@@ -5,13 +5,14 @@ import ../map/chart { Lens }
 import ../map/island { facets }
 import ../map/plane { direction, distance }
 import ../map/rubber { warp }
-import ../rules/link { Link, Mode }
+import ../rules/link { Link }
+import ../rules/name { Name }
 import ../rules/sample { sample }
 import ../rules/town { Spot, Town }
 import ../testing/driver { canvas, open_map, pixel, settle }
 import ../testing/geometry { gap_to_side, is_inside }
 import ../testing/scenes { chart_of, resting_scene }
-import ../testing/towns { add_unchecked }
+import ../testing/towns { add_random_links, scattered_town }
 import ./scene
 
 with test_tabs
@@ -72,7 +73,7 @@ fn bare_sample() -> Town {
 }
 
 // Its coast has deep bays between long headlands.
-fn scattered() -> Town {
+fn far_flung() -> Town {
   var town = bare_sample()
   for spot in [Spot { x: 1300, y: 700 }, Spot { x: -1200, y: 500 }, Spot { x: 100, y: -900 }] {
     town.add_link(Link(town.add_place("Far", :house, spot), 3, :train, 25))
@@ -83,7 +84,7 @@ fn scattered() -> Town {
 
 test "the coast's dark line runs all the way round, in every view" {
   set_time_limit(4m)
-  town = each(bare_sample(), scattered())
+  town = each(bare_sample(), far_flung())
   tab = open_map(town: town, has_motion: false)
   tab.resize(1280, 800)
   views: List<(Text, Lens)> = [("Sketch", :sketch), ("Time", :time(0)), ("Rings", :rings(0))]
@@ -152,19 +153,11 @@ const canvases = [(320.0, 384.0), (545.0, 320.0), (390.0, 452.0), (928.0, 800.0)
 
 test "water shows between each islet and the mainland, in any town and on any canvas" {
   set_time_limit(2m)
-  var town = Town(), rng = random.new(each(0..24))
+  var rng = random.new(each(0..24))
   (places, spread) = (2 + rng.below(39), [60, 800, 6000][rng.below(3)])
-  for _ in 0..places {
-    spot = Spot { x: rng.below(spread) - spread / 2, y: rng.below(spread) - spread / 2 }
-    town.add_place("Hut", :house, spot)
-  }
-
-  for _ in 0..rng.below(places + 4) {
-    (from, mode) = (rng.below(places), Mode.all[rng.below(Mode.all.size)])
-    to = (from + 1 + rng.below(places - 1)) % places
-    add_unchecked(edit town, [Link(from, to, mode, 1 + rng.below([9, 60, 999][rng.below(3)]))])
-  }
-
+  var town = scattered_town(edit rng, List.filled(places, Name("Hut")), spread, spread)
+  links = rng.below(places + 4)
+  add_random_links(edit town, edit rng, links, [9, 60, 999])
   for lens in [Lens.time(0), Lens.rings(0)] {
     for (width, height) in canvases {
       expect narrowest_water(resting_scene(town, lens, point(width, height))) >= visible_water

@@ -2,12 +2,13 @@
 import random
 import test_tabs { BrowserTab, css, role }
 import ../map/plane { Bounds, Point, distance, point }
-import ../rules/link { Link, Mode }
+import ../rules/link { Link }
+import ../rules/name { Name }
 import ../rules/sample { sample }
-import ../rules/town { Spot, Town }
+import ../rules/town { Town }
 import ../testing/driver { canvas, open_map, settle }
 import ../testing/radii { expect_true_radii }
-import ../testing/towns { add_unchecked }
+import ../testing/towns { add_random_links, scattered_town }
 import ./easel { Easel, FakeEasel, Label, Reading, read_map }
 
 with test_tabs, Easel = FakeEasel {}
@@ -87,23 +88,12 @@ test "a far place crowds the rings, but pointing or zooming shows the names that
 }
 
 // Its places are in a few groups, with names of all lengths and journeys that are long and short.
-fn drawn_town(seed: u64, places: Int) -> Town {
-  var town = Town(), rng = random.new(seed)
-  for id in 0..places {
-    spot = Spot { x: rng.below(800) - 400, y: rng.below(600) - 300 }
-    town.add_place(
-      "{["Inn", "Gypsy Quay", "Wimbledon Common Windmill"][id % 3]} {id}",
-      :house,
-      spot,
-    )
-  }
-
-  for _ in 0..places + 4 {
-    (from, mode) = (rng.below(places), Mode.all[rng.below(Mode.all.size)])
-    to = (from + 1 + rng.below(places - 1)) % places
-    add_unchecked(edit town, [Link(from, to, mode, 1 + rng.below([9, 30, 300][rng.below(3)]))])
-  }
-
+fn town_to_label(seed: u64, places: Int) -> Town {
+  stems = ["Inn", "Gypsy Quay", "Wimbledon Common Windmill"]
+  names = List.filled_by(places, id => Name("{stems[id % 3]} {id}"))
+  var rng = random.new(seed)
+  var town = scattered_town(edit rng, names, 800, 600)
+  add_random_links(edit town, edit rng, places + 4, [9, 30, 300])
   town
 }
 
@@ -115,7 +105,7 @@ fn as_on_map(row: Str, name: Str, view: Str) -> Text {
 test "in any town and view, names can be read, and the start's and the chosen ones always show" {
   set_time_limit(4m)
   (seed, places, width) = each((1, 14, 390), (2, 24, 1280), (3, 40, 1280), (4, 40, 390))
-  town = drawn_town(u64(seed), places)
+  town = town_to_label(u64(seed), places)
   tab = open_map(town: town, has_motion: false)
   tab.resize(width, 800)
   start = town.place(town.timetable(true).mainland(none).last() else 0)?.name else ""
@@ -144,7 +134,7 @@ test "in any town and view, names can be read, and the start's and the chosen on
 
 test "pointing at a place shows its name, whichever tool is in hand" {
   set_time_limit(2m)
-  town = drawn_town(4, 40)
+  town = town_to_label(4, 40)
   tab = open_map(town: town, has_motion: false)
   tab.resize(390, 800)
   tab.click("Sketch")

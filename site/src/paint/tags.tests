@@ -1,47 +1,21 @@
 import random
-import ../map/camera { fitted, frame_within }
-import ../rules/link { Link, Mode }
-import ../rules/town { Spot, Town }
-import ../testing/scenes { chart_of }
-import ../testing/towns { add_unchecked, bus }
+import ../rules/name { Name }
+import ../testing/scenes { resting_scene }
+import ../testing/towns { add_random_links, bus, scattered_town }
 import ./ways { ways_in }
 
 // A dozen places, thirty links and up to three lines, sketched on a phone.
 fn crowded_scene(seed: u64) -> Scene {
-  var town = Town(), rng = random.new(seed)
-  for _ in 0..12 {
-    town.add_place("Hut", :house, Spot { x: rng.below(800) - 400, y: rng.below(800) - 400 })
-  }
-
-  for _ in 0..30 {
-    (from, mode) = (rng.below(12), Mode.all[rng.below(Mode.all.size)])
-    add_unchecked(edit town, [
-      Link(from, (from + 1 + rng.below(11)) % 12, mode, 1 + rng.below(150)),
-    ])
-  }
-
+  var rng = random.new(seed)
+  var town = scattered_town(edit rng, List.filled(12, Name("Hut")), 800, 800)
+  add_random_links(edit town, edit rng, 30, [150])
   for at in 0..rng.below(4) {
     link = town.links[rng.below(30)]
     third = town.places.filter(it => it.id != link.from and it.id != link.to)[rng.below(10)].id
     town.add_line(bus("Line {at}", 5, [link.from, link.to, third], [4, 120]))
   }
 
-  (chart, size) = (chart_of(town, :sketch), point(390.0, 550.0))
-  Scene {
-    town,
-    chart,
-    wears_boots: seed % 2 == 0,
-    coast_without_boots: [],
-    lit_route: [],
-    haloed: [],
-    start: none,
-    always_named: [],
-    size,
-    controls: [],
-    camera: fitted(chart.bounds(), frame_within(size)),
-    pins: chart.marks.map((_, mark) => mark.pin),
-    markers: Map.of(chart.marks.values(), mark => (mark.place.id, mark.at)),
-  }
+  Scene { ..resting_scene(town, :sketch, point(390.0, 550.0)), wears_boots: seed % 2 == 0 }
 }
 
 test "a click on any part of a tag's minutes goes to its link or line" (seed: u64) {

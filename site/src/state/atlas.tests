@@ -4,9 +4,9 @@ import test_tabs { BrowserTab, css, role }
 import ../paint/easel { Easel, FakeEasel, read_map }
 import ../rules/link { Mode }
 import ../rules/name { Name }
-import ../rules/town { Spot, Town }
 import ../testing/driver { open_map, saved, settle, trips }
 import ../testing/radii { expect_true_radii }
+import ../testing/towns { scattered_town }
 
 with test_tabs, Easel = FakeEasel {}
 
@@ -196,12 +196,8 @@ fn Model.expect_mainland(self, tab: BrowserTab) {
 
 test "the list, the rings and Time's mainland agree with a plain model after every change" {
   set_time_limit(4m)
-  var town = Town(), model = Model {}, taken = Set<Step>(), rng = random.new(each(1, 2, 3))
-  for name in names {
-    town.add_place(name, :tree, Spot { x: rng.below(600) - 300, y: rng.below(600) - 300 })
-  }
-
-  tab = open_map(town: town, has_motion: false)
+  var model = Model {}, taken = Set<Step>(), rng = random.new(each(1, 2, 3))
+  tab = open_map(town: scattered_town(edit rng, names, 600, 600), has_motion: false)
   tab.click("Rings")
   while taken.size < Step.all.size or model.entries.size < 6 {
     from = rng.below(names.size)
@@ -273,12 +269,8 @@ fn Model.follow_line(edit self, tab: BrowserTab, step: LineStep, drawn: Service,
 
 test "the list, the rings and the mainland agree with the model as lines come, go and stop" {
   set_time_limit(4m)
-  var town = Town(), model = Model {}, taken = Set<LineStep>(), rng = random.new(each(1, 2))
-  for name in names {
-    town.add_place(name, :tree, Spot { x: rng.below(600) - 300, y: rng.below(600) - 300 })
-  }
-
-  tab = open_map(town: town, has_motion: false)
+  var model = Model {}, taken = Set<LineStep>(), rng = random.new(each(1, 2))
+  tab = open_map(town: scattered_town(edit rng, names, 600, 600), has_motion: false)
   tab.click("Rings")
   links: List<(Int, Int, Mode)> = [(0, 1, :walk), (1, 2, :bus), (2, 3, :walk), (1, 3, :boots)]
   for (from, to, mode) in links {

@@ -1,14 +1,15 @@
 // Towns, lines and timetables that the tests share.
 import colors
 import json { Json }
+import random { Rng }
 import ../map/layout { Layout }
 import ../map/plane { point }
 import ../rules/line { Line, LineColor, Wait }
-import ../rules/link { Link, Minutes, PlaceId }
+import ../rules/link { Link, Minutes, Mode, PlaceId }
 import ../rules/name { Name }
 import ../rules/sample { sample }
 import ../rules/timetable { Timetable }
-import ../rules/town { Place, Stroke, Town }
+import ../rules/town { Place, Spot, Stroke, Town }
 
 pub const crimson: LineColor = colors.rgb(0xc8, 0x10, 0x2e)
 pub const teal: LineColor = colors.rgb(0x00, 0x7a, 0x87)
@@ -44,6 +45,29 @@ pub fn add_unchecked(edit town: Town, links: [Link]) {
   }
 
   town = json.try_decode<Town>(json.encode(save)) else panic("these links break a rule of towns")
+}
+
+// A place for each name, anywhere in a box of this size, with no links.
+pub fn scattered_town(edit rng: Rng, names: [Name], width: Int, height: Int) -> Town {
+  var town = Town()
+  for name in names {
+    spot = Spot { x: rng.below(width) - width / 2, y: rng.below(height) - height / 2 }
+    town.add_place(name, :house, spot)
+  }
+
+  town
+}
+
+// Each link is of any mode, may be a twin, and takes up to one of the `longest` times.
+pub fn add_random_links(edit town: Town, edit rng: Rng, count: Int, longest: [Int]) {
+  var links = List<Link>(), places = town.places.size
+  for _ in 0..count {
+    (from, mode) = (rng.below(places), Mode.all[rng.below(Mode.all.size)])
+    to = (from + 1 + rng.below(places - 1)) % places
+    links.push(Link(from, to, mode, 1 + rng.below(longest[rng.below(longest.size)])))
+  }
+
+  add_unchecked(edit town, links)
 }
 
 pub fn walks(count: Size, entries: [(PlaceId, PlaceId, Minutes)]) -> Timetable {
