@@ -1,4 +1,4 @@
-import test_tabs { BrowserTab, css, open_blank_tab, wait }
+import test_tabs { BrowserTab, css }
 import ./map/plane { Point, distance, point }
 import ./map/rubber { warp }
 import ./rules/link { Link, Minutes, PlaceId }
@@ -99,12 +99,7 @@ test "a drag pans the map, and the wheel zooms it, until it's fitted again" {
 }
 
 test "the controls fit a phone, and a finger can center the rings" {
-  tab = open_blank_tab()
-  tab.add_touch_screen()
-  tab.resize(360, 740, pixel_ratio: 2.0)
-  tab.set_reduced_motion(true)
-  tab.visit("/")
-  wait(100ms)
+  tab = open_map(has_motion: false, has_touch: true, window: (360, 740), pixel_ratio: 2.0)
   expect not tab.overflows_horizontally(css("html"))
   expect tab.bounding_boxes(css(".tray")).all(box => box.x >= 0.0 and box.x + box.width <= 360.0)
   at = marker(tab, chart_of(sample, :time(0)), office)
@@ -202,9 +197,7 @@ test "clicking and typing at random in a line's form breaks nothing" {
 }
 
 test "the page says when a saved map can't be read" {
-  tab = open_blank_tab()
-  tab.store(:local, "town", "not a town")
-  tab.visit("/")
+  tab = open_map(saved_text: "not a town")
   expect tab.has_text(css(".toast"), "couldn't be read")
 }
 

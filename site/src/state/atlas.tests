@@ -4,7 +4,7 @@ import test_tabs { BrowserTab, css, role }
 import ../paint/easel { Easel, FakeEasel, read_map }
 import ../rules/link { Mode }
 import ../rules/name { Name }
-import ../testing/driver { open_map, saved, settle, trips }
+import ../testing/driver { fill_in_line, open_map, saved, settle, trips }
 import ../testing/radii { expect_true_radii }
 import ../testing/towns { scattered_town }
 
@@ -64,7 +64,7 @@ type Step = add | change | remove | switch_boots | move_center
 // Links are added more often than they're removed, so that the town joins up.
 const steps: List<Step> = [:add, :add, :add, :change, :remove, :switch_boots, :move_center]
 
-fn fill_in(tab: BrowserTab, entry: Entry) -> Entry {
+fn save_entry(tab: BrowserTab, entry: Entry) -> Entry {
   tab.type(role(:field, "Between"), names[entry.from])
   tab.type("And", names[entry.to])
   tab.click(css("dialog button", text: "Walk"))
@@ -119,14 +119,14 @@ fn Model.follow(edit self, tab: BrowserTab, step: Step, entry: Entry, row: Int) 
 
   if step == :add { tab.click("Add a link") }
   if step is :add | :change and @would_refuse(entry, if step == :add { none } else { row }) {
-    _ = fill_in(tab, entry)
+    _ = save_entry(tab, entry)
     tab.click("Cancel")
     return true
   }
 
   match step {
-    :add => @add(fill_in(tab, entry))
-    :change => @entries[row] = fill_in(tab, entry)
+    :add => @add(save_entry(tab, entry))
+    :change => @entries[row] = save_entry(tab, entry)
     :remove => {
       tab.click("Remove")
       _ = @entries.remove(row)
@@ -226,16 +226,10 @@ type LineStep = add | change | remove | switch_line | switch_boots | move_center
 
 const line_steps: List<LineStep> = [:add, :switch_line, :switch_line] + LineStep.all
 
-fn fill_in_line(tab: BrowserTab, service: Service) {
-  tab.type("Name", service.name)
-  tab.type("Wait (min)", "{service.wait}")
-  while tab.count(css(".stop")) > service.stops.size { tab.click("Remove stop 1") }
-  while tab.count(css(".stop")) < service.stops.size { tab.click("Insert a stop before stop 2") }
-  for at, stop in service.stops { tab.type("Stop {at + 1}", names[stop]) }
-  for at, hop in service.hops {
-    tab.type("Minutes from stop {at + 1} to stop {at + 2}", "{hop}")
-  }
-
+fn save_service(tab: BrowserTab, service: Service) {
+  hops = service.hops.map(hop => Text("{hop}"))
+  stops = service.stops.map(stop => names[stop][..])
+  fill_in_line(tab, service.name, "{service.wait}", stops, hops.map(hop => hop[..]))
   tab.click("Save")
 }
 
@@ -245,11 +239,11 @@ fn Model.follow_line(edit self, tab: BrowserTab, step: LineStep, drawn: Service,
   match step {
     :add => {
       tab.click("Add a line")
-      fill_in_line(tab, drawn)
+      save_service(tab, drawn)
       @services.push(drawn)
     }
     :change => {
-      fill_in_line(tab, drawn)
+      save_service(tab, drawn)
       @services[row] = Service { ..drawn, is_running: @services[row].is_running }
     }
     :remove => {

@@ -1,12 +1,12 @@
 // What becomes of a change when another tab has saved first, or the browser has no room, and of a
 // save that can't be read.
 import json
-import test_tabs { BrowserTab, css, open_blank_tab, role }
-import ../testing/driver { add_listed_place, open_map, saved, trips }
+import test_tabs { BrowserTab, css, role }
 import ../map/plane { point }
 import ../rules/link { Link }
 import ../rules/sample { sample }
 import ../rules/town { Spot, Town }
+import ../testing/driver { add_listed_place, open_map, saved, trips }
 
 with test_tabs
 
@@ -95,14 +95,6 @@ test "changes that the browser had no room for aren't taken for another tab's, o
   expect saved(tab).places[12..].map(place => place.name) == ["Pool", "Pond"]
 }
 
-fn open_with_save(text: Str) -> BrowserTab {
-  tab = open_blank_tab()
-  tab.set_reduced_motion(true)
-  tab.store(:local, "town", text)
-  tab.visit("/")
-  tab
-}
-
 // Picks each of the menu's items for an unreadable save, and returns the files that they gave.
 fn files_in_menu(tab: BrowserTab) -> List<List<u8>> {
   earlier = tab.downloads().size
@@ -121,7 +113,7 @@ fn files_in_menu(tab: BrowserTab) -> List<List<u8>> {
 
 test "an unreadable save is offered as a file by its message, and later by the menu" {
   cut_short = `{"places":[`
-  tab = open_with_save(cut_short)
+  tab = open_map(saved_text: cut_short, has_motion: false)
   expect trips(tab).has("Office 38 min") and tab.has_text(css(".toast"), "couldn't be read")
   tab.click(css(".toast button", text: "Save it to a file"))
   expect tab.downloads().map(file => file.text()) == [cut_short]
@@ -150,7 +142,7 @@ const awkward = [
 test "any unreadable save comes back exactly, for as long as the browser keeps it" {
   set_time_limit(2m)
   text = each(awkward)
-  tab = open_with_save(text)
+  tab = open_map(saved_text: text, has_motion: false)
   expect files_in_menu(tab) == [text.bytes]
   add_listed_place(tab, "Pond")
   tab.click("Undo")

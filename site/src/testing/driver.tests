@@ -11,9 +11,20 @@ import ./scenes { chart_of }
 
 pub fn canvas() -> Text { css("canvas") }
 
-pub fn open_map(town: Town? = none, has_motion: Bool = true) -> BrowserTab {
+// The browser has saved `town`, or else `saved_text`. With neither, it's a first visit.
+pub fn open_map(
+  town: Town? = none,
+  saved_text: Text? = none,
+  has_motion: Bool = true,
+  has_touch: Bool = false,
+  window: (Int, Int) = (1280, 800),
+  pixel_ratio: F64 = 1.0,
+) -> BrowserTab {
   tab = open_blank_tab()
+  if has_touch { tab.add_touch_screen() }
   if not has_motion { tab.set_reduced_motion(true) }
+  tab.resize(window.0, window.1, pixel_ratio: pixel_ratio)
+  if saved_text is some(text) { tab.store(:local, "town", text) }
   if town is some(it) { tab.store(:local, "town", json.encode(it)) }
   tab.set_frame_rate(4)
   tab.visit("/")
@@ -102,6 +113,14 @@ pub fn show_sketch(tab: BrowserTab) -> List<Point> {
   sample.places.map(place => marker(tab, sketch, place.id))
 }
 
+// Clicks two of the sample's places with the Link tool or the Boots tool.
+pub fn pick_ends(tab: BrowserTab, tool: Str, from: PlaceId, to: PlaceId) {
+  at = show_sketch(tab)
+  tab.click(tool)
+  click_at(tab, at[from])
+  click_at(tab, at[to])
+}
+
 pub fn saved(tab: BrowserTab) -> Town {
   json.try_decode<Town>(tab.stored(:local, "town") else "") else panic("no town is saved")
 }
@@ -125,6 +144,19 @@ pub fn start_link(tab: BrowserTab, from: Str, to: Str) {
 pub fn save_boots(tab: BrowserTab) {
   tab.click(css("dialog button", text: "Boots"))
   tab.click("Save")
+}
+
+// The field for the minutes from the stop with this number to the next.
+pub fn hop_field(from: Int) -> Text { "Minutes from stop {from} to stop {from + 1}" }
+
+// Fills in the line's form that's open, whatever stops it had, and doesn't save it.
+pub fn fill_in_line(tab: BrowserTab, name: Str, waiting: Str, stops: [Str], hops: [Str]) {
+  tab.type("Name", name)
+  tab.type("Wait (min)", waiting)
+  while tab.count(css(".stop")) > stops.size { tab.click("Remove stop 1") }
+  while tab.count(css(".stop")) < stops.size { tab.click("Insert a stop at the end") }
+  for at, stop in stops { tab.type("Stop {at + 1}", stop) }
+  for at, minutes in hops { tab.type(hop_field(at + 1), minutes) }
 }
 
 // Opens the journey to a place, reads its legs, and closes it again.

@@ -1,10 +1,10 @@
 import test_tabs { BrowserTab, css, role }
 import ../map/plane { distance }
-import ../rules/link { Link }
+import ../rules/link { Link, PlaceId }
 import ../rules/name { Name }
 import ../rules/sample { sample }
 import ../rules/town { Spot, Town }
-import ../testing/driver { click_at, has_badge, marker, open_map, settle, show_sketch, trips }
+import ../testing/driver { has_badge, marker, open_map, pick_ends, settle, trips }
 import ../testing/scenes { chart_of }
 
 with test_tabs
@@ -17,11 +17,8 @@ const hermit = 11
 // This is the sea's color, under 5% of the boots'.
 const tinted_sea = "#b1cbce"
 
-fn lace(tab: BrowserTab, from: Size, to: Size) {
-  at = show_sketch(tab)
-  tab.click("Boots")
-  click_at(tab, at[from])
-  click_at(tab, at[to])
+fn lace(tab: BrowserTab, from: PlaceId, to: PlaceId) {
+  pick_ends(tab, "Boots", from, to)
   settle()
 }
 

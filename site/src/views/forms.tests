@@ -3,7 +3,7 @@ import json
 import test_tabs { BrowserTab, css, role, wait }
 import ../rules/sample { sample }
 import ../rules/town { Spot }
-import ../testing/driver { open_map, saved, trips }
+import ../testing/driver { hop_field, open_map, saved, trips }
 import ../testing/towns { number_7, sample_with }
 
 with test_tabs
@@ -27,7 +27,7 @@ fn add_mill_in_another_tab(tab: BrowserTab) {
   tab.store(:local, "town", json.encode(town))
 }
 
-const first_hop = "Minutes from stop 1 to stop 2"
+const first_hop = hop_field(1)
 
 test "a click outside keeps a line that's half entered, and closes a form that's untouched" {
   tab = open_map(town: sample, has_motion: false)

@@ -3,7 +3,7 @@ import test_tabs { BrowserTab, css, role }
 import ../rules/line { Line }
 import ../rules/sample { sample }
 import ../rules/town { Town }
-import ../testing/driver { expect_trips, open_map, saved, switch_line }
+import ../testing/driver { expect_trips, fill_in_line, hop_field, open_map, saved, switch_line }
 import ../testing/towns { bus, coast, number_7, sample_with }
 
 with test_tabs
@@ -14,25 +14,13 @@ fn open_lines(town: Town) -> BrowserTab {
   tab
 }
 
-fn hop(from: Int) -> Text { "Minutes from stop {from} to stop {from + 1}" }
-
-// Fills in a new line's form, which starts with two stops.
-fn fill_in(tab: BrowserTab, name: Str, wait: Str, stops: [Str], hops: [Str]) {
-  tab.type("Name", name)
-  tab.type("Wait (min)", wait)
-  if stops.size == 1 { tab.click("Remove stop 2") }
-  for _ in 2..stops.size { tab.click("Insert a stop at the end") }
-  for at, stop in stops { tab.type("Stop {at + 1}", stop) }
-  for at, minutes in hops { tab.type(hop(at + 1), minutes) }
-}
-
 test "two lines are added as they were typed, each starting with its own color" {
   tab = open_lines(sample)
   tab.click("Add a line")
-  fill_in(tab, " No. 7 ", "6", ["Home", "Market", "Clock Tower", "Office"], ["6", "4", "7"])
+  fill_in_line(tab, " No. 7 ", "6", ["Home", "Market", "Clock Tower", "Office"], ["6", "4", "7"])
   tab.click("Save")
   tab.click("Add a line")
-  fill_in(tab, "Coast", "4", ["Clock Tower", "Harbor", "Hermit's Hut"], ["5", "10"])
+  fill_in_line(tab, "Coast", "4", ["Clock Tower", "Harbor", "Hermit's Hut"], ["5", "10"])
   tab.click(css("dialog button", text: "Train"))
   tab.click("Save")
   expect saved(tab) == sample_with([number_7(), coast()])
@@ -65,11 +53,11 @@ test "stops can be inserted and removed anywhere, by keyboard" {
   tab.press_in("Insert a stop before stop 1", "enter")
   expect tab.is_focused("Stop 1")
   for _ in 0..2 { tab.press("tab") }
-  expect tab.is_focused(hop(1))
+  expect tab.is_focused(hop_field(1))
   tab.press("2")
   tab.press_in("Insert a stop before stop 5", "enter")
   tab.type("Stop 5", "School")
-  tab.type(hop(5), "3")
+  tab.type(hop_field(5), "3")
   tab.press_in("Remove stop 3", "enter")
   expect tab.is_focused("Stop 3")
   tab.press_in("Name", "enter")
@@ -107,12 +95,12 @@ test "a refusal says why, keeps what was typed, and changes nothing" {
   tab = open_lines(town)
   for (name, wait, stops, hops, reason) in mistakes {
     tab.click("Add a line")
-    fill_in(tab, name, wait, stops, hops)
+    fill_in_line(tab, name, wait, stops, hops)
     tab.click("Save")
     expect tab.texts(css("dialog [role=alert]")) == [reason]
     expect tab.value("Name") == name and tab.value("Wait (min)") == wait
     expect tab.texts(css(".stop option:checked")) == stops.map(it => Text(it))
-    for at, minutes in hops { expect tab.value(hop(at + 1)) == minutes }
+    for at, minutes in hops { expect tab.value(hop_field(at + 1)) == minutes }
     tab.click("Cancel")
     expect saved(tab) == town and tab.is_disabled("Undo")
   }
@@ -124,7 +112,7 @@ test "999 minutes in all are accepted, and so is a line's own form unchanged" {
   tab.click("Save")
   expect tab.count(role(:dialog)) == 0 and tab.is_disabled("Undo")
   tab.click("Add a line")
-  fill_in(tab, "Slow", "60", ["Home", "School", "Office"], ["500", "499"])
+  fill_in_line(tab, "Slow", "60", ["Home", "School", "Office"], ["500", "499"])
   tab.click("Save")
   expect saved(tab).lines[1].hops == [500, 499]
 }
@@ -159,7 +147,7 @@ test "the tab and the form need no sideways scrolling, on a desktop or a phone" 
   tab.click("Change No. 7")
   for part in ["dialog", ".fields"] { expect not tab.overflows_horizontally(css(part)) }
   expect is_in_window(tab, role(:dialog), width)
-  tab.type(hop(3), "8")
+  tab.type(hop_field(3), "8")
   tab.click("Save")
   expect_trips(tab, ["Office 24 min"])
 }
@@ -169,7 +157,7 @@ test "two lines' names clash only if they're spelled alike once they're trimmed"
   tab = open_lines(sample)
   for name in ["Coast", "coast", " Coast "] {
     tab.click("Add a line")
-    fill_in(tab, name, "2", ["Home", "Corner Café"], ["3"])
+    fill_in_line(tab, name, "2", ["Home", "Corner Café"], ["3"])
     tab.click("Save")
   }
 

@@ -5,7 +5,7 @@ import ../rules/name { Name }
 import ../rules/timetable { pairs }
 import ../rules/town { Coordinate, Spot, Town }
 import ../testing/driver {
-  click_at, color, open_map, save_link, settle, show_sketch, tag_between, trips,
+  click_at, color, open_map, pick_ends, save_link, settle, show_sketch, tag_between, trips,
 }
 import ../testing/scenes { chart_of }
 import ../testing/towns { add_unchecked, bus, sample_with }
@@ -19,17 +19,9 @@ const clock = 4
 const office = 6
 const hermit = 11
 
-fn start_link(from: Size, to: Size) -> BrowserTab {
-  tab = open_map()
-  at = show_sketch(tab)
-  tab.click("Link")
-  click_at(tab, at[from])
-  click_at(tab, at[to])
-  tab
-}
-
 test "a link gives the hermit a time" {
-  tab = start_link(hermit, office)
+  tab = open_map()
+  pick_ends(tab, "Link", hermit, office)
   expect tab.value("Minutes") == ""
   save_link(tab, "Bus", "25")
   expect trips(tab).last() == "Hermit's Hut 63 min"
@@ -38,7 +30,8 @@ test "a link gives the hermit a time" {
 }
 
 test "a slower link beside a quicker one lengthens nothing" {
-  tab = start_link(home, cafe)
+  tab = open_map()
+  pick_ends(tab, "Link", home, cafe)
   before = trips(tab)
   expect tab.has_text(role(:dialog), "now takes 8 min")
   save_link(tab, "Bus", "90")
@@ -47,7 +40,8 @@ test "a slower link beside a quicker one lengthens nothing" {
 
 test "minutes that make no sense are refused" {
   set_time_limit(2m)
-  tab = start_link(home, office)
+  tab = open_map()
+  pick_ends(tab, "Link", home, office)
   for minutes in ["", "0", "-3", "2.5", "1000", "soon"] {
     save_link(tab, "Bus", minutes)
     expect tab.count(role(:dialog)) == 1
@@ -69,7 +63,8 @@ test "minutes that can't be read outlast a click on the mode that's already chos
 }
 
 test "a half-made link is dropped by a second click, a click on the ground or another tool" {
-  tab = start_link(home, home)
+  tab = open_map()
+  pick_ends(tab, "Link", home, home)
   at = show_sketch(tab)
   click_at(tab, at[cafe])
   expect tab.has_text(css(".hint"), "From Corner Café")
@@ -271,7 +266,8 @@ test "a slower walk is taken if a bus beside it is quicker anyway" {
 
 test "the Link tool brings a bus up to date, and that's saved" {
   set_time_limit(2m)
-  tab = start_link(market, home)
+  tab = open_map()
+  pick_ends(tab, "Link", market, home)
   save_link(tab, "Bus", "9")
   for _ in 0..2 {
     expect link_rows(tab).filter(row => row.contains("Home") and row.contains("Market"))

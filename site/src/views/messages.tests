@@ -1,5 +1,5 @@
-import test_tabs { BrowserTab, css, open_blank_tab, wait }
-import ../testing/driver { open_map, settle }
+import test_tabs { BrowserTab, css, wait }
+import ../testing/driver { open_map }
 
 with test_tabs
 
@@ -14,12 +14,7 @@ fn expect_messages_clear(tab: BrowserTab, height: Int) {
 test "messages are in sight and cover no tool, on any screen and however far it's scrolled" {
   set_time_limit(3m)
   (width, height) = each((1280, 800), (920, 600), (390, 800), (320, 568), (800, 390))
-  tab = open_blank_tab()
-  tab.set_reduced_motion(true)
-  tab.resize(width, height)
-  tab.store(:local, "town", "not a town")
-  tab.visit("/")
-  settle()
+  tab = open_map(saved_text: "not a town", has_motion: false, window: (width, height))
   expect_messages_clear(tab, height)
 
   // The brushes make the tools taller.

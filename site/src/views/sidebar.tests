@@ -1,5 +1,4 @@
-import json
-import test_tabs { BoundingBox, BrowserTab, css, open_blank_tab, role }
+import test_tabs { BoundingBox, BrowserTab, css, role }
 import ../rules/link { Link }
 import ../rules/town { Spot, Town }
 import ../testing/driver { open_map, save_link, saved, trips }
@@ -43,16 +42,6 @@ test "a row of the sorted table opens its own link" {
   expect trips(tab)[0] == "Market 4 min"
 }
 
-fn open_window(width: Int, height: Int, has_touch: Bool = true, town: Town? = none) -> BrowserTab {
-  tab = open_blank_tab()
-  if has_touch { tab.add_touch_screen() }
-  if town is some(it) { tab.store(:local, "town", json.encode(it)) }
-  tab.set_reduced_motion(true)
-  tab.resize(width, height)
-  tab.visit("/")
-  tab
-}
-
 fn is_within(it: BoundingBox, frame: BoundingBox) -> Bool {
   frame.x - 1.0 <= it.x
     and it.x + it.width <= frame.x + frame.width + 1.0
@@ -77,7 +66,7 @@ fn journeys_in_sight(tab: BrowserTab, window: BoundingBox) -> List<Text> {
 test "on a phone that's held sideways, the lists can still be read and used with boots on" {
   set_time_limit(2m)
   (width, height) = each((932, 350), (915, 330))
-  tab = open_window(width, height)
+  tab = open_map(has_motion: false, has_touch: true, window: (width, height))
   tab.tap("Find the best pair")
   expect tab.texts(css(".boots li")) == ["West Station and School"]
   tab.scroll_by(css("html"), 0.0, -5000.0)
@@ -156,7 +145,7 @@ const windows = [(320, 320), (320, 568), (896, 320), (897, 320), (1280, 500), (1
 test "in any window, with any boots, scrolling reaches each row and button, and three rows at once" {
   set_time_limit(4m)
   (pairs, has_touch) = each((0, false), (1, true), (4, false), (151, true))
-  tab = open_window(1280, 800, has_touch: has_touch, town: wordy_town(pairs))
+  tab = open_map(town: wordy_town(pairs), has_motion: false, has_touch: has_touch)
   for (list, rows) in [
     ("Journeys", "li"), ("Places", "li"), ("Links", "tbody tr"), ("Lines", "li"),
   ] {
@@ -178,7 +167,7 @@ test "in any window, with any boots, scrolling reaches each row and button, and 
 }
 
 test "at 1280 by 800, the lists fill the room above the card, and the page doesn't scroll" {
-  tab = open_window(1280, 800, has_touch: false)
+  tab = open_map(has_motion: false)
   tab.click("Find the best pair")
   tab.scroll_by(css("html"), 0.0, 1e6)
   [masthead, lists, card] =
