@@ -5,9 +5,8 @@ import ./rules/link { Link, Minutes, PlaceId }
 import ./rules/sample { sample }
 import ./rules/town { Brush, Spot, Stroke, Town }
 import ./testing/driver {
-  canvas, click_at, color, drag, has_badge, marker, open_map, pixel, settle,
+  canvas, click_at, color, drag, has_badge, markers, open_map, pixel, scene_in, settle,
 }
-import ./testing/scenes { chart_of }
 import ./testing/towns { bus, coast, number_7, sample_with }
 
 with test_tabs
@@ -16,8 +15,8 @@ const office = 6
 
 test "the page opens stretched by time, and can go back to the sketch" {
   tab = open_map()
-  drawn = marker(tab, chart_of(sample, :sketch), office)
-  timed = marker(tab, chart_of(sample, :time(0)), office)
+  drawn = markers(tab, :sketch)[office]
+  timed = markers(tab, :time(0))[office]
   expect has_badge(tab, timed) and not has_badge(tab, drawn)
   tab.click("Sketch")
   settle()
@@ -26,17 +25,17 @@ test "the page opens stretched by time, and can go back to the sketch" {
 
 test "the river moves with the sheet" {
   tab = open_map()
-  (timed, bend) = (chart_of(sample, :time(0)), point(-7.5, -100.0))
-  moved = warp(timed.marks.map((_, mark) => mark.pin), bend)
-  expect color(tab, pixel(tab, timed, moved)) == "#bcdcd9"
-  expect color(tab, pixel(tab, timed, bend)) != "#bcdcd9"
+  (timed, bend) = (scene_in(tab, :time(0)), point(-7.5, -100.0))
+  moved = warp(timed.pins, bend)
+  expect color(tab, pixel(timed, moved)) == "#bcdcd9"
+  expect color(tab, pixel(timed, bend)) != "#bcdcd9"
 }
 
 test "each link is drawn between its own places, in its mode's color" {
   tab = open_map()
-  timed = chart_of(sample, :time(0))
+  timed = markers(tab, :time(0))
   for (from, to, expected) in [(0, 1, "#4f6b2f"), (0, 3, "#b3590a"), (2, 5, "#27466e")] {
-    tag = driver.tag_between(marker(tab, timed, from), marker(tab, timed, to))
+    tag = driver.tag_between(timed[from], timed[to])
     expect color(tab, tag - point(0.0, 6.5)) == expected
   }
 }
@@ -62,10 +61,10 @@ fn is_ring(tab: BrowserTab, at: Point) -> Bool {
 test "a click centers the rings on a place, and a place 20 minutes away is on the second" {
   (market, gran, west, park) = (3, 9, 2, 10)
   tab = open_map()
-  (timed, ringed) = (chart_of(sample, :time(0)), chart_of(sample, :rings(0)))
-  click_at(tab, marker(tab, timed, 0))
+  (timed, ringed) = (markers(tab, :time(0)), markers(tab, :rings(0)))
+  click_at(tab, timed[0])
   settle()
-  (home, tower) = (marker(tab, ringed, 0), marker(tab, ringed, 4))
+  (home, tower) = (ringed[0], ringed[4])
   expect has_badge(tab, home, fill: "#b5382c") and has_badge(tab, tower)
   minute = distance(home, tower) / 20.0
   for (minutes, expected) in [(10.0, true), (19.0, false), (20.0, true), (21.0, false)] {
@@ -73,19 +72,19 @@ test "a click centers the rings on a place, and a place 20 minutes away is on th
   }
 
   for (id, minutes) in [(market, 11.0), (gran, 37.0), (west, 15.0), (park, 27.0), (office, 38.0)] {
-    at = marker(tab, ringed, id)
+    at = ringed[id]
     expect has_badge(tab, at) and distance(home, at).is_near(minutes * minute, 0.001)
   }
 
   click_at(tab, home)
   settle()
-  expect has_badge(tab, marker(tab, timed, 0))
+  expect has_badge(tab, timed[0])
 }
 
 test "a drag pans the map, and the wheel zooms it, until it's fitted again" {
   tab = open_map()
-  timed = chart_of(sample, :time(0))
-  (home, work, shift) = (marker(tab, timed, 0), marker(tab, timed, office), point(60.0, 40.0))
+  timed = markers(tab, :time(0))
+  (home, work, shift) = (timed[0], timed[office], point(60.0, 40.0))
   drag(tab, point(40.0, 300.0), point(40.0, 300.0) + shift)
   tab.pointer_up()
   settle()
@@ -102,7 +101,7 @@ test "the controls fit a phone, and a finger can center the rings" {
   tab = open_map(has_motion: false, has_touch: true, window: (360, 740), pixel_ratio: 2.0)
   expect not tab.overflows_horizontally(css("html"))
   expect tab.bounding_boxes(css(".tray")).all(box => box.x >= 0.0 and box.x + box.width <= 360.0)
-  at = marker(tab, chart_of(sample, :time(0)), office)
+  at = markers(tab, :time(0))[office]
   tab.finger_down(canvas(), at.x, at.y)
   tab.finger_up()
   expect tab.has_text(css(".hint"), "Distance from Office is exact")
@@ -203,10 +202,10 @@ test "the page says when a saved map can't be read" {
 
 test "the scale bar is ten of the map's minutes long, and the hint gives the map's real error" {
   tab = open_map()
-  (timed, times) = (chart_of(sample, :time(0)), sample.timetable(true))
-  at = sample.places.map(place => marker(tab, timed, place.id))
+  (timed, times) = (scene_in(tab, :time(0)), sample.timetable(true))
+  at = markers(tab, :time(0))
   minute =
-    distance(pixel(tab, timed, point(0.0, 0.0)), pixel(tab, timed, point(timed.minute_length, 0.0)))
+    distance(pixel(timed, point(0.0, 0.0)), pixel(timed, point(timed.chart.minute_length, 0.0)))
   end = point(18.0 + 10.0 * minute, 95.0)
   expect color(tab, end - point(2.0, 0.0)) == "#3b2f26"
     and color(tab, end + point(2.0, 0.0)) == "#b4d3d0"

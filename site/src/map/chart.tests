@@ -2,7 +2,7 @@ import ../rules/link { Link, Minutes }
 import ../rules/sample { sample }
 import ../rules/town { Spot }
 import ../testing/geometry { is_inside }
-import ../testing/scenes { chart_of }
+import ../testing/scenes { unframed_chart }
 import ../testing/towns { add_unchecked }
 
 const home = 0
@@ -14,13 +14,13 @@ const hermit = 11
 fn Chart.gap(self, a: PlaceId, b: PlaceId) -> F64 { distance(@marks[a].at, @marks[b].at) }
 
 test "the sketch shows every place where it was drawn" {
-  for _, mark in chart_of(sample, :sketch).marks {
+  for _, mark in unframed_chart(sample, :sketch).marks {
     expect mark.at == point_at(mark.place.spot) and mark.standing == :ashore
   }
 }
 
 test "time pulls the stations together, and pushes Gran's away from Home" {
-  (drawn, timed) = (chart_of(sample, :sketch), chart_of(sample, :time(0)))
+  (drawn, timed) = (unframed_chart(sample, :sketch), unframed_chart(sample, :time(0)))
   expect timed.gap(west, east) < 0.6 * drawn.gap(west, east)
   expect timed.gap(home, gran) > 2.0 * drawn.gap(home, gran)
   expect timed.marks[hermit].standing == :offshore
@@ -42,7 +42,7 @@ test "each place is at its time's radius, or beyond every ring" (
   center: Few,
 ) {
   town = town_of(spots, entries)
-  (chart, times) = (chart_of(town, :rings(center)), town.timetable(true))
+  (chart, times) = (unframed_chart(town, :rings(center)), town.timetable(true))
   for id, mark in chart.marks {
     radius = chart.gap(center, id) / chart.minute_length
     if times.minutes(center, id) is some(minutes) {
@@ -60,7 +60,8 @@ test "an unreachable place is in open water" (
   start: Few,
   has_rings: Bool,
 ) {
-  chart = chart_of(town_of(spots, entries), if has_rings { :rings(start) } else { :time(start) })
+  chart =
+    unframed_chart(town_of(spots, entries), if has_rings { :rings(start) } else { :time(start) })
   pins = chart.marks.map((_, mark) => mark.pin)
   coast = chart.island.coast.map(it => warp(pins, it))
   for id, mark in chart.marks {
@@ -76,7 +77,7 @@ test "an unreachable place isn't moored on a stretch of coast that's been pulled
     Spot { x: 2, y: -1951 }, Spot { x: -1001, y: 5 }, Spot { x: 0, y: 656 },
   ]
 
-  chart = chart_of(town_of(spots, [(4, 0, 8), (2, 0, 27), (5, 4, 27)]), :time(0))
+  chart = unframed_chart(town_of(spots, [(4, 0, 8), (2, 0, 27), (5, 4, 27)]), :time(0))
   expect chart.marks[3].standing == :offshore
   expect not is_inside(chart.coast(), chart.marks[3].at)
 }
@@ -89,7 +90,7 @@ test "the slowest town that's drawn on one spot, and the quickest and widest, bo
   for spot in [corner, opposite] { quick.add_place("Hut", :house, spot) }
   quick.add_link(Link(0, 1, :train, 1))
   for (town, last, minutes) in [(slow, 39, 39 * 999), (quick, 1, 1)] {
-    chart = chart_of(town, :rings(0))
+    chart = unframed_chart(town, :rings(0))
     expect chart.marks[last].standing == :away(minutes)
     expect (chart.gap(0, last) / chart.minute_length).is_near(F64(minutes), 1e-6)
   }

@@ -1,9 +1,9 @@
 import ../rules/sample { sample }
-import ../testing/scenes { chart_of }
+import ../testing/scenes { unframed_chart }
 
 test "places come to rest exactly on their marks, even if the view changes on the way" {
   frames_a_second = each(4, 60, 240)
-  (timed, ringed) = (chart_of(sample, :time(0)), chart_of(sample, :rings(3)))
+  (timed, ringed) = (unframed_chart(sample, :time(0)), unframed_chart(sample, :rings(3)))
   var motion = Motion()
   motion.advance(timed, 0.2)
   expect not motion.is_at_rest(timed)

@@ -1,9 +1,9 @@
 import ../rules/sample { sample }
-import ../testing/scenes { chart_of }
+import ../testing/scenes { unframed_chart }
 
 fn notes(lens: Lens) -> List<Text> {
   (home, office, hermit) = (0, 6, 11)
-  marks = chart_of(sample, lens).marks
+  marks = unframed_chart(sample, lens).marks
   [home, office, hermit].map(id => note_for(marks[id], lens))
 }
 

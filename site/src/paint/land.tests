@@ -9,9 +9,9 @@ import ../rules/link { Link }
 import ../rules/name { Name }
 import ../rules/sample { sample }
 import ../rules/town { Spot, Town }
-import ../testing/driver { canvas, open_map, pixel, settle }
+import ../testing/driver { canvas, open_map, pixel, scene_in, settle }
 import ../testing/geometry { gap_to_side, is_inside }
-import ../testing/scenes { chart_of, resting_scene }
+import ../testing/scenes { resting_scene }
 import ../testing/towns { add_random_links, scattered_town }
 import ./scene
 
@@ -50,10 +50,9 @@ fn is_bare(tab: BrowserTab, from: Point, outward: Point) -> Bool {
 
 // Starts just inside each corner of the mesh's rim, and the middle of each of its edges.
 fn gaps_in_coast(tab: BrowserTab, town: Town, lens: Lens) -> List<Point> {
-  chart = chart_of(town, lens)
-  pins = chart.marks.map((_, mark) => mark.pin)
-  mesh = chart.island.mesh
-  rim = mesh[mesh.size - 84..].map(it => pixel(tab, chart, warp(pins, it)))
+  scene = scene_in(tab, lens, town: town)
+  mesh = scene.chart.island.mesh
+  rim = mesh[mesh.size - 84..].map(it => pixel(scene, warp(scene.pins, it)))
   var gaps = List<Point>()
   for at, corner in rim {
     next = rim[(at + 1) % rim.size]
@@ -111,7 +110,7 @@ test "on a phone, with boots between Home and Office, there's water all round th
   tab.resize(390, 664)
   tab.click("Rings")
   settle()
-  hut = resting_scene(town, :rings(0), driver.canvas_size(tab)).marker(11)
+  hut = driver.markers(tab, :rings(0), town: town)[11]
   expect driver.color(tab, hut + point(-9.0, 0.0)) == "#fffaec"
   expect land_round(tab, hut, 14.0) != []
   expect land_round(tab, hut, 28.0) + land_round(tab, hut, 31.0) == []

@@ -2,9 +2,9 @@ import test_tabs { BoundingBox, BrowserTab, css }
 import ../rules/sample { sample }
 import ../rules/town { Town }
 import ../testing/driver {
-  canvas, click_at, color, drag, has_badge, marker, open_map, saved, settle, show_sketch, trips,
+  canvas, click_at, color, drag, has_badge, markers, open_map, pixel, saved, scene_in, settle,
+  show_sketch, trips,
 }
-import ../testing/scenes { chart_of }
 
 with test_tabs
 
@@ -45,7 +45,7 @@ test "a drag that's interrupted puts the place back" {
 
 test "a stretched map can be tugged, and springs back" {
   tab = open_map()
-  start = marker(tab, chart_of(sample, :time(0)), market)
+  start = markers(tab, :time(0))[market]
   drag(tab, start, start + point(0.0, 130.0))
   settle()
   expect has_badge(tab, start + point(0.0, 130.0))
@@ -58,10 +58,10 @@ test "a place can't be dragged off its ring, since the center comes too" {
   tab = open_map()
   tab.click("Rings")
   settle()
-  at = [0, market].map(id => marker(tab, chart_of(sample, :rings(0)), id))
-  drag(tab, at[1], at[1] + shift)
+  at = markers(tab, :rings(0))
+  drag(tab, at[market], at[market] + shift)
   settle()
-  expect has_badge(tab, at[1] + shift) and has_badge(tab, at[0] + shift, fill: "#b5382c")
+  expect has_badge(tab, at[market] + shift) and has_badge(tab, at[0] + shift, fill: "#b5382c")
 }
 
 const water = "#bcdcd9"
@@ -108,7 +108,7 @@ test "a click of the eraser takes a house that's 11 pixels away, and leaves one 
   settle()
 
   // The house is 13 units east of its dab. Its eaves go 9 back, and their line a little further.
-  eaves = driver.pixel(tab, chart_of(town, :sketch), point_at(spot) + point(3.35, -1.0))
+  eaves = pixel(scene_in(tab, :sketch, town: town), point_at(spot) + point(3.35, -1.0))
   click_at(tab, eaves - point(13.0, 0.0))
   expect saved(tab) == town
   click_at(tab, eaves - point(11.0, 0.0))
@@ -131,7 +131,7 @@ test "the eraser keeps what it took earlier in a drag, and one Undo brings it al
   tab = open_map(town: town, has_motion: false)
   tab.click("Erase")
   settle()
-  at = [-200.0, -80.0, 200.0].map(x => driver.pixel(tab, chart_of(town, :sketch), point(x, 0.0)))
+  at = [-200.0, -80.0, 200.0].map(x => pixel(scene_in(tab, :sketch, town: town), point(x, 0.0)))
   drag(tab, at[0], at[1])
   tab.point_at(canvas(), at[2].x, at[2].y)
   tab.pointer_up()

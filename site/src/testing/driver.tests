@@ -1,13 +1,14 @@
 // Steps and questions that the page tests share.
 import json
 import test_tabs { BrowserTab, css, open_blank_tab, role, wait }
-import ../map/camera { fitted, frame_within, on_screen }
-import ../map/chart { Chart }
-import ../map/plane { Bounds, Point, point }
+import ../map/camera { on_screen }
+import ../map/chart { Lens }
+import ../map/plane { Point, point }
+import ../paint/scene { Scene }
 import ../rules/link { PlaceId }
 import ../rules/sample { sample }
 import ../rules/town { Town }
-import ./scenes { chart_of }
+import ./scenes { resting_scene }
 
 pub fn canvas() -> Text { css("canvas") }
 
@@ -32,25 +33,25 @@ pub fn open_map(
   tab
 }
 
-pub fn canvas_size(tab: BrowserTab) -> Point {
+fn canvas_size(tab: BrowserTab) -> Point {
   box = tab.bounding_box(canvas())
   point(box.width, box.height).map(it => it.round())
 }
 
 pub fn settle() { wait(4s) }
 
-// The pixel at which a point of a chart shows, when the whole chart is in sight.
-pub fn pixel(tab: BrowserTab, chart: Chart, at: Point) -> Point {
-  pixel_within(tab, chart.bounds(), at)
+// What this tab should show once its map is fitted and at rest.
+pub fn scene_in(tab: BrowserTab, lens: Lens, town: Town = sample) -> Scene {
+  resting_scene(town, lens, canvas_size(tab))
 }
 
-pub fn pixel_within(tab: BrowserTab, in_sight: Bounds, at: Point) -> Point {
-  box = tab.bounding_box(canvas())
-  on_screen(fitted(in_sight, frame_within(point(box.width, box.height))), at)
-}
+// The pixel at which a point of a scene's chart shows.
+pub fn pixel(scene: Scene, at: Point) -> Point { on_screen(scene.camera, at) }
 
-pub fn marker(tab: BrowserTab, chart: Chart, id: PlaceId) -> Point {
-  pixel(tab, chart, chart.marks[id].at)
+// Where each place's marker should be, in the town's order.
+pub fn markers(tab: BrowserTab, lens: Lens, town: Town = sample) -> List<Point> {
+  scene = scene_in(tab, lens, town: town)
+  town.places.map(place => pixel(scene, scene.chart.marks[place.id].at))
 }
 
 pub fn color(tab: BrowserTab, at: Point) -> Text {
@@ -109,8 +110,7 @@ pub fn save_link(tab: BrowserTab, mode: Str, minutes: Str) {
 pub fn show_sketch(tab: BrowserTab) -> List<Point> {
   tab.click("Sketch")
   settle()
-  sketch = chart_of(sample, :sketch)
-  sample.places.map(place => marker(tab, sketch, place.id))
+  markers(tab, :sketch)
 }
 
 // Clicks two of the sample's places with the Link tool or the Boots tool.

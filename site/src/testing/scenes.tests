@@ -6,7 +6,9 @@ import ../map/plane { Point }
 import ../paint/scene { Scene }
 import ../rules/town { Town }
 
-pub fn chart_of(town: Town, lens: Lens) -> Chart {
+// Its islets are only moored, and a small canvas shows them further out. To find something on the
+// page, use `resting_scene`.
+pub fn unframed_chart(town: Town, lens: Lens) -> Chart {
   minute_length = layout.minute_length(sketch_of(town), town.timetable(false))
   Chart(town, town.timetable(true), lens, minute_length)
 }

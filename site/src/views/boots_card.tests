@@ -4,8 +4,7 @@ import ../rules/link { Link, PlaceId }
 import ../rules/name { Name }
 import ../rules/sample { sample }
 import ../rules/town { Spot, Town }
-import ../testing/driver { has_badge, marker, open_map, pick_ends, settle, trips }
-import ../testing/scenes { chart_of }
+import ../testing/driver { has_badge, open_map, pick_ends, pixel, scene_in, settle, trips }
 
 with test_tabs
 
@@ -27,16 +26,15 @@ test "boots pull their two places together, while the camera stays back" {
   lace(tab, home, office)
   var town = copy sample
   town.add_link(boots.between(home, office))
-  (real, booted) = (chart_of(sample, :time(0)), chart_of(town, :time(0)))
-  in_sight = real.bounds().joined(booted.bounds())
-  ends = [home, office].map(id => driver.pixel_within(tab, in_sight, booted.marks[id].at))
+  (real, booted) = (scene_in(tab, :time(0)), scene_in(tab, :time(0), town: town))
+  ends = [home, office].map(id => pixel(booted, booted.chart.marks[id].at))
   expect ends.all(end => has_badge(tab, end)) and distance(ends[0], ends[1]) < 70.0
 
   // The sea is tinted where Gran's used to be, which is inside the real town's coast.
-  expect driver.color(tab, driver.pixel_within(tab, in_sight, real.marks[gran].at)) == tinted_sea
+  expect driver.color(tab, pixel(booted, real.chart.marks[gran].at)) == tinted_sea
   tab.click("Wear the boots")
   settle()
-  expect has_badge(tab, marker(tab, real, home)) and has_badge(tab, marker(tab, real, office))
+  expect [home, office].all(id => has_badge(tab, pixel(real, real.chart.marks[id].at)))
 }
 
 test "the list and the card say what the boots save, until they're taken off or removed" {

@@ -1,12 +1,10 @@
 import test_tabs { BrowserTab, css, role }
 import ../map/plane { point }
 import ../rules/link { Link }
-import ../rules/sample { sample }
 import ../rules/town { Spot, Town }
 import ../testing/driver {
-  canvas, color, expect_trips, has_badge, legs_to, marker, open_map, settle, tag_between, trips,
+  canvas, color, expect_trips, has_badge, legs_to, markers, open_map, settle, tag_between, trips,
 }
-import ../testing/scenes { chart_of }
 import ../testing/towns { coast, number_7, sample_with }
 
 with test_tabs
@@ -37,12 +35,12 @@ test "from the hermit's hut, everywhere else is offshore" {
   tab.type("Starting from", "Hermit's Hut")
   settle()
   expect trips(tab).count(trip => trip.ends_with("no way there")) == 11
-  expect has_badge(tab, marker(tab, chart_of(sample, :rings(11)), 11), fill: "#b5382c")
+  expect has_badge(tab, markers(tab, :rings(11))[11], fill: "#b5382c")
 }
 
 test "pointing at a place fades the links that aren't on the way there" {
   tab = open_map()
-  at = List.filled_by(7, id => marker(tab, chart_of(sample, :time(0)), id))
+  at = markers(tab, :time(0))
   bus = tag_between(at[0], at[3]) - point(0.0, 6.5)
   train = tag_between(at[2], at[5]) - point(0.0, 6.5)
   tab.point_at(canvas(), at[6].x, at[6].y)
@@ -113,8 +111,8 @@ test "an opened journey shows its row, and all the legs that fit below it, on an
 // The ways to Office and the park don't take the bus to Market, so it fades while one is lit.
 fn is_route_lit(tab: BrowserTab) -> Bool {
   settle()
-  at = [0, 3].map(id => marker(tab, chart_of(sample, :time(0)), id))
-  color(tab, tag_between(at[0], at[1]) - point(0.0, 6.5)) != "#b3590a"
+  at = markers(tab, :time(0))
+  color(tab, tag_between(at[0], at[3]) - point(0.0, 6.5)) != "#b3590a"
 }
 
 test "a route goes out when its list is left by keyboard, unless its journey is open" {
@@ -160,7 +158,7 @@ test "a route that's lit from the map stays lit when the list goes" {
   tab = open_map(has_motion: false)
   tab.focus(role(:tab, "Journeys"))
   tab.hover(css(".trip", showing: "Office"))
-  office = marker(tab, chart_of(sample, :time(0)), 6)
+  office = markers(tab, :time(0))[6]
   tab.point_at(canvas(), office.x, office.y)
   tab.press("right")
   expect tab.is_visible("Add a place") and is_route_lit(tab)

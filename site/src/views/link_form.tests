@@ -7,7 +7,6 @@ import ../rules/town { Coordinate, Spot, Town }
 import ../testing/driver {
   click_at, color, open_map, pick_ends, save_link, settle, show_sketch, tag_between, trips,
 }
-import ../testing/scenes { chart_of }
 import ../testing/towns { add_unchecked, bus, sample_with }
 
 with test_tabs
@@ -144,8 +143,8 @@ test "a click on a link's minutes opens that link, and not one whose minutes had
   tab = open_map(town: town)
   tab.click("Sketch")
   settle()
-  sketch = chart_of(town, :sketch)
-  bus = tag_between(driver.marker(tab, sketch, 2), driver.marker(tab, sketch, 3))
+  at = driver.markers(tab, :sketch, town: town)
+  bus = tag_between(at[2], at[3])
   expect color(tab, bus - point(0.0, 6.5)) == "#b3590a"
   click_at(tab, bus)
   expect tab.value("Minutes") == "15"

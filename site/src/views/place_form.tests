@@ -3,8 +3,7 @@ import test_tabs { css, role }
 import ../map/island
 import ../map/plane { point }
 import ../rules/sample { sample }
-import ../testing/driver { add_place, click_at, has_badge, marker, open_map, settle, trips }
-import ../testing/scenes { chart_of }
+import ../testing/driver { add_place, click_at, has_badge, markers, open_map, settle, trips }
 import ../testing/towns { coast, number_7, sample_with }
 
 with test_tabs
@@ -33,7 +32,7 @@ test "a place needs a name, and a form that's abandoned leaves nothing behind" {
 
 test "a place can be renamed or removed, and Undo brings it back with its links" {
   tab = open_map()
-  cafe = marker(tab, chart_of(sample, :sketch), 1)
+  cafe = markers(tab, :sketch)[1]
   tab.click("Place")
   settle()
   click_at(tab, cafe)
@@ -55,7 +54,7 @@ test "the rings move to another place when theirs is taken away" {
   tab.type("Starting from", "Pool")
   tab.click("Undo")
   settle()
-  expect has_badge(tab, marker(tab, chart_of(sample, :rings(0)), 0), fill: "#b5382c")
+  expect has_badge(tab, markers(tab, :rings(0))[0], fill: "#b5382c")
   add_place(tab, meadow, "Pond")
   expect trips(tab)[0] == "Corner Café 8 min"
 }
