@@ -5,18 +5,17 @@ import ./rules/link { Link, Minutes, PlaceId }
 import ./rules/sample { sample }
 import ./rules/town { Brush, Spot, Stroke, Town }
 import ./testing/driver {
-  canvas, click_at, color, drag, has_badge, markers, open_map, pixel, scene_in, settle,
+  canvas, click_at, color, drag, has_badge, markers, open_map, pixel, scene_in, settle, tag_color,
 }
+import ./testing/landmarks { cafe, clock, east, gran, hermit, home, market, office, park, west }
 import ./testing/towns { bus, coast, number_7, sample_with }
 
 with test_tabs
 
-const office = 6
-
 test "the page opens stretched by time, and can go back to the sketch" {
   tab = open_map()
   drawn = markers(tab, :sketch)[office]
-  timed = markers(tab, :time(0))[office]
+  timed = markers(tab, :time(home))[office]
   expect has_badge(tab, timed) and not has_badge(tab, drawn)
   tab.click("Sketch")
   settle()
@@ -25,7 +24,7 @@ test "the page opens stretched by time, and can go back to the sketch" {
 
 test "the river moves with the sheet" {
   tab = open_map()
-  (timed, bend) = (scene_in(tab, :time(0)), point(-7.5, -100.0))
+  (timed, bend) = (scene_in(tab, :time(home)), point(-7.5, -100.0))
   moved = warp(timed.pins, bend)
   expect color(tab, pixel(timed, moved)) == "#bcdcd9"
   expect color(tab, pixel(timed, bend)) != "#bcdcd9"
@@ -33,17 +32,21 @@ test "the river moves with the sheet" {
 
 test "each link is drawn between its own places, in its mode's color" {
   tab = open_map()
-  timed = markers(tab, :time(0))
-  for (from, to, expected) in [(0, 1, "#4f6b2f"), (0, 3, "#b3590a"), (2, 5, "#27466e")] {
+  timed = markers(tab, :time(home))
+  for (from, to, expected) in [
+    (home, cafe, "#4f6b2f"),
+    (home, market, "#b3590a"),
+    (west, east, "#27466e"),
+  ] {
     tag = driver.tag_between(timed[from], timed[to])
-    expect color(tab, tag - point(0.0, 6.5)) == expected
+    expect tag_color(tab, tag) == expected
   }
 }
 
 test "the real easel writes a link's one digit in the middle of its tag" {
   tab = open_map()
   at = driver.show_sketch(tab)
-  eight = driver.tag_between(at[0], at[1])
+  eight = driver.tag_between(at[home], at[cafe])
   pale = [-6.0, 0.0, 6.0].filter(across => {
     [-2.0, -1.0, 0.0, 1.0].any(
       down => tab.color_at(canvas(), eight.x + across, eight.y + down).r > 170
@@ -59,49 +62,48 @@ fn is_ring(tab: BrowserTab, at: Point) -> Bool {
 }
 
 test "a click centers the rings on a place, and a place 20 minutes away is on the second" {
-  (market, gran, west, park) = (3, 9, 2, 10)
   tab = open_map()
-  (timed, ringed) = (markers(tab, :time(0)), markers(tab, :rings(0)))
-  click_at(tab, timed[0])
+  (timed, ringed) = (markers(tab, :time(home)), markers(tab, :rings(home)))
+  click_at(tab, timed[home])
   settle()
-  (home, tower) = (ringed[0], ringed[4])
-  expect has_badge(tab, home, fill: "#b5382c") and has_badge(tab, tower)
-  minute = distance(home, tower) / 20.0
+  (center, tower) = (ringed[home], ringed[clock])
+  expect has_badge(tab, center, fill: "#b5382c") and has_badge(tab, tower)
+  minute = distance(center, tower) / 20.0
   for (minutes, expected) in [(10.0, true), (19.0, false), (20.0, true), (21.0, false)] {
-    expect is_ring(tab, home - point(minutes * minute, 0.0)) == expected
+    expect is_ring(tab, center - point(minutes * minute, 0.0)) == expected
   }
 
   for (id, minutes) in [(market, 11.0), (gran, 37.0), (west, 15.0), (park, 27.0), (office, 38.0)] {
     at = ringed[id]
-    expect has_badge(tab, at) and distance(home, at).is_near(minutes * minute, 0.001)
+    expect has_badge(tab, at) and distance(center, at).is_near(minutes * minute, 0.001)
   }
 
-  click_at(tab, home)
+  click_at(tab, center)
   settle()
-  expect has_badge(tab, timed[0])
+  expect has_badge(tab, timed[home])
 }
 
 test "a drag pans the map, and the wheel zooms it, until it's fitted again" {
   tab = open_map()
-  timed = markers(tab, :time(0))
-  (home, work, shift) = (timed[0], timed[office], point(60.0, 40.0))
+  timed = markers(tab, :time(home))
+  (house, work, shift) = (timed[home], timed[office], point(60.0, 40.0))
   drag(tab, point(40.0, 300.0), point(40.0, 300.0) + shift)
   tab.pointer_up()
   settle()
-  expect has_badge(tab, home + shift) and has_badge(tab, work + shift)
+  expect has_badge(tab, house + shift) and has_badge(tab, work + shift)
   tab.scroll_by(canvas(), 0.0, -100.0)
   settle()
   expect not has_badge(tab, work + shift)
   tab.click("Fit the map")
   settle()
-  expect has_badge(tab, home) and has_badge(tab, work)
+  expect has_badge(tab, house) and has_badge(tab, work)
 }
 
 test "the controls fit a phone, and a finger can center the rings" {
   tab = open_map(has_motion: false, has_touch: true, window: (360, 740), pixel_ratio: 2.0)
   expect not tab.overflows_horizontally(css("html"))
   expect tab.bounding_boxes(css(".tray")).all(box => box.x >= 0.0 and box.x + box.width <= 360.0)
-  at = markers(tab, :time(0))[office]
+  at = markers(tab, :time(home))[office]
   tab.finger_down(canvas(), at.x, at.y)
   tab.finger_up()
   expect tab.has_text(css(".hint"), "Distance from Office is exact")
@@ -202,8 +204,8 @@ test "the page says when a saved map can't be read" {
 
 test "the scale bar is ten of the map's minutes long, and the hint gives the map's real error" {
   tab = open_map()
-  (timed, times) = (scene_in(tab, :time(0)), sample.timetable(true))
-  at = markers(tab, :time(0))
+  (timed, times) = (scene_in(tab, :time(home)), sample.timetable(true))
+  at = markers(tab, :time(home))
   minute =
     distance(pixel(timed, point(0.0, 0.0)), pixel(timed, point(timed.chart.minute_length, 0.0)))
   end = point(18.0 + 10.0 * minute, 95.0)
@@ -211,7 +213,7 @@ test "the scale bar is ten of the map's minutes long, and the hint gives the map
     and color(tab, end + point(2.0, 0.0)) == "#b4d3d0"
 
   var error = 0.0
-  for a in 0..11 {
+  for a in 0..hermit {
     for b in 0..a {
       minutes = times.minutes(a, b) else panic("only the hermit is cut off")
       error += (distance(at[a], at[b]) / minute - F64(minutes)).abs() / 55.0

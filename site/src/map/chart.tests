@@ -2,14 +2,9 @@ import ../rules/link { Link, Minutes }
 import ../rules/sample { sample }
 import ../rules/town { Spot }
 import ../testing/geometry { is_inside }
+import ../testing/landmarks { east, gran, hermit, home, west }
 import ../testing/scenes { unframed_chart }
 import ../testing/towns { add_unchecked }
-
-const home = 0
-const west = 2
-const east = 5
-const gran = 9
-const hermit = 11
 
 fn Chart.gap(self, a: PlaceId, b: PlaceId) -> F64 { distance(@marks[a].at, @marks[b].at) }
 
@@ -20,7 +15,7 @@ test "the sketch shows every place where it was drawn" {
 }
 
 test "time pulls the stations together, and pushes Gran's away from Home" {
-  (drawn, timed) = (unframed_chart(sample, :sketch), unframed_chart(sample, :time(0)))
+  (drawn, timed) = (unframed_chart(sample, :sketch), unframed_chart(sample, :time(home)))
   expect timed.gap(west, east) < 0.6 * drawn.gap(west, east)
   expect timed.gap(home, gran) > 2.0 * drawn.gap(home, gran)
   expect timed.marks[hermit].standing == :offshore

@@ -4,7 +4,8 @@ import ../map/camera { on_map }
 import ../map/plane { Point, heading, point, spot_at }
 import ../rules/sample { sample }
 import ../rules/town { Brush, Spot, Stroke, Town }
-import ../testing/driver { canvas, click_at, open_map, saved, settle }
+import ../testing/driver { canvas, click_at, from_window, open_map, saved, settle, usual_canvas }
+import ../testing/landmarks { home }
 import ../testing/scenes { resting_scene }
 
 with test_tabs
@@ -26,14 +27,14 @@ fn rubs_out(tab: BrowserTab, path: [Point]) -> Bool {
   true
 }
 
-fn in_window(path: [(F64, F64)]) -> List<Point> { path.map(((x, y)) => point(x - 352.0, y)) }
+fn in_window(path: [(F64, F64)]) -> List<Point> { path.map(((x, y)) => from_window(x, y)) }
 
 fn open_with_dab(brush: Str) -> BrowserTab {
   tab = open_map(has_motion: false)
   tab.resize(1280, 800)
   for button in ["Map your own", "Draw", brush] { tab.click(button) }
   settle()
-  click_at(tab, in_window([(800.0, 400.0)])[0])
+  click_at(tab, from_window(800.0, 400.0))
   tab.click("Erase")
   settle()
   tab
@@ -81,8 +82,7 @@ test "the eraser takes any scenery whose ink it meets, and no other, from any si
   // The wheel zooms about the middle of the canvas, as far as it can go.
   for _ in 0..8 { tab.scroll_by(canvas(), 0.0, turn) }
   settle()
-  (middle, fitted) =
-    (point(464.0, 400.0), resting_scene(Town(), :sketch, point(928.0, 800.0)).camera)
+  (middle, fitted) = (usual_canvas / 2.0, resting_scene(Town(), :sketch, usual_canvas).camera)
   step = grid_step * fitted.scale * zoom
   grid = List.filled_by(15 * 13, at => middle + point(F64(at % 15 - 7), F64(at / 15 - 6)) * step)
   bare = grid.map(it => (it, driver.color(tab, it)))
@@ -108,7 +108,7 @@ test "the eraser takes any scenery whose ink it meets, and no other, from any si
 }
 
 test "on a sheet that hasn't sprung back yet, scenery is erased where it shows" {
-  stretched = resting_scene(sample, :time(0), point(928.0, 800.0))
+  stretched = resting_scene(sample, :time(home), usual_canvas)
   tree = Stroke { brush: :woods, spots: [Spot { x: 37, y: 210 }] }
   grans = point(50.0, 210.0)
   expect touches(stretched, [stretched.project(grans)], tree)
@@ -116,7 +116,7 @@ test "on a sheet that hasn't sprung back yet, scenery is erased where it shows" 
 }
 
 test "an eraser that's far beyond the sheet's edge leaves the scenery at that edge" {
-  scene = resting_scene(sample, :sketch, point(928.0, 800.0))
+  scene = resting_scene(sample, :sketch, usual_canvas)
   tree = Stroke { brush: :woods, spots: [Spot { x: 3000, y: 0 }] }
   expect touches(scene, [scene.project(point(3013.0, 0.0))], tree)
   expect not touches(scene, [scene.project(point(3200.0, 0.0))], tree)

@@ -11,6 +11,7 @@ import ../rules/sample { sample }
 import ../rules/town { Spot, Town }
 import ../testing/driver { canvas, open_map, pixel, scene_in, settle }
 import ../testing/geometry { gap_to_side, is_inside }
+import ../testing/landmarks { cafe, hermit, home, market, office }
 import ../testing/scenes { resting_scene }
 import ../testing/towns { add_random_links, scattered_town }
 import ./scene
@@ -48,11 +49,14 @@ fn is_bare(tab: BrowserTab, from: Point, outward: Point) -> Bool {
   false
 }
 
+// The mesh's outer ring is its 14th, and each ring has six more corners than the one before.
+const rim_corners = 14 * 6
+
 // Starts just inside each corner of the mesh's rim, and the middle of each of its edges.
 fn gaps_in_coast(tab: BrowserTab, town: Town, lens: Lens) -> List<Point> {
   scene = scene_in(tab, lens, town: town)
   mesh = scene.chart.island.mesh
-  rim = mesh[mesh.size - 84..].map(it => pixel(scene, warp(scene.pins, it)))
+  rim = mesh[mesh.size - rim_corners..].map(it => pixel(scene, warp(scene.pins, it)))
   var gaps = List<Point>()
   for at, corner in rim {
     next = rim[(at + 1) % rim.size]
@@ -75,7 +79,7 @@ fn bare_sample() -> Town {
 fn far_flung() -> Town {
   var town = bare_sample()
   for spot in [Spot { x: 1300, y: 700 }, Spot { x: -1200, y: 500 }, Spot { x: 100, y: -900 }] {
-    town.add_link(Link(town.add_place("Far", :house, spot), 3, :train, 25))
+    town.add_link(Link(town.add_place("Far", :house, spot), market, :train, 25))
   }
 
   town
@@ -86,7 +90,7 @@ test "the coast's dark line runs all the way round, in every view" {
   town = each(bare_sample(), far_flung())
   tab = open_map(town: town, has_motion: false)
   tab.resize(1280, 800)
-  views: List<(Text, Lens)> = [("Sketch", :sketch), ("Time", :time(0)), ("Rings", :rings(0))]
+  views: List<(Text, Lens)> = [("Sketch", :sketch), ("Time", :time(home)), ("Rings", :rings(home))]
   for (view, lens) in views {
     tab.click(view)
     settle()
@@ -105,12 +109,12 @@ fn land_round(tab: BrowserTab, marker: Point, radius: F64) -> List<Point> {
 test "on a phone, with boots between Home and Office, there's water all round the hermit's islet" {
   set_time_limit(2m)
   var town = copy sample
-  town.add_link(Link(0, 6, :boots, 1))
+  town.add_link(Link(home, office, :boots, 1))
   tab = open_map(town: town, has_motion: false)
   tab.resize(390, 664)
   tab.click("Rings")
   settle()
-  hut = driver.markers(tab, :rings(0), town: town)[11]
+  hut = driver.markers(tab, :rings(home), town: town)[hermit]
   expect driver.color(tab, hut + point(-9.0, 0.0)) == "#fffaec"
   expect land_round(tab, hut, 14.0) != []
   expect land_round(tab, hut, 28.0) + land_round(tab, hut, 31.0) == []
@@ -167,7 +171,7 @@ test "water shows between each islet and the mainland, in any town and on any ca
 test "water shows round the hermit's islet on a phone, whichever place has boots to Home" {
   set_time_limit(2m)
   var town = copy sample
-  town.add_link(Link(0, each(1..11), :boots, 1))
+  town.add_link(Link(home, each(cafe..hermit), :boots, 1))
   for start in 0..12 {
     for lens in [Lens.time(start), Lens.rings(start)] {
       expect narrowest_water(resting_scene(town, lens, point(390.0, 452.0))) >= visible_water

@@ -7,6 +7,7 @@ import ../rules/name { Name }
 import ../rules/sample { sample }
 import ../rules/town { Town }
 import ../testing/driver { canvas, open_map, settle }
+import ../testing/landmarks { gran, harbor, hermit, home, office }
 import ../testing/radii { expect_true_radii }
 import ../testing/towns { add_random_links, scattered_town }
 import ./easel { Easel, FakeEasel, Label, Reading, read_map }
@@ -75,13 +76,13 @@ test "a far place crowds the rings, but pointing or zooming shows the names that
   expect crowded.labels.size < 12
   expect_true_radii(tab)
 
-  market = badge_of(crowded, sample, "Home", "Market")
-  tab.point_at(canvas(), market.x, market.y)
+  badge = badge_of(crowded, sample, "Home", "Market")
+  tab.point_at(canvas(), badge.x, badge.y)
   expect read_legible(tab, sample, "Home").places().has("Market 11 min")
 
   // The wheel zooms about the middle of the canvas, so this brings the town there.
-  middle = badge_of(crowded, sample, "Home", "Clock Tower").mix(market, 0.3)
-  driver.drag(tab, point(40.0, 400.0), point(40.0, 400.0) + point(464.0, 400.0) - middle)
+  middle = badge_of(crowded, sample, "Home", "Clock Tower").mix(badge, 0.3)
+  driver.drag(tab, point(40.0, 400.0), point(40.0, 400.0) + driver.usual_canvas / 2.0 - middle)
   tab.pointer_up()
   for _ in 0..2 { tab.scroll_by(canvas(), 0.0, -300.0) }
   expect read_legible(tab, sample, "Home").labels.count(it => it.name != "Hermit's Hut") == 11
@@ -180,12 +181,12 @@ test "on a phone, with boots between Home and Office, the hermit's hut says ther
 
 test "on a small screen, the hut has its words and its water, wherever journeys start" {
   set_time_limit(3m)
-  (width, height, booted) = each((390, 664, 6), (320, 568, 9), (932, 350, 8))
+  (width, height, booted) = each((390, 664, office), (320, 568, gran), (932, 350, harbor))
   var town = copy sample
-  town.add_link(Link(0, booted, :boots, 1))
+  town.add_link(Link(home, booted, :boots, 1))
   tab = open_map(town: town, has_motion: false)
   tab.resize(width, height)
-  for start in sample.places[..11] {
+  for start in sample.places[..hermit] {
     tab.type("Starting from", start.name)
     for (view, note) in [("Rings", "no way there"), ("Time", "cut off")] {
       tab.click(view)

@@ -7,6 +7,7 @@ import ../rules/sample { sample }
 import ../rules/timetable { Timetable }
 import ../rules/town { Coordinate, Spot, Town }
 import ../testing/driver { canvas, drag, open_map, settle, show_sketch, tag_between, trips }
+import ../testing/landmarks { cafe, hermit, home, school, west }
 import ../testing/radii { expect_true_radii }
 import ./easel { Easel, FakeEasel, Reading, read_map }
 
@@ -104,14 +105,14 @@ test "a walk that's entered again has one tag, with its new minutes" {
   driver.save_link(tab, "Walk", "6")
   settle()
   tags = read_map().tags
-  beside = tags.filter(tag => distance(tag.at, at[0].mix(at[1], 0.5)) < 60.0)
+  beside = tags.filter(tag => distance(tag.at, at[home].mix(at[cafe], 0.5)) < 60.0)
   expect tags.size == 13 and beside.map(tag => tag.text) == ["6"]
 }
 
 // By how many minutes the sample's distances are off, for someone who measures them with the bar.
 fn error_by_scale_bar(seen: Reading, times: Timetable) -> F64 {
   var error = 0.0
-  for a in 0..11 {
+  for a in 0..hermit {
     for b in 0..a {
       measured = seen.by_scale_bar(distance(seen.badges[a], seen.badges[b]))
       error += (measured - F64(times.minutes(a, b) else panic("only the hermit is cut off"))).abs()
@@ -124,7 +125,7 @@ fn error_by_scale_bar(seen: Reading, times: Timetable) -> F64 {
 test "the scale bar measures journeys as well as the hint says, at any zoom and with boots on" {
   set_time_limit(2m)
   var town = copy sample
-  if each(false, true) { town.add_link(boots.between(2, 7)) }
+  if each(false, true) { town.add_link(boots.between(west, school)) }
   tab = open_map(town: town, has_motion: false)
   var bar_labels = Set<Text?>()
   for turn in [0.0, -300.0, 300.0, 300.0] {

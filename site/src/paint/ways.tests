@@ -2,7 +2,8 @@
 import test_tabs { BrowserTab, css }
 import ../map/plane { point }
 import ../rules/line { Line }
-import ../testing/driver { click_at, color, open_map, settle, switch_line }
+import ../testing/driver { click_at, color, open_map, settle, switch_line, tag_color }
+import ../testing/landmarks { gran, home, market }
 import ../testing/towns { coast, number_7, sample_with }
 import ./easel { Easel, FakeEasel, read_map }
 
@@ -21,12 +22,11 @@ fn open_sketch(lines: [Line]) -> BrowserTab {
 // The minutes on the tags that have this color.
 fn tags_of(tab: BrowserTab, fill: Str) -> List<Text> {
   settle()
-  read_map().tags.filter(tag => color(tab, tag.at - point(0.0, 6.5)) == fill).map(tag => tag.text)
+  read_map().tags.filter(tag => tag_color(tab, tag.at) == fill).map(tag => tag.text)
 }
 
 fn tag_at(tab: BrowserTab, fill: Str, minutes: Str) -> Point {
-  read_map().tags
-      .first_where(tag => tag.text == minutes and color(tab, tag.at - point(0.0, 6.5)) == fill)?.at
+  read_map().tags.first_where(tag => tag.text == minutes and tag_color(tab, tag.at) == fill)?.at
     else panic("no such tag shows")
 }
 
@@ -65,7 +65,7 @@ test "a lit route has only the hops that are ridden, whichever way it goes" {
 }
 
 test "a route by a link doesn't light a hop that's just like it" {
-  tab = open_sketch([Line("Twin", :bus, towns.crimson, 0, [0, 3], [11])])
+  tab = open_sketch([Line("Twin", :bus, towns.crimson, 0, [home, market], [11])])
   tab.hover(css(".trip", showing: "Market"))
   expect tags_of(tab, "#b3590a") == ["11"] and read_map().tags.size == 1
 }
@@ -80,7 +80,7 @@ test "a line that's off is faint, and has no tags" {
 }
 
 test "a pale line's minutes are written in black" {
-  _ = open_sketch([Line("Circle", :train, colors.rgb(255, 238, 0), 0, [0, 9], [77])])
+  _ = open_sketch([Line("Circle", :train, colors.rgb(255, 238, 0), 0, [home, gran], [77])])
   expect read_map().tags.first_where(tag => tag.text == "77")?.color == "#000000"
 }
 
@@ -91,9 +91,9 @@ test "No. 7 and the old bus link can both be seen between Home and Market, on an
   for view in ["Sketch", "Time"] {
     tab.click(view)
     settle()
-    (home, market) = (read_map().badges[0], read_map().badges[3])
-    across = direction(home - market).perpendicular()
-    seen = List.filled_by(80, step => color(tab, home.mix(market, 0.5) + across * F64(step - 60)))
+    (from, to) = (read_map().badges[home], read_map().badges[market])
+    across = direction(from - to).perpendicular()
+    seen = List.filled_by(80, step => color(tab, from.mix(to, 0.5) + across * F64(step - 60)))
     expect seen.has(crimson) and seen.has("#b3590a")
   }
 }

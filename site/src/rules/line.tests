@@ -1,3 +1,4 @@
+import ../testing/landmarks { cafe, clock, harbor, hermit, home, market, office }
 import ../testing/towns { bus, coast, crimson, number_7, sample_with }
 import ./sample { sample }
 import ./town { Town }
@@ -16,41 +17,34 @@ test "a line needs 2 to 15 different stops, and takes 999 minutes at most" {
 
 test "a line runs on past a place that's removed, or is shortened, or goes" {
   for (id, stops, hops) in [
-    (3, [0, 4, 6], [10, 7]),
-    (0, [3, 4, 6], [4, 7]),
-    (6, [0, 3, 4], [6, 4]),
+    (market, [home, clock, office], [10, 7]),
+    (home, [market, clock, office], [4, 7]),
+    (office, [home, market, clock], [6, 4]),
   ] {
-    expect number_7().switched(false).without(id) == Line(
-      "No. 7",
-      :bus,
-      crimson,
-      6,
-      stops.map(it => PlaceId(it)),
-      hops.map(it => Minutes(it)),
-      is_running: false,
-    )
+    expect number_7().switched(false).without(id)
+      == Line("No. 7", :bus, crimson, 6, stops, hops.map(it => Minutes(it)), is_running: false)
   }
 
-  expect number_7().without(1) == number_7()
+  expect number_7().without(cafe) == number_7()
   expect bus("A", 0, [0, 1], [5]).without(each(0, 1)) is none
 }
 
 test "a town holds twelve lines, each with its own name, that stop at its own places" {
   var town = sample_with([number_7(), coast()])
-  expect town.add_line(bus("No. 7", 0, [0, 1], [5])) fails :name_taken
-  expect town.change_line(1, bus("No. 7", 0, [0, 1], [5])) fails :name_taken
-  expect town.add_line(bus("A", 0, [0, 12], [5])) fails :unknown_place
-  expect town.change_line(0, bus("A", 0, [0, 12], [5])) fails :unknown_place
+  expect town.add_line(bus("No. 7", 0, [home, cafe], [5])) fails :name_taken
+  expect town.change_line(1, bus("No. 7", 0, [home, cafe], [5])) fails :name_taken
+  expect town.add_line(bus("A", 0, [home, 12], [5])) fails :unknown_place
+  expect town.change_line(0, bus("A", 0, [home, 12], [5])) fails :unknown_place
   expect town.change_line(0, number_7()) succeeds
   expect town == sample_with([number_7(), coast()])
-  for at in 2..12 { town.add_line(bus("Line {at}", 0, [0, 1], [5])) }
-  expect town.add_line(bus("A", 0, [0, 1], [5])) fails :too_many_lines
+  for at in 2..12 { town.add_line(bus("Line {at}", 0, [home, cafe], [5])) }
+  expect town.add_line(bus("A", 0, [home, cafe], [5])) fails :too_many_lines
 }
 
 test "a new place doesn't inherit the lines of a removed one" {
   var town = sample_with([number_7(), coast()])
-  for id in [11, 8] { town.remove_place(id) }
-  expect town.add_place("Pond", :tree, town.places[0].spot) == 8 and town.lines == [number_7()]
+  for id in [hermit, harbor] { town.remove_place(id) }
+  expect town.add_place("Pond", :tree, town.places[0].spot) == harbor and town.lines == [number_7()]
 }
 
 test "saved lines read back with their switches, unless one breaks a rule" {

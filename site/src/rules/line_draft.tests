@@ -1,3 +1,4 @@
+import ../testing/landmarks { cafe }
 import ../testing/towns { number_7, sample_with }
 import ./sample { sample }
 
@@ -10,7 +11,7 @@ test "inserting a stop anywhere and removing it again changes nothing" {
   var draft = LineDraft.from_line(number_7())
   at = each(0..=4)
   draft.insert_stop(at, sample)
-  expect draft.stops[at] == 1 and draft.hops.count(hop => hop == "") == 1
+  expect draft.stops[at] == cafe and draft.hops.count(hop => hop == "") == 1
   draft.remove_stop(at)
   expect draft.to_line() == number_7()
 }

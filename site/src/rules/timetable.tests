@@ -1,7 +1,7 @@
+import ../testing/landmarks { hermit, home, office }
 import ./sample { sample }
 
 test "the sample's commute is a walk, a walk, the train and a walk" {
-  (home, office, hermit) = (0, 6, 11)
   times = sample.timetable(true)
   expect times.minutes(home, office) == 8 + 7 + 16 + 7
   expect times.minutes(office, home) == 38

@@ -1,7 +1,8 @@
 import test_tabs { BrowserTab, css }
-import ../testing/driver { canvas, click_at, drag, open_map, saved, show_sketch, trips }
 import ../map/plane { point }
 import ../rules/sample { sample }
+import ../testing/driver { canvas, click_at, drag, open_map, saved, show_sketch, trips }
+import ../testing/landmarks { cafe, home }
 
 with test_tabs
 
@@ -55,8 +56,8 @@ test "Undo lets go of a link's first place" {
   tab = open_map()
   at = show_sketch(tab)
   tab.press("l")
-  click_at(tab, at[0])
+  click_at(tab, at[home])
   tab.press("ctrl+z")
-  click_at(tab, at[1])
+  click_at(tab, at[cafe])
   expect tab.has_text(css(".hint"), "From Corner Café")
 }

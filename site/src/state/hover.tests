@@ -1,12 +1,16 @@
 // What becomes of a lit route when the map moves under a pointer that's at rest.
 import json
 import test_tabs { BrowserTab, css }
-import ../testing/driver { canvas, open_map, settle }
 import ../paint/easel { Easel, FakeEasel, read_map }
 import ../rules/link { Link }
 import ../rules/sample { sample }
+import ../testing/driver { canvas, from_window, open_map, settle }
+import ../testing/landmarks { cafe, harbor, park }
 
 with test_tabs, Easel = FakeEasel {}
+
+// Where Beacon Park is in Time, in the usual window.
+const park_marker = from_window(632.0, 169.0)
 
 const park_route: List<Text> = ["8", "7", "12"]
 
@@ -29,14 +33,12 @@ test "Beacon Park's route goes out when the rings take its marker away, unless i
   tab.resize(1280, 800)
   if is_open { tab.click(css(".trip", showing: "Beacon Park")) }
   settle()
-  tab.point_at(canvas(), 632.0 - 352.0, 169.0)
+  tab.point_at(canvas(), park_marker.x, park_marker.y)
   expect minutes_shown() == park_route
   tab.set_reduced_motion(false)
   tab.press("3")
   if is_open { expect minutes_shown() == park_route } else { expect_nothing_lit(tab) }
 }
-
-const park = 10
 
 type Mover = sketch | boots | undo | other_tab | arrows | zoom | wheel | fit | resize | scroll | tug
 
@@ -74,7 +76,7 @@ test "a route goes out once its marker has left the pointer, whatever moved it" 
     :undo => tab.press("ctrl+z")
     :other_tab => {
       var town = copy sample
-      town.add_link(Link(park, 8, :train, 2))
+      town.add_link(Link(park, harbor, :train, 2))
       tab.store(:local, "town", json.encode(town))
     }
     :arrows => tab.press("left")
@@ -82,7 +84,7 @@ test "a route goes out once its marker has left the pointer, whatever moved it" 
     :wheel => tab.scroll_by(canvas(), 0.0, -100.0)
     :fit => tab.press("f")
     :resize => tab.resize(700, 800)
-    :scroll => tab.focus(css("#trip-1"))
+    :scroll => tab.focus(css("#trip-{cafe}"))
     :tug => {
       tab.pointer_down()
       tab.point_at(canvas(), 40.0, 300.0)
@@ -112,7 +114,7 @@ test "with the Link tool, pointing at a place gives it a halo, and lights no rou
   tab = open_map(has_motion: false)
   tab.click("Link")
   expect not has_halo(tab, park)
-  tab.point_at(canvas(), 632.0 - 352.0, 169.0)
+  tab.point_at(canvas(), park_marker.x, park_marker.y)
   expect has_halo(tab, park)
   expect minutes_shown() == sample.links.map(link => Text("{link.minutes}"))
   expect minutes_shown().size == 13

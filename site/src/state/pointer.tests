@@ -5,10 +5,10 @@ import ../testing/driver {
   canvas, click_at, color, drag, has_badge, markers, open_map, pixel, saved, scene_in, settle,
   show_sketch, trips,
 }
+import ../testing/landmarks { east, home, market, west }
 
 with test_tabs
 
-const market = 3
 const shift = point(20.0, -150.0)
 
 test "dragging a place on the sketch moves it in one step, and changes no time" {
@@ -45,7 +45,7 @@ test "a drag that's interrupted puts the place back" {
 
 test "a stretched map can be tugged, and springs back" {
   tab = open_map()
-  start = markers(tab, :time(0))[market]
+  start = markers(tab, :time(home))[market]
   drag(tab, start, start + point(0.0, 130.0))
   settle()
   expect has_badge(tab, start + point(0.0, 130.0))
@@ -58,10 +58,10 @@ test "a place can't be dragged off its ring, since the center comes too" {
   tab = open_map()
   tab.click("Rings")
   settle()
-  at = markers(tab, :rings(0))
+  at = markers(tab, :rings(home))
   drag(tab, at[market], at[market] + shift)
   settle()
-  expect has_badge(tab, at[market] + shift) and has_badge(tab, at[0] + shift, fill: "#b5382c")
+  expect has_badge(tab, at[market] + shift) and has_badge(tab, at[home] + shift, fill: "#b5382c")
 }
 
 const water = "#bcdcd9"
@@ -201,7 +201,7 @@ test "a tap does just what a click does, whichever control then comes under the 
   set_time_limit(3m)
   tab = open_map(town: sample, has_motion: false)
   at = show_sketch(tab)
-  (tool, start) = each(("Place", at[market]), ("Explore", driver.tag_between(at[2], at[5])))
+  (tool, start) = each(("Place", at[market]), ("Explore", driver.tag_between(at[west], at[east])))
   tab.click(tool)
   click_at(tab, start)
   clicked = tab.screen()

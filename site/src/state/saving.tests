@@ -7,6 +7,7 @@ import ../rules/link { Link }
 import ../rules/sample { sample }
 import ../rules/town { Spot, Town }
 import ../testing/driver { add_listed_place, open_map, saved, trips }
+import ../testing/landmarks { east, home, market, west }
 
 with test_tabs
 
@@ -45,14 +46,14 @@ fn make(tab: BrowserTab, change: Change, meanwhile: fn()) {
       driver.save_link(tab, "Walk", "6")
     }
     :edit_link | :remove_link => {
-      driver.click_at(tab, driver.tag_between(at[2], at[5]))
+      driver.click_at(tab, driver.tag_between(at[west], at[east]))
       tab.type("Minutes", "99")
       meanwhile()
       tab.click(if change == :edit_link { "Save" } else { "Remove" })
     }
     :move | :draw => {
       if change == :draw { tab.click("Draw") }
-      driver.drag(tab, at[3], at[3] + point(0.0, 60.0))
+      driver.drag(tab, at[market], at[market] + point(0.0, 60.0))
       meanwhile()
       tab.pointer_up()
     }
@@ -81,7 +82,7 @@ test "no kind of change saves over work that this tab hasn't seen, and the tab c
   tab.click(role(:tab, "Links"))
   tab.click("Home – Market")
   driver.save_link(tab, "Bus", "4")
-  theirs.change_link(1, Link(0, 3, :bus, 4))
+  theirs.change_link(1, Link(home, market, :bus, 4))
   expect saved(tab) == theirs
 }
 

@@ -10,6 +10,13 @@ import ../rules/sample { sample }
 import ../rules/town { Town }
 import ./scenes { resting_scene }
 
+// The usual window is 1280 by 800, and its canvas has all of that but the sidebar.
+pub const sidebar_width = 352.0
+pub const usual_canvas = point(1280.0 - sidebar_width, 800.0)
+
+// The pixel of the canvas that's at this pixel of such a window.
+pub fn from_window(x: F64, y: F64) -> Point { point(x - sidebar_width, y) }
+
 pub fn canvas() -> Text { css("canvas") }
 
 // The browser has saved `town`, or else `saved_text`. With neither, it's a first visit.
@@ -63,6 +70,11 @@ pub fn color(tab: BrowserTab, at: Point) -> Text {
 pub fn has_badge(tab: BrowserTab, at: Point, fill: Str = "#fffaec") -> Bool {
   [-12.5, 12.5].all(across => color(tab, at + point(across, 3.0)) == fill)
 }
+
+// From a tag's middle to where its own color shows, between its minutes and its edge.
+const above_minutes = point(0.0, -6.5)
+
+pub fn tag_color(tab: BrowserTab, middle: Point) -> Text { color(tab, middle + above_minutes) }
 
 // Where the minutes are written on the first link between two markers, the earlier place's first.
 pub fn tag_between(from: Point, to: Point) -> Point {

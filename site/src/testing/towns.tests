@@ -10,17 +10,18 @@ import ../rules/name { Name }
 import ../rules/sample { sample }
 import ../rules/timetable { Timetable }
 import ../rules/town { Place, Spot, Stroke, Town }
+import ./landmarks { clock, harbor, hermit, home, market, office }
 
 pub const crimson: LineColor = colors.rgb(0xc8, 0x10, 0x2e)
 pub const teal: LineColor = colors.rgb(0x00, 0x7a, 0x87)
 
-// Home, Market, Clock Tower and Office.
 pub fn number_7(wait: Wait = 6) -> Line {
-  Line("No. 7", :bus, crimson, wait, [0, 3, 4, 6], [6, 4, 7])
+  Line("No. 7", :bus, crimson, wait, [home, market, clock, office], [6, 4, 7])
 }
 
-// Clock Tower, Harbor and Hermit's Hut.
-pub fn coast() -> Line { Line("Coast", :train, teal, 4, [4, 8, 11], [5, 10]) }
+pub fn coast() -> Line {
+  Line("Coast", :train, teal, 4, [clock, harbor, hermit], [5, 10])
+}
 
 pub fn sample_with(lines: [Line]) -> Town {
   var town = copy sample

@@ -5,13 +5,9 @@ import ../rules/name { Name }
 import ../rules/sample { sample }
 import ../rules/town { Spot, Town }
 import ../testing/driver { has_badge, open_map, pick_ends, pixel, scene_in, settle, trips }
+import ../testing/landmarks { gran, hermit, home, office }
 
 with test_tabs
-
-const home = 0
-const office = 6
-const gran = 9
-const hermit = 11
 
 // This is the sea's color, under 5% of the boots'.
 const tinted_sea = "#b1cbce"
@@ -26,7 +22,7 @@ test "boots pull their two places together, while the camera stays back" {
   lace(tab, home, office)
   var town = copy sample
   town.add_link(boots.between(home, office))
-  (real, booted) = (scene_in(tab, :time(0)), scene_in(tab, :time(0), town: town))
+  (real, booted) = (scene_in(tab, :time(home)), scene_in(tab, :time(home), town: town))
   ends = [home, office].map(id => pixel(booted, booted.chart.marks[id].at))
   expect ends.all(end => has_badge(tab, end)) and distance(ends[0], ends[1]) < 70.0
 

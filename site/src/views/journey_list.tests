@@ -1,10 +1,11 @@
 import test_tabs { BrowserTab, css, role }
-import ../map/plane { point }
 import ../rules/link { Link }
 import ../rules/town { Spot, Town }
 import ../testing/driver {
-  canvas, color, expect_trips, has_badge, legs_to, markers, open_map, settle, tag_between, trips,
+  canvas, expect_trips, has_badge, legs_to, markers, open_map, settle, tag_between, tag_color,
+  trips,
 }
+import ../testing/landmarks { east, hermit, home, market, office, west }
 import ../testing/towns { coast, number_7, sample_with }
 
 with test_tabs
@@ -35,27 +36,27 @@ test "from the hermit's hut, everywhere else is offshore" {
   tab.type("Starting from", "Hermit's Hut")
   settle()
   expect trips(tab).count(trip => trip.ends_with("no way there")) == 11
-  expect has_badge(tab, markers(tab, :rings(11))[11], fill: "#b5382c")
+  expect has_badge(tab, markers(tab, :rings(hermit))[hermit], fill: "#b5382c")
 }
 
 test "pointing at a place fades the links that aren't on the way there" {
   tab = open_map()
-  at = markers(tab, :time(0))
-  bus = tag_between(at[0], at[3]) - point(0.0, 6.5)
-  train = tag_between(at[2], at[5]) - point(0.0, 6.5)
-  tab.point_at(canvas(), at[6].x, at[6].y)
+  at = markers(tab, :time(home))
+  bus = tag_between(at[home], at[market])
+  train = tag_between(at[west], at[east])
+  tab.point_at(canvas(), at[office].x, at[office].y)
   settle()
-  expect color(tab, train) == "#27466e" and color(tab, bus) != "#b3590a"
+  expect tag_color(tab, train) == "#27466e" and tag_color(tab, bus) != "#b3590a"
   tab.hover(css(".trip", showing: "Market"))
   settle()
-  expect color(tab, train) != "#27466e" and color(tab, bus) == "#b3590a"
+  expect tag_color(tab, train) != "#27466e" and tag_color(tab, bus) == "#b3590a"
 
   // The way home takes the train against the direction in which it was entered.
   tab.type("Starting from", "Office")
   tab.click("Time")
   tab.hover(css(".trip", showing: "Home"))
   settle()
-  expect color(tab, train) == "#27466e" and color(tab, bus) != "#b3590a"
+  expect tag_color(tab, train) == "#27466e" and tag_color(tab, bus) != "#b3590a"
 }
 
 // The part of the window in which the list can be seen, from top to bottom.
@@ -111,17 +112,17 @@ test "an opened journey shows its row, and all the legs that fit below it, on an
 // The ways to Office and the park don't take the bus to Market, so it fades while one is lit.
 fn is_route_lit(tab: BrowserTab) -> Bool {
   settle()
-  at = markers(tab, :time(0))
-  color(tab, tag_between(at[0], at[3]) - point(0.0, 6.5)) != "#b3590a"
+  at = markers(tab, :time(home))
+  tag_color(tab, tag_between(at[home], at[market])) != "#b3590a"
 }
 
 test "a route goes out when its list is left by keyboard, unless its journey is open" {
-  (tab, office) = (open_map(has_motion: false), css(".trip", showing: "Office"))
+  (tab, row) = (open_map(has_motion: false), css(".trip", showing: "Office"))
   tab.resize(1280, 720)
   is_open = each(false, true)
-  for _ in 0..if is_open { 1 } else { 2 } { tab.click(office) }
+  for _ in 0..if is_open { 1 } else { 2 } { tab.click(row) }
   tab.focus(role(:tab, "Journeys"))
-  tab.hover(office)
+  tab.hover(row)
   expect is_route_lit(tab)
   tab.press("right")
   expect tab.is_visible("Add a place") and is_route_lit(tab) == is_open
@@ -158,8 +159,8 @@ test "a route that's lit from the map stays lit when the list goes" {
   tab = open_map(has_motion: false)
   tab.focus(role(:tab, "Journeys"))
   tab.hover(css(".trip", showing: "Office"))
-  office = markers(tab, :time(0))[6]
-  tab.point_at(canvas(), office.x, office.y)
+  marker = markers(tab, :time(home))[office]
+  tab.point_at(canvas(), marker.x, marker.y)
   tab.press("right")
   expect tab.is_visible("Add a place") and is_route_lit(tab)
 }
@@ -190,9 +191,9 @@ test "a change of lines costs the second one's wait, and the bar shows each wait
     "Coast to Hermit's Hut 2 stops, wait 4, ride 15 19 min",
   ]
 
-  minute = tab.bounding_box(css("#trip-11 .strip")).width / 35.0
+  minute = tab.bounding_box(css("#trip-{hermit} .strip")).width / 35.0
   for (part, minutes) in [("wait", [6.0, 4.0]), ("ride", [10.0, 15.0])] {
-    boxes = tab.bounding_boxes(css("#trip-11 .{part}"))
+    boxes = tab.bounding_boxes(css("#trip-{hermit} .{part}"))
     expect boxes.map(box => (box.width / minute).round()) == minutes
   }
 }

@@ -4,6 +4,7 @@ import ../rules/line { Line }
 import ../rules/sample { sample }
 import ../rules/town { Town }
 import ../testing/driver { expect_trips, fill_in_line, hop_field, open_map, saved, switch_line }
+import ../testing/landmarks { cafe, clock, hermit, home, market, office, school }
 import ../testing/towns { bus, coast, number_7, sample_with }
 
 with test_tabs
@@ -34,7 +35,7 @@ test "a line's form changes or removes that line alone, keeps its switch, and ca
   tab.type("Color", "#ffee00")
   tab.type("Wait (min)", "0")
   tab.click("Save")
-  yellow = Line("No. 7", :bus, colors.rgb(255, 238, 0), 0, [0, 3, 4, 6], [6, 4, 7])
+  yellow = Line("No. 7", :bus, colors.rgb(255, 238, 0), 0, [home, market, clock, office], [6, 4, 7])
   expect saved(tab).lines == [coast(), yellow.switched(false)]
   switch_line(tab, "No. 7")
   expect_trips(tab, ["Market 6 min", "Office 17 min"])
@@ -61,7 +62,8 @@ test "stops can be inserted and removed anywhere, by keyboard" {
   tab.press_in("Remove stop 3", "enter")
   expect tab.is_focused("Stop 3")
   tab.press_in("Name", "enter")
-  expect saved(tab).lines.map(it => (it.stops, it.hops)) == [([1, 0, 4, 7, 6], [2, 10, 7, 3])]
+  expect saved(tab).lines.map(it => (it.stops, it.hops))
+    == [([cafe, home, clock, school, office], [2, 10, 7, 3])]
   expect tab.is_focused("Change No. 7")
   tab.press_in("No. 7 is running", "space")
   expect not saved(tab).lines[0].is_running
@@ -124,7 +126,7 @@ fn is_in_window(tab: BrowserTab, target: Str, width: Int) -> Bool {
 
 test "a 16th stop and a 13th line can't be added, and the reason is in sight" {
   set_time_limit(2m)
-  tab = open_lines(sample_with(List.filled_by(12, at => bus("Line {at}", 0, [0, 1], [5]))))
+  tab = open_lines(sample_with(List.filled_by(12, at => bus("Line {at}", 0, [home, cafe], [5]))))
   tab.click("Add a line")
   expect tab.has_text(css(".toast"), "A map has room for 12 lines.")
   expect tab.count(role(:dialog)) == 0
@@ -137,7 +139,7 @@ test "a 16th stop and a 13th line can't be added, and the reason is in sight" {
 
 test "the tab and the form need no sideways scrolling, on a desktop or a phone" {
   set_time_limit(2m)
-  long = bus("W".repeat(28), 60, [1, 11], [999])
+  long = bus("W".repeat(28), 60, [cafe, hermit], [999])
   (tab, width) = (open_lines(sample_with([number_7(), coast(), long])), each(1280, 390, 320))
   tab.resize(width, 800)
   for part in ["html", "[role=tablist]", "[role=tabpanel]"] {

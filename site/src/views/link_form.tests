@@ -7,16 +7,10 @@ import ../rules/town { Coordinate, Spot, Town }
 import ../testing/driver {
   click_at, color, open_map, pick_ends, save_link, settle, show_sketch, tag_between, trips,
 }
+import ../testing/landmarks { cafe, clock, east, hermit, home, market, office, west }
 import ../testing/towns { add_unchecked, bus, sample_with }
 
 with test_tabs
-
-const home = 0
-const cafe = 1
-const market = 3
-const clock = 4
-const office = 6
-const hermit = 11
 
 test "a link gives the hermit a time" {
   tab = open_map()
@@ -82,7 +76,7 @@ fn pixels_across(tab: BrowserTab, middle: Point) -> List<Text> {
 test "a click on a link's minutes changes or removes it" {
   tab = open_map()
   at = show_sketch(tab)
-  train = tag_between(at[2], at[5])
+  train = tag_between(at[west], at[east])
   sixteen = pixels_across(tab, train)
   click_at(tab, train)
   expect tab.value("Minutes") == "16"
@@ -145,7 +139,7 @@ test "a click on a link's minutes opens that link, and not one whose minutes had
   settle()
   at = driver.markers(tab, :sketch, town: town)
   bus = tag_between(at[2], at[3])
-  expect color(tab, bus - point(0.0, 6.5)) == "#b3590a"
+  expect driver.tag_color(tab, bus) == "#b3590a"
   click_at(tab, bus)
   expect tab.value("Minutes") == "15"
 }
@@ -210,7 +204,7 @@ test "a train goes beside a bus, and its form won't make it a second bus" {
   expect tab.texts(css("dialog [role=alert]"))
     == ["Those two places already have a bus link. Change that one instead."]
   expect tab.texts(css("dialog [aria-pressed=true]")) == ["Bus"] and tab.value("Minutes") == "7"
-  expect driver.saved(tab).links[13] == Link(0, 3, :train, 5)
+  expect driver.saved(tab).links[13] == Link(home, market, :train, 5)
   save_link(tab, "Train", "4")
   expect messages(tab) == []
   driver.expect_trips(tab, ["Market 4 min"])

@@ -1,9 +1,10 @@
-import json
 import test_tabs { css, role }
 import ../map/island
 import ../map/plane { point }
+import ../rules/link { Minutes, PlaceId }
 import ../rules/sample { sample }
 import ../testing/driver { add_place, click_at, has_badge, markers, open_map, settle, trips }
+import ../testing/landmarks { cafe, clock, harbor, hermit, home, office }
 import ../testing/towns { coast, number_7, sample_with }
 
 with test_tabs
@@ -32,14 +33,14 @@ test "a place needs a name, and a form that's abandoned leaves nothing behind" {
 
 test "a place can be renamed or removed, and Undo brings it back with its links" {
   tab = open_map()
-  cafe = markers(tab, :sketch)[1]
+  marker = markers(tab, :sketch)[cafe]
   tab.click("Place")
   settle()
-  click_at(tab, cafe)
+  click_at(tab, marker)
   tab.type("Name", "Tea Room")
   tab.click("Save")
   expect trips(tab)[0] == "Tea Room 8 min"
-  click_at(tab, cafe)
+  click_at(tab, marker)
   tab.click("Remove")
   expect trips(tab)[..3] == ["Market 11 min", "Clock Tower 20 min", "West Station 23 min"]
   tab.click("Undo")
@@ -54,7 +55,7 @@ test "the rings move to another place when theirs is taken away" {
   tab.type("Starting from", "Pool")
   tab.click("Undo")
   settle()
-  expect has_badge(tab, markers(tab, :rings(0))[0], fill: "#b5382c")
+  expect has_badge(tab, markers(tab, :rings(home))[home], fill: "#b5382c")
   add_place(tab, meadow, "Pond")
   expect trips(tab)[0] == "Corner Café 8 min"
 }
@@ -92,16 +93,17 @@ test "a place keeps the symbol that was chosen for it" {
 test "removing places takes them out of their lines, and Undo makes the lines whole" {
   town = sample_with([number_7(), coast()])
   tab = open_map(town: town, has_motion: false)
-  for (name, expected) in [
-    ("Market", "[0,4,6] [10,7], [4,8,11] [5,10]"),
-    ("Hermit's Hut", "[0,4,6] [10,7], [4,8] [5]"),
-    ("Harbor", "[0,4,6] [10,7]"),
-  ] {
+  stages: List<(Text, List<(List<PlaceId>, List<Minutes>)>)> = [
+    ("Market", [([home, clock, office], [10, 7]), ([clock, harbor, hermit], [5, 10])]),
+    ("Hermit's Hut", [([home, clock, office], [10, 7]), ([clock, harbor], [5])]),
+    ("Harbor", [([home, clock, office], [10, 7])]),
+  ]
+
+  for (name, expected) in stages {
     tab.click(role(:tab, "Places"))
     tab.click("Change {name}")
     tab.click("Remove")
-    lines = driver.saved(tab).lines.map(it => "{json.encode(it.stops)} {json.encode(it.hops)}")
-    expect lines.join(", ") == expected
+    expect driver.saved(tab).lines.map(it => (it.stops, it.hops)) == expected
     driver.expect_trips(tab, ["Office 23 min"])
   }
 
@@ -113,7 +115,7 @@ test "the Places tab counts each place's lines beside its links, running or not"
   tab = open_map(town: sample_with([number_7().switched(false), coast()]), has_motion: false)
   tab.click(role(:tab, "Places"))
   rows = tab.texts(css("aside li"))
-  expect [rows[0], rows[1], rows[4]]
+  expect [rows[home], rows[cafe], rows[clock]]
     == ["Home 2 links, 1 line", "Corner Café 2 links, 0 lines", "Clock Tower 3 links, 2 lines"]
 }
 

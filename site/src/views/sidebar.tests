@@ -1,7 +1,7 @@
 import test_tabs { BoundingBox, BrowserTab, css, role }
 import ../rules/link { Link }
 import ../rules/town { Spot, Town }
-import ../testing/driver { open_map, save_link, saved, trips }
+import ../testing/driver { open_map, save_link, saved, sidebar_width, trips }
 import ../testing/towns { add_unchecked, bus }
 
 with test_tabs
@@ -172,7 +172,8 @@ test "at 1280 by 800, the lists fill the room above the card, and the page doesn
   tab.scroll_by(css("html"), 0.0, 1e6)
   [masthead, lists, card] =
     tab.bounding_boxes(css(".masthead, aside, .boots")) else panic("there's one of each")
-  expect masthead.y == 0.0 and lists.y == masthead.height and lists.width == 352.0
+  expect masthead.y == 0.0 and lists.y == masthead.height and lists.width == sidebar_width
   expect card.y == lists.y + lists.height + 8.0 and card.y + card.height == 788.0
-  expect tab.bounding_box(driver.canvas()) == BoundingBox { ..window_of(928, 800), x: 352.0 }
+  expect tab.bounding_box(driver.canvas())
+    == BoundingBox { ..window_of(928, 800), x: sidebar_width }
 }
