@@ -12,8 +12,7 @@ pub view LinkForm(at: Size?, start: LinkDraft) {
   var draft = start
   var refusal: Refusal? = none
 
-  // A click that writes to the draft empties a field that can't be read, even if it changes
-  // nothing.
+  // Stet empties a field that it can't read if a click writes to the draft, even the same mode.
   fn choose(mode: Mode) {
     if mode != @draft.mode { @draft.mode = mode }
   }
